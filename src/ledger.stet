@@ -1,0 +1,140 @@
+// Every lot that the buyer has seen, and the running totals over them.
+import ./rows { Offer, Row }
+import ./totals { Change, Totals }
+
+// `earlier` is the row as it was before its values last changed.
+pub data Lot { row: Row, earlier: Row? = none, is_excluded: Bool = false }
+
+// The lots that a figure covers.
+pub type Scope = all | grade(Text)
+
+// The rule, in the spec's words: a lot counts if it's readable, not excluded, and of that grade.
+spec fn counts(lot: Lot, scope: Scope) -> Bool {
+  not lot.is_excluded
+    and lot.row.reading is :offer(offer)
+    and (scope is :all or scope == :grade(offer.grade))
+}
+
+spec fn count_in(lot: Lot, scope: Scope) -> Int {
+  if counts(lot, scope) { 1 } else { 0 }
+}
+
+spec fn weight_in(lot: Lot, scope: Scope) -> Int {
+  if counts(lot, scope) and lot.row.reading is :offer(offer) { offer.weight.units } else { 0 }
+}
+
+spec fn cost_in(lot: Lot, scope: Scope) -> Int {
+  if counts(lot, scope) and lot.row.reading is :offer(offer) {
+    offer.weight.units * offer.price.units
+  } else {
+    0
+  }
+}
+
+spec fn adds_up(totals: Totals?, lots: Map<Text, Lot>, scope: Scope) -> Bool {
+  count_of(totals) == lots.values().sum(lot => count_in(lot, scope))
+    and weight_of(totals) == lots.values().sum(lot => weight_in(lot, scope))
+    and cost_of(totals) == lots.values().sum(lot => cost_in(lot, scope))
+}
+
+spec fn count_of(totals: Totals?) -> Int {
+  if totals is some(it) { it.lots } else { 0 }
+}
+
+spec fn weight_of(totals: Totals?) -> Int {
+  if totals is some(it) { it.weight.value() } else { 0 }
+}
+
+spec fn cost_of(totals: Totals?) -> Int {
+  if totals is some(it) { it.cost.value() } else { 0 }
+}
+
+// `lots` is by lot number, in the order first seen.
+pub type Ledger { pub readonly lots: Map<Text, Lot>, sums: Map<Scope, Totals> }
+  // The running totals never drift from the lots behind them.
+  claim every scope: Scope { adds_up(@sums.get(scope), @lots, scope) }
+
+pub fn Ledger.new() -> Ledger {
+  claim result.lots.is_empty()
+
+  Ledger { lots: Map(), sums: Map() }
+}
+
+pub fn Ledger.totals(self, scope: Scope) -> Totals {
+  claim adds_up(result, @lots, scope)
+
+  @sums.get(scope) else Totals.zero()
+}
+
+// The grades that have a lot that counts.
+pub fn Ledger.grades(self) -> List<Text> {
+  var grades = List<Text>()
+  for scope, totals in @sums {
+    if scope is :grade(grade) and totals.lots > 0 { grades.push(grade) }
+  }
+
+  grades
+}
+
+pub fn Ledger.record(edit self, row: Row) {
+  claim @lots.get(row.lot) is some(lot) and lot.row == row
+  claim every other: Text {
+    other == row.lot or @lots.get(other) == (old @lots).get(other)
+  }
+
+  // Seeing a lot again neither adds a lot nor brings an excluded one back.
+  claim if (old @lots).has(row.lot) { @lots.size == (old @lots).size }
+  claim @lots[row.lot].is_excluded == ((old @lots).get(row.lot)?.is_excluded else false)
+
+  var lot = Lot { row }
+  if @lots.get(row.lot) is some(known) {
+    lot.is_excluded = known.is_excluded
+    lot.earlier = if known.row.reading == row.reading { known.earlier } else { known.row }
+  }
+
+  @put(row.lot, lot)
+}
+
+pub fn Ledger.set_excluded(edit self, number: Str, is_excluded: Bool) {
+  require @lots.has(number)
+  claim @lots.get(number) == Lot { ..(old @lots)[number], is_excluded }
+  claim every other: Text {
+    other == number or @lots.get(other) == (old @lots).get(other)
+  }
+
+  @put(number, Lot { ..@lots[number], is_excluded })
+}
+
+fn Ledger.put(edit self, number: Str, lot: Lot) {
+  claim @lots.get(number) == lot
+  claim every other: Text {
+    other == number or @lots.get(other) == (old @lots).get(other)
+  }
+
+  claim if (old @lots).has(number) { @lots.size == (old @lots).size }
+
+  if @lots.get(number) is some(known) { post(edit @sums, :remove, known) }
+  post(edit @sums, :add, lot)
+  @lots[number] = lot
+}
+
+// Changes the grand total and the total of the lot's grade.
+fn post(edit sums: Map<Scope, Totals>, change: Change, lot: Lot) {
+  claim every scope: Scope {
+    count_of(sums.get(scope))
+        == count_of((old sums).get(scope)) + change.signed(count_in(lot, scope))
+      and weight_of(sums.get(scope))
+        == weight_of((old sums).get(scope)) + change.signed(weight_in(lot, scope))
+      and cost_of(sums.get(scope))
+        == cost_of((old sums).get(scope)) + change.signed(cost_in(lot, scope))
+  }
+
+  if lot.is_excluded { return }
+  :offer(offer) = lot.row.reading else return
+  post_to(edit sums, :all, change, offer)
+  post_to(edit sums, :grade(offer.grade), change, offer)
+}
+
+fn post_to(edit sums: Map<Scope, Totals>, scope: Scope, change: Change, offer: Offer) {
+  sums[scope] = (sums.get(scope) else Totals.zero()).after(change, offer)
+}

@@ -1,0 +1,79 @@
+import big { Integer }
+import ./numbers { Amount }
+import ./rows { Flag }
+
+fn offered(lot: Str, grade: Str, weight: Amount, price: Amount) -> Row {
+  Row { lot, reading: :offer(Offer { grade, weight, price }), text: "" }
+}
+
+fn clipped(lot: Str) -> Row {
+  Row { lot, reading: :flagged(Flag { field: :price, fault: :clipped }), text: "" }
+}
+
+test "the average is weighted by weight" {
+  var ledger = Ledger()
+  expect ledger.totals(:all).average_price() is none
+
+  ledger.record(offered("1", "21/25", 100, 4))
+  ledger.record(offered("2", "21/25", 200, 5))
+  expect ledger.totals(:grade("21/25")).average_price() == Integer.from_int(4_6667)
+}
+
+test "a changed lot keeps its earlier row, however often it's seen again" {
+  var ledger = Ledger()
+  for _ in 0..2 { ledger.record(offered("1", "21/25", 100, 4)) }
+  expect ledger.lots["1"].earlier is none
+
+  for _ in 0..2 { ledger.record(offered("1", "26/30", 100, 3)) }
+  expect ledger.lots["1"].earlier == offered("1", "21/25", 100, 4)
+  expect ledger.grades() == ["26/30"]
+}
+
+test "the largest amounts add up exactly" {
+  var ledger = Ledger()
+  for lot in 0..10 {
+    ledger.record(offered("{lot}", "U15", 9_000_000_000_000, 9_000_000_000_000))
+  }
+
+  expect ledger.totals(:all).cost.decimal() == "81" + "0".repeat(37)
+}
+
+type Few = Int where 0 <= it < 3
+type Step = offer(lot: Few, grade: Few, weight: i16, price: i16) | clip(Few) | exclude(Few, Bool)
+
+test "the totals are those of each lot's last row" (steps: List<Step>) {
+  var ledger = Ledger()
+  var latest: List<(Int, Int, Int)?> = [none, none, none], excluded = [false; 3]
+  for step in steps {
+    match step {
+      :offer(lot, grade, weight, price) => {
+        ledger.record(offered("{lot}", "{grade}", Amount.units(weight), Amount.units(price)))
+        latest[lot] = (grade, Int(weight), Int(price))
+      }
+      :clip(lot) => {
+        ledger.record(clipped("{lot}"))
+        latest[lot] = none
+      }
+      :exclude(lot, is_excluded) => if ledger.lots.has("{lot}") {
+        ledger.set_excluded("{lot}", is_excluded)
+        excluded[lot] = is_excluded
+      }
+    }
+  }
+
+  for wanted in -1..3 {
+    var count = 0, weights = 0, cost = 0
+    for lot, offer in latest {
+      if offer is some((grade, weight, price))
+          and not excluded[lot]
+          and (wanted == -1 or grade == wanted) {
+        count += 1
+        weights += weight
+        cost += weight * price
+      }
+    }
+
+    found = ledger.totals(if wanted == -1 { :all } else { :grade("{wanted}") })
+    expect found.lots == count and found.weight.to_int() == weights and found.cost.to_int() == cost
+  }
+}

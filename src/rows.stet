@@ -1,0 +1,23 @@
+// What one row of the purchasing screen says about a lot.
+import ./numbers { Amount }
+
+// The columns that the buyer marks, in the order that she's asked for them.
+pub table Field | title: Str {
+  lot           | "lot number"
+  weight        | "weight"
+  price         | "price"
+  grade         | "size grade"
+}
+
+pub type Fault = blank | clipped | unreadable
+pub data Flag { field: Field, fault: Fault }
+
+pub fn Flag.describe(self) -> Text { "{@field.title} is {@fault.name}" }
+
+pub data Offer { grade: Text, weight: Amount, price: Amount }
+
+// A flagged row holds no numbers, so there's nothing of it that could be added to a total.
+pub type Reading = offer(Offer) | flagged(Flag)
+
+// `text` is the whole row, as it was drawn.
+pub data Row { lot: Text, reading: Reading, text: Text }
