@@ -9,7 +9,7 @@ pub table Field | title: Str {
   grade         | "size grade"
 }
 
-pub type Fault = blank | clipped | unreadable
+pub type Fault = blank | clipped | misaligned | unreadable
 pub data Flag { field: Field, fault: Fault }
 
 pub fn Flag.describe(self) -> Text { "{@field.title} is {@fault.name}" }

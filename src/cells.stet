@@ -1,0 +1,135 @@
+// Reads one cell of a row, by what its column looked like when the buyer marked it.
+import unicode
+import ./lines { Line, Span, Word }
+import ./numbers { Amount, Number, Separators }
+import ./rows { Fault }
+
+// The ways that a column's values can line up. `point` is the decimal point.
+type Anchor = start | end | middle | point
+
+fn Anchor.position(self, cell: Word, separators: Separators) -> Int {
+  match self {
+    :start => cell.span.start
+    :end => cell.span.end
+    :middle => cell.span.start + cell.span.end  // This one is in half columns.
+    :point => cell.span.start + cell.text.cut_text(separators.decimal.symbol).0.char_count()
+  }
+}
+
+data Alignment { anchor: Anchor, position: Int }
+
+fn Alignment.holds_for(self, cell: Word, separators: Separators) -> Bool {
+  leeway = if @anchor is :middle { 1 } else { 0 }
+  (@anchor.position(cell, separators) - @position).abs() <= leeway
+}
+
+// What's written around a number, such as a $ before it or lb after it.
+data Unit { before: Text = "", after: Text = "" }
+
+fn Unit.of(text: Str) -> Unit? {
+  first = try text.bytes.find_where(byte => byte.is_digit())
+  last = try text.bytes.find_last_where(byte => byte.is_digit())
+
+  // The point in $.95 is the number's, but the one in Rs.95 is the unit's.
+  var before = text[..first]
+  if not before.chars.any(unicode.is_letter) { before = before.trim_suffix(".").trim_suffix(",") }
+  Unit { before: before.trim_suffix("-").trim(), after: text[last + 1..].trim() }
+}
+
+fn Unit.read(self, text: Str, separators: Separators) -> Number? {
+  separators.read((try (try text.strip_prefix(@before)).strip_suffix(@after)).trim())
+}
+
+// `room` reaches to the columns on either side. `places` is how many decimals its numbers have.
+pub type Column {
+  pub readonly span: Span,
+  room: Span,
+  alignments: List<Alignment>,
+  unit: Unit,
+  places: Int,
+  separators: Separators,
+}
+
+pub fn Column.learn(cells: [Word], span: Span, room: Span, separators: Separators) -> Column {
+  whole = cells.filter(cell => not has_clip_mark(cell.text))
+  unit = commonest(whole.filter_map(cell => Unit.of(cell.text))) else Unit {}
+
+  // A number that fills the column may have lost decimals, but one that doesn't can't have.
+  var places = commonest(whole.filter_map(cell => unit.read(cell.text, separators)?.places)) else 0
+  for cell in whole {
+    if cell.span.width() < span.width() and unit.read(cell.text, separators) is some(number) {
+      places = min(places, number.places)
+    }
+  }
+
+  Column { span, room, alignments: best_alignments(cells, separators), unit, places, separators }
+}
+
+fn commonest<T: Equal + Copy + Owned>(values: [T]) -> T? {
+  values[try values.find_min_by(value => -values.count(other => other == value))]
+}
+
+// There's more than one if the values are all as wide, and so don't show how they're aligned.
+fn best_alignments(cells: [Word], separators: Separators) -> List<Alignment> {
+  var best = List<Alignment>(), most = 0
+  for cell in cells {
+    for anchor in Anchor.all {
+      alignment = Alignment { anchor, position: anchor.position(cell, separators) }
+      count = cells.count(other => alignment.holds_for(other, separators))
+      if count > most { (best, most) = ([], count) }
+      if count == most { best.push_unique(alignment) }
+    }
+  }
+
+  best
+}
+
+pub fn Column.aligns(self, cell: Word) -> Bool {
+  @alignments.any(alignment => alignment.holds_for(cell, @separators))
+}
+
+// Returns the column's cell, with any part that spills into a gutter, as in 1 250.00 or 4.25 CR.
+// Letters on its left are taken for the end of the column before.
+pub fn Column.cell(self, line: Line) -> Word? {
+  var span = (try line.cell(@span)).span
+  for word in reverse line.words {
+    is_spill = word.span.start >= @room.start and not word.text.chars.any(unicode.is_letter)
+    if is_spill and word.span.leads_into(span) { span.start = word.span.start }
+  }
+
+  for word in line.words {
+    if word.span.end <= @room.end and span.leads_into(word.span) { span.end = word.span.end }
+  }
+
+  line.cell(span)
+}
+
+// Fails with a Fault unless all of the cell's value is there, in its place.
+pub fn Column.check(self, cell: Word, line: Line) {
+  if max(cell.span.end, @span.end) >= line.width or has_clip_mark(cell.text) { fail Fault.clipped }
+
+  has_overflowed = cell.span.start < @room.start or cell.span.end > @room.end
+  if has_overflowed or not @aligns(cell) { fail Fault.misaligned }
+}
+
+// Fails with a Fault.
+pub fn Column.read(self, line: Line) -> Word {
+  cell = @cell(line) else fail if @span.end >= line.width { Fault.clipped } else { Fault.blank }
+  @check(cell, line)
+  cell
+}
+
+// Fails with a Fault.
+pub fn Column.read_amount(self, line: Line) -> Amount {
+  cell = @read(line)
+  number = @unit.read(cell.text, @separators) else fail Fault.unreadable
+  if number.places < @places and cell.span.width() >= @span.width() { fail Fault.clipped }
+  number.amount
+}
+
+// How programs show that a value didn't fit.
+pub fn has_clip_mark(text: Str) -> Bool {
+  ["…", "..", "**", "##"].any(mark => text.contains(mark))
+    or text.ends_with(">")
+    or text.ends_with("~")
+}
