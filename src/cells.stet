@@ -123,7 +123,10 @@ pub fn Column.read(self, line: Line) -> Word {
 pub fn Column.read_amount(self, line: Line) -> Amount {
   cell = @read(line)
   number = @unit.read(cell.text, @separators) else fail Fault.unreadable
-  if number.places < @places and cell.span.width() >= @span.width() { fail Fault.clipped }
+
+  // Decimals may have been cut off, unless the number reaches the column's end with room to spare.
+  has_room = cell.span.end == @span.end and cell.span.start > @span.start
+  if number.places < @places and not has_room { fail Fault.clipped }
   number.amount
 }
 

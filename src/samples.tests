@@ -1,5 +1,8 @@
 // Screens that several modules' tests share.
+import ./columns
+import ./layout { Layout, Marks }
 import ./lines { Line }
+import ./numbers { Separators }
 
 pub const offers = """
   DAILY OFFERS 2027-01-08                 Page 1 of 3
@@ -13,3 +16,17 @@ pub const offers = """
   """
 
 pub fn screen_of(text: Str) -> List<Line> { text.lines().map(line => Line(line, 80)) }
+
+// `marked` numbers the columns of the lot, weight, price and grade.
+pub fn layout_of(text: Str, marked: [Int; 4], separators: Separators = Separators {}) -> Layout {
+  screen = screen_of(text)
+  sample = columns.likeliest_row(screen) else panic("there are rows")
+  found = columns.infer(screen, sample, separators)
+  spans = marked.map(column => found.columns[column])
+  marks = Marks { lot: spans[0], weight: spans[1], price: spans[2], grade: spans[3] }
+  Layout.learn(screen, found, marks, separators)
+}
+
+pub fn offers_layout() -> Layout {
+  layout_of(offers, [0, 3, 4, 2]) catch _ { panic("they fit") }
+}

@@ -1,0 +1,162 @@
+// The four columns that the buyer marked. They tell a lot's row from any other line, and read it.
+import unicode
+import ./cells { Column, has_clip_mark }
+import ./columns { Table }
+import ./lines { Line, Span, Word }
+import ./numbers { Separators }
+import ./rows { Fault, Field, Flag, Offer, Reading, Row }
+
+pub data Marks { lot: Span, weight: Span, price: Span, grade: Span }
+
+fn Marks.spans(self) -> [Span; 4] { [@lot, @weight, @price, @grade] }
+
+// From the first marked column to the last.
+pub fn Marks.extent(self) -> Span {
+  var extent = @lot
+  for span in @spans() {
+    extent = Span { start: min(extent.start, span.start), end: max(extent.end, span.end) }
+  }
+
+  extent
+}
+
+// The column that was marked as this field doesn't hold such values.
+pub data WrongColumn { field: Field }
+
+pub type Layout {
+  pub readonly marks: Marks,
+  lot: Column,
+  weight: Column,
+  price: Column,
+  grade: Column,
+  lot_shapes: Set<Text>,
+  least_figures: Int,
+}
+
+pub fn Layout.learn(screen: [Line], found: Table, marks: Marks, separators: Separators) -> Layout {
+  peers = found.rows.map(row => screen[row])
+  lots = peers.filter_map(line => line.cell(marks.lot)).filter(cell => cell.has_digit())
+  if 2 * lots.size <= peers.size { fail WrongColumn { field: :lot } }
+
+  whole_lots = lots.filter(cell => not has_clip_mark(cell.text))
+  learned = Layout {
+    marks,
+    lot: Column.learn(lots.map(undecorated), marks.lot, room(found, marks.lot), separators),
+    weight: learn_column(peers, found, marks.weight, separators),
+    price: learn_column(peers, found, marks.price, separators),
+    grade: learn_column(peers, found, marks.grade, separators),
+    lot_shapes: Set.of(whole_lots.map(cell => shape(undecorated(cell).text))),
+    least_figures: peers.map(line => line.figures()).min() else panic("there's a lot"),
+  }
+
+  if not mostly_numbers(learned.weight, peers) { fail WrongColumn { field: :weight } }
+  if not mostly_numbers(learned.price, peers) { fail WrongColumn { field: :price } }
+  learned
+}
+
+fn learn_column(peers: [Line], found: Table, span: Span, separators: Separators) -> Column {
+  Column.learn(peers.filter_map(line => line.cell(span)), span, room(found, span), separators)
+}
+
+fn room(found: Table, span: Span) -> Span {
+  Span {
+    start: found.columns.last_where(other => other.end <= span.start)?.end else 0,
+    end: found.columns.first_where(other => other.start >= span.end)?.start else Int.max_value(),
+  }
+}
+
+fn mostly_numbers(column: Column, peers: [Line]) -> Bool {
+  readable = peers.count(line => {
+    _ = column.read_amount(line) catch _ { return false }
+    true
+  })
+
+  2 * readable >= peers.size
+}
+
+// Returns none if the line isn't a lot's row, such as a heading, a total or part of a menu.
+pub fn Layout.read(self, line: Line) -> Row? {
+  lot = try (@lot_in_place(line) else @lot_pushed_aside(line))
+  reading = Reading.offer(@read_offer(lot, line)) catch flag { Reading.flagged(flag) }
+  Row { lot: lot.text, reading, text: line.text }
+}
+
+fn Layout.read_offer(self, lot: Word, line: Line) -> Offer {
+  @check_lot(lot, line) catch fault { fail Flag { field: :lot, fault } }
+  weight = @weight.read_amount(line) catch fault { fail Flag { field: :weight, fault } }
+  price = @price.read_amount(line) catch fault { fail Flag { field: :price, fault } }
+  grade = @grade.read(line) catch fault { fail Flag { field: :grade, fault } }
+  Offer { grade: grade.text, weight, price }
+}
+
+fn Layout.check_lot(self, lot: Word, line: Line) {
+  if @lot_shapes.has(shape(lot.text)) and lot.span.end < line.width { return }
+  @lot.check(lot, line)
+
+  // A subtotal can line up as a lot does, with a label such as "12 lots".
+  if not @lot_shapes.any(known => known.count(" ") == lot.text.count(" ")) { fail Fault.unreadable }
+}
+
+// The lot number of a line whose cells are mostly where the table has them.
+fn Layout.lot_in_place(self, line: Line) -> Word? {
+  cell = try line.cell(@marks.lot)
+  plain = undecorated(cell)
+
+  // A clipped number keeps its mark, so that it isn't taken for another lot's.
+  is_clipped = has_clip_mark(cell.text) and not @lot_shapes.has(shape(plain.text))
+  lot = if is_clipped { cell } else { plain }
+  if not (lot.has_digit() or (is_clipped and line.figures() > 1)) or not @lot.aligns(lot) {
+    return none
+  }
+
+  var aligned = 0, misaligned = 0
+  for fits in [fit(@weight, line), fit(@price, line), fit(@grade, line)] {
+    if fits == true { aligned += 1 } else if fits == false { misaligned += 1 }
+  }
+
+  if aligned > misaligned { lot } else { none }
+}
+
+fn fit(column: Column, line: Line) -> Bool? { column.aligns(try column.cell(line)) }
+
+// The lot number of a row whose cells were pushed out of line, as by a long supplier's name.
+fn Layout.lot_pushed_aside(self, line: Line) -> Word? {
+  if line.figures() < @least_figures { return none }
+
+  for word in line.words {
+    if word.span.end <= @marks.lot.start { continue }
+    lot = undecorated(word)
+    if @lot_shapes.has(shape(lot.text)) { return lot }
+
+    // Only text that starts before the lot's column can have pushed it along.
+    if word.has_digit() or line.words[0].span.start >= @marks.lot.start { break }
+  }
+
+  none
+}
+
+// Leaves out what a program puts beside a lot number to point at it, as in >L-1001 or L-1001*.
+fn undecorated(cell: Word) -> Word {
+  chars = cell.text.char_list()
+  first = chars.find_where(is_alphanumeric) else return cell
+  last = chars.find_last_where(is_alphanumeric) else return cell
+  var text = ""
+  for char in chars[first..last + 1] { text.push_char(char) }
+
+  span = Span { start: cell.span.start + first, end: cell.span.end - (chars.size - 1 - last) }
+  Word { span, text }
+}
+
+fn is_alphanumeric(char: Char) -> Bool { char.is_digit() or unicode.is_letter(char) }
+
+// The shape of L-1001 is A-9999.
+fn shape(lot: Str) -> Text {
+  var pattern = ""
+  for char in lot.chars {
+    pattern.push_char(
+      if char.is_digit() { '9' } else if unicode.is_letter(char) { 'A' } else { char }
+    )
+  }
+
+  pattern
+}

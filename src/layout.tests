@@ -1,0 +1,85 @@
+import ./samples { layout_of, offers, offers_layout }
+
+fn Layout.describe(self, text: Str, width: Int = 80) -> Text {
+  row = @read(Line(text, width)) else return "not a lot"
+  match row.reading {
+    :offer(offer) => {
+      amounts = [offer.weight, offer.price].map(amount => amount.text().without_trailing_zeros())
+      "{row.lot}: {offer.grade} {amounts.join(" at ")}"
+    }
+    :flagged(flag) => "{row.lot}: {flag.describe()}"
+  }
+}
+
+fn among_offers(text: Str) -> Text { offers_layout().describe(text) }
+
+test among_offers {
+  "L-2001  Mar            16/20  99,250.00   104.25" => "L-2001: 16/20 99250 at 104.25"
+  "L-2001* Mar            16/20       1.00     4.25" => "L-2001: 16/20 1 at 4.25"
+  ">L-2001 Mar            16/20       1.00     4.25" => "L-2001: 16/20 1 at 4.25"
+  "77B     Mar            U8          1.00     4.25" => "77B: U8 1 at 4.25"
+  "L-2001  Mar            16/20  *********     4.25" => "L-2001: weight is clipped"
+  "L-2001  Mar            16/20     250.00     CALL" => "L-2001: price is unreadable"
+  "L-2001  Mar            16/20   1.250,00     4,25" => "L-2001: weight is unreadable"
+  "L-2001  Mar            16/20     250.00"       => "L-2001: price is blank"
+  "L-2001  Mar            16/20"                  => "L-2001: weight is blank"
+  "L-2001  Mar                      250.00     4.25" => "L-2001: size grade is blank"
+  "L-200…  Mar            16/20     250.00     4.25" => "L-200…: lot number is clipped"
+  "******  Mar            16/20     250.00     4.25" => "******: lot number is clipped"
+  "2 lots                 21/25   2,000.00     4.33" => "2 lots: lot number is unreadable"
+
+  "L-2001  Mariscos del Golfo  16/20     250.00     4.25" => "L-2001: weight is misaligned"
+
+  "DAILY OFFERS 2027-01-08                 Page 1 of 3" => "not a lot"
+  "LOT     SUPPLIER       GRADE     WEIGHT    PRICE" => "not a lot"
+  "------  -------------  -----  ---------  -------" => "not a lot"
+  "************************************************" => "not a lot"
+  "TOTAL                  21/25   2,000.00     4.33" => "not a lot"
+  "F1=Help F3=Exit F7=Back F8=Forward F12=Cancel" => "not a lot"
+  "Lot L-1001 came on 2027-01-07 in 25 boxes of 50" => "not a lot"
+  "L-1001"                                        => "not a lot"
+}
+
+test "a row that's cut off anywhere is never an offer" {
+  row = "L-2001  Mar            16/20   1,250.00    14.25"
+  kept = each(1..row.size)
+  read = offers_layout().read(Line(row[..kept], each(kept, 80)))
+  expect read?.reading is not some(:offer(_))
+}
+
+test "a number at the screen's edge may go on beyond it" {
+  row = "L-2001  Mar            16/20   1,250.00    14.25"
+  expect offers_layout().describe(row, row.size) == "L-2001: price is clipped"
+  expect offers_layout().describe(row[..40], 40) == "L-2001: price is clipped"
+  expect offers_layout().describe(row, row.size + 1) == "L-2001: 16/20 1250 at 14.25"
+}
+
+test "a number that runs into the next column isn't read as one with it" {
+  marked = layout_of("101 U15  40  850 4.25\n102 U15  12  900 3.80", [0, 3, 4, 1])
+  expect marked.describe("103 U15  4012500 4.25") == "103: weight is misaligned"
+}
+
+test "columns may be in any order, with rules between them and spaces in numbers" {
+  text = """
+    | 4,25 | 21/25 | Mar  |  1 250,00 |  981 |
+    | 3,80 | U15   | Gulf |    800,50 | 1002 |
+    """
+
+  marked = layout_of(text, [4, 3, 0, 1], Separators { thousands: :space, decimal: :comma })
+  expect marked.describe("|14,25 | U8    | Mar  |112 000,10 |    7 |") == "7: U8 112000.1 at 14.25"
+  expect marked.describe("| 4,25 | U8    | Delta |    800,50 | 1003 |")
+    == "1003: weight is misaligned"
+}
+
+test "columns that don't hold what they're marked as are refused" {
+  expect layout_of(offers, [1, 3, 4, 2]) fails WrongColumn { field: :lot }
+  expect layout_of(offers, [0, 3, 2, 4]) fails WrongColumn { field: :price }
+
+  european = Separators { thousands: :point, decimal: :comma }
+  expect layout_of(offers, [0, 3, 4, 2], european) fails WrongColumn { field: :weight }
+}
+
+test "any line can be read" (before: Text, after: Text, width: u8) {
+  line = Line("{before}L-2001  Mar            16/20 {after}", width)
+  if offers_layout().read(line) is some(row) { expect row.text == line.text }
+}
