@@ -8,7 +8,7 @@ import ./rows { Fault, Field, Flag, Offer, Reading, Row }
 
 pub data Marks { lot: Span, weight: Span, price: Span, grade: Span }
 
-fn Marks.spans(self) -> [Span; 4] { [@lot, @weight, @price, @grade] }
+pub fn Marks.spans(self) -> [Span; 4] { [@lot, @weight, @price, @grade] }
 
 // From the first marked column to the last.
 pub fn Marks.extent(self) -> Span {

@@ -2,8 +2,8 @@
 import ./rows { Offer, Row }
 import ./totals { Change, Totals }
 
-// `earlier` is the row as it was before its values last changed.
-pub data Lot { row: Row, earlier: Row? = none, is_excluded: Bool = false }
+// `readable` is the lot's last row that wasn't flagged, and `earlier` the last with other values.
+pub data Lot { row: Row, readable: Row? = none, earlier: Row? = none, is_excluded: Bool = false }
 
 // The lots that a figure covers.
 pub type Scope = all | grade(Text)
@@ -86,10 +86,11 @@ pub fn Ledger.record(edit self, row: Row) {
   claim if (old @lots).has(row.lot) { @lots.size == (old @lots).size }
   claim @lots[row.lot].is_excluded == ((old @lots).get(row.lot)?.is_excluded else false)
 
-  var lot = Lot { row }
-  if @lots.get(row.lot) is some(known) {
-    lot.is_excluded = known.is_excluded
-    lot.earlier = if known.row.reading == row.reading { known.earlier } else { known.row }
+  var lot = @lots.get(row.lot) else Lot { row }
+  lot.row = row
+  if row.reading is :offer(_) {
+    if lot.readable is some(last) and last.reading != row.reading { lot.earlier = last }
+    lot.readable = row
   }
 
   @put(row.lot, lot)
@@ -105,8 +106,8 @@ pub fn Ledger.set_excluded(edit self, number: Str, is_excluded: Bool) {
   @put(number, Lot { ..@lots[number], is_excluded })
 }
 
-fn Ledger.put(edit self, number: Str, lot: Lot) {
-  claim @lots.get(number) == lot
+fn Ledger.put(edit self, number: Str, take lot: Lot) {
+  claim @lots.get(number) == old lot
   claim every other: Text {
     other == number or @lots.get(other) == (old @lots).get(other)
   }

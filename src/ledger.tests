@@ -29,6 +29,15 @@ test "a changed lot keeps its earlier row, however often it's seen again" {
   expect ledger.grades() == ["26/30"]
 }
 
+test "a lot that was only flagged for a while hasn't changed" {
+  var ledger = Ledger()
+  for row in [offered("1", "U15", 100, 4), clipped("1"), offered("1", "U15", 100, 4)] {
+    ledger.record(row)
+  }
+
+  expect ledger.lots["1"].earlier is none
+}
+
 test "the largest amounts add up exactly" {
   var ledger = Ledger()
   for lot in 0..10 {

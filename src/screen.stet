@@ -6,8 +6,16 @@ import ./escapes { Command, Scanner, is_control }
 import ./lines { Line, Span }
 
 // One stay of the cursor in a row that it changed. `before` and `after` are the row's text.
-// `drawn` runs from where the first change began to where the last one ended.
-pub data Visit { row: Int, before: Text, after: Text = "", drawn: Span, ends_line: Bool = false }
+// `drawn` runs from where the first change began to where the last one ended. `next` is where the
+// cursor jumped to, if that's how it left.
+pub data Visit {
+  row: Int,
+  before: Text,
+  after: Text = "",
+  drawn: Span,
+  ends_line: Bool = false,
+  next: Cursor? = none,
+}
 
 pub type Event = left(Visit) | wiped(from_row: Int)
 
@@ -51,6 +59,9 @@ pub fn Screen.open_visit(self) -> Visit? {
   visit = try @visit
   Visit { ..visit, after: @text(visit.row) }
 }
+
+// Ends that visit early. Any more drawing in the row begins another.
+pub fn Screen.end_visit(edit self) { @visit = none }
 
 pub fn Screen.resize(edit self, columns: tui.Dimension, rows: tui.Dimension) {
   if (columns, rows) == (@pane.columns, @pane.rows) { return }
@@ -155,7 +166,9 @@ fn Screen.obey(edit self, command: Command, bytes: [u8]) {
       if command is :sets_origin { @has_set_origin = true }
       if command is :rings_bell { @effects.rings_bell = true }
       @apply(bytes)
-      if @visit?.row != @cursor.row and @open_visit() is some(visit) { @leave(visit) }
+      if @visit?.row != @cursor.row and @open_visit() is some(visit) {
+        @leave(Visit { ..visit, next: @cursor })
+      }
     }
   }
 }

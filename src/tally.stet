@@ -1,0 +1,202 @@
+// Decides when a row is fully drawn, and records it then.
+//
+// A row that's written from end to end counts at once. But many programs redraw only the characters
+// that differ, or one column at a time, and meanwhile a row may show one lot's number beside
+// another's price. Such a row is a draft until the drawing pauses or the row is drawn over again.
+import ./layout { Layout }
+import ./ledger { Ledger }
+import ./lines { Line, Span }
+import ./rows { Row }
+import ./screen { Cursor, Event, Screen, Visit }
+
+// `pieces` are the parts of the row that have been drawn, and `visit` drew the last of them.
+// `serial` numbers the rows in the order that they were drawn.
+data Draft { row: Row, pieces: List<Span>, visit: Visit, time: MonotonicTime, serial: Int = 0 }
+
+// A screen row and its text. While a page is being replaced, one lot may be in two places.
+type Place = (Int, Text)
+
+fn Draft.place(self) -> Place { (@visit.row, @visit.after) }
+
+fn Draft.stop(self) -> Cursor { Cursor { row: @visit.row, column: @visit.drawn.end } }
+
+// A draft waits at most this many pauses' worth of time for a program that never pauses.
+const max_pauses = 10
+
+// `open` is the row that the cursor is still in. `recorded` has the serial of each lot's row in the
+// ledger, for as long as an older draft might replace it.
+pub type Tally {
+  pub readonly layout: Layout,
+  pub ledger: Ledger = Ledger(),
+  pause: Duration,
+  drafts: Map<Place, Draft> = Map(),
+  open: Draft? = none,
+  recorded: Map<Text, Int> = Map(),
+  last_serial: Int = 0,
+  last_place: Place? = none,
+  last_drawn: MonotonicTime,
+}
+
+// Starts with the rows that are on the screen already.
+pub fn Tally.new(take marked: Layout, shown: Screen, pause: Duration, now: MonotonicTime) -> Tally {
+  var tally = Tally { layout: marked, pause, last_drawn: now }
+  open_row = shown.open_visit()?.row
+  for number, line in shown.lines() {
+    if number != open_row and tally.layout.read(line) is some(row) { tally.ledger.record(row) }
+  }
+
+  tally.observe([], shown, now)
+  tally
+}
+
+// `shown` is the screen after those events.
+pub fn Tally.observe(edit self, events: [Event], shown: Screen, now: MonotonicTime) {
+  for event in events {
+    match event {
+      :left(visit) => @finish_visit(visit, shown.pane.columns, now)
+      :wiped(from_row) => @drop_abandoned(from_row)
+    }
+  }
+
+  visit = shown.open_visit()
+  if visit != @open?.visit {
+    @open = if visit is some(open) { @draft_of(open, shown.pane.columns, now) } else { none }
+  }
+}
+
+fn Tally.draft_of(self, visit: Visit, width: Int, now: MonotonicTime) -> Draft? {
+  Draft { row: try @layout.read(Line(visit.after, width)), pieces: [visit.drawn], visit, time: now }
+}
+
+fn Tally.finish_visit(edit self, visit: Visit, width: Int, now: MonotonicTime) {
+  // The program has moved on from the last row, unless it comes straight back, as from a clock.
+  if @last_place is some(place) and @drafts.get(place)?.stop() != visit.next { @last_place = none }
+
+  earlier_pieces = @close_draft_under(visit, width)
+  var draft = @draft_of(visit, width, now) else return
+  @last_serial += 1
+  @last_place = draft.place()
+  @last_drawn = now
+  draft.serial = @last_serial
+
+  extent = @layout.marks.extent()
+  if visit.drawn.start <= extent.start and visit.drawn.end >= extent.end { return @record(draft) }
+
+  // A row's first pieces may be drawn before there's enough of it to be known for a lot's.
+  before = Line(visit.before, width)
+  if @layout.read(before) is none { draft.pieces.append(before.words.map(word => word.span)) }
+
+  draft.pieces.append(earlier_pieces)
+  @drafts[draft.place()] = draft
+}
+
+// If the visit drew over a draft, or erased it, the program had finished it, so it counts. If it
+// drew elsewhere in the row, the draft was only half of a row, and this returns its pieces.
+fn Tally.close_draft_under(edit self, visit: Visit, width: Int) -> List<Span> {
+  draft = @drafts.swap_remove((visit.row, visit.before)) else return []
+  is_offer = draft.row.reading is :offer(_)
+  is_replaced = not draft.is_continued_by(visit, width)
+    or (visit.after.is_empty() and is_offer and @is_complete(draft))
+  if not is_replaced { return draft.pieces }
+
+  if is_offer or @reaches_end(draft.visit) { @record(draft) }
+  []
+}
+
+// A program that draws a row in several visits either goes on from where it stopped, or draws whole
+// fields. One that sends only the characters that differ does all of a row in one visit.
+fn Draft.is_continued_by(self, visit: Visit, width: Int) -> Bool {
+  if @pieces.any(piece => piece.overlaps(visit.drawn)) { return false }
+  visit.drawn.start == @visit.drawn.end
+    or not (splits_word(@visit, width) or splits_word(visit, width))
+}
+
+fn splits_word(visit: Visit, width: Int) -> Bool {
+  Line(visit.after, width).words.any(word => {
+    [visit.drawn.start, visit.drawn.end].any(column => word.span.start < column < word.span.end)
+  })
+}
+
+// A program that stops partway along a row, and then clears the screen, has given up on that row.
+fn Tally.drop_abandoned(edit self, from_row: Int) {
+  place = @last_place else return
+  draft = @drafts.get(place) else return
+  if draft.visit.row >= from_row and not @is_complete(draft) { @drafts.swap_remove(place) }
+}
+
+fn Tally.record(edit self, draft: Draft) {
+  if @recorded.get(draft.row.lot) is some(serial) and serial > draft.serial { return }
+  @ledger.record(draft.row)
+  if not @drafts.is_empty() { @recorded[draft.row.lot] = draft.serial }
+}
+
+fn Tally.reaches_end(self, visit: Visit) -> Bool {
+  visit.ends_line or visit.drawn.end >= @layout.marks.extent().end
+}
+
+// Whether the drawing stopped after every field, at the row's end, or at the end of a new value for
+// the same lot.
+fn Tally.is_complete(self, draft: Draft) -> Bool {
+  drawn = draft.visit.drawn
+  has_every_field = @layout.marks.spans()
+    .all(span => draft.pieces.any(piece => piece.start < span.end <= piece.end))
+  if has_every_field or @reaches_end(draft.visit) { return true }
+
+  drawn.start > @layout.marks.lot.end
+    and draft.row.reading is :offer(_)
+    and Line(draft.row.text, drawn.end).words.any(word => word.span.end == drawn.end)
+}
+
+// Whether the program may have stalled partway along this row, with its cursor still there.
+fn Tally.is_stalled(self, draft: Draft, shown: Screen) -> Bool {
+  cursor = shown.cursor
+  if cursor.row != draft.visit.row or @is_complete(draft) { return false }
+  cursor.column == (@open?.visit else draft.visit).drawn.end
+}
+
+// The screen row that the program has stalled in, if any.
+pub fn Tally.stalled_row(self, shown: Screen) -> Int? {
+  has_stalled = (@open is some(open) and @is_stalled(open, shown))
+    or @drafts.any((_, draft) => @is_stalled(draft, shown))
+  if has_stalled { shown.cursor.row } else { none }
+}
+
+// When the draft counts if nothing more is drawn. That's never, if the program has stalled in it.
+fn Tally.due(self, draft: Draft, shown: Screen) -> MonotonicTime? {
+  if @is_stalled(draft, shown) { return none }
+  min(max(draft.time, @last_drawn) + @pause, draft.time + @pause * max_pauses)
+}
+
+// When to call `settle`.
+pub fn Tally.deadline(self, shown: Screen) -> MonotonicTime? {
+  var times = @drafts.filter_map((_, draft) => @due(draft, shown))
+  if @open is some(open) and @due(open, shown) is some(time) { times.push(time) }
+  times.min()
+}
+
+// Records the drafts that are due by `now`.
+pub fn Tally.settle(edit self, edit shown: Screen, now: MonotonicTime) {
+  if @open is some(open) and @is_due(open, shown, now) {
+    @finish_visit(copy open.visit, shown.pane.columns, open.time)
+    @open = none
+    shown.end_visit()
+  }
+
+  var ready = @drafts.values().filter(draft => @is_due(draft, shown, now))
+  ready.sort_by(draft => draft.serial)
+  for draft in ready {
+    @drafts.swap_remove(draft.place())
+    @record(draft)
+  }
+
+  if @drafts.is_empty() { @recorded.clear() }
+}
+
+fn Tally.is_due(self, draft: Draft, shown: Screen, now: MonotonicTime) -> Bool {
+  @due(draft, shown) is some(time) and time <= now
+}
+
+// Records the drafts without waiting for a pause, as when the program has ended.
+pub fn Tally.flush(edit self, edit shown: Screen, now: MonotonicTime) {
+  @settle(edit shown, now + @pause)
+}

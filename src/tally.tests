@@ -1,0 +1,172 @@
+import ./samples { offers, offers_layout }
+
+// The sample screen, with its columns marked. Its lots are on rows 4 to 7, counting from 1.
+type Desk { shown: Screen, tally: Tally, now: MonotonicTime }
+
+fn Desk.new() -> Desk {
+  var shown = Screen(80, 10)
+  _ = shown.push("{offers}\n".replace("\n", "\r\n"))
+  now = Clock.monotonic()
+  Desk { tally: Tally(offers_layout(), shown, 250ms, now), shown, now }
+}
+
+// A ^ stands for Escape.
+fn Desk.draw(edit self, output: Str, then_wait: Duration = 0s) {
+  effects = @shown.push(output.replace("^", "\u{1b}"))
+  @tally.observe(effects.events, @shown, @now)
+  @now += then_wait
+  @tally.settle(edit @shown, @now)
+}
+
+fn Desk.row(self, lot: Str) -> Text? { @tally.ledger.lots.get(lot)?.row.text }
+fn Desk.is_unchanged(self) -> Bool { @tally.ledger.lots == Desk().tally.ledger.lots }
+
+const other_row = "L-2007  Mar            16/20   9,975.00     6.50"
+
+test "a row that the program stalls in changes nothing until it's finished" {
+  var desk = Desk()
+  cut = each(0..other_row.size)
+  desk.draw("^[4H{each("", "^[K")}{other_row[..cut]}", 1h)
+  expect desk.is_unchanged()
+
+  // A clock in the corner borrows the cursor meanwhile.
+  if each(false, true) { desk.draw("^7^[1;70H09:41^8", 1h) }
+  expect desk.is_unchanged() and desk.tally.deadline(desk.shown) is none
+
+  desk.draw(other_row[cut..], 1s)
+  expect desk.row("L-2007") == other_row and desk.tally.ledger.lots.size == 5
+  expect desk.row("L-1001") == Desk().row("L-1001")
+}
+
+test "a row that the program gives up on changes nothing" {
+  var desk = Desk()
+  desk.draw("^[4H{each("", "^[K")}{other_row[..each(0..other_row.size)]}", each(0s, 1h))
+  desk.draw(each("^[H^[2J", "^[H^[J", "^c", ""), 1h)
+  desk.tally.flush(edit desk.shown, desk.now)
+  expect desk.is_unchanged()
+}
+
+test "a value that's changed in place counts, wherever the cursor is left" {
+  var desk = Desk()
+  desk.draw(each("^[5;34H950.50", "^[5;34H95^[10H", "^[5;34H95\r", "^[5;34H95^[5;45H"), 250ms)
+  expect desk.row("L-1002") == "L-1002  Gulf Pride     26/30     950.50     3.80"
+}
+
+test "a change that stops inside a number is pointed out" {
+  var desk = Desk()
+  desk.draw("^[5;34H9", 1h)
+  expect desk.is_unchanged() and desk.tally.stalled_row(desk.shown) == 4
+}
+
+test "a price that's erased is flagged, but not a row that's erased a field at a time" {
+  var desk = Desk()
+  desk.draw("^[5;45H    ^[6;45H    ^[5;30H^[10X^[6;30H^[10X^[5H^[28X^[6H^[28X^[10H", 1s)
+  expect desk.is_unchanged()
+
+  desk.draw("^[4;45H^[K^[10H", 1s)
+  expect desk.tally.ledger.lots["L-1001"].row.reading is :flagged(_)
+}
+
+test "a row that's drawn in pieces counts, even if it's erased at once" {
+  var desk = Desk()
+  desk.draw("^[9H{other_row[..23]}^[1H^[9;24H{other_row[23..]}^[1H^[9H^[K^[1H")
+  expect desk.row("L-2007") == other_row
+}
+
+test "a row that's drawn from right to left isn't taken for an abandoned one" {
+  var desk = Desk()
+  desk.draw("^[4;24H{other_row[23..]}^[1H^[4H{other_row[..23]}^[2J", 1s)
+  expect desk.row("L-2007") == other_row and desk.row("L-1001") == Desk().row("L-1001")
+}
+
+test "an old row that comes back into view isn't taken for a new one" {
+  var desk = Desk()
+  newer = "L-1004  Delta          21/25     750.00     4.95"
+  desk.draw("^[?1049h^[H{newer}\r\n^[?1049l", 1s)
+  expect desk.row("L-1004") == newer
+}
+
+test "a program that never pauses is still counted" {
+  var desk = Desk()
+  desk.draw("^[5;34H9^[10H")
+  for tick in 0..30 { desk.draw("^[4;48H{tick % 10}^[10H", 100ms) }
+  expect desk.row("L-1002") == "L-1002  Gulf Pride     26/30     900.50     3.80"
+}
+
+// The ways that a program may draw a page of three rows over the last one.
+type Method = scrolling | clearing | overwriting | differences | columns | columns_backward
+type Few = Int where 0 <= it < 4
+data Page { method: Method, first_lot: Few, prices: [Few; 3], has_pause: Bool }
+
+fn paint(method: Method, before: [Text], after: [Text]) -> Text {
+  var output: Text = if method is :clearing { "^[2J" } else { "" }
+  var fields = [(0, 23), (23, 30), (30, 40), (40, 48)]
+  if method is :columns_backward { fields.reverse() }
+
+  match method {
+    :scrolling => output.add("^[1;3r^[3H{after.map(row => "\r\n{row}").join("")}^[r")
+    :clearing | :overwriting => for at, row in after { output.add("^[{at + 1}H{row}") }
+    :differences => for at, row in after {
+      for column in 0..row.size {
+        if before[at].get(column) != row[column] {
+          output.add("^[{at + 1};{column + 1}H{Char(row[column])}")
+        }
+      }
+    }
+    :columns | :columns_backward => for (start, end) in fields {
+      for at, row in after { output.add("^[{at + 1};{start + 1}H{row[start..end]}") }
+    }
+  }
+
+  "{output}^[10HReady"
+}
+
+fn expect_last_rows(pages: [Page]) {
+  var desk = Desk(), before: List<Text> = ["", "", ""]
+  var latest =
+    Map.of_pairs(desk.tally.ledger.lots.map((number, lot) => (copy number, copy lot.row.text)))
+  desk.draw("^[2J")
+  for page in pages {
+    after = List.filled_by(3, at => {
+      "L-200{page.first_lot + at}  Mar            16/20   1,250.00     {page.prices[at]}.50"
+    })
+
+    for row in after { latest[row[..6]] = row }
+    desk.draw(paint(page.method, before, after), if page.has_pause { 1s } else { 0s })
+    before = after
+  }
+
+  desk.draw("", 1s)
+  expect desk.tally.ledger.lots.size == latest.size
+  for number, row in latest { expect desk.row(number) == row }
+}
+
+test "each lot ends at its last row, however the pages are drawn" (pages: List<Page>) {
+  expect_last_rows(pages)
+}
+
+test "the fields that are drawn before a lot's number belong to its page" {
+  method = Method.columns_backward
+  expect_last_rows([
+    Page { method, first_lot: 0, prices: [0, 0, 0], has_pause: false },
+    Page { method, first_lot: 3, prices: [1, 1, 1], has_pause: false },
+  ])
+}
+
+test "a lot may be on two rows while a page is replaced" {
+  method = Method.columns_backward
+  expect_last_rows([
+    Page { method, first_lot: 0, prices: [0, 0, 0], has_pause: false },
+    Page { method, first_lot: 1, prices: [0, 0, 1], has_pause: false },
+    Page { method: :clearing, first_lot: 0, prices: [0, 0, 0], has_pause: false },
+  ])
+}
+
+test "a price that changes just before the page turns isn't lost" {
+  method = Method.differences
+  expect_last_rows([
+    Page { method, first_lot: 1, prices: [0, 0, 0], has_pause: true },
+    Page { method, first_lot: 1, prices: [0, 0, 1], has_pause: false },
+    Page { method: each(Method.all), first_lot: 0, prices: [0, 0, 1], has_pause: false },
+  ])
+}
