@@ -1,0 +1,52 @@
+import exec { Script, ScriptStep }
+import extra/tui
+import server/scenarios { HostProcess, becomes_true, run_command, start_command }
+
+with scenarios
+
+fn shows(process: HostProcess, expected: Str) -> Bool {
+  becomes_true(1s, () => {
+    var pane = tui.Pane.new(120, 24, 0)
+    _ = pane.push(process.terminal_output().bytes)
+    pane.frame(0).text().contains(expected)
+  })
+}
+
+fn start(arguments: Str, take steps: List<ScriptStep>) -> HostProcess {
+  Exec.register("offers", Script { steps, code: 3 })
+  start_command(arguments, has_terminal: true)
+}
+
+test "the program gets its arguments and keys, and its exit code is ours" {
+  scenarios.run(main, autostart: false, () => {
+    process =
+      start("offers --today", [:stdout("\u{1b}[?1hName?"), :read_until("\r"), :stdout(" Bye")])
+    expect shows(process, "Name?")
+
+    process.type_text("é\u{3}\u{1b}[A\u{1b}")
+    expect becomes_true(1s, () => Exec.stdin_of(0) == "é\u{3}\u{1b}OA\u{1b}")
+
+    process.type_text("\r")
+    expect process.wait_for_exit(1s) == 3
+    expect Exec.calls == [["offers", "--today"]]
+    expect process.stdout().trim_end().ends_with("Name? Bye")
+  })
+}
+
+test "the program is hung up on when the relay is stopped" {
+  scenarios.run(main, autostart: false, () => {
+    process = start("offers", [:stdout("Ready"), :sleep(1h)])
+    expect shows(process, "Ready")
+
+    process.signal(:term)
+    expect process.wait_for_exit(5s) == 143
+    expect Exec.signals.first() == :hup
+  })
+}
+
+test "nothing is started without a terminal" {
+  scenarios.run(main, autostart: false, () => {
+    expect run_command("offers").exit_code == 125
+    expect Exec.calls.is_empty()
+  })
+}
