@@ -15,6 +15,17 @@ spec fn counts(lot: Lot, scope: Scope) -> Bool {
     and (scope is :all or scope == :grade(offer.grade))
 }
 
+pub fn Lot.counts_in(self, scope: Scope) -> Bool {
+  claim result == counts(self, scope)
+
+  :offer(offer) = @row.reading else return false
+  if @is_excluded { return false }
+  match scope {
+    :all => true
+    :grade(grade) => grade == offer.grade
+  }
+}
+
 spec fn count_in(lot: Lot, scope: Scope) -> Int {
   if counts(lot, scope) { 1 } else { 0 }
 }

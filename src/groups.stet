@@ -1,0 +1,57 @@
+// The panel's figures, and the lots that are behind each of them.
+import ./ledger { Ledger, Lot, Scope }
+
+pub type Group = counted(Scope) | changed | flagged | excluded
+
+pub fn Group.title(self) -> Str {
+  match self {
+    :counted(:all) => "All"
+    :counted(:grade(grade)) => grade
+    :changed => "Changed"
+    :flagged => "Flagged"
+    :excluded => "Excluded"
+  }
+}
+
+pub fn Group.has(self, lot: Lot) -> Bool {
+  match self {
+    :counted(scope) => lot.counts_in(scope)
+    :changed => lot.earlier is not none
+    :flagged => lot.row.reading is :flagged(_)
+    :excluded => lot.is_excluded
+  }
+}
+
+// Returns the positions of the group's lots in the ledger.
+pub fn Group.members(self, book: Ledger) -> List<Int> {
+  claim every at: Int {
+    result.has(at) == (0 <= at < book.lots.size and @has(book.lots.value_at(at)))
+  }
+
+  claim every at in 1..result.size { result[at - 1] < result[at] }
+
+  var found = List<Int>()
+  for at in 0..book.lots.size {
+    if @has(book.lots.value_at(at)) { found.push(at) }
+  }
+
+  found
+}
+
+// The groups, in the order that the panel lists them.
+pub fn listed(book: Ledger) -> List<Group> {
+  var groups: List<Group> = [:counted(:all)]
+  for grade in book.grades().sorted_by(grade => (shrimp_count(grade), grade[..])) {
+    groups.push(:counted(:grade(grade)))
+  }
+
+  groups + [:changed, :flagged, :excluded]
+}
+
+// A grade's first number is how many shrimp make a pound, so U15 comes before 16/20.
+fn shrimp_count(grade: Str) -> u64 {
+  start = grade.bytes.find_in(digits) else return 0
+  grade[start..grade.bytes.skip(start, digits)].to_u64() else u64.max_value()
+}
+
+const digits = ascii_set("0123456789")

@@ -1,0 +1,105 @@
+// The side panel of totals.
+import extra/tui { Frame, Style }
+import ./groups { Group }
+import ./ledger { Ledger }
+import ./numbers { Separators, amount_places }
+import ./totals { Totals, average_places, cost_places }
+
+pub const panel_width = 37
+
+pub data Figures { lots: Text, weight: Text, average: Text, cost: Text }
+
+pub fn Figures.of(sums: Totals, separators: Separators) -> Figures {
+  average =
+    sums.average_price().map(price => separators.write(price, average_places, average_places))
+  Figures {
+    lots: "{sums.lots}",
+    weight: separators.write(sums.weight, amount_places),
+    average: average else "-",
+    cost: separators.write(sums.cost, cost_places),
+  }
+}
+
+// The columns that the figures end at.
+const lots_end = 12
+const weight_end = 26
+
+// Sets each figure to end at its column. One that has no room there goes on the next line, and one
+// that's wider than the panel goes on over several, because a figure must never be cut short.
+fn tabulate(title: Str, figures: [(Text, Int)]) -> List<Text> {
+  var lines = List<Text>(), line = tui.truncate(title, panel_width)
+  for (figure, end) in figures {
+    if tui.display_width(line) + 1 + figure.size > panel_width {
+      lines.push(replace(edit line, ""))
+    }
+
+    gap = max(end - figure.size - tui.display_width(line), 1)
+    line.add(" ".repeat(gap) + figure)
+    while tui.display_width(line) > panel_width {
+      lines.push("{line[..panel_width - 1]}\\")
+      line = copy line[panel_width - 1..]
+    }
+  }
+
+  lines + [line]
+}
+
+fn headings() -> List<Text> {
+  tabulate("Grade", [("Lots", lots_end), ("Weight", weight_end), ("Avg price", panel_width)])
+}
+
+fn group_lines(group: Group, book: Ledger, separators: Separators) -> List<Text> {
+  :counted(scope) = group else return tabulate(group.title(), [
+    ("{book.lots.count((_, lot) => group.has(lot))}", lots_end),
+  ])
+
+  Figures { lots, weight, average, cost } = Figures.of(book.totals(scope), separators)
+  lines = tabulate(group.title(), [(lots, lots_end), (weight, weight_end), (average, panel_width)])
+  if scope is :all { lines + tabulate("  cost", [(cost, panel_width)]) } else { lines }
+}
+
+// All of the panel's figures, as plain text.
+pub fn report(book: Ledger, separators: Separators) -> Text {
+  (headings() + groups.listed(book).flat_map(group => group_lines(group, book, separators))).join(
+    "\n"
+  )
+}
+
+// The main figures in a line, for a window that's too narrow for the panel.
+pub fn summary(book: Ledger, separators: Separators) -> Text {
+  figures = Figures.of(book.totals(:all), separators)
+  flagged = book.lots.count((_, lot) => Group.flagged.has(lot))
+  "Lots {figures.lots}  Flagged {flagged}  Weight {figures.weight}  Avg {figures.average}"
+}
+
+// `selected` is none while the buyer's keys go to the program.
+pub fn draw(book: Ledger, separators: Separators, selected: Group?, height: Int) -> Frame {
+  var sums = List<(Text, Style)>(), counts = List<(Text, Style)>(), selected_end = 0
+  for group in groups.listed(book) {
+    is_warning = group is :flagged and book.lots.any((_, lot) => group.has(lot))
+    style = Style {
+      reverse: selected == group,
+      bold: is_warning or group is :counted(:all),
+      color: if is_warning { :red } else { :usual },
+    }
+
+    lines = group_lines(group, book, separators).map(line => (copy line, style))
+    if group is :counted(_) { sums.append(lines) } else { counts.append(lines) }
+    if selected == group { selected_end = sums.size }
+  }
+
+  // The counts of what's left out are always in view, and the grades scroll above them.
+  room = max(height - counts.size - 2, 0)
+  first = max(selected_end - room, 0)
+  visible = sums[first..].first_items(room)
+
+  var frame = Frame.new((panel_width, height))
+  frame.put(0, 0, headings()[0], Style { underline: true })
+  for at, (line, style) in visible { frame.put(0, 1 + at, line, style) }
+  if visible.size < sums.size {
+    frame.put(0, 1 + visible.size, "… more grades", Style { dim: true })
+  }
+
+  for at, (line, style) in counts { frame.put(0, 2 + visible.size + at, line, style) }
+  frame
+}
