@@ -1,31 +1,88 @@
 // All of the relay's state, and what it does with output and keys. Nothing here uses a port.
-import extra/tui
+part view
+
+import extra/tui { Dimension, Frame, Keystroke, Style }
+import ./groups { Group }
+import ./lines { Line }
+import ./marking { Marking }
+import ./numbers { Separators }
+import ./panel { panel_width }
 import ./screen { Screen }
+import ./tally { Tally }
+
+// `program_width` is how many columns the purchasing program needs.
+pub data Config {
+  separators: Separators,
+  panel_key: Keystroke,
+  program_width: Dimension,
+  pause: Duration,
+}
+
+// Who has the keyboard. While the buyer is browsing, it's the program.
+type Mode = browsing | marking(Marking) | in_panel
 
 // Bytes that are waiting to be sent. `to_terminal` is apart from what's drawn.
 pub data Outbox { to_program: List<u8> = [], to_terminal: Text = "" }
 
-pub type App { pub readonly shown: Screen, outbox: Outbox = Outbox {} }
+pub data Window { columns: Dimension, rows: Dimension }
 
-pub fn App.new(columns: tui.Dimension, rows: tui.Dimension) -> App {
-  App { shown: Screen(columns, rows) }
+// `counter` is none until the columns have been marked.
+pub type App {
+  config: Config,
+  window: Window,
+  pub readonly shown: Screen,
+  counter: Tally? = none,
+  mode: Mode = :browsing,
+  selected: Group = :counted(:all),
+  outbox: Outbox = Outbox {},
 }
 
-pub fn App.resize(edit self, columns: tui.Dimension, rows: tui.Dimension) {
-  @shown.resize(columns, rows)
+pub fn App.new(config: Config, window: Window) -> App {
+  area = window.program_area(config)
+  App { config, window, shown: Screen(area.columns, area.rows) }
+}
+
+pub fn App.resize(edit self, window: Window, now: MonotonicTime) {
+  @flush(now)
+  @window = window
+  area = window.program_area(@config)
+  @shown.resize(area.columns, area.rows)
+  if edit @counter is some(counter) { counter.observe([], @shown, now) }
 }
 
 pub fn App.take_outbox(edit self) -> Outbox { replace(edit @outbox, Outbox {}) }
 
-pub fn App.handle_output(edit self, output: [u8]) {
+pub fn App.handle_output(edit self, output: [u8], now: MonotonicTime) {
   effects = @shown.push(output)
   @outbox.to_program.extend(effects.replies)
   if effects.rings_bell { @outbox.to_terminal = "\u{7}" }
+  if edit @counter is some(counter) { counter.observe(effects.events, @shown, now) }
+}
+
+// When to call `settle`.
+pub fn App.deadline(self) -> MonotonicTime? { (try @counter).deadline(@shown) }
+
+pub fn App.settle(edit self, now: MonotonicTime) {
+  if edit @counter is some(counter) { counter.settle(edit @shown, now) }
+}
+
+// Counts what has been drawn, without waiting for a pause.
+pub fn App.flush(edit self, now: MonotonicTime) {
+  if edit @counter is some(counter) { counter.flush(edit @shown, now) }
 }
 
 // `typed` is what the terminal sent for the event.
-pub fn App.handle_input(edit self, event: tui.Event, typed: [u8]) {
-  @outbox.to_program.extend(for_program(event, typed, @shown.pane))
+pub fn App.handle_input(edit self, event: tui.Event, typed: [u8], now: MonotonicTime) {
+  // A key that's meant for the panel can't place an order.
+  claim if old @mode is not :browsing { @outbox.to_program == old @outbox.to_program }
+
+  if Keystroke.from_event(event) == @config.panel_key {
+    @toggle_panel()
+  } else if @mode is :browsing {
+    @outbox.to_program.extend(for_program(event, typed, @shown.pane))
+  } else if event is :key(key, :plain) {
+    @handle_own_key(key, now)
+  }
 }
 
 // A key's escape sequence depends on the modes that the program has set. Other bytes go unchanged.
@@ -33,7 +90,46 @@ fn for_program(event: tui.Event, typed: [u8], pane: tui.Pane) -> List<u8> {
   if typed.is_empty() or typed[0] == 0x1b { pane.encode_event(event, 0, 0) } else { copy typed }
 }
 
-pub fn App.frame(self) -> tui.Frame { @shown.pane.frame(0) }
+fn App.toggle_panel(edit self) {
+  @mode = if @mode is not :browsing {
+    :browsing
+  } else if @counter is none {
+    :marking(Marking(@shown, @config.separators))
+  } else {
+    :in_panel
+  }
+}
 
-// What's printed at the end, when the relay's own screen has gone.
-pub fn App.parting_text(self) -> Text { @shown.pane.frame(0).text().trim_end() }
+fn App.handle_own_key(edit self, key: tui.Key, now: MonotonicTime) {
+  match @mode {
+    :browsing => {}
+    :marking(_) => @handle_marking_key(key, now)
+    :in_panel => @handle_panel_key(key)
+  }
+}
+
+fn App.handle_marking_key(edit self, key: tui.Key, now: MonotonicTime) {
+  if key is :escape {
+    @mode = :browsing
+  } else if edit @mode is :marking(marker) and marker.handle_key(key) is some(marked) {
+    @counter = Tally(marked, @shown, @config.pause, now)
+    @mode = :browsing
+  }
+}
+
+fn App.handle_panel_key(edit self, key: tui.Key) {
+  match key {
+    :up => @selected = @group_at(-1)
+    :down => @selected = @group_at(1)
+    :char('m') => @mode = :marking(Marking(@shown, @config.separators))
+    :escape => @mode = :browsing
+    else => {}
+  }
+}
+
+// Counts from the selected group, or from the first if that one's grade has no lots left.
+fn App.group_at(self, offset: Int) -> Group {
+  counter = @counter else panic("the panel only opens once the columns are marked")
+  listed = groups.listed(counter.ledger)
+  listed[((listed.find(@selected) else 0) + offset).floor_mod(listed.size)]
+}

@@ -3,28 +3,50 @@ import exec
 import io
 import sockets
 import terminal
-import ./app { App }
+import extra/tui { Keystroke }
+import ./app { App, Config, Window }
+import ./numbers { Point, Separators, Thousands }
 import ./relay { Relay, hangup_grace }
 
 // Runs a purchasing program, and adds up the lots that you scroll through.
 data Options {
+  decimal: Point = :point,  // the decimal separator
+  thousands: Thousands?,  // the thousands separator, if it isn't the other of point and comma
+  key: Keystroke = Keystroke { key: :char('t'), mods: :ctrl },  // the key that opens the panel
+  width: tui.Dimension = 80,  // how many columns the program needs
+  pause: Duration = 250ms,  // how long a silence means that the program has finished drawing
   program: cli.Setting,  // the purchasing program
-  arguments: cli.Rest,   // its own arguments
+  arguments: cli.Rest,  // its own arguments
+} where thousands?.symbol != decimal.symbol, "--thousands and --decimal have to differ"
+
+Options is cli.Cli {
+  decimal as "--decimal", thousands as "--thousands", program as "PROGRAM", arguments as "ARGUMENT"
 }
 
-Options is cli.Cli { program as "PROGRAM", arguments as "ARGUMENT" }
+fn Options.config(self) -> Config {
+  thousands: Thousands = @thousands else (if @decimal is :point { :comma } else { :point })
+  Config {
+    separators: Separators { thousands, decimal: @decimal },
+    panel_key: @key,
+    program_width: @width,
+    pause: @pause,
+  }
+}
+
+// The exit code for the relay's own failures. It's the one that env and timeout use.
+const relay_failed = 125
 
 fn main() -> u8 {
   options = cli.read<Options>("addup") catch e { return cli.report(e) }
   command = exec.any_program(options.program.setting(), options.arguments.texts())
-  run(command) catch e { io.report(125, "addup: {e}") }
+  run(command, options.config()) catch e { io.report(relay_failed, "addup: {e}") }
 }
 
-fn run(command: Command) -> u8 {
+fn run(command: Command, config: Config) -> u8 {
   var parting = ""
   (code, signal) = terminal.full_screen(hangup_grace + 2s, window => {
     (columns, rows) = window.size()
-    var state = App(columns, rows)
+    var state = App(config, Window { columns, rows })
     var link = Relay.start(command, state.shown.pane)
     ending = link.run(edit state, window) catch e {
       link.stop()
@@ -32,12 +54,13 @@ fn run(command: Command) -> u8 {
     }
 
     link.stop()
+    state.flush(Clock.monotonic())
     parting = state.parting_text()
     ending
   })
 
   if signal is some(kind) { Signals.exit_with_signal(kind) }
-  exit_code = code else return 125
+  exit_code = code else return relay_failed
   if not parting.is_empty() { Console.print(parting) }
   exit_code
 }

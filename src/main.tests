@@ -1,6 +1,7 @@
 import exec { Script, ScriptStep }
 import extra/tui
 import server/scenarios { HostProcess, becomes_true, run_command, start_command }
+import ./samples { marking_keys, offers, typed }
 
 with scenarios
 
@@ -48,5 +49,35 @@ test "nothing is started without a terminal" {
   scenarios.run(main, autostart: false, () => {
     expect run_command("offers").exit_code == 125
     expect Exec.calls.is_empty()
+  })
+}
+
+test "the panel follows the screen, and the totals are printed at the end" {
+  scenarios.run(main, autostart: false, () => {
+    process = start("offers", [
+      :stdout("{offers}\n".replace("\n", "\r\n")),
+      :read_until("n"),
+      :stdout("\u{1b}[5;34H9\u{1b}[9H"),
+      :read_until("q"),
+    ])
+
+    process.resize(120, 24)
+    expect shows(process, "TOTAL")
+    process.type_text(typed("T{marking_keys}"))
+    expect shows(process, "All        4     14,800.50     9.7897")
+
+    process.type_text("n")
+    expect shows(process, "All        4     14,900.50     9.7495")
+
+    process.type_text("q")
+    expect process.wait_for_exit(1s) == 3
+    expect Exec.stdin_of(0) == "nq"
+    expect process.stdout().trim_end().ends_with("Excluded   0")
+  })
+}
+
+test "the two separators can't be the same" {
+  scenarios.run(main, autostart: false, () => {
+    expect run_command("--thousands point offers").exit_code == 2
   })
 }

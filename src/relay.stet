@@ -7,7 +7,7 @@ import system
 import tasks
 import terminal
 import extra/tui
-import ./app { App }
+import ./app { App, Window }
 
 // The key of the only child.
 const program = 0
@@ -42,9 +42,7 @@ pub fn Relay.start(command: Command, pane: tui.Pane) -> Relay {
     ],
   })
 
-  if started is :not_runnable {
-    fail error.other("the program can't be found, or can't be run")
-  }
+  if started is :not_runnable { fail error.other("the program can't be run") }
 
   if started is :failed(cause) { fail error.other("the program didn't start: {cause}") }
 
@@ -81,7 +79,12 @@ pub fn Relay.run(edit self, edit state: App, window: terminal.Screen) -> u8? {
     }
 
     @handle_keys(edit state, now, has_new_bytes: input is :ok(_))
-    if @handle_program(edit state) is some(code) { return code }
+    if @handle_program(edit state, now) is some(code) { return code }
+    if state.deadline() is some(due) and due <= now {
+      state.settle(now)
+      @needs_frame = true
+    }
+
     if is_resized { @resize(edit state, window) }
   }
 
@@ -98,24 +101,23 @@ fn Relay.send(edit self, edit state: App) {
   if not outbox.to_program.is_empty() { _ = @running.send(program, outbox.to_program) }
 
   var output = copy outbox.to_terminal
-  now = Clock.monotonic()
-  if @needs_frame and now >= @last_frame + frame_interval {
+  if @needs_frame and Clock.monotonic() >= @last_frame + frame_interval {
     output.add(@display.draw(state.frame()))
-    (@last_frame, @needs_frame) = (now, false)
+    (@last_frame, @needs_frame) = (Clock.monotonic(), false)
   }
 
   if not output.is_empty() { io.write_stdout(output) }
 }
 
-fn Relay.time_to_wait(self, _state: App) -> Duration {
+fn Relay.time_to_wait(self, state: App) -> Duration {
   frame_due = if @needs_frame { some(@last_frame + frame_interval) } else { none }
-  due = [frame_due, @keys_due].filter_map(time => time).min() else return forever
+  due = [frame_due, @keys_due, state.deadline()].filter_map(time => time).min() else return forever
   max(due - Clock.monotonic(), 0s)
 }
 
 fn Relay.handle_keys(edit self, edit state: App, now: MonotonicTime, has_new_bytes: Bool) {
   while @keys.next_without_alt() is some(event) {
-    state.handle_input(event, @keys.last_bytes())
+    state.handle_input(event, @keys.last_bytes(), now)
     @needs_frame = true
   }
 
@@ -124,11 +126,11 @@ fn Relay.handle_keys(edit self, edit state: App, now: MonotonicTime, has_new_byt
   if has_new_bytes or timeout is none { @keys_due = timeout.map(time => now + time) }
 }
 
-fn Relay.handle_program(edit self, edit state: App) -> u8? {
+fn Relay.handle_program(edit self, edit state: App, now: MonotonicTime) -> u8? {
   while @running.next() is some(news) {
     @needs_frame = true
     match news {
-      :output(_, bytes) | :error(_, bytes) => state.handle_output(bytes)
+      :output(_, bytes) | :error(_, bytes) => state.handle_output(bytes, now)
       :writable(_) => {}
       :exited(_, ended) => return exit_code(ended.status)
     }
@@ -147,7 +149,7 @@ fn exit_code(status: exec.ExitStatus) -> u8 {
 
 fn Relay.resize(edit self, edit state: App, window: terminal.Screen) {
   (columns, rows) = window.size()
-  state.resize(columns, rows)
+  state.resize(Window { columns, rows }, Clock.monotonic())
 
   // This only fails if the program has gone, which the next round finds.
   _ = @running.resize(program, state.shown.pane.rows, state.shown.pane.columns)

@@ -30,3 +30,23 @@ pub fn layout_of(text: Str, marked: [Int; 4], separators: Separators = Separator
 pub fn offers_layout() -> Layout {
   layout_of(offers, [0, 3, 4, 2]) catch _ { panic("they fit") }
 }
+
+// What a terminal sends for keys written as: T for Ctrl-T, < > ^ v for arrows, ! for Enter and E
+// for Escape.
+pub fn typed(keys: Str) -> Text { keys.char_list().map(key_bytes).join("") }
+
+fn key_bytes(key: Char) -> Text {
+  match key {
+    'T' => "\u{14}"
+    '^' => "\u{1b}[A"
+    'v' => "\u{1b}[B"
+    '>' => "\u{1b}[C"
+    '<' => "\u{1b}[D"
+    '!' => "\r"
+    'E' => "\u{1b}"
+    else => "{key}"
+  }
+}
+
+// The keys that mark the columns of `offers`.
+pub const marking_keys = "!>>>!>!<<!"

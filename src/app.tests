@@ -1,0 +1,81 @@
+import ./samples { marking_keys, offers }
+
+fn App.showing_offers(columns: Dimension = 120, rows: Dimension = 24) -> App {
+  panel_key = Keystroke { key: :char('t'), mods: :ctrl }
+  config = Config { separators: Separators {}, panel_key, program_width: 80, pause: 250ms }
+  var state = App(config, Window { columns, rows })
+  state.print("{offers}\n")
+  state
+}
+
+fn App.marked() -> App {
+  var state = App.showing_offers()
+  state.press("T{marking_keys}")
+  state
+}
+
+fn App.print(edit self, text: Str) {
+  @handle_output(text.replace("\n", "\r\n"), Clock.monotonic())
+  @flush(Clock.monotonic())
+}
+
+fn App.press(edit self, keys: Str) {
+  var parser = tui.InputParser.new(1024)
+  parser.push(samples.typed(keys))
+  parser.flush()
+  while parser.next_without_alt() is some(event) {
+    @handle_input(event, parser.last_bytes(), Clock.monotonic())
+  }
+}
+
+fn App.shows(self, text: Str) -> Bool { @frame().text().contains(text) }
+
+// The marks in the margin, from the top down.
+fn App.margin(self) -> Text {
+  @frame().text().lines().map(line => "{line.char_list()[81]}").join("").replace("│", "")
+}
+
+test "the margin shows how each row stands" {
+  var state = App.marked()
+  expect state.margin() == "++++"
+
+  state.print("L-1004  Delta          21/25     750.00     4.95\n")
+  state.print("L-1005  Delta          21/25  *********     4.95\n")
+  expect state.margin() == "+++~*!"
+  expect state.shows("Changed    1") and state.shows("Flagged    1")
+}
+
+test "a narrow window leaves the program its 80 by 24" {
+  var state = App.showing_offers(80, each(24, 25))
+  expect (state.shown.pane.columns, state.shown.pane.rows) == (80, 24)
+
+  state.press("T{marking_keys}")
+  expect state.shows("Lots 4  Flagged 0  Weight 14,800.50") == (state.window.rows == 25)
+  expect not state.shows("Avg price")
+
+  state.press("T")
+  expect state.shows("Avg price")
+}
+
+test "marking that's canceled keeps the totals" {
+  var state = App.marked()
+  state.press("Tm!E")
+  expect state.shows("All        4") and state.take_outbox().to_program.is_empty()
+}
+
+type Action = key(u8) | print(Text) | resize(u8, u8)
+
+test "any keys, output and window sizes can be drawn" (is_marked: Bool, actions: List<Action>) {
+  var state = if is_marked { App.marked() } else { App.showing_offers() }
+  keys = "T!v^<>Emx+"
+  for action in actions {
+    match action {
+      :key(index) => state.press("{Char(keys[index % keys.size])}")
+      :print(text) => state.print(text)
+      :resize(columns, rows) =>
+        state.resize(Window { columns: Int(columns) + 1, rows: rows % 30 + 1 }, Clock.monotonic())
+    }
+
+    expect state.frame().columns == state.window.columns
+  }
+}

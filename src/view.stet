@@ -1,0 +1,126 @@
+// What the buyer sees.
+part of app
+
+// The panel never takes room that the program needs. In a narrow window it shrinks to a line below
+// the program, or is hidden, and covers the program's screen while it's open.
+type Placement = beside | below | hidden
+
+// The column between the program and the panel, and a space.
+const margin_width = 2
+const program_height = 24
+
+fn Window.placement(self, config: Config) -> Placement {
+  // The program gets a column to spare, since a number that touches the edge counts as clipped.
+  if @panel_start() > config.program_width {
+    :beside
+  } else if @rows > program_height {
+    :below
+  } else {
+    :hidden
+  }
+}
+
+fn Window.panel_start(self) -> Int { max(@columns - margin_width - panel_width, 0) }
+
+fn Window.program_area(self, config: Config) -> Window {
+  match @placement(config) {
+    :beside => Window { ..self, columns: @panel_start() }
+    :below => Window { ..self, rows: @rows - 1 }
+    :hidden => self
+  }
+}
+
+pub fn App.frame(self) -> Frame {
+  var frame = Frame.new((@window.columns, @window.rows))
+  if @mode is :marking(marker) {
+    marker.draw(edit frame)
+    return frame
+  }
+
+  program = @shown.pane.frame(0)
+  frame.put_frame(0, 0, program)
+  if @mode is :browsing { frame.cursor = program.cursor }
+
+  placement = @window.placement(@config)
+  if placement is :beside or @mode is :in_panel {
+    @draw_panel(edit frame)
+  } else if placement is :below {
+    frame.put(0, @window.rows - 1, tui.truncate(@summary(), @window.columns), Style {
+      reverse: true,
+    })
+  }
+
+  frame
+}
+
+fn App.summary(self) -> Text {
+  counter = @counter else return @hints()[0]
+  figures = panel.summary(counter.ledger, @config.separators)
+  if @warning() is some(warning) { "{warning}  {figures}" } else { figures }
+}
+
+fn App.warning(self) -> Text? {
+  counter = try @counter
+  if counter.stalled_row(@shown) is none { none } else { "Waiting for a half-drawn row" }
+}
+
+fn App.hints(self) -> List<Text> {
+  if @mode is :in_panel { return ["↑↓ choose  m mark afresh  Esc back"] }
+  ["{@config.panel_key}: {if @counter is none { "mark the columns" } else { "open the panel" }}"]
+}
+
+fn App.draw_panel(self, edit frame: Frame) {
+  var side = Frame.new((margin_width + panel_width, @window.rows))
+  for row in 0..side.rows { side.put(0, row, "│", Style { dim: true }) }
+
+  hints = @hints()
+  hints_top = side.rows - hints.size
+  for at, hint in hints {
+    side.put(margin_width, hints_top + at, hint, Style { dim: true })
+  }
+
+  if @warning() is some(warning) {
+    side.put(margin_width, hints_top - 1, warning, Style { color: :yellow })
+  }
+
+  if @counter is some(counter) {
+    selected = if @mode is :in_panel { some(@group_at(0)) } else { none }
+    side.put_frame(
+      margin_width,
+      0,
+      panel.draw(counter.ledger, @config.separators, selected, hints_top - 1),
+    )
+    for row, line in @shown.lines() {
+      if standing(line, counter) is some(mark) {
+        side.put(0, row, mark.symbol, Style { color: mark.color, bold: true })
+      }
+    }
+  }
+
+  frame.put_frame(@window.panel_start(), 0, side)
+}
+
+// Each lot's row gets a mark in the margin, so that the buyer can see one that's passed over.
+table Standing | symbol: Str | color: tui.Color {
+  counted      | "+"         | :green
+  changed      | "*"         | :yellow
+  flagged      | "!"         | :red
+  excluded     | "x"         | :usual
+  not_current  | "~"         | :usual
+}
+
+fn standing(line: Line, counter: Tally) -> Standing? {
+  row = try counter.layout.read(line)
+  lot = counter.ledger.lots.get(row.lot) else return :not_current
+  if lot.row.reading != row.reading { return :not_current }
+  if Group.excluded.has(lot) { return :excluded }
+  if Group.flagged.has(lot) { return :flagged }
+  if Group.changed.has(lot) { :changed } else { :counted }
+}
+
+// What's printed at the end, when the relay's own screen has gone.
+pub fn App.parting_text(self) -> Text {
+  last_screen = @shown.pane.frame(0).text()
+  counter = @counter else return last_screen.trim_end()
+  "{last_screen.trim_end()}\n\n{panel.report(counter.ledger, @config.separators)}"
+}
