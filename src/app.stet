@@ -3,6 +3,8 @@ part view
 
 import extra/tui { Dimension, Frame, Keystroke, Style }
 import ./groups { Group }
+import ./inspector { Inspector }
+import ./ledger { Ledger }
 import ./lines { Line }
 import ./marking { Marking }
 import ./numbers { Separators }
@@ -19,7 +21,7 @@ pub data Config {
 }
 
 // Who has the keyboard. While the buyer is browsing, it's the program.
-type Mode = browsing | marking(Marking) | in_panel
+type Mode = browsing | marking(Marking) | in_panel | inspecting(Inspector)
 
 // Bytes that are waiting to be sent. `to_terminal` is apart from what's drawn.
 pub data Outbox { to_program: List<u8> = [], to_terminal: Text = "" }
@@ -105,6 +107,7 @@ fn App.handle_own_key(edit self, key: tui.Key, now: MonotonicTime) {
     :browsing => {}
     :marking(_) => @handle_marking_key(key, now)
     :in_panel => @handle_panel_key(key)
+    :inspecting(_) => @handle_inspector_key(key)
   }
 }
 
@@ -121,15 +124,27 @@ fn App.handle_panel_key(edit self, key: tui.Key) {
   match key {
     :up => @selected = @group_at(-1)
     :down => @selected = @group_at(1)
+    :enter => @mode = :inspecting(Inspector(@group_at(0), @book()))
     :char('m') => @mode = :marking(Marking(@shown, @config.separators))
     :escape => @mode = :browsing
     else => {}
   }
 }
 
+fn App.handle_inspector_key(edit self, key: tui.Key) {
+  if key is :escape {
+    @mode = :in_panel
+  } else if edit @mode is :inspecting(list) and edit @counter is some(counter) {
+    list.handle_key(key, edit counter.ledger, @window.rows)
+  }
+}
+
+fn App.book(self) -> read Ledger {
+  @counter?.ledger else panic("the panel only opens once the columns are marked")
+}
+
 // Counts from the selected group, or from the first if that one's grade has no lots left.
 fn App.group_at(self, offset: Int) -> Group {
-  counter = @counter else panic("the panel only opens once the columns are marked")
-  listed = groups.listed(counter.ledger)
+  listed = groups.listed(@book())
   listed[((listed.find(@selected) else 0) + offset).floor_mod(listed.size)]
 }

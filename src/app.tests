@@ -63,6 +63,43 @@ test "marking that's canceled keeps the totals" {
   expect state.shows("All        4") and state.take_outbox().to_program.is_empty()
 }
 
+test "a grade's figure lists just its lots" {
+  var state = App.marked()
+  state.press("Tvv!")
+  expect state.shows("""
+    21/25: 2 lots (page 1 of 1)
+    Weight 2,000.00  Avg price 4.3250  Cost 8,650.00
+    Lot     Grade    Weight  Price      Cost  Note
+    L-1001  21/25  1,250.00   4.25  5,312.50
+    L-1004  21/25    750.00   4.45  3,337.50
+
+    """)
+}
+
+test "an excluded lot stays out when it changes, until it's put back" {
+  var state = App.marked()
+  state.press("T!vvvxT")
+  state.print("L-1004  Delta          21/25     950.00     4.95\n")
+  expect state.shows("All        3     14,050.50") and state.margin() == "+++~x"
+
+  state.press("T^!")
+  expect state.shows("excluded, changed") and state.shows("Before it changed:\nL-1004  Delta")
+
+  state.press("xT")
+  expect state.shows("All        4     15,000.50") and state.take_outbox().to_program.is_empty()
+}
+
+test "the selection stays on its lot while others leave the list" {
+  var state = App.marked()
+  state.press("T!v")
+  state.print("L-1001  Bahía Azul     21/25   1,250.00     CALL\n")
+  state.press("x")
+  expect state.book().lots.filter((_, lot) => lot.is_excluded).keys() == ["L-1002"]
+
+  state.press("E^^!")
+  expect state.shows("Flagged: 1 lot") and state.shows("price is unreadable")
+}
+
 type Action = key(u8) | print(Text) | resize(u8, u8)
 
 test "any keys, output and window sizes can be drawn" (is_marked: Bool, actions: List<Action>) {

@@ -15,7 +15,7 @@ pub fn Totals.zero() -> Totals {
   Totals { lots: 0, weight: Integer.from_int(0), cost: Integer.from_int(0) }
 }
 
-fn cost(offer: Offer) -> Integer {
+pub fn cost(offer: Offer) -> Integer {
   claim result.value() == offer.weight.units * offer.price.units
 
   Integer.from_int(offer.weight.units).mul(Integer.from_int(offer.price.units))

@@ -37,6 +37,11 @@ pub fn App.frame(self) -> Frame {
     return frame
   }
 
+  if @mode is :inspecting(list) {
+    list.draw(edit frame, @book(), @config.separators)
+    return frame
+  }
+
   program = @shown.pane.frame(0)
   frame.put_frame(0, 0, program)
   if @mode is :browsing { frame.cursor = program.cursor }
@@ -65,7 +70,10 @@ fn App.warning(self) -> Text? {
 }
 
 fn App.hints(self) -> List<Text> {
-  if @mode is :in_panel { return ["↑↓ choose  m mark afresh  Esc back"] }
+  if @mode is :in_panel {
+    return ["↑↓ choose  Enter list its lots", "m mark and start over  Esc back"]
+  }
+
   ["{@config.panel_key}: {if @counter is none { "mark the columns" } else { "open the panel" }}"]
 }
 
