@@ -1,0 +1,56 @@
+#!/usr/bin/env python3
+"""Browses a real curses program through the relay, and checks the totals with Python's decimals."""
+import shlex
+import sys
+from decimal import ROUND_HALF_UP, Decimal
+from pathlib import Path
+
+sys.dont_write_bytecode = True
+DEMO = Path(__file__).resolve().parent.parent / "demo"
+sys.path.append(str(DEMO))
+from offers import make_offers
+from window import Window
+
+
+def expect_totals(window, offers):
+    weight = sum(offer["weight"] for offer in offers)
+    cost = sum(offer["weight"] * offer["price"] for offer in offers)
+    average = (cost / weight).quantize(Decimal("0.0001"), ROUND_HALF_UP)
+    window.expect(f"All {len(offers)} {weight:,.2f} {average}")
+    window.expect(f"cost {cost:,.3f}".removesuffix("0") + " ")
+
+
+offers = [offer for offer in make_offers() if str not in (type(offer["weight"]), type(offer["price"]))]
+
+with Window(shlex.join([sys.executable, str(DEMO / "offers.py")])) as window:
+    window.expect("q: quit")
+    window.press("C-t Enter Right Right Right Enter Right Enter Left Left Enter")
+    expect_totals(window, offers[:19])
+
+    # The keys come all at once, so the program never pauses between its pages.
+    window.press("Down " * 30 + "NPage " * 9 + "Up " * 7 + "PPage " * 10 + "r")
+    offers[0]["price"] += 1
+    expect_totals(window, offers)
+    window.expect("Changed 1 ")
+    window.expect("Flagged 2 ")
+
+    window.press("C-t Enter Down x C-t")
+    del offers[1]
+    expect_totals(window, offers)
+
+    window.tmux("resize-window", "-x", "140", "-y", "40")
+    window.expect("L-1036")
+    expect_totals(window, offers)
+
+    window.press("q")
+    window.expect("exit 0 icanon")
+    expect_totals(window, offers)
+
+with Window("sh -c 'stty size; exec sleep 60'") as window:
+    window.expect("24 81")
+    window.press("C-c")
+    window.expect("exit 130 icanon")
+
+with Window("no-such-program") as window:
+    window.expect("addup: the program didn't start")
+    window.expect("exit 125 icanon")
