@@ -6,15 +6,15 @@ import ./escapes { Command, Scanner, is_control }
 import ./lines { Line, Span }
 
 // One stay of the cursor in a row that it changed. `before` and `after` are the row's text.
-// `drawn` runs from where the first change began to where the last one ended. `next` is where the
-// cursor jumped to, if that's how it left.
+// `drawn` runs from where the first change began to where the last one ended. `next_row` is where
+// the cursor jumped to, if that's how it left.
 pub data Visit {
   row: Int,
   before: Text,
   after: Text = "",
   drawn: Span,
   ends_line: Bool = false,
-  next: Cursor? = none,
+  next_row: Int? = none,
 }
 
 pub type Event = left(Visit) | wiped(from_row: Int)
@@ -167,7 +167,7 @@ fn Screen.obey(edit self, command: Command, bytes: [u8]) {
       if command is :rings_bell { @effects.rings_bell = true }
       @apply(bytes)
       if @visit?.row != @cursor.row and @open_visit() is some(visit) {
-        @leave(Visit { ..visit, next: @cursor })
+        @leave(Visit { ..visit, next_row: @cursor.row })
       }
     }
   }

@@ -7,7 +7,7 @@ import ./layout { Layout }
 import ./ledger { Ledger }
 import ./lines { Line, Span }
 import ./rows { Row }
-import ./screen { Cursor, Event, Screen, Visit }
+import ./screen { Event, Screen, Visit }
 
 // `pieces` are the parts of the row that have been drawn, and `visit` drew the last of them.
 // `serial` numbers the rows in the order that they were drawn.
@@ -17,8 +17,6 @@ data Draft { row: Row, pieces: List<Span>, visit: Visit, time: MonotonicTime, se
 type Place = (Int, Text)
 
 fn Draft.place(self) -> Place { (@visit.row, @visit.after) }
-
-fn Draft.stop(self) -> Cursor { Cursor { row: @visit.row, column: @visit.drawn.end } }
 
 // A draft waits at most this many pauses' worth of time for a program that never pauses.
 const max_pauses = 10
@@ -70,7 +68,7 @@ fn Tally.draft_of(self, visit: Visit, width: Int, now: MonotonicTime) -> Draft? 
 
 fn Tally.finish_visit(edit self, visit: Visit, width: Int, now: MonotonicTime) {
   // The program has moved on from the last row, unless it comes straight back, as from a clock.
-  if @last_place is some(place) and @drafts.get(place)?.stop() != visit.next { @last_place = none }
+  if @last_place is some(place) and place.0 != visit.next_row { @last_place = none }
 
   earlier_pieces = @close_draft_under(visit, width)
   var draft = @draft_of(visit, width, now) else return
@@ -151,14 +149,18 @@ fn Tally.is_complete(self, draft: Draft) -> Bool {
 fn Tally.is_stalled(self, draft: Draft, shown: Screen) -> Bool {
   cursor = shown.cursor
   if cursor.row != draft.visit.row or @is_complete(draft) { return false }
-  cursor.column == (@open?.visit else draft.visit).drawn.end
+
+  // After a lot number, it may also have jumped ahead to a field that it has yet to draw.
+  drawn = (@open?.visit else draft.visit).drawn
+  is_at_next_field =
+    drawn.start < @layout.marks.lot.end and drawn.end < cursor.column < @layout.marks.extent().end
+  cursor.column == drawn.end or is_at_next_field
 }
 
-// The screen row that the program has stalled in, if any.
-pub fn Tally.stalled_row(self, shown: Screen) -> Int? {
-  has_stalled = (@open is some(open) and @is_stalled(open, shown))
+// Whether a change is being held back, because the program has stalled in its row.
+pub fn Tally.is_waiting(self, shown: Screen) -> Bool {
+  (@open is some(open) and open.visit.before != open.visit.after and @is_stalled(open, shown))
     or @drafts.any((_, draft) => @is_stalled(draft, shown))
-  if has_stalled { shown.cursor.row } else { none }
 }
 
 // When the draft counts if nothing more is drawn. That's never, if the program has stalled in it.

@@ -38,6 +38,12 @@ test "a row that the program stalls in changes nothing until it's finished" {
   expect desk.row("L-1001") == Desk().row("L-1001")
 }
 
+test "a new lot doesn't take the old one's values while the program waits at the next field" {
+  var desk = Desk()
+  desk.draw("^[4HL-2007^[4;24H", 1h)
+  expect desk.is_unchanged() and desk.tally.is_waiting(desk.shown)
+}
+
 test "a row that the program gives up on changes nothing" {
   var desk = Desk()
   desk.draw("^[4H{each("", "^[K")}{other_row[..each(0..other_row.size)]}", each(0s, 1h))
@@ -55,7 +61,7 @@ test "a value that's changed in place counts, wherever the cursor is left" {
 test "a change that stops inside a number is pointed out" {
   var desk = Desk()
   desk.draw("^[5;34H9", 1h)
-  expect desk.is_unchanged() and desk.tally.stalled_row(desk.shown) == 4
+  expect desk.is_unchanged() and desk.tally.is_waiting(desk.shown)
 }
 
 test "a price that's erased is flagged, but not a row that's erased a field at a time" {

@@ -66,7 +66,7 @@ fn App.summary(self) -> Text {
 
 fn App.warning(self) -> Text? {
   counter = try @counter
-  if counter.stalled_row(@shown) is none { none } else { "Waiting for a half-drawn row" }
+  if counter.is_waiting(@shown) { "Waiting for a half-drawn row" } else { none }
 }
 
 fn App.hints(self) -> List<Text> {
