@@ -2,6 +2,7 @@
 import unicode
 import ./cells { Column, has_clip_mark }
 import ./columns { Table }
+import ./headings { Heading }
 import ./lines { Line, Span, Word }
 import ./numbers { Separators }
 import ./rows { Fault, Field, Flag, Offer, Reading, Row }
@@ -25,6 +26,7 @@ pub data WrongColumn { field: Field }
 
 pub type Layout {
   pub readonly marks: Marks,
+  pub readonly heading: Heading?,
   lot: Column,
   weight: Column,
   price: Column,
@@ -41,6 +43,7 @@ pub fn Layout.learn(screen: [Line], found: Table, marks: Marks, separators: Sepa
   whole_lots = lots.filter(cell => not has_clip_mark(cell.text))
   learned = Layout {
     marks,
+    heading: Heading.above(screen, found.rows[0], marks),
     lot: Column.learn(lots.map(undecorated), marks.lot, room(found, marks.lot), separators),
     weight: learn_column(peers, found, marks.weight, separators),
     price: learn_column(peers, found, marks.price, separators),

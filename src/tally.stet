@@ -26,6 +26,7 @@ const max_pauses = 10
 pub type Tally {
   pub readonly layout: Layout,
   pub ledger: Ledger = Ledger(),
+  pub readonly is_other_table: Bool = false,
   pause: Duration,
   drafts: Map<Place, Draft> = Map(),
   open: Draft? = none,
@@ -51,8 +52,14 @@ pub fn Tally.new(take marked: Layout, shown: Screen, pause: Duration, now: Monot
 pub fn Tally.observe(edit self, events: [Event], shown: Screen, now: MonotonicTime) {
   for event in events {
     match event {
-      :left(visit) => @finish_visit(visit, shown.pane.columns, now)
-      :wiped(from_row) => @drop_abandoned(from_row)
+      :left(visit) => {
+        @notice_heading(visit, shown.pane.columns)
+        @finish_visit(visit, shown.pane.columns, now)
+      }
+      :wiped(from_row) => {
+        @drop_abandoned(from_row)
+        if from_row == 0 { @is_other_table = false }
+      }
     }
   }
 
@@ -62,7 +69,15 @@ pub fn Tally.observe(edit self, events: [Event], shown: Screen, now: MonotonicTi
   }
 }
 
+fn Tally.notice_heading(edit self, visit: Visit, width: Int) {
+  heading = @layout.heading else return
+  if heading.matches(Line(visit.after, width), @layout.marks) is some(is_ours) {
+    @is_other_table = not is_ours
+  }
+}
+
 fn Tally.draft_of(self, visit: Visit, width: Int, now: MonotonicTime) -> Draft? {
+  if @is_other_table { return none }
   Draft { row: try @layout.read(Line(visit.after, width)), pieces: [visit.drawn], visit, time: now }
 }
 

@@ -92,6 +92,15 @@ test "an old row that comes back into view isn't taken for a new one" {
   expect desk.row("L-1004") == newer
 }
 
+test "another table of the same lots isn't counted, until the marked one's heading is back" {
+  var desk = Desk()
+  desk.draw("^[2HLOT     SUPPLIER       GRADE     WEIGHT  FREIGHT^[4;45H0.15^[10H", 1s)
+  expect desk.is_unchanged() and desk.tally.is_other_table
+
+  desk.draw("^[2;42H ▼Price^[4H{other_row}", 1s)
+  expect desk.row("L-2007") == other_row
+}
+
 test "a program that never pauses is still counted" {
   var desk = Desk()
   desk.draw("^[5;34H9^[10H")
