@@ -32,7 +32,7 @@ fn App.shows(self, text: Str) -> Bool { @frame().text().contains(text) }
 
 // The marks in the margin, from the top down.
 fn App.margin(self) -> Text {
-  @frame().text().lines().map(line => "{line.char_list()[81]}").join("").replace("│", "")
+  @frame().text().lines().map(line => "{line.char_list()[81]}").join("").replace(" ", "")
 }
 
 test "the margin shows how each row stands" {

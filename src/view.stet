@@ -5,7 +5,7 @@ part of app
 // the program, or is hidden, and covers the program's screen while it's open.
 type Placement = beside | below | hidden
 
-// The column between the program and the panel, and a space.
+// A column of marks beside the program's rows, and a rule.
 const margin_width = 2
 const program_height = 24
 
@@ -80,7 +80,7 @@ fn App.hints(self) -> List<Text> {
 
 fn App.draw_panel(self, edit frame: Frame) {
   var side = Frame.new((margin_width + panel_width, @window.rows))
-  for row in 0..side.rows { side.put(0, row, "│", Style { dim: true }) }
+  for row in 0..side.rows { side.put(1, row, "│", Style { dim: true }) }
 
   hints = @hints()
   hints_top = side.rows - hints.size
