@@ -78,6 +78,14 @@ pub fn App.handle_input(edit self, event: tui.Event, typed: [u8], now: Monotonic
   // A key that's meant for the panel can't place an order.
   claim if old @mode is not :browsing { @outbox.to_program == old @outbox.to_program }
 
+  // While she browses, any other ordinary key is passed on as she typed it.
+  claim if old @mode is :browsing
+      and Keystroke.from_event(event) != @config.panel_key
+      and typed.size > 0
+      and typed[0] != 0x1b {
+    @outbox.to_program == old @outbox.to_program + typed
+  }
+
   if Keystroke.from_event(event) == @config.panel_key {
     @toggle_panel()
   } else if @mode is :browsing {

@@ -14,6 +14,12 @@ pub fn Group.title(self) -> Str {
 }
 
 pub fn Group.has(self, lot: Lot) -> Bool {
+  // The lots that are listed for a total are the ones that it adds up.
+  claim if self is :counted(scope) { result == ledger.counts(lot, scope) }
+
+  // No lot drops out of sight: one that isn't in the grand total is listed as flagged or excluded.
+  claim if self is :flagged and not lot.is_excluded { result == not ledger.counts(lot, :all) }
+
   match self {
     :counted(scope) => lot.counts_in(scope)
     :changed => lot.earlier is not none

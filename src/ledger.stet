@@ -9,7 +9,7 @@ pub data Lot { row: Row, readable: Row? = none, earlier: Row? = none, is_exclude
 pub type Scope = all | grade(Text)
 
 // The rule, in the spec's words: a lot counts if it's readable, not excluded, and of that grade.
-spec fn counts(lot: Lot, scope: Scope) -> Bool {
+pub spec fn counts(lot: Lot, scope: Scope) -> Bool {
   not lot.is_excluded
     and lot.row.reading is :offer(offer)
     and (scope is :all or scope == :grade(offer.grade))
