@@ -1,16 +1,44 @@
 # Notes
 
 ## Open questions
-- The spec doesn't name the purchasing program. Is it happy on an xterm? The relay assumes so.
+- The spec doesn't name the purchasing program. Is it happy on an xterm? The relay assumes so,
+  and gives it UTF-8, no mouse and no application keypad.
 - A lot that was counted is later drawn with a clipped or unreadable number. Do its old values
   stay in the totals? Here they don't, since the offer may have changed: the lot is flagged until
   it's drawn readably again.
+- Does the program ever fall silent partway through a page that it draws a column at a time? After
+  `--pause`, with the cursor in another row, the mixed rows look finished, and count until redrawn.
+- Should an offer that's withdrawn leave the totals? On screen that looks like scrolling, so it
+  stays until the buyer excludes it.
 
 ## What must always hold
 1. A lot counts once, however often I scroll past it.
 2. A lot counts at the values last drawn for it, and a half-drawn row changes nothing.
 3. Totals are exact in the separators that I chose. Only an average is rounded, and only once.
 4. A clipped or unreadable number is flagged, and is never in a total.
-5. A lot that I exclude stays out of every total until I put it back.
+5. A lot that I exclude stays out of every total until I put it back or start over.
 6. The rows behind a figure add up to that figure.
 7. The purchasing program gets the keys that I type for it, and none that I type in the panel.
+
+## Other rules
+- Counting starts with the screen on which the columns are marked. Marking again forgets all lots
+  and exclusions. It's needed if the program moves its columns.
+- A lot number has a digit, so a line such as TOTAL isn't a lot. Marks beside it, as in `>L-1001`
+  or `L-1001*`, aren't part of it.
+- If any of a row's four values is blank, clipped, out of line or unreadable, the lot is flagged.
+- A value is clipped if it has `…`, `..`, `**` or `##`, ends in `>` or `~`, or touches the screen's
+  right edge. So is a number with fewer decimals than its column had when marked, unless it's set
+  to the right with room to spare.
+- Thousands separators are optional, but have to be in groups of three, or as in 12,34,567. A minus
+  sign goes before the digits. A currency sign or a unit has to be the one that the column had.
+- A number that needs more than six decimals, or is above about 9 trillion, is unreadable. Totals
+  have no limit.
+- An average has four decimals, with halves rounded away from zero. With no weight, it's `-`.
+- A row that the program stalls in, with its cursor still there, is held back and the panel says
+  so. If the screen is cleared next, that row is dropped.
+- Rows under a heading with the same lot title, but other titles over the marked columns, aren't
+  counted, and the panel says so.
+- In a window that's too narrow for both, the program gets the full width. The panel covers it while
+  open, and is otherwise one line below it, if the window has more than 24 rows.
+- addup exits with 2 for a wrong option and 125 if it can't run the program. If addup is stopped,
+  the program gets SIGHUP and two seconds to finish.
