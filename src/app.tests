@@ -1,4 +1,4 @@
-import ./samples { marking_keys, offers }
+import ./samples { marking_keys, offers, three_lots }
 
 fn App.showing_offers(columns: Dimension = 120, rows: Dimension = 24) -> App {
   panel_key = Keystroke { key: :char('t'), mods: :ctrl }
@@ -43,6 +43,20 @@ test "the margin shows how each row stands" {
   state.print("L-1005  Delta          21/25  *********     4.95\n")
   expect state.margin() == "+++~*!"
   expect state.shows("Changed    1") and state.shows("Flagged    1")
+}
+
+test "a new lot with words for its figures is marked, and listed as flagged" {
+  var state = App.showing_offers()
+  state.print("\u{1b}c{three_lots}\n")
+  state.press("T{marking_keys}")
+
+  row = "L-1004  Delta Farms     26/30    N/A        N/A"
+  state.print("{row}\n")
+  expect state.margin() == "+++!"
+  expect state.shows("All        3      2,400.00     5.1208") and state.shows("Flagged    1")
+
+  state.press("T^^!")
+  expect state.shows("Flagged: 1 lot") and state.shows(row)
 }
 
 test "a narrow window leaves the program its 80 by 24" {

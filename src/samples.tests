@@ -15,6 +15,13 @@ pub const offers = """
   TOTAL                         14,800.50
   """
 
+pub const three_lots = """
+  LOT     SUPPLIER        GRADE      WEIGHT   PRICE
+  L-1001  Bahia Azul      21/25    1,250.00    4.25
+  L-1002  Marisol         U15        400.00    9.10
+  L-1003  Gulf Pride      21/25      750.00    4.45
+  """
+
 pub fn screen_of(text: Str) -> List<Line> { text.lines().map(line => Line(line, 80)) }
 
 // `marked` numbers the columns of the lot, weight, price and grade.

@@ -1,13 +1,18 @@
-import ./samples { offers, offers_layout }
+import ./groups { Group }
+import ./numbers { Separators }
+import ./panel { Figures }
+import ./samples { layout_of, offers, three_lots }
 
-// The sample screen, with its columns marked. Its lots are on rows 4 to 7, counting from 1.
+// A sample screen, with its columns marked. Counting from 1, the lots of `offers` are on rows 4 to
+// 7, and those of `three_lots` on rows 2 to 4.
 type Desk { shown: Screen, tally: Tally, now: MonotonicTime }
 
-fn Desk.new() -> Desk {
+fn Desk.new(list: Str = offers, columns: [Int; 4] = [0, 3, 4, 2]) -> Desk {
   var shown = Screen(80, 10)
-  _ = shown.push("{offers}\n".replace("\n", "\r\n"))
+  _ = shown.push("{list}\n".replace("\n", "\r\n"))
+  marked = layout_of(list, columns) catch _ { panic("they fit") }
   now = Clock.monotonic()
-  Desk { tally: Tally(offers_layout(), shown, 250ms, now), shown, now }
+  Desk { tally: Tally(marked, shown, 250ms, now), shown, now }
 }
 
 // A ^ stands for Escape.
@@ -184,4 +189,68 @@ test "a price that changes just before the page turns isn't lost" {
     Page { method, first_lot: 1, prices: [0, 0, 1], has_pause: false },
     Page { method: each(Method.all), first_lot: 0, prices: [0, 0, 1], has_pause: false },
   ])
+}
+
+fn Desk.lots_in(self, group: Group) -> Text {
+  @tally.ledger.lots.filter((_, lot) => group.has(lot)).keys().join(" ")
+}
+
+// The count, weight, cost and average, and the lots that are flagged.
+fn Desk.figures(self) -> Text {
+  Figures { lots, weight, cost, average } = Figures.of(@tally.ledger.totals(:all), Separators {})
+  "{lots} {weight} {cost} {average} [{@lots_in(:flagged)}]"
+}
+
+fn Desk.has_first_figures(self) -> Bool {
+  @figures() == "3 2,400.00 12,290.00 5.1208 []" and @lots_in(:changed) == ""
+}
+
+// Draws a screen afresh, or else just the characters that differ from those of the last one.
+fn redraw(before: Str, after: Str, is_whole: Bool) -> Text {
+  if is_whole { return "^[H^[2J{after.replace("\n", "\r\n")}^[6H" }
+
+  var output = ""
+  for row, line in after.lines() {
+    was = before.lines()[row].pad_end(60).char_list()
+    for column, char in line.pad_end(60).char_list() {
+      if char != was[column] { output.add("^[{row + 1};{column + 1}H{char}") }
+    }
+  }
+
+  "{output}^[6H"
+}
+
+const second_row = "L-1002  Marisol         U15        400.00    9.10"
+
+test "a lot whose figures give way to words is flagged until they're back" {
+  sold = three_lots.replace(
+    second_row,
+    each(
+      "L-1002  Marisol         *** SOLD ***",
+      "L-1002  Marisol         U15      WITHDRAWN",
+      "L-1002  Marisol         U15      N/A        N/A",
+      "L-1002  Marisol",
+    ),
+  )
+
+  is_whole = each(false, true)
+  var desk = Desk(three_lots)
+  desk.draw(redraw(three_lots, sold, is_whole), 1s)
+  expect desk.figures() == "2 2,000.00 8,650.00 4.3250 [L-1002]"
+  expect desk.row("L-1002") == sold.lines()[2]
+
+  desk.draw(redraw(sold, three_lots, is_whole), 1s)
+  expect desk.has_first_figures()
+}
+
+test "a total and a page's footer aren't lots" {
+  var desk = Desk(three_lots)
+  desk.draw("TOTAL^[34G2,400.00\r\nPage 1 of 12   08/01/27  10:45\r\n", 1s)
+  expect desk.has_first_figures()
+}
+
+test "a row that stalls before its figures isn't taken for a sold lot's" {
+  var desk = Desk(three_lots)
+  desk.draw("^[3H^[2KL-1002  Marisol", 2s)
+  expect desk.has_first_figures()
 }
