@@ -254,3 +254,45 @@ test "a row that stalls before its figures isn't taken for a sold lot's" {
   desk.draw("^[3H^[2KL-1002  Marisol", 2s)
   expect desk.has_first_figures()
 }
+
+// What may become of a row's grade, weight or price.
+type Value = kept | blank | words(Few, is_set_right: Bool)
+
+fn Value.fill(self, cell: Str) -> Text {
+  match self {
+    :kept => cell
+    :blank => " ".repeat(cell.size)
+    :words(which, is_set_right) => {
+      words = ["N/A", "SOLD", "ON HOLD", "*******"][which]
+      if is_set_right { words.pad_start(cell.size) } else { " {words}".pad_end(cell.size) }
+    }
+  }
+}
+
+// The first two lots have been seen. The others are new, but written like those that were marked.
+test "a known lot counts only while its row has its figures" (
+  lot: Few,
+  values: [Value; 3],
+  is_named_like_heading: Bool,
+  is_pointed_at: Bool,
+) {
+  prefix = if is_named_like_heading { "LOT" } else { "L-1" }
+  list = "{three_lots}\n".replace("L-1", prefix)
+  var desk = Desk(list)
+  desk.draw("^[5H77B   {second_row[6..]}\r\n")
+
+  number: Text = if lot == 0 { "77B" } else { "{prefix}00{2 * lot}" }
+  label: Text = if is_pointed_at and lot > 0 { ">{number}" } else { number }
+  row = "{label.pad_end(8)}Marisol        {values[0].fill(" U15    ")}"
+    + "{values[1].fill("    400.00")}{values[2].fill("    9.10")}"
+  desk.draw("^[3H{row}\r\n", 1s)
+  expect desk.row(number) == row.trim_end() and not desk.tally.is_other_table
+
+  // A word where the grade was may be a grade.
+  is_counted = desk.tally.ledger.lots[number].counts_in(:all)
+  match values {
+    [:kept, :kept, :kept] => expect is_counted
+    [:words(_, _), :kept, :kept] => {}
+    else => expect not is_counted and desk.lots_in(:flagged) == number
+  }
+}
