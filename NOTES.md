@@ -1,26 +1,23 @@
 # Notes
 
 ## Open questions
-- The spec doesn't name the purchasing program. Is it happy on an xterm? The relay assumes so,
-  and gives it UTF-8, no mouse and no application keypad.
-- A lot that was counted is later drawn with a clipped or unreadable number. Do its old values
-  stay in the totals? Here they don't, since the offer may have changed: the lot is flagged until
-  it's drawn readably again.
-- Does the program ever fall silent partway through a page that it draws a column at a time? After
-  `--pause`, with the cursor in another row, the mixed rows look finished, and count until redrawn.
-- Should an offer that's withdrawn leave the totals? On screen that looks like scrolling, so it
-  stays until the buyer excludes it.
+None.
 
 ## What must always hold
 1. A lot counts once, however often I scroll past it.
 2. A lot counts at the values last drawn for it, and a half-drawn row changes nothing.
 3. Totals are exact in the separators that I chose. Only an average is rounded, and only once.
-4. A clipped or unreadable number is flagged, and is never in a total.
+4. A clipped or unreadable number is flagged, and is never in a total. A lot whose latest fully
+   drawn row has no readable weight, price or grade is flagged, and is in no total.
 5. A lot that I exclude stays out of every total until I put it back or start over.
 6. The rows behind a figure add up to that figure.
 7. The purchasing program gets the keys that I type for it, and none that I type in the panel.
 
 ## Other rules
+- The program gets an xterm with UTF-8, no mouse and no application keypad.
+- An offer whose row just goes from the list stays in the totals until the buyer excludes it.
+- If the program falls silent for `--pause` partway through a page that it draws a column at a time,
+  with its cursor in another row, the mixed rows count until they're redrawn.
 - Counting starts with the screen on which the columns are marked. Marking again forgets all lots
   and exclusions. It's needed if the program moves its columns.
 - A lot number has a digit, so a line such as TOTAL isn't a lot. Marks beside it, as in `>L-1001`

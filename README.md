@@ -56,5 +56,12 @@ from a whole one, deciding when a row is fully drawn, drawing the panel and its 
 terminals. The scripts in test/ need Python and tmux. They browse a real curses program, and scroll
 100,000 lots past twice.
 
-addup knows only what's on the screen. A whole number that the program cuts short with no mark, and
-that still lines up, looks like any other. NOTES.md has the rules that it goes by.
+## Limits
+
+addup knows only what's on the screen. NOTES.md has the rules that it goes by.
+- A whole number that the program cuts short with no mark, and that still lines up, looks like any
+  other.
+- A line with no figures is a lot's row if the lot column holds just a number, in its place, that
+  was seen before or is written like a marked one: letter for letter and digit for digit. So if lots
+  are like 482, a footer that begins `120 offers` is flagged as lot 120, though a menu's `120.`,
+  `120)` or `120:` isn't. And a new lot 77B that says only SOLD is passed over.

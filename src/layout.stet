@@ -32,6 +32,7 @@ pub type Layout {
   price: Column,
   grade: Column,
   lot_shapes: Set<Text>,
+  has_label_lots: Bool,
   least_figures: Int,
 }
 
@@ -49,6 +50,7 @@ pub fn Layout.learn(screen: [Line], found: Table, marks: Marks, separators: Sepa
     price: learn_column(peers, found, marks.price, separators),
     grade: learn_column(peers, found, marks.grade, separators),
     lot_shapes: Set.of(whole_lots.map(cell => shape(undecorated(cell).text))),
+    has_label_lots: lots.any(is_label),
     least_figures: peers.map(line => line.figures()).min() else panic("there's a lot"),
   }
 
@@ -78,8 +80,9 @@ fn mostly_numbers(column: Column, peers: [Line]) -> Bool {
 }
 
 // Returns none if the line isn't a lot's row, such as a heading, a total or part of a menu.
-pub fn Layout.read(self, line: Line) -> Row? {
-  lot = try (@lot_in_place(line) else @lot_pushed_aside(line))
+// `was_seen` says whether a lot number has been seen before.
+pub fn Layout.read(self, line: Line, was_seen: fn(Str) -> Bool) -> Row? {
+  lot = try (@lot_in_place(line) else @known_lot(line, was_seen) else @lot_pushed_aside(line))
   reading = Reading.offer(@read_offer(lot, line)) catch flag { Reading.flagged(flag) }
   Row { lot: lot.text, reading, text: line.text }
 }
@@ -122,6 +125,22 @@ fn Layout.lot_in_place(self, line: Line) -> Word? {
 
 fn fit(column: Column, line: Line) -> Bool? { column.aligns(try column.cell(line)) }
 
+// A number that's in its place, and is written like the marked ones or was seen before, makes a
+// lot's row of any line. A clipped number may only look like one that was seen.
+fn Layout.known_lot(self, line: Line, was_seen: fn(Str) -> Bool) -> Word? {
+  cell = try line.cell(@marks.lot)
+  if is_label(cell) and not @has_label_lots { return none }
+
+  lot = undecorated(cell)
+  is_known = if @lot_shapes.has(shape(lot.text)) {
+    @lot.aligns(lot) or @lot.aligns(cell)
+  } else {
+    @lot.aligns(lot) and not has_clip_mark(cell.text) and lot.has_digit() and was_seen(lot.text)
+  }
+
+  if is_known { lot } else { none }
+}
+
 // The lot number of a row whose cells were pushed out of line, as by a long supplier's name.
 fn Layout.lot_pushed_aside(self, line: Line) -> Word? {
   if line.figures() < @least_figures { return none }
@@ -148,6 +167,11 @@ fn undecorated(cell: Word) -> Word {
 
   span = Span { start: cell.span.start + first, end: cell.span.end - (chars.size - 1 - last) }
   Word { span, text }
+}
+
+// How a menu's item or a message begins, as in 1. or 1) or L-1001:
+fn is_label(cell: Word) -> Bool {
+  [".", ")", ":"].any(mark => cell.text.ends_with(mark)) and not cell.text.starts_with("(")
 }
 
 fn is_alphanumeric(char: Char) -> Bool { char.is_digit() or unicode.is_letter(char) }

@@ -1,7 +1,7 @@
 import ./samples { layout_of, offers, offers_layout }
 
 fn Layout.describe(self, text: Str, width: Int = 80) -> Text {
-  row = @read(Line(text, width)) else return "not a lot"
+  row = @read(Line(text, width), lot => lot == "L-77") else return "not a lot"
   match row.reading {
     :offer(offer) => {
       amounts = [offer.weight, offer.price].map(amount => amount.text().without_trailing_zeros())
@@ -37,13 +37,20 @@ test among_offers {
   "TOTAL                  21/25   2,000.00     4.33" => "not a lot"
   "F1=Help F3=Exit F7=Back F8=Forward F12=Cancel" => "not a lot"
   "Lot L-1001 came on 2027-01-07 in 25 boxes of 50" => "not a lot"
-  "L-1001"                                        => "not a lot"
+
+  // Of the numbers that aren't written like the marked ones, only L-77 has been seen.
+  "L-1001"                                        => "L-1001: weight is blank"
+  "L-77    Mar"                                   => "L-77: weight is blank"
+  "L-78    Mar"                                   => "not a lot"
+  "L-77…   Mar"                                   => "not a lot"
+  "   L-1001 was sold"                            => "not a lot"
+  "1. Offers   2. Orders"                         => "not a lot"
 }
 
 test "a row that's cut off anywhere is never an offer" {
   row = "L-2001  Mar            16/20   1,250.00    14.25"
   kept = each(1..row.size)
-  read = offers_layout().read(Line(row[..kept], each(kept, 80)))
+  read = offers_layout().read(Line(row[..kept], each(kept, 80)), _ => false)
   expect read?.reading is not some(:offer(_))
 }
 
@@ -71,6 +78,13 @@ test "columns may be in any order, with rules between them and spaces in numbers
     == "1003: weight is misaligned"
 }
 
+test "a menu's numbers aren't lots, unless the lots are written that way" {
+  list = "1   Marisol  U15  850  4.25\n2   Marisol  U15  900  3.80"
+  item = each("1.", "1)", "1:")
+  expect layout_of(list, [0, 3, 4, 2]).describe("{item} Orders") == "not a lot"
+  expect layout_of(list.replace("1 ", item), [0, 3, 4, 2]).describe(item) == "1: weight is blank"
+}
+
 test "columns that don't hold what they're marked as are refused" {
   expect layout_of(offers, [1, 3, 4, 2]) fails WrongColumn { field: :lot }
   expect layout_of(offers, [0, 3, 2, 4]) fails WrongColumn { field: :price }
@@ -81,5 +95,5 @@ test "columns that don't hold what they're marked as are refused" {
 
 test "any line can be read" (before: Text, after: Text, width: u8) {
   line = Line("{before}L-2001  Mar            16/20 {after}", width)
-  if offers_layout().read(line) is some(row) { expect row.text == line.text }
+  if offers_layout().read(line, _ => false) is some(row) { expect row.text == line.text }
 }

@@ -24,7 +24,7 @@ const max_pauses = 10
 // `open` is the row that the cursor is still in. `recorded` has the serial of each lot's row in the
 // ledger, for as long as an older draft might replace it.
 pub type Tally {
-  pub readonly layout: Layout,
+  layout: Layout,
   pub ledger: Ledger = Ledger(),
   pub readonly is_other_table: Bool = false,
   pause: Duration,
@@ -41,11 +41,19 @@ pub fn Tally.new(take marked: Layout, shown: Screen, pause: Duration, now: Monot
   var tally = Tally { layout: marked, pause, last_drawn: now }
   open_row = shown.open_visit()?.row
   for number, line in shown.lines() {
-    if number != open_row and tally.layout.read(line) is some(row) { tally.ledger.record(row) }
+    if number != open_row and tally.read(line) is some(row) { tally.ledger.record(row) }
   }
 
   tally.observe([], shown, now)
   tally
+}
+
+// Returns none if the line isn't a lot's row.
+pub fn Tally.read(self, line: Line) -> Row? {
+  @layout.read(
+    line,
+    lot => @ledger.lots.has(lot) or @drafts.any((_, draft) => draft.row.lot == lot),
+  )
 }
 
 // `shown` is the screen after those events.
@@ -71,14 +79,17 @@ pub fn Tally.observe(edit self, events: [Event], shown: Screen, now: MonotonicTi
 
 fn Tally.notice_heading(edit self, visit: Visit, width: Int) {
   heading = @layout.heading else return
-  if heading.matches(Line(visit.after, width), @layout.marks) is some(is_ours) {
+
+  // A row such as LOT12 with words for its values has the letters of a heading.
+  line = Line(visit.after, width)
+  if heading.matches(line, @layout.marks) is some(is_ours) and @read(line) is none {
     @is_other_table = not is_ours
   }
 }
 
 fn Tally.draft_of(self, visit: Visit, width: Int, now: MonotonicTime) -> Draft? {
   if @is_other_table { return none }
-  Draft { row: try @layout.read(Line(visit.after, width)), pieces: [visit.drawn], visit, time: now }
+  Draft { row: try @read(Line(visit.after, width)), pieces: [visit.drawn], visit, time: now }
 }
 
 fn Tally.finish_visit(edit self, visit: Visit, width: Int, now: MonotonicTime) {
@@ -97,7 +108,7 @@ fn Tally.finish_visit(edit self, visit: Visit, width: Int, now: MonotonicTime) {
 
   // A row's first pieces may be drawn before there's enough of it to be known for a lot's.
   before = Line(visit.before, width)
-  if @layout.read(before) is none { draft.pieces.append(before.words.map(word => word.span)) }
+  if @read(before) is none { draft.pieces.append(before.words.map(word => word.span)) }
 
   draft.pieces.append(earlier_pieces)
   @drafts[draft.place()] = draft

@@ -119,7 +119,7 @@ table Standing | symbol: Str | color: tui.Color {
 }
 
 fn standing(line: Line, counter: Tally) -> Standing? {
-  row = try counter.layout.read(line)
+  row = try counter.read(line)
   lot = counter.ledger.lots.get(row.lot) else return :not_current
   if lot.row.reading != row.reading { return :not_current }
   if Group.excluded.has(lot) { return :excluded }
