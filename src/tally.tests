@@ -296,3 +296,42 @@ test "a known lot counts only while its row has its figures" (
     else => expect not is_counted and desk.lots_in(:flagged) == number
   }
 }
+
+// The rows of a box that's three high. `edges` has its four corners, its top and its side.
+fn box_rows(edges: Str, width: Int, message: Str) -> List<Text> {
+  chars = edges.char_list()
+  across = "{chars[4]}".repeat(width - 2)
+  [
+    "{chars[0]}{across}{chars[1]}",
+    "{chars[5]}{message.first_bytes(width - 2).pad_end(width - 2)}{chars[5]}",
+    "{chars[2]}{across}{chars[3]}",
+  ]
+}
+
+// Draws over the rows of `three_lots`, from a column on.
+fn overlay(column: Int, rows: [Text]) -> Text {
+  List.filled_by(rows.size, at => "^[{at + 2};{column + 1}H{rows[at]}").join("")
+}
+
+const box_edges: [Str; 4] = ["┌┐└┘─│", "++++-|", "╔╗╚╝═║", "-----|"]
+
+test "a box over the lot numbers changes nothing" {
+  (prefix, column, width) = each(("L-100", 5, 16), ("L-100", 4, 32), ("4821", 3, 16))
+  var list: Text = three_lots
+  for last in 1..=3 {
+    list = list.replace("L-100{last}", "{prefix}{last}".pad_end(6))
+  }
+
+  var desk = Desk(list)
+  desk.draw("{overlay(column, box_rows(each(box_edges), width, " Confirm? y/n"))}^[6H", 1s)
+  expect desk.has_first_figures()
+
+  desk.draw(redraw(list, list, is_whole: true), 1s)
+  expect desk.has_first_figures()
+}
+
+test "a lot whose number really is shorter counts" {
+  var desk = Desk(three_lots)
+  desk.draw("L-100   Delta Farms     26/30      100.00    4.00\r\n", 1s)
+  expect desk.figures() == "4 2,500.00 12,690.00 5.0760 []"
+}
