@@ -335,3 +335,70 @@ test "a lot whose number really is shorter counts" {
   desk.draw("L-100   Delta Farms     26/30      100.00    4.00\r\n", 1s)
   expect desk.figures() == "4 2,500.00 12,690.00 5.0760 []"
 }
+
+// In a `wider` list, values that are wider than their columns have come since the marking.
+type Listing = plain | ruled | wider | lots_last | spaced_lots
+
+fn Listing.mark(self) -> Desk {
+  rows = three_lots.lines()
+  var desk = match self {
+    :plain | :wider => Desk(three_lots)
+    :ruled => Desk(rows.map(row => "{row[..6]}│{row[8..30]}│{row[33..41]}│{row[44..]}│").join("\n"))
+    :lots_last => Desk(rows.map(row => "{row[8..]}  {row[..6]}").join("\n"), [4, 2, 3, 1])
+    :spaced_lots => Desk(three_lots.replace("L-1001", "LA 001").replace("L-1", "L 1"))
+  }
+
+  if self is :wider {
+    desk.draw("^[3HL-10022 Marisol         100/200 12,400.00   19.10^[6H")
+  }
+
+  desk
+}
+
+type BoxColumn = Int where 0 <= it < 52
+type BoxWidth = Int where 3 <= it <= 28
+
+// Some programs blank a box's place before they draw it, or before they put the list back.
+data Popup { column: BoxColumn, width: BoxWidth, edges: Few, message: Few, blanks_first: Bool }
+
+// With `in_place`, the cursor stays where the box ended.
+type Closing = afresh | differences | in_place
+
+fn expect_no_trace(listing: Listing, popup: Popup, closing: Closing) {
+  Popup { column, width, edges, message, blanks_first } = popup
+  var desk = listing.mark()
+  lots = copy desk.tally.ledger.lots
+  list = desk.shown.lines()[..4].map(line => line.text.pad_end(80))
+
+  blanks = if blanks_first { overlay(column, List.filled(3, " ".repeat(width))) } else { Text("") }
+  words = [" Confirm? y/n", " 12 lots", "L-1009 is next", "Take 100.00"][message]
+  desk.draw("{blanks}{overlay(column, box_rows(box_edges[edges], width, words))}^[6H", 1s)
+
+  covered = desk.shown.lines().map(line => line.text.pad_end(80))
+  under =
+    list[1..].map(row => row.char_list()[column..column + width].map(char => "{char}").join(""))
+  desk.draw(
+    if closing is :in_place {
+      blanks + overlay(column, under)
+    } else {
+      redraw(covered.join("\n"), list.join("\n"), closing is :afresh)
+    },
+    1s,
+  )
+
+  expect desk.tally.ledger.lots.keys() == lots.keys()
+  for number, lot in lots { expect desk.tally.ledger.lots[number] == lot }
+}
+
+test "once a box has closed, every lot is as it was" (
+  listing: Listing,
+  popup: Popup,
+  closing: Closing,
+) {
+  expect_no_trace(listing, popup, closing)
+}
+
+test "what a box leaves of a weight or a grade isn't a change" {
+  popup = Popup { column: each(25, 28, 31), width: 4, edges: 0, message: 0, blanks_first: false }
+  expect_no_trace(:plain, popup, :afresh)
+}
