@@ -12,6 +12,7 @@ None.
 5. A lot that I exclude stays out of every total until I put it back or start over.
 6. The rows behind a figure add up to that figure.
 7. The purchasing program gets the keys that I type for it, and none that I type in the panel.
+8. Once a box with edges has closed and the list is as it was, every figure is as it was.
 
 ## Other rules
 - The program gets an xterm with UTF-8, no mouse and no application keypad.
@@ -26,6 +27,12 @@ None.
 - A value is clipped if it has `…`, `..`, `**` or `##`, ends in `>` or `~`, or touches the screen's
   right edge. So is a number with fewer decimals than its column had when marked, unless it's set
   to the right with room to spare.
+- A box's edges are line characters or `|` where the marked rows had none, `+` on a line that has a
+  corner such as `+-`, and three or more `-` that touch other text.
+- A line changes nothing if a box covers its lot number, or touches it inside the lot column. A value
+  whose column a box reaches into is clipped, until the box closes. For both, a column is as it was
+  marked, and as wide as any value that it has had since. A frame around a whole offer hides nothing.
+- A value with `---` or a corner in it is unreadable, even a grade.
 - Thousands separators are optional, but have to be in groups of three, or as in 12,34,567. A minus
   sign goes before the digits. A currency sign or a unit has to be the one that the column had.
 - A number that needs more than six decimals, or is above about 9 trillion, is unreadable. Totals

@@ -41,8 +41,10 @@ fn Unit.read(self, text: Str, separators: Separators) -> Number? {
 }
 
 // `room` reaches to the columns on either side. `places` is how many decimals its numbers have.
+// `used` is `span`, and as much beyond it as the values since have taken.
 pub type Column {
   pub readonly span: Span,
+  used: Span,
   room: Span,
   alignments: List<Alignment>,
   unit: Unit,
@@ -62,7 +64,15 @@ pub fn Column.learn(cells: [Word], span: Span, room: Span, separators: Separator
     }
   }
 
-  Column { span, room, alignments: best_alignments(cells, separators), unit, places, separators }
+  Column {
+    span,
+    used: span,
+    room,
+    alignments: best_alignments(cells, separators),
+    unit,
+    places,
+    separators,
+  }
 }
 
 fn commonest<T: Equal + Copy + Owned>(values: [T]) -> T? {
@@ -104,6 +114,14 @@ pub fn Column.cell(self, line: Line) -> Word? {
   line.cell(span)
 }
 
+pub fn Column.note_width(edit self, line: Line) {
+  if @cell(line)?.span is some(span) {
+    @used = Span { start: min(@used.start, span.start), end: max(@used.end, span.end) }
+  }
+}
+
+pub fn Column.is_under(self, box: Span) -> Bool { box.overlaps(@used) }
+
 // Fails with a Fault unless all of the cell's value is there, in its place.
 pub fn Column.check(self, cell: Word, line: Line) {
   if max(cell.span.end, @span.end) >= line.width or has_clip_mark(cell.text) { fail Fault.clipped }
@@ -116,6 +134,9 @@ pub fn Column.check(self, cell: Word, line: Line) {
 pub fn Column.read(self, line: Line) -> Word {
   cell = @cell(line) else fail if @span.end >= line.width { Fault.clipped } else { Fault.blank }
   @check(cell, line)
+
+  // This may be the top of a box, if it isn't in place of a value.
+  if ["---", "+-", "-+"].any(edge => cell.text.contains(edge)) { fail Fault.unreadable }
   cell
 }
 

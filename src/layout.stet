@@ -1,5 +1,6 @@
 // The four columns that the buyer marked. They tell a lot's row from any other line, and read it.
 import unicode
+import ./boxes
 import ./cells { Column, has_clip_mark }
 import ./columns { Table }
 import ./headings { Heading }
@@ -12,14 +13,7 @@ pub data Marks { lot: Span, weight: Span, price: Span, grade: Span }
 pub fn Marks.spans(self) -> [Span; 4] { [@lot, @weight, @price, @grade] }
 
 // From the first marked column to the last.
-pub fn Marks.extent(self) -> Span {
-  var extent = @lot
-  for span in @spans() {
-    extent = Span { start: min(extent.start, span.start), end: max(extent.end, span.end) }
-  }
-
-  extent
-}
+pub fn Marks.extent(self) -> Span { Span.around(@spans()) else panic("there are four") }
 
 // The column that was marked as this field doesn't hold such values.
 pub data WrongColumn { field: Field }
@@ -34,6 +28,7 @@ pub type Layout {
   lot_shapes: Set<Text>,
   has_label_lots: Bool,
   least_figures: Int,
+  rules: List<Span>,
 }
 
 pub fn Layout.learn(screen: [Line], found: Table, marks: Marks, separators: Separators) -> Layout {
@@ -52,6 +47,7 @@ pub fn Layout.learn(screen: [Line], found: Table, marks: Marks, separators: Sepa
     lot_shapes: Set.of(whole_lots.map(cell => shape(undecorated(cell).text))),
     has_label_lots: lots.any(is_label),
     least_figures: peers.map(line => line.figures()).min() else panic("there's a lot"),
+    rules: boxes.own_rules(peers),
   }
 
   if not mostly_numbers(learned.weight, peers) { fail WrongColumn { field: :weight } }
@@ -79,12 +75,75 @@ fn mostly_numbers(column: Column, peers: [Line]) -> Bool {
   2 * readable >= peers.size
 }
 
-// Returns none if the line isn't a lot's row, such as a heading, a total or part of a menu.
-// `was_seen` says whether a lot number has been seen before.
+// Returns none if the line isn't a lot's row, such as a heading, a total or part of a menu, or if
+// a box hides any of its lot number. `was_seen` says whether a lot number has been seen before.
 pub fn Layout.read(self, line: Line, was_seen: fn(Str) -> Bool) -> Row? {
   lot = try (@lot_in_place(line) else @known_lot(line, was_seen) else @lot_pushed_aside(line))
-  reading = Reading.offer(@read_offer(lot, line)) catch flag { Reading.flagged(flag) }
+  var reading = Reading.offer(@read_offer(lot, line)) catch flag { Reading.flagged(flag) }
+  for box in @hidden_parts(line, reading) {
+    if @hides_lot(box, lot, line) { return none }
+    if reading is :offer(_) and @value_under(box) is some(field) {
+      reading = :flagged(Flag { field, fault: :clipped })
+    }
+  }
+
   Row { lot: lot.text, reading, text: line.text }
+}
+
+// Takes an offer's line. A value that's wider than its column can be cut by a box beside the
+// column.
+pub fn Layout.note_widths(edit self, line: Line) {
+  @lot.note_width(line)
+  @weight.note_width(line)
+  @price.note_width(line)
+  @grade.note_width(line)
+}
+
+fn Layout.box_edges(self, line: Line) -> List<Span> {
+  edges = boxes.edges(line).filter(edge => not @rules.has(edge))
+  [side] = edges else return edges
+  if side.width() > 1 or line.rules.size == @rules.size or not side.overlaps(@marks.extent()) {
+    return edges
+  }
+
+  // The box's other side is just where the table has a rule, to the left or to the right.
+  left = line.rules.last_where(rule => rule.end <= side.start) else side
+  right = line.rules.first_where(rule => rule.start >= side.end) else side
+  [left, side, right]
+}
+
+// From the first edge of a box on the line to the last.
+pub fn Layout.box_on(self, line: Line) -> Span? { Span.around(@box_edges(line)) }
+
+// A box hides all that's between its edges, unless it's only a frame around an offer.
+fn Layout.hidden_parts(self, line: Line, reading: Reading) -> List<Span> {
+  box = @box_on(line) else return []
+  if reading is :offer(_) and box.contains(@marks.extent()) { @box_edges(line) } else { [box] }
+}
+
+fn Layout.hides_lot(self, box: Span, lot: Word, line: Line) -> Bool {
+  if @has_pushed_rules(lot, line) { return false }
+  if box.overlaps(lot.span) { return true }
+
+  // A short number may stand clear of the box. One that has a space may have been cut there.
+  is_clear = @lot.aligns(lot)
+    and line.cell(@marks.lot) is some(cell)
+    and not cell.span.touches(box)
+    and not @lot_shapes.any(known => known.contains(" "))
+  @lot.is_under(box) and not is_clear
+}
+
+// A long value pushes the table's own rules along, with the whole lot number between them.
+fn Layout.has_pushed_rules(self, lot: Word, line: Line) -> Bool {
+  lot.span.end > @marks.lot.end
+    and line.rules.size == @rules.size > 0
+    and @lot_shapes.has(shape(lot.text))
+}
+
+fn Layout.value_under(self, box: Span) -> Field? {
+  if @weight.is_under(box) { return :weight }
+  if @price.is_under(box) { return :price }
+  if @grade.is_under(box) { :grade } else { none }
 }
 
 fn Layout.read_offer(self, lot: Word, line: Line) -> Offer {

@@ -38,6 +38,15 @@ test among_offers {
   "F1=Help F3=Exit F7=Back F8=Forward F12=Cancel" => "not a lot"
   "Lot L-1001 came on 2027-01-07 in 25 boxes of 50" => "not a lot"
 
+  // Boxes, and what only looks like one
+  "└─┘001  Mar            16/20     250.00     4.25" => "not a lot"
+  "L-200+ Sure? ---+      16/20     250.00     4.25" => "not a lot"
+  "L-2001+-+risol         16/20     250.00     4.25" => "not a lot"
+  "L-2001│ Sure? │        16/20     250.00     4.25" => "L-2001: 16/20 250 at 4.25"
+  "L-20 │ Sure? │         16/20     250.00     4.25" => "L-20: 16/20 250 at 4.25"
+  "L-2001  Mar            16/20 │   │50.00     4.25" => "L-2001: weight is clipped"
+  "L-200+  ---            U15+      250.00    -4.25  ---" => "L-200: U15+ 250 at -4.25"
+
   // Of the numbers that aren't written like the marked ones, only L-77 has been seen.
   "L-1001"                                        => "L-1001: weight is blank"
   "L-77    Mar"                                   => "L-77: weight is blank"
@@ -76,6 +85,17 @@ test "columns may be in any order, with rules between them and spaces in numbers
   expect marked.describe("|14,25 | U8    | Mar  |112 000,10 |    7 |") == "7: U8 112000.1 at 14.25"
   expect marked.describe("| 4,25 | U8    | Delta |    800,50 | 1003 |")
     == "1003: weight is misaligned"
+}
+
+test "a table's own rules and frame aren't a box" {
+  ruled = layout_of("│101│U15│850│4.25│\n│102│U15│900│3.80│", [0, 2, 3, 1])
+  expect ruled.describe("│ 99│U15│850│4.25│") == "99: U15 850 at 4.25"
+  expect ruled.describe("│101│ SOLD       │") == "101: weight is misaligned"
+  expect ruled.describe("│10│ ok?│850│4.25│") == "not a lot"
+
+  plain = layout_of("  101 U15 850 4.25\n  102 U15 900 3.80", [0, 2, 3, 1])
+  expect plain.describe("│ 103 U15 850 4.25 │") == "103: U15 850 at 4.25"
+  expect plain.describe("│ 103 lots found   │") == "not a lot"
 }
 
 test "a menu's numbers aren't lots, unless the lots are written that way" {

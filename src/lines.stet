@@ -7,21 +7,42 @@ pub data Span { start: Int, end: Int }
 
 pub fn Span.width(self) -> Int { @end - @start }
 pub fn Span.overlaps(self, other: Span) -> Bool { @start < other.end and other.start < @end }
+pub fn Span.touches(self, other: Span) -> Bool { @start <= other.end and other.start <= @end }
+pub fn Span.contains(self, other: Span) -> Bool { @start <= other.start and other.end <= @end }
 pub fn Span.through(self, last: Span) -> Span { Span { start: @start, end: last.end } }
+
+// The least span that contains them all.
+pub fn Span.around(spans: [Span]) -> Span? {
+  Span {
+    start: (try spans.min_by(span => span.start)).start,
+    end: (try spans.max_by(span => span.end)).end,
+  }
+}
 
 // Whether `next` comes after a gap of just one column, as the words of one value do.
 pub fn Span.leads_into(self, next: Span) -> Bool { next.start == @end + 1 }
 
 pub data Word { span: Span, text: Text }
 
-// `width` is that of the screen.
-pub type Line { pub readonly text: Text, pub readonly width: Int, pub readonly words: List<Word> }
+// `width` is that of the screen. `rules` are the runs of line characters.
+pub type Line {
+  pub readonly text: Text,
+  pub readonly width: Int,
+  pub readonly words: List<Word>,
+  pub readonly rules: List<Span>,
+}
 
 pub fn Line.new(text: Str, width: Int) -> Line {
-  var words = List<Word>(), column = 0
+  var words = List<Word>(), rules = List<Span>(), column = 0
   for glyph in unicode.graphemes(text) {
     end = column + (if glyph.size == 1 { 1 } else { tui.display_width(glyph) })
-    if not is_gap(glyph) {
+    if is_rule(glyph) {
+      if edit rules.last() is some(rule) and rule.end == column {
+        rule.end = end
+      } else {
+        rules.push(Span { start: column, end })
+      }
+    } else if not is_space(glyph) {
       if edit words.last() is some(word) and word.span.end == column {
         word.span.end = end
         word.text.add(glyph)
@@ -33,12 +54,13 @@ pub fn Line.new(text: Str, width: Int) -> Line {
     column = end
   }
 
-  Line { text: text.trim_end(), width, words }
+  Line { text: text.trim_end(), width, words, rules }
 }
 
-// Spaces, including those that don't break, and the rules that tables are drawn with.
-fn is_gap(glyph: Str) -> Bool {
-  glyph.chars.all(char => char is ' ' | '|' | '\u{a0}' | '\u{202f}' | '\u{2500}'..='\u{257f}')
+fn is_space(glyph: Str) -> Bool { glyph.chars.all(char => char is ' ' | '\u{a0}' | '\u{202f}') }
+
+fn is_rule(glyph: Str) -> Bool {
+  glyph.chars.all(char => char is '|' | '\u{2500}'..='\u{257f}')
 }
 
 // Returns the words that reach into the span, whole, and joined into one.

@@ -10,8 +10,16 @@ import ./rows { Row }
 import ./screen { Event, Screen, Visit }
 
 // `pieces` are the parts of the row that have been drawn, and `visit` drew the last of them.
-// `serial` numbers the rows in the order that they were drawn.
-data Draft { row: Row, pieces: List<Span>, visit: Visit, time: MonotonicTime, serial: Int = 0 }
+// `only_erased` means that it wrote no word. `serial` numbers the rows in the order that they were
+// drawn.
+data Draft {
+  row: Row,
+  pieces: List<Span>,
+  visit: Visit,
+  only_erased: Bool,
+  time: MonotonicTime,
+  serial: Int = 0,
+}
 
 // A screen row and its text. While a page is being replaced, one lot may be in two places.
 type Place = (Int, Text)
@@ -41,7 +49,7 @@ pub fn Tally.new(take marked: Layout, shown: Screen, pause: Duration, now: Monot
   var tally = Tally { layout: marked, pause, last_drawn: now }
   open_row = shown.open_visit()?.row
   for number, line in shown.lines() {
-    if number != open_row and tally.read(line) is some(row) { tally.ledger.record(row) }
+    if number != open_row and tally.take_in(line) is some(row) { tally.ledger.record(row) }
   }
 
   tally.observe([], shown, now)
@@ -54,6 +62,12 @@ pub fn Tally.read(self, line: Line) -> Row? {
     line,
     lot => @ledger.lots.has(lot) or @drafts.any((_, draft) => draft.row.lot == lot),
   )
+}
+
+fn Tally.take_in(edit self, line: Line) -> Row? {
+  row = try @read(line)
+  if row.reading is :offer(_) { @layout.note_widths(line) }
+  row
 }
 
 // `shown` is the screen after those events.
@@ -87,9 +101,25 @@ fn Tally.notice_heading(edit self, visit: Visit, width: Int) {
   }
 }
 
-fn Tally.draft_of(self, visit: Visit, width: Int, now: MonotonicTime) -> Draft? {
+fn Tally.draft_of(edit self, visit: Visit, width: Int, now: MonotonicTime) -> Draft? {
   if @is_other_table { return none }
-  Draft { row: try @read(Line(visit.after, width)), pieces: [visit.drawn], visit, time: now }
+  line = Line(visit.after, width)
+  row = try @take_in(line)
+  only_erased =
+    visit.drawn.width() >= 0 and not line.words.any(word => word.span.overlaps(visit.drawn))
+
+  // Erasing a box leaves a hole in the row, until the program draws what was under it.
+  has_hole = only_erased
+    and @layout.box_on(line) is none
+    and @layout.box_on(Line(visit.before, width)) is not none
+    and not @has_last_values(row)
+  if has_hole { return none }
+  Draft { row, pieces: [visit.drawn], visit, only_erased, time: now }
+}
+
+// Whether the row has the values that its lot last counted at.
+fn Tally.has_last_values(self, row: Row) -> Bool {
+  @ledger.lots.get(row.lot)?.readable?.reading == row.reading
 }
 
 fn Tally.finish_visit(edit self, visit: Visit, width: Int, now: MonotonicTime) {
@@ -118,6 +148,8 @@ fn Tally.finish_visit(edit self, visit: Visit, width: Int, now: MonotonicTime) {
 // drew elsewhere in the row, the draft was only half of a row, and this returns its pieces.
 fn Tally.close_draft_under(edit self, visit: Visit, width: Int) -> List<Span> {
   draft = @drafts.swap_remove((visit.row, visit.before)) else return []
+  if @is_start_of_box(draft, Line(visit.after, width)) { return [] }
+
   is_offer = draft.row.reading is :offer(_)
   is_replaced = not draft.is_continued_by(visit, width)
     or (visit.after.is_empty() and is_offer and @is_complete(draft))
@@ -125,6 +157,11 @@ fn Tally.close_draft_under(edit self, visit: Visit, width: Int) -> List<Span> {
 
   if is_offer or @reaches_end(draft.visit) { @record(draft) }
   []
+}
+
+// A program may blank a box's place before it draws the edges, which are on `line`.
+fn Tally.is_start_of_box(self, draft: Draft, line: Line) -> Bool {
+  draft.only_erased and @layout.box_on(line) is some(box) and box.touches(draft.visit.drawn)
 }
 
 // A program that draws a row in several visits either goes on from where it stopped, or draws whole
@@ -158,17 +195,23 @@ fn Tally.reaches_end(self, visit: Visit) -> Bool {
   visit.ends_line or visit.drawn.end >= @layout.marks.extent().end
 }
 
-// Whether the drawing stopped after every field, at the row's end, or at the end of a new value for
-// the same lot.
+// Whether the drawing stopped after every field, at the row's end, at the end of a new value for
+// the same lot, or once it had put back what a box hid.
 fn Tally.is_complete(self, draft: Draft) -> Bool {
   drawn = draft.visit.drawn
   has_every_field = @layout.marks.spans()
     .all(span => draft.pieces.any(piece => piece.start < span.end <= piece.end))
-  if has_every_field or @reaches_end(draft.visit) { return true }
+  if has_every_field or @reaches_end(draft.visit) or @is_put_back(draft) { return true }
 
   drawn.start > @layout.marks.lot.end
     and draft.row.reading is :offer(_)
     and Line(draft.row.text, drawn.end).words.any(word => word.span.end == drawn.end)
+}
+
+fn Tally.is_put_back(self, draft: Draft) -> Bool {
+  @ledger.lots.get(draft.row.lot)?.row.reading is some(:flagged(_))
+    and @has_last_values(draft.row)
+    and draft.visit.before.contains(draft.row.lot)
 }
 
 // Whether the program may have stalled partway along this row, with its cursor still there.

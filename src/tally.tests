@@ -387,7 +387,10 @@ fn expect_no_trace(listing: Listing, popup: Popup, closing: Closing) {
   )
 
   expect desk.tally.ledger.lots.keys() == lots.keys()
-  for number, lot in lots { expect desk.tally.ledger.lots[number] == lot }
+  for number, lot in lots {
+    now = desk.tally.ledger.lots[number]
+    expect now.row.reading == lot.row.reading and now.earlier == lot.earlier
+  }
 }
 
 test "once a box has closed, every lot is as it was" (
@@ -401,4 +404,9 @@ test "once a box has closed, every lot is as it was" (
 test "what a box leaves of a weight or a grade isn't a change" {
   popup = Popup { column: each(25, 28, 31), width: 4, edges: 0, message: 0, blanks_first: false }
   expect_no_trace(:plain, popup, :afresh)
+}
+
+test "a box may have a side just where the table has a rule" {
+  (column, width, edges) = each((12, 18, 0), (3, 4, 1))
+  expect_no_trace(:ruled, Popup { column, width, edges, message: 0, blanks_first: false }, :afresh)
 }

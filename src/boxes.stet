@@ -1,0 +1,35 @@
+// Finds what may be the edges of a pop-up box on a line.
+import extra/tui
+import ./lines { Line, Span, Word }
+
+const plus_or_minus = ascii_set("+-")
+
+// Returns the runs of line characters, and those of + and - that can't be part of a value.
+pub fn edges(line: Line) -> List<Span> {
+  has_corner = ["+-", "-+", "+="].any(corner => line.text.contains(corner))
+  if not (has_corner or line.text.contains("---")) { return line.rules }
+  line.rules + line.words.flat_map(word => edges_in(word, has_corner))
+}
+
+fn edges_in(word: Word, has_corner: Bool) -> List<Span> {
+  var found = List<Span>(), end = 0
+  while word.text[end..].find_in(plus_or_minus) is some(offset) {
+    start = end + offset
+    end = word.text.skip(start, plus_or_minus)
+
+    // Dashes that stand alone may be in place of a value.
+    run = word.text[start..end]
+    if (has_corner and run.contains("+")) or (run.contains("---") and run != word.text) {
+      column = word.span.start + tui.display_width(word.text[..start])
+      found.push(Span { start: column, end: column + run.size })
+    }
+  }
+
+  found
+}
+
+// The edges that most of a table's rows have are its own rules, or its frame.
+pub fn own_rules(rows: [Line]) -> List<Span> {
+  found = rows.flat_map(edges)
+  Set.of(found).keys().filter(edge => 2 * found.count(other => other == edge) > rows.size)
+}
