@@ -410,3 +410,37 @@ test "a box may have a side just where the table has a rule" {
   (column, width, edges) = each((12, 18, 0), (3, 4, 1))
   expect_no_trace(:ruled, Popup { column, width, edges, message: 0, blanks_first: false }, :afresh)
 }
+
+const next_page = """
+  LOT     SUPPLIER        GRADE      WEIGHT   PRICE
+  L-1004  Marisol         U15        100.00    9.00
+  L-1005  Delta Farms     26/30      100.00    4.00
+  L-1006  Marisol         U15        100.00    9.00
+  """
+
+test "a flag isn't lost if the page turns soon after" {
+  var desk = Desk(three_lots)
+  wait = each(100ms, 0s, 500ms)
+  if each(false, true) { desk.draw("^[3;46H8.75^[6H", wait) }
+
+  desk.draw("{each("^[3;32H**********", "^[3;46H    ", "^[3;46H^[K", "^[3;46H^[4X")}^[6H", wait)
+  shown = desk.shown.lines().map(line => copy line.text).join("\n")
+  desk.draw(redraw(shown, next_page, is_whole: each(false, true)), 1s)
+  expect desk.figures() == "5 2,300.00 10,850.00 4.7174 [L-1002]"
+}
+
+test "a row that the program gives up on changes nothing, however the page turns" {
+  var desk = Desk(three_lots)
+  desk.draw(each("^[3H^[2KL-1002  Marisol", "^[3;32H*****", "^[3;25H^[K"), each(0s, 100ms, 2s))
+  desk.draw(each("", "^7^[1;70H09:41^8"))
+  desk.draw("{each("^[H^[2J", "^[H")}{next_page.replace("\n", "\r\n")}^[6H", 1s)
+  expect desk.figures() == "6 2,700.00 14,490.00 5.3667 []"
+}
+
+test "a row that the program stalls in isn't finished by a move on the way to another page" {
+  var desk = Desk(three_lots)
+  desk.draw("^[3H^[2KL-1002  Marisol         U15", 2s)
+  desk.draw(each("^[10H", "^7^[10;70H09:41^8"))
+  desk.draw("{each("^[2J^[H", "^[H")}{next_page.replace("\n", "\r\n")}^[6H", 1s)
+  expect desk.figures() == "6 2,700.00 14,490.00 5.3667 []"
+}
