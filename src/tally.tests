@@ -444,3 +444,101 @@ test "a row that the program stalls in isn't finished by a move on the way to an
   desk.draw("{each("^[2J^[H", "^[H")}{next_page.replace("\n", "\r\n")}^[6H", 1s)
   expect desk.figures() == "6 2,700.00 14,490.00 5.3667 []"
 }
+
+table Rest | text: Str {
+  cheap    | "16/20   1,250.00     4.25"
+  dear     | "16/20     800.50     9.10"
+  starred  | "16/20  *********     4.25"
+  unpriced | "16/20   1,250.00"
+  ungraded | "        1,250.00     4.25"
+  sold     | "*** SOLD ***"
+  bare     | ""
+}
+
+table Parking | output: Str {
+  below       | "^[10H"
+  prompt      | "^[10HReady"
+}
+
+// With no method, each row is erased and then written. A row with no rest is empty.
+data Turn { method: Method?, first_lot: Few, rests: [Rest?; 3], parking: Parking, wait: Few }
+
+fn expect_any_speed(turns: [Turn]) {
+  var desk = Desk(), before: List<Text> = ["", "", ""], latest = Map<Text, Text>()
+  var was_changed = false
+  desk.draw("^[2J")
+  for turn in turns {
+    after = List.filled_by(3, at => {
+      rest = turn.rests[at] else return " ".repeat(48)
+      "L-200{turn.first_lot + at}  Mar            {rest.text}".pad_end(48)
+    })
+
+    // Only a pause always tells changed values from the first columns of another page.
+    if was_changed and turn.method is some(:columns | :columns_backward) { desk.draw("", 250ms) }
+    was_changed = turn.method is some(:differences)
+
+    output = if turn.method is some(method) {
+      paint(method, before, after).replace("^[10HReady", "")
+    } else {
+      List.filled_by(3, at => "^[{at + 1}H^[K{after[at].trim_end()}").join("")
+    }
+
+    desk.draw(output + turn.parking.output, [0s, 5ms, 100ms, 1s][turn.wait])
+    for row in after {
+      if not row.is_blank() { latest[row[..6]] = row.trim_end() }
+    }
+
+    before = after
+  }
+
+  desk.draw("", 1s)
+  expect desk.tally.ledger.lots.size == latest.size + 4
+  for number, row in latest { expect desk.row(number) == row }
+}
+
+test "each lot ends at its last row, flagged or not, however quickly the pages turn" (
+  turns: List<Turn>,
+) {
+  expect_any_speed(turns)
+}
+
+test "a flag isn't lost, wherever the cursor waits for the page key" {
+  var desk = Desk(three_lots)
+  desk.draw(each("^[2;32H**********", "^[2;46H^[K"))
+  desk.draw(each("^[H", "^[1;60HCommand:", "\r", "^[3H", "^[1;70H09:41^[6H"), each(30ms, 1s))
+  rows = next_page.lines()[1..].join("\r\n")
+  desk.draw("{each("", "^[2J", "^[H^[2J", "^[2H^[J")}^[2H{rows}^[6H", 1s)
+  expect desk.figures() == "5 1,450.00 9,177.50 6.3293 [L-1001]"
+}
+
+test "a changed value isn't lost if the next page comes a column at a time, lots first" {
+  (change, figures) = each(
+    ("^[3;32H**********", "5 2,300.00 10,850.00 4.7174 [L-1002]"),
+    ("^[3;46H    ", "5 2,300.00 10,850.00 4.7174 [L-1002]"),
+    ("^[3;46H8.75", "6 2,700.00 14,350.00 5.3148 []"),
+  )
+
+  var desk = Desk(three_lots)
+  desk.draw("{change}^[6H", each(0s, 100ms))
+  for (start, end) in [(0, 8), (8, 24), (24, 31), (31, 41), (41, 49)] {
+    desk.draw(overlay(start, next_page.lines()[1..].map(row => Text(row[start..end]))))
+  }
+
+  desk.draw("^[6H", 1s)
+  expect desk.figures() == figures and desk.lots_in(:changed) == ""
+}
+
+test "short waits between a page's columns don't make its mixed rows count" {
+  var desk = Desk(three_lots), fields = [(0, 8), (8, 24), (24, 31), (31, 41), (41, 49)]
+  if each(false, true) { fields.reverse() }
+
+  parking = each("", "^[6H")
+  rows = next_page.replace("  100.00    4", "********    4").lines()[1..].map(row => Text(row))
+  desk.draw(each("", "^[2J"))
+  for (start, end) in fields {
+    desk.draw(overlay(start, rows.map(row => Text(row[start..end]))) + parking, 100ms)
+  }
+
+  desk.draw("^[6H", 1s)
+  expect desk.figures() == "5 2,600.00 14,090.00 5.4192 [L-1005]" and desk.lots_in(:changed) == ""
+}
