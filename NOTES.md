@@ -13,6 +13,8 @@ None.
 6. The rows behind a figure add up to that figure.
 7. The purchasing program gets the keys that I type for it, and none that I type in the panel.
 8. Once a box with edges has closed and the list is as it was, every figure is as it was.
+9. The totals and the flagged lots don't depend on how quickly I page past rows that were fully
+   drawn.
 
 ## Other rules
 - The program gets an xterm with UTF-8, no mouse and no application keypad.
@@ -40,6 +42,9 @@ None.
 - An average has four decimals, with halves rounded away from zero. With no weight, it's `-`.
 - A row that the program stalls in, with its cursor still there, is held back and the panel says
   so. If the screen is cleared next, that row is dropped.
+- If the page turns before `--pause`, a row that stops short is taken as fully drawn if the program
+  had parked its cursor in another row, written a line below the list, or been silent for a tenth of
+  `--pause` without stalling. So is one that it wrote in, and didn't just erase, before a lower row.
 - Rows under a heading with the same lot title, but other titles over the marked columns, aren't
   counted, and the panel says so.
 - In a window that's too narrow for both, the program gets the full width. The panel covers it while

@@ -68,3 +68,5 @@ addup knows only what's on the screen. NOTES.md has the rules that it goes by.
 - A pop-up box is known by its edges, which are line characters or `+`, `-` and `|`. What a box with
   no edge leaves of a row is read as a row, so it can add or change a lot. So can a box whose sides
   pass for the table's own rules. Exclude such a lot, or mark the columns again.
+- A page that's drawn a column at a time can be taken for more of the last page's rows, if those
+  were changed in place, or left short, less than `--pause` before.

@@ -3,7 +3,11 @@
 // A row that's written from end to end counts at once. But many programs redraw only the characters
 // that differ, or one column at a time, and meanwhile a row may show one lot's number beside
 // another's price. Such a row is a draft until the drawing pauses or the row is drawn over again.
-import ./layout { Layout }
+//
+// If the page turns before a pause, a draft still counts unless the program gave up on it. It
+// didn't if the drawing came to rest afterward: the cursor was parked, a line was written below the
+// list, or there was a brief silence.
+import ./layout { Layout, Marks }
 import ./ledger { Ledger }
 import ./lines { Line, Span }
 import ./rows { Row }
@@ -29,8 +33,13 @@ fn Draft.place(self) -> Place { (@visit.row, @visit.after) }
 // A draft waits at most this many pauses' worth of time for a program that never pauses.
 const max_pauses = 10
 
+// A lull is this much shorter than a pause, so that there's one between the repeats of a held key.
+const lulls_per_pause = 10
+
 // `open` is the row that the cursor is still in. `recorded` has the serial of each lot's row in the
-// ledger, for as long as an older draft might replace it.
+// ledger, for as long as an older draft might replace it. `rested_serial` was the last serial when
+// the drawing last came to rest, and `stalled` is the row that it had stalled in at the last lull.
+// `last_row` is the last lot's row that was drawn, and `next_row` is that of the last visit.
 pub type Tally {
   layout: Layout,
   pub ledger: Ledger = Ledger(),
@@ -42,6 +51,11 @@ pub type Tally {
   last_serial: Int = 0,
   last_place: Place? = none,
   last_drawn: MonotonicTime,
+  last_row: Int = 0,
+  next_row: Int? = none,
+  lull_due: MonotonicTime? = none,
+  rested_serial: Int = 0,
+  stalled: Place? = none,
 }
 
 // Starts with the rows that are on the screen already.
@@ -76,9 +90,10 @@ pub fn Tally.observe(edit self, events: [Event], shown: Screen, now: MonotonicTi
     match event {
       :left(visit) => {
         @notice_heading(visit, shown.pane.columns)
-        @finish_visit(visit, shown.pane.columns, now)
+        @finish_visit(visit, shown.pane.columns, now, has_left: true)
       }
       :wiped(from_row) => {
+        @notice_parking(from_row)
         @drop_abandoned(from_row)
         if from_row == 0 { @is_other_table = false }
       }
@@ -89,6 +104,27 @@ pub fn Tally.observe(edit self, events: [Event], shown: Screen, now: MonotonicTi
   if visit != @open?.visit {
     @open = if visit is some(open) { @draft_of(open, shown.pane.columns, now) } else { none }
   }
+
+  if @open is not none or not @drafts.is_empty() { @lull_due = now + @pause / lulls_per_pause }
+}
+
+// The drawing goes on in `row`. If the cursor was first put in another, that was to wait there,
+// unless it had only come back from a clock.
+fn Tally.notice_parking(edit self, row: Int) {
+  if @next_row is some(parked) and parked != row and parked != @last_place.map(place => place.0) {
+    @rested_serial = @last_serial
+  }
+}
+
+// Takes a line that isn't a lot's row. If it was begun further right, it may yet become one.
+fn Tally.is_footer(self, visit: Visit) -> Bool {
+  visit.row > @last_row
+    and visit.drawn.start <= @layout.marks.extent().start
+    and not visit.after.is_empty()
+}
+
+fn Tally.has_rested(self, draft: Draft) -> Bool {
+  draft.serial <= @rested_serial and @stalled != draft.place()
 }
 
 fn Tally.notice_heading(edit self, visit: Visit, width: Int) {
@@ -112,9 +148,16 @@ fn Tally.draft_of(edit self, visit: Visit, width: Int, now: MonotonicTime) -> Dr
   has_hole = only_erased
     and @layout.box_on(line) is none
     and @layout.box_on(Line(visit.before, width)) is not none
-    and not @has_last_values(row)
+    and @makes_up(row, Line(visit.before, width))
   if has_hole { return none }
   Draft { row, pieces: [visit.drawn], visit, only_erased, time: now }
+}
+
+// Whether erasing part of `before` has left what reads as another lot, or as other values.
+fn Tally.makes_up(self, row: Row, before: Line) -> Bool {
+  if @has_last_values(row) { return false }
+  was = @read(before) else return true
+  was.lot != row.lot or (row.reading is :offer(_) and row.reading != was.reading)
 }
 
 // Whether the row has the values that its lot last counted at.
@@ -122,19 +165,26 @@ fn Tally.has_last_values(self, row: Row) -> Bool {
   @ledger.lots.get(row.lot)?.readable?.reading == row.reading
 }
 
-fn Tally.finish_visit(edit self, visit: Visit, width: Int, now: MonotonicTime) {
+fn Tally.finish_visit(edit self, visit: Visit, width: Int, now: MonotonicTime, has_left: Bool) {
+  @notice_parking(visit.row)
+  @next_row = visit.next_row
+
   // The program has moved on from the last row, unless it comes straight back, as from a clock.
   if @last_place is some(place) and place.0 != visit.next_row { @last_place = none }
 
   earlier_pieces = @close_draft_under(visit, width)
-  var draft = @draft_of(visit, width, now) else return
+  var draft = @draft_of(visit, width, now) else {
+    if @is_footer(visit) { @rested_serial = @last_serial }
+    return
+  }
+
   @last_serial += 1
+  @last_row = visit.row
   @last_place = draft.place()
   @last_drawn = now
   draft.serial = @last_serial
 
-  extent = @layout.marks.extent()
-  if visit.drawn.start <= extent.start and visit.drawn.end >= extent.end { return @record(draft) }
+  if has_left and visit.drawn.contains(@layout.marks.extent()) { return @record(draft) }
 
   // A row's first pieces may be drawn before there's enough of it to be known for a lot's.
   before = Line(visit.before, width)
@@ -144,49 +194,105 @@ fn Tally.finish_visit(edit self, visit: Visit, width: Int, now: MonotonicTime) {
   @drafts[draft.place()] = draft
 }
 
-// If the visit drew over a draft, or erased it, the program had finished it, so it counts. If it
+// If the visit drew over a draft, erased it or hid it, it counts unless it was given up on. If it
 // drew elsewhere in the row, the draft was only half of a row, and this returns its pieces.
 fn Tally.close_draft_under(edit self, visit: Visit, width: Int) -> List<Span> {
   draft = @drafts.swap_remove((visit.row, visit.before)) else return []
-  if @is_start_of_box(draft, Line(visit.after, width)) { return [] }
+  line = Line(visit.after, width)
+  if @is_start_of_box(draft, line) or (@has_rested(draft) and @is_outdated(draft)) { return [] }
 
-  is_offer = draft.row.reading is :offer(_)
-  is_replaced = not draft.is_continued_by(visit, width)
-    or (visit.after.is_empty() and is_offer and @is_complete(draft))
+  has_gone = line.words.is_empty()
+    or (@layout.box_on(line) is some(box) and box != @layout.box_on(Line(visit.before, width)))
+  is_replaced = not @is_continued(draft, visit, width)
+    or (has_gone and @is_finished(draft))
+    or @begins_next_lot(draft, visit, width)
   if not is_replaced { return draft.pieces }
 
-  if is_offer or @reaches_end(draft.visit) { @record(draft) }
+  if draft.row.reading is :offer(_) or @reaches_end(draft.visit) or @is_finished(draft) {
+    @record(draft)
+  }
+
   []
+}
+
+// Whether the program was done with the row. Until it rests, erasing may only be making room.
+fn Tally.is_finished(self, draft: Draft) -> Bool {
+  if @has_rested(draft) { return true }
+  if draft.only_erased and draft.row.reading is :flagged(_) { return false }
+
+  went_on_down = draft.visit.next_row is some(next) and next > draft.visit.row
+  @is_complete(draft) or (went_on_down and @stalled != draft.place())
+}
+
+// Whether a visit that follows a rest is to another lot's row, though it doesn't draw over the
+// draft's pieces. A program that works across one row, to or from its lot number, skips no field.
+fn Tally.begins_next_lot(self, draft: Draft, visit: Visit, width: Int) -> Bool {
+  if not @has_rested(draft) { return false }
+
+  Marks { lot, weight, price, grade } = @layout.marks
+  values = [weight, price, grade]
+  is_flagged = draft.row.reading is :flagged(_)
+  if not visit.drawn.overlaps(lot) {
+    skipped = Span { start: draft.visit.drawn.end, end: visit.drawn.start }
+    return is_flagged
+      and draft.visit.drawn.overlaps(lot)
+      and values.any(value => skipped.contains(value))
+  }
+
+  // One change that spoiled every value can't be told from the next row's, and a flag is safer.
+  if is_flagged and draft.pieces.size == 1 { return true }
+
+  (before, after) = (Line(visit.before, width), Line(visit.after, width))
+  values.any(value => {
+    if before.cell(value) is not none and after.cell(value) is none { return true }
+    if visit.drawn.overlaps(value) { return is_flagged }
+
+    is_on_the_way = (value.start < lot.start) == (draft.visit.drawn.start < lot.start)
+    is_on_the_way and not draft.pieces.any(piece => piece.overlaps(value))
+  })
 }
 
 // A program may blank a box's place before it draws the edges, which are on `line`.
 fn Tally.is_start_of_box(self, draft: Draft, line: Line) -> Bool {
-  draft.only_erased and @layout.box_on(line) is some(box) and box.touches(draft.visit.drawn)
+  draft.only_erased
+    and @layout.box_on(line) is some(box)
+    and box.touches(draft.visit.drawn)
+    and @makes_up(draft.row, Line(draft.visit.before, line.width))
 }
 
 // A program that draws a row in several visits either goes on from where it stopped, or draws whole
 // fields. One that sends only the characters that differ does all of a row in one visit.
-fn Draft.is_continued_by(self, visit: Visit, width: Int) -> Bool {
-  if @pieces.any(piece => piece.overlaps(visit.drawn)) { return false }
-  visit.drawn.start == @visit.drawn.end
-    or not (splits_word(@visit, width) or splits_word(visit, width))
+fn Tally.is_continued(self, draft: Draft, visit: Visit, width: Int) -> Bool {
+  if draft.pieces.any(piece => piece.overlaps(visit.drawn)) { return false }
+
+  // A whole field can split a word too, if that's one like SOLD that lay across two of them.
+  if not (@has_rested(draft) or visit.drawn.touches(@layout.marks.lot)) { return true }
+
+  so_far = Span.around(draft.pieces) else panic("a draft has a piece")
+  visit.drawn.start == draft.visit.drawn.end
+    or not (splits_word(so_far, Line(visit.before, width))
+      or splits_word(visit.drawn, Line(visit.after, width)))
 }
 
-fn splits_word(visit: Visit, width: Int) -> Bool {
-  Line(visit.after, width).words.any(word => {
-    [visit.drawn.start, visit.drawn.end].any(column => word.span.start < column < word.span.end)
-  })
+fn splits_word(drawn: Span, line: Line) -> Bool {
+  line.words.any(word => [drawn.start, drawn.end].any(at => word.span.start < at < word.span.end))
 }
 
 // A program that stops partway along a row, and then clears the screen, has given up on that row.
 fn Tally.drop_abandoned(edit self, from_row: Int) {
   place = @last_place else return
   draft = @drafts.get(place) else return
-  if draft.visit.row >= from_row and not @is_complete(draft) { @drafts.swap_remove(place) }
+  if draft.visit.row >= from_row and not (@is_complete(draft) or @has_rested(draft)) {
+    @drafts.swap_remove(place)
+  }
+}
+
+fn Tally.is_outdated(self, draft: Draft) -> Bool {
+  @recorded.get(draft.row.lot) is some(serial) and serial > draft.serial
 }
 
 fn Tally.record(edit self, draft: Draft) {
-  if @recorded.get(draft.row.lot) is some(serial) and serial > draft.serial { return }
+  if @is_outdated(draft) { return }
   @ledger.record(draft.row)
   if not @drafts.is_empty() { @recorded[draft.row.lot] = draft.serial }
 }
@@ -227,9 +333,18 @@ fn Tally.is_stalled(self, draft: Draft, shown: Screen) -> Bool {
 }
 
 // Whether a change is being held back, because the program has stalled in its row.
-pub fn Tally.is_waiting(self, shown: Screen) -> Bool {
-  (@open is some(open) and open.visit.before != open.visit.after and @is_stalled(open, shown))
-    or @drafts.any((_, draft) => @is_stalled(draft, shown))
+pub fn Tally.is_waiting(self, shown: Screen) -> Bool { @stalled_place(shown) is not none }
+
+fn Tally.stalled_place(self, shown: Screen) -> Place? {
+  if @open is some(open) and open.visit.before != open.visit.after and @is_stalled(open, shown) {
+    return open.place()
+  }
+
+  for place, draft in @drafts {
+    if @is_stalled(draft, shown) { return place }
+  }
+
+  none
 }
 
 // When the draft counts if nothing more is drawn. That's never, if the program has stalled in it.
@@ -242,15 +357,24 @@ fn Tally.due(self, draft: Draft, shown: Screen) -> MonotonicTime? {
 pub fn Tally.deadline(self, shown: Screen) -> MonotonicTime? {
   var times = @drafts.filter_map((_, draft) => @due(draft, shown))
   if @open is some(open) and @due(open, shown) is some(time) { times.push(time) }
+  if @lull_due is some(time) { times.push(time) }
   times.min()
 }
 
 // Records the drafts that are due by `now`.
 pub fn Tally.settle(edit self, edit shown: Screen, now: MonotonicTime) {
-  if @open is some(open) and @is_due(open, shown, now) {
-    @finish_visit(copy open.visit, shown.pane.columns, open.time)
+  is_lull = @lull_due is some(time) and time <= now
+  if @open is some(open)
+      and (@is_due(open, shown, now) or (is_lull and not @is_stalled(open, shown))) {
+    @finish_visit(copy open.visit, shown.pane.columns, open.time, has_left: false)
     @open = none
     shown.end_visit()
+  }
+
+  if is_lull {
+    @lull_due = none
+    @stalled = @stalled_place(shown)
+    if @stalled is none { @rested_serial = @last_serial }
   }
 
   var ready = @drafts.values().filter(draft => @is_due(draft, shown, now))

@@ -463,9 +463,15 @@ table Parking | output: Str {
 // With no method, each row is erased and then written. A row with no rest is empty.
 data Turn { method: Method?, first_lot: Few, rests: [Rest?; 3], parking: Parking, wait: Few }
 
+// Only a pause always tells values that are changed, or filled in, from another page's columns.
+fn needs_pause(last: Method?, next: Method?) -> Bool {
+  (last, next) is (some(:differences), some(:columns | :columns_backward))
+    | (none, some(:columns_backward))
+}
+
 fn expect_any_speed(turns: [Turn]) {
   var desk = Desk(), before: List<Text> = ["", "", ""], latest = Map<Text, Text>()
-  var was_changed = false
+  var last_method: Method? = :clearing
   desk.draw("^[2J")
   for turn in turns {
     after = List.filled_by(3, at => {
@@ -473,9 +479,8 @@ fn expect_any_speed(turns: [Turn]) {
       "L-200{turn.first_lot + at}  Mar            {rest.text}".pad_end(48)
     })
 
-    // Only a pause always tells changed values from the first columns of another page.
-    if was_changed and turn.method is some(:columns | :columns_backward) { desk.draw("", 250ms) }
-    was_changed = turn.method is some(:differences)
+    if needs_pause(last_method, turn.method) { desk.draw("", 250ms) }
+    last_method = turn.method
 
     output = if turn.method is some(method) {
       paint(method, before, after).replace("^[10HReady", "")
@@ -512,10 +517,10 @@ test "a flag isn't lost, wherever the cursor waits for the page key" {
 }
 
 test "a changed value isn't lost if the next page comes a column at a time, lots first" {
-  (change, figures) = each(
-    ("^[3;32H**********", "5 2,300.00 10,850.00 4.7174 [L-1002]"),
-    ("^[3;46H    ", "5 2,300.00 10,850.00 4.7174 [L-1002]"),
-    ("^[3;46H8.75", "6 2,700.00 14,350.00 5.3148 []"),
+  (change, figures, changed) = each(
+    ("^[3;32H**********", "5 2,300.00 10,850.00 4.7174 [L-1002]", ""),
+    ("^[3;46H    ", "5 2,300.00 10,850.00 4.7174 [L-1002]", ""),
+    ("^[3;46H8.75", "6 2,700.00 14,350.00 5.3148 []", "L-1002"),
   )
 
   var desk = Desk(three_lots)
@@ -525,7 +530,7 @@ test "a changed value isn't lost if the next page comes a column at a time, lots
   }
 
   desk.draw("^[6H", 1s)
-  expect desk.figures() == figures and desk.lots_in(:changed) == ""
+  expect desk.figures() == figures and desk.lots_in(:changed) == changed
 }
 
 test "short waits between a page's columns don't make its mixed rows count" {
@@ -541,4 +546,92 @@ test "short waits between a page's columns don't make its mixed rows count" {
 
   desk.draw("^[6H", 1s)
   expect desk.figures() == "5 2,600.00 14,090.00 5.4192 [L-1005]" and desk.lots_in(:changed) == ""
+}
+
+test "a flag isn't lost if a box hides its lot just before the page turns" {
+  var desk = Desk(three_lots)
+  desk.draw("{each("^[3;32H**********", "^[3;46H    ")}^[6H", 100ms)
+  desk.draw("{overlay(5, box_rows(each(box_edges), 16, " Please wait"))}^[6H", 100ms)
+  desk.draw(redraw("", next_page, is_whole: true), 1s)
+  expect desk.figures() == "5 2,300.00 10,850.00 4.7174 [L-1002]"
+}
+
+test "the last fields of a row that's yet to get its number aren't a footer" {
+  first = Turn {
+    method: none,
+    first_lot: 0,
+    rests: [none, :starred, none],
+    parking: :below,
+    wait: 0,
+  }
+
+  expect_any_speed([first, Turn { ..first, method: :columns_backward, rests: [none, none, :sold] }])
+}
+
+test "words that lie across two fields don't cut a row in two" {
+  (was, now) = each((Rest.sold, Rest.starred), (Rest.cheap, Rest.sold), (Rest.bare, Rest.sold))
+  first = Turn { method: none, first_lot: 0, rests: [none, none, was], parking: :below, wait: 0 }
+  expect_any_speed([
+    first,
+    Turn { ..first, method: :columns_backward, first_lot: 1, rests: [none, none, now] },
+  ])
+}
+
+test "a short row that's drawn from right to left doesn't take the next page's values" {
+  rests: [Rest?; 3] = [none, none, each(Rest.unpriced, Rest.bare)]
+  first = Turn { method: :columns_backward, first_lot: 1, rests, parking: :below, wait: 0 }
+  expect_any_speed([first, Turn { ..first, first_lot: 0, rests: [none, none, :dear] }])
+}
+
+test "a flag isn't lost if the next page's row stops short of the value" {
+  var desk = Desk(three_lots)
+  desk.draw("{each("^[3;46H    ", "^[3;25H*** SOLD ***^[K", "^[3;25H{" ".repeat(25)}")}^[6H")
+  desk.draw("^[3H{each("^[K", "^[2K")}L-1005  Marisol{each("", "         *** SOLD ***")}^[6H", 1s)
+  expect desk.figures() == "2 2,000.00 8,650.00 4.3250 [L-1002 L-1005]"
+}
+
+test "a new price isn't lost if the next page's row erases it" {
+  var desk = Desk(three_lots)
+  desk.draw("^[3;46H8.75^[6H^[3H^[KL-1005  Marisol         *** SOLD ***^[6H", 1s)
+  expect desk.figures() == "3 2,400.00 12,150.00 5.0625 [L-1005]"
+}
+
+test "a change that has scrolled away isn't taken for part of a later row" {
+  turn = Turn {
+    method: none,
+    first_lot: 0,
+    rests: [none, :ungraded, none],
+    parking: :below,
+    wait: 0,
+  }
+
+  expect_any_speed([
+    turn,
+    Turn { ..turn, method: :differences, rests: [none, :unpriced, none] },
+    Turn { ..turn, method: :scrolling, rests: [none, :unpriced, none] },
+    Turn { ..turn, method: :columns, first_lot: 1, rests: [none, :bare, none] },
+    Turn { ..turn, method: :columns, rests: [none, :cheap, none] },
+  ])
+}
+
+test "a change isn't lost if a box opens and closes just after it" (
+  column: BoxColumn,
+  width: BoxWidth,
+  edges: Few,
+  change: Few,
+) {
+  var desk = Desk(three_lots)
+  output = ["^[3;32H**********", "^[3;25H^[K", "^[3;46H^[K", "^[3;46H8.75"][change]
+  desk.draw("{output}^[6H", 100ms)
+
+  list = desk.shown.lines().map(line => line.text.pad_end(80))
+  desk.draw("{overlay(column, box_rows(box_edges[edges], width, " Sure?"))}^[6H", 100ms)
+  covered = desk.shown.lines().map(line => line.text.pad_end(80))
+  desk.draw(redraw(covered.join("\n"), list.join("\n"), is_whole: false), 1s)
+  expect desk.figures()
+    == if change == 3 {
+      "3 2,400.00 12,150.00 5.0625 []"
+    } else {
+      "2 2,000.00 8,650.00 4.3250 [L-1002]"
+    }
 }
