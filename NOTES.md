@@ -34,7 +34,7 @@ None.
 - A line changes nothing if a box covers its lot number, or touches it inside the lot column. A value
   whose column a box reaches into is clipped, until the box closes. For both, a column is as it was
   marked, and as wide as any value that it has had since. A frame around a whole offer hides nothing.
-- A value with `---` or a corner in it is unreadable, even a grade.
+- A grade with `---` in it is unreadable.
 - Thousands separators are optional, but have to be in groups of three, or as in 12,34,567. A minus
   sign goes before the digits. A currency sign or a unit has to be the one that the column had.
 - A number that needs more than six decimals, or is above about 9 trillion, is unreadable. Totals

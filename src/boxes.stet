@@ -6,7 +6,7 @@ const plus_or_minus = ascii_set("+-")
 
 // Returns the runs of line characters, and those of + and - that can't be part of a value.
 pub fn edges(line: Line) -> List<Span> {
-  has_corner = ["+-", "-+", "+="].any(corner => line.text.contains(corner))
+  has_corner = line.text.has('+') and ["+-", "-+", "+="].any(corner => line.text.contains(corner))
   if not (has_corner or line.text.contains("---")) { return line.rules }
   line.rules + line.words.flat_map(word => edges_in(word, has_corner))
 }

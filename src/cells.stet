@@ -115,7 +115,10 @@ pub fn Column.cell(self, line: Line) -> Word? {
 }
 
 pub fn Column.note_width(edit self, line: Line) {
-  if @cell(line)?.span is some(span) {
+  // This runs for every row, and most have no word that could be an overhang.
+  near = Span { start: @used.start - 1, end: @used.end + 1 }
+  may_overhang = line.words.any(word => word.span.touches(near) and not @used.contains(word.span))
+  if may_overhang and @cell(line)?.span is some(span) {
     @used = Span { start: min(@used.start, span.start), end: max(@used.end, span.end) }
   }
 }
@@ -134,9 +137,6 @@ pub fn Column.check(self, cell: Word, line: Line) {
 pub fn Column.read(self, line: Line) -> Word {
   cell = @cell(line) else fail if @span.end >= line.width { Fault.clipped } else { Fault.blank }
   @check(cell, line)
-
-  // This may be the top of a box, if it isn't in place of a value.
-  if ["---", "+-", "-+"].any(edge => cell.text.contains(edge)) { fail Fault.unreadable }
   cell
 }
 

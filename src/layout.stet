@@ -82,7 +82,7 @@ pub fn Layout.read(self, line: Line, was_seen: fn(Str) -> Bool) -> Row? {
   var reading = Reading.offer(@read_offer(lot, line)) catch flag { Reading.flagged(flag) }
   for box in @hidden_parts(line, reading) {
     if @hides_lot(box, lot, line) { return none }
-    if reading is :offer(_) and @value_under(box) is some(field) {
+    if reading is :offer(_) and @value_under(box, line) is some(field) {
       reading = :flagged(Flag { field, fault: :clipped })
     }
   }
@@ -140,10 +140,13 @@ fn Layout.has_pushed_rules(self, lot: Word, line: Line) -> Bool {
     and @lot_shapes.has(shape(lot.text))
 }
 
-fn Layout.value_under(self, box: Span) -> Field? {
+fn Layout.value_under(self, box: Span, line: Line) -> Field? {
   if @weight.is_under(box) { return :weight }
   if @price.is_under(box) { return :price }
-  if @grade.is_under(box) { :grade } else { none }
+
+  // A corner that's joined to a number spoils it, but a grade may be any word.
+  is_joined = @grade.cell(line) is some(grade) and grade.span.overlaps(box)
+  if @grade.is_under(box) or is_joined { :grade } else { none }
 }
 
 fn Layout.read_offer(self, lot: Word, line: Line) -> Offer {
@@ -151,6 +154,9 @@ fn Layout.read_offer(self, lot: Word, line: Line) -> Offer {
   weight = @weight.read_amount(line) catch fault { fail Flag { field: :weight, fault } }
   price = @price.read_amount(line) catch fault { fail Flag { field: :price, fault } }
   grade = @grade.read(line) catch fault { fail Flag { field: :grade, fault } }
+
+  // Dashes are the top of a box that has no corners, or else say that there's no grade.
+  if grade.text.contains("---") { fail Flag { field: :grade, fault: :unreadable } }
   Offer { grade: grade.text, weight, price }
 }
 

@@ -45,6 +45,8 @@ test among_offers {
   "L-2001│ Sure? │        16/20     250.00     4.25" => "L-2001: 16/20 250 at 4.25"
   "L-20 │ Sure? │         16/20     250.00     4.25" => "L-20: 16/20 250 at 4.25"
   "L-2001  Mar            16/20 │   │50.00     4.25" => "L-2001: weight is clipped"
+  "L-2001  Mar            16/20+-+  250.00     4.25" => "L-2001: size grade is clipped"
+  "L-2001  Mar            -----     250.00     4.25" => "L-2001: size grade is unreadable"
   "L-200+  ---            U15+      250.00    -4.25  ---" => "L-200: U15+ 250 at -4.25"
 
   // Of the numbers that aren't written like the marked ones, only L-77 has been seen.
