@@ -1,7 +1,8 @@
 # Notes
 
 ## Open questions
-None.
+- Should a box that hides a lot's figures, but not its number, flag the lot? Here it does, until the
+  row is drawn again. So if the program goes from the box straight to another page, the flag stays.
 
 ## What must always hold
 1. A lot counts once, however often I scroll past it.

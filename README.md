@@ -52,9 +52,9 @@ open. Otherwise an ordinary key is queued as it was typed.
 ## What's only tested
 
 Everything around that: inferring columns, reading and writing numbers, telling a clipped number
-from a whole one, deciding when a row is fully drawn, drawing the panel and its lists, and the
-terminals. The scripts in test/ need Python and tmux. They browse a real curses program, and scroll
-100,000 lots past twice.
+from a whole one, telling a lot's row from other lines and from a pop-up box, deciding when a row is
+fully drawn at any speed of paging, drawing the panel and its lists, and the terminals. The scripts
+in test/ need Python and tmux. They browse a real curses program, and scroll 100,000 lots past twice.
 
 ## Limits
 
@@ -70,3 +70,5 @@ addup knows only what's on the screen. NOTES.md has the rules that it goes by.
   pass for the table's own rules. Exclude such a lot, or mark the columns again.
 - A page that's drawn a column at a time can be taken for more of the last page's rows, if those
   were changed in place, or left short, less than `--pause` before.
+- A row that stops short looks given up on if the program goes from it straight to the next page,
+  with no wait, and without putting its cursor anywhere else. It then changes nothing.
