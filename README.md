@@ -54,7 +54,7 @@ open. Otherwise an ordinary key is queued as it was typed.
 Everything around that: inferring columns, reading and writing numbers, telling a clipped number
 from a whole one, telling a lot's row from other lines and from a pop-up box, deciding when a row is
 fully drawn at any speed of paging, drawing the panel and its lists, and the terminals. The scripts
-in test/ need Python and tmux. They browse a real curses program, and scroll 100,000 lots past twice.
+in test/ need only Python. They browse a real curses program, and scroll 100,000 lots past twice.
 
 ## Limits
 

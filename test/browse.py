@@ -28,7 +28,7 @@ with Window(shlex.join([sys.executable, str(DEMO / "offers.py")])) as window:
     expect_totals(window, offers[:19])
 
     # The keys come all at once, so the program never pauses between its pages.
-    window.press("Down " * 30 + "NPage " * 9 + "Up " * 7 + "PPage " * 10 + "r")
+    window.press("Down " * 30 + "PageDown " * 9 + "Up " * 7 + "PageUp " * 10 + "r")
     offers[0]["price"] += 1
     expect_totals(window, offers)
     window.expect("Changed 1 ")
@@ -38,7 +38,7 @@ with Window(shlex.join([sys.executable, str(DEMO / "offers.py")])) as window:
     del offers[1]
     expect_totals(window, offers)
 
-    window.tmux("resize-window", "-x", "140", "-y", "40")
+    window.resize(140, 40)
     window.expect("L-1036")
     expect_totals(window, offers)
 

@@ -1,40 +1,106 @@
-"""Runs the built relay in a real terminal, which is a tmux server of its own."""
+"""Runs the built relay on a real pseudo-terminal, and plays the terminal's part."""
+import codecs
+import fcntl
 import os
-import shutil
-import subprocess
-import sys
+import pty
+import re
+import select
+import struct
+import termios
 import time
+
+KEYS = {
+    "Enter": "\r", "C-c": "\x03", "C-t": "\x14",
+    "Up": "\x1b[A", "Down": "\x1b[B", "Right": "\x1b[C", "Left": "\x1b[D",
+    "PageUp": "\x1b[5~", "PageDown": "\x1b[6~",
+}
+
+TOKEN = re.compile(r"\x1b\[([0-?]*)([@-~])|[^\x1b]")
+
+
+class Picture:
+    """What a terminal shows. It knows only what the relay sends, and fails on anything else."""
+
+    def __init__(self):
+        self.decoder = codecs.getincrementaldecoder("utf-8")()
+        self.unread = ""
+        self.cells, self.row, self.column = {}, 0, 0
+        self.main_screen = None
+
+    def push(self, output):
+        text, at = self.unread + self.decoder.decode(output), 0
+        while token := TOKEN.match(text, at):
+            at = token.end()
+            if token[2]:
+                self.obey(token[1], token[2])
+            else:
+                self.write(token[0])
+        self.unread = text[at:]
+        assert re.fullmatch(r"(\x1b(\[[0-?]*)?)?", self.unread), f"unknown: {self.unread[:20]!r}"
+
+    def write(self, char):
+        if char == "\r":
+            self.column = 0
+        elif char == "\n":
+            self.row += 1
+        else:
+            assert char >= " ", f"unknown: {char!r}"
+            self.cells[self.row, self.column] = char
+            self.column += 1
+
+    def obey(self, arguments, command):
+        sequence = arguments + command
+        if command == "H":
+            self.row, self.column = (int(number) - 1 for number in arguments.split(";"))
+        elif sequence == "2J":
+            self.cells = {}
+        elif sequence == "2K":
+            self.cells = {place: char for place, char in self.cells.items() if place[0] != self.row}
+        elif sequence == "?1049h":
+            self.main_screen, self.cells = (self.cells, self.row, self.column), {}
+        elif sequence == "?1049l" and self.main_screen:
+            (self.cells, self.row, self.column), self.main_screen = self.main_screen, None
+        else:
+            assert command in "mhlu", f"unknown: {sequence!r}"  # Those are colors and modes.
+
+    def text(self):
+        rows = {}
+        for (row, column), char in sorted(self.cells.items()):
+            rows[row] = rows.get(row, "").ljust(column) + char
+        return "\n".join(rows.values())
 
 
 class Window:
     def __init__(self, arguments):
-        if not shutil.which("tmux"):
-            with open(os.environ["SKIP_FILE"], "w") as reason:
-                reason.write("tmux isn't installed")
-            sys.exit(0)
-        self.socket = f"tmux-{time.monotonic_ns()}"
-        command = f'"$PROGRAM" {arguments}; echo "exit $?"; stty -a | grep -o ".icanon"; sleep 60'
-        self.tmux("new-session", "-d", "-x", "120", "-y", "24", "sh", "-c", command)
+        """Once the relay has ended, the shell prints its code and the terminal's mode."""
+        command = f'"$PROGRAM" {arguments}; echo "exit $?"; stty -a | grep -o ".icanon"; read end'
+        self.picture = Picture()
+        self.shell, self.terminal = pty.fork()
+        if self.shell == 0:
+            set_size(0, 120, 24)
+            os.execvpe("sh", ["sh", "-c", command], {**os.environ, "TERM": "xterm-256color"})
 
     def __enter__(self):
         return self
 
     def __exit__(self, *_):
-        self.tmux("kill-server")
+        os.close(self.terminal)  # That hangs up on whatever is still running.
+        os.waitpid(self.shell, 0)
 
-    def tmux(self, *words):
-        command = ["tmux", "-u", "-f", os.devnull, "-S", self.socket, *words]
-        return subprocess.run(command, check=True, stdout=subprocess.PIPE, encoding="utf-8").stdout
+    def resize(self, columns, rows):
+        set_size(self.terminal, columns, rows)
 
     def press(self, keys):
-        self.tmux("send-keys", *keys.split())
+        os.write(self.terminal, "".join(KEYS.get(key, key) for key in keys.split()).encode())
 
     def expect(self, text, seconds=30):
         """Waits for the text to be shown, with any amount of space between its words."""
         deadline = time.monotonic() + seconds
-        while True:
-            shown = self.tmux("capture-pane", "-p")
-            if text in " ".join(shown.split()):
-                return
-            assert time.monotonic() < deadline, f"expected {text!r} in:\n{shown}"
-            time.sleep(0.05)
+        while text not in " ".join(self.picture.text().split()):
+            assert time.monotonic() < deadline, f"expected {text!r} in:\n{self.picture.text()}"
+            if select.select([self.terminal], [], [], 0.1)[0]:
+                self.picture.push(os.read(self.terminal, 1 << 16))
+
+
+def set_size(terminal, columns, rows):
+    fcntl.ioctl(terminal, termios.TIOCSWINSZ, struct.pack("4H", rows, columns, 0, 0))
