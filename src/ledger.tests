@@ -19,6 +19,23 @@ test "the average is weighted by weight" {
   expect ledger.totals(:grade("21/25")).average_price() == Integer.from_int(4_6667)
 }
 
+// In ten-thousandths.
+fn average_of(weight: Amount, price: Amount) -> Int? {
+  var ledger = Ledger()
+  ledger.record(offered("1", "U15", weight, price))
+  (try ledger.totals(:all).average_price()).to_int()
+}
+
+test average_of {
+  2, 4.00005   => 4_0001
+  2, 4.00015   => 4_0002
+  2, 4.000049  => 4_0000
+  2, -4.00005  => -4_0001
+  -2, 4.00005  => 4_0001
+  -2, -4.00005 => -4_0001
+  0, 4.25      => none
+}
+
 test "a changed lot keeps its earlier row, however often it's seen again" {
   var ledger = Ledger()
   for _ in 0..2 { ledger.record(offered("1", "21/25", 100, 4)) }

@@ -39,15 +39,18 @@ pub fn Totals.after(self, change: Change, offer: Offer) -> Totals {
   }
 }
 
+spec fn distance(a: Int, b: Int) -> Int { max(a - b, b - a) }
+
 // The average price, weighted by weight, with `average_places` decimals.
 pub fn Totals.average_price(self) -> Integer? {
   claim (result is none) == (@weight.value() == 0)
 
-  // It's cost over weight, to within half of its last digit.
-  claim if result is some(average) and @weight.value() > 0 {
-    -50 * @weight.value()
-      <= average.value() * (100 * @weight.value()) - @cost.value()
-      <= 50 * @weight.value()
+  // It's cost over weight to within half of its last digit, and a half is rounded away from zero.
+  claim if result is some(average) {
+    implied_cost = average.value() * (100 * @weight.value())
+    error = distance(implied_cost, @cost.value())
+    half = 50 * distance(@weight.value(), 0)
+    error < half or (error == half and distance(implied_cost, 0) > distance(@cost.value(), 0))
   }
 
   // Cost over weight has six decimals, which is two more than are wanted.
