@@ -26,42 +26,140 @@ pub data Separators { thousands: Thousands = :comma, decimal: Point = :point }
 // A number, and how many decimal places it was written with.
 pub data Number { amount: Amount, places: Size }
 
-// Returns none unless all of the text is a number that an Amount holds exactly.
-pub fn Separators.read(self, text: Str) -> Number? {
-  (whole, after_point) = text.trim_prefix("-").cut_text(@decimal.symbol)
-  if after_point is some(digits) and not is_digits(digits) { return none }
-
-  fraction = after_point else ""
-  if whole.is_empty() and fraction.is_empty() { return none }
-
-  digits = if whole.is_empty() { "0" } else { try @thousands.ungroup(whole) }
-  sign = if text.starts_with("-") { "-" } else { "" }
-  Number { amount: try Amount.read("{sign}{digits}.{fraction}0"), places: fraction.size }
+// What comes before and after the decimal separator, without any sign.
+pub spec fn Separators.parts(self, text: [u8]) -> ([u8], [u8]) {
+  unsigned = if text.first() == '-' { text[1..] } else { text }
+  (whole, fraction) = unsigned.cut(@decimal.symbol[0])
+  (whole, fraction else [])
 }
 
-fn is_digits(text: Str) -> Bool {
-  not text.is_empty() and text.bytes.all(byte => byte.is_digit())
+// Whether the text is nothing but a number, whose value is exactly `units` / 10^`places`.
+pub spec fn Separators.spells(self, text: [u8], units: Int, places: Int) -> Bool {
+  (whole, fraction) = @parts(text)
+  digits = whole.filter(byte => byte.is_digit()) + fraction
+  signed_units = if text.first() == '-' { -units } else { units }
+  digits.size > 0
+    and (every byte in whole { byte.is_digit() or @thousands.symbol.get(0) == byte })
+    and (every byte in fraction { byte.is_digit() })
+    and value_of_digits(digits, 10) * Int(10).power(places)
+      == signed_units * Int(10).power(fraction.size)
+}
+
+// Digits alone, or with a separator before every third one from the end.
+spec fn Thousands.is_usual(self, whole: [u8]) -> Bool {
+  is_in_threes = whole.first() != '0' and whole.size % 4 != 0 and every at, byte in whole {
+    if (whole.size - at) % 4 == 0 { @symbol.get(0) == byte } else { byte.is_digit() }
+  }
+
+  is_in_threes or every byte in whole { byte.is_digit() }
+}
+
+// Whether the text is a number as it's usually written, with up to 12 digits and six decimals.
+spec fn Separators.is_usual(self, text: [u8]) -> Bool {
+  (whole, fraction) = @parts(text)
+  @thousands.is_usual(whole)
+    and 1 <= whole.filter(byte => byte.is_digit()).size <= 12
+    and (every byte in fraction { byte.is_digit() })
+    and fraction.size <= 6
+    and text.last() != @decimal.symbol[0]
+}
+
+// Returns none unless all of the text is a number that an Amount holds exactly.
+pub fn Separators.read(self, text: Str) -> Number? {
+  claim if result is some(number) {
+    @spells(text, number.amount.units, 6) and number.places == @parts(text).1.size
+  }
+
+  claim if @is_usual(text) { result is not none }
+
+  is_negative = text.get(0) == '-'
+  (whole, after_point) = text.bytes[Int(is_negative)..].cut(@decimal.symbol[0])
+  if after_point is some(digits) and not is_digits(digits) { return none }
+
+  fraction = after_point else []
+  if whole.is_empty() and fraction.is_empty() { return none }
+
+  size = try millionths(try @thousands.ungroup(whole), fraction)
+  units = try Int.of(if is_negative { -i128(size) } else { i128(size) })
+  Number { amount: Amount.units(units), places: fraction.size }
+}
+
+fn is_digits(text: [u8]) -> Bool { not text.is_empty() and text.all(byte => byte.is_digit()) }
+
+// Returns none if that would take rounding, or more than 64 bits.
+fn millionths(take digits: List<u8>, fraction: [u8]) -> u64? {
+  claim if result is some(units) {
+    value_of_digits(old digits + fraction, 10) * 1_000_000 == units * Int(10).power(fraction.size)
+  }
+
+  claim if (old digits).size <= 12
+      and fraction.size <= 6
+      and every byte in old digits + fraction { byte.is_digit() } {
+    result is some(units) and units < 1_000_000_000_000_000_000
+  }
+
+  kept = fraction.first_items(amount_places)
+  if fraction[kept.size..].any(byte => byte != '0') { return none }
+
+  spec written = digits + kept
+  proof trailing_zeros(written, fraction[kept.size..])
+  prove written + fraction[kept.size..] == digits + fraction
+  digits.extend(kept)
+  digits.grow_by(amount_places - kept.size, '0')
+  proof trailing_zeros(written, digits[written.size..])
+  prove written + digits[written.size..] == digits
+  proof power_of_sum(10, kept.size, 6 - kept.size)
+  proof power_of_sum(10, kept.size, fraction.size - kept.size)
+  prove Int(10).power(6) == 1_000_000
+  proof digits_limit_value(digits)
+  prove Int(10).power(18) == 1_000_000_000_000_000_000
+  prove if digits.size <= 18 { Int(10).power(digits.size) <= Int(10).power(18) } by {
+    power_of_sum(10, digits.size, 18 - digits.size)
+  }
+
+  digits.to_u64()
 }
 
 // Separators are optional, but have to be where they belong: 1,234,567, or as in India 12,34,567.
 // That's what gives away a number that was cut short, or is written with other separators.
-fn Thousands.ungroup(self, whole: Str) -> Text? {
-  if is_digits(whole) { return whole }
-  if self is :nothing { return none }
+fn Thousands.ungroup(self, whole: [u8]) -> List<u8>? {
+  claim if result is some(digits) {
+    digits == whole.filter(byte => byte.is_digit())
+      and (digits.size > 0 or whole.size == 0)
+      and every byte in whole { byte.is_digit() or @symbol.get(0) == byte }
+  }
 
-  groups = whole.split_text(@symbol).list()
-  if groups.size < 2 or not groups.all(is_digits) or whole.starts_with("0") { return none }
+  claim if @is_usual(whole) { result is not none }
 
-  sizes = groups.map(group => group.size)
-  if not (is_grouped_by(sizes, 3) or is_grouped_by(sizes, 2)) { return none }
-  groups.join("")
+  if whole.all(byte => byte.is_digit()) { return copy whole }
+
+  separator = try @symbol.get(0)
+  if whole[0] is not '1'..='9' { return none }
+  if not (is_grouped_by(whole, separator, 3) or is_grouped_by(whole, separator, 2)) { return none }
+  whole.filter(byte => byte.is_digit())
 }
 
-fn is_grouped_by(sizes: [Int], size: Int) -> Bool {
-  require sizes.size >= 2
+// The last group has three digits, whatever the size of the others.
+fn is_grouped_by(whole: [u8], separator: u8, size: Int) -> Bool {
+  every at, byte in whole {
+    to_last_separator = whole.size - 4 - at
+    is_between_groups = to_last_separator >= 0 and to_last_separator % (size + 1) == 0
+    if is_between_groups { byte == separator } else { byte.is_digit() }
+  }
+}
 
-  last = sizes.size - 1
-  sizes[0] <= size and sizes[1..last].all(middle => middle == size) and sizes[last] == 3
+proof fn trailing_zeros(digits: [u8], zeros: [u8]) {
+  require every byte in zeros { byte == '0' }
+  claim value_of_digits(digits + zeros, 10)
+    == value_of_digits(digits, 10) * Int(10).power(zeros.size)
+
+  if zeros.size > 0 { trailing_zeros(digits, zeros[..zeros.size - 1]) }
+}
+
+proof fn digits_limit_value(digits: [u8]) {
+  claim if every byte in digits { byte.is_digit() } {
+    value_of_digits(digits, 10) < Int(10).power(digits.size)
+  }
 }
 
 // Writes `units`, whose last `places` digits are decimals. Nothing is rounded: it only drops the

@@ -64,3 +64,57 @@ test written {
 test "what's written reads back the same" (separators: Separators, amount: Amount) {
   expect separators.read(separators.write_amount(amount))?.amount == amount
 }
+
+// The rule for separators, as NOTES.md gives it, on top of the library's reader.
+fn plainly_read(text: Str, separators: Separators) -> Amount? {
+  (whole, fraction) = text.trim_prefix("-").cut_text(separators.decimal.symbol)
+  groups = whole.split_text(separators.thousands.symbol)
+  if fraction == "" or not groups.all(group => group.bytes.all(byte => byte.is_digit())) {
+    return none
+  }
+
+  if groups.size > 1 {
+    sizes = groups.map(group => group.size)
+    is_grouped = [2, 3].any(size => {
+      1 <= sizes[0] <= size and sizes[1..sizes.size - 1].all(middle => middle == size)
+    })
+
+    if not is_grouped or sizes.last() != 3 or whole.starts_with("0") { return none }
+  }
+
+  if fraction is some(digits) and not digits.bytes.all(byte => byte.is_digit()) { return none }
+  Amount.read("{if text.starts_with("-") { "-" } else { "" }}{groups.join("")}.{fraction else ""}")
+}
+
+type Digits = Int where 0 <= it <= 4
+
+test "separators are accepted just where they belong" (
+  separators: Separators,
+  groups: List<Digits>,
+  ending: u8,
+) {
+  whole = groups.map(size => Text("9071"[4 - size..])).join(separators.thousands.symbol)
+  endings = ["", ".", ".5", ",25", ".0000010", ".0000001", ".1.2", "-"]
+  for text in [whole, "-{whole}{endings[ending % endings.size]}"] {
+    expect separators.read(text)?.amount == plainly_read(text, separators)
+  }
+}
+
+test "every short text is read as the plain rule has it" {
+  var texts: List<Text> = [""]
+  for _ in 0..6 {
+    texts = texts.flat_map(text => ["", "0", "7", ",", ".", "-"].map(char => "{text}{char}").list())
+  }
+
+  separators = Separators {}
+  for text in Set.of(texts) {
+    expect separators.read(text)?.amount == plainly_read(text, separators)
+  }
+}
+
+test "the largest amounts are read, and no larger ones" {
+  expect units("9,223,372,036,854.775807", :comma, :point) == Int.max_value()
+  expect units("-92,23,37,20,36,854.775808", :comma, :point) == Int.min_value()
+  expect units("9,223,372,036,854.775808", :comma, :point) is none
+  expect units("18,446,744,073,709.551617", :comma, :point) is none
+}
