@@ -1,4 +1,6 @@
 // Exact numbers, read and written with the separators that the buyer chose.
+part proofs/numbers
+
 import big
 
 // How many decimal places an Amount has.
@@ -148,38 +150,60 @@ fn is_grouped_by(whole: [u8], separator: u8, size: Int) -> Bool {
   }
 }
 
-proof fn trailing_zeros(digits: [u8], zeros: [u8]) {
-  require every byte in zeros { byte == '0' }
-  claim value_of_digits(digits + zeros, 10)
-    == value_of_digits(digits, 10) * Int(10).power(zeros.size)
-
-  if zeros.size > 0 { trailing_zeros(digits, zeros[..zeros.size - 1]) }
-}
-
-proof fn digits_limit_value(digits: [u8]) {
-  claim if every byte in digits { byte.is_digit() } {
-    value_of_digits(digits, 10) < Int(10).power(digits.size)
-  }
-}
-
 // Writes `units`, whose last `places` digits are decimals. Nothing is rounded: it only drops the
 // zeros after the first `least_places` decimals.
 pub fn Separators.write(self, units: big.Integer, places: Size, least_places: Size = 2) -> Text {
   require 1 <= least_places <= places
+  claim @spells(result, units.value(), places)
 
+  spec plain = decimal(units.magnitude.value())
   digits = units.magnitude.decimal().pad_start(places + 1, '0')
+  proof ascii_count(plain)
+  proof leading_zeros(places + 1 - plain.size, plain)
+  proof decimal_back(units.magnitude.value())
+  prove value_of_digits(digits, 10) == units.magnitude.value()
+  prove every byte in digits.bytes { byte.is_digit() }
   point = digits.size - places
-  var text: Text = if units.negative { "-" } else { "" }
-  for at in 0..point {
-    if at > 0 and (point - at) % 3 == 0 { text.add(@thousands.symbol) }
+  var end = digits.size
+  while end > point + least_places and digits[end - 1] == '0' {
+    invariant point < end <= digits.size and every at in end..digits.size { digits[at] == '0' }
+
+    end -= 1
+  }
+
+  proof trailing_zeros(digits.bytes[..end], digits.bytes[end..])
+  prove digits.bytes[..end] + digits.bytes[end..] == digits.bytes
+  prove digits.bytes[..point] + digits.bytes[point..end] == digits.bytes[..end]
+  proof power_of_sum(10, end - point, digits.size - end)
+  sign = if units.negative { "-" } else { "" }
+  whole = @thousands.group(digits[..point])
+  text = "{sign}{whole}{@decimal.symbol}{digits[point..end]}"
+  proof parts_of_joined(self, text, sign, whole, digits.bytes[point..end])
+  text
+}
+
+fn Thousands.group(self, digits: Str) -> Text {
+  claim if every byte in digits.bytes { byte.is_digit() } {
+    result.bytes.filter(byte => byte.is_digit()) == digits.bytes
+      and every byte in result.bytes { byte.is_digit() or @symbol.get(0) == byte }
+  }
+
+  var text = ""
+  for at in 0..digits.size {
+    invariant if every byte in digits.bytes { byte.is_digit() } {
+      text.bytes.filter(byte => byte.is_digit()) == digits.bytes[..at]
+        and every byte in text.bytes { byte.is_digit() or @symbol.get(0) == byte }
+    }
+
+    if at > 0 and (digits.size - at) % 3 == 0 { text.add(@symbol) }
     text.add(digits[at..at + 1])
   }
 
-  var end = digits.size
-  while end > point + least_places and digits[end - 1] == '0' { end -= 1 }
-  "{text}{@decimal.symbol}{digits[point..end]}"
+  text
 }
 
 pub fn Separators.write_amount(self, amount: Amount) -> Text {
+  claim @spells(result, amount.units, 6)
+
   @write(big.Integer.from_int(amount.units), amount_places)
 }

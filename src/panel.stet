@@ -10,6 +10,15 @@ pub const panel_width = 37
 pub data Figures { lots: Text, weight: Text, average: Text, cost: Text }
 
 pub fn Figures.of(sums: Totals, separators: Separators) -> Figures {
+  // What the buyer reads is the sums themselves, to the last digit.
+  claim result.lots == signed_decimal(sums.lots)
+  claim separators.spells(result.weight, sums.weight.value(), 6)
+  claim separators.spells(result.cost, sums.cost.value(), 12)
+  claim match sums.average_price() {
+    some(price) => separators.spells(result.average, price.value(), 4)
+    none => result.average == "-"
+  }
+
   average =
     sums.average_price().map(price => separators.write(price, average_places, average_places))
   Figures {
