@@ -77,13 +77,20 @@ pub fn App.flush(edit self, now: MonotonicTime) {
 pub fn App.handle_input(edit self, event: tui.Event, typed: [u8], now: MonotonicTime) {
   // A key that's meant for the panel can't place an order.
   claim if old @mode is not :browsing { @outbox.to_program == old @outbox.to_program }
+  claim if Keystroke.from_event(event) == @config.panel_key {
+    @outbox.to_program == old @outbox.to_program
+  }
 
-  // While she browses, any other ordinary key is passed on as she typed it.
-  claim if old @mode is :browsing
-      and Keystroke.from_event(event) != @config.panel_key
-      and typed.size > 0
-      and typed[0] != 0x1b {
-    @outbox.to_program == old @outbox.to_program + typed
+  // The panel's key always changes who has the keyboard, and no other takes it from the program.
+  claim if Keystroke.from_event(event) == @config.panel_key {
+    (@mode is :browsing) != (old @mode is :browsing)
+  } else if old @mode is :browsing {
+    @mode is :browsing
+  }
+
+  // While she browses, every other key is passed on, after those that are waiting.
+  claim if old @mode is :browsing and Keystroke.from_event(event) != @config.panel_key {
+    @outbox.to_program == old @outbox.to_program + for_program(event, typed, @shown.pane)
   }
 
   if Keystroke.from_event(event) == @config.panel_key {
@@ -95,9 +102,42 @@ pub fn App.handle_input(edit self, event: tui.Event, typed: [u8], now: Monotonic
   }
 }
 
-// A key's escape sequence depends on the modes that the program has set. Other bytes go unchanged.
+// A key's escape sequence depends on the modes that the program has set. Other bytes go unchanged,
+// and so does a sequence that the pane has no key for, such as the keypad's 5.
 fn for_program(event: tui.Event, typed: [u8], pane: tui.Pane) -> List<u8> {
-  if typed.is_empty() or typed[0] == 0x1b { pane.encode_event(event, 0, 0) } else { copy typed }
+  claim if typed.size > 0 { result.size > 0 }
+  claim if typed.size > 0 and typed[0] != 0x1b { result == typed }
+  claim result == typed or result == pane.encode_event(event, 0, 0)
+  claim if typed.first() == 0x1b and event is :key(key, :plain) { is_xterm_key(result, key) }
+
+  if typed.first() is some(first) and first != 0x1b { return copy typed }
+  encoded = pane.encode_event(event, 0, 0)
+  proof page_keys_are_encoded(pane)
+  prove if event is :key(:page_up, :plain) { encoded == "\u{1b}[5~" }
+  if encoded.is_empty() { copy typed } else { encoded }
+}
+
+// What an xterm sends for the keys that move through a list. Some have a form for each mode.
+spec fn is_xterm_key(sent: [u8], key: tui.Key) -> Bool {
+  match key {
+    :up => sent == "\u{1b}[A" or sent == "\u{1b}OA"
+    :down => sent == "\u{1b}[B" or sent == "\u{1b}OB"
+    :right => sent == "\u{1b}[C" or sent == "\u{1b}OC"
+    :left => sent == "\u{1b}[D" or sent == "\u{1b}OD"
+    :home => sent == "\u{1b}[H" or sent == "\u{1b}OH"
+    :end => sent == "\u{1b}[F" or sent == "\u{1b}OF"
+    :page_up => sent == "\u{1b}[5~"
+    :page_down => sent == "\u{1b}[6~"
+    :escape => sent == "\u{1b}"
+    else => true
+  }
+}
+
+proof fn page_keys_are_encoded(pane: tui.Pane) {
+  claim pane.encode_event(:key(:page_up, :plain), 0, 0) == "\u{1b}[5~"
+  claim pane.encode_event(:key(:page_down, :plain), 0, 0) == "\u{1b}[6~"
+
+  prove decimal(5) == "5" and decimal(6) == "6"
 }
 
 fn App.toggle_panel(edit self) {

@@ -19,9 +19,11 @@ fn App.print(edit self, text: Str) {
   @flush(Clock.monotonic())
 }
 
-fn App.press(edit self, keys: Str) {
+fn App.press(edit self, keys: Str) { @receive(samples.typed(keys)) }
+
+fn App.receive(edit self, typed: Str) {
   var parser = tui.InputParser.new(1024)
-  parser.push(samples.typed(keys))
+  parser.push(typed)
   parser.flush()
   while parser.next_without_alt() is some(event) {
     @handle_input(event, parser.last_bytes(), Clock.monotonic())
@@ -112,6 +114,43 @@ test "the selection stays on its lot while others leave the list" {
 
   state.press("E^^!")
   expect state.shows("Flagged: 1 lot") and state.shows("price is unreadable")
+}
+
+// What the program gets, once it has set those modes. A ^ stands for Escape.
+fn passed_on(modes: Str, typed: Str) -> Text {
+  var state = App.showing_offers()
+  state.print(modes.replace("^", "\u{1b}"))
+  state.receive(typed.replace("^", "\u{1b}"))
+  state.take_outbox().to_program.utf8_lossy().replace("\u{1b}", "^")
+}
+
+test passed_on {
+  "", "^[A^[B^[C^[D^[H^[F"       => "^[A^[B^[C^[D^[H^[F"
+  "^[?1h", "^[A^[B^[C^[D^[H^[F"  => "^OA^OB^OC^OD^OH^OF"
+  "^[?1h^[?1l", "^OA"            => "^[A"
+  "^[?1h", "^[5~^[6~^[2~^[3~^[Z" => "^[5~^[6~^[2~^[3~^[Z"
+  "", "^OP^[15~^[1;2R^[1;5A"     => "^OP^[15~^[1;2R^[1;5A"
+  "", "^^x^"                     => "^^x^"
+
+  // Home, End and F1, as the Linux console has them
+  "", "^[1~^[4~^[[A"             => "^[H^[F^OP"
+
+  // The keypad's 5, Meta with an arrow, and Escape just before O and x
+  "", "^[E"                      => "^[E"
+  "", "^[1;9A"                   => "^[1;9A"
+  "", "^Ox"                      => "^Ox"
+
+  // A paste
+  "", "^[200~L-1001^[201~"       => "L-1001"
+  "^[?2004h", "^[200~L-1^[201~"  => "^[200~L-1^[201~"
+}
+
+test "no key that's typed in the panel, a list or the marking screen reaches the program" {
+  var state = App.marked()
+  state.press(each("T", "T!", "Tm"))
+  state.receive("y\u{3}\u{1b}[6~\u{1b}[E\u{1b}OP\u{1b}[200~y\r\u{1b}[201~")
+  state.press("Tn")
+  expect state.take_outbox().to_program == "n"
 }
 
 type Action = key(u8) | print(Text) | resize(u8, u8)
