@@ -49,16 +49,20 @@ pub fn App.resize(edit self, window: Window, now: MonotonicTime) {
   @window = window
   area = window.program_area(@config)
   @shown.resize(area.columns, area.rows)
-  if edit @counter is some(counter) { counter.observe([], @shown, now) }
+  if edit @counter is some(counter) { counter.observe(@shown, now) }
 }
 
 pub fn App.take_outbox(edit self) -> Outbox { replace(edit @outbox, Outbox {}) }
 
 pub fn App.handle_output(edit self, output: [u8], now: MonotonicTime) {
-  effects = @shown.push(output)
+  effects = if edit @counter is some(counter) {
+    counter.follow(output, edit @shown, now)
+  } else {
+    @shown.push(output, (_, _) => {})
+  }
+
   @outbox.to_program.extend(effects.replies)
   if effects.rings_bell { @outbox.to_terminal = "\u{7}" }
-  if edit @counter is some(counter) { counter.observe(effects.events, @shown, now) }
 }
 
 // When to call `settle`.

@@ -2,7 +2,7 @@ import ./samples { offers, offers_layout }
 
 fn marking_of(text: Str, separators: Separators = Separators {}) -> Marking {
   var shown = Screen(80, 12)
-  _ = shown.push(text.replace("\n", "\r\n"))
+  _ = shown.push(text.replace("\n", "\r\n"), (_, _) => {})
   Marking(shown, separators)
 }
 

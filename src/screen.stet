@@ -20,7 +20,7 @@ pub data Visit {
 pub type Event = left(Visit) | wiped(from_row: Int)
 
 // `replies` answer the program's questions about its terminal.
-pub data Effects { events: List<Event> = [], replies: Text = "", rings_bell: Bool = false }
+pub data Effects { replies: Text = "", rings_bell: Bool = false }
 
 pub data Cursor { row: Int = 0, column: Int = 0 }
 
@@ -72,7 +72,8 @@ pub fn Screen.resize(edit self, columns: tui.Dimension, rows: tui.Dimension) {
   @visit = none
 }
 
-pub fn Screen.push(edit self, output: [u8]) -> Effects {
+// Calls `report` with each event, and the screen as it is just then.
+pub fn Screen.push(edit self, output: [u8], report: fn(Event, Screen)) -> Effects {
   bytes = @whole_characters(output)
   var at = 0
   while at < bytes.size {
@@ -82,9 +83,9 @@ pub fn Screen.push(edit self, output: [u8]) -> Effects {
     if token is not :control(_) { @sequence.extend(piece) }
 
     match token {
-      :text => @write(replace(edit @sequence, []), is_repeat: false)
-      :control(command) => @obey(command, piece)
-      :sequence(command) => @obey(command, replace(edit @sequence, []))
+      :text => @write(replace(edit @sequence, []), report, is_repeat: false)
+      :control(command) => @obey(command, piece, report)
+      :sequence(command) => @obey(command, replace(edit @sequence, []), report)
       :unfinished => if @sequence.size >= max_held_bytes {
         @effects.replies.add(@pane.push(replace(edit @sequence, [])))
       }
@@ -122,7 +123,7 @@ fn Screen.text_size(self, bytes: [u8]) -> Int {
   max(whole.size, first_size)
 }
 
-fn Screen.write(edit self, bytes: [u8], is_repeat: Bool) {
+fn Screen.write(edit self, bytes: [u8], report: fn(Event, Screen), is_repeat: Bool) {
   from = @cursor
   @begin_visit()
 
@@ -132,23 +133,23 @@ fn Screen.write(edit self, bytes: [u8], is_repeat: Bool) {
   @apply(bytes)
   if so_far is some(visit) and (@cursor.row != from.row or @cursor.column < from.column) {
     // A repeat has added to the row since it was read, so what was read is clipped.
-    @leave(Visit {
-      ..visit,
-      after: if is_repeat { "{visit.after}…" } else { visit.after },
-      ends_line: true,
-    })
-
+    after = if is_repeat { "{visit.after}…" } else { visit.after }
+    @leave(Visit { ..visit, after, ends_line: true }, report)
     @visit = Visit { row: @cursor.row, before: "", drawn: Span { start: 0, end: 0 } }
   }
 
   @drew_to(@cursor.column)
 }
 
-fn Screen.obey(edit self, command: Command, bytes: [u8]) {
+fn Screen.obey(edit self, command: Command, bytes: [u8], report: fn(Event, Screen)) {
   match command {
-    :repeats => @write(bytes, is_repeat: true)
+    :repeats => @write(bytes, report, is_repeat: true)
     :erases_rest => @erase_rest(bytes)
-    :erases_below => if @cursor.column > 0 { @erase_rest(bytes) } else { @wipe(bytes, @cursor.row) }
+    :erases_below => if @cursor.column > 0 {
+      @erase_rest(bytes)
+    } else {
+      @wipe(bytes, @cursor.row, report)
+    }
     :edits_row => {
       @begin_visit()
       @apply(bytes)
@@ -156,18 +157,18 @@ fn Screen.obey(edit self, command: Command, bytes: [u8]) {
     }
     :ends_line | :moves_rows => {
       if @open_visit() is some(visit) {
-        @leave(Visit { ..visit, ends_line: command is :ends_line })
+        @leave(Visit { ..visit, ends_line: command is :ends_line }, report)
       }
 
       @apply(bytes)
     }
-    :wipes => @wipe(bytes, 0)
+    :wipes => @wipe(bytes, 0, report)
     :sets_origin | :rings_bell | :other => {
       if command is :sets_origin { @has_set_origin = true }
       if command is :rings_bell { @effects.rings_bell = true }
       @apply(bytes)
       if @visit?.row != @cursor.row and @open_visit() is some(visit) {
-        @leave(Visit { ..visit, next_row: @cursor.row })
+        @leave(Visit { ..visit, next_row: @cursor.row }, report)
       }
     }
   }
@@ -181,9 +182,9 @@ fn Screen.erase_rest(edit self, bytes: [u8]) {
   @drew_to(if follows_text { @pane.columns } else { @cursor.column })
 }
 
-fn Screen.wipe(edit self, bytes: [u8], from_row: Int) {
-  if @open_visit() is some(visit) { @leave(visit) }
-  @effects.events.push(:wiped(from_row))
+fn Screen.wipe(edit self, bytes: [u8], from_row: Int, report: fn(Event, Screen)) {
+  if @open_visit() is some(visit) { @leave(visit, report) }
+  report(:wiped(from_row), self)
   @apply(bytes)
 }
 
@@ -197,9 +198,9 @@ fn Screen.drew_to(edit self, column: Int) {
   if edit @visit is some(visit) { visit.drawn.end = column }
 }
 
-fn Screen.leave(edit self, take visit: Visit) {
-  @effects.events.push(:left(visit))
+fn Screen.leave(edit self, take visit: Visit, report: fn(Event, Screen)) {
   @visit = none
+  report(:left(visit), self)
 }
 
 // `bytes` has to end between sequences, since the pane is then asked where its cursor is.

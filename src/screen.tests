@@ -1,7 +1,13 @@
+fn Screen.feed(edit self, output: [u8]) -> (List<Event>, Effects) {
+  var events = List<Event>()
+  effects = @push(output, (event, _) => events.push(event))
+  (events, effects)
+}
+
 // The rows that are reported on a screen of 10 by 3. A ^ stands for Escape.
 fn reported(output: Str) -> Text {
   var shown = Screen(10, 3)
-  events = shown.push(output.replace("^", "\u{1b}")).events
+  events = shown.feed(output.replace("^", "\u{1b}")).0
   events.map(event => if event is :left(visit) { visit.after } else { "(wiped)" }).join(",")
 }
 
@@ -23,9 +29,19 @@ test reported {
   "abcd\n^[1;3H^[K\n^[H^[P\n"     => "abcd,ab,b"
 }
 
+test "a row is reported with the screen that it was drawn on, however soon that goes" {
+  var shown = Screen(10, 3), seen = List<Text>()
+  output = "a\r\nb\r\nc{each("\n", "^[2J", "^[?1049h", "^[S", "^[Hd")}".replace("^", "\u{1b}")
+  _ = shown.push(output, (event, so_far) => if event is :left(_) {
+    seen.push(so_far.lines().map(line => copy line.text).join(""))
+  })
+
+  expect seen == ["a", "ab", "abc"]
+}
+
 test "the program's questions are answered, and its bell is passed on" {
   var shown = Screen(10, 3)
-  expect shown.push("ab\u{1b}[6n\u{7}") == Effects { replies: "\u{1b}[1;3R", rings_bell: true }
+  expect shown.feed("ab\u{1b}[6n\u{7}").1 == Effects { replies: "\u{1b}[1;3R", rings_bell: true }
 }
 
 const pieces =
@@ -64,9 +80,9 @@ test "following the cursor leaves the screen as it is, however output is split" 
   output.push('.')
 
   var plain = tui.Pane.new(10, 3, 0), whole = Screen(10, 3), split = Screen(10, 3)
-  effects = whole.push(output)
+  (events, effects) = whole.feed(output)
   expect effects.replies == plain.push(with_bad_bytes_replaced(output))
-  expect output.flat_map(byte => split.push([byte]).events) == effects.events
+  expect output.flat_map(byte => split.feed([byte]).0) == events
   expect whole.pane.frame(0).runs() == plain.frame(0).runs()
   expect split.pane.frame(0).runs() == plain.frame(0).runs()
 }
@@ -74,7 +90,7 @@ test "following the cursor leaves the screen as it is, however output is split" 
 test "any size can be changed to at any point" (steps: List<(u8, u8, u8)>) {
   var shown = Screen(10, 3)
   for (index, columns, rows) in steps {
-    _ = shown.push(known_piece(index))
+    _ = shown.feed(known_piece(index))
     shown.resize(columns % 12 + 1, rows % 4 + 1)
     expect shown.cursor.row < shown.lines().size
   }
@@ -82,12 +98,12 @@ test "any size can be changed to at any point" (steps: List<(u8, u8, u8)>) {
 
 test "a repeat that wraps ends its row, even if it comes a byte at a time" {
   var shown = Screen(10, 3)
-  events = "123450\u{1b}[9b".bytes.flat_map(byte => shown.push([byte]).events)
+  events = "123450\u{1b}[9b".bytes.flat_map(byte => shown.feed([byte]).0)
   expect events is [:left(visit)] and visit.after == "123450…"
 }
 
 test "bytes that aren't UTF-8 are in the row before it's reported" {
   var shown = Screen(10, 3)
-  events = shown.push([0xe0, 0xa0, 0xc2, '\n']).events
+  events = shown.feed([0xe0, 0xa0, 0xc2, '\n']).0
   expect events is [:left(visit)] and visit.after == "\u{fffd}".repeat(3)
 }

@@ -11,7 +11,7 @@ import ./layout { Layout, Marks }
 import ./ledger { Ledger }
 import ./lines { Line, Span }
 import ./rows { Row }
-import ./screen { Event, Screen, Visit }
+import ./screen { Effects, Event, Screen, Visit }
 
 // `pieces` are the parts of the row that have been drawn, and `visit` drew the last of them.
 // `only_erased` means that it wrote no word. `serial` numbers the rows in the order that they were
@@ -66,7 +66,7 @@ pub fn Tally.new(take marked: Layout, shown: Screen, pause: Duration, now: Monot
     if number != open_row and tally.take_in(line) is some(row) { tally.ledger.record(row) }
   }
 
-  tally.observe([], shown, now)
+  tally.observe(shown, now)
   tally
 }
 
@@ -84,25 +84,32 @@ fn Tally.take_in(edit self, line: Line) -> Row? {
   row
 }
 
-// `shown` is the screen after those events.
-pub fn Tally.observe(edit self, events: [Event], shown: Screen, now: MonotonicTime) {
-  for event in events {
-    match event {
-      :left(visit) => {
-        @notice_heading(visit, shown.pane.columns)
-        @finish_visit(visit, shown.pane.columns, now, has_left: true)
-      }
-      :wiped(from_row) => {
-        @notice_parking(from_row)
-        @drop_abandoned(from_row)
-        if from_row == 0 { @is_other_table = false }
-      }
+// Puts the program's output on the screen, and follows what it draws.
+pub fn Tally.follow(edit self, output: [u8], edit shown: Screen, now: MonotonicTime) -> Effects {
+  effects = shown.push(output, (event, so_far) => @handle(event, so_far, now))
+  @observe(shown, now)
+  effects
+}
+
+fn Tally.handle(edit self, event: Event, shown: Screen, now: MonotonicTime) {
+  match event {
+    :left(visit) => {
+      @notice_heading(visit, shown.pane.columns)
+      @finish_visit(visit, shown, now, has_left: true)
+    }
+    :wiped(from_row) => {
+      @notice_parking(from_row)
+      @drop_abandoned(from_row)
+      if from_row == 0 { @is_other_table = false }
     }
   }
+}
 
+// Looks at the row that the cursor is in.
+pub fn Tally.observe(edit self, shown: Screen, now: MonotonicTime) {
   visit = shown.open_visit()
   if visit != @open?.visit {
-    @open = if visit is some(open) { @draft_of(open, shown.pane.columns, now) } else { none }
+    @open = if visit is some(open) { @draft_of(open, shown, now) } else { none }
   }
 
   if @open is not none or not @drafts.is_empty() { @lull_due = now + @pause / lulls_per_pause }
@@ -137,8 +144,9 @@ fn Tally.notice_heading(edit self, visit: Visit, width: Int) {
   }
 }
 
-fn Tally.draft_of(edit self, visit: Visit, width: Int, now: MonotonicTime) -> Draft? {
+fn Tally.draft_of(edit self, visit: Visit, shown: Screen, now: MonotonicTime) -> Draft? {
   if @is_other_table { return none }
+  width = shown.pane.columns
   line = Line(visit.after, width)
   row = try @take_in(line)
   only_erased =
@@ -165,7 +173,8 @@ fn Tally.has_last_values(self, row: Row) -> Bool {
   @ledger.lots.get(row.lot)?.readable?.reading == row.reading
 }
 
-fn Tally.finish_visit(edit self, visit: Visit, width: Int, now: MonotonicTime, has_left: Bool) {
+fn Tally.finish_visit(edit self, visit: Visit, shown: Screen, now: MonotonicTime, has_left: Bool) {
+  width = shown.pane.columns
   @notice_parking(visit.row)
   @next_row = visit.next_row
 
@@ -173,7 +182,7 @@ fn Tally.finish_visit(edit self, visit: Visit, width: Int, now: MonotonicTime, h
   if @last_place is some(place) and place.0 != visit.next_row { @last_place = none }
 
   earlier_pieces = @close_draft_under(visit, width)
-  var draft = @draft_of(visit, width, now) else {
+  var draft = @draft_of(visit, shown, now) else {
     if @is_footer(visit) { @rested_serial = @last_serial }
     return
   }
@@ -366,7 +375,7 @@ pub fn Tally.settle(edit self, edit shown: Screen, now: MonotonicTime) {
   is_lull = @lull_due is some(time) and time <= now
   if @open is some(open)
       and (@is_due(open, shown, now) or (is_lull and not @is_stalled(open, shown))) {
-    @finish_visit(copy open.visit, shown.pane.columns, open.time, has_left: false)
+    @finish_visit(copy open.visit, shown, open.time, has_left: false)
     @open = none
     shown.end_visit()
   }

@@ -9,7 +9,7 @@ type Desk { shown: Screen, tally: Tally, now: MonotonicTime }
 
 fn Desk.new(list: Str = offers, columns: [Int; 4] = [0, 3, 4, 2]) -> Desk {
   var shown = Screen(80, 10)
-  _ = shown.push("{list}\n".replace("\n", "\r\n"))
+  _ = shown.push("{list}\n".replace("\n", "\r\n"), (_, _) => {})
   marked = layout_of(list, columns) catch _ { panic("they fit") }
   now = Clock.monotonic()
   Desk { tally: Tally(marked, shown, 250ms, now), shown, now }
@@ -17,8 +17,7 @@ fn Desk.new(list: Str = offers, columns: [Int; 4] = [0, 3, 4, 2]) -> Desk {
 
 // A ^ stands for Escape.
 fn Desk.draw(edit self, output: Str, then_wait: Duration = 0s) {
-  effects = @shown.push(output.replace("^", "\u{1b}"))
-  @tally.observe(effects.events, @shown, @now)
+  _ = @tally.follow(output.replace("^", "\u{1b}"), edit @shown, @now)
   @now += then_wait
   @tally.settle(edit @shown, @now)
 }
