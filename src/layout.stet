@@ -18,8 +18,10 @@ pub fn Marks.extent(self) -> Span { Span.around(@spans()) else panic("there are 
 // The column that was marked as this field doesn't hold such values.
 pub data WrongColumn { field: Field }
 
+// `first_row` is where on the screen the list began.
 pub type Layout {
   pub readonly marks: Marks,
+  pub readonly first_row: Int,
   pub readonly heading: Heading?,
   lot: Column,
   weight: Column,
@@ -39,6 +41,7 @@ pub fn Layout.learn(screen: [Line], found: Table, marks: Marks, separators: Sepa
   whole_lots = lots.filter(cell => not has_clip_mark(cell.text))
   learned = Layout {
     marks,
+    first_row: found.rows[0],
     heading: Heading.above(screen, found.rows[0], marks),
     lot: Column.learn(lots.map(undecorated), marks.lot, room(found, marks.lot), separators),
     weight: learn_column(peers, found, marks.weight, separators),
@@ -88,6 +91,32 @@ pub fn Layout.read(self, line: Line, was_seen: fn(Str) -> Bool) -> Row? {
   }
 
   Row { lot: lot.text, reading, text: line.text }
+}
+
+// Whether the line may be a message such as "L-1002 selected": it begins in the lot column, and any
+// more text starts before the next marked column, or after just one space.
+pub fn Layout.may_be_message(self, line: Line) -> Bool {
+  cell = line.cell(@marks.lot) else return false
+  if line.words[0].span.start < cell.span.start or @has_word_for_each_value(line) { return false }
+  if line.rules.any(rule => rule.overlaps(@marks.extent())) { return false }
+
+  next = line.words.first_where(word => word.span.start >= cell.span.end) else return true
+  passed = Span { start: cell.span.end, end: next.span.start + 1 }
+  cell.span.leads_into(next.span)
+    or not [@marks.weight, @marks.price, @marks.grade].any(value => value.overlaps(passed))
+}
+
+fn Layout.has_word_for_each_value(self, line: Line) -> Bool {
+  has_word(@weight, line) and has_word(@price, line) and has_word(@grade, line)
+}
+
+fn has_word(column: Column, line: Line) -> Bool {
+  column.cell(line) is some(cell) and column.aligns(cell) and not cell.text.has(' ')
+}
+
+// Whether a cell other than the lot number is the same on both lines.
+pub fn Layout.shares_cell(self, line: Line, other: Line) -> Bool {
+  line.words.any(word => not word.span.overlaps(@marks.lot) and other.words.has(word))
 }
 
 // Takes an offer's line. A value that's wider than its column can be cut by a box beside the

@@ -44,7 +44,7 @@ pub fn Screen.new(columns: tui.Dimension, rows: tui.Dimension) -> Screen {
   Screen { pane: tui.Pane.new(columns, rows, 0) }
 }
 
-fn Screen.text(self, row: Int) -> Text {
+pub fn Screen.text(self, row: Int) -> Text {
   var text = ""
   for run in @pane.row(@pane.lines_scrolled + row) { text.add(run.text) }
   text.trim_end()

@@ -30,6 +30,9 @@ type Place = (Int, Text)
 
 fn Draft.place(self) -> Place { (@visit.row, @visit.after) }
 
+// A line in the screen's `row` that was only about a lot, whose own row was `subject`.
+data Message { row: Int, lot: Text, subject: Line }
+
 // A draft waits at most this many pauses' worth of time for a program that never pauses.
 const max_pauses = 10
 
@@ -56,6 +59,7 @@ pub type Tally {
   lull_due: MonotonicTime? = none,
   rested_serial: Int = 0,
   stalled: Place? = none,
+  last_message: Message? = none,
 }
 
 // Starts with the rows that are on the screen already.
@@ -63,7 +67,9 @@ pub fn Tally.new(take marked: Layout, shown: Screen, pause: Duration, now: Monot
   var tally = Tally { layout: marked, pause, last_drawn: now }
   open_row = shown.open_visit()?.row
   for number, line in shown.lines() {
-    if number != open_row and tally.take_in(line) is some(row) { tally.ledger.record(row) }
+    if number != open_row and tally.take_in(line, number, "", shown) is some(row) {
+      tally.ledger.record(row)
+    }
   }
 
   tally.observe(shown, now)
@@ -78,10 +84,40 @@ pub fn Tally.read(self, line: Line) -> Row? {
   )
 }
 
-fn Tally.take_in(edit self, line: Line) -> Row? {
+// Reads a line that has taken the place of `before`, in the screen's row `at`.
+fn Tally.take_in(edit self, line: Line, at: Int, before: Str, shown: Screen) -> Row? {
   row = try @read(line)
-  if row.reading is :offer(_) { @layout.note_widths(line) }
+  if row.reading is :offer(_) {
+    @layout.note_widths(line)
+  } else if @layout.may_be_message(line)
+      and not @is_offer(Line(before, line.width))
+      and @subject(row.lot, at, shown) is some(subject)
+      and not @layout.shares_cell(line, subject) {
+    @last_message = Message { row: at, lot: row.lot, subject }
+    return none
+  }
+
   row
+}
+
+fn Tally.is_offer(self, line: Line) -> Bool { @read(line)?.reading is some(:offer(_)) }
+
+// The lot's own row, for a message in the screen's row `at`. One that's lower down may be left from
+// the last page, unless `at` is above the list. A message may stay when its lot has scrolled away.
+fn Tally.subject(self, lot: Str, at: Int, shown: Screen) -> Line? {
+  for other in 0..(if at < @layout.first_row { shown.pane.rows } else { at }) {
+    text = shown.text(other)
+    if not text.contains(lot) { continue }
+
+    line = Line(text, shown.pane.columns)
+    row = @read(line) else continue
+    if row.lot == lot and (row.reading is :offer(_) or @ledger.lots.get(lot)?.row == row) {
+      return line
+    }
+  }
+
+  last = try @last_message
+  if last.row == at and last.lot == lot { last.subject } else { none }
 }
 
 // Puts the program's output on the screen, and follows what it draws.
@@ -148,7 +184,7 @@ fn Tally.draft_of(edit self, visit: Visit, shown: Screen, now: MonotonicTime) ->
   if @is_other_table { return none }
   width = shown.pane.columns
   line = Line(visit.after, width)
-  row = try @take_in(line)
+  row = try @take_in(line, visit.row, visit.before, shown)
   only_erased =
     visit.drawn.width() >= 0 and not line.words.any(word => word.span.overlaps(visit.drawn))
 

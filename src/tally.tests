@@ -634,3 +634,104 @@ test "a change isn't lost if a box opens and closes just after it" (
       "2 2,000.00 8,650.00 4.3250 [L-1002]"
     }
 }
+
+const messages: [Str; 7] = [
+  "L-1002 selected",
+  "L-1002  selected",
+  "L-1002",
+  "L-1002* is on hold                     F1=Help",
+  "L-1002 selected: 400.00 lb at 9.10, or 3,640.00",
+  "L-1002 is selected, and ready for orders. Go on?",
+  "L-1002 SOLD?",
+]
+
+test "a message that begins with a lot number doesn't flag the lot" {
+  var desk = Desk(three_lots)
+  row = each(5, 7, 10)
+  desk.draw("^[{row}H{each(messages)}{each("", "^[6H")}", each(0s, 1s))
+  expect desk.has_first_figures() and not desk.tally.is_waiting(desk.shown)
+
+  desk.draw(each("^[{row}H^[K^[6H", "^[{row};6H3^[6H", "^[2J"), 1s)
+  expect desk.has_first_figures()
+}
+
+test "a message may be above the list, or there already when the columns are marked" {
+  var desk = Desk("\n{three_lots}\nL-1002 selected")
+  desk.draw("^[HL-1003 selected^[8H", 1s)
+  expect desk.has_first_figures()
+}
+
+test "a message flags nothing if it stays while the pages turn, however quickly" {
+  var desk = Desk(three_lots)
+  pages = [three_lots, next_page, next_page].map(
+    page => redraw("", "{page}\n\nL-1002 selected", is_whole: true)
+  )
+  if each(false, true) {
+    desk.draw(pages.join(""))
+  } else {
+    for page in pages { desk.draw(page, 1s) }
+  }
+
+  desk.draw("^[6;60H09:41^[8H", 1s)
+  expect desk.figures() == "6 2,700.00 14,490.00 5.3667 []"
+}
+
+test "a lot's new row is flagged, though its old one is still on the screen" {
+  var desk = Desk(three_lots)
+  desk.draw(
+    each(
+      // Below the list, with one of its cells, or with words in the places of its values
+      "L-1002  Marisol         *** SOLD ***\r\n",
+      "L-1002  Marisol\r\n",
+      "L-1002                  *** SOLD ***\r\n",
+      "L-1002 withdrawn        N/A           N/A     N/A\r\n",
+
+      // In the place of another lot's row, or of its own after a message in the same words
+      "^[2H^[KL-1002 SOLD^[6H",
+      "^[4H^[KL-1002 SOLD^[6H",
+      "^[2H^[K^[6H^[2HL-1002 SOLD^[6H",
+      "^[6HL-1002 SOLD^[3H^[KL-1002 SOLD^[8H",
+    ),
+    1s,
+  )
+
+  expect desk.figures() == "2 2,000.00 8,650.00 4.3250 [L-1002]"
+}
+
+test "a message doesn't take the place of a flagged lot's row" {
+  var desk = Desk(three_lots)
+  desk.draw("^[3;25H*** SOLD ***^[K^[6H", 1s)
+  desk.draw("L-1002 selected", 1s)
+  expect desk.row("L-1002") == "L-1002  Marisol         *** SOLD ***"
+}
+
+test "a row whose rules are pushed along isn't a message" {
+  var desk = Desk("L-1001│250.00│4.25│U15\nL-1002│400.00│9.10│U15", [0, 1, 2, 3])
+  desk.draw("L-1002│12,400.00│9.10│U15\r\n", 1s)
+  expect desk.lots_in(:flagged) == "L-1002"
+}
+
+test "a line that names the chosen lot changes nothing, however the pages are drawn" (
+  pages: List<(Page, Few)>,
+) {
+  var desk = Desk(), before: List<Text> = ["", "", ""], latest = Map<Text, Text>()
+  desk.draw("^[2J")
+  for (page, message) in pages {
+    after = List.filled_by(3, at => {
+      "L-200{page.first_lot + at}  Mar            16/20   1,250.00     {page.prices[at]}.50"
+    })
+
+    for row in after { latest[row[..6]] = row }
+    status = messages[message].replace("L-1002", after[message % 3][..6])
+    desk.draw(
+      paint(page.method, before, after).replace("Ready", "{status}^[K"),
+      if page.has_pause { 1s } else { 0s },
+    )
+
+    before = after
+  }
+
+  desk.draw("", 1s)
+  expect desk.lots_in(:flagged) == ""
+  for number, row in latest { expect desk.row(number) == row }
+}
