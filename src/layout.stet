@@ -30,7 +30,7 @@ pub type Layout {
   lot_shapes: Set<Text>,
   has_label_lots: Bool,
   least_figures: Int,
-  rules: List<Span>,
+  pub readonly rules: List<Span>,
 }
 
 pub fn Layout.learn(screen: [Line], found: Table, marks: Marks, separators: Separators) -> Layout {
@@ -129,7 +129,7 @@ pub fn Layout.note_widths(edit self, line: Line) {
 }
 
 fn Layout.box_edges(self, line: Line) -> List<Span> {
-  edges = boxes.edges(line).filter(edge => not @rules.has(edge))
+  edges = boxes.edges(line).filter(edge => not @rules.has(edge)) + line.sides
   [side] = edges else return edges
   if side.width() > 1 or line.rules.size == @rules.size or not side.overlaps(@marks.extent()) {
     return edges
@@ -165,6 +165,7 @@ fn Layout.hides_lot(self, box: Span, lot: Word, line: Line) -> Bool {
 // A long value pushes the table's own rules along, with the whole lot number between them.
 fn Layout.has_pushed_rules(self, lot: Word, line: Line) -> Bool {
   lot.span.end > @marks.lot.end
+    and line.sides.is_empty()
     and line.rules.size == @rules.size > 0
     and @lot_shapes.has(shape(lot.text))
 }

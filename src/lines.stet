@@ -24,12 +24,14 @@ pub fn Span.leads_into(self, next: Span) -> Bool { next.start == @end + 1 }
 
 pub data Word { span: Span, text: Text }
 
-// `width` is that of the screen. `rules` are the runs of line characters.
+// `width` is that of the screen. `rules` are the runs of line characters. `sides` are those
+// of any box whose top or bottom is on another line.
 pub type Line {
   pub readonly text: Text,
   pub readonly width: Int,
   pub readonly words: List<Word>,
   pub readonly rules: List<Span>,
+  pub sides: List<Span> = [],
 }
 
 pub fn Line.new(text: Str, width: Int) -> Line {

@@ -10,6 +10,7 @@
 import ./layout { Layout, Marks }
 import ./ledger { Ledger }
 import ./lines { Line, Span }
+import ./popups { Popups }
 import ./rows { Row }
 import ./screen { Effects, Event, Screen, Visit }
 
@@ -45,6 +46,7 @@ const lulls_per_pause = 10
 // `last_row` is the last lot's row that was drawn, and `next_row` is that of the last visit.
 pub type Tally {
   layout: Layout,
+  pub readonly boxes: Popups,
   pub ledger: Ledger = Ledger(),
   pub readonly is_other_table: Bool = false,
   pause: Duration,
@@ -64,7 +66,8 @@ pub type Tally {
 
 // Starts with the rows that are on the screen already.
 pub fn Tally.new(take marked: Layout, shown: Screen, pause: Duration, now: MonotonicTime) -> Tally {
-  var tally = Tally { layout: marked, pause, last_drawn: now }
+  boxes = Popups(marked.rules, marked.marks.extent())
+  var tally = Tally { layout: marked, boxes, pause, last_drawn: now }
   open_row = shown.open_visit()?.row
   for number, line in shown.lines() {
     if number != open_row and tally.take_in(line, number, "", shown) is some(row) {
@@ -130,7 +133,8 @@ pub fn Tally.follow(edit self, output: [u8], edit shown: Screen, now: MonotonicT
 fn Tally.handle(edit self, event: Event, shown: Screen, now: MonotonicTime) {
   match event {
     :left(visit) => {
-      @notice_heading(visit, shown.pane.columns)
+      @notice_box(visit, shown)
+      @notice_heading(visit, shown)
       @finish_visit(visit, shown, now, has_left: true)
     }
     :wiped(from_row) => {
@@ -145,6 +149,7 @@ fn Tally.handle(edit self, event: Event, shown: Screen, now: MonotonicTime) {
 pub fn Tally.observe(edit self, shown: Screen, now: MonotonicTime) {
   visit = shown.open_visit()
   if visit != @open?.visit {
+    if visit is some(open) { @notice_box(open, shown) }
     @open = if visit is some(open) { @draft_of(open, shown, now) } else { none }
   }
 
@@ -170,20 +175,37 @@ fn Tally.has_rested(self, draft: Draft) -> Bool {
   draft.serial <= @rested_serial and @stalled != draft.place()
 }
 
-fn Tally.notice_heading(edit self, visit: Visit, width: Int) {
+fn Tally.notice_heading(edit self, visit: Visit, shown: Screen) {
   heading = @layout.heading else return
 
   // A row such as LOT12 with words for its values has the letters of a heading.
-  line = Line(visit.after, width)
-  if heading.matches(line, @layout.marks) is some(is_ours) and @read(line) is none {
+  line = @boxes.line(visit.after, visit.row, shown)
+  if heading.matches(line, @layout.marks) is some(is_ours)
+      and @read(line) is none
+      and (is_ours or not @boxes.is_over(line, visit.row, shown)) {
     @is_other_table = not is_ours
+  }
+}
+
+// A box's sides may have been drawn before its top and bottom.
+fn Tally.notice_box(edit self, visit: Visit, shown: Screen) {
+  if not @boxes.notice(visit, shown) { return }
+
+  for (row, text) in @drafts.keys() {
+    line = @boxes.line(text, row, shown)
+    if line.sides.is_empty() { continue }
+
+    match @read(line) {
+      some(reread) => @drafts[(row, text)].row = reread
+      none => @drafts.swap_remove((row, text))
+    }
   }
 }
 
 fn Tally.draft_of(edit self, visit: Visit, shown: Screen, now: MonotonicTime) -> Draft? {
   if @is_other_table { return none }
   width = shown.pane.columns
-  line = Line(visit.after, width)
+  line = @boxes.line(visit.after, visit.row, shown)
   row = try @take_in(line, visit.row, visit.before, shown)
   only_erased =
     visit.drawn.width() >= 0 and not line.words.any(word => word.span.overlaps(visit.drawn))
@@ -217,7 +239,7 @@ fn Tally.finish_visit(edit self, visit: Visit, shown: Screen, now: MonotonicTime
   // The program has moved on from the last row, unless it comes straight back, as from a clock.
   if @last_place is some(place) and place.0 != visit.next_row { @last_place = none }
 
-  earlier_pieces = @close_draft_under(visit, width)
+  earlier_pieces = @close_draft_under(visit, shown)
   var draft = @draft_of(visit, shown, now) else {
     if @is_footer(visit) { @rested_serial = @last_serial }
     return
@@ -241,9 +263,10 @@ fn Tally.finish_visit(edit self, visit: Visit, shown: Screen, now: MonotonicTime
 
 // If the visit drew over a draft, erased it or hid it, it counts unless it was given up on. If it
 // drew elsewhere in the row, the draft was only half of a row, and this returns its pieces.
-fn Tally.close_draft_under(edit self, visit: Visit, width: Int) -> List<Span> {
+fn Tally.close_draft_under(edit self, visit: Visit, shown: Screen) -> List<Span> {
   draft = @drafts.swap_remove((visit.row, visit.before)) else return []
-  line = Line(visit.after, width)
+  width = shown.pane.columns
+  line = @boxes.line(visit.after, visit.row, shown)
   if @is_start_of_box(draft, line) or (@has_rested(draft) and @is_outdated(draft)) { return [] }
 
   has_gone = line.words.is_empty()

@@ -1,3 +1,4 @@
+import arrays
 import ./groups { Group }
 import ./numbers { Separators }
 import ./panel { Figures }
@@ -210,8 +211,8 @@ fn redraw(before: Str, after: Str, is_whole: Bool) -> Text {
 
   var output = ""
   for row, line in after.lines() {
-    was = before.lines()[row].pad_end(60).char_list()
-    for column, char in line.pad_end(60).char_list() {
+    was = before.lines()[row].pad_end(80).char_list()
+    for column, char in line.pad_end(80).char_list() {
       if char != was[column] { output.add("^[{row + 1};{column + 1}H{char}") }
     }
   }
@@ -308,8 +309,8 @@ fn box_rows(edges: Str, width: Int, message: Str) -> List<Text> {
 }
 
 // Draws over the rows of `three_lots`, from a column on.
-fn overlay(column: Int, rows: [Text]) -> Text {
-  List.filled_by(rows.size, at => "^[{at + 2};{column + 1}H{rows[at]}").join("")
+fn overlay(column: Int, rows: [Text], top: Int = 1) -> Text {
+  List.filled_by(rows.size, at => "^[{top + at + 1};{column + 1}H{rows[at]}").join("")
 }
 
 const box_edges: [Str; 4] = ["┌┐└┘─│", "++++-|", "╔╗╚╝═║", "-----|"]
@@ -336,7 +337,29 @@ test "a lot whose number really is shorter counts" {
 }
 
 // In a `wider` list, values that are wider than their columns have come since the marking.
-type Listing = plain | ruled | wider | lots_last | spaced_lots
+type Listing =
+  | plain
+  | ruled
+  | wider
+  | lots_last
+  | spaced_lots
+  | ruled_grade_last
+  | ruled_lots_last
+  | framed
+  | barred
+
+// Sets the lot, weight, price and grade in that order, with rules between them and at the ends.
+fn ruled_list(order: [Int; 4], left: Str, between: Str, right: Str) -> Desk {
+  rows = three_lots.lines().map(row => {
+    cells = [row[..6], row[33..41], row[44..], row[24..29]]
+    "{left}{order.map(at => Text(cells[at])).join(between)}{right}"
+  })
+
+  Desk(
+    rows.join("\n"),
+    arrays.map([0, 1, 2, 3], field => order.find(field) else panic("it's there")),
+  )
+}
 
 fn Listing.mark(self) -> Desk {
   rows = three_lots.lines()
@@ -345,6 +368,10 @@ fn Listing.mark(self) -> Desk {
     :ruled => Desk(rows.map(row => "{row[..6]}│{row[8..30]}│{row[33..41]}│{row[44..]}│").join("\n"))
     :lots_last => Desk(rows.map(row => "{row[8..]}  {row[..6]}").join("\n"), [4, 2, 3, 1])
     :spaced_lots => Desk(three_lots.replace("L-1001", "LA 001").replace("L-1", "L 1"))
+    :ruled_grade_last => ruled_list([0, 1, 2, 3], "", " │ ", "")
+    :ruled_lots_last => ruled_list([3, 1, 2, 0], "", "│", "")
+    :framed => ruled_list([0, 1, 2, 3], "│", "│", "│")
+    :barred => ruled_list([1, 0, 2, 3], "| ", " | ", " |")
   }
 
   if self is :wider {
@@ -355,32 +382,77 @@ fn Listing.mark(self) -> Desk {
 }
 
 type BoxColumn = Int where 0 <= it < 52
-type BoxWidth = Int where 3 <= it <= 28
+type BoxWidth = Int where 3 <= it <= 56
+type BoxMessage = Int where 0 <= it < 6
 
-// Some programs blank a box's place before they draw it, or before they put the list back.
-data Popup { column: BoxColumn, width: BoxWidth, edges: Few, message: Few, blanks_first: Bool }
+type Opening = downward | upward | afresh | differences
+
+// Some programs blank a box's place before they draw it, or before they put the list back. A tall
+// box has its top on the heading, and its bottom below the list.
+data Popup {
+  column: BoxColumn,
+  width: BoxWidth,
+  edges: Few,
+  message: BoxMessage,
+  blanks_first: Bool,
+  is_tall: Bool = false,
+  opening: Opening = :downward,
+}
+
+const box_messages: [Str; 6] = [
+  " Confirm? y/n", " 12 lots", "L-1009 is next", "Take 100.00", "Bid 4.25", " Bid 4.25",
+]
 
 // With `in_place`, the cursor stays where the box ended.
 type Closing = afresh | differences | in_place
 
+fn Desk.text(self) -> Text {
+  @shown.lines()[..5].map(line => line.text.pad_end(80)).join("\n")
+}
+
 fn expect_no_trace(listing: Listing, popup: Popup, closing: Closing) {
-  Popup { column, width, edges, message, blanks_first } = popup
+  Popup { column, edges, message, blanks_first, is_tall, opening, .. } = popup
+  width = min(popup.width, 79 - column)
   var desk = listing.mark()
   lots = copy desk.tally.ledger.lots
-  list = desk.shown.lines()[..4].map(line => line.text.pad_end(80))
+  list = desk.text()
 
-  blanks = if blanks_first { overlay(column, List.filled(3, " ".repeat(width))) } else { Text("") }
-  words = [" Confirm? y/n", " 12 lots", "L-1009 is next", "Take 100.00"][message]
-  desk.draw("{blanks}{overlay(column, box_rows(box_edges[edges], width, words))}^[6H", 1s)
+  // README.md gives these two limits. Each is drawn just as the table's own lines may be.
+  rules = desk.shown.lines()[1].rules.map(rule => rule.start)
+  if rules.has(column) and rules.has(column + width - 1) {
+    is_like_frame =
+      Span { start: column, end: column + width }.contains(desk.tally.layout.marks.extent())
+    is_like_ruling = opening is :afresh and box_edges[edges].contains("-")
+    if is_like_frame or is_like_ruling { return }
+  }
 
-  covered = desk.shown.lines().map(line => line.text.pad_end(80))
-  under =
-    list[1..].map(row => row.char_list()[column..column + width].map(char => "{char}").join(""))
+  var box = box_rows(box_edges[edges], width, box_messages[message])
+  if is_tall { box = [0, 1, 1, 1, 2].map(at => copy box[at]) }
+  top = if is_tall { 0 } else { 1 }
+  blanks = if blanks_first {
+    overlay(column, box.map(_ => " ".repeat(width)), top)
+  } else {
+    Text("")
+  }
+
+  var rehearsal = copy desk
+  rehearsal.draw(overlay(column, box, top))
+  covered = rehearsal.text()
+  output = match opening {
+    :downward => blanks + overlay(column, box, top)
+    :upward => blanks
+      + List.filled_by(box.size, at => overlay(column, [box[at]], top + at)).reversed().join("")
+    :afresh | :differences => redraw(list, covered, opening is :afresh)
+  }
+
+  desk.draw("{output}^[6H", 1s)
+  under = list.lines()[top..top + box.size]
+    .map(row => row.char_list()[column..column + width].map(char => "{char}").join(""))
   desk.draw(
     if closing is :in_place {
-      blanks + overlay(column, under)
+      blanks + overlay(column, under, top)
     } else {
-      redraw(covered.join("\n"), list.join("\n"), closing is :afresh)
+      redraw(covered, list, closing is :afresh)
     },
     1s,
   )
@@ -408,6 +480,98 @@ test "what a box leaves of a weight or a grade isn't a change" {
 test "a box may have a side just where the table has a rule" {
   (column, width, edges) = each((12, 18, 0), (3, 4, 1))
   expect_no_trace(:ruled, Popup { column, width, edges, message: 0, blanks_first: false }, :afresh)
+}
+
+test "a box with its left side on a rule may end beyond the table" {
+  (listing, column) = each((Listing.ruled_grade_last, 26), (:ruled_lots_last, 20), (:framed, 22))
+  popup = Popup { column, width: 16, edges: 0, message: each(0, 4), blanks_first: false }
+  expect listing.mark().shown.lines()[1].rules.any(rule => rule.start == column)
+  expect_no_trace(listing, popup, each(Closing.all))
+}
+
+// Generated boxes seldom land on a rule, so this puts a side on each one, and the other anywhere.
+test "a box leaves no trace with either side, or both, on the table's rules" {
+  set_time_limit(120s)
+  listing = each(Listing.ruled, :ruled_grade_last, :ruled_lots_last, :framed, :barred)
+  var turn = 0
+  for rule in listing.mark().shown.lines()[1].rules {
+    for other in 0..48 {
+      (column, width) = (min(rule.start, other), (rule.start - other).abs() + 1)
+      if width < 3 { continue }
+
+      for opening in Opening.all {
+        turn += 1
+        popup = Popup {
+          column,
+          width,
+          edges: turn / 5 % 4,
+          message: turn / 3 % 6,
+          blanks_first: turn % 7 == 0,
+          is_tall: turn % 5 < 3,
+          opening,
+        }
+
+        expect_no_trace(listing, popup, Closing.all[turn % 3])
+      }
+    }
+  }
+}
+
+test "a box that's just over one column flags its lots only while it's open" {
+  var desk = Listing.framed.mark()
+  list = desk.text()
+  desk.draw("{overlay(16, box_rows(each(box_edges), 7, " 9.99"), top: 0)}^[6H", 1s)
+  expect desk.figures() == "1 750.00 3,337.50 4.4500 [L-1001 L-1002]"
+
+  desk.draw("^[4;19H5^[6H", 1s)
+  expect desk.figures() == "1 750.00 4,087.50 5.4500 [L-1001 L-1002]"
+
+  desk.draw(redraw(desk.text(), list, each(false, true)), 1s)
+  expect desk.figures() == "3 2,400.00 12,290.00 5.1208 []" and desk.lots_in(:changed) == "L-1003"
+}
+
+test "a box may have its top and bottom on the table's own lines" {
+  list = """
+    ┌──────┬────────┬─────┬─────┐
+    │L-1001│1,250.00│ 4.25│21/25│
+    │L-1002│  400.00│ 9.10│U15  │
+    │L-1003│  750.00│ 4.45│21/25│
+    └──────┴────────┴─────┴─────┘
+    """
+
+  var desk = Desk(list, [0, 1, 2, 3])
+  column = each(0, 22)
+  box = box_rows(box_edges[each(0, 1, 2)], each(8, 12), "Bid 4.25")
+  desk.draw("{overlay(column, [0, 1, 1, 1, 2].map(at => copy box[at]), top: 0)}^[6H", 1s)
+  desk.draw(redraw(desk.text(), list, each(false, true)), 1s)
+  expect desk.has_first_figures()
+}
+
+test "a box over the heading doesn't make it another table's" {
+  var desk = Desk(three_lots)
+  desk.draw("{overlay(38, box_rows(each(box_edges), 12, "Sure?"), top: 0)}^[4;46H5^[6H", 1s)
+  expect not desk.tally.is_other_table and desk.lots_in(:changed) == "L-1003"
+}
+
+test "a table's own lines, a scroll bar and a grade that pushes a rule along aren't a box" {
+  var desk = Listing.framed.mark()
+  desk.draw(
+    each(
+      "^[H┌──────┬────────┬─────┬─────┐",
+      "^[H+------+--------+-----+-----+",
+      "^[H┌────────────────────────────────────┐",
+      "^[H│      │        ├─────┤     │",
+      "^[H|      |        +-----+     |",
+    )
+  )
+
+  rows = [
+    "│L-1001│1,250.00│ 4.25│21/25│        │",
+    "│L-1002│*** SOLD ***        │        │",
+    "│L-1003│  750.00│ 5.45│Extra Large│",
+  ]
+  desk.draw("^[2H{rows.join("\r\n")}^[6H", 1s)
+  expect desk.figures() == "2 2,000.00 9,400.00 4.7000 [L-1002]"
 }
 
 const next_page = """
@@ -624,7 +788,10 @@ test "a change isn't lost if a box opens and closes just after it" (
   desk.draw("{output}^[6H", 100ms)
 
   list = desk.shown.lines().map(line => line.text.pad_end(80))
-  desk.draw("{overlay(column, box_rows(box_edges[edges], width, " Sure?"))}^[6H", 100ms)
+  desk.draw(
+    "{overlay(column, box_rows(box_edges[edges], min(width, 79 - column), " Sure?"))}^[6H",
+    100ms,
+  )
   covered = desk.shown.lines().map(line => line.text.pad_end(80))
   desk.draw(redraw(covered.join("\n"), list.join("\n"), is_whole: false), 1s)
   expect desk.figures()

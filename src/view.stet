@@ -99,7 +99,8 @@ fn App.draw_panel(self, edit frame: Frame) {
       0,
       panel.draw(counter.ledger, @config.separators, selected, hints_top - 1),
     )
-    for row, line in @shown.lines() {
+    for row in 0..@shown.pane.rows {
+      line = counter.boxes.line(@shown.text(row), row, @shown)
       if standing(line, counter) is some(mark) {
         side.put(0, row, mark.symbol, Style { color: mark.color, bold: true })
       }
