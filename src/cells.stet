@@ -125,8 +125,44 @@ pub fn Column.note_width(edit self, line: Line) {
 
 pub fn Column.is_under(self, box: Span) -> Bool { box.overlaps(@used) }
 
+// NOTES.md's marks of a value that didn't fit.
+pub spec fn says_clipped(text: [u8]) -> Bool {
+  text.contains("…")
+    or text.contains("..")
+    or text.contains("**")
+    or text.contains("##")
+    or text.last() == '>'
+    or text.last() == '~'
+}
+
+// Whether the cell has no such mark, and is clear of the screen's edge and of the
+// columns on either side.
+pub spec fn Column.is_whole(self, cell: Word, line: Line) -> Bool {
+  not says_clipped(cell.text)
+    and cell.span.end < line.width
+    and @span.end < line.width
+    and @room.start <= cell.span.start
+    and cell.span.end <= @room.end
+}
+
+// Whether the cell is the column's unit around a number that's exactly `amount`. If that has fewer
+// decimals than the column had, it's set to the right with room to spare.
+pub spec fn Column.spells(self, cell: Word, amount: Amount) -> Bool {
+  text = cell.text.bytes
+  if text.size < @unit.before.size + @unit.after.size { return false }
+
+  number = text[@unit.before.size..text.size - @unit.after.size].trim()
+  text.starts_with(@unit.before)
+    and text.ends_with(@unit.after)
+    and @separators.spells(number, amount.units, 6)
+    and (@separators.parts(number).1.size >= @places
+      or (@span.start < cell.span.start and cell.span.end == @span.end))
+}
+
 // Fails with a Fault unless all of the cell's value is there, in its place.
 pub fn Column.check(self, cell: Word, line: Line) {
+  claim succeeds == (@is_whole(cell, line) and @aligns(cell))
+
   if max(cell.span.end, @span.end) >= line.width or has_clip_mark(cell.text) { fail Fault.clipped }
 
   has_overflowed = cell.span.start < @room.start or cell.span.end > @room.end
@@ -135,6 +171,8 @@ pub fn Column.check(self, cell: Word, line: Line) {
 
 // Fails with a Fault.
 pub fn Column.read(self, line: Line) -> Word {
+  claim if succeeds { @cell(line) == result and @is_whole(result, line) }
+
   cell = @cell(line) else fail if @span.end >= line.width { Fault.clipped } else { Fault.blank }
   @check(cell, line)
   cell
@@ -142,6 +180,10 @@ pub fn Column.read(self, line: Line) -> Word {
 
 // Fails with a Fault.
 pub fn Column.read_amount(self, line: Line) -> Amount {
+  claim if succeeds {
+    @cell(line) is some(cell) and @is_whole(cell, line) and @spells(cell, result)
+  }
+
   cell = @read(line)
   number = @unit.read(cell.text, @separators) else fail Fault.unreadable
 
@@ -153,6 +195,8 @@ pub fn Column.read_amount(self, line: Line) -> Amount {
 
 // How programs show that a value didn't fit.
 pub fn has_clip_mark(text: Str) -> Bool {
+  claim result == says_clipped(text)
+
   ["…", "..", "**", "##"].any(mark => text.contains(mark))
     or text.ends_with(">")
     or text.ends_with("~")

@@ -78,9 +78,35 @@ fn mostly_numbers(column: Column, peers: [Line]) -> Bool {
   2 * readable >= peers.size
 }
 
+// Whether each of the offer's values is all there in its column, and is exactly what's written.
+pub spec fn Layout.shows(self, line: Line, offer: Offer) -> Bool {
+  @weight.cell(line) is some(weight)
+    and @weight.is_whole(weight, line)
+    and @weight.spells(weight, offer.weight)
+    and @price.cell(line) is some(price)
+    and @price.is_whole(price, line)
+    and @price.spells(price, offer.price)
+    and @grade.cell(line) is some(grade)
+    and @grade.is_whole(grade, line)
+    and grade.text == offer.grade
+}
+
 // Returns none if the line isn't a lot's row, such as a heading, a total or part of a menu, or if
 // a box hides any of its lot number. `was_seen` says whether a lot number has been seen before.
 pub fn Layout.read(self, line: Line, was_seen: fn(Str) -> Bool) -> Row? {
+  // A clipped or unreadable cell never becomes an offer.
+  claim if result is some(row) and row.reading is :offer(offer) { @shows(line, offer) }
+
+  // Nor does one that a box reaches into, unless the box is a frame around all of them.
+  claim if result is some(row)
+      and row.reading is :offer(_)
+      and @box_on(line) is some(box)
+      and not box.contains(@marks.extent()) {
+    not (@weight.is_under(box) or @price.is_under(box) or @grade.is_under(box))
+  }
+
+  claim if result is some(row) { row.text == line.text }
+
   lot = try (@lot_in_place(line) else @known_lot(line, was_seen) else @lot_pushed_aside(line))
   var reading = Reading.offer(@read_offer(lot, line)) catch flag { Reading.flagged(flag) }
   for box in @hidden_parts(line, reading) {
@@ -180,6 +206,8 @@ fn Layout.value_under(self, box: Span, line: Line) -> Field? {
 }
 
 fn Layout.read_offer(self, lot: Word, line: Line) -> Offer {
+  claim if succeeds { @shows(line, result) }
+
   @check_lot(lot, line) catch fault { fail Flag { field: :lot, fault } }
   weight = @weight.read_amount(line) catch fault { fail Flag { field: :weight, fault } }
   price = @price.read_amount(line) catch fault { fail Flag { field: :price, fault } }
