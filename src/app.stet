@@ -38,6 +38,22 @@ pub type App {
   selected: Group = :counted(:all),
   outbox: Outbox = Outbox {},
 }
+  // Only the buyer's keys change who has the keyboard, or which lots are excluded.
+  claim every method except [
+    handle_input,
+    toggle_panel,
+    handle_own_key,
+    handle_marking_key,
+    handle_panel_key,
+    handle_inspector_key,
+  ] {
+    identical(@mode, (old self).mode) and keeps_book((old self).counter, @counter)
+  }
+
+spec fn keeps_book(was: Tally?, now: Tally?) -> Bool {
+  before = was else return now is none
+  now is some(after) and ledger.keeps_exclusions(before.ledger, after.ledger)
+}
 
 pub fn App.new(config: Config, window: Window) -> App {
   area = window.program_area(config)
@@ -91,6 +107,11 @@ pub fn App.handle_input(edit self, event: tui.Event, typed: [u8], now: Monotonic
   } else if old @mode is :browsing {
     @mode is :browsing
   }
+
+  // It takes an x in a list to change an exclusion, or Enter on the marking screen to start over.
+  claim keeps_book(old @counter, @counter)
+    or (old @mode is :inspecting(_) and event is :key(:char('x'), :plain))
+    or (old @mode is :marking(_) and event is :key(:enter, :plain))
 
   // While she browses, every other key is passed on, after those that are waiting.
   claim if old @mode is :browsing and Keystroke.from_event(event) != @config.panel_key {
@@ -187,7 +208,8 @@ fn App.handle_inspector_key(edit self, key: tui.Key) {
   if key is :escape {
     @mode = :in_panel
   } else if edit @mode is :inspecting(list) and edit @counter is some(counter) {
-    list.handle_key(key, edit counter.ledger, @window.rows)
+    number = list.handle_key(key, counter.ledger, @window.rows) else return
+    counter.toggle_excluded(number)
   }
 }
 

@@ -29,7 +29,8 @@ fn Inspector.listed(self, book: Ledger) -> List<Int> {
   positions
 }
 
-pub fn Inspector.handle_key(edit self, key: tui.Key, edit book: Ledger, window_rows: Int) {
+// Returns the number of a lot that's to be excluded or put back.
+pub fn Inspector.handle_key(edit self, key: tui.Key, book: Ledger, window_rows: Int) -> Text? {
   match key {
     :up => @move_by(-1, book)
     :down => @move_by(1, book)
@@ -38,11 +39,13 @@ pub fn Inspector.handle_key(edit self, key: tui.Key, edit book: Ledger, window_r
     :home => @move_by(-book.lots.size, book)
     :end => @move_by(book.lots.size, book)
     :char('x') => if @selected is some(position) {
-      book.set_excluded(book.lots.key_at(position), not book.lots.value_at(position).is_excluded)
       @touched.push_unique(position)
+      return book.lots.key_at(position)
     }
     else => {}
   }
+
+  none
 }
 
 fn Inspector.move_by(edit self, offset: Int, book: Ledger) {

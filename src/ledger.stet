@@ -65,6 +65,16 @@ pub type Ledger { pub readonly lots: Map<Text, Lot>, sums: Map<Scope, Totals> }
   // The running totals never drift from the lots behind them.
   claim every scope: Scope { adds_up(@sums.get(scope), @lots, scope) }
 
+// Whether no lot has been forgotten, excluded or put back.
+pub spec fn keeps_exclusions(was: Ledger, now: Ledger) -> Bool {
+  every number: Text {
+    match was.lots.get(number) {
+      some(lot) => now.lots.get(number)?.is_excluded == lot.is_excluded
+      none => now.lots.get(number)?.is_excluded != true
+    }
+  }
+}
+
 pub fn Ledger.new() -> Ledger {
   claim result.lots.is_empty()
 
@@ -96,6 +106,7 @@ pub fn Ledger.record(edit self, row: Row) {
   // Seeing a lot again neither adds a lot nor brings an excluded one back.
   claim if (old @lots).has(row.lot) { @lots.size == (old @lots).size }
   claim @lots[row.lot].is_excluded == ((old @lots).get(row.lot)?.is_excluded else false)
+  claim keeps_exclusions(old self, self)
 
   var lot = @lots.get(row.lot) else Lot { row }
   lot.row = row

@@ -8,7 +8,7 @@
 // didn't if the drawing came to rest afterward: the cursor was parked, a line was written below the
 // list, or there was a brief silence.
 import ./layout { Layout, Marks }
-import ./ledger { Ledger }
+import ./ledger { Ledger, keeps_exclusions }
 import ./lines { Line, Span }
 import ./popups { Popups }
 import ./rows { Row }
@@ -47,7 +47,7 @@ const lulls_per_pause = 10
 pub type Tally {
   layout: Layout,
   pub readonly boxes: Popups,
-  pub ledger: Ledger = Ledger(),
+  pub readonly ledger: Ledger = Ledger(),
   pub readonly is_other_table: Bool = false,
   pause: Duration,
   drafts: Map<Place, Draft> = Map(),
@@ -63,6 +63,8 @@ pub type Tally {
   stalled: Place? = none,
   last_message: Message? = none,
 }
+  // Nothing that the program draws forgets a lot, excludes one or brings one back.
+  claim every method except [toggle_excluded] { keeps_exclusions((old self).ledger, @ledger) }
 
 // Starts with the rows that are on the screen already.
 pub fn Tally.new(take marked: Layout, shown: Screen, pause: Duration, now: MonotonicTime) -> Tally {
@@ -77,6 +79,10 @@ pub fn Tally.new(take marked: Layout, shown: Screen, pause: Duration, now: Monot
 
   tally.observe(shown, now)
   tally
+}
+
+pub fn Tally.toggle_excluded(edit self, number: Str) {
+  @ledger.set_excluded(number, not @ledger.lots[number].is_excluded)
 }
 
 // Returns none if the line isn't a lot's row.
@@ -125,7 +131,12 @@ fn Tally.subject(self, lot: Str, at: Int, shown: Screen) -> Line? {
 
 // Puts the program's output on the screen, and follows what it draws.
 pub fn Tally.follow(edit self, output: [u8], edit shown: Screen, now: MonotonicTime) -> Effects {
-  effects = shown.push(output, (event, so_far) => @handle(event, so_far, now))
+  effects = shown.push(output, (event, so_far) => {
+    invariant keeps_exclusions((old self).ledger, @ledger)
+
+    @handle(event, so_far, now)
+  })
+
   @observe(shown, now)
   effects
 }
