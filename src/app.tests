@@ -116,6 +116,71 @@ test "the selection stays on its lot while others leave the list" {
   expect state.shows("Flagged: 1 lot") and state.shows("price is unreadable")
 }
 
+type Small = Int where 0 <= it < 40
+data Listed { lot: Small, is_large: Bool, weight: u16, price: u8, is_clipped: Bool }
+
+fn Listed.row(self) -> Text {
+  weight = if @is_clipped {
+    Text("*********")
+  } else {
+    "{@weight / 100}.{(@weight % 100).zero_pad(2)}"
+  }
+
+  "L-{2000 + @lot}  Delta          {if @is_large { "U15  " } else { "21/25" }}  {weight.pad_start(9)}"
+    + "     {@price / 100}.{(@price % 100).zero_pad(2)}\n"
+}
+
+fn amount(shown: Str) -> numbers.Amount {
+  numbers.Amount.read(shown.replace(",", "")) else panic("it's a number")
+}
+
+// Adds up the lists as the buyer would, from what's on the screen, a page at a time.
+test "the rows that are listed add up to the panel's figures" (
+  rows: List<Listed>,
+  excluded: Small,
+) {
+  var state = App.marked()
+  for row in rows { state.print(row.row()) }
+  state.press("T!{"v".repeat(excluded)}xE")
+  state.resize(Window { columns: 120, rows: 12 }, Clock.monotonic())
+
+  for group in groups.listed(state.book()) {
+    if group is :counted(_) {
+      side = state.frame().text().lines().map(line => Text(line.cut_text("│").1 else ""))
+      line = side.first_where(line => line.starts_with(group.title())) else panic("it's listed")
+      [_, count, weight, _] = line.words().list() else panic("it has three figures")
+
+      state.press("!")
+      cost = amount(state.frame().text().lines()[1].words().last() else "")
+      var listed = List<List<Text>>()
+      for _ in 0..(count.to_int() else 0).ceil_div(4) {
+        page = state.frame().text().lines()[3..7].filter(row => not row.is_blank())
+        listed.append(page.map(row => row.words().map(word => Text(word))))
+        state.receive("\u{1b}[6~")
+      }
+
+      expect "{listed.size}" == count and Set.of(listed.map(row => copy row[0])).size == listed.size
+      expect listed.sum(row => amount(row[2]).units) == amount(weight).units
+      expect listed.sum(row => amount(row[4]).units) == cost.units
+      state.press("E")
+    }
+
+    state.press("v")
+  }
+}
+
+test "Home, End and the page keys choose the lot that x excludes" {
+  (keys, lot) = each(("^[F", "L-2019"), ("^[F^[5~", "L-1004"), ("^[6~^[H", "L-1001"))
+  var state = App.marked()
+  for number in 2004..2020 {
+    state.print("L-{number}  Delta          21/25     750.00     4.95\n")
+  }
+
+  state.press("T!")
+  state.receive("{keys.replace("^", "\u{1b}")}x")
+  expect state.book().lots.filter((_, listed) => listed.is_excluded).keys() == [lot]
+}
+
 // What the program gets, once it has set those modes. A ^ stands for Escape.
 fn passed_on(modes: Str, typed: Str) -> Text {
   var state = App.showing_offers()

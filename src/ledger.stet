@@ -89,8 +89,16 @@ pub fn Ledger.totals(self, scope: Scope) -> Totals {
 
 // The grades that have a lot that counts.
 pub fn Ledger.grades(self) -> List<Text> {
+  claim every grade: Text {
+    result.has(grade) == (@lots.values().sum(lot => count_in(lot, :grade(grade))) > 0)
+  }
+
   var grades = List<Text>()
   for scope, totals in @sums {
+    invariant every grade: Text {
+      grades.has(grade) == (not _rest.has(:grade(grade)) and count_of(@sums.get(:grade(grade))) > 0)
+    }
+
     if scope is :grade(grade) and totals.lots > 0 { grades.push(grade) }
   }
 
@@ -107,6 +115,16 @@ pub fn Ledger.record(edit self, row: Row) {
   claim if (old @lots).has(row.lot) { @lots.size == (old @lots).size }
   claim @lots[row.lot].is_excluded == ((old @lots).get(row.lot)?.is_excluded else false)
   claim keeps_exclusions(old self, self)
+
+  // A lot has changed once it has had two readable rows with different values. A flag isn't one.
+  claim @lots[row.lot].readable
+    == if row.reading is :offer(_) { some(row) } else { (old @lots).get(row.lot)?.readable }
+  claim (@lots[row.lot].earlier is not none)
+    == ((old @lots).get(row.lot) is some(was)
+      and (was.earlier is not none
+        or (row.reading is :offer(_)
+          and was.readable is some(last)
+          and last.reading != row.reading)))
 
   var lot = @lots.get(row.lot) else Lot { row }
   lot.row = row
