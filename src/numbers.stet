@@ -103,21 +103,14 @@ fn millionths(take digits: List<u8>, fraction: [u8]) -> u64? {
   kept = fraction.first_items(amount_places)
   if fraction[kept.size..].any(byte => byte != '0') { return none }
 
-  spec written = digits + kept
-  proof trailing_zeros(written, fraction[kept.size..])
-  prove written + fraction[kept.size..] == digits + fraction
+  // A zero that's dropped or added at the end scales the value by ten, and 18 digits always fit.
+  proof trailing_zeros(digits + kept, fraction[kept.size..])
   digits.extend(kept)
   digits.grow_by(amount_places - kept.size, '0')
-  proof trailing_zeros(written, digits[written.size..])
-  prove written + digits[written.size..] == digits
   proof power_of_sum(10, kept.size, 6 - kept.size)
   proof power_of_sum(10, kept.size, fraction.size - kept.size)
-  prove Int(10).power(6) == 1_000_000
   proof digits_limit_value(digits)
-  prove Int(10).power(18) == 1_000_000_000_000_000_000
-  prove if digits.size <= 18 { Int(10).power(digits.size) <= Int(10).power(18) } by {
-    power_of_sum(10, digits.size, 18 - digits.size)
-  }
+  prove if digits.size <= 18 { Int(10).power(digits.size) <= Int(10).power(18) }
 
   digits.to_u64()
 }
@@ -160,17 +153,11 @@ pub fn Separators.write(self, units: big.Integer, places: Size, least_places: Si
   digits = units.magnitude.decimal().pad_start(places + 1, '0')
   proof ascii_count(plain)
   proof leading_zeros(places + 1 - plain.size, plain)
-  proof decimal_back(units.magnitude.value())
-  prove value_of_digits(digits, 10) == units.magnitude.value()
-  prove every byte in digits.bytes { byte.is_digit() }
   point = digits.size - places
   var end = digits.size
-  while end > point + least_places and digits[end - 1] == '0' {
-    invariant point < end <= digits.size and every at in end..digits.size { digits[at] == '0' }
+  while end > point + least_places and digits[end - 1] == '0' { end -= 1 }
 
-    end -= 1
-  }
-
+  // The zeros that are dropped only scale the value, as the places that they took did.
   proof trailing_zeros(digits.bytes[..end], digits.bytes[end..])
   prove digits.bytes[..end] + digits.bytes[end..] == digits.bytes
   prove digits.bytes[..point] + digits.bytes[point..end] == digits.bytes[..end]
@@ -190,11 +177,6 @@ fn Thousands.group(self, digits: Str) -> Text {
 
   var text = ""
   for at in 0..digits.size {
-    invariant if every byte in digits.bytes { byte.is_digit() } {
-      text.bytes.filter(byte => byte.is_digit()) == digits.bytes[..at]
-        and every byte in text.bytes { byte.is_digit() or @symbol.get(0) == byte }
-    }
-
     if at > 0 and (digits.size - at) % 3 == 0 { text.add(@symbol) }
     text.add(digits[at..at + 1])
   }

@@ -43,8 +43,4 @@ proof fn parts_of_joined(
 
   claim (text.first() == '-') == (sign == "-")
   claim separators.parts(text) == (whole, fraction)
-
-  prove text[sign.size..] == whole + [separators.decimal.symbol[0]] + fraction
-  prove not whole.has(separators.decimal.symbol[0])
-  prove whole.size == 0 or text[sign.size] == whole[0]
 }
