@@ -38,12 +38,14 @@ fn may_have_lid(text: Str) -> Bool {
   false
 }
 
-// The table's own lines go from one of its rules to another too. But they're drawn with the rest of
-// their row, and only its frame has corners.
+// The table's own lines go from one of its rules to another too. But they meet those at junctions,
+// or are drawn with the rest of their row, and only its frame has corners.
 fn Popups.is_own_line(self, span: Span, visit: Visit) -> Bool {
-  has_corners = between_corners(visit.after, span) == span
-  @has_both_on_rules(span)
-    and (span.contains(@extent) or (visit.drawn.contains(@extent) and not has_corners))
+  if not @has_both_on_rules(span) { return false }
+  if span.contains(@extent) { return true }
+
+  has_junctions = between(visit.after, span, "├┼╞╟╠╪╬┣╋", "┤┼╡╢╣╪╬┫╋") is not none
+  between_corners(visit.after, span) != span and (has_junctions or visit.drawn.contains(@extent))
 }
 
 fn lid_in(text: Str, within: Span) -> Span? {
@@ -52,13 +54,19 @@ fn lid_in(text: Str, within: Span) -> Span? {
 
 // This finds a lid even if it lies on one of the table's own lines.
 fn between_corners(text: Str, within: Span) -> Span? {
+  between(text, within, "┌└╔╚╭╰┏┗", "┐┘╗╝╮╯┓┛")
+}
+
+// The first stretch from one of `lefts` to one of `rights`.
+fn between(text: Str, within: Span, lefts: Str, rights: Str) -> Span? {
   var start: Int? = none, column = 0
   for glyph in unicode.graphemes(text) {
     if within.start <= column < within.end {
-      if "┌└╔╚╭╰┏┗".contains(glyph) { start = column }
-      if "┐┘╗╝╮╯┓┛".contains(glyph) and start is some(left) {
+      if rights.contains(glyph) and start is some(left) {
         return Span { start: left, end: column + 1 }
       }
+
+      if lefts.contains(glyph) { start = column }
     }
 
     column += tui.display_width(glyph)

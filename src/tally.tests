@@ -553,7 +553,7 @@ test "a box over the heading doesn't make it another table's" {
   expect not desk.tally.is_other_table and desk.lots_in(:changed) == "L-1003"
 }
 
-test "a table's own lines, a scroll bar and a grade that pushes a rule along aren't a box" {
+test "a table's own lines, a wider frame and a grade that pushes a rule along aren't a box" {
   var desk = Listing.framed.mark()
   desk.draw(
     each(
@@ -561,6 +561,7 @@ test "a table's own lines, a scroll bar and a grade that pushes a rule along are
       "^[H+------+--------+-----+-----+",
       "^[H┌────────────────────────────────────┐",
       "^[H│      │        ├─────┤     │",
+      "^[1;17H├─────┤",
       "^[H|      |        +-----+     |",
     )
   )
