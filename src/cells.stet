@@ -51,6 +51,7 @@ pub type Column {
   places: Int,
   separators: Separators,
 }
+  claim @used.start <= @span.start and @span.end <= @used.end
 
 pub fn Column.learn(cells: [Word], span: Span, room: Span, separators: Separators) -> Column {
   whole = cells.filter(cell => not has_clip_mark(cell.text))
@@ -123,7 +124,12 @@ pub fn Column.note_width(edit self, line: Line) {
   }
 }
 
-pub fn Column.is_under(self, box: Span) -> Bool { box.overlaps(@used) }
+pub fn Column.is_under(self, box: Span) -> Bool {
+  // Whatever values have come since, that covers all of the column as it was marked.
+  claim if box.start < @span.end and @span.start < box.end { result }
+
+  box.overlaps(@used)
+}
 
 // NOTES.md's marks of a value that didn't fit.
 pub spec fn says_clipped(text: [u8]) -> Bool {
