@@ -3,6 +3,8 @@
 ## Open questions
 - Should a box that hides a lot's figures, but not its number, flag the lot? Here it does, until the
   row is drawn again. So if the program goes from the box straight to another page, the flag stays.
+- Is `L-1002 SOLD` below the list a message, or the lot's new row? It looks just like `L-1002
+  selected`, so here it's a message while the lot's own row is on the screen, and the lot counts.
 
 ## What must always hold
 1. A lot counts once, however often I scroll past it.
@@ -18,7 +20,8 @@
    drawn.
 
 ## Other rules
-- The program gets an xterm with UTF-8, no mouse and no application keypad.
+- The program gets an xterm with UTF-8, no mouse and no application keypad. A key that addup doesn't
+  know is passed on as it was typed.
 - An offer whose row just goes from the list stays in the totals until the buyer excludes it.
 - If the program falls silent for `--pause` partway through a page that it draws a column at a time,
   with its cursor in another row, the mixed rows count until they're redrawn.
@@ -26,12 +29,17 @@
   and exclusions. It's needed if the program moves its columns.
 - A lot number has a digit, so a line such as TOTAL isn't a lot. Marks beside it, as in `>L-1001`
   or `L-1001*`, aren't part of it.
+- A line that begins with a lot number is a message, and changes nothing, if it's above the list
+  or below the lot's own row, and has no other cell of that row, which has to be on the screen. But
+  it's a row if it takes an offer's place, has rules among the marked columns, has a word in place
+  for each value, or skips to a marked column. A message stays one when its lot scrolls away.
 - If any of a row's four values is blank, clipped, out of line or unreadable, the lot is flagged.
 - A value is clipped if it has `…`, `..`, `**` or `##`, ends in `>` or `~`, or touches the screen's
   right edge. So is a number with fewer decimals than its column had when marked, unless it's set
   to the right with room to spare.
 - A box's edges are line characters or `|` where the marked rows had none, `+` on a line that has a
-  corner such as `+-`, and three or more `-` that touch other text.
+  corner such as `+-`, and three or more `-` that touch other text. The table's own rule is a box's
+  side too, if it's in line with a corner of the box's top or bottom.
 - A line changes nothing if a box covers its lot number, or touches it inside the lot column. A value
   whose column a box reaches into is clipped, until the box closes. For both, a column is as it was
   marked, and as wide as any value that it has had since. A frame around a whole offer hides nothing.
@@ -47,7 +55,7 @@
   had parked its cursor in another row, written a line below the list, or been silent for a tenth of
   `--pause` without stalling. So is one that it wrote in, and didn't just erase, before a lower row.
 - Rows under a heading with the same lot title, but other titles over the marked columns, aren't
-  counted, and the panel says so.
+  counted, and the panel says so. A box over the heading doesn't make it another.
 - In a window that's too narrow for both, the program gets the full width. The panel covers it while
   open, and is otherwise one line below it, if the window has more than 24 rows.
 - addup exits with 2 for a wrong option and 125 if it can't run the program. If addup is stopped,

@@ -39,22 +39,49 @@ saves nothing.
 
 ## What's proved
 
-Once a row has been read:
-- It replaces that lot's earlier row, changes no other lot, and doesn't bring back an excluded lot.
+Numbers:
+- A text is read as a number only if it has nothing but digits, the chosen separators and a minus
+  sign, and then at its exact value. A usual one is always read: 1 to 12 digits, ungrouped or in
+  threes with no leading zero, and up to six decimals. Refusing a misplaced separator is only tested.
+- The text that's made for a total's count, weight, cost or average is that figure, to its last
+  digit. Putting that text in its place on the screen is only tested.
+
+Once a line has been split into cells, and any box on it has been found:
+- An offer's weight and price are exactly what's written in their cells, inside the column's unit.
+- It isn't an offer if its weight, price or grade has a clip mark, touches the screen's right edge,
+  runs into the next column, or is in a column that the box reaches into. Nor if a number has fewer
+  decimals than its column had, unless it's set to the right with room to spare. The box's part of
+  this leaves out a frame around all four columns. That a good row is accepted is only tested.
+
+Once a row has been read, and taken as fully drawn:
+- It replaces that lot's earlier row, and changes no other lot. The lot becomes changed just when a
+  readable row's values differ from those of its last readable one.
 - The count, weight and cost, overall and for each grade, are the exact sums over the lots that are
   neither flagged nor excluded.
-- For a positive total weight, the average is cost over weight to within half of its last digit.
-- The lots that are found for a total are the ones that it adds up, each once.
+- For any total weight but zero, the average is cost over weight to the nearest of four decimals,
+  with a half rounded away from zero.
+- The lots that are found for a total are the ones that it adds up, each once. The grades that are
+  found for the panel are the ones that have such a lot.
 
-Once a key has been decoded, it's never queued for the program if the panel or the marking screen is
-open. Otherwise an ordinary key is queued as it was typed.
+Whatever the program draws, and however the window is resized, no lot is forgotten, excluded or put
+back. Only **x** in a list, or Enter on the marking screen, can do that.
+
+Once a key has been decoded:
+- It's never queued for the program if it's the panel's key, or if the panel, a list or the marking
+  screen is open. The program's output can't open or close those.
+- Any other key is queued, after those before it. One that doesn't start with Escape goes as it was
+  typed. Escape, the arrows, Home, End and the page keys, pressed alone, go as an xterm sends them.
+  The rest go as typed, or as the terminal library encodes them. That an arrow has the form for the
+  mode that the program has set is only tested.
 
 ## What's only tested
 
-Everything around that: inferring columns, reading and writing numbers, telling a clipped number
-from a whole one, telling a lot's row from other lines and from a pop-up box, deciding when a row is
-fully drawn at any speed of paging, drawing the panel and its lists, and the terminals. The scripts
-in test/ need only Python. They browse a real curses program, and scroll 100,000 lots past twice.
+Everything around that: inferring columns and what they hold, splitting a line into cells, telling a
+lot's row from a message, a pop-up box or any other line, deciding when a row is fully drawn at any
+speed of paging, drawing the panel and its lists, decoding keys and sending the queue.
+
+The scripts in test/ need only Python, and run the built program on a real pseudo-terminal. They
+browse a curses program, have another draw boxes and messages, and scroll 100,000 lots past twice.
 
 ## Limits
 
@@ -66,8 +93,15 @@ addup knows only what's on the screen. NOTES.md has the rules that it goes by.
   are like 482, a footer that begins `120 offers` is flagged as lot 120, though a menu's `120.`,
   `120)` or `120:` isn't. And a new lot 77B that says only SOLD is passed over.
 - A pop-up box is known by its edges, which are line characters or `+`, `-` and `|`. What a box with
-  no edge leaves of a row is read as a row, so it can add or change a lot. So can a box whose sides
-  pass for the table's own rules. Exclude such a lot, or mark the columns again.
+  no edge leaves of a row is read as a row, so it can add or change a lot. Exclude such a lot, or
+  mark the columns again.
+- So can a box whose two sides both fall on the table's own rules, if it goes around all four marked
+  columns, or if it's made of dashes and is drawn together with the rows. The table's own frame and
+  lines look the same. And a line of dashes that's drawn by itself, from one rule to another, passes
+  for the top of a box: rows that are then drawn below it are flagged or passed over.
+- A message that begins with a lot number flags that lot if the lot's row isn't on the screen, unless
+  it was when that line first named the lot. It also does if it has one of the row's cells in its
+  place. The flag lasts until the row is drawn again.
 - A page that's drawn a column at a time can be taken for more of the last page's rows, if those
   were changed in place, or left short, less than `--pause` before.
 - A row that stops short looks given up on if the program goes from it straight to the next page,
