@@ -1,4 +1,3 @@
-import arrays
 import ./groups { Group }
 import ./numbers { Separators }
 import ./panel { Figures }
@@ -355,10 +354,9 @@ fn ruled_list(order: [Int; 4], left: Str, between: Str, right: Str) -> Desk {
     "{left}{order.map(at => Text(cells[at])).join(between)}{right}"
   })
 
-  Desk(
-    rows.join("\n"),
-    arrays.map([0, 1, 2, 3], field => order.find(field) else panic("it's there")),
-  )
+  var columns = [0; 4]
+  for column, field in order { columns[field] = column }
+  Desk(rows.join("\n"), columns)
 }
 
 fn Listing.mark(self) -> Desk {
