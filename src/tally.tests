@@ -901,3 +901,9 @@ test "a line that names the chosen lot changes nothing, however the pages are dr
   expect desk.lots_in(:flagged) == ""
   for number, row in latest { expect desk.row(number) == row }
 }
+
+test "a last page of one row counts, though the next page begins in that row" {
+  var desk = Desk(three_lots)
+  desk.draw("^[2H^[J{next_page.lines()[1]}\r{three_lots.lines()[1..].join("\r\n")}^[6H", 1s)
+  expect desk.figures() == "4 2,500.00 13,190.00 5.2760 []"
+}
