@@ -1,6 +1,6 @@
 // The purchasing program's screen. It follows the cursor as the program draws, and reports each row
-// as the cursor leaves it. So it misses no row, however quickly that scrolls by, and it makes no
-// difference how the output was split into reads.
+// as the cursor leaves it, or goes back along it. So it misses no row, however quickly that goes
+// by, and it makes no difference how the output was split into reads.
 import extra/tui
 import ./escapes { Command, Scanner, is_control }
 import ./lines { Line, Span }
@@ -17,7 +17,7 @@ pub data Visit {
   next_row: Int? = none,
 }
 
-pub type Event = left(Visit) | wiped(from_row: Int)
+pub type Event = left(Visit) | went_back(Visit) | wiped(from_row: Int)
 
 // `replies` answer the program's questions about its terminal.
 pub data Effects { replies: Text = "", rings_bell: Bool = false }
@@ -166,9 +166,12 @@ fn Screen.obey(edit self, command: Command, bytes: [u8], report: fn(Event, Scree
     :sets_origin | :rings_bell | :other => {
       if command is :sets_origin { @has_set_origin = true }
       if command is :rings_bell { @effects.rings_bell = true }
+      from = @cursor
       @apply(bytes)
       if @visit?.row != @cursor.row and @open_visit() is some(visit) {
         @leave(Visit { ..visit, next_row: @cursor.row }, report)
+      } else if @cursor.column < from.column and @open_visit() is some(visit) {
+        report(:went_back(visit), self)
       }
     }
   }

@@ -31,6 +31,10 @@ type Place = (Int, Text)
 
 fn Draft.place(self) -> Place { (@visit.row, @visit.after) }
 
+// A row's text when the cursor last went back along it. It has a `draft` if a new lot had just been
+// drawn there.
+data Pass { text: Text, draft: Draft? }
+
 // A line in the screen's `row` that was only about a lot, whose own row was `subject`.
 data Message { row: Int, lot: Text, subject: Line }
 
@@ -52,6 +56,7 @@ pub type Tally {
   pause: Duration,
   drafts: Map<Place, Draft> = Map(),
   open: Draft? = none,
+  last_pass: Pass? = none,
   recorded: Map<Text, Int> = Map(),
   last_serial: Int = 0,
   last_place: Place? = none,
@@ -148,6 +153,7 @@ fn Tally.handle(edit self, event: Event, shown: Screen, now: MonotonicTime) {
       @notice_heading(visit, shown)
       @finish_visit(visit, shown, now, has_left: true)
     }
+    :went_back(visit) => @finish_pass(visit, shown, now)
     :wiped(from_row) => {
       @notice_parking(from_row)
       @drop_abandoned(from_row)
@@ -159,12 +165,39 @@ fn Tally.handle(edit self, event: Event, shown: Screen, now: MonotonicTime) {
 // Looks at the row that the cursor is in.
 pub fn Tally.observe(edit self, shown: Screen, now: MonotonicTime) {
   visit = shown.open_visit()
+  if visit is some(open) { @record_replaced_pass(open, shown) } else { @last_pass = none }
   if visit != @open?.visit {
     if visit is some(open) { @notice_box(open, shown) }
     @open = if visit is some(open) { @draft_of(open, shown, now) } else { none }
   }
 
   if @open is not none or not @drafts.is_empty() { @lull_due = now + @pause / lulls_per_pause }
+}
+
+fn Tally.finish_pass(edit self, visit: Visit, shown: Screen, now: MonotonicTime) {
+  before = Line(@last_pass?.text else visit.before, shown.pane.columns)
+  if before.text == visit.after { return }
+
+  @record_replaced_pass(visit, shown)
+  draft = @draft_of(visit, shown, now)
+  has_new_lot = draft is some(drawn)
+    and @read(before)?.lot != drawn.row.lot
+    and (drawn.row.reading is :offer(_) or @reaches_end(visit))
+    and not drawn.only_erased
+    and @stalled != drawn.place()
+  @last_pass = Pass { text: visit.after, draft: if has_new_lot { draft } else { none } }
+}
+
+// A program may go back for more of a row's fields, but it was done if it replaces the lot number.
+fn Tally.record_replaced_pass(edit self, visit: Visit, shown: Screen) {
+  pass = @last_pass else return
+  draft = pass.draft else return
+  line = @boxes.line(visit.after, visit.row, shown)
+  if @read(line)?.lot == draft.row.lot or @layout.box_on(line) is not none { return }
+
+  @last_serial += 1
+  @record(Draft { ..draft, serial: @last_serial })
+  @last_pass = Pass { ..pass, draft: none }
 }
 
 // The drawing goes on in `row`. If the cursor was first put in another, that was to wait there,
@@ -244,6 +277,8 @@ fn Tally.has_last_values(self, row: Row) -> Bool {
 
 fn Tally.finish_visit(edit self, visit: Visit, shown: Screen, now: MonotonicTime, has_left: Bool) {
   width = shown.pane.columns
+  @record_replaced_pass(visit, shown)
+  @last_pass = none
   @notice_parking(visit.row)
   @next_row = visit.next_row
 

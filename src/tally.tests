@@ -953,3 +953,13 @@ test "a row that the program stalls in isn't finished by another's being drawn t
   desk.draw("\r{offers.lines()[3]}\r\n", 1s)
   expect desk.is_unchanged()
 }
+
+test "a box that's blanked and drawn a row at a time makes up no lot" {
+  var desk = Desk(three_lots)
+  box = box_rows(each(box_edges), 16, " Sure?")
+  for rows in [box, three_lots.lines()[1..].map(row => Text(row[5..21]))] {
+    desk.draw("{overlay(5, rows.map(row => "{" ".repeat(16)}^[6G{row}"))}^[6H", 1s)
+  }
+
+  expect desk.has_first_figures()
+}
