@@ -7,9 +7,9 @@ import ./samples { layout_of, offers, three_lots }
 // 7, and those of `three_lots` on rows 2 to 4.
 type Desk { shown: Screen, tally: Tally, now: MonotonicTime }
 
-fn Desk.new(list: Str = offers, columns: [Int; 4] = [0, 3, 4, 2]) -> Desk {
+fn Desk.new(list: Str = offers, columns: [Int; 4] = [0, 3, 4, 2], parking: Str = "") -> Desk {
   var shown = Screen(80, 10)
-  _ = shown.push("{list}\n".replace("\n", "\r\n"), (_, _) => {})
+  _ = shown.push("{list}\n{parking}".replace("\n", "\r\n").replace("^", "\u{1b}"), (_, _) => {})
   marked = layout_of(list, columns) catch _ { panic("they fit") }
   now = Clock.monotonic()
   Desk { tally: Tally(marked, shown, 250ms, now), shown, now }
@@ -962,4 +962,12 @@ test "a box that's blanked and drawn a row at a time makes up no lot" {
   }
 
   expect desk.has_first_figures()
+}
+
+// `three_lots`, with a margin for a pointer.
+fn indented(list: Str = three_lots) -> Text { list.lines().map(row => "   {row}").join("\n") }
+
+// Curses moves its cursor a little way by writing what's there already.
+test "the row that the cursor waits in counts when the columns are marked" {
+  expect Desk(indented(), parking: "^[2H ").has_first_figures()
 }
