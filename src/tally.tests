@@ -971,3 +971,24 @@ fn indented(list: Str = three_lots) -> Text { list.lines().map(row => "   {row}"
 test "the row that the cursor waits in counts when the columns are marked" {
   expect Desk(indented(), parking: "^[2H ").has_first_figures()
 }
+
+test "every row counts, however the program then points at one" {
+  pointing = "^[{each(2, 4)}H{each("", " ", " >", "-> ", "   L-")}"
+  var desk = Desk(indented(), parking: pointing)
+  expect desk.has_first_figures()
+
+  (is_whole, wait) = (each(false, true), each(0s, 100ms, 1s))
+  for page in [next_page, three_lots] {
+    desk.draw(redraw(desk.text(), indented(page), is_whole).trim_suffix("^[6H") + pointing, wait)
+    expect not desk.tally.is_waiting(desk.shown)
+  }
+
+  desk.draw("", 1s)
+  expect desk.figures() == "6 2,700.00 14,490.00 5.3667 []" and desk.lots_in(:changed) == ""
+}
+
+test "a row that's half drawn when the columns are marked counts as it was before" {
+  var desk = Desk(parking: "^[4H{each("", "^[K")}{other_row[..each(0..other_row.size)]}")
+  desk.draw("", 1h)
+  expect desk.is_unchanged()
+}
