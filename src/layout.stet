@@ -4,7 +4,7 @@ import ./boxes
 import ./cells { Column, has_clip_mark }
 import ./columns { Table }
 import ./headings { Heading }
-import ./lines { Line, Span, Word }
+import ./lines { Line, Span, Word, is_alphanumeric }
 import ./numbers { Separators }
 import ./rows { Fault, Field, Flag, Offer, Reading, Row }
 
@@ -296,8 +296,6 @@ fn undecorated(cell: Word) -> Word {
 fn is_label(cell: Word) -> Bool {
   [".", ")", ":"].any(mark => cell.text.ends_with(mark)) and not cell.text.starts_with("(")
 }
-
-fn is_alphanumeric(char: Char) -> Bool { char.is_digit() or unicode.is_letter(char) }
 
 // The shape of L-1001 is A-9999.
 fn shape(lot: Str) -> Text {

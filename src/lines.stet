@@ -65,6 +65,8 @@ fn is_rule(glyph: Str) -> Bool {
   glyph.chars.all(char => char is '|' | '\u{2500}'..='\u{257f}')
 }
 
+pub fn is_alphanumeric(char: Char) -> Bool { char.is_digit() or unicode.is_letter(char) }
+
 // Returns the words that reach into the span, whole, and joined into one.
 pub fn Line.cell(self, span: Span) -> Word? {
   first = try @words.find_where(word => word.span.overlaps(span))

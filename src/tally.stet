@@ -31,9 +31,9 @@ type Place = (Int, Text)
 
 fn Draft.place(self) -> Place { (@visit.row, @visit.after) }
 
-// A row's text when the cursor last went back along it. It has a `draft` if a new lot had just been
-// drawn there.
-data Pass { text: Text, draft: Draft? }
+// A visit as it was when the cursor last went back along the row. It has a `draft` if a new lot had
+// just been drawn there.
+data Pass { visit: Visit, draft: Draft? }
 
 // A line in the screen's `row` that was only about a lot, whose own row was `subject`.
 data Message { row: Int, lot: Text, subject: Line }
@@ -71,13 +71,15 @@ pub type Tally {
   // Nothing that the program draws forgets a lot, excludes one or brings one back.
   claim every method except [toggle_excluded] { keeps_exclusions((old self).ledger, @ledger) }
 
-// Starts with the rows that are on the screen already.
+// Starts with the rows that are on the screen already. The cursor's row is taken as the cursor
+// found it, since the program may be partway through it.
 pub fn Tally.new(take marked: Layout, shown: Screen, pause: Duration, now: MonotonicTime) -> Tally {
   boxes = Popups(marked.rules, marked.marks.extent())
   var tally = Tally { layout: marked, boxes, pause, last_drawn: now }
-  open_row = shown.open_visit()?.row
-  for number, line in shown.lines() {
-    if number != open_row and tally.take_in(line, number, "", shown) is some(row) {
+  visit = shown.open_visit()
+  for at in 0..shown.pane.rows {
+    text = if visit is some(open) and open.row == at { open.before } else { shown.text(at) }
+    if tally.take_in(Line(text, shown.pane.columns), at, "", shown) is some(row) {
       tally.ledger.record(row)
     }
   }
@@ -148,7 +150,8 @@ pub fn Tally.follow(edit self, output: [u8], edit shown: Screen, now: MonotonicT
 
 fn Tally.handle(edit self, event: Event, shown: Screen, now: MonotonicTime) {
   match event {
-    :left(visit) => {
+    :left(whole) => {
+      visit = @without_pointing(whole)
       @notice_box(visit, shown)
       @notice_heading(visit, shown)
       @finish_visit(visit, shown, now, has_left: true)
@@ -164,7 +167,7 @@ fn Tally.handle(edit self, event: Event, shown: Screen, now: MonotonicTime) {
 
 // Looks at the row that the cursor is in.
 pub fn Tally.observe(edit self, shown: Screen, now: MonotonicTime) {
-  visit = shown.open_visit()
+  visit = shown.open_visit().map(whole => @without_pointing(whole))
   if visit is some(open) { @record_replaced_pass(open, shown) } else { @last_pass = none }
   if visit != @open?.visit {
     if visit is some(open) { @notice_box(open, shown) }
@@ -174,8 +177,21 @@ pub fn Tally.observe(edit self, shown: Screen, now: MonotonicTime) {
   if @open is not none or not @drafts.is_empty() { @lull_due = now + @pause / lulls_per_pause }
 }
 
+// A program may go back along a row just to draw a pointer, or move its cursor by writing what's
+// there already. That doesn't change how far it had drawn.
+fn Tally.without_pointing(self, visit: Visit) -> Visit {
+  drawing = @last_pass?.visit else return visit
+  is_pointing = visit.after == drawing.after or @ends_in_margin(visit)
+  if is_pointing { Visit { ..visit, drawn: drawing.drawn } } else { visit }
+}
+
+fn Tally.ends_in_margin(self, visit: Visit) -> Bool {
+  visit.drawn.end <= @layout.marks.extent().start
+    and not visit.after.char_list().first_items(visit.drawn.end).any(lines.is_alphanumeric)
+}
+
 fn Tally.finish_pass(edit self, visit: Visit, shown: Screen, now: MonotonicTime) {
-  before = Line(@last_pass?.text else visit.before, shown.pane.columns)
+  before = Line(@last_pass?.visit.after else visit.before, shown.pane.columns)
   if before.text == visit.after { return }
 
   @record_replaced_pass(visit, shown)
@@ -185,7 +201,7 @@ fn Tally.finish_pass(edit self, visit: Visit, shown: Screen, now: MonotonicTime)
     and (drawn.row.reading is :offer(_) or @reaches_end(visit))
     and not drawn.only_erased
     and @stalled != drawn.place()
-  @last_pass = Pass { text: visit.after, draft: if has_new_lot { draft } else { none } }
+  @last_pass = Pass { visit, draft: if has_new_lot { draft } else { none } }
 }
 
 // A program may go back for more of a row's fields, but it was done if it replaces the lot number.
@@ -415,13 +431,14 @@ fn Tally.reaches_end(self, visit: Visit) -> Bool {
   visit.ends_line or visit.drawn.end >= @layout.marks.extent().end
 }
 
-// Whether the drawing stopped after every field, at the row's end, at the end of a new value for
-// the same lot, or once it had put back what a box hid.
+// Whether the drawing stopped after every field, at the row's end, in its margin, at the end of a
+// new value for the same lot, or once it had put back what a box hid.
 fn Tally.is_complete(self, draft: Draft) -> Bool {
   drawn = draft.visit.drawn
   has_every_field = @layout.marks.spans()
     .all(span => draft.pieces.any(piece => piece.start < span.end <= piece.end))
   if has_every_field or @reaches_end(draft.visit) or @is_put_back(draft) { return true }
+  if @ends_in_margin(draft.visit) { return true }
 
   drawn.start > @layout.marks.lot.end
     and draft.row.reading is :offer(_)
@@ -439,8 +456,11 @@ fn Tally.is_stalled(self, draft: Draft, shown: Screen) -> Bool {
   cursor = shown.cursor
   if cursor.row != draft.visit.row or @is_complete(draft) { return false }
 
+  latest = @open?.visit else draft.visit
+  if @ends_in_margin(latest) { return false }
+
   // After a lot number, it may also have jumped ahead to a field that it has yet to draw.
-  drawn = (@open?.visit else draft.visit).drawn
+  drawn = latest.drawn
   is_at_next_field =
     drawn.start < @layout.marks.lot.end and drawn.end < cursor.column < @layout.marks.extent().end
   cursor.column == drawn.end or is_at_next_field
