@@ -992,3 +992,16 @@ test "a row that's half drawn when the columns are marked counts as it was befor
   desk.draw("", 1h)
   expect desk.is_unchanged()
 }
+
+const grades_last = """
+  L-1001  1,250.00  4.25  21/25
+  L-1002    400.00  9.10  U15
+  L-1003    750.00  4.45  21/25
+  """
+
+test "a page's last row counts, though its grade is shorter than the column" {
+  var desk = Desk(grades_last, [0, 1, 2, 3])
+  desk.draw("^[H^[2JL-1004    100.00  9.00  U15", 1s)
+  desk.draw("^[H^[2J", 1s)
+  expect desk.figures() == "4 2,500.00 13,190.00 5.2760 []"
+}
