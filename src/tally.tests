@@ -1005,3 +1005,13 @@ test "a page's last row counts, though its grade is shorter than the column" {
   desk.draw("^[H^[2J", 1s)
   expect desk.figures() == "4 2,500.00 13,190.00 5.2760 []"
 }
+
+test "a row that ends in a known grade counts just when all of it has been drawn" {
+  row = "L-1005    100.00  9.00  {each("U15", "U8", "U8/9", "21/25")}"
+  cut = each(0..=row.size)
+  var desk = Desk(grades_last, [0, 1, 2, 3])
+  desk.draw("{row.replace("L-1005", "L-1004")}\r\n", 1s)
+  desk.draw(row[..cut], each(0s, 1s))
+  desk.draw(each("", "^[H^[2J"), 1s)
+  expect desk.row("L-1005") == if cut == row.size { some(row) } else { none }
+}
