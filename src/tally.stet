@@ -438,11 +438,21 @@ fn Tally.is_complete(self, draft: Draft) -> Bool {
   has_every_field = @layout.marks.spans()
     .all(span => draft.pieces.any(piece => piece.start < span.end <= piece.end))
   if has_every_field or @reaches_end(draft.visit) or @is_put_back(draft) { return true }
-  if @ends_in_margin(draft.visit) { return true }
+  if @ends_in_margin(draft.visit) or @ends_in_known_grade(draft) { return true }
 
   drawn.start > @layout.marks.lot.end
     and draft.row.reading is :offer(_)
     and Line(draft.row.text, drawn.end).words.any(word => word.span.end == drawn.end)
+}
+
+// A grade that comes last may not fill its column. It's whole if it's that of a lot that counts,
+// and isn't the start of another's.
+fn Tally.ends_in_known_grade(self, draft: Draft) -> Bool {
+  :offer(offer) = draft.row.reading else return false
+  (column, end) = (@layout.marks.grade, draft.visit.drawn.end)
+  column.end == @layout.marks.extent().end
+    and Line(draft.row.text, end).cell(column)?.span.end == end
+    and @ledger.grades().filter(grade => grade.starts_with(offer.grade)) == [offer.grade]
 }
 
 fn Tally.is_put_back(self, draft: Draft) -> Bool {
