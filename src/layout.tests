@@ -119,3 +119,8 @@ test "any line can be read" (before: Text, after: Text, width: u8) {
   line = Line("{before}L-2001  Mar            16/20 {after}", width)
   if offers_layout().read(line, _ => false) is some(row) { expect row.text == line.text }
 }
+
+test "a clipped lot number isn't taken for the lot that it begins with" {
+  expect among_offers("L-1001… Mar            16/20     250.00     4.25")
+    == "L-1001…: lot number is clipped"
+}
