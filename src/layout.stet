@@ -91,6 +91,11 @@ pub spec fn Layout.shows(self, line: Line, offer: Offer) -> Bool {
     and grade.text == offer.grade
 }
 
+// The clip marks that no program uses to point at a lot, as it may > or **.
+pub spec fn says_cut(lot: [u8]) -> Bool {
+  lot.contains("…") or lot.contains("..") or lot.last() == '~'
+}
+
 // Returns none if the line isn't a lot's row, such as a heading, a total or part of a menu, or if
 // a box hides any of its lot number. `was_seen` says whether a lot number has been seen before.
 pub fn Layout.read(self, line: Line, was_seen: fn(Str) -> Bool) -> Row? {
@@ -103,6 +108,11 @@ pub fn Layout.read(self, line: Line, was_seen: fn(Str) -> Bool) -> Row? {
       and @box_on(line) is some(box)
       and not box.contains(@marks.extent()) {
     not (@weight.is_under(box) or @price.is_under(box) or @grade.is_under(box))
+  }
+
+  // Nor does a row whose lot number is cut short, whatever is left of it.
+  claim if result is some(row) and line.cell(@marks.lot) is some(cell) and says_cut(cell.text) {
+    row.reading is :flagged(_)
   }
 
   claim if result is some(row) { row.text == line.text }

@@ -124,3 +124,11 @@ test "a clipped lot number isn't taken for the lot that it begins with" {
   expect among_offers("L-1001… Mar            16/20     250.00     4.25")
     == "L-1001…: lot number is clipped"
 }
+
+test "a lot number is flagged by its own text, whichever end is cut off" {
+  lot = each("L-1001…", "L-1001~", "L-1001..", "…L-1001", "..L-1001")
+  list = "Mar    L-1001    U15  850  4.25\nMar    L-1002    U15  900  3.80"
+  supplier = each("Mar  ", "Mariscos del Golfo")
+  row = "{supplier}  {lot.pad_end(8)}  U15  100  4.00"
+  expect layout_of(list, [1, 3, 4, 2]).describe(row) == "{lot}: lot number is clipped"
+}
