@@ -117,7 +117,8 @@ pub fn Layout.read(self, line: Line, was_seen: fn(Str) -> Bool) -> Row? {
 
   claim if result is some(row) { row.text == line.text }
 
-  lot = try (@lot_in_place(line) else @known_lot(line, was_seen) else @lot_pushed_aside(line))
+  number = try (@lot_in_place(line) else @known_lot(line, was_seen) else @lot_pushed_aside(line))
+  lot = if line.cell(number.span) is some(cell) and is_cut(cell.text) { cell } else { number }
   var reading = Reading.offer(@read_offer(lot, line)) catch flag { Reading.flagged(flag) }
   for box in @hidden_parts(line, reading) {
     if @hides_lot(box, lot, line) { return none }
@@ -217,6 +218,7 @@ fn Layout.value_under(self, box: Span, line: Line) -> Field? {
 
 fn Layout.read_offer(self, lot: Word, line: Line) -> Offer {
   claim if succeeds { @shows(line, result) }
+  claim if line.cell(@marks.lot) is some(cell) and says_cut(cell.text) { fails }
 
   @check_lot(lot, line) catch fault { fail Flag { field: :lot, fault } }
   weight = @weight.read_amount(line) catch fault { fail Flag { field: :weight, fault } }
@@ -228,7 +230,17 @@ fn Layout.read_offer(self, lot: Word, line: Line) -> Offer {
   Offer { grade: grade.text, weight, price }
 }
 
+fn is_cut(lot: Str) -> Bool {
+  claim result == says_cut(lot)
+
+  ["…", ".."].any(mark => lot.contains(mark)) or lot.ends_with("~")
+}
+
 fn Layout.check_lot(self, lot: Word, line: Line) {
+  if is_cut(lot.text) or (line.cell(@marks.lot) is some(cell) and is_cut(cell.text)) {
+    fail Fault.clipped
+  }
+
   if @lot_shapes.has(shape(lot.text)) and lot.span.end < line.width { return }
   @lot.check(lot, line)
 
