@@ -132,3 +132,8 @@ test "a lot number is flagged by its own text, whichever end is cut off" {
   row = "{supplier}  {lot.pad_end(8)}  U15  100  4.00"
   expect layout_of(list, [1, 3, 4, 2]).describe(row) == "{lot}: lot number is clipped"
 }
+
+test "a row that's pushed along by its own long lot number is flagged" {
+  expect among_offers("L-10000  Mar            16/20     250.00     4.25")
+    == "L-10000: weight is misaligned"
+}
