@@ -137,3 +137,10 @@ test "a row that's pushed along by its own long lot number is flagged" {
   expect among_offers("L-10000  Mar            16/20     250.00     4.25")
     == "L-10000: weight is misaligned"
 }
+
+test "a row with its figures is never passed over, however far they're pushed" {
+  lot = each("L-2001", "L-20001", "L-2001A", "77B", "2027/0001")
+  var row = "{lot.pad_end(6)}  Mar            16/20   1,250.00     4.25"
+  row.insert(row.size - each(38, 19, 6), " ".repeat(each(0..28)))
+  expect among_offers(row).starts_with("{lot}: ")
+}
