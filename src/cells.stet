@@ -115,6 +115,21 @@ pub fn Column.cell(self, line: Line) -> Word? {
   line.cell(span)
 }
 
+// Where the line has numbers like the column's, in their place or to the right of it.
+pub fn Column.pushed_numbers(self, line: Line) -> List<Span> {
+  line.words.filter_map(word => {
+    end = word.span.end
+    with_unit = try line.cell(Span { start: end - @span.width(), end })
+    if @is_pushed_number(word) or @is_pushed_number(with_unit) { some(word.span) } else { none }
+  })
+}
+
+fn Column.is_pushed_number(self, cell: Word) -> Bool {
+  @alignments.any(own => own.anchor.position(cell, @separators) >= own.position)
+    and @unit.read(cell.text, @separators) is some(number)
+    and number.places >= @places
+}
+
 pub fn Column.note_width(edit self, line: Line) {
   // This runs for every row, and most have no word that could be an overhang.
   near = Span { start: @used.start - 1, end: @used.end + 1 }

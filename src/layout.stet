@@ -117,7 +117,10 @@ pub fn Layout.read(self, line: Line, was_seen: fn(Str) -> Bool) -> Row? {
 
   claim if result is some(row) { row.text == line.text }
 
-  number = try (@lot_in_place(line) else @known_lot(line, was_seen) else @lot_pushed_aside(line))
+  number = try (@lot_in_place(line)
+    else @known_lot(line, was_seen)
+    else @lot_pushed_aside(line)
+    else @lot_of_pushed_figures(line))
   lot = if line.cell(number.span) is some(cell) and is_cut(cell.text) { cell } else { number }
   var reading = Reading.offer(@read_offer(lot, line)) catch flag { Reading.flagged(flag) }
   for box in @hidden_parts(line, reading) {
@@ -300,6 +303,18 @@ fn Layout.lot_pushed_aside(self, line: Line) -> Word? {
   }
 
   none
+}
+
+// A number of a new kind is a lot's if it has a weight and a price, though they were pushed along.
+fn Layout.lot_of_pushed_figures(self, line: Line) -> Word? {
+  cell = try line.cell(@marks.lot)
+  if not cell.has_digit() or cell.text.has(' ') or is_label(cell) { return none }
+
+  weights = @weight.pushed_numbers(line).filter(span => span != cell.span)
+  prices = @price.pushed_numbers(line).filter(span => span != cell.span)
+  if not weights.any(weight => prices.any(price => price != weight)) { return none }
+
+  if has_clip_mark(cell.text) { cell } else { undecorated(cell) }
 }
 
 // Leaves out what a program puts beside a lot number to point at it, as in >L-1001 or L-1001*.

@@ -144,3 +144,8 @@ test "a row with its figures is never passed over, however far they're pushed" {
   row.insert(row.size - each(38, 19, 6), " ".repeat(each(0..28)))
   expect among_offers(row).starts_with("{lot}: ")
 }
+
+test "a row that's scrolled sideways doesn't make up a lot" {
+  row = "L-2001  Mar            16/20   1,250.00     4.25"[each(1..24)..]
+  expect among_offers(row) == "not a lot"
+}
