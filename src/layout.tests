@@ -149,3 +149,12 @@ test "a row that's scrolled sideways doesn't make up a lot" {
   row = "L-2001  Mar            16/20   1,250.00     4.25"[each(1..24)..]
   expect among_offers(row) == "not a lot"
 }
+
+const numbered_lots = """
+  |  1002 1,250.00  4.25 U15
+  |   999   400.00 10.25 21/25
+  """.replace("|", "")
+
+test "a footer isn't a lot because one of its figures lines up" {
+  expect layout_of(numbered_lots, [0, 1, 2, 3]).describe("Row 15 of 41") == "not a lot"
+}
