@@ -158,3 +158,16 @@ const numbered_lots = """
 test "a footer isn't a lot because one of its figures lines up" {
   expect layout_of(numbered_lots, [0, 1, 2, 3]).describe("Row 15 of 41") == "not a lot"
 }
+
+test "a footer that counts rows or pages isn't a lot, wherever its words fall" {
+  marked = each(
+    offers_layout(),
+    layout_of(numbered_lots, [0, 1, 2, 3]),
+    layout_of("L-1001 21/25 850 4.25\nL-1002 U15    90 3.80", [0, 2, 3, 1]),
+  )
+
+  footer = "{each("Row", "Page", "Line")} {each(1, 15, 150)} of {each(4, 41, 410)}"
+  for indent in 0..8 {
+    expect marked.describe(" ".repeat(indent) + footer) == "not a lot"
+  }
+}
