@@ -248,7 +248,11 @@ fn Layout.check_lot(self, lot: Word, line: Line) {
   @lot.check(lot, line)
 
   // A subtotal can line up as a lot does, with a label such as "12 lots".
-  if not @lot_shapes.any(known => known.count(" ") == lot.text.count(" ")) { fail Fault.unreadable }
+  if not @has_usual_words(lot) { fail Fault.unreadable }
+}
+
+fn Layout.has_usual_words(self, lot: Word) -> Bool {
+  @lot_shapes.any(known => known.count(" ") == lot.text.count(" "))
 }
 
 // The lot number of a line whose cells are mostly where the table has them.
@@ -268,6 +272,8 @@ fn Layout.lot_in_place(self, line: Line) -> Word? {
     if fits == true { aligned += 1 } else if fits == false { misaligned += 1 }
   }
 
+  // One cell of a footer such as "Row 15 of 41" may line up by chance.
+  if aligned == 1 and lot.text.has(' ') and not @has_usual_words(lot) { return none }
   if aligned > misaligned { lot } else { none }
 }
 
