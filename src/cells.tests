@@ -40,6 +40,7 @@ test read_like {
   // A unit has to be the column's own.
   " $4.25; $3.80", "$11.10"           => "11.10"
   "  $.95;  $.80", " $1.10"           => "1.10"
+  "US$.95;US$.80", "US$.85"           => "0.85"
   "Rs.950;Rs.800", "Rs.410"           => "410.00"
   " $4.25; $3.80", " €4.25"           => "unreadable"
   "850 lb; 75 lb", "100 lb"           => "100.00"
