@@ -47,3 +47,10 @@ test read_like {
   "850 lb; 75 lb", "100 kg"           => "unreadable"
   "12.3>;45.6>", "12.3>"              => "clipped"
 }
+
+test "a number has the same value whatever currency comes before it" {
+  currency = each("", "$", "€ ", "US$", "R$ ", "USD ", "Rs. ", "Rs.", "S/.")
+  (number, value) = each((".95", "0.95"), ("-.95", "-0.95"), ("4.25", "4.25"), ("950", "950.00"))
+  text = "{currency}{number}"
+  expect read_like("{text};{text}", text) == if text.contains("..") { "clipped" } else { value }
+}
