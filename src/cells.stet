@@ -30,9 +30,11 @@ fn Unit.of(text: Str) -> Unit? {
   first = try text.bytes.find_where(byte => byte.is_digit())
   last = try text.bytes.find_last_where(byte => byte.is_digit())
 
-  // The point in $.95 is the number's, but the one in Rs.95 is the unit's.
-  var before = text[..first]
-  if not before.chars.any(unicode.is_letter) { before = before.trim_suffix(".").trim_suffix(",") }
+  // The point in US$.95 is the number's, but the one in Rs.95 or S/.95 is the unit's.
+  stem = text[..first].trim_suffix(".").trim_suffix(",")
+  is_abbreviation =
+    stem.trim_suffix("/").char_list().last() is some(char) and unicode.is_letter(char)
+  before = if is_abbreviation { text[..first] } else { stem }
   Unit { before: before.trim_suffix("-").trim(), after: text[last + 1..].trim() }
 }
 
