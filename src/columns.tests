@@ -38,3 +38,9 @@ test "columns are in order and apart" (rows: List<(u8, u16, u8, Text)>, separato
     expect spans[at - 1].start < spans[at - 1].end < spans[at].start
   }
 }
+
+test "a clipped weight doesn't split the others from their thousands" {
+  text = "1001  1 250,00 4,25 U15\n1002  ******** 3,80 U15\n1003  2 000,00 9,10 U15\n"
+    + "1004    800,00 9,10 U15"
+  expect cells(text, Separators { thousands: :space, decimal: :comma }) == "1001|1 250,00|4,25|U15"
+}
