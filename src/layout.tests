@@ -171,3 +171,25 @@ test "a footer that counts rows or pages isn't a lot, wherever its words fall" {
     expect marked.describe(" ".repeat(indent) + footer) == "not a lot"
   }
 }
+
+test "a number never loses the thousands that a space sets apart" {
+  separators = Separators { thousands: :space, decimal: :comma }
+  sign = each("", "€")
+  first = each("1 250,00", "250,00")
+  odd = each("{sign}75,00", "********", "N/A", "ON  HOLD", "{sign}1 25…   ", "")
+  weights = ["{sign}{first}", "{sign}{first}", "{sign}{first}", "{sign}800,00", odd]
+  screen = weights.map(weight => Line("L-1001  Santa Rosa {weight.pad_start(9)}  4,25  U15", 80))
+  found = columns.infer(screen, 0, separators)
+  [lot, .., weight, price, grade] = found.columns else panic("there are more than four")
+  marked = Layout.learn(screen, found, Marks { lot, weight, price, grade }, separators)
+
+  // The last of these runs into the supplier's column.
+  (number, read) = each(
+    ("850,00", "U15 850 at 4.25"),
+    ("2 850,00", "U15 2850 at 4.25"),
+    ("1 112 850,00", "weight is misaligned"),
+  )
+
+  expect marked.describe("L-1002  Mar{"{sign}{number}".pad_start(17)}  4,25  U15")
+    == "L-1002: {read}"
+}
