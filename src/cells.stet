@@ -43,11 +43,13 @@ fn Unit.read(self, text: Str, separators: Separators) -> Number? {
 }
 
 // `room` reaches to the columns on either side. `places` is how many decimals its numbers have.
-// `used` is `span`, and as much beyond it as the values since have taken.
+// `used` is `span`, and as much beyond it as the values since have taken. `follows_numbers` means
+// that the column on its left had whole numbers.
 pub type Column {
   pub readonly span: Span,
   used: Span,
   room: Span,
+  follows_numbers: Bool,
   alignments: List<Alignment>,
   unit: Unit,
   places: Int,
@@ -55,7 +57,13 @@ pub type Column {
 }
   claim @used.start <= @span.start and @span.end <= @used.end
 
-pub fn Column.learn(cells: [Word], span: Span, room: Span, separators: Separators) -> Column {
+pub fn Column.learn(
+  cells: [Word],
+  span: Span,
+  room: Span,
+  separators: Separators,
+  follows_numbers: Bool = false,
+) -> Column {
   whole = cells.filter(cell => not has_clip_mark(cell.text))
   unit = commonest(whole.filter_map(cell => Unit.of(cell.text))) else Unit {}
 
@@ -71,6 +79,7 @@ pub fn Column.learn(cells: [Word], span: Span, room: Span, separators: Separator
     span,
     used: span,
     room,
+    follows_numbers,
     alignments: best_alignments(cells, separators),
     unit,
     places,
@@ -102,12 +111,10 @@ pub fn Column.aligns(self, cell: Word) -> Bool {
 }
 
 // Returns the column's cell, with any part that spills into a gutter, as in 1 250.00 or 4.25 CR.
-// Letters on its left are taken for the end of the column before.
 pub fn Column.cell(self, line: Line) -> Word? {
   var span = (try line.cell(@span)).span
   for word in reverse line.words {
-    is_spill = word.span.start >= @room.start and not word.text.chars.any(unicode.is_letter)
-    if is_spill and word.span.leads_into(span) { span.start = word.span.start }
+    if word.span.leads_into(span) and @is_spill(word, span, line) { span.start = word.span.start }
   }
 
   for word in line.words {
@@ -115,6 +122,25 @@ pub fn Column.cell(self, line: Line) -> Word? {
   }
 
   line.cell(span)
+}
+
+// Whether the word just before `rest` is part of the same cell. Letters are taken for the end of
+// the column before. So is a word that reaches into that column, unless it looks like thousands.
+fn Column.is_spill(self, word: Word, rest: Span, line: Line) -> Bool {
+  if word.span.start >= @room.start { return not word.text.chars.any(unicode.is_letter) }
+
+  @separators.thousands is :space
+    and not @follows_numbers
+    and line.cell(rest) is some(cell)
+    and may_be_thousands(word.text, cell.text)
+}
+
+// Whether the two may be one number with a space in it.
+pub fn may_be_thousands(before: Str, after: Str) -> Bool {
+  digits = before.bytes.find_where(byte => byte.is_digit()) else return false
+  before[..digits].chars.all(char => char is '-' | '$' | '€' | '£' | '¥')
+    and before[digits..].words().all(group => group.size <= 3 and group.to_u64() is not none)
+    and (after.bytes.find_where(byte => not byte.is_digit()) else after.size) == 3
 }
 
 // Where the line has numbers like the column's, in their place or to the right of it.

@@ -1,4 +1,5 @@
 // Infers a table's columns from how its rows line up.
+import ./cells { has_clip_mark, may_be_thousands }
 import ./lines { Line, Span }
 import ./numbers { Separators }
 
@@ -100,13 +101,17 @@ fn splits_names(peers: [Line], left: Span, right: Span) -> Bool {
   })
 }
 
-// Numbers such as 1 250,00.
+// Numbers such as 1 250,00. A row with no number there, or none with a space, tells nothing.
 fn splits_numbers(peers: [Line], left: Span, right: Span) -> Bool {
-  peers.all(line => {
-    before = line.cell(left) else return true
-    after = line.cell(right) else return false
-    before.text.words()
-        .all(group => group.size <= 3 and group.trim_prefix("-").to_u64() is not none)
-      and (after.text.bytes.find_where(byte => not byte.is_digit()) else after.text.size) == 3
+  telling = peers.filter(line => {
+    before = line.cell(left) else return false
+    both = line.cell(left.through(right)) else panic("it has the left part")
+    both.has_digit() and not before.span.overlaps(right)
+  })
+
+  not telling.is_empty() and telling.all(line => {
+    (line.cell(left), line.cell(right)) is (some(before), some(after))
+      and (may_be_thousands(before.text, after.text)
+        or (before.has_digit() and has_clip_mark(after.text)))
   })
 }

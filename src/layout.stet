@@ -59,7 +59,10 @@ pub fn Layout.learn(screen: [Line], found: Table, marks: Marks, separators: Sepa
 }
 
 fn learn_column(peers: [Line], found: Table, span: Span, separators: Separators) -> Column {
-  Column.learn(peers.filter_map(line => line.cell(span)), span, room(found, span), separators)
+  values = peers.filter_map(line => line.cell(span))
+  follows_numbers = found.columns.last_where(other => other.end <= span.start) is some(previous)
+    and peers.any(line => line.cell(previous) is some(cell) and cell.text.to_u64() is not none)
+  Column.learn(values, span, room(found, span), separators, follows_numbers)
 }
 
 fn room(found: Table, span: Span) -> Span {

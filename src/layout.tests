@@ -193,3 +193,9 @@ test "a number never loses the thousands that a space sets apart" {
   expect marked.describe("L-1002  Mar{"{sign}{number}".pad_start(17)}  4,25  U15")
     == "L-1002: {read}"
 }
+
+test "a column of whole numbers isn't the thousands of the next" {
+  list = "1001 850,00 4,25 U15\n1002 400,00 3,80 U15"
+  marked = layout_of(list, [0, 1, 2, 3], Separators { thousands: :space, decimal: :comma })
+  expect marked.describe(" 981 850,00 4,25 U15") == "981: U15 850 at 4.25"
+}
