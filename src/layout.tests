@@ -199,3 +199,9 @@ test "a column of whole numbers isn't the thousands of the next" {
   marked = layout_of(list, [0, 1, 2, 3], Separators { thousands: :space, decimal: :comma })
   expect marked.describe(" 981 850,00 4,25 U15") == "981: U15 850 at 4.25"
 }
+
+test "the end of a supplier's name isn't part of the grade" {
+  list = offers.replace("U15  ", "16/20")
+  expect layout_of(list, [0, 3, 4, 2]).describe("L-2001  Camaronera N 2 21/25     250.00     4.25")
+    == "L-2001: 21/25 250 at 4.25"
+}
