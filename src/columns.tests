@@ -44,3 +44,7 @@ test "a clipped weight doesn't split the others from their thousands" {
     + "1004    800,00 9,10 U15"
   expect cells(text, Separators { thousands: :space, decimal: :comma }) == "1001|1 250,00|4,25|U15"
 }
+
+test "a rule isn't a space in a number" {
+  expect cells("│101│850│4.25│", Separators { thousands: :space }) == "101|850|4.25"
+}

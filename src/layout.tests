@@ -1,3 +1,4 @@
+import ./numbers { Thousands }
 import ./samples { layout_of, offers, offers_layout }
 
 fn Layout.describe(self, text: Str, width: Int = 80) -> Text {
@@ -204,4 +205,37 @@ test "the end of a supplier's name isn't part of the grade" {
   list = offers.replace("U15  ", "16/20")
   expect layout_of(list, [0, 3, 4, 2]).describe("L-2001  Camaronera N 2 21/25     250.00     4.25")
     == "L-2001: 21/25 250 at 4.25"
+}
+
+test "a value is read with all of its own words, and none of its neighbors'" {
+  (list, row, grade) = each(
+    // A pointer, beside a weight or a grade
+    (
+      "   850  4.25  21/25  L-1",
+      "{each(" >", "->", "=>", " *", " ▶")} 850  4.25  21/25  L-1",
+      "21/25",
+    ),
+    ("   21/25  850  4.25  L-1", "{each(" >", "->", " *", " X")} 21/25  850  4.25  L-1", "21/25"),
+
+    // Columns that were empty, beyond a rule
+    ("L-1│  │850│4.25│  │21/25│   │", "L-1│12│850│4.25│12│21/25│NEW│", "21/25"),
+
+    // A grade that's set to the right
+    (
+      "L-1  850  4.25  Mar        Large\nL-2  850  4.25  Mar       Medium",
+      "L-1  850  4.25  Mar  Extra Large",
+      "Extra Large",
+    ),
+    (
+      "L-1  850  4.25  Mar        Large\nL-2  850  4.25  Mar       Medium",
+      "L-1  850  4.25  Marisol {each("Co", "22")} Large",
+      "Large",
+    ),
+  )
+
+  cells = Line(list.lines()[0], 80).words.map(word => word.text.replace("Large", "21/25"))
+  order = ["L-1", "850", "4.25", "21/25"].map(text => cells.find(text) else panic("it's there"))
+  separators = Separators { thousands: each(Thousands.comma, :space) }
+  marked = layout_of(list, [order[0], order[1], order[2], order[3]], separators)
+  expect marked.describe(row) == "L-1: {grade} 850 at 4.25"
 }
