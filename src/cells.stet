@@ -42,14 +42,16 @@ fn Unit.read(self, text: Str, separators: Separators) -> Number? {
   separators.read((try (try text.strip_prefix(@before)).strip_suffix(@after)).trim())
 }
 
+// `follows_numbers` means that the column on the left had whole numbers too.
+pub type Kind = words | numbers(follows_numbers: Bool)
+
 // `room` reaches to the columns on either side. `places` is how many decimals its numbers have.
-// `used` is `span`, and as much beyond it as the values since have taken. `follows_numbers` means
-// that the column on its left had whole numbers.
+// `used` is `span`, and as much beyond it as the values since have taken.
 pub type Column {
   pub readonly span: Span,
   used: Span,
   room: Span,
-  follows_numbers: Bool,
+  kind: Kind,
   alignments: List<Alignment>,
   unit: Unit,
   places: Int,
@@ -62,7 +64,7 @@ pub fn Column.learn(
   span: Span,
   room: Span,
   separators: Separators,
-  follows_numbers: Bool = false,
+  kind: Kind,
 ) -> Column {
   whole = cells.filter(cell => not has_clip_mark(cell.text))
   unit = commonest(whole.filter_map(cell => Unit.of(cell.text))) else Unit {}
@@ -79,7 +81,7 @@ pub fn Column.learn(
     span,
     used: span,
     room,
-    follows_numbers,
+    kind,
     alignments: best_alignments(cells, separators),
     unit,
     places,
@@ -114,26 +116,35 @@ pub fn Column.aligns(self, cell: Word) -> Bool {
 pub fn Column.cell(self, line: Line) -> Word? {
   var span = (try line.cell(@span)).span
   for word in reverse line.words {
-    if word.span.leads_into(span) and @is_spill(word, span, line) { span.start = word.span.start }
+    if line.joins(word.span, span) and @is_spill(word, span, line) { span.start = word.span.start }
   }
 
   for word in line.words {
-    if word.span.end <= @room.end and span.leads_into(word.span) { span.end = word.span.end }
+    if word.span.end <= @room.end and line.joins(span, word.span) { span.end = word.span.end }
   }
 
   line.cell(span)
 }
 
-// Whether the word just before `rest` is part of the same cell. Letters are taken for the end of
-// the column before. So is a word that reaches into that column, unless it looks like thousands.
+// Whether the word just before `rest` is part of the same cell.
 fn Column.is_spill(self, word: Word, rest: Span, line: Line) -> Bool {
-  if word.span.start >= @room.start { return not word.text.chars.any(unicode.is_letter) }
+  match @kind {
+    :words => not @alignments.any(own => own.anchor is :start)
+      and line.phrase_start(word.span) >= @room.start
 
-  @separators.thousands is :space
-    and not @follows_numbers
-    and line.cell(rest) is some(cell)
-    and may_be_thousands(word.text, cell.text)
+    // Letters are taken for the end of the column before.
+    :numbers(_) if word.span.start >= @room.start => {
+      is_pointer = line.words.first() == word and pointers.has(word.text)
+      not is_pointer and not word.text.chars.any(unicode.is_letter)
+    }
+    :numbers(follows_numbers) => @separators.thousands is :space
+      and not follows_numbers
+      and line.cell(rest) is some(cell)
+      and may_be_thousands(word.text, cell.text)
+  }
 }
+
+const pointers: [Str; 9] = [">", ">>", "->", "=>", "*", "»", "→", "▶", "►"]
 
 // Whether the two may be one number with a space in it.
 pub fn may_be_thousands(before: Str, after: Str) -> Bool {

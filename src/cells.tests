@@ -8,7 +8,7 @@ fn read_like(examples: Str, text: Str) -> Text {
     end: cells.map(cell => cell.span.end).max() else panic("there are examples"),
   }
 
-  column = Column.learn(cells, span, everywhere, Separators {})
+  column = Column.learn(cells, span, everywhere, Separators {}, :numbers(false))
   Separators {}.write_amount(column.read_amount(Line(text, 16))) catch fault { Text(fault.name) }
 }
 

@@ -87,7 +87,7 @@ fn runs(within: Span, is_filled: fn(Int) -> Bool) -> List<Span> {
 
 // Spaces inside values may line up too, and look like a gutter.
 fn is_one_column(peers: [Line], left: Span, right: Span, separators: Separators) -> Bool {
-  if not left.leads_into(right) { return false }
+  if not peers.all(line => line.joins(left, right)) { return false }
   splits_names(peers, left, right)
     or (separators.thousands is :space and splits_numbers(peers, left, right))
 }

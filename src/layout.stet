@@ -38,15 +38,16 @@ pub fn Layout.learn(screen: [Line], found: Table, marks: Marks, separators: Sepa
   lots = peers.filter_map(line => line.cell(marks.lot)).filter(cell => cell.has_digit())
   if 2 * lots.size <= peers.size { fail WrongColumn { field: :lot } }
 
+  grades = peers.filter_map(line => line.cell(marks.grade))
   whole_lots = lots.filter(cell => not has_clip_mark(cell.text))
   learned = Layout {
     marks,
     first_row: found.rows[0],
     heading: Heading.above(screen, found.rows[0], marks),
-    lot: Column.learn(lots.map(undecorated), marks.lot, room(found, marks.lot), separators),
-    weight: learn_column(peers, found, marks.weight, separators),
-    price: learn_column(peers, found, marks.price, separators),
-    grade: learn_column(peers, found, marks.grade, separators),
+    lot: Column.learn(lots.map(undecorated), marks.lot, room(found, marks.lot), separators, :words),
+    weight: learn_numbers(peers, found, marks.weight, separators),
+    price: learn_numbers(peers, found, marks.price, separators),
+    grade: Column.learn(grades, marks.grade, room(found, marks.grade), separators, :words),
     lot_shapes: Set.of(whole_lots.map(cell => shape(undecorated(cell).text))),
     has_label_lots: lots.any(is_label),
     least_figures: peers.map(line => line.figures()).min() else panic("there's a lot"),
@@ -58,11 +59,11 @@ pub fn Layout.learn(screen: [Line], found: Table, marks: Marks, separators: Sepa
   learned
 }
 
-fn learn_column(peers: [Line], found: Table, span: Span, separators: Separators) -> Column {
+fn learn_numbers(peers: [Line], found: Table, span: Span, separators: Separators) -> Column {
   values = peers.filter_map(line => line.cell(span))
   follows_numbers = found.columns.last_where(other => other.end <= span.start) is some(previous)
     and peers.any(line => line.cell(previous) is some(cell) and cell.text.to_u64() is not none)
-  Column.learn(values, span, room(found, span), separators, follows_numbers)
+  Column.learn(values, span, room(found, span), separators, :numbers(follows_numbers))
 }
 
 fn room(found: Table, span: Span) -> Span {

@@ -79,6 +79,21 @@ pub fn Line.cell(self, span: Span) -> Word? {
   cell
 }
 
+// Whether there's just a space between the two, and not a rule.
+pub fn Line.joins(self, left: Span, right: Span) -> Bool {
+  left.leads_into(right) and not @rules.any(rule => rule.start == left.end)
+}
+
+// Where the run of joined words that ends with `last` begins.
+pub fn Line.phrase_start(self, last: Span) -> Int {
+  var phrase = last
+  for word in reverse @words {
+    if @joins(word.span, phrase) { phrase.start = word.span.start }
+  }
+
+  phrase.start
+}
+
 pub fn Word.has_digit(self) -> Bool { @text.bytes.any(byte => byte.is_digit()) }
 
 // How many words have a digit in them.
