@@ -1015,3 +1015,10 @@ test "a row that ends in a known grade counts just when all of it has been drawn
   desk.draw(each("", "^[H^[2J"), 1s)
   expect desk.row("L-1005") == if cut == row.size { some(row) } else { none }
 }
+
+test "a prompt that begins with the lot column's title doesn't stop the counting" {
+  var desk = Desk(three_lots)
+  desk.draw("^[8HLot: ______  Enter=Select  F3=Exit  F7=Back  F8=Forward", 1s)
+  desk.draw(redraw(three_lots, next_page, is_whole: false), 1s)
+  expect desk.figures() == "6 2,700.00 14,490.00 5.3667 []"
+}
