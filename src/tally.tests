@@ -1022,3 +1022,21 @@ test "a prompt that begins with the lot column's title doesn't stop the counting
   desk.draw(redraw(three_lots, next_page, is_whole: false), 1s)
   expect desk.figures() == "6 2,700.00 14,490.00 5.3667 []"
 }
+
+const prompts: [Str; 6] = [
+  "Lot: ______  Enter=Select  F3=Exit  F7=Back  F8=Forward",
+  "LOT?         ENTER=SELECT  F3=EXIT  F7=BACK  F8=FORWARD",
+  "Lot 102 has been reserved for you until noon.  Go on?",
+  "LOT NOT FOUND. CHECK THE NUMBER, AND PRESS ENTER AGAIN",
+  "Lot     102             From       Marisol  Manta",
+  "Lot is on hold until tomorrow",
+]
+
+test "only a heading stops the counting, and no prompt or message" {
+  (list, page) = (three_lots.replace("L-100", "10"), next_page.replace("L-100", "10"))
+  narrowed = [list, page].map(text => text.replace("LOT   ", "LOT"))
+  var desk = Desk("\n{narrowed[0]}")
+  desk.draw("^[{each(1, 6)}H{each(prompts)}", 1s)
+  desk.draw("^[{each(3, 7)}H{narrowed[1].lines()[1..].join("\r\n")}^[10H", 1s)
+  expect desk.figures() == "6 2,700.00 14,490.00 5.3667 []" and not desk.tally.is_other_table
+}
