@@ -5,7 +5,7 @@ import ./layout { Marks }
 import ./lines { Line, Span }
 
 // The titles over the marked columns. Only their letters are kept, which leaves out sorting arrows.
-pub type Heading { lot: Text, others: List<Text> }
+pub type Heading { lot: Text, others: List<Text>, is_like_message: Bool }
 
 // Finds the heading in the few lines above the table's first row.
 pub fn Heading.above(screen: [Line], first_row: Int, marks: Marks) -> Heading? {
@@ -18,7 +18,17 @@ fn Heading.of(line: Line, marks: Marks) -> Heading? {
     try title(line, marks.price),
     try title(line, marks.grade),
   ]
-  Heading { lot: try title(line, marks.lot), others }
+  Heading { lot: try title(line, marks.lot), others, is_like_message: is_like_message(line, marks) }
+}
+
+// Whether the line asks for a lot, names one, or runs on as a sentence does.
+fn is_like_message(line: Line, marks: Marks) -> Bool {
+  label = line.cell(marks.lot) else return false
+  next = line.words.first_where(word => word.span.start > label.span.start)
+  label.text.has(':')
+    or label.text.has('?')
+    or next?.text.bytes.last() is some('0'..='9')
+    or line.phrase_start(line.words[line.words.size - 1].span) == line.words[0].span.start
 }
 
 fn title(line: Line, span: Span) -> Text? {
@@ -37,7 +47,7 @@ pub fn Heading.matches(self, line: Line, marks: Marks) -> Bool? {
   drawn = try Heading.of(line, marks)
   for at, known in @others {
     if not known.starts_with(drawn.others[at]) and not drawn.others[at].starts_with(known) {
-      return false
+      return if drawn.is_like_message and not @is_like_message { none } else { false }
     }
   }
 
