@@ -1040,3 +1040,13 @@ test "only a heading stops the counting, and no prompt or message" {
   desk.draw("^[{each(3, 7)}H{narrowed[1].lines()[1..].join("\r\n")}^[10H", 1s)
   expect desk.figures() == "6 2,700.00 14,490.00 5.3667 []" and not desk.tally.is_other_table
 }
+
+const freight = """
+  LOT     SUPPLIER        GRADE      WEIGHT FREIGHT
+  L-1001  Bahia Azul      21/25    1,250.00    0.15
+  L-1002  Marisol         U15        400.00    0.20
+  """
+
+test "another table that's on the screen when the columns are marked isn't counted" {
+  expect Desk("{three_lots}\n\n{freight}").has_first_figures()
+}
