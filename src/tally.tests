@@ -1050,3 +1050,32 @@ const freight = """
 test "another table that's on the screen when the columns are marked isn't counted" {
   expect Desk("{three_lots}\n\n{freight}").has_first_figures()
 }
+
+test "a row counts just when the nearest heading above it is the marked one" {
+  other = each(
+    freight,
+    freight.replace("FREIGHT", "PRICE/KG"),
+    "LOT     VESSEL          PORT\nL-1001  Maria           Manta\nL-1002  Rosa            Manta",
+  )
+
+  var desk = Desk(three_lots, parking: each("", "\n{other}\n"))
+  expect desk.has_first_figures()
+
+  // Both tables stay on the screen, either way up, and a row of each is drawn again.
+  (ours, theirs) = each((1, 6), (5, 1))
+  tables = [(ours, Text(three_lots)), (theirs, Text(other))].sorted()
+  desk.draw("^[2J")
+  for (top, text) in tables {
+    desk.draw("^[{top}H{text.replace("\n", "\r\n")}^[10H", each(0s, 1s))
+  }
+
+  desk.draw("^[{theirs + 1}H{other.lines()[1]}^[{ours + 2};46H8.75{each("", "^[10H")}", 1s)
+  expect desk.figures() == "3 2,400.00 12,150.00 5.0625 []" and desk.lots_in(:changed) == "L-1002"
+}
+
+test "a title that's cut short, or says how the list is sorted, is still the marked one" {
+  (marked, drawn) = each(("PR…", "PRICE"), ("PRICE", each("PR…", "PRICEv", "PRICE(desc)")))
+  var desk = Desk(three_lots.replace("PRICE", marked))
+  desk.draw(redraw("", next_page.replace("PRICE", drawn), is_whole: true), 1s)
+  expect desk.figures() == "6 2,700.00 14,490.00 5.3667 []"
+}
