@@ -1,11 +1,15 @@
 // Tells the marked table from another that lines up with it, such as one that has the same lots
 // with their freight where the price was. Only their headings differ.
 import unicode
+import ./cells { has_clip_mark }
 import ./layout { Marks }
 import ./lines { Line, Span }
 
-// The titles over the marked columns. Only their letters are kept, which leaves out sorting arrows.
-pub type Heading { lot: Text, others: List<Text>, is_like_message: Bool }
+// Only the letters are kept, which leaves out sorting arrows.
+data Title { letters: Text, is_cut: Bool }
+
+// The titles over the marked columns.
+pub type Heading { lot: Text, others: List<Title>, is_like_message: Bool }
 
 // Finds the heading in the few lines above the table's first row.
 pub fn Heading.above(screen: [Line], first_row: Int, marks: Marks) -> Heading? {
@@ -18,7 +22,11 @@ fn Heading.of(line: Line, marks: Marks) -> Heading? {
     try title(line, marks.price),
     try title(line, marks.grade),
   ]
-  Heading { lot: try title(line, marks.lot), others, is_like_message: is_like_message(line, marks) }
+  Heading {
+    lot: (try title(line, marks.lot)).letters,
+    others,
+    is_like_message: is_like_message(line, marks),
+  }
 }
 
 // Whether the line asks for a lot, names one, or runs on as a sentence does.
@@ -31,25 +39,36 @@ fn is_like_message(line: Line, marks: Marks) -> Bool {
     or line.phrase_start(line.words[line.words.size - 1].span) == line.words[0].span.start
 }
 
-fn title(line: Line, span: Span) -> Text? {
+fn title(line: Line, span: Span) -> Title? {
+  cell = try line.cell(span)
   var letters = ""
-  for char in (try line.cell(span)).text.chars {
+  for char in cell.text.chars {
     if unicode.is_letter(char) { letters.push_char(char.lower_ascii()) }
   }
 
-  if letters.is_empty() { none } else { letters }
+  if letters.is_empty() { return none }
+  Title { letters, is_cut: has_clip_mark(cell.text) or cell.span.end >= line.width }
 }
 
-// Returns none if the line doesn't head a table of lots at all. A title may have been cut short.
+// Returns none if the line doesn't head a table of lots at all, or is only part of this heading.
 pub fn Heading.matches(self, line: Line, marks: Marks) -> Bool? {
-  if title(line, marks.lot) != @lot { return none }
+  if title(line, marks.lot)?.letters != @lot { return none }
 
-  drawn = try Heading.of(line, marks)
-  for at, known in @others {
-    if not known.starts_with(drawn.others[at]) and not drawn.others[at].starts_with(known) {
-      return if drawn.is_like_message and not @is_like_message { none } else { false }
+  var has_every_title = true
+  for at, span in [marks.weight, marks.price, marks.grade] {
+    match title(line, span) {
+      some(drawn) => if not @others[at].may_be(drawn) {
+        return if is_like_message(line, marks) and not @is_like_message { none } else { false }
+      }
+      none => has_every_title = false
     }
   }
 
-  true
+  if has_every_title { true } else { none }
+}
+
+// Either title may have been cut short, and one may say how the list is sorted.
+fn Title.may_be(self, drawn: Title) -> Bool {
+  more = drawn.letters.strip_prefix(@letters) else return @letters.starts_with(drawn.letters)
+  @is_cut or more.char_count() <= 1 or more is "asc" | "desc"
 }

@@ -48,11 +48,14 @@ const lulls_per_pause = 10
 // ledger, for as long as an older draft might replace it. `rested_serial` was the last serial when
 // the drawing last came to rest, and `stalled` is the row that it had stalled in at the last lull.
 // `last_row` is the last lot's row that was drawn, and `next_row` is that of the last visit.
+// `has_two_tables` means that the screen had both the marked heading and another, when last
+// searched.
 pub type Tally {
   layout: Layout,
   pub readonly boxes: Popups,
   pub readonly ledger: Ledger = Ledger(),
   pub readonly is_other_table: Bool = false,
+  has_two_tables: Bool = false,
   pause: Duration,
   drafts: Map<Place, Draft> = Map(),
   open: Draft? = none,
@@ -79,6 +82,8 @@ pub fn Tally.new(take marked: Layout, shown: Screen, pause: Duration, now: Monot
   visit = shown.open_visit()
   for at in 0..shown.pane.rows {
     text = if visit is some(open) and open.row == at { open.before } else { shown.text(at) }
+    tally.notice_heading(text, at, shown)
+    if tally.is_other_table { continue }
     if tally.take_in(Line(text, shown.pane.columns), at, "", shown) is some(row) {
       tally.ledger.record(row)
     }
@@ -153,7 +158,7 @@ fn Tally.handle(edit self, event: Event, shown: Screen, now: MonotonicTime) {
     :left(whole) => {
       visit = @without_pointing(whole)
       @notice_box(visit, shown)
-      @notice_heading(visit, shown)
+      @notice_heading(visit.after, visit.row, shown)
       @finish_visit(visit, shown, now, has_left: true)
     }
     :went_back(visit) => @finish_pass(visit, shown, now)
@@ -170,7 +175,11 @@ pub fn Tally.observe(edit self, shown: Screen, now: MonotonicTime) {
   visit = shown.open_visit().map(whole => @without_pointing(whole))
   if visit is some(open) { @record_replaced_pass(open, shown) } else { @last_pass = none }
   if visit != @open?.visit {
-    if visit is some(open) { @notice_box(open, shown) }
+    if visit is some(open) {
+      @notice_box(open, shown)
+      if @has_two_tables { @notice_heading(open.after, open.row, shown) }
+    }
+
     @open = if visit is some(open) { @draft_of(open, shown, now) } else { none }
   }
 
@@ -235,16 +244,28 @@ fn Tally.has_rested(self, draft: Draft) -> Bool {
   draft.serial <= @rested_serial and @stalled != draft.place()
 }
 
-fn Tally.notice_heading(edit self, visit: Visit, shown: Screen) {
-  heading = @layout.heading else return
+// Finds which table the `text` in the screen's row `at` is in, if that may have changed.
+fn Tally.notice_heading(edit self, text: Str, at: Int, shown: Screen) {
+  drawn = @is_our_heading(text, at, shown)
+  if drawn is none and not (@has_two_tables and @read(Line(text, shown.pane.columns)) is not none) {
+    return
+  }
+
+  found = List.filled_by(shown.pane.rows, row => @is_our_heading(shown.text(row), row, shown))
+  @has_two_tables = found.has(true) and found.has(false)
+  nearest = drawn else found[..at].filter_map(is_ours => is_ours).last()
+  if nearest is some(is_ours) { @is_other_table = not is_ours }
+}
+
+// Returns none if the text isn't a heading.
+fn Tally.is_our_heading(self, text: Str, at: Int, shown: Screen) -> Bool? {
+  heading = try @layout.heading
+  line = @boxes.line(text, at, shown)
+  is_ours = try heading.matches(line, @layout.marks)
 
   // A row such as LOT12 with words for its values has the letters of a heading.
-  line = @boxes.line(visit.after, visit.row, shown)
-  if heading.matches(line, @layout.marks) is some(is_ours)
-      and @read(line) is none
-      and (is_ours or not @boxes.is_over(line, visit.row, shown)) {
-    @is_other_table = not is_ours
-  }
+  if @read(line) is not none or (not is_ours and @boxes.is_over(line, at, shown)) { return none }
+  is_ours
 }
 
 // A box's sides may have been drawn before its top and bottom.
