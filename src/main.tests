@@ -81,3 +81,9 @@ test "the two separators can't be the same" {
     expect run_command("--thousands point offers").exit_code == 2
   })
 }
+
+test "a panel key that would never arrive is refused" {
+  scenarios.run(main, autostart: false, () => {
+    expect run_command("--key alt+t offers").exit_code == 2
+  })
+}
