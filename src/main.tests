@@ -87,3 +87,30 @@ test "a panel key that would never arrive is refused" {
     expect run_command("--key alt+t offers").exit_code == 2
   })
 }
+
+test "a panel key is accepted just if the columns can be marked with it" {
+  (name, sent, can_work) = each(
+    ("ctrl+]", "\u{1d}", true),
+    ("f12", "\u{1b}[24~", true),
+    ("alt+up", "\u{1b}[1;3A", true),
+    ("=", "=", true),
+    ("ctrl+i", "\t", false),
+    ("ctrl+1", "1", false),
+    ("ctrl+shift+t", "\u{14}", false),
+    ("enter", "\r", false),
+    ("right", "\u{1b}[C", false),
+  )
+
+  scenarios.run(main, autostart: false, () => {
+    process =
+      start("--key {name} offers", [:stdout("{offers}\n".replace("\n", "\r\n")), :sleep(1h)])
+    if can_work {
+      process.resize(120, 24)
+      expect shows(process, "TOTAL")
+      process.type_text("{sent}{typed(marking_keys)}")
+      expect shows(process, "All        4") and Exec.stdin_of(0) == ""
+    } else {
+      expect process.wait_for_exit(1s) == 2
+    }
+  })
+}
