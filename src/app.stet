@@ -20,6 +20,17 @@ pub data Config {
   pause: Duration,
 }
 
+// Whether a terminal can send the key apart from every other, and the panel doesn't need it itself.
+pub fn can_open_panel(stroke: Keystroke) -> Bool {
+  is_needed = stroke.key is :enter | :up | :down | :left | :right | :char('+' | 'm' | 'x')
+  if is_needed and stroke.mods is :plain { return false }
+
+  var keys = tui.InputParser.new(64)
+  keys.push(tui.Pane.new(1, 1, 0).encode_event(:key(stroke.key, stroke.mods), 0, 0))
+  keys.flush()
+  keys.next_without_alt() is some(event) and Keystroke.from_event(event) == stroke
+}
+
 // Who has the keyboard. While the buyer is browsing, it's the program.
 type Mode = browsing | marking(Marking) | in_panel | inspecting(Inspector)
 

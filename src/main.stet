@@ -17,7 +17,10 @@ data Options {
   pause: Duration = 250ms,  // how long a silence means that the program has finished drawing
   program: cli.Setting,  // the purchasing program
   arguments: cli.Rest,  // its own arguments
-} where thousands?.symbol != decimal.symbol, "--thousands and --decimal have to differ"
+}
+  where thousands?.symbol != decimal.symbol, "--thousands and --decimal have to differ",
+    app.can_open_panel(key),
+    "--key has to be one that a terminal tells from others and the panel doesn't use, such as f12"
 
 Options is cli.Cli {
   decimal as "--decimal", thousands as "--thousands", program as "PROGRAM", arguments as "ARGUMENT"
