@@ -164,6 +164,7 @@ test "a footer that counts rows or pages isn't a lot, wherever its words fall" {
   marked = each(
     offers_layout(),
     layout_of(numbered_lots, [0, 1, 2, 3]),
+    layout_of(numbered_lots.replace("1002", " 998"), [0, 1, 2, 3]),
     layout_of("L-1001 21/25 850 4.25\nL-1002 U15    90 3.80", [0, 2, 3, 1]),
   )
 
