@@ -36,7 +36,7 @@ fn is_like_message(line: Line, marks: Marks) -> Bool {
   label.text.has(':')
     or label.text.has('?')
     or next?.text.bytes.last() is some('0'..='9')
-    or line.phrase_start(line.words[line.words.size - 1].span) == line.words[0].span.start
+    or line.is_one_phrase()
 }
 
 fn title(line: Line, span: Span) -> Title? {

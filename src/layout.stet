@@ -277,7 +277,10 @@ fn Layout.lot_in_place(self, line: Line) -> Word? {
   }
 
   // One cell of a footer such as "Row 15 of 41" may line up by chance.
-  if aligned == 1 and lot.text.has(' ') and not @has_usual_words(lot) { return none }
+  if aligned == 1 and (line.is_one_phrase() or (lot.text.has(' ') and not @has_usual_words(lot))) {
+    return none
+  }
+
   if aligned > misaligned { lot } else { none }
 }
 

@@ -94,6 +94,10 @@ pub fn Line.phrase_start(self, last: Span) -> Int {
   phrase.start
 }
 
+pub fn Line.is_one_phrase(self) -> Bool {
+  @words.last() is some(last) and @phrase_start(last.span) == @words[0].span.start
+}
+
 pub fn Word.has_digit(self) -> Bool { @text.bytes.any(byte => byte.is_digit()) }
 
 // How many words have a digit in them.
