@@ -1079,3 +1079,16 @@ test "a title that's cut short, or says how the list is sorted, is still the mar
   desk.draw(redraw("", next_page.replace("PRICE", drawn), is_whole: true), 1s)
   expect desk.figures() == "6 2,700.00 14,490.00 5.3667 []"
 }
+
+// Curses sends only what differs, and then puts its cursor where the program stopped writing.
+test "a row counts, or is flagged, if the cursor ends up at its end" {
+  row = "L-1004  {each("  100.00", "  400.00", "    CALL")}  {each("9.10", "9.00")}  U15"
+  var desk = Desk(grades_last, [0, 1, 2, 3])
+  page = grades_last.replace(grades_last.lines()[1], row)
+  output = if each(false, true) { Text("^[2H{row}") } else { redraw(grades_last, page, false) }
+  desk.draw("{output.trim_suffix("^[6H")}^[{row.size + 1}G", each(0s, 100ms))
+  expect not desk.tally.is_waiting(desk.shown)
+
+  desk.draw(each("", "^[H^[2J", "^[H^[K^[2H^[K", "\r{grades_last.lines()[2]}"), 1s)
+  expect desk.row("L-1004") == row
+}
