@@ -7,7 +7,8 @@ import ./lines { Line, Span }
 
 // One stay of the cursor in a row that it changed. `before` and `after` are the row's text.
 // `drawn` runs from where the first change began to where the last one ended. `next_row` is where
-// the cursor jumped to, if that's how it left.
+// the cursor jumped to, if that's how it left. `skipped_to` is where it moved to along the row, if
+// it went further right after the last change.
 pub data Visit {
   row: Int,
   before: Text,
@@ -15,6 +16,7 @@ pub data Visit {
   drawn: Span,
   ends_line: Bool = false,
   next_row: Int? = none,
+  skipped_to: Int? = none,
 }
 
 pub type Event = left(Visit) | went_back(Visit) | wiped(from_row: Int)
@@ -172,6 +174,8 @@ fn Screen.obey(edit self, command: Command, bytes: [u8], report: fn(Event, Scree
         @leave(Visit { ..visit, next_row: @cursor.row }, report)
       } else if @cursor.column < from.column and @open_visit() is some(visit) {
         report(:went_back(visit), self)
+      } else if edit @visit is some(visit) and @cursor.column > visit.drawn.end {
+        visit.skipped_to = @cursor.column
       }
     }
   }
@@ -198,7 +202,7 @@ fn Screen.begin_visit(edit self) {
 }
 
 fn Screen.drew_to(edit self, column: Int) {
-  if edit @visit is some(visit) { visit.drawn.end = column }
+  if edit @visit is some(visit) { (visit.drawn.end, visit.skipped_to) = (column, none) }
 }
 
 fn Screen.leave(edit self, take visit: Visit, report: fn(Event, Screen)) {

@@ -191,7 +191,11 @@ pub fn Tally.observe(edit self, shown: Screen, now: MonotonicTime) {
 fn Tally.without_pointing(self, visit: Visit) -> Visit {
   drawing = @last_pass?.visit else return visit
   is_pointing = visit.after == drawing.after or @ends_in_margin(visit)
-  if is_pointing { Visit { ..visit, drawn: drawing.drawn } } else { visit }
+  if is_pointing {
+    Visit { ..visit, drawn: drawing.drawn, skipped_to: drawing.skipped_to }
+  } else {
+    visit
+  }
 }
 
 fn Tally.ends_in_margin(self, visit: Visit) -> Bool {
@@ -207,7 +211,7 @@ fn Tally.finish_pass(edit self, visit: Visit, shown: Screen, now: MonotonicTime)
   draft = @draft_of(visit, shown, now)
   has_new_lot = draft is some(drawn)
     and @read(before)?.lot != drawn.row.lot
-    and (drawn.row.reading is :offer(_) or @reaches_end(visit))
+    and (drawn.row.reading is :offer(_) or @is_complete(drawn))
     and not drawn.only_erased
     and @stalled != drawn.place()
   @last_pass = Pass { visit, draft: if has_new_lot { draft } else { none } }
@@ -459,21 +463,24 @@ fn Tally.is_complete(self, draft: Draft) -> Bool {
   has_every_field = @layout.marks.spans()
     .all(span => draft.pieces.any(piece => piece.start < span.end <= piece.end))
   if has_every_field or @reaches_end(draft.visit) or @is_put_back(draft) { return true }
-  if @ends_in_margin(draft.visit) or @ends_in_known_grade(draft) { return true }
+  if @ends_in_margin(draft.visit) or @is_past_last_value(draft.visit) { return true }
 
   drawn.start > @layout.marks.lot.end
     and draft.row.reading is :offer(_)
     and Line(draft.row.text, drawn.end).words.any(word => word.span.end == drawn.end)
 }
 
-// A grade that comes last may not fill its column. It's whole if it's that of a lot that counts,
-// and isn't the start of another's.
-fn Tally.ends_in_known_grade(self, draft: Draft) -> Bool {
-  :offer(offer) = draft.row.reading else return false
-  (column, end) = (@layout.marks.grade, draft.visit.drawn.end)
-  column.end == @layout.marks.extent().end
-    and Line(draft.row.text, end).cell(column)?.span.end == end
-    and @ledger.grades().filter(grade => grade.starts_with(offer.grade)) == [offer.grade]
+// The last value may not fill its column. The program is done if it has skipped past that value, or
+// has just written a grade that's that of a lot that counts, and isn't the start of another's.
+fn Tally.is_past_last_value(self, visit: Visit) -> Bool {
+  marks = @layout.marks
+  last = marks.spans().max_by(span => span.end) else panic("there are four")
+  value = Line(visit.after, last.end).cell(last) else return false
+  if visit.skipped_to is some(column) { return column >= value.span.end }
+
+  last == marks.grade
+    and value.span.end == visit.drawn.end
+    and @ledger.grades().filter(grade => grade.starts_with(value.text)) == [value.text]
 }
 
 fn Tally.is_put_back(self, draft: Draft) -> Bool {
