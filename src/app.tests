@@ -234,3 +234,11 @@ test "any keys, output and window sizes can be drawn" (is_marked: Bool, actions:
     expect state.frame().columns == state.window.columns
   }
 }
+
+test "a figure that a narrow window cuts short says so" {
+  var state = App.marked()
+  state.press("T")
+  state.resize(Window { columns: each(20..44), rows: 24 }, Clock.monotonic())
+  figure = state.frame().text().lines()[1].words().last() else panic("the totals are there")
+  expect figure is "4" | "14,800.50" | "9.7897" or figure.ends_with("…")
+}
