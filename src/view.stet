@@ -108,6 +108,11 @@ fn App.draw_panel(self, edit frame: Frame) {
   }
 
   frame.put_frame(@window.panel_start(), 0, side)
+
+  // No figure may be cut short unnoticed.
+  if frame.columns < side.columns {
+    for row in 0..frame.rows { frame.put(frame.columns - 1, row, "…", Style {}) }
+  }
 }
 
 // Each lot's row gets a mark in the margin, so that the buyer can see one that's passed over.
