@@ -31,9 +31,9 @@ type Place = (Int, Text)
 
 fn Draft.place(self) -> Place { (@visit.row, @visit.after) }
 
-// A visit as it was when the cursor last went back along the row. It has a `draft` if a new lot had
-// just been drawn there.
-data Pass { visit: Visit, draft: Draft? }
+// A visit as it was when the cursor last went back along the row. `before` is the row's text the
+// time before that. It's pending until it's recorded, unless the program had stalled in it.
+data Pass { visit: Visit, before: Text, is_pending: Bool }
 
 // A line in the screen's `row` that was only about a lot, whose own row was `subject`.
 data Message { row: Int, lot: Text, subject: Line }
@@ -173,7 +173,7 @@ fn Tally.handle(edit self, event: Event, shown: Screen, now: MonotonicTime) {
 // Looks at the row that the cursor is in.
 pub fn Tally.observe(edit self, shown: Screen, now: MonotonicTime) {
   visit = shown.open_visit().map(whole => @without_pointing(whole))
-  if visit is some(open) { @record_replaced_pass(open, shown) } else { @last_pass = none }
+  if visit is some(open) { @record_replaced_pass(open, shown, now) } else { @last_pass = none }
   if visit != @open?.visit {
     if visit is some(open) {
       @notice_box(open, shown)
@@ -204,29 +204,30 @@ fn Tally.ends_in_margin(self, visit: Visit) -> Bool {
 }
 
 fn Tally.finish_pass(edit self, visit: Visit, shown: Screen, now: MonotonicTime) {
-  before = Line(@last_pass?.visit.after else visit.before, shown.pane.columns)
-  if before.text == visit.after { return }
+  before = copy (@last_pass?.visit.after else visit.before)
+  if before == visit.after { return }
 
-  @record_replaced_pass(visit, shown)
-  draft = @draft_of(visit, shown, now)
-  has_new_lot = draft is some(drawn)
-    and @read(before)?.lot != drawn.row.lot
-    and (drawn.row.reading is :offer(_) or @is_complete(drawn))
-    and not drawn.only_erased
-    and @stalled != drawn.place()
-  @last_pass = Pass { visit, draft: if has_new_lot { draft } else { none } }
+  @record_replaced_pass(visit, shown, now)
+  @last_pass = Pass { visit, before, is_pending: @stalled != (visit.row, visit.after) }
 }
 
-// A program may go back for more of a row's fields, but it was done if it replaces the lot number.
-fn Tally.record_replaced_pass(edit self, visit: Visit, shown: Screen) {
+// A program may go back for more of a row's fields. But if it drew a new lot's number, and has now
+// replaced that, it was done with the row.
+fn Tally.record_replaced_pass(edit self, visit: Visit, shown: Screen, now: MonotonicTime) {
   pass = @last_pass else return
-  draft = pass.draft else return
+  if not pass.is_pending or pass.visit.after == visit.after { return }
+
+  draft = @draft_of(pass.visit, shown, now) else return
   line = @boxes.line(visit.after, visit.row, shown)
-  if @read(line)?.lot == draft.row.lot or @layout.box_on(line) is not none { return }
+  is_replaced = @read(Line(pass.before, line.width))?.lot != draft.row.lot
+    and @read(line)?.lot != draft.row.lot
+    and @layout.box_on(line) is none
+  was_drawn = not draft.only_erased and (draft.row.reading is :offer(_) or @is_complete(draft))
+  if not (is_replaced and was_drawn) { return }
 
   @last_serial += 1
   @record(Draft { ..draft, serial: @last_serial })
-  @last_pass = Pass { ..pass, draft: none }
+  @last_pass = Pass { ..pass, is_pending: false }
 }
 
 // The drawing goes on in `row`. If the cursor was first put in another, that was to wait there,
@@ -318,7 +319,7 @@ fn Tally.has_last_values(self, row: Row) -> Bool {
 
 fn Tally.finish_visit(edit self, visit: Visit, shown: Screen, now: MonotonicTime, has_left: Bool) {
   width = shown.pane.columns
-  @record_replaced_pass(visit, shown)
+  @record_replaced_pass(visit, shown, now)
   @last_pass = none
   @notice_parking(visit.row)
   @next_row = visit.next_row
