@@ -5,6 +5,13 @@
   row is drawn again. So if the program goes from the box straight to another page, the flag stays.
 - Is `L-1002 SOLD` below the list a message, or the lot's new row? It looks just like `L-1002
   selected`, so here it's a message while the lot's own row is on the screen, and the lot counts.
+- Is `L-1001>` lot L-1001 with a pointer, or a longer number that's clipped? And is `L-1001 B`, with
+  the B outside the marked column, another lot? Here both are L-1001, and replace its values.
+- Should a word on a number's left, as in `EUR 9.00`, or a minus sign that stands well apart, flag
+  the lot? Here they're taken for another column's, and the number counts as it is.
+- Should a line count if it has all four values in place, but its label isn't written like a marked
+  lot, as a subtotal for `21/25` may? Here it does, since a new lot 77B has to.
+- Should rows whose lot numbers are clipped alike be flagged one by one? Here they're listed once.
 
 ## What must always hold
 1. A lot counts once, however often I scroll past it.
@@ -21,14 +28,17 @@
 
 ## Other rules
 - The program gets an xterm with UTF-8, no mouse and no application keypad. A key that addup doesn't
-  know is passed on as it was typed.
+  know is passed on as it was typed. A paste loses its control characters, but for tabs and returns.
 - An offer whose row just goes from the list stays in the totals until the buyer excludes it.
-- If the program falls silent for `--pause` partway through a page that it draws a column at a time,
-  with its cursor in another row, the mixed rows count until they're redrawn.
+- If the program falls silent for `--pause` partway through drawing a row over another, with its
+  cursor elsewhere, the mixed row counts until it's redrawn.
 - Counting starts with the screen on which the columns are marked. Marking again forgets all lots
   and exclusions. It's needed if the program moves its columns.
 - A lot number has a digit, so a line such as TOTAL isn't a lot. Marks beside it, as in `>L-1001`
-  or `L-1001*`, aren't part of it.
+  or `L-1001*`, aren't part of it. But with `…`, `..` or a final `~` it's always clipped.
+- A rule parts two values. A pointer such as `>` or `*` that begins the line isn't part of a value.
+  With `--thousands space`, figures that end a name just before a value pass for its thousands, and
+  flag the lot if they're in the name's column.
 - A line that begins with a lot number is a message, and changes nothing, if it's above the list
   or below the lot's own row, and has no other cell of that row, which has to be on the screen. But
   it's a row if it takes an offer's place, has rules among the marked columns, has a word in place
@@ -50,12 +60,16 @@
   have no limit.
 - An average has four decimals, with halves rounded away from zero. With no weight, it's `-`.
 - A row that the program stalls in, with its cursor still there, is held back and the panel says
-  so. If the screen is cleared next, that row is dropped.
+  so. If the screen is cleared next, that row is dropped. It hasn't stalled if the cursor is in the
+  left margin, has skipped past the last value, or follows a last grade that a counted lot has and
+  that isn't the start of another.
 - If the page turns before `--pause`, a row that stops short is taken as fully drawn if the program
   had parked its cursor in another row, written a line below the list, or been silent for a tenth of
   `--pause` without stalling. So is one that it wrote in, and didn't just erase, before a lower row.
-- Rows under a heading with the same lot title, but other titles over the marked columns, aren't
-  counted, and the panel says so. A box over the heading doesn't make it another.
+- A row isn't counted if the nearest heading above it has the same lot title, but another title over
+  a marked column, and the panel says so. A title is the same if it's cut short, or gains one letter,
+  `asc` or `desc`. A box over the heading doesn't make it another, and a line that asks for a lot,
+  names one or runs on as a sentence isn't a heading, unless the marked one did too.
 - In a window that's too narrow for both, the program gets the full width. The panel covers it while
   open, and is otherwise one line below it, if the window has more than 24 rows.
 - addup exits with 2 for a wrong option and 125 if it can't run the program. If addup is stopped,

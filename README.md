@@ -33,7 +33,7 @@ saves nothing.
 |-|-|-|
 | `--decimal` | `point` | or `comma` |
 | `--thousands` | the other of those two | `comma`, `point`, `space`, `apostrophe` or `nothing` |
-| `--key` | `ctrl+t` | the panel's key, if the program needs that one |
+| `--key` | `ctrl+t` | the panel's key, if the program needs that one. Not Alt with a letter, or a key that the panel uses |
 | `--width` | `80` | how many columns the program needs |
 | `--pause` | `250ms` | how long a silence means that drawing is over. Raise it on a slow line |
 
@@ -48,6 +48,9 @@ Numbers:
 
 Once a line has been split into cells, and any box on it has been found:
 - An offer's weight and price are exactly what's written in their cells, inside the column's unit.
+  Learning that unit is only tested.
+- It isn't an offer if its lot cell has `…` or `..`, or ends in `~`. Which lot a row belongs to is
+  only tested.
 - It isn't an offer if its weight, price or grade has a clip mark, touches the screen's right edge,
   runs into the next column, or is in a column that the box reaches into. Nor if a number has fewer
   decimals than its column had, unless it's set to the right with room to spare. The box's part of
@@ -64,7 +67,8 @@ Once a row has been read, and taken as fully drawn:
   found for the panel are the ones that have such a lot.
 
 Whatever the program draws, and however the window is resized, no lot is forgotten, excluded or put
-back. Only **x** in a list, or Enter on the marking screen, can do that.
+back. Only **x** in a list, or Enter on the marking screen, can do that. That **x** acts on the
+chosen lot is only tested.
 
 Once a key has been decoded:
 - It's never queued for the program if it's the panel's key, or if the panel, a list or the marking
@@ -81,7 +85,8 @@ lot's row from a message, a pop-up box or any other line, deciding when a row is
 speed of paging, drawing the panel and its lists, decoding keys and sending the queue.
 
 The scripts in test/ need only Python, and run the built program on a real pseudo-terminal. They
-browse a curses program, have another draw boxes and messages, and scroll 100,000 lots past twice.
+browse a curses program, have others draw boxes and messages and page at full speed, and scroll
+100,000 lots past twice.
 
 ## Limits
 
@@ -105,4 +110,10 @@ addup knows only what's on the screen. NOTES.md has the rules that it goes by.
 - A page that's drawn a column at a time can be taken for more of the last page's rows, if those
   were changed in place, or left short, less than `--pause` before.
 - A row that stops short looks given up on if the program goes from it straight to the next page,
-  with no wait, and without putting its cursor anywhere else. It then changes nothing.
+  with no wait, and without putting its cursor in another row or past the last value. It then
+  changes nothing.
+- Another table that lines up is counted as the marked one if its rows are drawn before its heading,
+  or if its titles are just shorter, as PRICE is than PRICE/KG. Coming back from another table, rows
+  that are drawn before the marked heading are passed over.
+- A row is passed over if its lot number is pushed out of its column and isn't written like a marked
+  one.
