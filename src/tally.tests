@@ -1092,3 +1092,15 @@ test "a row counts, or is flagged, if the cursor ends up at its end" {
   desk.draw(each("", "^[H^[2J", "^[H^[K^[2H^[K", "\r{grades_last.lines()[2]}"), 1s)
   expect desk.row("L-1004") == row
 }
+
+test "a row that was drawn over before the marking doesn't count" {
+  var desk = Desk(three_lots, parking: "{each(other_row, second_row)}^[H^[5H{next_page.lines()[1]}")
+  desk.draw("", 1s)
+  expect desk.figures() == "4 2,500.00 13,190.00 5.2760 []" and desk.lots_in(:changed) == ""
+}
+
+test "erasing from the margin isn't pointing, and the program may stall after it" {
+  var desk = Listing.lots_last.mark()
+  desk.draw("^[3H^[{each(22, 34)}X", 1h)
+  expect desk.has_first_figures()
+}
