@@ -74,19 +74,23 @@ pub type Tally {
   // Nothing that the program draws forgets a lot, excludes one or brings one back.
   claim every method except [toggle_excluded] { keeps_exclusions((old self).ledger, @ledger) }
 
-// Starts with the rows that are on the screen already. The cursor's row is taken as the cursor
-// found it, since the program may be partway through it.
+// Starts with the rows that are on the screen already. The program may be partway through the
+// cursor's row, so that's left to `observe` if its values have changed.
 pub fn Tally.new(take marked: Layout, shown: Screen, pause: Duration, now: MonotonicTime) -> Tally {
   boxes = Popups(marked.rules, marked.marks.extent())
   var tally = Tally { layout: marked, boxes, pause, last_drawn: now }
   visit = shown.open_visit()
-  for at in 0..shown.pane.rows {
-    text = if visit is some(open) and open.row == at { open.before } else { shown.text(at) }
-    tally.notice_heading(text, at, shown)
+  for at, line in shown.lines() {
+    tally.notice_heading(line.text, at, shown)
     if tally.is_other_table { continue }
-    if tally.take_in(Line(text, shown.pane.columns), at, "", shown) is some(row) {
-      tally.ledger.record(row)
+
+    row = tally.take_in(line, at, "", shown) else continue
+    if visit is some(open) and open.row == at {
+      was = tally.read(Line(open.before, line.width)) else continue
+      if was.lot != row.lot or was.reading != row.reading { continue }
     }
+
+    tally.ledger.record(row)
   }
 
   tally.observe(shown, now)
@@ -198,8 +202,10 @@ fn Tally.without_pointing(self, visit: Visit) -> Visit {
   }
 }
 
+// Whether the visit last wrote a mark or a space before the marked columns. Erasing writes nothing.
 fn Tally.ends_in_margin(self, visit: Visit) -> Bool {
-  visit.drawn.end <= @layout.marks.extent().start
+  0 < visit.drawn.end <= @layout.marks.extent().start
+    and visit.drawn.width() != 0
     and not visit.after.char_list().first_items(visit.drawn.end).any(lines.is_alphanumeric)
 }
 

@@ -987,10 +987,17 @@ test "every row counts, however the program then points at one" {
   expect desk.figures() == "6 2,700.00 14,490.00 5.3667 []" and desk.lots_in(:changed) == ""
 }
 
-test "a row that's half drawn when the columns are marked counts as it was before" {
-  var desk = Desk(parking: "^[4H{each("", "^[K")}{other_row[..each(0..other_row.size)]}")
+test "a row that's half drawn when the columns are marked counts once it's finished" {
+  cut = each(0..other_row.size)
+  var desk = Desk(parking: "^[4H{each("", "^[K")}{other_row[..cut]}")
   desk.draw("", 1h)
-  expect desk.is_unchanged()
+
+  var lots = copy Desk().tally.ledger.lots
+  if desk.shown.text(3) != offers.lines()[3] { lots.swap_remove("L-1001") }
+  expect desk.tally.ledger.lots == lots
+
+  desk.draw(other_row[cut..], 1s)
+  expect desk.row("L-2007") == other_row
 }
 
 const grades_last = """
