@@ -57,3 +57,28 @@ fn key_bytes(key: Char) -> Text {
 
 // The keys that mark the columns of `offers`.
 pub const marking_keys = "!>>>!>!<<!"
+
+// Three pages of a list with wide gaps between its columns.
+pub const wide_pages: [Str; 3] = [
+  """
+    LOT       SUPPLIER      GRADE      WEIGHT       PRICE
+    L-1001    Bahia Azul    21/25    1,250.00        4.25
+    L-1002    Marisol       U15        400.00        9.10
+    L-1003    Gulf Pride    21/25      750.00        4.45
+    Page 1
+    """,
+  """
+    LOT       SUPPLIER      GRADE      WEIGHT       PRICE
+    L-1004    Marisol       U15        100.00        9.00
+    L-1005    Delta Farms   26/30      100.00        4.00
+    L-1006    Marisol       21/25      100.00        4.25
+    Page 2
+    """,
+  """
+    LOT       SUPPLIER      GRADE      WEIGHT       PRICE
+    L-1007    Gulf Pride    21/25      200.00        4.50
+    L-1008    Marisol       U15        100.00        9.00
+    L-1009    Bahia Azul    26/30      100.00        4.00
+    Page 3
+    """,
+]

@@ -1,7 +1,7 @@
 import ./groups { Group }
 import ./numbers { Separators }
 import ./panel { Figures }
-import ./samples { layout_of, offers, three_lots }
+import ./samples { layout_of, offers, three_lots, wide_pages }
 
 // A sample screen, with its columns marked. Counting from 1, the lots of `offers` are on rows 4 to
 // 7, and those of `three_lots` on rows 2 to 4.
@@ -1110,4 +1110,55 @@ test "erasing from the margin isn't pointing, and the program may stall after it
   var desk = Listing.lots_last.mark()
   desk.draw("^[3H^[{each(22, 34)}X", 1h)
   expect desk.has_first_figures()
+}
+
+const six_lots = "6 2,700.00 14,015.00 5.1907 []"
+
+// The page with a box on it.
+fn boxed(page: Str, column: Int, box: [Text], top: Int = 1) -> Text {
+  var rehearsal = Desk()
+  rehearsal.draw(redraw("", page, is_whole: true) + overlay(column, box, top))
+  rehearsal.text()
+}
+
+fn please_wait(page: Str, edges: Str) -> Text {
+  boxed(page, 27, box_rows(edges, 15, " Please wait"))
+}
+
+fn Desk.show(edit self, page: Str, is_whole: Bool, then_wait: Duration = 1s) {
+  @draw(redraw(@text(), page, is_whole), then_wait)
+}
+
+test "lots stay counted if the program goes from a box over their figures to the next page" {
+  var desk = Desk(wide_pages[0])
+  desk.show(please_wait(wide_pages[0], each(box_edges)), each(false, true))
+  expect desk.has_first_figures()
+
+  desk.show(wide_pages[1], each(false, true))
+  expect desk.figures() == six_lots and desk.lots_in(:changed) == ""
+}
+
+test "a flagged lot stays flagged under a box" {
+  var desk = Desk(wide_pages[0])
+  page = wide_pages[0].replace("  400.00", each("********", "        "))
+  (is_whole, wait) = (each(false, true), each(0s, 100ms, 1s))
+  desk.show(page, is_whole, wait)
+  desk.show(please_wait(page, each(box_edges)), is_whole, wait)
+  desk.show(wide_pages[1], is_whole)
+  expect desk.figures() == "5 2,300.00 10,375.00 4.5109 [L-1002]" and desk.lots_in(:changed) == ""
+}
+
+test "lots that are first seen under a box are flagged until it closes" {
+  var desk = Desk(wide_pages[0])
+  desk.show(please_wait(wide_pages[1], each(box_edges)), each(false, true))
+  expect desk.figures() == "3 2,400.00 12,290.00 5.1208 [L-1004 L-1005 L-1006]"
+
+  match each(Closing.all) {
+    :in_place =>
+      desk.draw(overlay(27, wide_pages[1].lines()[1..4].map(row => Text(row[27..42]))), 1s)
+    :afresh => desk.show(wide_pages[1], is_whole: true)
+    :differences => desk.show(wide_pages[1], is_whole: false)
+  }
+
+  expect desk.figures() == six_lots and desk.lots_in(:changed) == ""
 }
