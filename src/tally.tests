@@ -338,6 +338,7 @@ test "a lot whose number really is shorter counts" {
 // In a `wider` list, values that are wider than their columns have come since the marking.
 type Listing =
   | plain
+  | flagged
   | ruled
   | wider
   | lots_last
@@ -362,7 +363,7 @@ fn ruled_list(order: [Int; 4], left: Str, between: Str, right: Str) -> Desk {
 fn Listing.mark(self) -> Desk {
   rows = three_lots.lines()
   var desk = match self {
-    :plain | :wider => Desk(three_lots)
+    :plain | :wider | :flagged => Desk(three_lots)
     :ruled => Desk(rows.map(row => "{row[..6]}│{row[8..30]}│{row[33..41]}│{row[44..]}│").join("\n"))
     :lots_last => Desk(rows.map(row => "{row[8..]}  {row[..6]}").join("\n"), [4, 2, 3, 1])
     :spaced_lots => Desk(three_lots.replace("L-1001", "LA 001").replace("L-1", "L 1"))
@@ -376,6 +377,8 @@ fn Listing.mark(self) -> Desk {
     desk.draw("^[3HL-10022 Marisol         100/200 12,400.00   19.10^[6H")
   }
 
+  if self is :flagged { desk.draw("^[2;34H********^[3;51HCR^[4;46H    ^[6H", 1s) }
+
   desk
 }
 
@@ -383,7 +386,7 @@ type BoxColumn = Int where 0 <= it < 52
 type BoxWidth = Int where 3 <= it <= 56
 type BoxMessage = Int where 0 <= it < 6
 
-type Opening = downward | upward | afresh | differences
+type Opening = downward | upward | afresh | differences | sides_first | corners_last
 
 // Some programs blank a box's place before they draw it, or before they put the list back. A tall
 // box has its top on the heading, and its bottom below the list.
@@ -406,6 +409,33 @@ type Closing = afresh | differences | in_place
 
 fn Desk.text(self) -> Text {
   @shown.lines()[..5].map(line => line.text.pad_end(80)).join("\n")
+}
+
+// Draws a box a stroke at a time, and then what's inside it.
+fn overlay_by_strokes(column: Int, box: [Text], top: Int, has_sides_first: Bool) -> Text {
+  var sides = "", across = "", corners = "", inside = ""
+  for at, row in box {
+    chars = row.char_list().map(char => "{char}")
+    last = chars.size - 1
+    ends = overlay(column, chars[..1], top + at) + overlay(column + last, chars[last..], top + at)
+    middle = overlay(column + 1, [chars[1..last].join("")], top + at)
+    if 0 < at < box.size - 1 {
+      sides.add(ends)
+      inside.add(middle)
+    } else {
+      corners.add(ends)
+      across.add(middle)
+    }
+  }
+
+  (if has_sides_first { sides + across } else { across + sides }) + corners + inside
+}
+
+fn Desk.expect_kept(self, lots: Map<Text, ledger.Lot>) {
+  for number, lot in lots {
+    now = @tally.ledger.lots[number]
+    expect now.row.reading == lot.row.reading and now.earlier == lot.earlier
+  }
 }
 
 fn expect_no_trace(listing: Listing, popup: Popup, closing: Closing) {
@@ -441,9 +471,22 @@ fn expect_no_trace(listing: Listing, popup: Popup, closing: Closing) {
     :upward => blanks
       + List.filled_by(box.size, at => overlay(column, [box[at]], top + at)).reversed().join("")
     :afresh | :differences => redraw(list, covered, opening is :afresh)
+    :sides_first | :corners_last =>
+      blanks + overlay_by_strokes(column, box, top, opening is :sides_first)
   }
 
   desk.draw("{output}^[6H", 1s)
+  expect desk.tally.ledger.lots.keys() == lots.keys()
+  desk.expect_kept(lots)
+
+  // The program may go on to a page of other lots, or put this one back.
+  var onward = copy desk
+  other_lots = list.replace("L-1", "L-2").replace("L 1", "L 2").replace("LA 0", "LA 2")
+  if closing is :in_place { onward.draw("{blanks}^[6H", 1s) }
+  onward.show(other_lots, is_whole: closing is :afresh)
+  expect onward.tally.ledger.lots.size == lots.size + 3
+  onward.expect_kept(lots)
+
   under = list.lines()[top..top + box.size]
     .map(row => row.char_list()[column..column + width].map(char => "{char}").join(""))
   desk.draw(
@@ -456,13 +499,10 @@ fn expect_no_trace(listing: Listing, popup: Popup, closing: Closing) {
   )
 
   expect desk.tally.ledger.lots.keys() == lots.keys()
-  for number, lot in lots {
-    now = desk.tally.ledger.lots[number]
-    expect now.row.reading == lot.row.reading and now.earlier == lot.earlier
-  }
+  desk.expect_kept(lots)
 }
 
-test "once a box has closed, every lot is as it was" (
+test "a box leaves every lot as it was, while it's open and whatever page follows" (
   listing: Listing,
   popup: Popup,
   closing: Closing,
@@ -515,14 +555,14 @@ test "a box leaves no trace with either side, or both, on the table's rules" {
   }
 }
 
-test "a box that's just over one column flags its lots only while it's open" {
+test "a box that's just over one column keeps its lots, and lets the others change" {
   var desk = Listing.framed.mark()
   list = desk.text()
   desk.draw("{overlay(16, box_rows(each(box_edges), 7, " 9.99"), top: 0)}^[6H", 1s)
-  expect desk.figures() == "1 750.00 3,337.50 4.4500 [L-1001 L-1002]"
+  expect desk.has_first_figures()
 
   desk.draw("^[4;19H5^[6H", 1s)
-  expect desk.figures() == "1 750.00 4,087.50 5.4500 [L-1001 L-1002]"
+  expect desk.figures() == "3 2,400.00 13,040.00 5.4333 []"
 
   desk.draw(redraw(desk.text(), list, each(false, true)), 1s)
   expect desk.figures() == "3 2,400.00 12,290.00 5.1208 []" and desk.lots_in(:changed) == "L-1003"
@@ -1151,7 +1191,8 @@ test "a flagged lot stays flagged under a box" {
 test "lots that are first seen under a box are flagged until it closes" {
   var desk = Desk(wide_pages[0])
   desk.show(please_wait(wide_pages[1], each(box_edges)), each(false, true))
-  expect desk.figures() == "3 2,400.00 12,290.00 5.1208 [L-1004 L-1005 L-1006]"
+  expect desk.figures().starts_with("3 2,400.00 12,290.00 5.1208 [")
+  expect desk.lots_in(:flagged).words().list().sorted() == ["L-1004", "L-1005", "L-1006"]
 
   match each(Closing.all) {
     :in_place =>
@@ -1160,5 +1201,34 @@ test "lots that are first seen under a box are flagged until it closes" {
     :differences => desk.show(wide_pages[1], is_whole: false)
   }
 
+  expect desk.figures() == six_lots and desk.lots_in(:changed) == ""
+}
+
+test "strokes that are in place of a value, and rules that are pushed along, still flag a lot" {
+  (listing, row) = each(
+    (Listing.plain, second_row.replace("400.00", each("------", "──────", "     ─", "SOLD---"))),
+    (Listing.plain, Text("L-1002  Marisol         U15   {each("---", "───")} SOLD ---")),
+    (Listing.framed, Text("│L-1002│{each("--------", "────────", "112,400.00")}│ 9.10│U15  │")),
+  )
+
+  var desk = listing.mark()
+  page = desk.text().replace(desk.text().lines()[2], row)
+  desk.show(page, each(false, true), each(0s, 1s))
+  desk.draw(each("", "^[H^[2J"), 1s)
+  expect desk.figures() == "2 2,000.00 8,650.00 4.3250 [L-1002]"
+}
+
+test "a message doesn't flag a lot whose figures are under a box" {
+  var desk = Desk(wide_pages[0])
+  desk.show(please_wait(wide_pages[0], each(box_edges)), each(false, true), each(0s, 1s))
+  desk.draw("^[7HL-100{each(1, 2)} selected", 1s)
+  expect desk.has_first_figures()
+}
+
+test "a page counts though a box opens over it at once" {
+  var desk = Desk(wide_pages[0])
+  desk.show(wide_pages[1], each(false, true), 0s)
+  desk.show(please_wait(wide_pages[1], each(box_edges)), each(false, true), each(0s, 1s))
+  desk.show(wide_pages[0], each(false, true))
   expect desk.figures() == six_lots and desk.lots_in(:changed) == ""
 }
