@@ -1,8 +1,6 @@
 # Notes
 
 ## Open questions
-- Should a box that hides a lot's figures, but not its number, flag the lot? Here it does, until the
-  row is drawn again. So if the program goes from the box straight to another page, the flag stays.
 - Is `L-1002 SOLD` below the list a message, or the lot's new row? It looks just like `L-1002
   selected`, so here it's a message while the lot's own row is on the screen, and the lot counts.
 - Is `L-1001>` lot L-1001 with a pointer, or a longer number that's clipped? And is `L-1001 B`, with
@@ -22,7 +20,8 @@
 5. A lot that I exclude stays out of every total until I put it back or start over.
 6. The rows behind a figure add up to that figure.
 7. The purchasing program gets the keys that I type for it, and none that I type in the panel.
-8. Once a box with edges has closed and the list is as it was, every figure is as it was.
+8. A box with edges never changes a lot that I've seen, whatever page follows it. Once it has closed
+   and the list is as it was, every figure is as it was.
 9. The totals and the flagged lots don't depend on how quickly I page past rows that were fully
    drawn.
 
@@ -50,9 +49,12 @@
 - A box's edges are line characters or `|` where the marked rows had none, `+` on a line that has a
   corner such as `+-`, and three or more `-` that touch other text. The table's own rule is a box's
   side too, if it's in line with a corner of the box's top or bottom.
-- A line changes nothing if a box covers its lot number, or touches it inside the lot column. A value
-  whose column a box reaches into is clipped, until the box closes. For both, a column is as it was
-  marked, and as wide as any value that it has had since. A frame around a whole offer hides nothing.
+- A line changes nothing if a box covers its lot number, or touches it inside the lot column. A row
+  isn't fully drawn if a box reaches into a value's column: a lot that was seen stays as it was, and
+  a new one is flagged until its row is drawn. For both, a column is as it was marked, and as wide
+  as any value that it has had since. A frame around a whole offer hides nothing.
+- Level strokes with no corner or sides, and the table's rules when they're pushed along, flag the
+  lot whose values they reach into.
 - A grade with `---` in it is unreadable.
 - Thousands separators are optional, but have to be in groups of three, or as in 12,34,567. A minus
   sign goes before the digits. A currency sign or a unit has to be the one that the column had.

@@ -1,4 +1,5 @@
 // Finds what may be the edges of a pop-up box on a line.
+import unicode
 import extra/tui
 import ./lines { Line, Span, Word }
 
@@ -23,6 +24,39 @@ fn edges_in(word: Word, has_corner: Bool) -> List<Span> {
       column = word.span.start + tui.display_width(word.text[..start])
       found.push(Span { start: column, end: column + run.size })
     }
+  }
+
+  found
+}
+
+const level_strokes = "-─━═┄┅┈┉╌╍"
+
+// The columns of the edges that have a side or a corner.
+pub fn uprights(line: Line) -> List<Span> {
+  edges(line)
+    .flat_map(edge => glyphs(line.text, edge))
+    .filter(glyph => not level_strokes.contains(glyph.text))
+    .map(glyph => glyph.span)
+}
+
+pub fn is_level(text: Str, span: Span) -> Bool {
+  span.width() > 0
+    and glyphs(text, span).count(glyph => level_strokes.contains(glyph.text)) == span.width()
+}
+
+// Whether that part of the text begins and ends as a row of a box does.
+pub fn is_edged(text: Str, span: Span) -> Bool {
+  drawn = glyphs(text, span)
+  not drawn.is_empty()
+    and [0, drawn.size - 1].all(at => drawn[at].text is "+" | "-" or lines.is_rule(drawn[at].text))
+}
+
+fn glyphs(text: Str, within: Span) -> List<Word> {
+  var found = List<Word>(), column = 0
+  for glyph in unicode.graphemes(text) {
+    span = Span { start: column, end: column + tui.display_width(glyph) }
+    if within.contains(span) { found.push(Word { span, text: glyph }) }
+    column = span.end
   }
 
   found

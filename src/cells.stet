@@ -169,6 +169,13 @@ fn Column.is_pushed_number(self, cell: Word) -> Bool {
     and number.places >= @places
 }
 
+// Whether there's a number in the column itself, whatever is beside it.
+pub fn Column.has_number(self, line: Line) -> Bool {
+  line.cell(@span) is some(cell)
+    and @aligns(cell)
+    and @unit.read(cell.text, @separators) is not none
+}
+
 pub fn Column.note_width(edit self, line: Line) {
   // This runs for every row, and most have no word that could be an overhang.
   near = Span { start: @used.start - 1, end: @used.end + 1 }

@@ -127,14 +127,16 @@ pub fn Layout.read(self, line: Line, was_seen: fn(Str) -> Bool) -> Row? {
     else @lot_of_pushed_figures(line))
   lot = if line.cell(number.span) is some(cell) and is_cut(cell.text) { cell } else { number }
   var reading = Reading.offer(@read_offer(lot, line)) catch flag { Reading.flagged(flag) }
+  var is_covered = false
   for box in @hidden_parts(line, reading) {
     if @hides_lot(box, lot, line) { return none }
-    if reading is :offer(_) and @value_under(box, line) is some(field) {
-      reading = :flagged(Flag { field, fault: :clipped })
-    }
+
+    field = @value_under(box, line) else continue
+    if reading is :offer(_) { reading = :flagged(Flag { field, fault: :clipped }) }
+    is_covered = @has_real_box(line)
   }
 
-  Row { lot: lot.text, reading, text: line.text }
+  Row { lot: lot.text, reading, text: line.text, is_covered }
 }
 
 // Whether the line may be a message such as "L-1002 selected": it begins in the lot column, and any
@@ -163,13 +165,17 @@ pub fn Layout.shares_cell(self, line: Line, other: Line) -> Bool {
   line.words.any(word => not word.span.overlaps(@marks.lot) and other.words.has(word))
 }
 
-// Takes an offer's line. A value that's wider than its column can be cut by a box beside the
-// column.
-pub fn Layout.note_widths(edit self, line: Line) {
-  @lot.note_width(line)
-  @weight.note_width(line)
-  @price.note_width(line)
-  @grade.note_width(line)
+// A box beside a column can cut a value that's wider, or hide what flags it, as the CR of 4.25 CR.
+pub fn Layout.note_widths(edit self, row: Row, line: Line) {
+  if row.reading is :offer(_) {
+    @lot.note_width(line)
+    @weight.note_width(line)
+    @price.note_width(line)
+    @grade.note_width(line)
+  } else if @box_on(line) is none {
+    if @weight.has_number(line) { @weight.note_width(line) }
+    if @price.has_number(line) { @price.note_width(line) }
+  }
 }
 
 fn Layout.box_edges(self, line: Line) -> List<Span> {
@@ -187,6 +193,17 @@ fn Layout.box_edges(self, line: Line) -> List<Span> {
 
 // From the first edge of a box on the line to the last.
 pub fn Layout.box_on(self, line: Line) -> Span? { Span.around(@box_edges(line)) }
+
+// Level strokes may be in place of a value, and the table's own rules may have been pushed along.
+// Only the rows above and below can show that those are a box's.
+fn Layout.has_real_box(self, line: Line) -> Bool {
+  if not line.sides.is_empty() { return true }
+
+  edges = boxes.edges(line)
+  may_be_rules = edges.size <= @rules.size
+    and edges.all(edge => @rules.any(rule => rule.width() == edge.width()))
+  not may_be_rules and boxes.uprights(line).any(side => not @rules.any(rule => rule.contains(side)))
+}
 
 // A box hides all that's between its edges, unless it's only a frame around an offer.
 fn Layout.hidden_parts(self, line: Line, reading: Reading) -> List<Span> {
@@ -217,10 +234,14 @@ fn Layout.has_pushed_rules(self, lot: Word, line: Line) -> Bool {
 fn Layout.value_under(self, box: Span, line: Line) -> Field? {
   if @weight.is_under(box) { return :weight }
   if @price.is_under(box) { return :price }
+  if @grade.is_under(box) or is_joined(@grade, box, line) { return :grade }
+  if is_joined(@weight, box, line) { return :weight }
+  if is_joined(@price, box, line) { :price } else { none }
+}
 
-  // A corner that's joined to a number spoils it, but a grade may be any word.
-  is_joined = @grade.cell(line) is some(grade) and grade.span.overlaps(box)
-  if @grade.is_under(box) or is_joined { :grade } else { none }
+// A corner such as + reads as part of a value that it's beside.
+fn is_joined(column: Column, box: Span, line: Line) -> Bool {
+  column.cell(line) is some(cell) and cell.span.overlaps(box)
 }
 
 fn Layout.read_offer(self, lot: Word, line: Line) -> Offer {

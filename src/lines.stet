@@ -25,7 +25,7 @@ pub fn Span.leads_into(self, next: Span) -> Bool { next.start == @end + 1 }
 pub data Word { span: Span, text: Text }
 
 // `width` is that of the screen. `rules` are the runs of line characters. `sides` are those
-// of any box whose top or bottom is on another line.
+// of any box that's known by its top or bottom.
 pub type Line {
   pub readonly text: Text,
   pub readonly width: Int,
@@ -61,7 +61,7 @@ pub fn Line.new(text: Str, width: Int) -> Line {
 
 fn is_space(glyph: Str) -> Bool { glyph.chars.all(char => char is ' ' | '\u{a0}' | '\u{202f}') }
 
-fn is_rule(glyph: Str) -> Bool {
+pub fn is_rule(glyph: Str) -> Bool {
   glyph.chars.all(char => char is '|' | '\u{2500}'..='\u{257f}')
 }
 

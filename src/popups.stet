@@ -6,8 +6,11 @@ import ./boxes
 import ./lines { Line, Span }
 import ./screen { Screen, Visit }
 
-// A box's top or bottom.
-data Lid { row: Int, span: Span }
+// A box's top or bottom. `clearing` has the rows around it that were blank there when it was drawn.
+data Lid { row: Int, span: Span, has_corners: Bool, clearing: List<Int> }
+
+// A top, a bottom and a row between them.
+const least_height = 3
 
 // `rules` are the table's own, and `extent` is that of the marked columns. A lid may have gone from
 // the screen since it was drawn.
@@ -15,16 +18,74 @@ pub type Popups { rules: List<Span>, extent: Span, lids: List<Lid> = [] }
 
 pub fn Popups.new(take rules: List<Span>, extent: Span) -> Popups { Popups { rules, extent } }
 
-// Returns whether the visit drew a lid that may enclose rows that are there already.
+// Returns whether the visit drew a part of a box that may show other rows to be in one.
 pub fn Popups.notice(edit self, visit: Visit, shown: Screen) -> Bool {
-  if not may_have_lid(visit.after) { return false }
+  if not may_have_lid(visit.after) {
+    return @lids.any(lid => (lid.row - visit.row).abs() == 1 and @is_part_of_box(lid, shown))
+  }
 
+  // Dashes that are a space away from a value read as part of it.
+  near = Span { start: @extent.start - 1, end: @extent.end + 1 }
   span = lid_in(visit.after, visit.drawn) else return false
-  if not span.touches(@extent) or @is_own_line(span, visit) { return false }
+  if not span.touches(near) or @is_own_line(span, visit) { return false }
 
   @lids.retain(lid => lid.is_on(shown))
-  @lids.push_unique(Lid { row: visit.row, span })
+  if not @lids.any(lid => lid.row == visit.row and lid.span == span) {
+    @lids.push(Lid {
+      row: visit.row,
+      span,
+      has_corners: between_corners(visit.after, span) == span,
+      clearing: if is_blank(visit.before, span) { clearing(visit.row, span, shown) } else { [] },
+    })
+  }
+
   not @has_both_on_rules(span) or @lids.count(lid => lid.span == span) > 1
+}
+
+fn is_blank(text: Str, span: Span) -> Bool {
+  line = Line(text, span.end)
+  line.cell(span) is none and not line.rules.any(rule => rule.overlaps(span))
+}
+
+// The `row`, and those above and below it for as far as they're blank in the span.
+fn clearing(row: Int, span: Span, shown: Screen) -> List<Int> {
+  var top = row, end = row + 1
+  while top > 0 and is_blank(shown.text(top - 1), span) { top -= 1 }
+  while end < shown.pane.rows and is_blank(shown.text(end), span) { end += 1 }
+  List.filled_by(end - top, at => top + at)
+}
+
+// Whether the visit drew part of a box, all of whose place had been blank.
+pub fn Popups.fills_clearing(self, visit: Visit, shown: Screen) -> Bool {
+  @lids.any(lid => {
+    lid.clearing.size >= least_height
+      and lid.clearing.has(visit.row)
+      and lid.span.touches(visit.drawn)
+      and lid.is_on(shown)
+  })
+}
+
+// Whether the visit erased part of a box, all of whose place is blank now.
+pub fn Popups.is_erased_by(self, visit: Visit, shown: Screen) -> Bool {
+  span = @drawn_over(visit) else return false
+  if not is_blank(visit.after, span) { return false }
+
+  lids = @lids.filter(lid => lid.span == span)
+  rows = clearing(visit.row, span, shown)
+  lids.size > 1 and lids.all(lid => rows.has(lid.row))
+}
+
+// Where a box was on the row before the visit.
+pub fn Popups.drawn_over(self, visit: Visit) -> Span? {
+  if not (@lids.any(lid => lid.row <= visit.row) and @lids.any(lid => lid.row >= visit.row)) {
+    return none
+  }
+
+  rules = Line(visit.before, visit.drawn.end).rules
+  @lids.last_where(lid => {
+    has_both_ends(lid.span, rules)
+      or (lid.row == visit.row and lid_in(visit.before, lid.span) == lid.span)
+  })?.span
 }
 
 // This runs for every row, and most have no level stroke at all.
@@ -107,10 +168,37 @@ fn Popups.has_both_on_rules(self, span: Span) -> Bool { has_both_ends(span, @rul
 pub fn Popups.line(self, text: Str, row: Int, shown: Screen) -> Line {
   var line = Line(text, shown.pane.columns)
   for lid in @lids {
-    if @encloses(lid.span, line, row, shown) { line.sides.extend(ends(lid.span)) }
+    is_in_box = if @lids.any(other => other.row == row and other.span == lid.span) {
+      lid.row == row and @is_part_of_box(lid, shown)
+    } else {
+      @encloses(lid.span, line, row, shown)
+    }
+
+    if is_in_box { line.sides.extend(ends(lid.span)) }
   }
 
   line
+}
+
+// Strokes with no corners may be in place of a value, unless a box's sides lead away from them.
+fn Popups.is_part_of_box(self, lid: Lid, shown: Screen) -> Bool {
+  if lid.span.contains(@extent) or not lid.is_on(shown) { return false }
+  if lid.has_corners { return true }
+  if @has_both_on_rules(lid.span) { return @lids.count(other => other.span == lid.span) > 1 }
+
+  [lid.row - 1, lid.row + 1].any(row => {
+    if row < 0 or row >= shown.pane.rows { return false }
+
+    // A side may be next to one of the table's rules.
+    sides = Line(shown.text(row), shown.pane.columns).rules
+      .filter(rule => rule.width() <= 2 and ends(lid.span).any(end => end.touches(rule)))
+    sides.size > 1 and not sides.all(side => @rules.has(side))
+  })
+}
+
+// Whether what's yet to be drawn may show that the screen's `row` is in a box.
+pub fn Popups.may_cover(self, row: Int, shown: Screen) -> Bool {
+  @lids.any(lid => lid.row == row and lid.is_on(shown))
 }
 
 // Whether a box lies over part of the screen's `row`.

@@ -19,5 +19,6 @@ pub data Offer { grade: Text, weight: Amount, price: Amount }
 // A flagged row holds no numbers, so there's nothing of it that could be added to a total.
 pub type Reading = offer(Offer) | flagged(Flag)
 
-// `text` is the whole row, as it was drawn.
-pub data Row { lot: Text, reading: Reading, text: Text }
+// `text` is the whole row, as it was drawn. `is_covered` means that it's flagged, but a box hides
+// some of its values, so it isn't fully drawn.
+pub data Row { lot: Text, reading: Reading, text: Text, is_covered: Bool = false }

@@ -7,6 +7,7 @@
 // If the page turns before a pause, a draft still counts unless the program gave up on it. It
 // didn't if the drawing came to rest afterward: the cursor was parked, a line was written below the
 // list, or there was a brief silence.
+import ./boxes { is_edged, is_level }
 import ./layout { Layout, Marks }
 import ./ledger { Ledger, keeps_exclusions }
 import ./lines { Line, Span }
@@ -90,7 +91,7 @@ pub fn Tally.new(take marked: Layout, shown: Screen, pause: Duration, now: Monot
       if was.lot != row.lot or was.reading != row.reading { continue }
     }
 
-    tally.ledger.record(row)
+    tally.enter(row)
   }
 
   tally.observe(shown, now)
@@ -112,9 +113,8 @@ pub fn Tally.read(self, line: Line) -> Row? {
 // Reads a line that has taken the place of `before`, in the screen's row `at`.
 fn Tally.take_in(edit self, line: Line, at: Int, before: Str, shown: Screen) -> Row? {
   row = try @read(line)
-  if row.reading is :offer(_) {
-    @layout.note_widths(line)
-  } else if @layout.may_be_message(line)
+  if row.reading is :flagged(_)
+      and @layout.may_be_message(line)
       and not @is_offer(Line(before, line.width))
       and @subject(row.lot, at, shown) is some(subject)
       and not @layout.shares_cell(line, subject) {
@@ -122,6 +122,7 @@ fn Tally.take_in(edit self, line: Line, at: Int, before: Str, shown: Screen) -> 
     return none
   }
 
+  @layout.note_widths(row, line)
   row
 }
 
@@ -134,11 +135,10 @@ fn Tally.subject(self, lot: Str, at: Int, shown: Screen) -> Line? {
     text = shown.text(other)
     if not text.contains(lot) { continue }
 
-    line = Line(text, shown.pane.columns)
+    line = @boxes.line(text, other, shown)
     row = @read(line) else continue
-    if row.lot == lot and (row.reading is :offer(_) or @ledger.lots.get(lot)?.row == row) {
-      return line
-    }
+    is_own = row.reading is :offer(_) or row.is_covered or @ledger.lots.get(lot)?.row == row
+    if row.lot == lot and is_own { return line }
   }
 
   last = try @last_message
@@ -279,11 +279,20 @@ fn Tally.is_our_heading(self, text: Str, at: Int, shown: Screen) -> Bool? {
   is_ours
 }
 
-// A box's sides may have been drawn before its top and bottom.
+// A row may not be known to be in a box until more of the box is drawn, or all of it is erased.
 fn Tally.notice_box(edit self, visit: Visit, shown: Screen) {
+  if @boxes.is_erased_by(visit, shown) {
+    @drafts.retain(
+      (_, draft) => not (draft.only_erased and @boxes.is_erased_by(draft.visit, shown))
+    )
+  }
+
   if not @boxes.notice(visit, shown) { return }
 
-  for (row, text) in @drafts.keys() {
+  for row in 0..shown.pane.rows {
+    text = shown.text(row)
+    if not @drafts.has((row, text)) { continue }
+
     line = @boxes.line(text, row, shown)
     if line.sides.is_empty() { continue }
 
@@ -307,15 +316,19 @@ fn Tally.draft_of(edit self, visit: Visit, shown: Screen, now: MonotonicTime) ->
     and @layout.box_on(line) is none
     and @layout.box_on(Line(visit.before, width)) is not none
     and @makes_up(row, Line(visit.before, width))
-  if has_hole { return none }
+  if has_hole or (only_erased and @boxes.is_erased_by(visit, shown)) { return none }
   Draft { row, pieces: [visit.drawn], visit, only_erased, time: now }
 }
 
 // Whether erasing part of `before` has left what reads as another lot, or as other values.
 fn Tally.makes_up(self, row: Row, before: Line) -> Bool {
-  if @has_last_values(row) { return false }
-  was = @read(before) else return true
+  was = @read(before) else return not @has_last_values(row)
+  if @has_last_values(row) { return was.is_covered and @is_flagged(row.lot) }
   was.lot != row.lot or (row.reading is :offer(_) and row.reading != was.reading)
+}
+
+fn Tally.is_flagged(self, lot: Str) -> Bool {
+  @ledger.lots.get(lot)?.row.reading is some(:flagged(_))
 }
 
 // Whether the row has the values that its lot last counted at.
@@ -345,7 +358,10 @@ fn Tally.finish_visit(edit self, visit: Visit, shown: Screen, now: MonotonicTime
   @last_drawn = now
   draft.serial = @last_serial
 
-  if has_left and visit.drawn.contains(@layout.marks.extent()) { return @record(draft) }
+  is_whole = has_left and visit.drawn.contains(@layout.marks.extent())
+  if is_whole and (draft.row.is_covered or not @boxes.may_cover(visit.row, shown)) {
+    return @record(draft)
+  }
 
   // A row's first pieces may be drawn before there's enough of it to be known for a lot's.
   before = Line(visit.before, width)
@@ -361,7 +377,8 @@ fn Tally.close_draft_under(edit self, visit: Visit, shown: Screen) -> List<Span>
   draft = @drafts.swap_remove((visit.row, visit.before)) else return []
   width = shown.pane.columns
   line = @boxes.line(visit.after, visit.row, shown)
-  if @is_start_of_box(draft, line) or (@has_rested(draft) and @is_outdated(draft)) { return [] }
+  if @is_start_of_box(draft, visit, line, shown) { return [] }
+  if @has_rested(draft) and @is_outdated(draft) { return [] }
 
   has_gone = line.words.is_empty()
     or (@layout.box_on(line) is some(box) and box != @layout.box_on(Line(visit.before, width)))
@@ -414,12 +431,23 @@ fn Tally.begins_next_lot(self, draft: Draft, visit: Visit, width: Int) -> Bool {
   })
 }
 
-// A program may blank a box's place before it draws the edges, which are on `line`.
-fn Tally.is_start_of_box(self, draft: Draft, line: Line) -> Bool {
-  draft.only_erased
-    and @layout.box_on(line) is some(box)
-    and box.touches(draft.visit.drawn)
-    and @makes_up(draft.row, Line(draft.visit.before, line.width))
+// A program may blank a box's place before it draws the edges, or draw a lid before its corners.
+// `line` is what the visit left.
+fn Tally.is_start_of_box(self, draft: Draft, visit: Visit, line: Line, shown: Screen) -> Bool {
+  if draft.only_erased and @boxes.fills_clearing(visit, shown) { return true }
+
+  first = draft.visit.drawn
+  box = @layout.box_on(line)
+  edges =
+    (if is_edged(visit.after, visit.drawn) { some(visit.drawn) } else { box }) else return false
+  has_grown = edges.contains(first) and edges.width() - first.width() is 1 | 2
+  if has_grown and is_level(draft.visit.after, first) { return true }
+  if not draft.only_erased { return false }
+
+  (first.contains(edges) and (edges.start <= first.start + 1 or edges.end == first.end))
+    or (box is some(span)
+      and span.touches(first)
+      and @makes_up(draft.row, Line(draft.visit.before, line.width)))
 }
 
 // A program that draws a row in several visits either goes on from where it stopped, or draws whole
@@ -455,8 +483,19 @@ fn Tally.is_outdated(self, draft: Draft) -> Bool {
 
 fn Tally.record(edit self, draft: Draft) {
   if @is_outdated(draft) { return }
-  @ledger.record(draft.row)
-  if not @drafts.is_empty() { @recorded[draft.row.lot] = draft.serial }
+  @enter(draft.row)
+  if not (@drafts.is_empty() or draft.row.is_covered) { @recorded[draft.row.lot] = draft.serial }
+}
+
+// All that a row under a box can tell is that there's such a lot.
+fn Tally.enter(edit self, row: Row) {
+  claim if row.is_covered and (old @ledger).lots.has(row.lot) {
+    identical(@ledger, old @ledger)
+  } else {
+    @ledger.lots.get(row.lot)?.row == row
+  }
+
+  if not (row.is_covered and @ledger.lots.has(row.lot)) { @ledger.record(row) }
 }
 
 fn Tally.reaches_end(self, visit: Visit) -> Bool {
@@ -491,9 +530,12 @@ fn Tally.is_past_last_value(self, visit: Visit) -> Bool {
 }
 
 fn Tally.is_put_back(self, draft: Draft) -> Bool {
-  @ledger.lots.get(draft.row.lot)?.row.reading is some(:flagged(_))
-    and @has_last_values(draft.row)
-    and draft.visit.before.contains(draft.row.lot)
+  Visit { before, drawn, .. } = draft.visit
+  if draft.row.reading is :flagged(_) or not before.contains(draft.row.lot) { return false }
+
+  box = @boxes.drawn_over(draft.visit) else @layout.box_on(Line(before, drawn.end))
+  box?.end == drawn.end
+    or (@has_last_values(draft.row) and (@is_flagged(draft.row.lot) or box is not none))
 }
 
 // Whether the program may have stalled partway along this row, with its cursor still there.
