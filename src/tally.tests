@@ -1232,3 +1232,31 @@ test "a page counts though a box opens over it at once" {
   desk.show(wide_pages[0], each(false, true))
   expect desk.figures() == six_lots and desk.lots_in(:changed) == ""
 }
+
+// These two tests have what curses sends.
+test "a page's last lot counts though a short page follows at once" {
+  var desk = Desk(wide_pages[0], parking: "^[5;7H")
+  desk.draw(
+    "^[2d\u{8}4    Marisol       U15        10^[2;50H9.00^[3;6H5    Delta Farms   26/30^[36G1"
+      + "^[3;50H4.0^[4;6H6    Marisol   ^[4;36H10^[4;52H2^[5;6H2"
+  )
+
+  desk.draw("\r^[A^[J^[2;6H7    Gulf Pride    21/25^[36G2^[2;50H4.5\r^[3dPage 3^[K", 1s)
+  expect desk.figures() == "7 2,900.00 14,915.00 5.1431 []" and desk.lots_in(:changed) == ""
+}
+
+test "a page's last row is flagged for its blank price though the next page follows at once" {
+  var desk = Desk(wide_pages[0].trim_suffix("Page 1"), parking: "^[4H")
+  desk.draw(
+    "^[2;6H4    Marisol       U15        10^[2;50H9.00^[3;6H5    Delta Farms   26/30^[36G1"
+      + "^[3;50H4.0^[4;6H6    Marisol   ^[4;34H1,^[42G^[K\r"
+  )
+
+  desk.draw(
+    "^[2;6H7    Gulf Pride    21/25^[36G2^[2;50H4.5^[3;6H8    Marisol       U15  ^[3;50H9"
+      + "^[4;6H9    Bahia Azul    26/30      100^[4;50H4.00\r",
+    1s,
+  )
+
+  expect desk.figures() == "8 3,000.00 15,790.00 5.2633 [L-1006]" and desk.lots_in(:changed) == ""
+}
