@@ -1260,3 +1260,45 @@ test "a page's last row is flagged for its blank price though the next page foll
 
   expect desk.figures() == "8 3,000.00 15,790.00 5.2633 [L-1006]" and desk.lots_in(:changed) == ""
 }
+
+// Where the cursor may go once a page's last row, which is the screen's fourth, has been drawn.
+const moves_on: [Str; 10] = [
+  "\r", "^[4H", "^[4;3H", "^[4;70H", "\rL-", "^[2H", "^[H", "^[9H", "^[5;6H2", "^[5;6H2^[4H",
+]
+
+test "a row that the cursor has moved on from is read just as if the page had turned slowly" {
+  last = each(
+    "L-1006    Marisol       21/25      100.00        4.25",
+    "L-1006    Gulf Pride    21/25      750.00        4.45",
+    "L-1006    Marisol       21/25    1,750.00",
+    "L-1006    Marisol       21/25    ********        4.45",
+    "L-1006    Gulf Pride               750.00        4.45",
+  )
+
+  var desk = Desk(wide_pages[0])
+  page = wide_pages[1].lines()[..3].map(row => "{row}\n").join("") + last
+  desk.draw(redraw(desk.text(), page, each(false, true)).trim_suffix("^[6H") + each(moves_on))
+
+  (full, short) = (wide_pages[2], wide_pages[2].lines()[1])
+  desk.draw(
+    each(
+      redraw(desk.text(), full, each(false, true)),
+      Text("^[H{full.replace("\n", "^[K\r\n")}"),
+      Text("^[{each(2, 3, 4)}H^[J^[2H{short}"),
+      Text("^[2H{short}^[3H^[K^[4H^[K"),
+      Text("^[4H{short}"),
+    ),
+    1s,
+  )
+
+  expect desk.row("L-1006") == last and desk.lots_in(:changed) == ""
+  expect desk.row("L-1003") == wide_pages[0].lines()[3]
+}
+
+test "a row that the cursor hasn't moved on from still changes nothing if the page turns" {
+  var desk = Desk(wide_pages[0])
+  desk.draw(each("^[4HL-1006    Mar", "^[4H^[KL-1006    Marisol", "^[4HL-1006^[25G"))
+  desk.draw(each("", "^7^[1;70H09:41^8", "^7^[9;70H09:41^8"))
+  desk.draw(each("^[H^[2J", "^[2H^[J", "^[4H^[J"), 1s)
+  expect desk.has_first_figures()
+}
