@@ -22,8 +22,8 @@
 7. The purchasing program gets the keys that I type for it, and none that I type in the panel.
 8. A box with edges never changes a lot that I've seen, whatever page follows it. Once it has closed
    and the list is as it was, every figure is as it was.
-9. The totals and the flagged lots don't depend on how quickly I page past rows that were fully
-   drawn.
+9. A fully drawn row is counted or flagged, however soon the page turns. The totals and the flagged
+   lots don't depend on how quickly I page past such rows.
 
 ## Other rules
 - The program gets an xterm with UTF-8, no mouse and no application keypad. A key that addup doesn't
@@ -66,8 +66,10 @@
   left margin, has skipped past the last value, or follows a last grade that a counted lot has and
   that isn't the start of another.
 - If the page turns before `--pause`, a row that stops short is taken as fully drawn if the program
-  had parked its cursor in another row, written a line below the list, or been silent for a tenth of
-  `--pause` without stalling. So is one that it wrote in, and didn't just erase, before a lower row.
+  had parked its cursor, written a line below the list, or been silent for a tenth of `--pause`
+  without stalling. So is one that it wrote in, and didn't just erase, before a lower row. The
+  cursor is parked by a carriage return, or if it's moved twice with nothing drawn in between, but
+  not where the drawing ended, or at a field that's still to come after a new lot number.
 - A row isn't counted if the nearest heading above it has the same lot title, but another title over
   a marked column, and the panel says so. A title is the same if it's cut short, or gains one letter,
   `asc` or `desc`. A box over the heading doesn't make it another, and a line that asks for a lot,

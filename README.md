@@ -110,8 +110,8 @@ addup knows only what's on the screen. NOTES.md has the rules that it goes by.
 - A page that's drawn a column at a time can be taken for more of the last page's rows, if those
   were changed in place, or left short, less than `--pause` before.
 - A row that stops short looks given up on if the program goes from it straight to the next page,
-  with no wait, and without putting its cursor in another row or past the last value. It then
-  changes nothing.
+  with no wait, and without first moving its cursor on from where the row's drawing ended. It then
+  changes nothing. A jump from a new lot number to a place before the last value isn't moving on.
 - Another table that lines up is counted as the marked one if its rows are drawn before its heading,
   or if its titles are just shorter, as PRICE is than PRICE/KG. Coming back from another table, rows
   that are drawn before the marked heading are passed over.

@@ -2,7 +2,9 @@
 // It's tui.Pane that carries them out.
 
 pub type Command =
-  | ends_line     // A line feed or the like.
+  | ends_line  // A line feed or the like.
+  | returns    // Goes to the start of the cursor's row.
+  | moves_cursor
   | erases_rest   // Erases from the cursor to the end of its row.
   | edits_row     // Erases, inserts or deletes within the cursor's row.
   | repeats       // Writes the last character again.
@@ -77,6 +79,8 @@ fn Scanner.finish(edit self, command: Command) -> Token {
 
 table control(byte: u8) -> Command {
   0x0a..=0x0c => :ends_line
+  0x0d        => :returns
+  0x08..=0x09 => :moves_cursor
   0x07        => :rings_bell
   else        => :other
 }
@@ -85,6 +89,7 @@ table control(byte: u8) -> Command {
 fn sequence(last: u8, arguments: Str) -> Command {
   is_default = arguments is "" | "0"
   match last {
+    'A'..='H' | '`' | 'd' | 'f' => :moves_cursor
     'K' => if is_default { :erases_rest } else { :edits_row }
     'X' | 'P' | '@' => :edits_row
     'b' => :repeats

@@ -8,7 +8,7 @@ import ./lines { Line, Span }
 // One stay of the cursor in a row that it changed. `before` and `after` are the row's text.
 // `drawn` runs from where the first change began to where the last one ended. `next_row` is where
 // the cursor jumped to, if that's how it left. `skipped_to` is where it moved to along the row, if
-// it went further right after the last change.
+// it went further right after the last change. `parked` is where it may have waited since then.
 pub data Visit {
   row: Int,
   before: Text,
@@ -17,9 +17,12 @@ pub data Visit {
   ends_line: Bool = false,
   next_row: Int? = none,
   skipped_to: Int? = none,
+  parked: Cursor? = none,
 }
 
-pub type Event = left(Visit) | went_back(Visit) | wiped(from_row: Int)
+// `parked` means that the cursor was put where it is, and is about to move with nothing drawn
+// there.
+pub type Event = left(Visit) | went_back(Visit) | parked | wiped(from_row: Int)
 
 // `replies` answer the program's questions about its terminal.
 pub data Effects { replies: Text = "", rings_bell: Bool = false }
@@ -36,6 +39,7 @@ pub type Screen {
   partial: List<u8> = [],
   sequence: List<u8> = [],
   has_set_origin: Bool = false,
+  has_just_moved: Bool = false,
   effects: Effects = Effects {},
 }
 
@@ -127,6 +131,7 @@ fn Screen.text_size(self, bytes: [u8]) -> Int {
 
 fn Screen.write(edit self, bytes: [u8], report: fn(Event, Screen), is_repeat: Bool) {
   from = @cursor
+  @has_just_moved = false
   @begin_visit()
 
   // If the text wraps, the row may scroll away, so it has to be read first.
@@ -144,6 +149,14 @@ fn Screen.write(edit self, bytes: [u8], report: fn(Event, Screen), is_repeat: Bo
 }
 
 fn Screen.obey(edit self, command: Command, bytes: [u8], report: fn(Event, Screen)) {
+  is_move = command is :returns | :moves_cursor
+  if is_move and @has_just_moved {
+    @park()
+    report(:parked, self)
+  }
+
+  if command is not :rings_bell | :other { @has_just_moved = is_move }
+
   match command {
     :repeats => @write(bytes, report, is_repeat: true)
     :erases_rest => @erase_rest(bytes)
@@ -165,11 +178,12 @@ fn Screen.obey(edit self, command: Command, bytes: [u8], report: fn(Event, Scree
       @apply(bytes)
     }
     :wipes => @wipe(bytes, 0, report)
-    :sets_origin | :rings_bell | :other => {
+    :returns | :moves_cursor | :sets_origin | :rings_bell | :other => {
       if command is :sets_origin { @has_set_origin = true }
       if command is :rings_bell { @effects.rings_bell = true }
       from = @cursor
       @apply(bytes)
+      if command is :returns { @park() }
       if @visit?.row != @cursor.row and @open_visit() is some(visit) {
         @leave(Visit { ..visit, next_row: @cursor.row }, report)
       } else if @cursor.column < from.column and @open_visit() is some(visit) {
@@ -202,7 +216,13 @@ fn Screen.begin_visit(edit self) {
 }
 
 fn Screen.drew_to(edit self, column: Int) {
-  if edit @visit is some(visit) { (visit.drawn.end, visit.skipped_to) = (column, none) }
+  if edit @visit is some(visit) {
+    (visit.drawn.end, visit.skipped_to, visit.parked) = (column, none, none)
+  }
+}
+
+fn Screen.park(edit self) {
+  if edit @visit is some(visit) { visit.parked = @cursor }
 }
 
 fn Screen.leave(edit self, take visit: Visit, report: fn(Event, Screen)) {

@@ -7,7 +7,8 @@ fn Screen.feed(edit self, output: [u8]) -> (List<Event>, Effects) {
 // The rows that are reported on a screen of 10 by 3. A ^ stands for Escape.
 fn reported(output: Str) -> Text {
   var shown = Screen(10, 3)
-  events = shown.feed(output.replace("^", "\u{1b}")).0.filter(event => event is not :went_back(_))
+  events = shown.feed(output.replace("^", "\u{1b}")).0
+    .filter(event => event is not :went_back(_) | :parked)
   events.map(event => if event is :left(visit) { visit.after } else { "(wiped)" }).join(",")
 }
 

@@ -6,14 +6,15 @@
 //
 // If the page turns before a pause, a draft still counts unless the program gave up on it. It
 // didn't if the drawing came to rest afterward: the cursor was parked, a line was written below the
-// list, or there was a brief silence.
+// list, or there was a brief silence. Nor did it if the cursor moved on from the row's last change
+// to any place but the one where the next page began.
 import ./boxes { is_edged, is_level }
 import ./layout { Layout, Marks }
 import ./ledger { Ledger, keeps_exclusions }
 import ./lines { Line, Span }
 import ./popups { Popups }
 import ./rows { Row }
-import ./screen { Effects, Event, Screen, Visit }
+import ./screen { Cursor, Effects, Event, Screen, Visit }
 
 // `pieces` are the parts of the row that have been drawn, and `visit` drew the last of them.
 // `only_erased` means that it wrote no word. `serial` numbers the rows in the order that they were
@@ -38,6 +39,9 @@ data Pass { visit: Visit, before: Text, is_pending: Bool }
 
 // A line in the screen's `row` that was only about a lot, whose own row was `subject`.
 data Message { row: Int, lot: Text, subject: Line }
+
+// Curses moves its cursor by writing what's there, if that's no longer than an escape sequence.
+const max_retraced = 4
 
 // A draft waits at most this many pauses' worth of time for a program that never pauses.
 const max_pauses = 10
@@ -166,6 +170,7 @@ fn Tally.handle(edit self, event: Event, shown: Screen, now: MonotonicTime) {
       @finish_visit(visit, shown, now, has_left: true)
     }
     :went_back(visit) => @finish_pass(visit, shown, now)
+    :parked => @notice_moving_on(shown)
     :wiped(from_row) => {
       @notice_parking(from_row)
       @drop_abandoned(from_row)
@@ -196,7 +201,8 @@ fn Tally.without_pointing(self, visit: Visit) -> Visit {
   drawing = @last_pass?.visit else return visit
   is_pointing = visit.after == drawing.after or @ends_in_margin(visit)
   if is_pointing {
-    Visit { ..visit, drawn: drawing.drawn, skipped_to: drawing.skipped_to }
+    parked = visit.parked else drawing.parked
+    Visit { ..visit, drawn: drawing.drawn, skipped_to: drawing.skipped_to, parked }
   } else {
     visit
   }
@@ -228,7 +234,8 @@ fn Tally.record_replaced_pass(edit self, visit: Visit, shown: Screen, now: Monot
   is_replaced = @read(Line(pass.before, line.width))?.lot != draft.row.lot
     and @read(line)?.lot != draft.row.lot
     and @layout.box_on(line) is none
-  was_drawn = not draft.only_erased and (draft.row.reading is :offer(_) or @is_complete(draft))
+  was_drawn = not draft.only_erased
+    and (draft.row.reading is :offer(_) or @is_complete(draft) or @has_moved_on(draft))
   if not (is_replaced and was_drawn) { return }
 
   @last_serial += 1
@@ -242,6 +249,23 @@ fn Tally.notice_parking(edit self, row: Int) {
   if @next_row is some(parked) and parked != row and parked != @last_place.map(place => place.0) {
     @rested_serial = @last_serial
   }
+}
+
+// The cursor may be waiting where it is, now that the last row has been drawn.
+fn Tally.notice_moving_on(edit self, shown: Screen) {
+  if shown.open_visit() is some(open) {
+    if edit @last_pass is some(pass) and pass.visit.after == open.after {
+      pass.visit.parked = shown.cursor
+    }
+  } else if @last_place is some(place) and edit @drafts.get(place) is some(draft) {
+    draft.visit.parked = shown.cursor
+  }
+}
+
+// Whether the row would have counted, had the program paused where it put its cursor.
+fn Tally.has_moved_on(self, draft: Draft) -> Bool {
+  is_parked = draft.visit.parked is some(cursor) and not @is_poised(draft.visit, cursor)
+  (is_parked or retraces(draft.visit, draft)) and @stalled != draft.place()
 }
 
 // Takes a line that isn't a lot's row. If it was begun further right, it may yet become one.
@@ -349,6 +373,10 @@ fn Tally.finish_visit(edit self, visit: Visit, shown: Screen, now: MonotonicTime
   earlier_pieces = @close_draft_under(visit, shown)
   var draft = @draft_of(visit, shown, now) else {
     if @is_footer(visit) { @rested_serial = @last_serial }
+
+    // The cursor may have come back up from a page number.
+    is_below = @last_place is some((row, _)) and row < visit.row
+    if is_below and not visit.after.is_empty() { @notice_moving_on(shown) }
     return
   }
 
@@ -396,7 +424,7 @@ fn Tally.close_draft_under(edit self, visit: Visit, shown: Screen) -> List<Span>
 
 // Whether the program was done with the row. Until it rests, erasing may only be making room.
 fn Tally.is_finished(self, draft: Draft) -> Bool {
-  if @has_rested(draft) { return true }
+  if @has_rested(draft) or @has_moved_on(draft) { return true }
   if draft.only_erased and draft.row.reading is :flagged(_) { return false }
 
   went_on_down = draft.visit.next_row is some(next) and next > draft.visit.row
@@ -472,9 +500,8 @@ fn splits_word(drawn: Span, line: Line) -> Bool {
 fn Tally.drop_abandoned(edit self, from_row: Int) {
   place = @last_place else return
   draft = @drafts.get(place) else return
-  if draft.visit.row >= from_row and not (@is_complete(draft) or @has_rested(draft)) {
-    @drafts.swap_remove(place)
-  }
+  was_drawn = @is_complete(draft) or @has_rested(draft) or @has_moved_on(draft)
+  if draft.visit.row >= from_row and not was_drawn { @drafts.swap_remove(place) }
 }
 
 fn Tally.is_outdated(self, draft: Draft) -> Bool {
@@ -543,14 +570,40 @@ fn Tally.is_stalled(self, draft: Draft, shown: Screen) -> Bool {
   cursor = shown.cursor
   if cursor.row != draft.visit.row or @is_complete(draft) { return false }
 
-  latest = @open?.visit else draft.visit
-  if @ends_in_margin(latest) { return false }
+  if @is_left_behind(draft, shown) and @stalled != draft.place() { return false }
 
+  latest = if @open is some(open) and not retraces(open.visit, draft) {
+    open.visit
+  } else {
+    draft.visit
+  }
+
+  not @ends_in_margin(latest) and @is_poised(latest, cursor)
+}
+
+// Takes a draft in the cursor's row, and says whether another line has taken its place.
+fn Tally.is_left_behind(self, draft: Draft, shown: Screen) -> Bool {
+  if shown.text(draft.visit.row) == draft.visit.after { return false }
+
+  visit = shown.open_visit() else return true
+  visit.before != draft.visit.after
+    or (@is_finished(draft) and draft.pieces.any(piece => piece.overlaps(visit.drawn)))
+}
+
+// Whether the visit only moved the cursor a little way along what had been drawn.
+fn retraces(visit: Visit, draft: Draft) -> Bool {
+  visit.before == visit.after
+    and 0 < visit.drawn.width() <= max_retraced
+    and draft.pieces.any(piece => piece.end > visit.drawn.end)
+}
+
+// Whether the cursor is where more of the visit's row would be drawn.
+fn Tally.is_poised(self, visit: Visit, cursor: Cursor) -> Bool {
   // After a lot number, it may also have jumped ahead to a field that it has yet to draw.
-  drawn = latest.drawn
+  drawn = visit.drawn
   is_at_next_field =
     drawn.start < @layout.marks.lot.end and drawn.end < cursor.column < @layout.marks.extent().end
-  cursor.column == drawn.end or is_at_next_field
+  cursor.row == visit.row and (cursor.column == drawn.end or is_at_next_field)
 }
 
 // Whether a change is being held back, because the program has stalled in its row.

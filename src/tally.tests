@@ -1262,8 +1262,9 @@ test "a page's last row is flagged for its blank price though the next page foll
 }
 
 // Where the cursor may go once a page's last row, which is the screen's fourth, has been drawn.
-const moves_on: [Str; 10] = [
+const moves_on: [Str; 11] = [
   "\r", "^[4H", "^[4;3H", "^[4;70H", "\rL-", "^[2H", "^[H", "^[9H", "^[5;6H2", "^[5;6H2^[4H",
+  "^[5;6H2^[4;4H00",
 ]
 
 test "a row that the cursor has moved on from is read just as if the page had turned slowly" {
@@ -1301,4 +1302,11 @@ test "a row that the cursor hasn't moved on from still changes nothing if the pa
   desk.draw(each("", "^7^[1;70H09:41^8", "^7^[9;70H09:41^8"))
   desk.draw(each("^[H^[2J", "^[2H^[J", "^[4H^[J"), 1s)
   expect desk.has_first_figures()
+}
+
+test "a lot isn't held back by the cursor's waiting where its row used to be" {
+  var desk = Desk(wide_pages[0])
+  desk.draw("^[3;6H5^[4;6H6^[5;6H2")
+  desk.draw(each("^[3HPage 3^[K", "^[H^[2J^[3HL-1008    Mar", "^[2J^[3;7H"), 1s)
+  expect desk.figures() == "5 3,550.00 19,267.50 5.4275 []"
 }
