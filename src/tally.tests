@@ -1310,3 +1310,21 @@ test "a lot isn't held back by the cursor's waiting where its row used to be" {
   desk.draw(each("^[3HPage 3^[K", "^[H^[2J^[3HL-1008    Mar", "^[2J^[3;7H"), 1s)
   expect desk.figures() == "5 3,550.00 19,267.50 5.4275 []"
 }
+
+// The first of `wide_pages`, once a fourth row has been drawn in its footer's place.
+fn with_fourth_row(row: Str) -> Desk {
+  var desk = Desk(wide_pages[0])
+  desk.show(wide_pages[0].replace("Page 1", row), each(false, true))
+  desk
+}
+
+test "a word beside a lot number or a figure flags its row" {
+  (row, lot) = each(
+    ("L-1001 B  Marisol       U15        100.00        9.00", "L-1001 B"),
+    ("L-1004    Marisol       U15        100.00    EUR 9.00", "L-1004"),
+    ("L-1004    Marisol       U15    -   100.00        9.00", "L-1004"),
+  )
+
+  desk = with_fourth_row(row)
+  expect desk.figures() == "3 2,400.00 12,290.00 5.1208 [{lot}]" and desk.lots_in(:changed) == ""
+}
