@@ -1,5 +1,5 @@
 import ./numbers { Thousands }
-import ./samples { layout_of, offers, offers_layout }
+import ./samples { layout_of, offers, offers_layout, wide_pages }
 
 fn Layout.describe(self, text: Str, width: Int = 80) -> Text {
   row = @read(Line(text, width), lot => lot == "L-77") else return "not a lot"
@@ -239,4 +239,36 @@ test "a value is read with all of its own words, and none of its neighbors'" {
   separators = Separators { thousands: each(Thousands.comma, :space) }
   marked = layout_of(list, [order[0], order[1], order[2], order[3]], separators)
   expect marked.describe(row) == "L-1: {grade} 850 at 4.25"
+}
+
+// The columns of `wide_pages` are 0 to 6, 10 to 20, 24 to 29, 33 to 41, and 49 to 53.
+test "a word in a gap is read by where it stands" {
+  marked = layout_of(wide_pages[0], [0, 3, 4, 2])
+  row = "L-1004    Marisol       U15        100.00        9.00"
+  (word, is_name) = each((each("B", "2", "EU"), true), (each("-", "−"), false))
+  width = word.char_count()
+  start = each(7, each(29..=33 - width), each(43..49 - width))
+
+  read = marked.describe("{row[..start]}{word}{row[start + width..]}")
+  if start > 41 {
+    expect read.starts_with("L-1004: price is ")
+  } else if start > 7 {
+    expect read == "L-1004: weight is unreadable"
+  } else if is_name and width == 1 {
+    expect read == "L-1004 {word}: lot number is unreadable"
+  } else {
+    expect read == "L-1004: U15 100 at 9"
+  }
+}
+
+test "pointers, units, names that run on and words beyond a rule aren't stray" {
+  (list, marked, row) = each(
+    (wide_pages[0], [0, 3, 4, 2], "L-1004 *  Marisol       U15    >   100.00    ->  9.00"),
+    (wide_pages[0], [0, 3, 4, 2], "L-1004 El Marisol       U15        100.00        9.00"),
+    ("L-1001  U15  100  lb       9", [0, 2, 4, 1], "L-1004  U15  100     lb    9"),
+    ("L-1001  U15  Marisol      100  9", [0, 3, 4, 1], "L-1004  U15  Marisol Co   100  9"),
+    ("L-1001|   |U15     |100|     |9", [0, 2, 3, 1], "L-1004|B  |U15  NEW|100|  EUR|9"),
+  )
+
+  expect layout_of(list, marked).describe(row) == "L-1004: U15 100 at 9"
 }

@@ -1328,3 +1328,44 @@ test "a word beside a lot number or a figure flags its row" {
   desk = with_fourth_row(row)
   expect desk.figures() == "3 2,400.00 12,290.00 5.1208 [{lot}]" and desk.lots_in(:changed) == ""
 }
+
+const split_row = "L-1001 B  Marisol       U15        100.00        9.00"
+
+test "a split lot never touches the lot that it's from, whatever becomes of its figures" {
+  var desk = with_fourth_row(split_row)
+  desk.show(
+    desk.text().replace("  100.00", each("  200.00", "********", "        ")),
+    each(false, true),
+  )
+  expect desk.figures() == "3 2,400.00 12,290.00 5.1208 [L-1001 B]" and desk.lots_in(:changed) == ""
+}
+
+test "a word after the number of a lot that has lost its figures doesn't make it another" {
+  var desk = Desk(wide_pages[0])
+  page = wide_pages[0].replace("L-1002  ", "L-1002 X").replace("400.00", "  SOLD")
+  for shown in [page, please_wait(page, box_edges[0]), page] {
+    desk.show(shown, is_whole: true)
+    expect desk.figures() == "2 2,000.00 8,650.00 4.3250 [L-1002]"
+  }
+}
+
+test "a box that hides a stray word doesn't make its row count" (popup: Popup, is_whole: Bool) {
+  rows = wide_pages[0].lines()
+  page = wide_pages[0].replace(rows[2], split_row).replace("    4.45", "EUR 4.45")
+  var desk = Desk(wide_pages[0])
+  box = box_rows(box_edges[popup.edges], min(popup.width, 79 - popup.column), " Wait")
+  for shown in [page, boxed(page, each(popup.column, 6, 7), box), page] {
+    desk.show(shown, is_whole)
+    expect desk.figures() == "2 1,650.00 8,952.50 5.4258 [L-1003 L-1001 B]"
+  }
+
+  desk.show(boxed(page, 44, box_rows(box_edges[popup.edges], 4, "")), is_whole)
+  expect desk.lots_in(:flagged) == "L-1003 L-1001 B" and desk.lots_in(:changed) == ""
+}
+
+test "a split lot that's first seen under a box is flagged by its whole name" {
+  var desk = Desk(wide_pages[0])
+  page = wide_pages[0].replace(wide_pages[0].lines()[2], split_row)
+  desk.show(please_wait(page, each(box_edges)), each(false, true))
+  expect desk.figures() == "3 2,400.00 12,290.00 5.1208 [L-1001 B]"
+}
