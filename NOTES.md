@@ -1,15 +1,14 @@
 # Notes
 
 ## Open questions
-- Is `L-1002 SOLD` below the list a message, or the lot's new row? It looks just like `L-1002
-  selected`, so here it's a message while the lot's own row is on the screen, and the lot counts.
-- Is `L-1001>` lot L-1001 with a pointer, or a longer number that's clipped? And is `L-1001 B`, with
-  the B outside the marked column, another lot? Here both are L-1001, and replace its values.
-- Should a word on a number's left, as in `EUR 9.00`, or a minus sign that stands well apart, flag
-  the lot? Here they're taken for another column's, and the number counts as it is.
+- Should `L-1001 B` be a lot of its own if it first comes with a value that's unreadable? Here it's
+  taken for L-1001 with a remark, and flags L-1001, since `L-1002 OUT` looks the same.
+- Should a word be stray if it was on the screen at the marking, and so got a column of its own, or
+  if it's before the first column or after the last? Here it isn't, as it may be a status such as
+  NEW. So such an `L-1001 B` still replaces L-1001, against rule 10.
+- Should a sign that stands apart, as in `€  9.00`, flag the lot? Here only a word or a minus does.
 - Should a line count if it has all four values in place, but its label isn't written like a marked
   lot, as a subtotal for `21/25` may? Here it does, since a new lot 77B has to.
-- Should rows whose lot numbers are clipped alike be flagged one by one? Here they're listed once.
 
 ## What must always hold
 1. A lot counts once, however often I scroll past it.
@@ -24,6 +23,7 @@
    and the list is as it was, every figure is as it was.
 9. A fully drawn row is counted or flagged, however soon the page turns. The totals and the flagged
    lots don't depend on how quickly I page past such rows.
+10. One lot's row never replaces another lot's values.
 
 ## Other rules
 - The program gets an xterm with UTF-8, no mouse and no application keypad. A key that addup doesn't
@@ -33,8 +33,16 @@
   cursor elsewhere, the mixed row counts until it's redrawn.
 - Counting starts with the screen on which the columns are marked. Marking again forgets all lots
   and exclusions. It's needed if the program moves its columns.
-- A lot number has a digit, so a line such as TOTAL isn't a lot. Marks beside it, as in `>L-1001`
-  or `L-1001*`, aren't part of it. But with `…`, `..` or a final `~` it's always clipped.
+- A lot number has a digit, so a line such as TOTAL isn't a lot. Marks beside it, as in `>L-1001`,
+  `L-1001>` or `L-1001*`, aren't part of it. But with `…`, `..` or a final `~` it's always clipped.
+  Rows that are clipped alike are listed once.
+- Text is stray if it lies wholly in a gap between the columns as they were inferred at the marking.
+  On a row with readable values, a stray word of letters or digits is part of the lot number if it's
+  one space after it, and two spaces or a rule before the next text. The row is flagged under that
+  whole name, and so is any later row of that name.
+- A stray word or minus sign flags the lot if it's the last text before a weight or a price, with no
+  rule between them, and is two spaces or a rule after any earlier text. A unit that most of the
+  marked rows had doesn't.
 - A rule parts two values. A pointer such as `>` or `*` that begins the line isn't part of a value.
   With `--thousands space`, figures that end a name just before a value pass for its thousands, and
   flag the lot if they're in the name's column.

@@ -180,9 +180,11 @@ pub fn Column.note_width(edit self, line: Line) {
   // This runs for every row, and most have no word that could be an overhang.
   near = Span { start: @used.start - 1, end: @used.end + 1 }
   may_overhang = line.words.any(word => word.span.touches(near) and not @used.contains(word.span))
-  if may_overhang and @cell(line)?.span is some(span) {
-    @used = Span { start: min(@used.start, span.start), end: max(@used.end, span.end) }
-  }
+  if may_overhang and @cell(line)?.span is some(span) { @widen(span) }
+}
+
+pub fn Column.widen(edit self, span: Span) {
+  @used = Span { start: min(@used.start, span.start), end: max(@used.end, span.end) }
 }
 
 pub fn Column.is_under(self, box: Span) -> Bool {
@@ -258,6 +260,14 @@ pub fn Column.read_amount(self, line: Line) -> Amount {
   has_room = cell.span.end == @span.end and cell.span.start > @span.start
   if number.places < @places and not has_room { fail Fault.clipped }
   number.amount
+}
+
+pub fn Column.is_readable(self, line: Line) -> Bool {
+  cell = @read(line) catch _ { return false }
+  if @kind is :words { return not cell.text.contains("---") }
+
+  _ = @read_amount(line) catch _ { return false }
+  true
 }
 
 // How programs show that a value didn't fit.

@@ -3,6 +3,7 @@ import unicode
 import ./boxes
 import ./cells { Column, has_clip_mark }
 import ./columns { Table }
+import ./gaps { Gaps }
 import ./headings { Heading }
 import ./lines { Line, Span, Word, is_alphanumeric }
 import ./numbers { Separators }
@@ -18,7 +19,8 @@ pub fn Marks.extent(self) -> Span { Span.around(@spans()) else panic("there are 
 // The column that was marked as this field doesn't hold such values.
 pub data WrongColumn { field: Field }
 
-// `first_row` is where on the screen the list began.
+// `first_row` is where on the screen the list began. `split_lots` are the numbers that have been
+// seen with a suffix, as L-1001 in L-1001 B.
 pub type Layout {
   pub readonly marks: Marks,
   pub readonly first_row: Int,
@@ -27,7 +29,9 @@ pub type Layout {
   weight: Column,
   price: Column,
   grade: Column,
+  gaps: Gaps,
   lot_shapes: Set<Text>,
+  split_lots: Set<Text> = Set(),
   has_label_lots: Bool,
   least_figures: Int,
   pub readonly rules: List<Span>,
@@ -48,6 +52,7 @@ pub fn Layout.learn(screen: [Line], found: Table, marks: Marks, separators: Sepa
     weight: learn_numbers(peers, found, marks.weight, separators),
     price: learn_numbers(peers, found, marks.price, separators),
     grade: Column.learn(grades, marks.grade, room(found, marks.grade), separators, :words),
+    gaps: Gaps.between(found.columns, peers),
     lot_shapes: Set.of(whole_lots.map(cell => shape(undecorated(cell).text))),
     has_label_lots: lots.any(is_label),
     least_figures: peers.map(line => line.figures()).min() else panic("there's a lot"),
@@ -82,14 +87,17 @@ fn mostly_numbers(column: Column, peers: [Line]) -> Bool {
   2 * readable >= peers.size
 }
 
-// Whether each of the offer's values is all there in its column, and is exactly what's written.
+// Whether each of the offer's values is all there in its column, and is exactly what's written,
+// with nothing stray before a number.
 pub spec fn Layout.shows(self, line: Line, offer: Offer) -> Bool {
   @weight.cell(line) is some(weight)
     and @weight.is_whole(weight, line)
     and @weight.spells(weight, offer.weight)
+    and @gaps.qualifier(weight.span, line) is none
     and @price.cell(line) is some(price)
     and @price.is_whole(price, line)
     and @price.spells(price, offer.price)
+    and @gaps.qualifier(price.span, line) is none
     and @grade.cell(line) is some(grade)
     and @grade.is_whole(grade, line)
     and grade.text == offer.grade
@@ -125,11 +133,20 @@ pub fn Layout.read(self, line: Line, was_seen: fn(Str) -> Bool) -> Row? {
     else @known_lot(line, was_seen)
     else @lot_pushed_aside(line)
     else @lot_of_pushed_figures(line))
-  lot = if line.cell(number.span) is some(cell) and is_cut(cell.text) { cell } else { number }
+  var lot = if line.cell(number.span) is some(cell) and is_cut(cell.text) { cell } else { number }
   var reading = Reading.offer(@read_offer(lot, line)) catch flag { Reading.flagged(flag) }
+  split = @split_lot(lot, line, was_seen)
+  if split is some(name) {
+    lot = name
+    reading = :flagged(Flag { field: :lot, fault: :unreadable })
+  }
+
   var is_covered = false
   for box in @hidden_parts(line, reading) {
     if @hides_lot(box, lot, line) { return none }
+    if (split is not none or @split_lots.has(lot.text)) and may_hide_suffix(box, lot) {
+      return none
+    }
 
     field = @value_under(box, line) else continue
     if reading is :offer(_) { reading = :flagged(Flag { field, fault: :clipped }) }
@@ -137,6 +154,29 @@ pub fn Layout.read(self, line: Line, was_seen: fn(Str) -> Bool) -> Row? {
   }
 
   Row { lot: lot.text, reading, text: line.text, is_covered }
+}
+
+// A split lot's whole name. On a row that has lost its values, the word may be a remark instead.
+fn Layout.split_lot(self, number: Word, line: Line, was_seen: fn(Str) -> Bool) -> Word? {
+  suffix = undecorated(try @gaps.suffix(number.span, line))
+  if not (number.span.leads_into(suffix.span) and suffix.text.chars.all(is_alphanumeric)) {
+    return none
+  }
+
+  name = Word { span: number.span.through(suffix.span), text: "{number.text} {suffix.text}" }
+  if @may_have_values(line) or was_seen(name.text) { name } else { none }
+}
+
+// Whether each value is readable, or is under a box.
+fn Layout.may_have_values(self, line: Line) -> Bool {
+  box = if @has_real_box(line) { @box_on(line) } else { none }
+  [@weight, @price, @grade].all(column => {
+    column.is_readable(line) or (box is some(span) and column.is_under(span))
+  })
+}
+
+fn may_hide_suffix(box: Span, lot: Word) -> Bool {
+  box.overlaps(Span { start: lot.span.end, end: lot.span.end + 2 })
 }
 
 // Whether the line may be a message such as "L-1002 selected": it begins in the lot column, and any
@@ -173,9 +213,20 @@ pub fn Layout.note_widths(edit self, row: Row, line: Line) {
     @price.note_width(line)
     @grade.note_width(line)
   } else if @box_on(line) is none {
-    if @weight.has_number(line) { @weight.note_width(line) }
-    if @price.has_number(line) { @price.note_width(line) }
+    note_flagged_number(edit @weight, @gaps, line)
+    note_flagged_number(edit @price, @gaps, line)
   }
+
+  if row.reading is :flagged(_) and row.lot.cut_last(' ') is (number, some(_)) {
+    @split_lots.add(number)
+  }
+}
+
+fn note_flagged_number(edit column: Column, between: Gaps, line: Line) {
+  if not column.has_number(line) { return }
+
+  number = (column.cell(line) else panic("it has a number")).span
+  column.widen((between.qualifier(number, line)?.span else number).through(number))
 }
 
 fn Layout.box_edges(self, line: Line) -> List<Span> {
@@ -235,8 +286,16 @@ fn Layout.value_under(self, box: Span, line: Line) -> Field? {
   if @weight.is_under(box) { return :weight }
   if @price.is_under(box) { return :price }
   if @grade.is_under(box) or is_joined(@grade, box, line) { return :grade }
-  if is_joined(@weight, box, line) { return :weight }
-  if is_joined(@price, box, line) { :price } else { none }
+  if is_joined(@weight, box, line) or @is_qualified_by(box, @weight, line) { return :weight }
+  if is_joined(@price, box, line) or @is_qualified_by(box, @price, line) { :price } else { none }
+}
+
+fn Layout.is_qualified_by(self, box: Span, column: Column, line: Line) -> Bool {
+  @qualifier(column, line) is some(word) and word.span.overlaps(box)
+}
+
+fn Layout.qualifier(self, column: Column, line: Line) -> Word? {
+  @gaps.qualifier((try column.cell(line)).span, line)
 }
 
 // A corner such as + reads as part of a value that it's beside.
@@ -252,6 +311,8 @@ fn Layout.read_offer(self, lot: Word, line: Line) -> Offer {
   weight = @weight.read_amount(line) catch fault { fail Flag { field: :weight, fault } }
   price = @price.read_amount(line) catch fault { fail Flag { field: :price, fault } }
   grade = @grade.read(line) catch fault { fail Flag { field: :grade, fault } }
+  if @qualifier(@weight, line) is not none { fail Flag { field: :weight, fault: :unreadable } }
+  if @qualifier(@price, line) is not none { fail Flag { field: :price, fault: :unreadable } }
 
   // Dashes are the top of a box that has no corners, or else say that there's no grade.
   if grade.text.contains("---") { fail Flag { field: :grade, fault: :unreadable } }

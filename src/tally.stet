@@ -117,6 +117,8 @@ pub fn Tally.read(self, line: Line) -> Row? {
 // Reads a line that has taken the place of `before`, in the screen's row `at`.
 fn Tally.take_in(edit self, line: Line, at: Int, before: Str, shown: Screen) -> Row? {
   row = try @read(line)
+  if row.is_covered and @is_disguised(row) { return none }
+
   if row.reading is :flagged(_)
       and @layout.may_be_message(line)
       and not @is_offer(Line(before, line.width))
@@ -128,6 +130,14 @@ fn Tally.take_in(edit self, line: Line, at: Int, before: Str, shown: Screen) -> 
 
   @layout.note_widths(row, line)
   row
+}
+
+// A box may hide what tells a remark such as L-1002 X from a split lot.
+fn Tally.is_disguised(self, row: Row) -> Bool {
+  (number, _) = row.lot.cut_last(' ')
+  not @ledger.lots.has(row.lot)
+    and @ledger.lots.get(number) is some(lot)
+    and lot.row.text.contains(row.lot)
 }
 
 fn Tally.is_offer(self, line: Line) -> Bool { @read(line)?.reading is some(:offer(_)) }
