@@ -1369,3 +1369,18 @@ test "a split lot that's first seen under a box is flagged by its whole name" {
   desk.show(please_wait(page, each(box_edges)), each(false, true))
   expect desk.figures() == "3 2,400.00 12,290.00 5.1208 [L-1001 B]"
 }
+
+const subtotal_row = "21/25     subtotal      21/25    2,000.00        4.33"
+
+test "a grade's subtotal isn't a lot" { expect with_fourth_row(subtotal_row).has_first_figures() }
+
+test "a lot of a new kind counts, and so does one whose supplier's name runs on" {
+  desk = with_fourth_row(
+    each(
+      "77B       Marisol       U15        100.00        9.00",
+      "L-1004    Santa Rosa Co U15        100.00        9.00",
+    )
+  )
+
+  expect desk.figures() == "4 2,500.00 13,190.00 5.2760 []" and desk.lots_in(:changed) == ""
+}
