@@ -127,6 +127,13 @@ pub fn Layout.read(self, line: Line, was_seen: fn(Str) -> Bool) -> Row? {
     row.reading is :flagged(_)
   }
 
+  // A line that has its own grade in place of a lot number isn't a lot's row.
+  claim if line.cell(@marks.lot) is some(label)
+      and label.has_digit()
+      and @grade.cell(line)?.text == label.text {
+    result is none
+  }
+
   claim if result is some(row) { row.text == line.text }
 
   number = try (@lot_in_place(line)

@@ -1384,3 +1384,22 @@ test "a lot of a new kind counts, and so does one whose supplier's name runs on"
 
   expect desk.figures() == "4 2,500.00 13,190.00 5.2760 []" and desk.lots_in(:changed) == ""
 }
+
+test "a subtotal changes nothing, whatever its grade and figures, and under a box too" {
+  (grade, label) =
+    each(("21/25", "21/25"), ("21/25", ">21/25"), ("U15  ", "U15"), ("U15  ", "U15:"))
+  figures = each("2,000.00        4.33", "2,000.00", "********        4.33")
+  page = wide_pages[0].replace("Page 1", "{label.pad_end(10)}subtotal      {grade}    {figures}")
+  covered = boxed(page, each(22, 27, 45), box_rows(each(box_edges), 15, " Wait"), top: 2)
+  is_whole = each(false, true)
+  var desk = Desk(wide_pages[0])
+  for shown in [covered, page, covered] {
+    desk.show(shown, is_whole)
+    expect desk.has_first_figures()
+  }
+}
+
+test "a lot number and a grade that are both starred out aren't a subtotal" {
+  desk = with_fourth_row(subtotal_row.replace("21/25", "*****"))
+  expect desk.lots_in(:flagged) == "*****"
+}
