@@ -7,8 +7,6 @@
   if it's before the first column or after the last? Here it isn't, as it may be a status such as
   NEW. So such an `L-1001 B` still replaces L-1001, against rule 10.
 - Should a sign that stands apart, as in `€  9.00`, flag the lot? Here only a word or a minus does.
-- Should a line count if it has all four values in place, but its label isn't written like a marked
-  lot, as a subtotal for `21/25` may? Here it does, since a new lot 77B has to.
 
 ## What must always hold
 1. A lot counts once, however often I scroll past it.
@@ -36,6 +34,8 @@
 - A lot number has a digit, so a line such as TOTAL isn't a lot. Marks beside it, as in `>L-1001`,
   `L-1001>` or `L-1001*`, aren't part of it. But with `…`, `..` or a final `~` it's always clipped.
   Rows that are clipped alike are listed once.
+- A line whose lot cell is the same as its own grade cell is a subtotal, and changes nothing. Under
+  a box, so is a new lot number that's the grade of a lot that has counted.
 - Text is stray if it lies wholly in a gap between the columns as they were inferred at the marking.
   On a row with readable values, a stray word of letters or digits is part of the lot number if it's
   one space after it, and two spaces or a rule before the next text. The row is flagged under that

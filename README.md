@@ -97,6 +97,9 @@ addup knows only what's on the screen. NOTES.md has the rules that it goes by.
   was seen before or is written like a marked one: letter for letter and digit for digit. So if lots
   are like 482, a footer that begins `120 offers` is flagged as lot 120, though a menu's `120.`,
   `120)` or `120:` isn't. And a new lot 77B that says only SOLD is passed over.
+- A subtotal is passed over if its label has no digit, or is just its own grade. With any other
+  label, and all four values in place, it looks like a new lot: `T21/25` counts, and `2 lots` is
+  flagged. Exclude such a line. A real lot whose number is the same as its grade is passed over.
 - A pop-up box is known by its edges, which are line characters or `+`, `-` and `|`. What a box with
   no edge leaves of a row is read as a row, so it can add or change a lot. Exclude such a lot, or
   mark the columns again.

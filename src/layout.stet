@@ -140,6 +140,8 @@ pub fn Layout.read(self, line: Line, was_seen: fn(Str) -> Bool) -> Row? {
     else @known_lot(line, was_seen)
     else @lot_pushed_aside(line)
     else @lot_of_pushed_figures(line))
+  if @is_subtotal(line) { return none }
+
   var lot = if line.cell(number.span) is some(cell) and is_cut(cell.text) { cell } else { number }
   var reading = Reading.offer(@read_offer(lot, line)) catch flag { Reading.flagged(flag) }
   split = @split_lot(lot, line, was_seen)
@@ -161,6 +163,12 @@ pub fn Layout.read(self, line: Line, was_seen: fn(Str) -> Bool) -> Row? {
   }
 
   Row { lot: lot.text, reading, text: line.text, is_covered }
+}
+
+fn Layout.is_subtotal(self, line: Line) -> Bool {
+  label = line.cell(@marks.lot) else return false
+  grade = @grade.cell(line) else return false
+  label.has_digit() and (label.text == grade.text or undecorated(label).text == grade.text)
 }
 
 // A split lot's whole name. On a row that has lost its values, the word may be a remark instead.

@@ -105,6 +105,9 @@ pub fn Ledger.grades(self) -> List<Text> {
   grades
 }
 
+// Whether a lot of that grade has ever counted.
+pub fn Ledger.has_had_grade(self, grade: Str) -> Bool { @sums.has(:grade(grade)) }
+
 pub fn Ledger.record(edit self, row: Row) {
   claim @lots.get(row.lot) is some(lot) and lot.row == row
   claim every other: Text {

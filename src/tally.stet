@@ -117,8 +117,6 @@ pub fn Tally.read(self, line: Line) -> Row? {
 // Reads a line that has taken the place of `before`, in the screen's row `at`.
 fn Tally.take_in(edit self, line: Line, at: Int, before: Str, shown: Screen) -> Row? {
   row = try @read(line)
-  if row.is_covered and @is_disguised(row) { return none }
-
   if row.reading is :flagged(_)
       and @layout.may_be_message(line)
       and not @is_offer(Line(before, line.width))
@@ -130,14 +128,6 @@ fn Tally.take_in(edit self, line: Line, at: Int, before: Str, shown: Screen) -> 
 
   @layout.note_widths(row, line)
   row
-}
-
-// A box may hide what tells a remark such as L-1002 X from a split lot.
-fn Tally.is_disguised(self, row: Row) -> Bool {
-  (number, _) = row.lot.cut_last(' ')
-  not @ledger.lots.has(row.lot)
-    and @ledger.lots.get(number) is some(lot)
-    and lot.row.text.contains(row.lot)
 }
 
 fn Tally.is_offer(self, line: Line) -> Bool { @read(line)?.reading is some(:offer(_)) }
@@ -526,13 +516,18 @@ fn Tally.record(edit self, draft: Draft) {
 
 // All that a row under a box can tell is that there's such a lot.
 fn Tally.enter(edit self, row: Row) {
-  claim if row.is_covered and (old @ledger).lots.has(row.lot) {
-    identical(@ledger, old @ledger)
-  } else {
-    @ledger.lots.get(row.lot)?.row == row
-  }
+  claim if row.is_covered and (old @ledger).lots.has(row.lot) { identical(@ledger, old @ledger) }
+  claim if not row.is_covered { @ledger.lots.get(row.lot)?.row == row }
 
-  if not (row.is_covered and @ledger.lots.has(row.lot)) { @ledger.record(row) }
+  if row.is_covered and (@ledger.lots.has(row.lot) or @is_disguised(row)) { return }
+  @ledger.record(row)
+}
+
+// A box may hide what tells a subtotal, or a remark such as L-1002 X, from a new lot.
+fn Tally.is_disguised(self, row: Row) -> Bool {
+  (number, _) = row.lot.cut_last(' ')
+  @ledger.has_had_grade(row.lot)
+    or (@ledger.lots.get(number) is some(lot) and lot.row.text.contains(row.lot))
 }
 
 fn Tally.reaches_end(self, visit: Visit) -> Bool {
