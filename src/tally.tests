@@ -1403,3 +1403,27 @@ test "a lot number and a grade that are both starred out aren't a subtotal" {
   desk = with_fourth_row(subtotal_row.replace("21/25", "*****"))
   expect desk.lots_in(:flagged) == "*****"
 }
+
+const barred_page = """
+  | LOT      | SUPPLIER      | GRADE  |     WEIGHT |   PRICE |
+  | L-1001   | Bahia Azul    | 21/25  |   1,250.00 |    4.25 |
+  | L-1002   | Marisol       | U15    |     400.00 |    9.10 |
+  | L-1003   | Gulf Pride    | 21/25  |     750.00 |    4.45 |
+  |          |               |        |            |         |
+  |          |               |        |            |         |
+  |          |               |        |            |         |
+  |          |               |        |            |         |
+  """
+
+const barred_rows: [Str; 3] = [
+  "| L-1004   | Marisol       | U15    |     100.00 |    9.00 |",
+  "| L-1005   | Delta Farms   | 26/30  |     100.00 |    4.00 |",
+  "| L-1006   | Marisol       | 21/25  |     100.00 |    4.25 |",
+]
+
+test "a line of dashes doesn't flag the rows below it" {
+  var desk = Desk(barred_page)
+  desk.draw("^[5;37H+------------+", 1s)
+  desk.draw(overlay(2, barred_rows.map(row => Text(row[2..58])), top: 5), 1s)
+  expect desk.figures() == six_lots and desk.lots_in(:changed) == ""
+}
