@@ -1427,3 +1427,43 @@ test "a line of dashes doesn't flag the rows below it" {
   desk.draw(overlay(2, barred_rows.map(row => Text(row[2..58])), top: 5), 1s)
   expect desk.figures() == six_lots and desk.lots_in(:changed) == ""
 }
+
+test "one line between any two rules is no box, however the rows below it come and go" {
+  var desk = Desk(barred_page)
+  rules = desk.shown.lines()[1].rules.map(rule => rule.start)
+  from = each(0..5)
+  (end, stroke) = each(("+", "-"), ("-", "-"), ("─", "─"))
+  dashes = "{end}{stroke.repeat(rules[each(from + 1..6)] - rules[from] - 1)}{end}"
+  wait = each(0s, 1s)
+  desk.draw(overlay(rules[from], [dashes], top: 4), wait)
+
+  start = each(0, 2, 3)
+  if start == 3 { desk.draw(overlay(2, ["L", "L", "L"], top: 5)) }
+  desk.draw("{overlay(start, barred_rows.map(row => Text(row[start..])), top: 5)}^[10H", wait)
+  desk.draw(each("", "^[H^[2J"), 1s)
+  expect desk.figures() == six_lots and desk.lots_in(:changed) == ""
+}
+
+test "one line of dashes flags a lot whose weight it replaces" {
+  var desk = Desk(barred_page)
+  desk.draw("^[3;37H+------------+^[10H", 1s)
+  expect desk.figures() == "2 2,000.00 8,650.00 4.3250 [L-1002]"
+}
+
+test "a second line before the pause makes a box, though the row between was drawn whole" {
+  var desk = Desk(barred_page)
+  row = barred_page.lines()[2].replace("400.00", "999.00")
+  desk.draw("^[2;37H+------------+^[3H{row}\r\n", each(0s, 100ms))
+  desk.draw("^[4;37H+------------+^[10H", 1s)
+  expect desk.has_first_figures()
+}
+
+test "a line of dashes is no box if the last page's line is gone by the pause" {
+  var desk = Desk(barred_page)
+  (column, dashes) = each((36, "+------------+"), (0, "+----------+"))
+  desk.draw(overlay(column, [dashes], top: 7), 1s)
+  desk.draw(overlay(column, [dashes], top: 4))
+  desk.draw(overlay(0, barred_rows.map(row => Text(row)), top: 5), each(0s, 1s))
+  desk.draw(each("", "^[H^[2J"), 1s)
+  expect desk.figures() == six_lots and desk.lots_in(:changed) == ""
+}
