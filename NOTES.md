@@ -61,6 +61,8 @@
   isn't fully drawn if a box reaches into a value's column: a lot that was seen stays as it was, and
   a new one is flagged until its row is drawn. For both, a column is as it was marked, and as wide
   as any value that it has had since. A frame around a whole offer hides nothing.
+- Dashes from one of the table's rules to another are no box if, when the drawing pauses, no second
+  such line is in line with them.
 - Level strokes with no corner or sides, and the table's rules when they're pushed along, flag the
   lot whose values they reach into.
 - A grade with `---` in it is unreadable.

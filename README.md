@@ -105,8 +105,10 @@ addup knows only what's on the screen. NOTES.md has the rules that it goes by.
   mark the columns again.
 - So can a box whose two sides both fall on the table's own rules, if it goes around all four marked
   columns, or if it's made of dashes and is drawn together with the rows. The table's own frame and
-  lines look the same. And a line of dashes that's drawn by itself, from one rule to another, passes
-  for the top of a box: rows that are then drawn below it are flagged or passed over.
+  lines look the same.
+- Two lines of dashes, each drawn by itself between the same two rules, pass for a box. While both
+  are there, a row that's drawn between them doesn't count: a lot that you've seen stays as it was,
+  and a new one is flagged, or passed over if the dashes take in the lot column.
 - A message that begins with a lot number flags that lot if the lot's row isn't on the screen, unless
   it was when that line first named the lot. It also does if it has one of the row's cells in its
   place. The flag lasts until the row is drawn again.

@@ -151,7 +151,10 @@ fn between_strokes(text: Str, within: Span) -> Span? {
 }
 
 fn Lid.is_on(self, shown: Screen) -> Bool {
-  @row < shown.pane.rows and lid_in(shown.text(@row), @span) == @span
+  if @row >= shown.pane.rows { return false }
+
+  text = shown.text(@row)
+  lid_in(text, @span) == @span and @has_corners == (between_corners(text, @span) == @span)
 }
 
 fn ends(span: Span) -> [Span; 2] {
@@ -171,7 +174,7 @@ pub fn Popups.line(self, text: Str, row: Int, shown: Screen) -> Line {
     is_in_box = if @lids.any(other => other.row == row and other.span == lid.span) {
       lid.row == row and @is_part_of_box(lid, shown)
     } else {
-      @encloses(lid.span, line, row, shown)
+      @encloses(lid, line, row, shown)
     }
 
     if is_in_box { line.sides.extend(ends(lid.span)) }
@@ -184,7 +187,7 @@ pub fn Popups.line(self, text: Str, row: Int, shown: Screen) -> Line {
 fn Popups.is_part_of_box(self, lid: Lid, shown: Screen) -> Bool {
   if lid.span.contains(@extent) or not lid.is_on(shown) { return false }
   if lid.has_corners { return true }
-  if @has_both_on_rules(lid.span) { return @lids.count(other => other.span == lid.span) > 1 }
+  if @has_both_on_rules(lid.span) { return @in_line_with(lid).size > 1 }
 
   [lid.row - 1, lid.row + 1].any(row => {
     if row < 0 or row >= shown.pane.rows { return false }
@@ -198,7 +201,7 @@ fn Popups.is_part_of_box(self, lid: Lid, shown: Screen) -> Bool {
 
 // Whether what's yet to be drawn may show that the screen's `row` is in a box.
 pub fn Popups.may_cover(self, row: Int, shown: Screen) -> Bool {
-  @lids.any(lid => lid.row == row and lid.is_on(shown))
+  @lids.any(lid => lid.row == row and lid.is_on(shown)) or @is_below_dashes(row, shown)
 }
 
 // Whether a box lies over part of the screen's `row`.
@@ -207,7 +210,8 @@ pub fn Popups.is_over(self, line: Line, row: Int, shown: Screen) -> Bool {
     or @lids.any(lid => lid.row == row and not lid.span.contains(@extent) and lid.is_on(shown))
 }
 
-fn Popups.encloses(self, span: Span, line: Line, row: Int, shown: Screen) -> Bool {
+fn Popups.encloses(self, lid: Lid, line: Line, row: Int, shown: Screen) -> Bool {
+  span = lid.span
   if not has_both_ends(span, line.rules) { return false }
 
   // What goes around all of the marked columns is the table's frame, unless it hides their rules.
@@ -218,7 +222,22 @@ fn Popups.encloses(self, span: Span, line: Line, row: Int, shown: Screen) -> Boo
 
   // A box is closing once either lid has gone. Only they tell its rows from the table's own, if
   // both of its sides are on rules.
-  lids = @lids.filter(lid => lid.span == span)
-  lids.all(lid => lid.is_on(shown))
-    and (not @has_both_on_rules(span) or lids.count(lid => lid.row < row) % 2 == 1)
+  lids = @in_line_with(lid)
+  if not lids.all(other => other.is_on(shown)) { return false }
+  if not @has_both_on_rules(span) { return true }
+
+  lids.count(other => other.row < row) % 2 == 1
+    and (lid.has_corners or lids.any(other => other.row > row))
+}
+
+// That includes the lid itself.
+fn Popups.in_line_with(self, lid: Lid) -> List<Lid> {
+  @lids.filter(other => other.span == lid.span and other.has_corners == lid.has_corners)
+}
+
+// Whether a higher row has dashes from one of the table's rules to another.
+pub fn Popups.is_below_dashes(self, row: Int, shown: Screen) -> Bool {
+  @lids.any(lid => {
+    lid.row < row and not lid.has_corners and @has_both_on_rules(lid.span) and lid.is_on(shown)
+  })
 }

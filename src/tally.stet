@@ -54,7 +54,8 @@ const lulls_per_pause = 10
 // the drawing last came to rest, and `stalled` is the row that it had stalled in at the last lull.
 // `last_row` is the last lot's row that was drawn, and `next_row` is that of the last visit.
 // `has_two_tables` means that the screen had both the marked heading and another, when last
-// searched.
+// searched. `between_dashes` has, by row, the visits that were taken for the inside of a dashed
+// box.
 pub type Tally {
   layout: Layout,
   pub readonly boxes: Popups,
@@ -75,6 +76,7 @@ pub type Tally {
   rested_serial: Int = 0,
   stalled: Place? = none,
   last_message: Message? = none,
+  between_dashes: Map<Int, Visit> = Map(),
 }
   // Nothing that the program draws forgets a lot, excludes one or brings one back.
   claim every method except [toggle_excluded] { keeps_exclusions((old self).ledger, @ledger) }
@@ -166,6 +168,7 @@ fn Tally.handle(edit self, event: Event, shown: Screen, now: MonotonicTime) {
     :left(whole) => {
       visit = @without_pointing(whole)
       @notice_box(visit, shown)
+      @notice_moved_dashes(visit, shown, now)
       @notice_heading(visit.after, visit.row, shown)
       @finish_visit(visit, shown, now, has_left: true)
     }
@@ -186,6 +189,7 @@ pub fn Tally.observe(edit self, shown: Screen, now: MonotonicTime) {
   if visit != @open?.visit {
     if visit is some(open) {
       @notice_box(open, shown)
+      @notice_moved_dashes(open, shown, now)
       if @has_two_tables { @notice_heading(open.after, open.row, shown) }
     }
 
@@ -325,6 +329,28 @@ fn Tally.notice_box(edit self, visit: Visit, shown: Screen) {
       none => @drafts.swap_remove((row, text))
     }
   }
+}
+
+// A new page's line of dashes and the last page's look like a box, until the drawing gets down to
+// the old one.
+fn Tally.notice_moved_dashes(edit self, visit: Visit, shown: Screen, now: MonotonicTime) {
+  if not @boxes.is_below_dashes(visit.row, shown) { return @between_dashes.clear() }
+
+  for earlier in @between_dashes.values() {
+    if earlier.row >= visit.row or @is_in_box(earlier, shown) { continue }
+
+    @between_dashes.swap_remove(earlier.row)
+    if shown.text(earlier.row) == earlier.after and @draft_of(earlier, shown, now) is some(draft) {
+      @last_serial += 1
+      @drafts[draft.place()] = Draft { ..draft, serial: @last_serial }
+    }
+  }
+
+  if @is_in_box(visit, shown) { @between_dashes[visit.row] = visit }
+}
+
+fn Tally.is_in_box(self, visit: Visit, shown: Screen) -> Bool {
+  not @boxes.line(visit.after, visit.row, shown).sides.is_empty()
 }
 
 fn Tally.draft_of(edit self, visit: Visit, shown: Screen, now: MonotonicTime) -> Draft? {
