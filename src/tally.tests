@@ -1467,3 +1467,26 @@ test "a line of dashes is no box if the last page's line is gone by the pause" {
   desk.draw(each("", "^[H^[2J"), 1s)
   expect desk.figures() == six_lots and desk.lots_in(:changed) == ""
 }
+
+// The box hides only the blank that's before the last two weights.
+test "a row counts once its box has closed, though that only took erasing" {
+  var desk = Desk(wide_pages[0])
+  (page, figures) = each(
+    (
+      Text(wide_pages[1].replace("U15        100.00", "U15      1,100.00")),
+      "6 3,700.00 23,015.00 6.2203 []",
+    ),
+    (wide_pages[0].replace("9.10", "8.75"), "3 2,400.00 12,150.00 5.0625 []"),
+  )
+
+  desk.show(boxed(page, 31, box_rows(each(box_edges), 4, "ok")), each(false, true))
+  desk.show(page, is_whole: false)
+  expect desk.figures() == figures
+}
+
+test "a box's bottom doesn't make a lot of the footer that it's beside" {
+  var desk = Desk(wide_pages[0])
+  box = box_rows(each(box_edges), each(17, 26, 29), " Wait")
+  desk.show(boxed(wide_pages[0], 24, box, top: 2), each(false, true))
+  expect desk.has_first_figures()
+}
