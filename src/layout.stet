@@ -162,6 +162,8 @@ pub fn Layout.read(self, line: Line, was_seen: fn(Str) -> Bool) -> Row? {
     is_covered = @has_real_box(line)
   }
 
+  // A box's own edge may line up as values do, beside a footer such as "Page 1".
+  if is_covered and split is none and not @has_usual_words(lot) { return none }
   Row { lot: lot.text, reading, text: line.text, is_covered }
 }
 
@@ -295,6 +297,10 @@ fn Layout.has_pushed_rules(self, lot: Word, line: Line) -> Bool {
     and line.sides.is_empty()
     and line.rules.size == @rules.size > 0
     and @lot_shapes.has(shape(lot.text))
+}
+
+pub fn Layout.has_column_under(self, box: Span) -> Bool {
+  @weight.is_under(box) or @price.is_under(box) or @grade.is_under(box)
 }
 
 fn Layout.value_under(self, box: Span, line: Line) -> Field? {

@@ -310,9 +310,11 @@ fn Tally.is_our_heading(self, text: Str, at: Int, shown: Screen) -> Bool? {
 // A row may not be known to be in a box until more of the box is drawn, or all of it is erased.
 fn Tally.notice_box(edit self, visit: Visit, shown: Screen) {
   if @boxes.is_erased_by(visit, shown) {
-    @drafts.retain(
-      (_, draft) => not (draft.only_erased and @boxes.is_erased_by(draft.visit, shown))
-    )
+    for draft in @drafts.values() {
+      if draft.only_erased and @leaves_hole(draft.visit, draft.row, shown) {
+        @drafts.swap_remove(draft.place())
+      }
+    }
   }
 
   if not @boxes.notice(visit, shown) { return }
@@ -355,19 +357,28 @@ fn Tally.is_in_box(self, visit: Visit, shown: Screen) -> Bool {
 
 fn Tally.draft_of(edit self, visit: Visit, shown: Screen, now: MonotonicTime) -> Draft? {
   if @is_other_table { return none }
-  width = shown.pane.columns
   line = @boxes.line(visit.after, visit.row, shown)
   row = try @take_in(line, visit.row, visit.before, shown)
   only_erased =
     visit.drawn.width() >= 0 and not line.words.any(word => word.span.overlaps(visit.drawn))
 
-  // Erasing a box leaves a hole in the row, until the program draws what was under it.
-  has_hole = only_erased
-    and @layout.box_on(line) is none
-    and @layout.box_on(Line(visit.before, width)) is not none
-    and @makes_up(row, Line(visit.before, width))
-  if has_hole or (only_erased and @boxes.is_erased_by(visit, shown)) { return none }
+  if only_erased and @leaves_hole(visit, row, shown) { return none }
   Draft { row, pieces: [visit.drawn], visit, only_erased, time: now }
+}
+
+// Erasing a box leaves a hole in the row, until the program draws what was under it. But the row
+// may really be blank there, if the rest of the box's place isn't.
+fn Tally.leaves_hole(self, visit: Visit, row: Row, shown: Screen) -> Bool {
+  (before, after) = (Line(visit.before, shown.pane.columns), Line(visit.after, shown.pane.columns))
+  if @boxes.drawn_over(visit) is some(box) and @read(before)?.lot == row.lot {
+    hid_nothing = row.reading is :offer(_) and not @layout.has_column_under(box)
+    return @boxes.is_erased_by(visit, shown) and not hid_nothing
+  }
+
+  @boxes.is_erased_by(visit, shown)
+    or (@layout.box_on(after) is none
+      and @layout.box_on(before) is not none
+      and @makes_up(row, before))
 }
 
 // Whether erasing part of `before` has left what reads as another lot, or as other values.

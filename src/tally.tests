@@ -1468,7 +1468,7 @@ test "a line of dashes is no box if the last page's line is gone by the pause" {
   expect desk.figures() == six_lots and desk.lots_in(:changed) == ""
 }
 
-// The box hides only the blank that's before the last two weights.
+// The box hides only the blank that's before the last two weights, or after them all.
 test "a row counts once its box has closed, though that only took erasing" {
   var desk = Desk(wide_pages[0])
   (page, figures) = each(
@@ -1479,7 +1479,7 @@ test "a row counts once its box has closed, though that only took erasing" {
     (wide_pages[0].replace("9.10", "8.75"), "3 2,400.00 12,150.00 5.0625 []"),
   )
 
-  desk.show(boxed(page, 31, box_rows(each(box_edges), 4, "ok")), each(false, true))
+  desk.show(boxed(page, each(31, 41), box_rows(each(box_edges), 4, "ok")), each(false, true))
   desk.show(page, is_whole: false)
   expect desk.figures() == figures
 }
