@@ -1,0 +1,23 @@
+#!/usr/bin/env python3
+"""Has real curses turn the page from a box, draw two pages at once, and rule off a column."""
+import shlex
+import sys
+from pathlib import Path
+
+sys.dont_write_bytecode = True
+from window import Window
+
+program = shlex.join([sys.executable, str(Path(__file__).resolve().parent / "scene_list.py")])
+
+for scene, totals, flagged in [
+    ("please_wait", "6 2,700.00 5.1907 cost 14,015.00", 0),
+    ("short_page", "7 2,900.00 5.1431 cost 14,915.00", 0),
+    ("blank_price", "8 3,000.00 5.2633 cost 15,790.00", 1),
+    ("dashes", "6 2,700.00 5.1907 cost 14,015.00", 0),
+]:
+    with Window(f"{program} {scene}") as window:
+        window.expect("4.45")
+        window.press("C-t Enter Right Right Right Enter Right Enter Left Left Enter Enter")
+        window.expect("exit 0")
+        window.expect(f"All {totals}")
+        window.expect(f"Changed 0 Flagged {flagged}")
