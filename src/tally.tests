@@ -1490,3 +1490,20 @@ test "a box's bottom doesn't make a lot of the footer that it's beside" {
   desk.show(boxed(wide_pages[0], 24, box, top: 2), each(false, true))
   expect desk.has_first_figures()
 }
+
+test "an erased value isn't taken for the place of a box that opens beside it" {
+  var desk = Desk(wide_pages[0])
+  desk.draw("^[3;{each(25, 42)}H^[K^[6H", 100ms)
+  desk.draw("{overlay(each(42, 54), box_rows(each(box_edges), 3, ""))}^[6H", 100ms)
+  desk.show(wide_pages[1], each(false, true))
+  expect desk.figures() == "5 2,300.00 10,375.00 4.5109 [L-1002]"
+}
+
+test "a new price isn't lost if a box's place is blanked just after it" {
+  var desk = Desk(wide_pages[0])
+  desk.draw("^[3;50H8.75^[6H", 100ms)
+  box = box_rows(each(box_edges), 15, " Please wait")
+  desk.draw("{overlay(27, box.map(_ => " ".repeat(15)))}{overlay(27, box)}^[6H", 1s)
+  desk.show(wide_pages[1], each(false, true))
+  expect desk.figures() == "6 2,700.00 13,875.00 5.1389 []"
+}
