@@ -55,13 +55,15 @@ fn clearing(row: Int, span: Span, shown: Screen) -> List<Int> {
   List.filled_by(end - top, at => top + at)
 }
 
-// Whether the visit drew part of a box, all of whose place had been blank.
-pub fn Popups.fills_clearing(self, visit: Visit, shown: Screen) -> Bool {
+// Whether the visit erased nothing but the place of a box, all of which was blank when it opened.
+pub fn Popups.was_cleared_by(self, visit: Visit, shown: Screen) -> Bool {
   @lids.any(lid => {
-    lid.clearing.size >= least_height
-      and lid.clearing.has(visit.row)
-      and lid.span.touches(visit.drawn)
-      and lid.is_on(shown)
+    if lid.clearing.size < least_height or not lid.clearing.has(visit.row) { return false }
+
+    kept = Line(visit.after, shown.pane.columns).words
+    lid.is_on(shown)
+      and Line(visit.before, shown.pane.columns).words
+        .all(word => kept.has(word) or word.span.overlaps(lid.span))
   })
 }
 

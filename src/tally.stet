@@ -442,7 +442,16 @@ fn Tally.close_draft_under(edit self, visit: Visit, shown: Screen) -> List<Span>
   draft = @drafts.swap_remove((visit.row, visit.before)) else return []
   width = shown.pane.columns
   line = @boxes.line(visit.after, visit.row, shown)
-  if @is_start_of_box(draft, visit, line, shown) { return [] }
+  if @is_start_of_box(draft, visit, line, shown) {
+    // Any earlier pieces were a change to the row that the box has fallen on.
+    was_changed = draft.pieces.size > 1 and @stalled != (visit.row, draft.visit.before)
+    if was_changed and @read(Line(draft.visit.before, width)) is some(row) {
+      @record(Draft { ..draft, row })
+    }
+
+    return []
+  }
+
   if @has_rested(draft) and @is_outdated(draft) { return [] }
 
   has_gone = line.words.is_empty()
@@ -499,7 +508,7 @@ fn Tally.begins_next_lot(self, draft: Draft, visit: Visit, width: Int) -> Bool {
 // A program may blank a box's place before it draws the edges, or draw a lid before its corners.
 // `line` is what the visit left.
 fn Tally.is_start_of_box(self, draft: Draft, visit: Visit, line: Line, shown: Screen) -> Bool {
-  if draft.only_erased and @boxes.fills_clearing(visit, shown) { return true }
+  if draft.only_erased and @boxes.was_cleared_by(draft.visit, shown) { return true }
 
   first = draft.visit.drawn
   box = @layout.box_on(line)
