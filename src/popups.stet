@@ -7,7 +7,11 @@ import ./lines { Line, Span }
 import ./screen { Screen, Visit }
 
 // A box's top or bottom. `clearing` has the rows around it that were blank there when it was drawn.
-data Lid { row: Int, span: Span, has_corners: Bool, clearing: List<Int> }
+data Lid { row: Int, span: Span, has_corners: Bool, clearing: List<Int> = [] }
+
+fn Lid.is_same(self, other: Lid) -> Bool {
+  (@row, @span, @has_corners) == (other.row, other.span, other.has_corners)
+}
 
 // A top, a bottom and a row between them.
 const least_height = 3
@@ -29,17 +33,19 @@ pub fn Popups.notice(edit self, visit: Visit, shown: Screen) -> Bool {
   span = lid_in(visit.after, visit.drawn) else return false
   if not span.touches(near) or @is_own_line(span, visit) { return false }
 
-  @lids.retain(lid => lid.is_on(shown))
-  if not @lids.any(lid => lid.row == visit.row and lid.span == span) {
-    @lids.push(Lid {
-      row: visit.row,
-      span,
-      has_corners: between_corners(visit.after, span) == span,
-      clearing: if is_blank(visit.before, span) { clearing(visit.row, span, shown) } else { [] },
-    })
+  drawn = Lid { row: visit.row, span, has_corners: between_corners(visit.after, span) == span }
+  @lids.retain(lid => lid.is_same(drawn) or lid.is_on(shown))
+  if not @lids.any(lid => lid.is_same(drawn)) {
+    rows = if is_blank(visit.before, span) { clearing(visit.row, span, shown) } else { [] }
+    @lids.push(Lid { ..drawn, clearing: rows })
   }
 
   not @has_both_on_rules(span) or @lids.count(lid => lid.span == span) > 1
+}
+
+// Most lines have none, and needn't be split.
+fn rules_in(text: Str) -> List<Span> {
+  if text.is_ascii() and not text.has('|') { [] } else { Line(text, 0).rules }
 }
 
 fn is_blank(text: Str, span: Span) -> Bool {
@@ -83,10 +89,12 @@ pub fn Popups.drawn_over(self, visit: Visit) -> Span? {
     return none
   }
 
-  rules = Line(visit.before, visit.drawn.end).rules
+  rules = rules_in(visit.before)
   @lids.last_where(lid => {
     has_both_ends(lid.span, rules)
-      or (lid.row == visit.row and lid_in(visit.before, lid.span) == lid.span)
+      or (lid.row == visit.row
+        and may_have_lid(visit.before)
+        and lid_in(visit.before, lid.span) == lid.span)
   })?.span
 }
 
@@ -117,6 +125,7 @@ fn lid_in(text: Str, within: Span) -> Span? {
 
 // This finds a lid even if it lies on one of the table's own lines.
 fn between_corners(text: Str, within: Span) -> Span? {
+  if text.is_ascii() { return none }
   between(text, within, "┌└╔╚╭╰┏┗", "┐┘╗╝╮╯┓┛")
 }
 
@@ -156,7 +165,9 @@ fn Lid.is_on(self, shown: Screen) -> Bool {
   if @row >= shown.pane.rows { return false }
 
   text = shown.text(@row)
-  lid_in(text, @span) == @span and @has_corners == (between_corners(text, @span) == @span)
+  may_have_lid(text)
+    and lid_in(text, @span) == @span
+    and @has_corners == (between_corners(text, @span) == @span)
 }
 
 fn ends(span: Span) -> [Span; 2] {
@@ -174,7 +185,7 @@ pub fn Popups.line(self, text: Str, row: Int, shown: Screen) -> Line {
   var line = Line(text, shown.pane.columns)
   for lid in @lids {
     is_in_box = if @lids.any(other => other.row == row and other.span == lid.span) {
-      lid.row == row and @is_part_of_box(lid, shown)
+      lid.row == row and may_have_lid(text) and @is_part_of_box(lid, shown)
     } else {
       @encloses(lid, line, row, shown)
     }
@@ -187,22 +198,27 @@ pub fn Popups.line(self, text: Str, row: Int, shown: Screen) -> Line {
 
 // Strokes with no corners may be in place of a value, unless a box's sides lead away from them.
 fn Popups.is_part_of_box(self, lid: Lid, shown: Screen) -> Bool {
-  if lid.span.contains(@extent) or not lid.is_on(shown) { return false }
-  if lid.has_corners { return true }
+  not lid.span.contains(@extent)
+    and (lid.has_corners or @has_sides(lid, shown))
+    and lid.is_on(shown)
+}
+
+fn Popups.has_sides(self, lid: Lid, shown: Screen) -> Bool {
   if @has_both_on_rules(lid.span) { return @in_line_with(lid).size > 1 }
 
   [lid.row - 1, lid.row + 1].any(row => {
     if row < 0 or row >= shown.pane.rows { return false }
 
     // A side may be next to one of the table's rules.
-    sides = Line(shown.text(row), shown.pane.columns).rules
+    sides = rules_in(shown.text(row))
       .filter(rule => rule.width() <= 2 and ends(lid.span).any(end => end.touches(rule)))
     sides.size > 1 and not sides.all(side => @rules.has(side))
   })
 }
 
-// Whether what's yet to be drawn may show that the screen's `row` is in a box.
+// Whether what's yet to be drawn below it may show that the screen's `row` is in a box.
 pub fn Popups.may_cover(self, row: Int, shown: Screen) -> Bool {
+  if row == shown.pane.rows - 1 { return false }
   @lids.any(lid => lid.row == row and lid.is_on(shown)) or @is_below_dashes(row, shown)
 }
 

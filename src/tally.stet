@@ -317,7 +317,7 @@ fn Tally.notice_box(edit self, visit: Visit, shown: Screen) {
     }
   }
 
-  if not @boxes.notice(visit, shown) { return }
+  if not @boxes.notice(visit, shown) or @drafts.is_empty() { return }
 
   for row in 0..shown.pane.rows {
     text = shown.text(row)
