@@ -508,8 +508,6 @@ fn Tally.begins_next_lot(self, draft: Draft, visit: Visit, width: Int) -> Bool {
 // A program may blank a box's place before it draws the edges, or draw a lid before its corners.
 // `line` is what the visit left.
 fn Tally.is_start_of_box(self, draft: Draft, visit: Visit, line: Line, shown: Screen) -> Bool {
-  if draft.only_erased and @boxes.was_cleared_by(draft.visit, shown) { return true }
-
   first = draft.visit.drawn
   box = @layout.box_on(line)
   edges =
@@ -517,6 +515,7 @@ fn Tally.is_start_of_box(self, draft: Draft, visit: Visit, line: Line, shown: Sc
   has_grown = edges.contains(first) and edges.width() - first.width() is 1 | 2
   if has_grown and is_level(draft.visit.after, first) { return true }
   if not draft.only_erased { return false }
+  if @boxes.was_cleared_by(draft.visit, shown) { return true }
 
   (first.contains(edges) and (edges.start <= first.start + 1 or edges.end == first.end))
     or (box is some(span)

@@ -1507,3 +1507,10 @@ test "a new price isn't lost if a box's place is blanked just after it" {
   desk.show(wide_pages[1], each(false, true))
   expect desk.figures() == "6 2,700.00 13,875.00 5.1389 []"
 }
+
+test "an erased price isn't taken for a box's place because dashes are drawn below it" {
+  var desk = Desk(wide_pages[0])
+  desk.draw("^[4;50H^[K^[5;50H----^[6H", 100ms)
+  desk.show(wide_pages[1], each(false, true))
+  expect desk.figures() == "5 1,950.00 10,677.50 5.4756 [L-1003]"
+}
