@@ -60,7 +60,8 @@
 - A line changes nothing if a box covers its lot number, or touches it inside the lot column. A row
   isn't fully drawn if a box reaches into a value's column: a lot that was seen stays as it was, and
   a new one is flagged until its row is drawn. For both, a column is as it was marked, and as wide
-  as any value that it has had since. A frame around a whole offer hides nothing.
+  as any value that it has had since. A frame around a whole offer hides nothing. Once `L-1001 B` has
+  been seen, a box that's where the B would be covers L-1001's number too.
 - Dashes from one of the table's rules to another are no box if, when the drawing pauses, no second
   such line is in line with them.
 - Level strokes with no corner or sides, and the table's rules when they're pushed along, flag the

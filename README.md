@@ -21,7 +21,7 @@ Use a window of at least 120 columns. Put addup's options before the program's n
    Enter. ↑ and ↓ choose another row to infer the columns from. If a unit such as `lb` has a column
    of its own, **+** joins it to its number, and then a row in another unit is flagged.
 3. Browse as usual. The margin marks each lot: `+` counted, `*` changed, `!` flagged, `x` excluded,
-   `~` not the row that counts (it's older, or still being drawn).
+   `~` not the row that counts (it's older, still being drawn, or under a box).
 4. Press **Ctrl-T** to open the panel. Choose a figure and press Enter to list the lots behind it,
    each with its row as it was drawn. There, **x** excludes a lot or puts it back. Esc goes back.
    In the panel, **m** marks the columns again and starts over.
@@ -55,6 +55,12 @@ Once a line has been split into cells, and any box on it has been found:
   runs into the next column, or is in a column that the box reaches into. Nor if a number has fewer
   decimals than its column had, unless it's set to the right with room to spare. The box's part of
   this leaves out a frame around all four columns. That a good row is accepted is only tested.
+- It isn't an offer if a stray word or minus sign is found before its weight or price. Finding one
+  is only tested, and so is keeping a split lot such as `L-1001 B` apart.
+- It isn't a lot's row if its lot cell has a digit, and is the same as its grade cell.
+
+A row that's found to have a value under a box changes nothing, if its lot is counted or flagged
+already. Finding that is only tested.
 
 Once a row has been read, and taken as fully drawn:
 - It replaces that lot's earlier row, and changes no other lot. The lot becomes changed just when a
@@ -97,6 +103,8 @@ addup knows only what's on the screen. NOTES.md has the rules that it goes by.
   was seen before or is written like a marked one: letter for letter and digit for digit. So if lots
   are like 482, a footer that begins `120 offers` is flagged as lot 120, though a menu's `120.`,
   `120)` or `120:` isn't. And a new lot 77B that says only SOLD is passed over.
+- A word is stray only in a gap between the columns as they were at the marking. So mark on a page
+  with no `L-1001 B` or `EUR 9.00`, or else the word gets a column of its own, and is ignored.
 - A subtotal is passed over if its label has no digit, or is just its own grade. With any other
   label, and all four values in place, it looks like a new lot: `T21/25` counts, and `2 lots` is
   flagged. Exclude such a line. A real lot whose number is the same as its grade is passed over.
@@ -106,6 +114,12 @@ addup knows only what's on the screen. NOTES.md has the rules that it goes by.
 - So can a box whose two sides both fall on the table's own rules, if it goes around all four marked
   columns, or if it's made of dashes and is drawn together with the rows. The table's own frame and
   lines look the same.
+- A blank that's left for `--pause` before a box's edges are drawn on it is a box with no edge.
+  And a `|` or a corner such as `+-` in a value passes for a box's side, so that lot stays as it was.
+- A lot that's first drawn with a box already on it can't be checked against what the box hides. If
+  that's just the B of `L-1001 B`, or the EUR of `EUR 9.00`, the row is read without it. And if
+  closing the box only takes erasing, the lot may stay flagged until its row is drawn again, or be
+  passed over if the box touched its number. The margin then has `~`.
 - Two lines of dashes, each drawn by itself between the same two rules, pass for a box. While both
   are there, a row that's drawn between them doesn't count: a lot that you've seen stays as it was,
   and a new one is flagged, or passed over if the dashes take in the lot column.
