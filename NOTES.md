@@ -1,12 +1,8 @@
 # Notes
 
 ## Open questions
-- Should `L-1001 B` be a lot of its own if it first comes with a value that's unreadable? Here it's
-  taken for L-1001 with a remark, and flags L-1001, since `L-1002 OUT` looks the same.
-- Should a word be stray if it was on the screen at the marking, and so got a column of its own, or
-  if it's before the first column or after the last? Here it isn't, as it may be a status such as
-  NEW. So such an `L-1001 B` still replaces L-1001, against rule 10.
-- Should a sign that stands apart, as in `€  9.00`, flag the lot? Here only a word or a minus does.
+- Should a lone `│`, `-+` or `+--` in a value flag its lot, as a lone `|` or `+-` does? Here it still
+  passes for a box's edge, so the lot keeps its old values.
 
 ## What must always hold
 1. A lot counts once, however often I scroll past it.
@@ -21,7 +17,11 @@
    and the list is as it was, every figure is as it was.
 9. A fully drawn row is counted or flagged, however soon the page turns. The totals and the flagged
    lots don't depend on how quickly I page past such rows.
-10. One lot's row never replaces another lot's values.
+10. One lot's row never replaces another lot's values, but for README.md's limit on `L-1001 B`.
+11. A plan takes just the weight that I want, or all that it may take, and no other choice from
+    those lots gives that weight for less.
+12. A plan never takes a flagged or excluded lot, or more of a lot than its latest weight.
+13. The lots that are listed for a plan add up to its figures.
 
 ## Other rules
 - The program gets an xterm with UTF-8, no mouse and no application keypad. A key that addup doesn't
@@ -40,9 +40,9 @@
   On a row with readable values, a stray word of letters or digits is part of the lot number if it's
   one space after it, and two spaces or a rule before the next text. The row is flagged under that
   whole name, and so is any later row of that name.
-- A stray word or minus sign flags the lot if it's the last text before a weight or a price, with no
-  rule between them, and is two spaces or a rule after any earlier text. A unit that most of the
-  marked rows had doesn't.
+- A stray word, minus sign or currency sign flags the lot if it's the last text before a weight or a
+  price, with no rule between them, and is two spaces or a rule after any earlier text. A unit that
+  most of the marked rows had doesn't.
 - A rule parts two values. A pointer such as `>` or `*` that begins the line isn't part of a value.
   With `--thousands space`, figures that end a name just before a value pass for its thousands, and
   flag the lot if they're in the name's column.
@@ -62,6 +62,10 @@
   a new one is flagged until its row is drawn. For both, a column is as it was marked, and as wide
   as any value that it has had since. A frame around a whole offer hides nothing. Once `L-1001 B` has
   been seen, a box that's where the B would be covers L-1001's number too.
+- One `|` or `+-` that's in a weight, price or grade, or touches it, is no box, and flags the lot,
+  if when the drawing pauses no other box edge is on its line, or in line with it just above or
+  below. The table's own rules, and a line that only runs past, aren't such edges. If the page turns
+  first, it goes by the rows as that page had them.
 - Dashes from one of the table's rules to another are no box if, when the drawing pauses, no second
   such line is in line with them.
 - Level strokes with no corner or sides, and the table's rules when they're pushed along, flag the
@@ -85,6 +89,16 @@
   a marked column, and the panel says so. A title is the same if it's cut short, or gains one letter,
   `asc` or `desc`. A box over the heading doesn't make it another, and a line that asks for a lot,
   names one or runs on as a sentence isn't a heading, unless the marked one did too.
+- A plan takes each wanted grade's counted lots, cheapest first, whole but for the last. It never
+  takes one whose weight or price is zero or less. At equal prices, the lot whose row was first
+  drawn goes first, even if it was flagged then, or has changed since.
+- A want is a number above zero in the chosen separators, with no unit. Its grade is matched letter
+  for letter, and in `--want` ends at the last `=`. Marking again keeps the wants.
+- A weight that's refused stays at the prompt, to be corrected. Esc goes back to the panel, and the
+  panel's key to the program.
+- A lot that's chosen, or has had **x**, stays in a plan's open list when it's no longer taken. It
+  then has no weight or cost.
+- The panel's key can't be **w**, Backspace, a digit or one of the chosen separators.
 - In a window that's too narrow for both, the program gets the full width. The panel covers it while
   open, and is otherwise one line below it, if the window has more than 24 rows.
 - addup exits with 2 for a wrong option and 125 if it can't run the program. If addup is stopped,
