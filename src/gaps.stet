@@ -1,4 +1,5 @@
 // Finds stray text, which lies wholly between two of the columns that were inferred at the marking.
+import unicode
 import ./lines { Line, Span, Word, is_alphanumeric }
 
 // `units` are the words that most of the marked rows had, such as an lb in a column of its own.
@@ -25,13 +26,18 @@ pub fn Gaps.suffix(self, number: Span, line: Line) -> Word? {
   if is_suffix { word } else { none }
 }
 
-// The stray word or minus sign that may change what a number means, as in EUR 9.00.
+// The stray word or sign that may change what a number means, as in EUR 9.00.
 pub fn Gaps.qualifier(self, number: Span, line: Line) -> Word? {
   word = try line.words.last_where(word => word.span.end <= number.start)
   is_qualifier = @is_stray(word)
-    and (word.text.chars.any(is_alphanumeric) or word.text is "-" | "−" | "–")
+    and may_qualify(word.text)
     and not @units.has(word.text)
     and not line.rules.any(rule => rule.overlaps(word.span.through(number)))
     and not line.words.any(earlier => line.joins(earlier.span, word.span))
   if is_qualifier { word } else { none }
+}
+
+fn may_qualify(word: Str) -> Bool {
+  word is "-" | "−" | "–"
+    or word.chars.any(char => is_alphanumeric(char) or unicode.category(char) is :currency_symbol)
 }

@@ -245,7 +245,7 @@ test "a value is read with all of its own words, and none of its neighbors'" {
 test "a word in a gap is read by where it stands" {
   marked = layout_of(wide_pages[0], [0, 3, 4, 2])
   row = "L-1004    Marisol       U15        100.00        9.00"
-  (word, is_name) = each((each("B", "2", "EU"), true), (each("-", "−"), false))
+  (word, is_name) = each((each("B", "2", "EU"), true), (each("-", "−", "€", "$", "₹"), false))
   width = word.char_count()
   start = each(7, each(29..=33 - width), each(43..49 - width))
 
@@ -266,6 +266,7 @@ test "pointers, units, names that run on and words beyond a rule aren't stray" {
     (wide_pages[0], [0, 3, 4, 2], "L-1004 *  Marisol       U15    >   100.00    ->  9.00"),
     (wide_pages[0], [0, 3, 4, 2], "L-1004 El Marisol       U15        100.00        9.00"),
     ("L-1001  U15  100  lb       9", [0, 2, 4, 1], "L-1004  U15  100     lb    9"),
+    ("L-1001  U15  100  €       9", [0, 2, 4, 1], "L-1004  U15  100     €    9"),
     ("L-1001  U15  Marisol      100  9", [0, 3, 4, 1], "L-1004  U15  Marisol Co   100  9"),
     ("L-1001|   |U15     |100|     |9", [0, 2, 3, 1], "L-1004|B  |U15  NEW|100|  EUR|9"),
   )

@@ -58,6 +58,26 @@ fn key_bytes(key: Char) -> Text {
 // The keys that mark the columns of `offers`.
 pub const marking_keys = "!>>>!>!<<!"
 
+// The pages that a plan is made from. Their columns are marked as those of `offers` are.
+pub const plan_pages: [Str; 2] = [
+  """
+    LOT       SUPPLIER      GRADE      WEIGHT       PRICE
+    L-1001    Bahia Azul    21/25    1,250.00        4.25
+    L-1002    Marisol       U15        400.00        9.10
+    L-1003    Gulf Pride    21/25      750.00        4.45
+    L-1004    Delta Farms   21/25      500.00        4.25
+    Page 1
+    """,
+  """
+    LOT       SUPPLIER      GRADE      WEIGHT       PRICE
+    L-1005    Marisol       21/25      600.50        4.10
+    L-1006    Delta Farms   21/25      300.00        0.00
+    L-1007    Gulf Pride    21/25    ********        3.90
+    L-1008    Bahia Azul    U15        100.00        9.00
+    Page 2
+    """,
+]
+
 // Three pages of a list with wide gaps between its columns.
 pub const wide_pages: [Str; 3] = [
   """

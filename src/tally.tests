@@ -1,7 +1,7 @@
 import ./groups { Group }
 import ./numbers { Separators }
 import ./panel { Figures }
-import ./samples { layout_of, offers, three_lots, wide_pages }
+import ./samples { layout_of, offers, plan_pages, three_lots, wide_pages }
 
 // A sample screen, with its columns marked. Counting from 1, the lots of `offers` are on rows 4 to
 // 7, and those of `three_lots` on rows 2 to 4.
@@ -210,7 +210,7 @@ fn redraw(before: Str, after: Str, is_whole: Bool) -> Text {
 
   var output = ""
   for row, line in after.lines() {
-    was = before.lines()[row].pad_end(80).char_list()
+    was = (before.lines().get(row) else "").pad_end(80).char_list()
     for column, char in line.pad_end(80).char_list() {
       if char != was[column] { output.add("^[{row + 1};{column + 1}H{char}") }
     }
@@ -1513,4 +1513,15 @@ test "an erased price isn't taken for a box's place because dashes are drawn bel
   desk.draw("^[4;50H^[K^[5;50H----^[6H", 100ms)
   desk.show(wide_pages[1], each(false, true))
   expect desk.figures() == "5 1,950.00 10,677.50 5.4756 [L-1003]"
+}
+
+// The first of `plan_pages`, with another price for L-1002.
+fn repriced(price: Str) -> Text { plan_pages[0].replace("     9.10", price.pad_start(9)) }
+
+const second_lot_flagged = "3 2,500.00 10,775.00 4.3100 [L-1002]"
+
+test "a currency sign that stands apart flags a lot that was seen" {
+  var desk = Desk(plan_pages[0])
+  desk.show(repriced("€  9.00"), each(false, true))
+  expect desk.figures() == second_lot_flagged
 }
