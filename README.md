@@ -55,8 +55,8 @@ Once a line has been split into cells, and any box on it has been found:
   runs into the next column, or is in a column that the box reaches into. Nor if a number has fewer
   decimals than its column had, unless it's set to the right with room to spare. The box's part of
   this leaves out a frame around all four columns. That a good row is accepted is only tested.
-- It isn't an offer if a stray word or minus sign is found before its weight or price. Finding one
-  is only tested, and so is keeping a split lot such as `L-1001 B` apart.
+- It isn't an offer if a stray word, minus sign or currency sign is found before its weight or
+  price. Finding one is only tested, and so is keeping a split lot such as `L-1001 B` apart.
 - It isn't a lot's row if its lot cell has a digit, and is the same as its grade cell.
 
 A row that's found to have a value under a box changes nothing, if its lot is counted or flagged
@@ -105,6 +105,9 @@ addup knows only what's on the screen. NOTES.md has the rules that it goes by.
   `120)` or `120:` isn't. And a new lot 77B that says only SOLD is passed over.
 - A word is stray only in a gap between the columns as they were at the marking. So mark on a page
   with no `L-1001 B` or `EUR 9.00`, or else the word gets a column of its own, and is ignored.
+  So is one before the first column or after the last. Such an `L-1001 B` replaces L-1001.
+- An `L-1001 B` that first comes with an unreadable value is taken for L-1001 with a remark, and
+  flags L-1001, since `L-1002 OUT` looks the same.
 - A subtotal is passed over if its label has no digit, or is just its own grade. With any other
   label, and all four values in place, it looks like a new lot: `T21/25` counts, and `2 lots` is
   flagged. Exclude such a line. A real lot whose number is the same as its grade is passed over.
@@ -115,7 +118,9 @@ addup knows only what's on the screen. NOTES.md has the rules that it goes by.
   columns, or if it's made of dashes and is drawn together with the rows. The table's own frame and
   lines look the same.
 - A blank that's left for `--pause` before a box's edges are drawn on it is a box with no edge.
-  And a `|` or a corner such as `+-` in a value passes for a box's side, so that lot stays as it was.
+- One `|` or `+-` in a value flags its lot. But it passes for a box's side, so that the lot stays as
+  it was, if there's another edge on its line, or in line with it just above or below. That's so of
+  `|9.00|`, and of `9.00|` on two rows running. Any other edge, such as `│` or `-+`, does even alone.
 - A lot that's first drawn with a box already on it can't be checked against what the box hides. If
   that's just the B of `L-1001 B`, or the EUR of `EUR 9.00`, the row is read without it. And if
   closing the box only takes erasing, the lot may stay flagged until its row is drawn again, or be

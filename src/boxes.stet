@@ -39,6 +39,22 @@ pub fn uprights(line: Line) -> List<Span> {
     .map(glyph => glyph.span)
 }
 
+// The line's only edge apart from the table's `own` rules, if that's a | or a +-.
+pub fn single_edge(line: Line, own: [Span]) -> Span? {
+  [edge] = edges(line).filter(edge => not own.has(edge)) else return none
+  drawn = glyphs(line.text, edge).filter(glyph => not own.any(rule => rule.contains(glyph.span)))
+  if drawn.map(glyph => copy glyph.text).join("") is not "|" | "+-" { return none }
+  Span.around(drawn.map(glyph => glyph.span))
+}
+
+// Whether a box's side or corner is in those columns. One that's made of dashes has no corners.
+pub fn has_edge_at(line: Line, span: Span, own: [Span]) -> Bool {
+  dash_ends = edges(line).filter(edge => not line.rules.has(edge)).flat_map(edge => edge.ends())
+  (uprights(line) + dash_ends).any(
+    edge => edge.overlaps(span) and not own.any(rule => rule.contains(edge))
+  )
+}
+
 pub fn is_level(text: Str, span: Span) -> Bool {
   span.width() > 0
     and glyphs(text, span).count(glyph => level_strokes.contains(glyph.text)) == span.width()

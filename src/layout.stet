@@ -150,6 +150,12 @@ pub fn Layout.read(self, line: Line, was_seen: fn(Str) -> Bool) -> Row? {
     reading = :flagged(Flag { field: :lot, fault: :unreadable })
   }
 
+  if reading is :offer(_)
+      and line.lone_edge is some(edge)
+      and @value_with(edge, line) is some(field) {
+    reading = :flagged(Flag { field, fault: :unreadable })
+  }
+
   var is_covered = false
   for box in @hidden_parts(line, reading) {
     if @hides_lot(box, lot, line) { return none }
@@ -246,7 +252,27 @@ fn note_flagged_number(edit column: Column, between: Gaps, line: Line) {
   column.widen((between.qualifier(number, line)?.span else number).through(number))
 }
 
+// The line's only edge, if that's a | or +- in a value. It may be a box's, or else the value's own.
+pub fn Layout.edge_in_value(self, line: Line) -> Span? {
+  edge = try boxes.single_edge(line, @rules)
+  is_in_value =
+    line.sides.is_empty() and @has_real_box(line) and @value_with(edge, line) is not none
+  if is_in_value { edge } else { none }
+}
+
+fn Layout.value_with(self, edge: Span, line: Line) -> Field? {
+  if has_edge(@weight, edge, line) { return :weight }
+  if has_edge(@price, edge, line) { return :price }
+  if has_edge(@grade, edge, line) { :grade } else { none }
+}
+
+fn has_edge(column: Column, edge: Span, line: Line) -> Bool {
+  column.is_under(edge) or (column.cell(line) is some(cell) and cell.span.touches(edge))
+}
+
 fn Layout.box_edges(self, line: Line) -> List<Span> {
+  if line.lone_edge is not none { return [] }
+
   edges = boxes.edges(line).filter(edge => not @rules.has(edge)) + line.sides
   [side] = edges else return edges
   if side.width() > 1 or line.rules.size == @rules.size or not side.overlaps(@marks.extent()) {

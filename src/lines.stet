@@ -11,6 +11,11 @@ pub fn Span.touches(self, other: Span) -> Bool { @start <= other.end and other.s
 pub fn Span.contains(self, other: Span) -> Bool { @start <= other.start and other.end <= @end }
 pub fn Span.through(self, last: Span) -> Span { Span { start: @start, end: last.end } }
 
+// Its first column and its last.
+pub fn Span.ends(self) -> [Span; 2] {
+  [Span { start: @start, end: @start + 1 }, Span { start: @end - 1, end: @end }]
+}
+
 // The least span that contains them all.
 pub fn Span.around(spans: [Span]) -> Span? {
   Span {
@@ -25,13 +30,15 @@ pub fn Span.leads_into(self, next: Span) -> Bool { next.start == @end + 1 }
 pub data Word { span: Span, text: Text }
 
 // `width` is that of the screen. `rules` are the runs of line characters. `sides` are those
-// of any box that's known by its top or bottom.
+// of any box that's known by its top or bottom. `lone_edge` is a | or +- in a value that's known to
+// be no box's.
 pub type Line {
   pub readonly text: Text,
   pub readonly width: Int,
   pub readonly words: List<Word>,
   pub readonly rules: List<Span>,
   pub sides: List<Span> = [],
+  pub lone_edge: Span? = none,
 }
 
 pub fn Line.new(text: Str, width: Int) -> Line {

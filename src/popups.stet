@@ -170,12 +170,8 @@ fn Lid.is_on(self, shown: Screen) -> Bool {
     and @has_corners == (between_corners(text, @span) == @span)
 }
 
-fn ends(span: Span) -> [Span; 2] {
-  [Span { start: span.start, end: span.start + 1 }, Span { start: span.end - 1, end: span.end }]
-}
-
 fn has_both_ends(span: Span, rules: [Span]) -> Bool {
-  ends(span).all(end => rules.any(rule => rule.contains(end)))
+  span.ends().all(end => rules.any(rule => rule.contains(end)))
 }
 
 fn Popups.has_both_on_rules(self, span: Span) -> Bool { has_both_ends(span, @rules) }
@@ -190,7 +186,7 @@ pub fn Popups.line(self, text: Str, row: Int, shown: Screen) -> Line {
       @encloses(lid, line, row, shown)
     }
 
-    if is_in_box { line.sides.extend(ends(lid.span)) }
+    if is_in_box { line.sides.extend(lid.span.ends()) }
   }
 
   line
@@ -211,7 +207,7 @@ fn Popups.has_sides(self, lid: Lid, shown: Screen) -> Bool {
 
     // A side may be next to one of the table's rules.
     sides = rules_in(shown.text(row))
-      .filter(rule => rule.width() <= 2 and ends(lid.span).any(end => end.touches(rule)))
+      .filter(rule => rule.width() <= 2 and lid.span.ends().any(end => end.touches(rule)))
     sides.size > 1 and not sides.all(side => @rules.has(side))
   })
 }
@@ -220,6 +216,14 @@ fn Popups.has_sides(self, lid: Lid, shown: Screen) -> Bool {
 pub fn Popups.may_cover(self, row: Int, shown: Screen) -> Bool {
   if row == shown.pane.rows - 1 { return false }
   @lids.any(lid => lid.row == row and lid.is_on(shown)) or @is_below_dashes(row, shown)
+}
+
+// Whether a box's edge is in line with this one, just above or below the screen's `row`.
+pub fn Popups.goes_on_from(self, edge: Span, row: Int, shown: Screen) -> Bool {
+  [row - 1, row + 1].any(other => {
+    0 <= other < shown.pane.rows
+      and boxes.has_edge_at(Line(shown.text(other), shown.pane.columns), edge, @rules)
+  })
 }
 
 // Whether a box lies over part of the screen's `row`.

@@ -8,7 +8,7 @@
 // didn't if the drawing came to rest afterward: the cursor was parked, a line was written below the
 // list, or there was a brief silence. Nor did it if the cursor moved on from the row's last change
 // to any place but the one where the next page began.
-import ./boxes { is_edged, is_level }
+import ./boxes { has_edge_at, is_edged, is_level }
 import ./layout { Layout, Marks }
 import ./ledger { Ledger, keeps_exclusions }
 import ./lines { Line, Span }
@@ -26,7 +26,12 @@ data Draft {
   only_erased: Bool,
   time: MonotonicTime,
   serial: Int = 0,
+  doubt: Doubt? = none,
 }
+
+// A | or +- in a value flags its row, unless the rows around it show it to be a box's `edge`. The
+// line then reads as `as_box`.
+data Doubt { edge: Span, is_box: Bool, as_box: Row? }
 
 // A screen row and its text. While a page is being replaced, one lot may be in two places.
 type Place = (Int, Text)
@@ -58,7 +63,7 @@ const lulls_per_pause = 10
 // box.
 pub type Tally {
   layout: Layout,
-  pub readonly boxes: Popups,
+  boxes: Popups,
   pub readonly ledger: Ledger = Ledger(),
   pub readonly is_other_table: Bool = false,
   has_two_tables: Bool = false,
@@ -87,7 +92,8 @@ pub fn Tally.new(take marked: Layout, shown: Screen, pause: Duration, now: Monot
   boxes = Popups(marked.rules, marked.marks.extent())
   var tally = Tally { layout: marked, boxes, pause, last_drawn: now }
   visit = shown.open_visit()
-  for at, line in shown.lines() {
+  for at in 0..shown.pane.rows {
+    line = tally.line(shown.text(at), at, shown)
     tally.notice_heading(line.text, at, shown)
     if tally.is_other_table { continue }
 
@@ -106,6 +112,16 @@ pub fn Tally.new(take marked: Layout, shown: Screen, pause: Duration, now: Monot
 
 pub fn Tally.toggle_excluded(edit self, number: Str) {
   @ledger.set_excluded(number, not @ledger.lots[number].is_excluded)
+}
+
+// Splits the text of the screen's `row`, and marks what the other rows show about its edges.
+pub fn Tally.line(self, text: Str, row: Int, shown: Screen) -> Line {
+  var line = @boxes.line(text, row, shown)
+  if @layout.edge_in_value(line) is some(edge) and not @boxes.goes_on_from(edge, row, shown) {
+    line.lone_edge = edge
+  }
+
+  line
 }
 
 // Returns none if the line isn't a lot's row.
@@ -141,7 +157,7 @@ fn Tally.subject(self, lot: Str, at: Int, shown: Screen) -> Line? {
     text = shown.text(other)
     if not text.contains(lot) { continue }
 
-    line = @boxes.line(text, other, shown)
+    line = @line(text, other, shown)
     row = @read(line) else continue
     is_own = row.reading is :offer(_) or row.is_covered or @ledger.lots.get(lot)?.row == row
     if row.lot == lot and is_own { return line }
@@ -234,7 +250,7 @@ fn Tally.record_replaced_pass(edit self, visit: Visit, shown: Screen, now: Monot
   if not pass.is_pending or pass.visit.after == visit.after { return }
 
   draft = @draft_of(pass.visit, shown, now) else return
-  line = @boxes.line(visit.after, visit.row, shown)
+  line = @line(visit.after, visit.row, shown)
   is_replaced = @read(Line(pass.before, line.width))?.lot != draft.row.lot
     and @read(line)?.lot != draft.row.lot
     and @layout.box_on(line) is none
@@ -309,6 +325,7 @@ fn Tally.is_our_heading(self, text: Str, at: Int, shown: Screen) -> Bool? {
 
 // A row may not be known to be in a box until more of the box is drawn, or all of it is erased.
 fn Tally.notice_box(edit self, visit: Visit, shown: Screen) {
+  if not @drafts.is_empty() { @review_doubts(visit, shown) }
   if @boxes.is_erased_by(visit, shown) {
     for draft in @drafts.values() {
       if draft.only_erased and @leaves_hole(draft.visit, draft.row, shown) {
@@ -327,9 +344,32 @@ fn Tally.notice_box(edit self, visit: Visit, shown: Screen) {
     if line.sides.is_empty() { continue }
 
     match @read(line) {
-      some(reread) => @drafts[(row, text)].row = reread
+      some(reread) => @drafts[(row, text)] = Draft {
+        ..@drafts[(row, text)],
+        row: reread,
+        doubt: none,
+      }
       none => @drafts.swap_remove((row, text))
     }
+  }
+}
+
+// Keeps each doubt as a pause would settle it, in case the page turns first.
+fn Tally.review_doubts(edit self, visit: Visit, shown: Screen) {
+  for row in max(visit.row - 1, 0)..min(visit.row + 2, shown.pane.rows) {
+    place = (row, if row == visit.row { visit.before } else { shown.text(row) })
+    edit draft = @drafts.get(place) else continue
+    edit doubt = draft.doubt else continue
+    if row < visit.row {
+      doubt.is_box = @boxes.goes_on_from(doubt.edge, row, shown)
+      continue
+    }
+
+    // The next page begins higher up, and its rows say nothing about this one.
+    line = @boxes.line(visit.after, visit.row, shown)
+    is_next_page =
+      visit.drawn.overlaps(@layout.marks.lot) and @layout.edge_in_value(line) is not none
+    if not is_next_page and has_edge_at(line, doubt.edge, @layout.rules) { doubt.is_box = true }
   }
 }
 
@@ -357,13 +397,18 @@ fn Tally.is_in_box(self, visit: Visit, shown: Screen) -> Bool {
 
 fn Tally.draft_of(edit self, visit: Visit, shown: Screen, now: MonotonicTime) -> Draft? {
   if @is_other_table { return none }
-  line = @boxes.line(visit.after, visit.row, shown)
+  var line = @boxes.line(visit.after, visit.row, shown)
+  doubt = @layout.edge_in_value(line).map(edge => {
+    Doubt { edge, is_box: @boxes.goes_on_from(edge, visit.row, shown), as_box: @read(line) }
+  })
+
+  line.lone_edge = doubt?.edge
   row = try @take_in(line, visit.row, visit.before, shown)
   only_erased =
     visit.drawn.width() >= 0 and not line.words.any(word => word.span.overlaps(visit.drawn))
 
   if only_erased and @leaves_hole(visit, row, shown) { return none }
-  Draft { row, pieces: [visit.drawn], visit, only_erased, time: now }
+  Draft { row, pieces: [visit.drawn], visit, only_erased, time: now, doubt }
 }
 
 // Erasing a box leaves a hole in the row, until the program draws what was under it. But the row
@@ -378,7 +423,14 @@ fn Tally.leaves_hole(self, visit: Visit, row: Row, shown: Screen) -> Bool {
   @boxes.is_erased_by(visit, shown)
     or (@layout.box_on(after) is none
       and @layout.box_on(before) is not none
+      and not @had_lone_edge(row.lot, before)
       and @makes_up(row, before))
+}
+
+// Whether the line is the lot's row, and its only edge was found to be no box's.
+fn Tally.had_lone_edge(self, lot: Str, line: Line) -> Bool {
+  row = @ledger.lots.get(lot)?.row else return false
+  row.text == line.text and not row.is_covered and @layout.edge_in_value(line) is not none
 }
 
 // Whether erasing part of `before` has left what reads as another lot, or as other values.
@@ -424,9 +476,9 @@ fn Tally.finish_visit(edit self, visit: Visit, shown: Screen, now: MonotonicTime
   draft.serial = @last_serial
 
   is_whole = has_left and visit.drawn.contains(@layout.marks.extent())
-  if is_whole and (draft.row.is_covered or not @boxes.may_cover(visit.row, shown)) {
-    return @record(draft)
-  }
+  awaits_next_row = @boxes.may_cover(visit.row, shown)
+    or (draft.doubt is not none and visit.row < shown.pane.rows - 1)
+  if is_whole and (draft.row.is_covered or not awaits_next_row) { return @record(draft) }
 
   // A row's first pieces may be drawn before there's enough of it to be known for a lot's.
   before = Line(visit.before, width)
@@ -446,7 +498,7 @@ fn Tally.close_draft_under(edit self, visit: Visit, shown: Screen) -> List<Span>
     // Any earlier pieces were a change to the row that the box has fallen on.
     was_changed = draft.pieces.size > 1 and @stalled != (visit.row, draft.visit.before)
     if was_changed and @read(Line(draft.visit.before, width)) is some(row) {
-      @record(Draft { ..draft, row })
+      @record(Draft { ..draft, row, doubt: none })
     }
 
     return []
@@ -555,8 +607,14 @@ fn Tally.is_outdated(self, draft: Draft) -> Bool {
 
 fn Tally.record(edit self, draft: Draft) {
   if @is_outdated(draft) { return }
-  @enter(draft.row)
-  if not (@drafts.is_empty() or draft.row.is_covered) { @recorded[draft.row.lot] = draft.serial }
+  row = if draft.doubt is some(doubt) and doubt.is_box {
+    doubt.as_box else return
+  } else {
+    draft.row
+  }
+
+  @enter(row)
+  if not (@drafts.is_empty() or row.is_covered) { @recorded[row.lot] = draft.serial }
 }
 
 // All that a row under a box can tell is that there's such a lot.
@@ -703,8 +761,13 @@ pub fn Tally.settle(edit self, edit shown: Screen, now: MonotonicTime) {
 
   var ready = @drafts.values().filter(draft => @is_due(draft, shown, now))
   ready.sort_by(draft => draft.serial)
-  for draft in ready {
+  for edit draft in ready {
     @drafts.swap_remove(draft.place())
+    Visit { row, after, .. } = draft.visit
+    if edit draft.doubt is some(doubt) and row < shown.pane.rows and shown.text(row) == after {
+      doubt.is_box = @boxes.goes_on_from(doubt.edge, row, shown)
+    }
+
     @record(draft)
   }
 

@@ -1525,3 +1525,88 @@ test "a currency sign that stands apart flags a lot that was seen" {
   desk.show(repriced("€  9.00"), each(false, true))
   expect desk.figures() == second_lot_flagged
 }
+
+const lone_edges: [Str; 6] = ["+-0.05", "9.00|", "|9.00", "9.|0", "9.0 |", "|"]
+
+test "one | or +- in a price flags a lot that was seen, until the price is put right" {
+  var desk = Desk(plan_pages[0])
+  desk.show(repriced(each(lone_edges)), each(false, true))
+  expect desk.figures() == second_lot_flagged
+
+  // Some of these only take erasing.
+  price = each("9.10", "0.05", "9.00")
+  desk.show(repriced(price), is_whole: false)
+  expect desk.lots_in(:flagged) == "" and desk.row("L-1002") == repriced(price).lines()[2]
+}
+
+test "one | or +- flags any value that it's in or touches, whatever rules the table has" {
+  var desk = each(
+    Desk(wide_pages[0]),
+    Desk(barred_page),
+    Desk(wide_pages[0].lines().map(row => "│ {row.pad_end(60)}│").join("\n")),
+  )
+
+  (value, spoiled) = each(
+    ("9.10 ", "9.00|"),
+    ("9.10", "9.0|"),
+    ("  9.10", "+-0.05"),
+    ("  400.00", "+-400.00"),
+    ("400.00", "4|0.00"),
+    ("U15", "U|5"),
+  )
+
+  desk.show(desk.text().replace(value, spoiled), each(false, true))
+  expect desk.figures() == "2 2,000.00 8,650.00 4.3250 [L-1002]"
+}
+
+test "a table's own line above or below isn't in line with a | in a value" {
+  (line, width) = each(("-", 53), ("─", 53), ("─", 60))
+  rows = plan_pages[0].lines()
+  page = "{rows[0]}\n{line.repeat(width)}\n{rows[2]}\n{rows[3]}\n{rows[4]}"
+  var desk = Desk(page)
+  desk.show(page.replace("  9.10", each(" 9.00|", "+-0.05")), each(false, true))
+  expect desk.lots_in(:flagged) == "L-1002"
+}
+
+test "one | or +- flags its lot however soon the page turns, and whatever the next page has" {
+  var desk = Desk(plan_pages[0])
+  price = each("+-0.05", "9.00|")
+  desk.show(repriced(price), each(false, true), each(0s, 100ms, 1s))
+
+  spoiled = each("CALL", "4.10", "0.00", "3.90")
+  next = plan_pages[1].replace(spoiled.pad_start(6), price.pad_start(6))
+  desk.show(next, each(false, true), each(0s, 1s))
+  desk.draw(each("", "^[H^[2J"), 1s)
+  for row in next.lines()[1..5] {
+    expect desk.lots_in(:flagged).contains(row[..6]) == (row.contains(price) or row.contains("*"))
+  }
+
+  expect desk.lots_in(:flagged).contains("L-1002")
+}
+
+test "one | flags a lot that scrolls past, or goes through the cursor's row" {
+  var desk = Desk(plan_pages[0])
+  (start, between) = each(("^[7H", "\r\n"), ("^[10H", "\r\n"), ("^[7H", "\r"))
+  rows = repriced("9.00|").replace("4.45", "4.50").lines()[1..5].reversed().join(between)
+  desk.draw("{start}{rows}{"\r\n".repeat(each(1, 20))}", 1s)
+  expect desk.figures() == "3 2,500.00 10,812.50 4.3250 [L-1002]"
+}
+
+test "a | is a box's if another edge is on its line, or in line with it, by the pause" {
+  var desk = Desk(plan_pages[0])
+  column = each(34, 42, 50, 54)
+  first =
+    each("^[3;{column}H|", "^[3H{boxed(plan_pages[0], column - 1, ["|"], top: 2).lines()[2]}\r\n")
+  desk.draw(first, each(0s, 100ms))
+
+  other = each("^[2;{column}H|", "^[4;{column}H|", "^[4;{column}H+-----+", "^[3;60H|")
+  desk.draw("{other}^[7H", each(0s, 1s))
+  desk.show(plan_pages[0].replace("L-1", "L-2"), each(false, true))
+  expect desk.figures() == "8 5,800.00 28,830.00 4.9707 []" and desk.lots_in(:changed) == ""
+}
+
+test "a | flags its lot if the edge that was in line with it has gone by the pause" {
+  var desk = Desk(plan_pages[0])
+  desk.draw("^[2;53H|^[3;49H9.00|^[2;53H5^[7H", 1s)
+  expect desk.figures() == second_lot_flagged
+}

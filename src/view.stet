@@ -100,7 +100,7 @@ fn App.draw_panel(self, edit frame: Frame) {
       panel.draw(counter.ledger, @config.separators, selected, hints_top - 1),
     )
     for row in 0..@shown.pane.rows {
-      line = counter.boxes.line(@shown.text(row), row, @shown)
+      line = counter.line(@shown.text(row), row, @shown)
       if standing(line, counter) is some(mark) {
         side.put(0, row, mark.symbol, Style { color: mark.color, bold: true })
       }
