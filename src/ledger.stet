@@ -1,9 +1,23 @@
 // Every lot that the buyer has seen, and the running totals over them.
+import sorted { SortedMap }
+import ./numbers { Amount }
 import ./rows { Offer, Row }
 import ./totals { Change, Totals }
 
 // `readable` is the lot's last row that wasn't flagged, and `earlier` the last with other values.
-pub data Lot { row: Row, readable: Row? = none, earlier: Row? = none, is_excluded: Bool = false }
+// `first_drawn` is the serial of its first row.
+pub data Lot {
+  row: Row,
+  readable: Row? = none,
+  earlier: Row? = none,
+  is_excluded: Bool = false,
+  first_drawn: Int = 0,
+}
+
+// Some or all of the lot that's at `position` in the ledger. Portions sort as a plan takes them.
+pub data Portion { price: Amount, first_drawn: Int, position: Int, weight: Amount }
+
+pub Portion is Ordered
 
 // The lots that a figure covers.
 pub type Scope = all | grade(Text)
@@ -60,8 +74,12 @@ spec fn cost_of(totals: Totals?) -> Int {
   if totals is some(it) { it.cost.value() } else { 0 }
 }
 
-// `lots` is by lot number, in the order first seen.
-pub type Ledger { pub readonly lots: Map<Text, Lot>, sums: Map<Scope, Totals> }
+// The lots that a plan may take, by grade. They're kept in order, since sorting them for every
+// frame would slow down a long list.
+type Stock = Map<Text, SortedMap<Portion, ()>>
+
+// `lots` is by lot number, in the order first recorded.
+pub type Ledger { pub readonly lots: Map<Text, Lot>, sums: Map<Scope, Totals>, stock: Stock }
   // The running totals never drift from the lots behind them.
   claim every scope: Scope { adds_up(@sums.get(scope), @lots, scope) }
 
@@ -78,7 +96,7 @@ pub spec fn keeps_exclusions(was: Ledger, now: Ledger) -> Bool {
 pub fn Ledger.new() -> Ledger {
   claim result.lots.is_empty()
 
-  Ledger { lots: Map(), sums: Map() }
+  Ledger { lots: Map(), sums: Map(), stock: Map() }
 }
 
 pub fn Ledger.totals(self, scope: Scope) -> Totals {
@@ -105,10 +123,16 @@ pub fn Ledger.grades(self) -> List<Text> {
   grades
 }
 
+// The lots of that grade that a plan may take, whole, in the order that it would take them.
+pub fn Ledger.cheapest_first(self, grade: Str) -> List<Portion> {
+  if @stock.get(grade) is some(portions) { portions.keys() } else { [] }
+}
+
 // Whether a lot of that grade has ever counted.
 pub fn Ledger.has_had_grade(self, grade: Str) -> Bool { @sums.has(:grade(grade)) }
 
-pub fn Ledger.record(edit self, row: Row) {
+// `serial` numbers the rows in the order that they were drawn. They may be recorded in another.
+pub fn Ledger.record(edit self, row: Row, serial: Int = 0) {
   claim @lots.get(row.lot) is some(lot) and lot.row == row
   claim every other: Text {
     other == row.lot or @lots.get(other) == (old @lots).get(other)
@@ -129,7 +153,7 @@ pub fn Ledger.record(edit self, row: Row) {
           and was.readable is some(last)
           and last.reading != row.reading)))
 
-  var lot = @lots.get(row.lot) else Lot { row }
+  var lot = @lots.get(row.lot) else Lot { row, first_drawn: serial }
   lot.row = row
   if row.reading is :offer(_) {
     if lot.readable is some(last) and last.reading != row.reading { lot.earlier = last }
@@ -157,9 +181,33 @@ fn Ledger.put(edit self, number: Str, take lot: Lot) {
 
   claim if (old @lots).has(number) { @lots.size == (old @lots).size }
 
-  if @lots.get(number) is some(known) { post(edit @sums, :remove, known) }
+  position = @lots.position(number) else @lots.size
+  if @lots.get(number) is some(known) {
+    post(edit @sums, :remove, known)
+    restock(edit @stock, :remove, known, position)
+  }
+
   post(edit @sums, :add, lot)
+  restock(edit @stock, :add, lot, position)
   @lots[number] = lot
+}
+
+fn restock(edit stock: Stock, change: Change, lot: Lot, position: Int) {
+  :offer(offer) = lot.row.reading else return
+  if lot.is_excluded or offer.weight <= 0 or offer.price <= 0 { return }
+
+  whole = Portion {
+    price: offer.price,
+    first_drawn: lot.first_drawn,
+    position,
+    weight: offer.weight,
+  }
+
+  edit portions = stock.get_or_insert_by(offer.grade, () => SortedMap.new())
+  match change {
+    :add => _ = portions.put(whole, ())
+    :remove => _ = portions.remove(whole)
+  }
 }
 
 // Changes the grand total and the total of the lot's grade.

@@ -103,3 +103,25 @@ test "the totals are those of each lot's last row" (steps: List<Step>) {
     expect found.lots == count and found.weight.to_int() == weights and found.cost.to_int() == cost
   }
 }
+
+fn Ledger.order(self, grade: Str) -> Text {
+  @cheapest_first(grade).map(portion => Text(@lots.key_at(portion.position))).join(" ")
+}
+
+test "a grade's lots are kept cheapest first, through changes, flags and exclusions" {
+  var ledger = Ledger()
+  for lot, (weight, price) in [(1, 5), (9, 4), (1, 4), (0, 1), (-1, 1), (1, 0), (1, -1)] {
+    ledger.record(offered("{lot}", "U15", Amount.units(weight), Amount.units(price)))
+  }
+
+  expect ledger.order("U15") == "1 2 0" and ledger.order("16/20") == ""
+
+  ledger.record(clipped("1"))
+  ledger.set_excluded("2", true)
+  ledger.record(offered("0", "16/20", 1, 5))
+  expect ledger.order("U15") == "" and ledger.order("16/20") == "0"
+
+  ledger.set_excluded("2", false)
+  ledger.record(offered("1", "U15", 1, Amount.units(4)), serial: 9)
+  expect ledger.order("U15") == "1 2"
+}

@@ -103,7 +103,7 @@ pub fn Tally.new(take marked: Layout, shown: Screen, pause: Duration, now: Monot
       if was.lot != row.lot or was.reading != row.reading { continue }
     }
 
-    tally.enter(row)
+    tally.enter(row, serial: 0)
   }
 
   tally.observe(shown, now)
@@ -613,17 +613,17 @@ fn Tally.record(edit self, draft: Draft) {
     draft.row
   }
 
-  @enter(row)
+  @enter(row, draft.serial)
   if not (@drafts.is_empty() or row.is_covered) { @recorded[row.lot] = draft.serial }
 }
 
 // All that a row under a box can tell is that there's such a lot.
-fn Tally.enter(edit self, row: Row) {
+fn Tally.enter(edit self, row: Row, serial: Int) {
   claim if row.is_covered and (old @ledger).lots.has(row.lot) { identical(@ledger, old @ledger) }
   claim if not row.is_covered { @ledger.lots.get(row.lot)?.row == row }
 
   if row.is_covered and (@ledger.lots.has(row.lot) or @is_disguised(row)) { return }
-  @ledger.record(row)
+  @ledger.record(row, serial)
 }
 
 // A box may hide what tells a subtotal, or a remark such as L-1002 X, from a new lot.

@@ -1610,3 +1610,11 @@ test "a | flags its lot if the edge that was in line with it has gone by the pau
   desk.draw("^[2;53H|^[3;49H9.00|^[2;53H5^[7H", 1s)
   expect desk.figures() == second_lot_flagged
 }
+
+test "at equal prices, the lot that was drawn first comes first, though it counted later" {
+  var desk = Desk(plan_pages[0])
+  desk.draw("^[5;6H5^[6HL-1006    Marisol       21/25      100.00        4.25\r\n", 1s)
+  book = desk.tally.ledger
+  expect book.cheapest_first("21/25").map(portion => Text(book.lots.key_at(portion.position)))
+    == ["L-1001", "L-1004", "L-1005", "L-1006", "L-1003"]
+}
