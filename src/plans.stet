@@ -1,0 +1,61 @@
+// Which lots to buy, for the weight that the buyer wants of each grade.
+import big { Integer }
+import ./ledger { Ledger, Portion, Scope }
+import ./numbers { Amount, Separators }
+import ./totals { Totals }
+
+pub type Want = Amount where it > 0
+
+// By grade.
+pub type Wants = Map<Text, Want>
+
+pub fn read_want(text: Str, separators: Separators) -> Want? {
+  Want.of((try separators.read(text.trim())).amount)
+}
+
+// The plan for one grade. `portions` are in the order taken, and `short` is the weight that's
+// missing.
+pub data Purchase { portions: List<Portion>, totals: Totals, short: Amount }
+
+// `stock` is cheapest first.
+fn Purchase.fill(want: Want, stock: [Portion]) -> Purchase {
+  // The weight and each price fit in 64 bits, so the cost fits in 128.
+  var portions = List<Portion>(), missing: Int = want.units, cost: i128 = 0
+  for whole in stock {
+    if missing == 0 { break }
+
+    weight = min(whole.weight.units, missing)
+    portions.push(Portion { ..whole, weight: Amount.units(weight) })
+    missing -= weight
+    cost += i128(weight) * i128(whole.price.units)
+  }
+
+  totals = Totals {
+    lots: portions.size,
+    weight: Integer.from_int(want.units - missing),
+    cost: Integer.from_i128(cost),
+  }
+
+  Purchase { portions, totals, short: Amount.units(missing) }
+}
+
+// It's made afresh whenever it's needed, so it can't fall behind the ledger.
+pub type Plan { pub readonly purchases: Map<Text, Purchase> }
+
+pub fn Plan.new(book: Ledger, wants: Wants) -> Plan {
+  var purchases = Map<Text, Purchase>()
+  for grade, want in wants {
+    purchases[grade] = Purchase.fill(want, book.cheapest_first(grade))
+  }
+
+  Plan { purchases }
+}
+
+pub fn Plan.totals(self, scope: Scope) -> Totals {
+  var sum = Totals.zero()
+  for grade, purchase in @purchases {
+    if scope is :all or scope == :grade(grade) { sum = sum.plus(purchase.totals) }
+  }
+
+  sum
+}
