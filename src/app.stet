@@ -2,13 +2,14 @@
 part view
 
 import extra/tui { Dimension, Frame, Keystroke, Style }
-import ./groups { Group }
+import ./groups { Choice, Group }
 import ./inspector { Inspector }
 import ./ledger { Ledger }
 import ./lines { Line }
 import ./marking { Marking }
 import ./numbers { Separators }
 import ./panel { panel_width }
+import ./plans { Plan, Wants }
 import ./screen { Screen }
 import ./tally { Tally }
 
@@ -46,7 +47,8 @@ pub type App {
   pub readonly shown: Screen,
   counter: Tally? = none,
   mode: Mode = :browsing,
-  selected: Group = :counted(:all),
+  selected: Choice = :group(:counted(:all)),
+  wants: Wants,
   outbox: Outbox = Outbox {},
 }
   // Only the buyer's keys change who has the keyboard, or which lots are excluded.
@@ -66,9 +68,9 @@ spec fn keeps_book(was: Tally?, now: Tally?) -> Bool {
   now is some(after) and ledger.keeps_exclusions(before.ledger, after.ledger)
 }
 
-pub fn App.new(config: Config, window: Window) -> App {
+pub fn App.new(config: Config, window: Window, take wants: Wants = Map()) -> App {
   area = window.program_area(config)
-  App { config, window, shown: Screen(area.columns, area.rows) }
+  App { config, window, shown: Screen(area.columns, area.rows), wants }
 }
 
 pub fn App.resize(edit self, window: Window, now: MonotonicTime) {
@@ -205,10 +207,13 @@ fn App.handle_marking_key(edit self, key: tui.Key, now: MonotonicTime) {
 }
 
 fn App.handle_panel_key(edit self, key: tui.Key) {
+  plan = @plan()
   match key {
-    :up => @selected = @group_at(-1)
-    :down => @selected = @group_at(1)
-    :enter => @mode = :inspecting(Inspector(@group_at(0), @book()))
+    :up => @selected = @choice_at(-1, plan)
+    :down => @selected = @choice_at(1, plan)
+    :enter => if @choice_at(0, plan) is :group(group) {
+      @mode = :inspecting(Inspector(group, @book()))
+    }
     :char('m') => @mode = :marking(Marking(@shown, @config.separators))
     :escape => @mode = :browsing
     else => {}
@@ -228,8 +233,10 @@ fn App.book(self) -> read Ledger {
   @counter?.ledger else panic("the panel only opens once the columns are marked")
 }
 
-// Counts from the selected group, or from the first if that one's grade has no lots left.
-fn App.group_at(self, offset: Int) -> Group {
-  listed = groups.listed(@book())
+fn App.plan(self) -> Plan { Plan(@book(), @wants) }
+
+// Counts from the selected choice, or from the first if that one's grade is no longer listed.
+fn App.choice_at(self, offset: Int, plan: Plan) -> Choice {
+  listed = groups.listed(@book(), plan)
   listed[((listed.find(@selected) else 0) + offset).floor_mod(listed.size)]
 }

@@ -1,4 +1,5 @@
-import ./samples { marking_keys, offers, three_lots }
+import ./plans { Want }
+import ./samples { marking_keys, offers, plan_pages, three_lots }
 
 fn App.showing_offers(columns: Dimension = 120, rows: Dimension = 24) -> App {
   panel_key = Keystroke { key: :char('t'), mods: :ctrl }
@@ -144,8 +145,8 @@ test "the rows that are listed add up to the panel's figures" (
   state.press("T!{"v".repeat(excluded)}xE")
   state.resize(Window { columns: 120, rows: 12 }, Clock.monotonic())
 
-  for group in groups.listed(state.book()) {
-    if group is :counted(_) {
+  for choice in groups.listed(state.book(), state.plan()) {
+    if choice is :group(group) and group is :counted(_) {
       side = state.frame().text().lines().map(line => Text(line.cut_text("│").1 else ""))
       line = side.first_where(line => line.starts_with(group.title())) else panic("it's listed")
       [_, count, weight, _] = line.words().list() else panic("it has three figures")
@@ -241,4 +242,45 @@ test "a figure that a narrow window cuts short says so" {
   state.resize(Window { columns: each(20..44), rows: 24 }, Clock.monotonic())
   figure = state.frame().text().lines()[1].words().last() else panic("the totals are there")
   expect figure is "4" | "14,800.50" | "9.7897" or figure.ends_with("…")
+}
+
+// The first of `plan_pages`, with its columns marked.
+fn App.wanting(wants: [(Text, Want)]) -> App {
+  var state =
+    App(App.showing_offers().config, Window { columns: 120, rows: 24 }, Map.of_pairs(wants))
+  state.turn_to(plan_pages[0])
+  state.press("T{marking_keys}")
+  state
+}
+
+fn App.turn_to(edit self, page: Str) { @print("\u{1b}[H\u{1b}[2J{page}\n") }
+
+// Whether those words are shown in that order, with any space between them.
+fn App.says(self, words: Str) -> Bool { @frame().text().words().list().join(" ").contains(words) }
+
+test "the plan takes the cheapest lots, and follows new lots, changes and flags" {
+  var state = App.wanting([("21/25", 1500)])
+  expect state.says("buy 2 1,500.00 4.2500") and state.says("Plan 2 1,500.00 4.2500")
+  expect state.says("cost 6,375.00") and state.says("All 4 2,900.00 4.9707")
+  expect state.margin() == "$++$" and not state.says("short")
+
+  state.turn_to(plan_pages[1])
+  expect state.says("buy 2 1,500.00 4.1900") and state.says("cost 6,284.925")
+  expect state.says("21/25 5 3,400.50 3.8927") and state.margin() == "$+!+"
+
+  dearer = plan_pages[0].replace("1,250.00        4.25", "1,250.00        4.60")
+  state.turn_to(dearer)
+  expect state.says("buy 3 1,500.00 4.2432") and state.says("cost 6,364.825")
+  expect state.margin() == "*+$$"
+
+  state.turn_to(dearer.replace("4.25", "CALL"))
+  expect state.says("buy 3 1,500.00 4.3248") and state.says("cost 6,487.25")
+  expect state.margin() == "$+$!"
+}
+
+test "a lot with a lone edge or a currency sign in its price is marked, and isn't taken" {
+  var state = App.wanting([("U15", 100)])
+  state.turn_to(plan_pages[0].replace("   9.10", each(" +-0.05", "  9.00|", "   9.00|", "€  9.00")))
+  expect state.says("All 3 2,500.00 4.3100") and state.says("Flagged 1")
+  expect state.margin() == "+!++" and state.says("buy 0 0.00 -") and state.says("short 100.00")
 }

@@ -1,5 +1,6 @@
 // The panel's figures, and the lots that are behind each of them.
 import ./ledger { Ledger, Lot, Scope }
+import ./plans { Plan }
 
 pub type Group = counted(Scope) | changed | flagged | excluded
 
@@ -44,15 +45,25 @@ pub fn Group.members(self, book: Ledger) -> List<Int> {
   found
 }
 
-// The groups, in the order that the panel lists them.
-pub fn listed(book: Ledger) -> List<Group> {
-  var groups: List<Group> = [:counted(:all)]
-  for grade in book.grades().sorted_by(grade => (shrimp_count(grade), grade[..])) {
-    groups.push(:counted(:grade(grade)))
+// What the buyer can choose in the panel. `plan` is a grade's buy line, or the whole plan.
+pub type Choice = group(Group) | plan(Scope)
+
+// The choices, in the order that the panel lists them.
+pub fn listed(book: Ledger, plan: Plan) -> List<Choice> {
+  var grades = book.grades()
+  for grade, _ in plan.purchases { grades.push_unique(grade) }
+
+  var choices: List<Choice> = [:group(:counted(:all))]
+  for grade in grades.sorted_by(grade => size_order(grade)) {
+    choices.push(:group(:counted(:grade(grade))))
+    if plan.purchases.has(grade) { choices.push(:plan(:grade(grade))) }
   }
 
-  groups + [:changed, :flagged, :excluded]
+  if not plan.purchases.is_empty() { choices.push(:plan(:all)) }
+  choices + [:group(:changed), :group(:flagged), :group(:excluded)]
 }
+
+pub fn size_order(grade: Str) -> (u64, Str) { (shrimp_count(grade), grade) }
 
 // A grade's first number is how many shrimp make a pound, so U15 comes before 16/20.
 fn shrimp_count(grade: Str) -> u64 {

@@ -6,6 +6,7 @@ import terminal
 import extra/tui { Keystroke }
 import ./app { App, Config, Window }
 import ./numbers { Point, Separators, Thousands }
+import ./plans { Wants }
 import ./relay { Relay, hangup_grace }
 
 // Runs a purchasing program, and adds up the lots that you scroll through.
@@ -15,6 +16,7 @@ data Options {
   key: Keystroke = Keystroke { key: :char('t'), mods: :ctrl },  // the key that opens the panel
   width: tui.Dimension = 80,  // how many columns the program needs
   pause: Duration = 250ms,  // how long a silence means that the program has finished drawing
+  want: List<Text>,  // the weight to buy of a grade, given once for each grade
   program: cli.Setting,  // the purchasing program
   arguments: cli.Rest,  // its own arguments
 }
@@ -23,7 +25,11 @@ data Options {
     "--key has to be one that a terminal tells from others and the panel doesn't use, such as f12"
 
 Options is cli.Cli {
-  decimal as "--decimal", thousands as "--thousands", program as "PROGRAM", arguments as "ARGUMENT"
+  decimal as "--decimal",
+  thousands as "--thousands",
+  want as "--want GRADE=WEIGHT",
+  program as "PROGRAM",
+  arguments as "ARGUMENT"
 }
 
 fn Options.config(self) -> Config {
@@ -36,20 +42,40 @@ fn Options.config(self) -> Config {
   }
 }
 
+fn read_wants(options: [Text], separators: Separators) -> Wants {
+  var wants: Wants = Map()
+  for option in options {
+    (name, some(weight)) = option.cut_last('=') else fail wrong_want("has to be GRADE=WEIGHT")
+    grade = name.trim()
+    if grade.is_empty() { fail wrong_want("needs a grade before the =") }
+
+    want = plans.read_want(weight, separators)
+      else fail wrong_want("needs a weight above zero, in the chosen separators")
+
+    if wants.put(grade, want) is not none { fail wrong_want("is given twice for a grade") }
+  }
+
+  wants
+}
+
+fn wrong_want(problem: LogLine) -> cli.Error { cli.invalid("addup", "--want {problem}") }
+
 // The exit code for the relay's own failures. It's the one that env and timeout use.
 const relay_failed = 125
 
 fn main() -> u8 {
   options = cli.read<Options>("addup") catch e { return cli.report(e) }
+  config = options.config()
+  wants = read_wants(options.want, config.separators) catch e { return cli.report(e) }
   command = exec.any_program(options.program.setting(), options.arguments.texts())
-  run(command, options.config()) catch e { io.report(relay_failed, "addup: {e}") }
+  run(command, config, wants) catch e { io.report(relay_failed, "addup: {e}") }
 }
 
-fn run(command: Command, config: Config) -> u8 {
+fn run(command: Command, config: Config, wants: Wants) -> u8 {
   var parting = ""
   (code, signal) = terminal.full_screen(hangup_grace + 2s, window => {
     (columns, rows) = window.size()
-    var state = App(config, Window { columns, rows })
+    var state = App(config, Window { columns, rows }, wants)
     var link = Relay.start(command, state.shown.pane)
     ending = link.run(edit state, window) catch e {
       link.stop()

@@ -1,7 +1,7 @@
 import exec { Script, ScriptStep }
 import extra/tui
 import server/scenarios { HostProcess, becomes_true, run_command, start_command }
-import ./samples { marking_keys, offers, typed }
+import ./samples { marking_keys, offers, plan_pages, typed }
 
 with scenarios
 
@@ -112,5 +112,75 @@ test "a panel key is accepted just if the columns can be marked with it" {
     } else {
       expect process.wait_for_exit(1s) == 2
     }
+  })
+}
+
+// Shows the first page, and the second after an n.
+fn browse(options: Str, pages: [Text]) -> HostProcess {
+  [first, second] = pages.map(page => "\u{1b}[H\u{1b}[2J{page}\n".replace("\n", "\r\n")) else {
+    panic("there are two")
+  }
+
+  process =
+    start("{options} offers", [:stdout(first), :read_until("n"), :stdout(second), :read_until("q")])
+  process.resize(120, 24)
+  expect shows(process, "Page 1")
+  process.type_text(typed("T{marking_keys}"))
+  process
+}
+
+const planned_report = """
+  Grade   Lots        Weight  Avg price
+  All        7      3,900.50     4.5576
+    cost                      17,777.05
+  U15        2        500.00     9.0800
+    buy      2        500.00     9.0800
+    short             100.00
+  16/20      0          0.00          -
+    buy      0          0.00          -
+    short             200.00
+  21/25      5      3,400.50     3.8927
+    buy      2      1,500.00     4.1900
+  Plan       4      2,000.00     5.4125
+    cost                     10,824.925
+  Changed    0
+  Flagged    1
+  Excluded   0
+  """
+
+test "wants are set at the start, and the plan is shown and printed" {
+  scenarios.run(main, autostart: false, () => {
+    process = browse(
+      "--want 21/25=1,500 --want U15=600 --want 16/20=200",
+      plan_pages.map(page => Text(page)),
+    )
+    process.type_text("n")
+    for line in planned_report.lines() { expect shows(process, line) }
+
+    process.type_text("q")
+    expect process.wait_for_exit(1s) == 3
+    expect process.stdout().replace("\r", "").contains(planned_report)
+  })
+}
+
+test "a want is in the chosen separators, and is kept when the columns are marked again" {
+  pages = plan_pages.map(page => page.replace(",", "_").replace(".", ",").replace("_", "."))
+  scenarios.run(main, autostart: false, () => {
+    process = browse("--want 21/25=1.500 --decimal comma", pages)
+    expect shows(process, "buy      2      1.500,00     4,2500")
+
+    process.type_text("n")
+    expect shows(process, "Page 2")
+    process.type_text(typed("Tm{marking_keys}"))
+    expect shows(process, "buy      1        600,50     4,1000")
+    expect shows(process, "short             899,50")
+  })
+}
+
+test "a wrong want is refused before the program is run" {
+  wants = each("21/25", "=100", "U15=", "U15=0", "U15=-5", "U15=1,50", "U15=100 --want U15=200")
+  scenarios.run(main, autostart: false, () => {
+    expect start("--want {wants} offers", []).wait_for_exit(1s) == 2
+    expect Exec.calls.is_empty()
   })
 }

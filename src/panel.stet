@@ -1,8 +1,9 @@
 // The side panel of totals.
 import extra/tui { Frame, Style }
-import ./groups { Group }
-import ./ledger { Ledger }
+import ./groups { Choice, Group }
+import ./ledger { Ledger, Scope }
 import ./numbers { Separators, amount_places }
+import ./plans { Plan, Purchase }
 import ./totals { Totals, average_places, cost_places }
 
 pub const panel_width = 37
@@ -57,21 +58,32 @@ fn headings() -> List<Text> {
   tabulate("Grade", [("Lots", lots_end), ("Weight", weight_end), ("Avg price", panel_width)])
 }
 
-fn group_lines(group: Group, book: Ledger, separators: Separators) -> List<Text> {
-  :counted(scope) = group else return tabulate(group.title(), [
-    ("{book.lots.count((_, lot) => group.has(lot))}", lots_end),
-  ])
+fn choice_lines(choice: Choice, book: Ledger, plan: Plan, separators: Separators) -> List<Text> {
+  match choice {
+    :group(:counted(scope)) =>
+      total_lines(Group.counted(scope).title(), scope, book.totals(scope), separators)
+    :group(group) =>
+      tabulate(group.title(), [("{book.lots.count((_, lot) => group.has(lot))}", lots_end)])
+    :plan(:all) => total_lines("Plan", :all, plan.totals(:all), separators)
+    :plan(:grade(grade)) => {
+      Purchase { totals: sums, short, .. } = plan.purchases[grade]
+      lines = total_lines("  buy", :grade(grade), sums, separators)
+      if short == 0 { return lines }
+      lines + tabulate("  short", [(separators.write_amount(short), weight_end)])
+    }
+  }
+}
 
-  Figures { lots, weight, average, cost } = Figures.of(book.totals(scope), separators)
-  lines = tabulate(group.title(), [(lots, lots_end), (weight, weight_end), (average, panel_width)])
+fn total_lines(title: Str, scope: Scope, sums: Totals, separators: Separators) -> List<Text> {
+  Figures { lots, weight, average, cost } = Figures.of(sums, separators)
+  lines = tabulate(title, [(lots, lots_end), (weight, weight_end), (average, panel_width)])
   if scope is :all { lines + tabulate("  cost", [(cost, panel_width)]) } else { lines }
 }
 
 // All of the panel's figures, as plain text.
-pub fn report(book: Ledger, separators: Separators) -> Text {
-  (headings() + groups.listed(book).flat_map(group => group_lines(group, book, separators))).join(
-    "\n"
-  )
+pub fn report(book: Ledger, plan: Plan, separators: Separators) -> Text {
+  lines = groups.listed(book, plan).flat_map(choice => choice_lines(choice, book, plan, separators))
+  (headings() + lines).join("\n")
 }
 
 // The main figures in a line, for a window that's too narrow for the panel.
@@ -82,22 +94,34 @@ pub fn summary(book: Ledger, separators: Separators) -> Text {
 }
 
 // `selected` is none while the buyer's keys go to the program.
-pub fn draw(book: Ledger, separators: Separators, selected: Group?, height: Int) -> Frame {
+pub fn draw(
+  book: Ledger,
+  plan: Plan,
+  separators: Separators,
+  selected: Choice?,
+  height: Int,
+) -> Frame {
   var sums = List<(Text, Style)>(), counts = List<(Text, Style)>(), selected_end = 0
-  for group in groups.listed(book) {
-    is_warning = group is :flagged and book.lots.any((_, lot) => group.has(lot))
+  for choice in groups.listed(book, plan) {
+    is_warning = choice is :group(:flagged) and book.lots.any((_, lot) => Group.flagged.has(lot))
     style = Style {
-      reverse: selected == group,
-      bold: is_warning or group is :counted(:all),
+      reverse: selected == choice,
+      bold: is_warning or choice is :group(:counted(:all)) | :plan(:all),
       color: if is_warning { :red } else { :usual },
     }
 
-    lines = group_lines(group, book, separators).map(line => (copy line, style))
-    if group is :counted(_) { sums.append(lines) } else { counts.append(lines) }
-    if selected == group { selected_end = sums.size }
+    lines = choice_lines(choice, book, plan, separators).map(line => (copy line, style))
+    if choice is :group(:counted(_)) | :plan(:grade(_)) {
+      sums.append(lines)
+    } else {
+      counts.append(lines)
+    }
+
+    if selected == choice { selected_end = sums.size }
   }
 
-  // The counts of what's left out are always in view, and the grades scroll above them.
+  // The plan and the counts of what's left out are always in view, and the grades scroll above
+  // them.
   room = max(height - counts.size - 2, 0)
   first = max(selected_end - room, 0)
   visible = sums[first..].first_items(room)

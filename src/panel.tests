@@ -1,4 +1,5 @@
 import ./numbers { Amount }
+import ./plans { Want }
 import ./rows { Offer, Row }
 
 fn book_of(offers: [(Text, Amount, Amount)]) -> Ledger {
@@ -12,7 +13,7 @@ fn book_of(offers: [(Text, Amount, Amount)]) -> Ledger {
 
 test "the report has exact sums, with grades in order of size" {
   book = book_of([("110/130", 0.1, 2.05), ("16/20", 1000, 6), ("U15", 0.2, 9), ("16/20", 500, 7)])
-  expect report(book, Separators { thousands: :point, decimal: :comma }) == """
+  expect report(book, Plan(book, Map()), Separators { thousands: :point, decimal: :comma }) == """
     Grade   Lots        Weight  Avg price
     All        4      1.500,30     6,3334
       cost                      9.502,005
@@ -33,6 +34,13 @@ test "no figure is cut short" (title: u8, digits: u8) {
 
 test "grades scroll, and the flagged count stays in view" {
   book = book_of(List.filled_by(30, size => ("U{size}", Amount.units(1), Amount.units(1))))
-  text = draw(book, Separators {}, :counted(:grade("U25")), 10).text()
+  text = draw(book, Plan(book, Map()), Separators {}, :group(:counted(:grade("U25"))), 10).text()
   expect text.contains("U25") and text.contains("more grades") and text.contains("Excluded")
+}
+
+test "the plan stays in view while the grades scroll to a buy line" {
+  book = book_of(List.filled_by(30, size => ("U{size}", Amount.units(1), Amount.units(1))))
+  plan = Plan(book, Map.of_pairs([("U25", Want(5))]))
+  text = draw(book, plan, Separators {}, :plan(:grade("U25")), 12).text()
+  expect ["U25", "buy", "short", "more grades", "Plan", "Excluded"].all(word => text.contains(word))
 }

@@ -51,6 +51,16 @@ pub fn Plan.new(book: Ledger, wants: Wants) -> Plan {
   Plan { purchases }
 }
 
+// What the plan takes of the lot that's at that position in the ledger.
+pub fn Plan.portion(self, position: Int, book: Ledger) -> Portion? {
+  lot = book.lots.value_at(position)
+  :offer(offer) = lot.row.reading else return none
+  portions = (try @purchases.get(offer.grade)).portions
+  start = Portion { price: offer.price, first_drawn: lot.first_drawn, position, weight: 0 }
+  found = try portions.get(portions.partition_point(portion => portion < start))
+  if found.position == position { found } else { none }
+}
+
 pub fn Plan.totals(self, scope: Scope) -> Totals {
   var sum = Totals.zero()
   for grade, purchase in @purchases {

@@ -40,7 +40,11 @@ pub fn Totals.after(self, change: Change, offer: Offer) -> Totals {
 }
 
 pub fn Totals.plus(self, other: Totals) -> Totals {
-  Totals { lots: @lots + other.lots, weight: @weight.add(other.weight), cost: @cost.add(other.cost) }
+  Totals {
+    lots: @lots + other.lots,
+    weight: @weight.add(other.weight),
+    cost: @cost.add(other.cost),
+  }
 }
 
 spec fn distance(a: Int, b: Int) -> Int { max(a - b, b - a) }

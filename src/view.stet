@@ -93,15 +93,16 @@ fn App.draw_panel(self, edit frame: Frame) {
   }
 
   if @counter is some(counter) {
-    selected = if @mode is :in_panel { some(@group_at(0)) } else { none }
+    plan = @plan()
+    selected = if @mode is :in_panel { some(@choice_at(0, plan)) } else { none }
     side.put_frame(
       margin_width,
       0,
-      panel.draw(counter.ledger, @config.separators, selected, hints_top - 1),
+      panel.draw(counter.ledger, plan, @config.separators, selected, hints_top - 1),
     )
     for row in 0..@shown.pane.rows {
       line = counter.line(@shown.text(row), row, @shown)
-      if standing(line, counter) is some(mark) {
+      if standing(line, counter, plan) is some(mark) {
         side.put(0, row, mark.symbol, Style { color: mark.color, bold: true })
       }
     }
@@ -119,17 +120,20 @@ fn App.draw_panel(self, edit frame: Frame) {
 table Standing | symbol: Str | color: tui.Color {
   counted      | "+"         | :green
   changed      | "*"         | :yellow
+  taken        | "$"         | :cyan
   flagged      | "!"         | :red
   excluded     | "x"         | :usual
   not_current  | "~"         | :usual
 }
 
-fn standing(line: Line, counter: Tally) -> Standing? {
+fn standing(line: Line, counter: Tally, plan: Plan) -> Standing? {
   row = try counter.read(line)
-  lot = counter.ledger.lots.get(row.lot) else return :not_current
+  position = counter.ledger.lots.position(row.lot) else return :not_current
+  lot = counter.ledger.lots.value_at(position)
   if lot.row.reading != row.reading { return :not_current }
   if Group.excluded.has(lot) { return :excluded }
   if Group.flagged.has(lot) { return :flagged }
+  if plan.portion(position, counter.ledger) is not none { return :taken }
   if Group.changed.has(lot) { :changed } else { :counted }
 }
 
@@ -137,5 +141,5 @@ fn standing(line: Line, counter: Tally) -> Standing? {
 pub fn App.parting_text(self) -> Text {
   last_screen = @shown.pane.frame(0).text()
   counter = @counter else return last_screen.trim_end()
-  "{last_screen.trim_end()}\n\n{panel.report(counter.ledger, @config.separators)}"
+  "{last_screen.trim_end()}\n\n{panel.report(counter.ledger, @plan(), @config.separators)}"
 }
