@@ -211,9 +211,7 @@ fn App.handle_panel_key(edit self, key: tui.Key) {
   match key {
     :up => @selected = @choice_at(-1, plan)
     :down => @selected = @choice_at(1, plan)
-    :enter => if @choice_at(0, plan) is :group(group) {
-      @mode = :inspecting(Inspector(group, @book()))
-    }
+    :enter => @mode = :inspecting(Inspector(@choice_at(0, plan), @book(), plan))
     :char('m') => @mode = :marking(Marking(@shown, @config.separators))
     :escape => @mode = :browsing
     else => {}
@@ -224,7 +222,8 @@ fn App.handle_inspector_key(edit self, key: tui.Key) {
   if key is :escape {
     @mode = :in_panel
   } else if edit @mode is :inspecting(list) and edit @counter is some(counter) {
-    number = list.handle_key(key, counter.ledger, @window.rows) else return
+    number =
+      list.handle_key(key, counter.ledger, Plan(counter.ledger, @wants), @window.rows) else return
     counter.toggle_excluded(number)
   }
 }

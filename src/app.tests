@@ -284,3 +284,109 @@ test "a lot with a lone edge or a currency sign in its price is marked, and isn'
   expect state.says("All 3 2,500.00 4.3100") and state.says("Flagged 1")
   expect state.margin() == "+!++" and state.says("buy 0 0.00 -") and state.says("short 100.00")
 }
+
+// The lines of the open list, with single spaces.
+fn App.list(self) -> List<Text> {
+  @frame()
+    .text()
+    .lines()[3..@window.rows - 5]
+    .filter(line => not line.is_blank())
+    .map(line => line.words().list().join(" "))
+}
+
+test "a buy line and the plan list the lots that are taken, and the chosen one's row" {
+  var state = App.wanting([("21/25", 1500)])
+  state.press(each("Tvvv!", "Tvvvv!"))
+  expect state.shows("""
+    Weight 1,500.00  Avg price 4.2500  Cost 6,375.00
+    Lot     Grade    Weight  Price      Cost  Note
+    L-1001  21/25  1,250.00   4.25  5,312.50
+    L-1004  21/25    250.00   4.25  1,062.50  part of 500.00
+
+    """)
+
+  state.press("v")
+  expect state.shows("As it was last drawn:\n{plan_pages[0].lines()[4]}")
+}
+
+test "lots that are taken whole have no note" {
+  var state = App.wanting([("21/25", 1750)])
+  state.press("Tvvv!")
+  expect state.list()
+    == ["L-1001 21/25 1,250.00 4.25 5,312.50", "L-1004 21/25 500.00 4.25 2,125.00"]
+}
+
+test "x in the plan's list excludes a lot and leaves it chosen, and the next cheapest fill in" {
+  var state = App.wanting([("21/25", 1500)])
+  state.turn_to(plan_pages[1])
+  state.press("Tvvvv!x")
+  expect state.says("Plan: 2 lots") and state.says("Avg price 4.2500 Cost 6,375.00")
+  expect state.list() == [
+    "L-1005 21/25 4.10 excluded",
+    "L-1001 21/25 1,250.00 4.25 5,312.50",
+    "L-1004 21/25 250.00 4.25 1,062.50 part of 500.00",
+  ]
+
+  var closed = copy state
+  closed.press("E")
+  expect closed.says("Excluded 1") and closed.margin() == "x+!+"
+
+  state.press("x")
+  expect state.says("Avg price 4.1900 Cost 6,284.925") and state.list().size == 2
+}
+
+test "the plan's open list follows the screen, and x stays on the chosen lot" {
+  var state = App.wanting([("21/25", 1500), ("U15", 50)])
+  state.press("T^^^^!vv")
+  state.turn_to(plan_pages[1])
+  expect state.list() == [
+    "L-1008 U15 50.00 9.00 450.00 part of 100.00",
+    "L-1005 21/25 600.50 4.10 2,462.05",
+    "L-1001 21/25 899.50 4.25 3,822.875 part of 1,250.00",
+    "L-1004 21/25 4.25 not taken",
+  ]
+
+  state.turn_to(plan_pages[0].replace("4.25", "CALL"))
+  expect state.list()[1..] == [
+    "L-1005 21/25 600.50 4.10 2,462.05",
+    "L-1004 price is unreadable",
+    "L-1003 21/25 750.00 4.45 3,337.50",
+  ]
+
+  state.press("x")
+  expect state.book().lots.filter((_, lot) => lot.is_excluded).keys() == ["L-1004"]
+}
+
+type PlanStep = print(Listed) | up | down | exclude
+
+test "the lots in a plan's open list add up to its figures, whatever happens meanwhile" (
+  is_one_grade: Bool,
+  steps: List<PlanStep>,
+) {
+  wants: Wants = Map.of_pairs([("21/25", 2500), ("U15", 900)])
+  var state = App(App.showing_offers().config, Window { columns: 120, rows: 60 }, wants)
+  state.print("{offers}\n")
+  state.press("T{marking_keys}T{if is_one_grade { "vv" } else { "^^^^" }}!")
+  for step in steps {
+    match step {
+      :print(row) => state.print(Listed { ..row, lot: row.lot % 6 }.row())
+      :up => state.press("^")
+      :down => state.press("v")
+      :exclude => state.press("x")
+    }
+
+    [title, figures, ..] = state.frame()
+        .text()
+        .lines()
+        .map(line => line.words().map(word => Text(word))) else {
+      panic("the list is open")
+    }
+
+    listed = state.list().map(line => line.words().map(word => Text(word)))
+    taken = listed.filter(row => row.size >= 5 and row[2..5].all(cell => cell[0].is_digit()))
+    expect Set.of(listed.map(row => copy row[0])).size == listed.size
+    expect title[if is_one_grade { 2 } else { 1 }] == "{taken.size}"
+    expect taken.sum(row => amount(row[2]).units) == amount(figures[1]).units
+    expect taken.sum(row => amount(row[4]).units) == amount(figures[6]).units
+  }
+}

@@ -1,6 +1,8 @@
 // The panel's figures, and the lots that are behind each of them.
 import ./ledger { Ledger, Lot, Scope }
 import ./plans { Plan }
+import ./rows { size_order }
+import ./totals { Totals }
 
 pub type Group = counted(Scope) | changed | flagged | excluded
 
@@ -48,6 +50,39 @@ pub fn Group.members(self, book: Ledger) -> List<Int> {
 // What the buyer can choose in the panel. `plan` is a grade's buy line, or the whole plan.
 pub type Choice = group(Group) | plan(Scope)
 
+pub fn Choice.title(self) -> Text {
+  match self {
+    :group(group) => group.title()
+    :plan(:all) => "Plan"
+    :plan(:grade(grade)) => "Buy {grade}"
+  }
+}
+
+// Returns the positions of its lots in the ledger, in the order that they're listed.
+pub fn Choice.members(self, book: Ledger, plan: Plan) -> List<Int> {
+  match self {
+    :group(group) => group.members(book)
+    :plan(scope) => plan.portions(scope).map(portion => portion.position)
+  }
+}
+
+pub fn Choice.has(self, position: Int, book: Ledger, plan: Plan) -> Bool {
+  lot = book.lots.value_at(position)
+  match self {
+    :group(group) => group.has(lot)
+    :plan(scope) => lot.counts_in(scope) and plan.portion(position, book) is not none
+  }
+}
+
+// Returns none if its only figure is a count.
+pub fn Choice.totals(self, book: Ledger, plan: Plan) -> Totals? {
+  match self {
+    :group(:counted(scope)) => book.totals(scope)
+    :group(_) => none
+    :plan(scope) => plan.totals(scope)
+  }
+}
+
 // The choices, in the order that the panel lists them.
 pub fn listed(book: Ledger, plan: Plan) -> List<Choice> {
   var grades = book.grades()
@@ -62,13 +97,3 @@ pub fn listed(book: Ledger, plan: Plan) -> List<Choice> {
   if not plan.purchases.is_empty() { choices.push(:plan(:all)) }
   choices + [:group(:changed), :group(:flagged), :group(:excluded)]
 }
-
-pub fn size_order(grade: Str) -> (u64, Str) { (shrimp_count(grade), grade) }
-
-// A grade's first number is how many shrimp make a pound, so U15 comes before 16/20.
-fn shrimp_count(grade: Str) -> u64 {
-  start = grade.bytes.find_in(digits) else return 0
-  grade[start..grade.bytes.skip(start, digits)].to_u64() else u64.max_value()
-}
-
-const digits = ascii_set("0123456789")

@@ -1,15 +1,17 @@
 // Lists the lots behind one of the panel's figures, and lets the buyer exclude them.
 import unicode
 import extra/tui { Frame, Style }
-import ./groups { Group }
-import ./ledger { Ledger, Lot }
+import ./groups { Choice, Group }
+import ./ledger { Ledger, Lot, Portion }
 import ./numbers { Separators }
 import ./panel { Figures }
+import ./plans { Plan }
+import ./rows { Offer, size_order }
 import ./totals { cost_places }
 
 // Lots are known by their positions in the ledger, which never change, so the selection stays on
 // its lot as others come and go. `touched` lots stay listed, so that a slip is easy to undo.
-pub type Inspector { group: Group, selected: Int?, touched: List<Int> = [] }
+pub type Inspector { choice: Choice, selected: Int?, touched: List<Int> = [] }
 
 // The title and headings above the list, and the selected lot's rows and the help below it.
 const rows_above = 3
@@ -17,27 +19,49 @@ const rows_below = 5
 
 fn list_height(window_rows: Int) -> Int { max(window_rows - rows_above - rows_below, 1) }
 
-pub fn Inspector.new(group: Group, book: Ledger) -> Inspector {
-  Inspector { group, selected: group.members(book).first() }
+pub fn Inspector.new(choice: Choice, book: Ledger, plan: Plan) -> Inspector {
+  Inspector { choice, selected: choice.members(book, plan).first() }
 }
 
-fn Inspector.listed(self, book: Ledger) -> List<Int> {
-  var positions = @group.members(book) + @touched
-  if @selected is some(position) { positions.push(position) }
-  positions.sort()
-  positions.dedup()
+fn Inspector.listed(self, book: Ledger, plan: Plan) -> List<Int> {
+  var positions = @choice.members(book, plan), kept = copy @touched
+  if @selected is some(position) { kept.push(position) }
+  for position in kept {
+    at = positions.partition_point(other => @is_before(other, position, book))
+    if positions.get(at) != position { positions.insert(at, position) }
+  }
+
   positions
 }
 
+fn Inspector.is_before(self, first: Int, second: Int, book: Ledger) -> Bool {
+  if @choice is :group(_) {
+    first < second
+  } else {
+    plan_order(first, book) < plan_order(second, book)
+  }
+}
+
+fn plan_order(position: Int, book: Ledger) -> ((u64, Str), Portion) {
+  (grade, portion) = plans.place(position, book) else panic("a lot that was taken was readable")
+  (size_order(grade), portion)
+}
+
 // Returns the number of a lot that's to be excluded or put back.
-pub fn Inspector.handle_key(edit self, key: tui.Key, book: Ledger, window_rows: Int) -> Text? {
+pub fn Inspector.handle_key(
+  edit self,
+  key: tui.Key,
+  book: Ledger,
+  plan: Plan,
+  window_rows: Int,
+) -> Text? {
   match key {
-    :up => @move_by(-1, book)
-    :down => @move_by(1, book)
-    :page_up => @move_by(-list_height(window_rows), book)
-    :page_down => @move_by(list_height(window_rows), book)
-    :home => @move_by(-book.lots.size, book)
-    :end => @move_by(book.lots.size, book)
+    :up => @move_by(-1, book, plan)
+    :down => @move_by(1, book, plan)
+    :page_up => @move_by(-list_height(window_rows), book, plan)
+    :page_down => @move_by(list_height(window_rows), book, plan)
+    :home => @move_by(-book.lots.size, book, plan)
+    :end => @move_by(book.lots.size, book, plan)
     :char('x') => if @selected is some(position) {
       @touched.push_unique(position)
       return book.lots.key_at(position)
@@ -48,29 +72,28 @@ pub fn Inspector.handle_key(edit self, key: tui.Key, book: Ledger, window_rows: 
   none
 }
 
-fn Inspector.move_by(edit self, offset: Int, book: Ledger) {
-  listed = @listed(book)
+fn Inspector.move_by(edit self, offset: Int, book: Ledger, plan: Plan) {
+  listed = @listed(book, plan)
   if listed.is_empty() { return }
   target = listed.find_where(position => position == @selected).map(at => at + offset) else 0
   @selected = listed[target.clamp(0, listed.size - 1)]
 }
 
-pub fn Inspector.draw(self, edit frame: Frame, book: Ledger, separators: Separators) {
-  listed = @listed(book)
+pub fn Inspector.draw(self, edit frame: Frame, book: Ledger, plan: Plan, separators: Separators) {
+  listed = @listed(book, plan)
   height = list_height(frame.rows)
   page = (listed.find_where(position => position == @selected) else 0) / height
   visible = listed[page * height..].first_items(height)
-  lines =
-    aligned([headings] + visible.map(position => cells(book.lots.value_at(position), separators)))
+  lines = list_lines(@choice, visible, book, plan, separators)
 
-  count = @group.members(book).size.with_noun("lot", "lots")
+  count = @choice.members(book, plan).size.with_noun("lot", "lots")
   pages = max(listed.size.ceil_div(height), 1)
-  put_line(edit frame, 0, "{@group.title()}: {count} (page {page + 1} of {pages})", Style {
+  put_line(edit frame, 0, "{@choice.title()}: {count} (page {page + 1} of {pages})", Style {
     bold: true,
   })
 
-  if @group is :counted(scope) {
-    Figures { weight, average, cost, .. } = Figures.of(book.totals(scope), separators)
+  if @choice.totals(book, plan) is some(sums) {
+    Figures { weight, average, cost, .. } = Figures.of(sums, separators)
     put_line(edit frame, 1, "Weight {weight}  Avg price {average}  Cost {cost}", Style {
       bold: true,
     })
@@ -78,7 +101,7 @@ pub fn Inspector.draw(self, edit frame: Frame, book: Ledger, separators: Separat
 
   put_line(edit frame, 2, lines[0], Style { underline: true })
   for at, position in visible {
-    has_left = not @group.has(book.lots.value_at(position))
+    has_left = not @choice.has(position, book, plan)
     style = Style { reverse: position == @selected, dim: has_left, strike: has_left }
     put_line(edit frame, rows_above + at, lines[1 + at], style)
   }
@@ -106,18 +129,72 @@ fn put_line(edit frame: Frame, row: Int, text: Str, style: Style) {
   frame.put(0, row, tui.truncate(text, frame.columns), style)
 }
 
+// The whole plan's list as plain text, with each lot's row below it.
+pub fn plan_report(book: Ledger, plan: Plan, separators: Separators) -> Text {
+  positions = Choice.plan(:all).members(book, plan)
+  lines = list_lines(:plan(:all), positions, book, plan, separators)
+  var text = "Plan: {positions.size.with_noun("lot", "lots")}\n{lines[0]}"
+  for at, position in positions {
+    text.add("\n{lines[1 + at]}\n  {book.lots.value_at(position).row.text}")
+  }
+
+  text
+}
+
 const headings: List<Text> = ["Lot", "Grade", "Weight", "Price", "Cost", "Note"]
+
+// The headings, and then a line for each position.
+fn list_lines(
+  choice: Choice,
+  positions: [Int],
+  book: Ledger,
+  plan: Plan,
+  separators: Separators,
+) -> List<Text> {
+  aligned(
+    [headings] + positions.map(position => {
+      lot = book.lots.value_at(position)
+      if choice is :group(_) { return cells(lot, separators) }
+
+      taken = if choice.has(position, book, plan) { plan.portion(position, book) } else { none }
+      plan_cells(lot, taken, separators)
+    })
+  )
+}
 
 fn cells(lot: Lot, separators: Separators) -> List<Text> {
   :offer(offer) = lot.row.reading else return [lot.row.lot, "", "", "", "", note(lot)]
+  offer_cells(lot, offer, note(lot), separators)
+}
+
+// A lot that's no longer taken has no weight or cost, so that the list still adds up.
+fn plan_cells(lot: Lot, taken: Portion?, separators: Separators) -> List<Text> {
+  :offer(offer) = lot.row.reading else return cells(lot, separators)
+  portion = taken else {
+    price = separators.write_amount(offer.price)
+    return [
+      lot.row.lot,
+      offer.grade,
+      "",
+      price,
+      "",
+      note(lot, if lot.is_excluded { [] } else { ["not taken"] }),
+    ]
+  }
+
+  is_part = portion.weight < offer.weight
+  remark = note(lot, if is_part { ["part of {separators.write_amount(offer.weight)}"] } else { [] })
+  offer_cells(lot, Offer { ..offer, weight: portion.weight }, remark, separators)
+}
+
+fn offer_cells(lot: Lot, offer: Offer, remark: Str, separators: Separators) -> List<Text> {
   weight = separators.write_amount(offer.weight)
   price = separators.write_amount(offer.price)
   cost = separators.write(totals.cost(offer), cost_places)
-  [lot.row.lot, offer.grade, weight, price, cost, note(lot)]
+  [lot.row.lot, offer.grade, weight, price, cost, remark]
 }
 
-fn note(lot: Lot) -> Text {
-  var notes = List<Text>()
+fn note(lot: Lot, take notes: List<Text> = []) -> Text {
   if lot.is_excluded { notes.push("excluded") }
   if lot.row.reading is :flagged(flag) { notes.push(flag.describe()) }
   if Group.changed.has(lot) { notes.push("changed") }

@@ -148,6 +148,19 @@ const planned_report = """
   Excluded   0
   """
 
+const planned_list = """
+  Plan: 4 lots
+  Lot     Grade  Weight  Price       Cost  Note
+  L-1008  U15    100.00   9.00     900.00
+    L-1008    Bahia Azul    U15        100.00        9.00
+  L-1002  U15    400.00   9.10   3,640.00
+    L-1002    Marisol       U15        400.00        9.10
+  L-1005  21/25  600.50   4.10   2,462.05
+    L-1005    Marisol       21/25      600.50        4.10
+  L-1001  21/25  899.50   4.25  3,822.875  part of 1,250.00
+    L-1001    Bahia Azul    21/25    1,250.00        4.25
+  """
+
 test "wants are set at the start, and the plan is shown and printed" {
   scenarios.run(main, autostart: false, () => {
     process = browse(
@@ -159,7 +172,7 @@ test "wants are set at the start, and the plan is shown and printed" {
 
     process.type_text("q")
     expect process.wait_for_exit(1s) == 3
-    expect process.stdout().replace("\r", "").contains(planned_report)
+    expect process.stdout().replace("\r", "").ends_with("{planned_report}\n\n{planned_list}\n")
   })
 }
 

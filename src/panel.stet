@@ -60,11 +60,10 @@ fn headings() -> List<Text> {
 
 fn choice_lines(choice: Choice, book: Ledger, plan: Plan, separators: Separators) -> List<Text> {
   match choice {
-    :group(:counted(scope)) =>
-      total_lines(Group.counted(scope).title(), scope, book.totals(scope), separators)
+    :group(:counted(scope)) => total_lines(choice.title(), scope, book.totals(scope), separators)
     :group(group) =>
       tabulate(group.title(), [("{book.lots.count((_, lot) => group.has(lot))}", lots_end)])
-    :plan(:all) => total_lines("Plan", :all, plan.totals(:all), separators)
+    :plan(:all) => total_lines(choice.title(), :all, plan.totals(:all), separators)
     :plan(:grade(grade)) => {
       Purchase { totals: sums, short, .. } = plan.purchases[grade]
       lines = total_lines("  buy", :grade(grade), sums, separators)

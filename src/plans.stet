@@ -2,6 +2,7 @@
 import big { Integer }
 import ./ledger { Ledger, Portion, Scope }
 import ./numbers { Amount, Separators }
+import ./rows { size_order }
 import ./totals { Totals }
 
 pub type Want = Amount where it > 0
@@ -39,26 +40,26 @@ fn Purchase.fill(want: Want, stock: [Portion]) -> Purchase {
   Purchase { portions, totals, short: Amount.units(missing) }
 }
 
-// It's made afresh whenever it's needed, so it can't fall behind the ledger.
+// It's made afresh whenever it's needed, so it can't fall behind the ledger. `purchases` is by
+// grade, in the panel's order.
 pub type Plan { pub readonly purchases: Map<Text, Purchase> }
 
 pub fn Plan.new(book: Ledger, wants: Wants) -> Plan {
   var purchases = Map<Text, Purchase>()
-  for grade, want in wants {
-    purchases[grade] = Purchase.fill(want, book.cheapest_first(grade))
+  for grade in wants.keys().sorted_by(grade => size_order(grade)) {
+    purchases[grade] = Purchase.fill(wants[grade], book.cheapest_first(grade))
   }
 
   Plan { purchases }
 }
 
-// What the plan takes of the lot that's at that position in the ledger.
-pub fn Plan.portion(self, position: Int, book: Ledger) -> Portion? {
-  lot = book.lots.value_at(position)
-  :offer(offer) = lot.row.reading else return none
-  portions = (try @purchases.get(offer.grade)).portions
-  start = Portion { price: offer.price, first_drawn: lot.first_drawn, position, weight: 0 }
-  found = try portions.get(portions.partition_point(portion => portion < start))
-  if found.position == position { found } else { none }
+pub fn Plan.portions(self, scope: Scope) -> List<Portion> {
+  var portions = List<Portion>()
+  for grade, purchase in @purchases {
+    if scope is :all or scope == :grade(grade) { portions.extend(purchase.portions) }
+  }
+
+  portions
 }
 
 pub fn Plan.totals(self, scope: Scope) -> Totals {
@@ -68,4 +69,19 @@ pub fn Plan.totals(self, scope: Scope) -> Totals {
   }
 
   sum
+}
+
+// What the plan takes of the lot that's at that position in the ledger.
+pub fn Plan.portion(self, position: Int, book: Ledger) -> Portion? {
+  (grade, start) = try place(position, book)
+  portions = (try @purchases.get(grade)).portions
+  found = try portions.get(portions.partition_point(portion => portion < start))
+  if found.position == position { found } else { none }
+}
+
+// Where a lot belongs in a plan, by its last readable row: its grade, and an empty portion of it.
+pub fn place(position: Int, book: Ledger) -> (Str, Portion)? {
+  lot = book.lots.value_at(position)
+  :offer(offer) = (try lot.readable).reading else return none
+  (offer.grade, Portion { price: offer.price, first_drawn: lot.first_drawn, position, weight: 0 })
 }

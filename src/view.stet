@@ -38,7 +38,7 @@ pub fn App.frame(self) -> Frame {
   }
 
   if @mode is :inspecting(list) {
-    list.draw(edit frame, @book(), @config.separators)
+    list.draw(edit frame, @book(), @plan(), @config.separators)
     return frame
   }
 
@@ -141,5 +141,8 @@ fn standing(line: Line, counter: Tally, plan: Plan) -> Standing? {
 pub fn App.parting_text(self) -> Text {
   last_screen = @shown.pane.frame(0).text()
   counter = @counter else return last_screen.trim_end()
-  "{last_screen.trim_end()}\n\n{panel.report(counter.ledger, @plan(), @config.separators)}"
+  plan = @plan()
+  text = "{last_screen.trim_end()}\n\n{panel.report(counter.ledger, plan, @config.separators)}"
+  if @wants.is_empty() { return text }
+  "{text}\n\n{inspector.plan_report(counter.ledger, plan, @config.separators)}"
 }
