@@ -12,6 +12,7 @@ import ./panel { panel_width }
 import ./plans { Plan, Wants }
 import ./screen { Screen }
 import ./tally { Tally }
+import ./wanting { Wanting }
 
 // `program_width` is how many columns the purchasing program needs.
 pub data Config {
@@ -22,8 +23,14 @@ pub data Config {
 }
 
 // Whether a terminal can send the key apart from every other, and the panel doesn't need it itself.
-pub fn can_open_panel(stroke: Keystroke) -> Bool {
-  is_needed = stroke.key is :enter | :up | :down | :left | :right | :char('+' | 'm' | 'x')
+pub fn can_open_panel(stroke: Keystroke, separators: Separators) -> Bool {
+  is_needed = match stroke.key {
+    :enter | :backspace | :up | :down | :left | :right => true
+    :char('+' | 'm' | 'w' | 'x' | '0'..='9') => true
+    :char(char) => [separators.thousands.symbol, separators.decimal.symbol].has("{char}")
+    else => false
+  }
+
   if is_needed and stroke.mods is :plain { return false }
 
   var keys = tui.InputParser.new(64)
@@ -33,7 +40,7 @@ pub fn can_open_panel(stroke: Keystroke) -> Bool {
 }
 
 // Who has the keyboard. While the buyer is browsing, it's the program.
-type Mode = browsing | marking(Marking) | in_panel | inspecting(Inspector)
+type Mode = browsing | marking(Marking) | in_panel | inspecting(Inspector) | wanting(Wanting)
 
 // Bytes that are waiting to be sent. `to_terminal` is apart from what's drawn.
 pub data Outbox { to_program: List<u8> = [], to_terminal: Text = "" }
@@ -59,6 +66,7 @@ pub type App {
     handle_marking_key,
     handle_panel_key,
     handle_inspector_key,
+    handle_wanting_key,
   ] {
     identical(@mode, (old self).mode) and keeps_book((old self).counter, @counter)
   }
@@ -137,6 +145,8 @@ pub fn App.handle_input(edit self, event: tui.Event, typed: [u8], now: Monotonic
     @outbox.to_program.extend(for_program(event, typed, @shown.pane))
   } else if event is :key(key, :plain) {
     @handle_own_key(key, now)
+  } else if @mode is :wanting(_) and event is :key(:char('h'), :ctrl) {
+    @handle_wanting_key(:backspace)  // Some terminals send that for Backspace.
   }
 }
 
@@ -194,6 +204,7 @@ fn App.handle_own_key(edit self, key: tui.Key, now: MonotonicTime) {
     :marking(_) => @handle_marking_key(key, now)
     :in_panel => @handle_panel_key(key)
     :inspecting(_) => @handle_inspector_key(key)
+    :wanting(_) => @handle_wanting_key(key)
   }
 }
 
@@ -213,6 +224,9 @@ fn App.handle_panel_key(edit self, key: tui.Key) {
     :down => @selected = @choice_at(1, plan)
     :enter => @mode = :inspecting(Inspector(@choice_at(0, plan), @book(), plan))
     :char('m') => @mode = :marking(Marking(@shown, @config.separators))
+    :char('w') => if @choice_at(0, plan) is :group(:counted(:grade(grade))) | :plan(:grade(grade)) {
+      @mode = :wanting(Wanting(grade))
+    }
     :escape => @mode = :browsing
     else => {}
   }
@@ -225,6 +239,17 @@ fn App.handle_inspector_key(edit self, key: tui.Key) {
     number =
       list.handle_key(key, counter.ledger, Plan(counter.ledger, @wants), @window.rows) else return
     counter.toggle_excluded(number)
+  }
+}
+
+fn App.handle_wanting_key(edit self, key: tui.Key) {
+  if key is :escape {
+    @mode = :in_panel
+  } else if edit @mode is :wanting(prompt)
+      and prompt.handle_key(key, edit @wants, @config.separators) {
+    // Its buy line has gone, if that was chosen.
+    if not @wants.has(prompt.grade) { @selected = :group(:counted(:grade(prompt.grade))) }
+    @mode = :in_panel
   }
 }
 

@@ -213,7 +213,7 @@ test passed_on {
 
 test "no key that's typed in the panel, a list or the marking screen reaches the program" {
   var state = App.marked()
-  state.press(each("T", "T!", "Tm"))
+  state.press(each("T", "T!", "Tm", "Tvw"))
   state.receive("y\u{3}\u{1b}[6~\u{1b}[E\u{1b}OP\u{1b}[200~y\r\u{1b}[201~")
   state.press("Tn")
   expect state.take_outbox().to_program == "n"
@@ -223,7 +223,7 @@ type Action = key(u8) | print(Text) | resize(u8, u8)
 
 test "any keys, output and window sizes can be drawn" (is_marked: Bool, actions: List<Action>) {
   var state = if is_marked { App.marked() } else { App.showing_offers() }
-  keys = "T!v^<>Emx+"
+  keys = "T!v^<>Emx+w5"
   for action in actions {
     match action {
       :key(index) => state.press("{Char(keys[index % keys.size])}")
@@ -389,4 +389,56 @@ test "the lots in a plan's open list add up to its figures, whatever happens mea
     expect taken.sum(row => amount(row[2]).units) == amount(figures[1]).units
     expect taken.sum(row => amount(row[4]).units) == amount(figures[6]).units
   }
+}
+
+test "w on a grade or its buy line sets the want, and Backspace corrects it" {
+  var state = App.wanting([])
+  state.press("Tvv")
+  expect state.says("w set the weight")
+
+  state.press("w1,5x{each("\u{7f}", "\u{8}")}00")
+  expect state.says("Weight wanted of 21/25:") and state.shows("> 1,500")
+  expect state.frame().cursor == (90, 23) and not state.says("buy")
+
+  state.press("!")
+  expect state.says("buy 2 1,500.00 4.2500") and state.margin() == "$++$"
+
+  state.press("{each("", "v")}w1,750!")
+  expect state.says("Plan 2 1,750.00 4.2500") and state.take_outbox().to_program.is_empty()
+}
+
+test "a weight that's refused or canceled leaves the plan as it was" {
+  var state = App.wanting([("21/25", 1500)])
+  (typed, is_refused) =
+    each((each("0!", "-5!", "1,50!", "ten!", " !"), true), (each("", "9"), false))
+  state.press("Tvvw{typed}")
+  expect state.says("isn't a weight above zero") == is_refused
+
+  state.press(each("E", "T"))
+  expect state.says("buy 2 1,500.00 4.2500") and not state.says("Weight wanted")
+  expect state.take_outbox().to_program.is_empty()
+}
+
+test "w and Enter removes the want, and leaves its grade chosen" {
+  var state = App.wanting([("21/25", 1500)])
+  state.press("Tvv{each("", "v")}w!")
+  expect not state.says("buy") and not state.says("Plan") and state.margin() == "++++"
+
+  state.press("!")
+  expect state.says("21/25: 3 lots") and state.take_outbox().to_program.is_empty()
+}
+
+test "w does nothing on a line that isn't a grade's" {
+  var state = App.wanting([("21/25", 1500)])
+  state.press("T{each("", "^", "^^", "^^^", "^^^^")}")
+  before = state.frame().text()
+  state.press("w")
+  expect state.frame().text() == before and state.take_outbox().to_program.is_empty()
+}
+
+test "the prompt shows in a narrow window, and keeps the end of a long answer in view" {
+  var state = App.wanting([])
+  state.resize(Window { columns: 80, rows: each(24, 25) }, Clock.monotonic())
+  state.press("Tvw{"é".repeat(50)}123")
+  expect state.says("Weight wanted of U15:") and state.says("> …é") and state.says("é123")
 }

@@ -21,7 +21,7 @@ data Options {
   arguments: cli.Rest,  // its own arguments
 }
   where thousands?.symbol != decimal.symbol, "--thousands and --decimal have to differ",
-    app.can_open_panel(key),
+    app.can_open_panel(key, separators_of(decimal, thousands)),
     "--key has to be one that a terminal tells from others and the panel doesn't use, such as f12"
 
 Options is cli.Cli {
@@ -32,10 +32,16 @@ Options is cli.Cli {
   arguments as "ARGUMENT"
 }
 
+fn separators_of(decimal: Point, thousands: Thousands?) -> Separators {
+  Separators {
+    thousands: thousands else (if decimal is :point { :comma } else { :point }),
+    decimal,
+  }
+}
+
 fn Options.config(self) -> Config {
-  thousands: Thousands = @thousands else (if @decimal is :point { :comma } else { :point })
   Config {
-    separators: Separators { thousands, decimal: @decimal },
+    separators: separators_of(@decimal, @thousands),
     panel_key: @key,
     program_width: @width,
     pause: @pause,

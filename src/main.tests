@@ -99,6 +99,11 @@ test "a panel key is accepted just if the columns can be marked with it" {
     ("ctrl+shift+t", "\u{14}", false),
     ("enter", "\r", false),
     ("right", "\u{1b}[C", false),
+    ("ctrl+w", "\u{17}", true),
+    ("w", "w", false),
+    ("5", "5", false),
+    (",", ",", false),
+    ("backspace", "\u{7f}", false),
   )
 
   scenarios.run(main, autostart: false, () => {

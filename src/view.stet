@@ -47,7 +47,7 @@ pub fn App.frame(self) -> Frame {
   if @mode is :browsing { frame.cursor = program.cursor }
 
   placement = @window.placement(@config)
-  if placement is :beside or @mode is :in_panel {
+  if placement is :beside or @mode is not :browsing {
     @draw_panel(edit frame)
   } else if placement is :below {
     frame.put(0, @window.rows - 1, tui.truncate(@summary(), @window.columns), Style {
@@ -71,8 +71,13 @@ fn App.warning(self) -> Text? {
 }
 
 fn App.hints(self) -> List<Text> {
+  if @mode is :wanting(prompt) { return prompt.lines(@config.separators) }
   if @mode is :in_panel {
-    return ["↑↓ choose  Enter list its lots", "m mark and start over  Esc back"]
+    return [
+      "↑↓ choose  Enter list its lots",
+      "w set the weight wanted of a grade",
+      "m mark and start over  Esc back",
+    ]
   }
 
   ["{@config.panel_key}: {if @counter is none { "mark the columns" } else { "open the panel" }}"]
@@ -85,7 +90,7 @@ fn App.draw_panel(self, edit frame: Frame) {
   hints = @hints()
   hints_top = side.rows - hints.size
   for at, hint in hints {
-    side.put(margin_width, hints_top + at, hint, Style { dim: true })
+    side.put(margin_width, hints_top + at, hint, Style { dim: @mode is not :wanting(_) })
   }
 
   if @warning() is some(warning) {
@@ -94,7 +99,7 @@ fn App.draw_panel(self, edit frame: Frame) {
 
   if @counter is some(counter) {
     plan = @plan()
-    selected = if @mode is :in_panel { some(@choice_at(0, plan)) } else { none }
+    selected = if @mode is not :browsing { some(@choice_at(0, plan)) } else { none }
     side.put_frame(
       margin_width,
       0,
@@ -109,6 +114,10 @@ fn App.draw_panel(self, edit frame: Frame) {
   }
 
   frame.put_frame(@window.panel_start(), 0, side)
+  if @mode is :wanting(_) {
+    column = @window.panel_start() + margin_width + tui.display_width(hints[hints.size - 1])
+    if column < frame.columns { frame.cursor = (column, frame.rows - 1) }
+  }
 
   // No figure may be cut short unnoticed.
   if frame.columns < side.columns {
