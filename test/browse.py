@@ -46,6 +46,17 @@ with Window(shlex.join([sys.executable, str(DEMO / "offers.py")])) as window:
     window.expect("exit 0 icanon")
     expect_totals(window, offers)
 
+with Window(shlex.join([sys.executable, str(DEMO / "offers.py")])) as window:
+    window.expect("q: quit")
+    window.press("C-t Enter Right Right Right Enter Right Enter Left Left Enter " + "PageDown " * 9)
+    window.expect("All 198 ")
+    window.expect("4.7791")
+    window.press("C-t Down Down Down w 10,000 Enter")
+    window.expect(" 10,000.00 4.4436")
+    window.press("C-t q")
+    window.expect("exit 0 icanon")
+    window.expect("part of")
+
 with Window("sh -c 'stty size; exec sleep 60'") as window:
     window.expect("24 81")
     window.press("C-c")

@@ -66,4 +66,11 @@ def dashes(screen):
     screen.refresh()
 
 
+def spoiled_prices(screen):
+    draw(screen, LOTS[:3], 1)
+    screen.getch()
+    draw(screen, [(*lot[:4], price) for lot, price in zip(LOTS, ["9.00|", "€  9.00", "+-0.05"])], 1)
+    draw(screen, LOTS[3:6], 2)
+
+
 curses.wrapper(globals()[sys.argv[1]])

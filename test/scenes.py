@@ -1,5 +1,5 @@
 #!/usr/bin/env python3
-"""Has real curses turn the page from a box, draw two pages at once, and rule off a column."""
+"""Has real curses turn the page from a box, draw two at once, rule off a column and spoil prices."""
 import shlex
 import sys
 from pathlib import Path
@@ -14,6 +14,7 @@ for scene, totals, flagged in [
     ("short_page", "7 2,900.00 5.1431 cost 14,915.00", 0),
     ("blank_price", "8 3,000.00 5.2633 cost 15,790.00", 1),
     ("dashes", "6 2,700.00 5.1907 cost 14,015.00", 0),
+    ("spoiled_prices", "3 300.00 5.7500 cost 1,725.00", 3),
 ]:
     with Window(f"{program} {scene}") as window:
         window.expect("4.45")

@@ -101,6 +101,15 @@ class Window:
             if select.select([self.terminal], [], [], 0.1)[0]:
                 self.picture.push(os.read(self.terminal, 1 << 16))
 
+    def printout(self, seconds=120):
+        """All that's printed once the relay's screen has gone. It may be too long for a picture."""
+        output, deadline = bytearray(), time.monotonic() + seconds
+        while b"icanon" not in output[-20:]:
+            assert time.monotonic() < deadline, f"it didn't end: {output[-200:]!r}"
+            if select.select([self.terminal], [], [], 0.1)[0]:
+                output += os.read(self.terminal, 1 << 16)
+        return output.rpartition(b"\x1b[?1049l")[2].decode()
+
 
 def set_size(terminal, columns, rows):
     fcntl.ioctl(terminal, termios.TIOCSWINSZ, struct.pack("4H", rows, columns, 0, 0))
