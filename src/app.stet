@@ -58,7 +58,7 @@ pub type App {
   wants: Wants,
   outbox: Outbox = Outbox {},
 }
-  // Only the buyer's keys change who has the keyboard, or which lots are excluded.
+  // Only the buyer's keys change who has the keyboard, what's wanted, or which lots are excluded.
   claim every method except [
     handle_input,
     toggle_panel,
@@ -68,7 +68,9 @@ pub type App {
     handle_inspector_key,
     handle_wanting_key,
   ] {
-    identical(@mode, (old self).mode) and keeps_book((old self).counter, @counter)
+    identical(@mode, (old self).mode)
+      and identical(@wants, (old self).wants)
+      and keeps_book((old self).counter, @counter)
   }
 
 spec fn keeps_book(was: Tally?, now: Tally?) -> Bool {
@@ -133,6 +135,10 @@ pub fn App.handle_input(edit self, event: tui.Event, typed: [u8], now: Monotonic
   claim keeps_book(old @counter, @counter)
     or (old @mode is :inspecting(_) and event is :key(:char('x'), :plain))
     or (old @mode is :marking(_) and event is :key(:enter, :plain))
+
+  // Only Enter at the prompt changes a want.
+  claim identical(@wants, old @wants)
+    or (old @mode is :wanting(_) and event is :key(:enter, :plain))
 
   // While she browses, every other key is passed on, after those that are waiting.
   claim if old @mode is :browsing and Keystroke.from_event(event) != @config.panel_key {

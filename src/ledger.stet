@@ -78,10 +78,33 @@ spec fn cost_of(totals: Totals?) -> Int {
 // frame would slow down a long list.
 type Stock = Map<Text, SortedMap<Portion, ()>>
 
+spec fn holds(stock: Stock, grade: Text, whole: Portion) -> Bool {
+  stock.get(grade) is some(portions) and portions.has(whole)
+}
+
+// The rule: a plan may take a lot that counts in its grade, if its weight and price are above zero.
+pub spec fn is_all_of(whole: Portion, grade: Text, lot: Lot) -> Bool {
+  counts(lot, :grade(grade))
+    and lot.row.reading is :offer(offer)
+    and whole.weight == offer.weight > 0
+    and whole.price == offer.price > 0
+    and whole.first_drawn == lot.first_drawn
+}
+
+pub spec fn may_take(whole: Portion, grade: Text, lots: Map<Text, Lot>) -> Bool {
+  0 <= whole.position < lots.size and is_all_of(whole, grade, lots.value_at(whole.position))
+}
+
 // `lots` is by lot number, in the order first recorded.
 pub type Ledger { pub readonly lots: Map<Text, Lot>, sums: Map<Scope, Totals>, stock: Stock }
   // The running totals never drift from the lots behind them.
   claim every scope: Scope { adds_up(@sums.get(scope), @lots, scope) }
+
+  // Nor does the stock.
+  claim every _, portions in @stock { portions.is_valid() }
+  claim every grade: Text, whole: Portion {
+    holds(@stock, grade, whole) == may_take(whole, grade, @lots)
+  }
 
 // Whether no lot has been forgotten, excluded or put back.
 pub spec fn keeps_exclusions(was: Ledger, now: Ledger) -> Bool {
@@ -125,6 +148,11 @@ pub fn Ledger.grades(self) -> List<Text> {
 
 // The lots of that grade that a plan may take, whole, in the order that it would take them.
 pub fn Ledger.cheapest_first(self, grade: Str) -> List<Portion> {
+  claim every whole: Portion { result.has(whole) == may_take(whole, grade, @lots) }
+  claim every later in 0..result.size {
+    every at in 0..later { result[at] < result[later] }
+  }
+
   if @stock.get(grade) is some(portions) { portions.keys() } else { [] }
 }
 
@@ -193,6 +221,17 @@ fn Ledger.put(edit self, number: Str, take lot: Lot) {
 }
 
 fn restock(edit stock: Stock, change: Change, lot: Lot, position: Int) {
+  proved require every _, portions in stock { portions.is_valid() }
+  claim every _, portions in stock { portions.is_valid() }
+  claim every grade: Text, whole: Portion {
+    holds(stock, grade, whole)
+      == if whole.position == position and is_all_of(whole, grade, lot) {
+        change is :add
+      } else {
+        holds(old stock, grade, whole)
+      }
+  }
+
   :offer(offer) = lot.row.reading else return
   if lot.is_excluded or offer.weight <= 0 or offer.price <= 0 { return }
 

@@ -40,6 +40,10 @@ pub fn Totals.after(self, change: Change, offer: Offer) -> Totals {
 }
 
 pub fn Totals.plus(self, other: Totals) -> Totals {
+  claim result.lots == @lots + other.lots
+  claim result.weight.value() == @weight.value() + other.weight.value()
+  claim result.cost.value() == @cost.value() + other.cost.value()
+
   Totals {
     lots: @lots + other.lots,
     weight: @weight.add(other.weight),
