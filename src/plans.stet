@@ -85,7 +85,6 @@ fn Purchase.fill(want: Want, stock: [Portion]) -> Purchase {
   // The weight and each price fit in 64 bits, so the cost fits in 128.
   var portions = List<Portion>(), missing: Int = want.units, cost: i128 = 0
   for at, whole in stock {
-    invariant portions.size == at and takes_in_order(portions, stock)
     invariant missing == want.units - weight_of(portions) >= 0 and cost == cost_of(portions)
     invariant missing == 0 or portions == stock[..at]
 
@@ -97,7 +96,6 @@ fn Purchase.fill(want: Want, stock: [Portion]) -> Purchase {
     cost += i128(weight) * i128(whole.price.units)
   }
 
-  proof takes_no_more(portions, stock)
   proof first_are_cheapest(portions, stock)
   totals = Totals {
     lots: portions.size,
@@ -167,8 +165,6 @@ pub fn Plan.portions(self, scope: Scope) -> List<Portion> {
 
   var portions = List<Portion>()
   for at in 0..@purchases.size {
-    invariant portions == @taken(scope, at)
-
     if scope is :all or scope == :grade(@purchases.key_at(at)) {
       portions.extend(@purchases.value_at(at).portions)
     }

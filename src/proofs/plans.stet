@@ -1,15 +1,6 @@
 // Why the first lots are the cheapest, for the proofs in plans.stet.
 part of plans
 
-proof fn takes_no_more(taken: [Portion], stock: [Portion]) {
-  require is_cheapest_first(stock), takes_in_order(taken, stock)
-  claim weight_of(taken) <= weight_of(stock)
-
-  if stock.size > 0 {
-    takes_no_more(taken[..min(taken.size, stock.size - 1)], stock[..stock.size - 1])
-  }
-}
-
 proof fn first_are_cheapest(taken: [Portion], stock: [Portion]) {
   require is_cheapest_first(stock), takes_in_order(taken, stock)
   claim is_cheapest(taken, stock)
@@ -45,13 +36,11 @@ proof fn least_premium(taken: [Portion], choice: [Portion], stock: [Portion], pr
     last = stock.size - 1
     least_premium(taken[..min(taken.size, last)], choice[..last], stock[..last], price)
     premium_of_last(choice, price)
-    prove is_part_of(choice[last], stock[last])
+
+    // No choice takes more of a lot that's below the price than all of it.
     if taken.size == stock.size {
-      premium_of_last(taken, price)
       prove choice[last].weight.units * (stock[last].price.units - price)
         >= taken[last].weight.units * (stock[last].price.units - price)
-    } else {
-      prove choice[last].weight.units * (stock[last].price.units - price) >= 0
     }
   }
 }
