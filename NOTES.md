@@ -92,6 +92,8 @@
 - A plan takes each wanted grade's counted lots, cheapest first, whole but for the last. It never
   takes one whose weight or price is zero or less. At equal prices, the lot whose row was first
   drawn goes first, even if it was flagged then, or has changed since.
+- A lot keeps the row that's shown for it if it's drawn again with the same values, and with a box
+  or `---` on it.
 - A want is a number above zero in the chosen separators, with no unit. Its grade is matched letter
   for letter, and in `--want` ends at the last `=`. Marking again keeps the wants.
 - A weight that's refused stays at the prompt, to be corrected. Esc goes back to the panel, and the

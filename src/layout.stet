@@ -290,7 +290,7 @@ pub fn Layout.box_on(self, line: Line) -> Span? { Span.around(@box_edges(line)) 
 
 // Level strokes may be in place of a value, and the table's own rules may have been pushed along.
 // Only the rows above and below can show that those are a box's.
-fn Layout.has_real_box(self, line: Line) -> Bool {
+pub fn Layout.has_real_box(self, line: Line) -> Bool {
   if not line.sides.is_empty() { return true }
 
   edges = boxes.edges(line)

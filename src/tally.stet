@@ -613,8 +613,17 @@ fn Tally.record(edit self, draft: Draft) {
     draft.row
   }
 
-  @enter(row, draft.serial)
+  if not @only_adds_box(row) { @enter(row, draft.serial) }
   if not (@drafts.is_empty() or row.is_covered) { @recorded[row.lot] = draft.serial }
+}
+
+// A box that leaves an offer's values alone may still hide the supplier, whom a plan has to show.
+fn Tally.only_adds_box(self, row: Row) -> Bool {
+  known = @ledger.lots.get(row.lot)?.row else return false
+  row.reading is :offer(_)
+    and row.reading == known.reading
+    and row.text != known.text
+    and (@layout.has_real_box(Line(row.text, 0)) or row.text.contains("---"))
 }
 
 // All that a row under a box can tell is that there's such a lot.

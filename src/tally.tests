@@ -1618,3 +1618,10 @@ test "at equal prices, the lot that was drawn first comes first, though it count
   expect book.cheapest_first("21/25").map(portion => Text(book.lots.key_at(portion.position)))
     == ["L-1001", "L-1004", "L-1005", "L-1006", "L-1003"]
 }
+
+test "a lot keeps the row that shows its supplier, if a box hides only that" {
+  var desk = Desk(plan_pages[0])
+  desk.show(boxed(plan_pages[0], 9, box_rows(each(box_edges), 12, " Quit? y/n")), each(false, true))
+  desk.draw(each("", "^[H^[2J"), 1s)
+  expect desk.tally.ledger.lots == Desk(plan_pages[0]).tally.ledger.lots
+}
