@@ -20,20 +20,27 @@ Use a window of at least 120 columns. Put addup's options before the program's n
 2. Mark the lot number, weight, price and size grade: choose each column with ← and →, and press
    Enter. ↑ and ↓ choose another row to infer the columns from. If a unit such as `lb` has a column
    of its own, **+** joins it to its number, and then a row in another unit is flagged.
-3. Browse as usual. The margin marks each lot: `+` counted, `*` changed, `!` flagged, `x` excluded,
-   `~` not the row that counts (it's older, still being drawn, or under a box).
+3. Browse as usual. The margin marks each lot: `+` counted, `*` changed, `$` taken by the plan,
+   `!` flagged, `x` excluded, `~` not the row that counts (it's older, still being drawn, or under
+   a box).
 4. Press **Ctrl-T** to open the panel. Choose a figure and press Enter to list the lots behind it,
    each with its row as it was drawn. There, **x** excludes a lot or puts it back. Esc goes back.
    In the panel, **m** marks the columns again and starts over.
+5. To plan what to buy, choose a grade in the panel, press **w**, type the weight that you want and
+   press Enter. With nothing typed, Enter removes the want. The plan takes the grade's cheapest
+   lots, and just as much of the last as is needed. `buy` has what's taken, `short` any weight
+   that's missing, and `Plan` all wants together. Enter on `buy` or `Plan` lists the lots, and **x**
+   there has the next cheapest take a lot's place.
 
-When the program ends, addup prints its last screen and the totals, and exits with its code. It
-saves nothing.
+When the program ends, addup prints its last screen, the totals, and any plan's list with each lot's
+row, and exits with its code. It saves nothing.
 
 | Option | Default | |
 |-|-|-|
 | `--decimal` | `point` | or `comma` |
 | `--thousands` | the other of those two | `comma`, `point`, `space`, `apostrophe` or `nothing` |
-| `--key` | `ctrl+t` | the panel's key, if the program needs that one. Not Alt with a letter, or a key that the panel uses |
+| `--key` | `ctrl+t` | the panel's key, if the program needs that one. Not Alt with a letter, or a key that the panel uses, such as **w** or a digit |
+| `--want` | | `GRADE=WEIGHT`, as in `21/25=1,500`, once for each grade that you want |
 | `--width` | `80` | how many columns the program needs |
 | `--pause` | `250ms` | how long a silence means that drawing is over. Raise it on a slow line |
 
@@ -60,9 +67,9 @@ Once a line has been split into cells, and any box on it has been found:
 - It isn't a lot's row if its lot cell has a digit, and is the same as its grade cell.
 
 A row that's found to have a value under a box changes nothing, if its lot is counted or flagged
-already. Finding that is only tested.
+already. Finding that is only tested, and so is telling a lone `|` or `+-` from a box.
 
-Once a row has been read, and taken as fully drawn:
+Once a row has been read, and taken as fully drawn and as more than a box on the lot's last row:
 - It replaces that lot's earlier row, and changes no other lot. The lot becomes changed just when a
   readable row's values differ from those of its last readable one.
 - The count, weight and cost, overall and for each grade, are the exact sums over the lots that are
@@ -72,13 +79,26 @@ Once a row has been read, and taken as fully drawn:
 - The lots that are found for a total are the ones that it adds up, each once. The grades that are
   found for the panel are the ones that have such a lot.
 
+For each grade that's wanted, given the lots as they've been read:
+- The plan takes just the weight that you want, or else all that it may take, and the rest is short.
+  It may take the grade's counted lots whose weight and price are above zero.
+- No other choice from those lots, whole or in part, gives that weight for less. They're taken
+  cheapest first, and whole but for the last. The order at equal prices is only tested.
+- It never takes a flagged or excluded lot, a lot twice, or more of a lot than its latest weight,
+  and it pays that lot's latest price.
+- The count, weight and cost, for each grade and for the whole plan, are the exact sums over what's
+  taken. Showing that in the panel, a list, the margin and the printout is only tested.
+
+No output, and no key but Enter at the prompt, changes a want. Reading the prompt and `--want` into
+the right grade is only tested.
+
 Whatever the program draws, and however the window is resized, no lot is forgotten, excluded or put
 back. Only **x** in a list, or Enter on the marking screen, can do that. That **x** acts on the
 chosen lot is only tested.
 
 Once a key has been decoded:
-- It's never queued for the program if it's the panel's key, or if the panel, a list or the marking
-  screen is open. The program's output can't open or close those.
+- It's never queued for the program if it's the panel's key, or if the panel, its prompt, a list or the
+  marking screen is open. The program's output can't open or close those.
 - Any other key is queued, after those before it. One that doesn't start with Escape goes as it was
   typed. Escape, the arrows, Home, End and the page keys, pressed alone, go as an xterm sends them.
   The rest go as typed, or as the terminal library encodes them. That an arrow has the form for the
@@ -91,8 +111,8 @@ lot's row from a message, a pop-up box or any other line, deciding when a row is
 speed of paging, drawing the panel and its lists, decoding keys and sending the queue.
 
 The scripts in test/ need only Python, and run the built program on a real pseudo-terminal. They
-browse a curses program, have others draw boxes and messages and page at full speed, and scroll
-100,000 lots past twice.
+browse a curses program, have others draw boxes and messages and page at full speed, scroll
+100,000 lots past twice, and check a whole printed plan over 100,000 lots.
 
 ## Limits
 
