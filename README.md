@@ -140,7 +140,8 @@ addup knows only what's on the screen. NOTES.md has the rules that it goes by.
 - A blank that's left for `--pause` before a box's edges are drawn on it is a box with no edge.
 - One `|` or `+-` in a value flags its lot. But it passes for a box's side, so that the lot stays as
   it was, if there's another edge on its line, or in line with it just above or below. That's so of
-  `|9.00|`, and of `9.00|` on two rows running. Any other edge, such as `│` or `-+`, does even alone.
+  `|9.00|`, and of `9.00|` on two rows running. The margin has `~` until the row is drawn again. Any
+  other edge, such as `│` or `-+`, passes for a box's even when it's alone.
 - A lot that's first drawn with a box already on it can't be checked against what the box hides. If
   that's just the B of `L-1001 B`, or the EUR of `EUR 9.00`, the row is read without it. And if
   closing the box only takes erasing, the lot may stay flagged until its row is drawn again, or be
