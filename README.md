@@ -97,8 +97,8 @@ back. Only **x** in a list, or Enter on the marking screen, can do that. That **
 chosen lot is only tested.
 
 Once a key has been decoded:
-- It's never queued for the program if it's the panel's key, or if the panel, its prompt, a list or the
-  marking screen is open. The program's output can't open or close those.
+- It's never queued for the program if it's the panel's key, or if the panel, its prompt, a list or
+  the marking screen is open. The program's output can't open or close those.
 - Any other key is queued, after those before it. One that doesn't start with Escape goes as it was
   typed. Escape, the arrows, Home, End and the page keys, pressed alone, go as an xterm sends them.
   The rest go as typed, or as the terminal library encodes them. That an arrow has the form for the
