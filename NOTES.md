@@ -1,8 +1,9 @@
 # Notes
 
 ## Open questions
-- Should a lone `│`, `-+` or `+--` in a value flag its lot, as a lone `|` or `+-` does? Here it still
-  passes for a box's edge, so the lot keeps its old values.
+- Should a recount forget that a dropped lot was excluded? The ticket says that its row is then read
+  as a new lot's, but doesn't name exclusions, so rule 5 holds: the lot stays under Excluded, and is
+  still excluded when its row is drawn again.
 
 ## What must always hold
 1. A lot counts once, however often I scroll past it.
@@ -22,11 +23,15 @@
     those lots gives that weight for less.
 12. A plan never takes a flagged or excluded lot, or more of a lot than its latest weight.
 13. The lots that are listed for a plan add up to its figures.
+14. After a recount, a lot whose row wasn't on the screen is in no total and no plan until its row
+    is drawn again.
+15. A recount changes nothing about a lot whose row is on the screen.
 
 ## Other rules
 - The program gets an xterm with UTF-8, no mouse and no application keypad. A key that addup doesn't
   know is passed on as it was typed. A paste loses its control characters, but for tabs and returns.
-- An offer whose row just goes from the list stays in the totals until the buyer excludes it.
+- An offer whose row just goes from the list stays in the totals until the buyer excludes it or
+  recounts.
 - If the program falls silent for `--pause` partway through drawing a row over another, with its
   cursor elsewhere, the mixed row counts until it's redrawn.
 - Counting starts with the screen on which the columns are marked. Marking again forgets all lots
@@ -100,7 +105,15 @@
   panel's key to the program.
 - A lot that's chosen, or has had **x**, stays in a plan's open list when it's no longer taken. It
   then has no weight or cost.
-- The panel's key can't be **w**, Backspace, a digit or one of the chosen separators.
+- For a recount, a lot's row is on the screen if its whole number is, even on a row that's older,
+  half drawn or partly under a box. A message about the lot isn't its row, and nor is a row of
+  another table. If a box hides the number, the weight and price have to show, and all that shows
+  has to fit just one lot's row.
+- A dropped lot's row is read as a new lot's when it's drawn again: the lot isn't changed, and was
+  first drawn then. But the grades and the names such as `L-1001 B` that were seen are still known.
+- A dropped lot that's excluded is still counted and listed under Excluded. If it's put back there,
+  it's in no total until its row is drawn again.
+- The panel's key can't be **r**, **w**, Backspace, a digit or one of the chosen separators.
 - In a window that's too narrow for both, the program gets the full width. The panel covers it while
   open, and is otherwise one line below it, if the window has more than 24 rows.
 - addup exits with 2 for a wrong option and 125 if it can't run the program. If addup is stopped,
