@@ -20,13 +20,18 @@ pub fn Group.has(self, lot: Lot) -> Bool {
   // The lots that are listed for a total are the ones that it adds up.
   claim if self is :counted(scope) { result == ledger.counts(lot, scope) }
 
-  // No lot drops out of sight: one that isn't in the grand total is listed as flagged or excluded.
-  claim if self is :flagged and not lot.is_excluded { result == not ledger.counts(lot, :all) }
+  // Only a recount puts a lot out of sight: any other that isn't in the grand total is listed as
+  // flagged or excluded.
+  claim if self is :flagged and not lot.is_excluded and not lot.is_dropped {
+    result == not ledger.counts(lot, :all)
+  }
+
+  claim if lot.is_dropped { result == (self is :excluded and lot.is_excluded) }
 
   match self {
     :counted(scope) => lot.counts_in(scope)
-    :changed => lot.earlier is not none
-    :flagged => lot.row.reading is :flagged(_)
+    :changed => not lot.is_dropped and lot.earlier is not none
+    :flagged => not lot.is_dropped and lot.row.reading is :flagged(_)
     :excluded => lot.is_excluded
   }
 }

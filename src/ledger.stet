@@ -1,17 +1,19 @@
-// Every lot that the buyer has seen, and the running totals over them.
+// Every lot that the buyer has seen and not dropped, and the running totals over them.
 import sorted { SortedMap }
 import ./numbers { Amount }
 import ./rows { Offer, Row }
 import ./totals { Change, Totals }
 
 // `readable` is the lot's last row that wasn't flagged, and `earlier` the last with other values.
-// `first_drawn` is the serial of its first row.
+// `first_drawn` is the serial of its first row. A lot that `is_dropped` is only there because it
+// was excluded at a recount.
 pub data Lot {
   row: Row,
   readable: Row? = none,
   earlier: Row? = none,
   is_excluded: Bool = false,
   first_drawn: Int = 0,
+  is_dropped: Bool = false,
 }
 
 // Some or all of the lot that's at `position` in the ledger. Portions sort as a plan takes them.
@@ -22,9 +24,11 @@ pub Portion is Ordered
 // The lots that a figure covers.
 pub type Scope = all | grade(Text)
 
-// The rule, in the spec's words: a lot counts if it's readable, not excluded, and of that grade.
+// The rule, in the spec's words: a lot counts if it's readable, not excluded or dropped, and of
+// that grade.
 pub spec fn counts(lot: Lot, scope: Scope) -> Bool {
   not lot.is_excluded
+    and not lot.is_dropped
     and lot.row.reading is :offer(offer)
     and (scope is :all or scope == :grade(offer.grade))
 }
@@ -33,7 +37,7 @@ pub fn Lot.counts_in(self, scope: Scope) -> Bool {
   claim result == counts(self, scope)
 
   :offer(offer) = @row.reading else return false
-  if @is_excluded { return false }
+  if @is_excluded or @is_dropped { return false }
   match scope {
     :all => true
     :grade(grade) => grade == offer.grade
@@ -106,11 +110,13 @@ pub type Ledger { pub readonly lots: Map<Text, Lot>, sums: Map<Scope, Totals>, s
     holds(@stock, grade, whole) == may_take(whole, grade, @lots)
   }
 
-// Whether no lot has been forgotten, excluded or put back.
+// Whether no lot has been forgotten, dropped, excluded or put back.
 pub spec fn keeps_exclusions(was: Ledger, now: Ledger) -> Bool {
   every number: Text {
     match was.lots.get(number) {
-      some(lot) => now.lots.get(number)?.is_excluded == lot.is_excluded
+      some(lot) => now.lots.get(number) is some(later)
+        and later.is_excluded == lot.is_excluded
+        and (lot.is_dropped or not later.is_dropped)
       none => now.lots.get(number)?.is_excluded != true
     }
   }
@@ -121,6 +127,14 @@ pub fn Ledger.new() -> Ledger {
 
   Ledger { lots: Map(), sums: Map(), stock: Map() }
 }
+
+// Returns none if the lot's next row is a new lot's: it has never been seen, or has been dropped.
+pub fn Ledger.seen(self, number: Str) -> read Lot? {
+  lot = try @lots.get(number)
+  if lot.is_dropped { none } else { lot }
+}
+
+pub fn Ledger.is_excluded(self, number: Str) -> Bool { @lots.get(number)?.is_excluded else false }
 
 pub fn Ledger.totals(self, scope: Scope) -> Totals {
   claim adds_up(result, @lots, scope)
@@ -161,7 +175,7 @@ pub fn Ledger.has_had_grade(self, grade: Str) -> Bool { @sums.has(:grade(grade))
 
 // `serial` numbers the rows in the order that they were drawn. They may be recorded in another.
 pub fn Ledger.record(edit self, row: Row, serial: Int = 0) {
-  claim @lots.get(row.lot) is some(lot) and lot.row == row
+  claim @seen(row.lot) is some(lot) and lot.row == row
   claim every other: Text {
     other == row.lot or @lots.get(other) == (old @lots).get(other)
   }
@@ -173,15 +187,17 @@ pub fn Ledger.record(edit self, row: Row, serial: Int = 0) {
 
   // A lot has changed once it has had two readable rows with different values. A flag isn't one.
   claim @lots[row.lot].readable
-    == if row.reading is :offer(_) { some(row) } else { (old @lots).get(row.lot)?.readable }
+    == if row.reading is :offer(_) { some(row) } else { (old self).seen(row.lot)?.readable }
   claim (@lots[row.lot].earlier is not none)
-    == ((old @lots).get(row.lot) is some(was)
+    == ((old self).seen(row.lot) is some(was)
       and (was.earlier is not none
         or (row.reading is :offer(_)
           and was.readable is some(last)
           and last.reading != row.reading)))
 
-  var lot = @lots.get(row.lot) else Lot { row, first_drawn: serial }
+  claim @lots[row.lot].first_drawn == ((old self).seen(row.lot)?.first_drawn else serial)
+
+  var lot = @seen(row.lot) else Lot { row, is_excluded: @is_excluded(row.lot), first_drawn: serial }
   lot.row = row
   if row.reading is :offer(_) {
     if lot.readable is some(last) and last.reading != row.reading { lot.earlier = last }
@@ -199,6 +215,21 @@ pub fn Ledger.set_excluded(edit self, number: Str, is_excluded: Bool) {
   }
 
   @put(number, Lot { ..@lots[number], is_excluded })
+}
+
+// Drops every lot but those that are `kept`. They stay in their order, but not at their positions.
+pub fn Ledger.recount(edit self, kept: Set<Text>) {
+  before = replace(edit @lots, Map())
+  @stock.clear()
+  for _, edit sum in @sums { sum = Totals.zero() }  // The grades stay, for `has_had_grade`.
+
+  for number, lot in before {
+    if kept.has(number) {
+      @put(number, lot)
+    } else if lot.is_excluded {
+      @put(number, Lot { row: lot.row, is_excluded: true, is_dropped: true })
+    }
+  }
 }
 
 fn Ledger.put(edit self, number: Str, take lot: Lot) {
@@ -233,7 +264,7 @@ fn restock(edit stock: Stock, change: Change, lot: Lot, position: Int) {
   }
 
   :offer(offer) = lot.row.reading else return
-  if lot.is_excluded or offer.weight <= 0 or offer.price <= 0 { return }
+  if lot.is_excluded or lot.is_dropped or offer.weight <= 0 or offer.price <= 0 { return }
 
   whole = Portion {
     price: offer.price,
@@ -260,7 +291,7 @@ fn post(edit sums: Map<Scope, Totals>, change: Change, lot: Lot) {
         == cost_of((old sums).get(scope)) + change.signed(cost_in(lot, scope))
   }
 
-  if lot.is_excluded { return }
+  if lot.is_excluded or lot.is_dropped { return }
   :offer(offer) = lot.row.reading else return
   post_to(edit sums, :all, change, offer)
   post_to(edit sums, :grade(offer.grade), change, offer)

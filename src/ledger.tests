@@ -65,7 +65,12 @@ test "the largest amounts add up exactly" {
 }
 
 type Few = Int where 0 <= it < 3
-type Step = offer(lot: Few, grade: Few, weight: i16, price: i16) | clip(Few) | exclude(Few, Bool)
+
+type Step =
+  | offer(lot: Few, grade: Few, weight: i16, price: i16)
+  | clip(Few)
+  | exclude(Few, Bool)
+  | recount(kept: List<Few>)
 
 test "the totals are those of each lot's last row" (steps: List<Step>) {
   var ledger = Ledger()
@@ -83,6 +88,12 @@ test "the totals are those of each lot's last row" (steps: List<Step>) {
       :exclude(lot, is_excluded) => if ledger.lots.has("{lot}") {
         ledger.set_excluded("{lot}", is_excluded)
         excluded[lot] = is_excluded
+      }
+      :recount(kept) => {
+        ledger.recount(Set.of(kept.map(lot => "{lot}")))
+        for lot in 0..3 {
+          if not kept.has(lot) { latest[lot] = none }
+        }
       }
     }
   }
@@ -124,4 +135,20 @@ test "a grade's lots are kept cheapest first, through changes, flags and exclusi
   ledger.set_excluded("2", false)
   ledger.record(offered("1", "U15", 1, Amount.units(4)), serial: 9)
   expect ledger.order("U15") == "1 2"
+}
+
+test "a lot that's recorded after it was dropped is new, and last among equal prices" {
+  var ledger = Ledger()
+  for lot in ["1", "2", "3"] { ledger.record(offered(lot, "U15", 100, 5)) }
+  for lot in ["1", "2", "3"] { ledger.record(offered(lot, "U15", 100, 4)) }
+
+  was_excluded = each(false, true)
+  ledger.set_excluded("1", was_excluded)
+  ledger.recount(Set.of(["3", "2", "9"].map(lot => Text(lot))))
+  if was_excluded { ledger.set_excluded("1", false) }
+  expect ledger.order("U15") == "2 3" and ledger.seen("1") is none
+
+  ledger.record(offered("1", "U15", 200, 4), serial: 1)
+  expect ledger.order("U15") == "2 3 1"
+  expect ledger.lots["1"].earlier is none and ledger.lots["2"].earlier is not none
 }

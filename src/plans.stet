@@ -115,6 +115,7 @@ spec fn is_on_offer(portion: Portion, grade: Text, book: Ledger) -> Bool {
 
   lot = book.lots.value_at(portion.position)
   not lot.is_excluded
+    and not lot.is_dropped
     and lot.row.reading is :offer(offer)
     and offer.grade == grade
     and 0 < portion.weight <= offer.weight
@@ -133,7 +134,7 @@ pub fn Plan.new(book: Ledger, wants: Wants) -> Plan {
     purchase.fills(wants[grade], book.cheapest_first(grade))
   }
 
-  // Nothing is bought that's flagged or excluded, or that a lot no longer has.
+  // Nothing is bought that's flagged, excluded or dropped, or that a lot no longer has.
   claim every grade, purchase in result.purchases {
     every portion in purchase.portions { is_on_offer(portion, grade, book) }
   }
