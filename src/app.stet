@@ -26,7 +26,7 @@ pub data Config {
 pub fn can_open_panel(stroke: Keystroke, separators: Separators) -> Bool {
   is_needed = match stroke.key {
     :enter | :backspace | :up | :down | :left | :right => true
-    :char('+' | 'm' | 'w' | 'x' | '0'..='9') => true
+    :char('+' | 'm' | 'r' | 'w' | 'x' | '0'..='9') => true
     :char(char) => [separators.thousands.symbol, separators.decimal.symbol].has("{char}")
     else => false
   }
@@ -58,7 +58,8 @@ pub type App {
   wants: Wants,
   outbox: Outbox = Outbox {},
 }
-  // Only the buyer's keys change who has the keyboard, what's wanted, or which lots are excluded.
+  // Only the buyer's keys change who has the keyboard, what's wanted, or which lots are excluded or
+  // dropped.
   claim every method except [
     handle_input,
     toggle_panel,
@@ -131,9 +132,11 @@ pub fn App.handle_input(edit self, event: tui.Event, typed: [u8], now: Monotonic
     @mode is :browsing
   }
 
-  // It takes an x in a list to change an exclusion, or Enter on the marking screen to start over.
+  // It takes an x in a list to change an exclusion, an r in the panel to drop lots, or Enter on the
+  // marking screen to start over.
   claim keeps_book(old @counter, @counter)
     or (old @mode is :inspecting(_) and event is :key(:char('x'), :plain))
+    or (old @mode is :in_panel and event is :key(:char('r'), :plain))
     or (old @mode is :marking(_) and event is :key(:enter, :plain))
 
   // Only Enter at the prompt changes a want.
@@ -230,6 +233,7 @@ fn App.handle_panel_key(edit self, key: tui.Key) {
     :down => @selected = @choice_at(1, plan)
     :enter => @mode = :inspecting(Inspector(@choice_at(0, plan), @book(), plan))
     :char('m') => @mode = :marking(Marking(@shown, @config.separators))
+    :char('r') => if edit @counter is some(counter) { counter.recount(@shown) }
     :char('w') => if @choice_at(0, plan) is :group(:counted(:grade(grade))) | :plan(:grade(grade)) {
       @mode = :wanting(Wanting(grade))
     }

@@ -223,7 +223,7 @@ type Action = key(u8) | print(Text) | resize(u8, u8)
 
 test "any keys, output and window sizes can be drawn" (is_marked: Bool, actions: List<Action>) {
   var state = if is_marked { App.marked() } else { App.showing_offers() }
-  keys = "T!v^<>Emx+w5"
+  keys = "T!v^<>Emx+w5r"
   for action in actions {
     match action {
       :key(index) => state.press("{Char(keys[index % keys.size])}")
@@ -441,4 +441,140 @@ test "the prompt shows in a narrow window, and keeps the end of a long answer in
   state.resize(Window { columns: 80, rows: each(24, 25) }, Clock.monotonic())
   state.press("Tvw{"é".repeat(50)}123")
   expect state.says("Weight wanted of U15:") and state.says("> …é") and state.says("é123")
+}
+
+// The numbers of the lots in the open list.
+fn App.numbers(self) -> Text { @list().map(line => Text(line.cut(' ').0)).join(" ") }
+
+test "r drops the lots that aren't on the screen, and they count again when they're drawn" {
+  var state = App.wanting([])
+  for page in [1, 0] { state.turn_to(plan_pages[page]) }
+  before = state.frame().text()
+  expect state.says("All 7 3,900.50 4.5576") and state.says("Flagged 1")
+
+  state.press("Tr")
+  expect state.says("All 4 2,900.00 4.9707") and state.says("Flagged 0") and state.says("r recount")
+
+  state.press("!")
+  expect state.numbers() == "L-1001 L-1002 L-1003 L-1004"
+
+  state.press("T")
+  for page in [1, 0] { state.turn_to(plan_pages[page]) }
+  expect state.frame().text() == before and state.says("Changed 0")
+  expect state.take_outbox().to_program.is_empty()
+}
+
+test "a lot that has been sold leaves the plan and the printout" {
+  var state = App.wanting([("21/25", 1500)])
+  for page in [1, 0] { state.turn_to(plan_pages[page]) }
+  expect state.says("buy 2 1,500.00 4.1900")
+
+  state.press("TrE")
+  state.turn_to(plan_pages[1].replace("{plan_pages[1].lines()[1]}\n", ""))
+  expect state.says("All 6 3,300.00 4.6409") and state.says("buy 2 1,500.00 4.2500")
+  expect not state.parting_text().contains("L-1005")
+  expect state.parting_text().ends_with("""
+    Plan: 2 lots
+    Lot     Grade    Weight  Price      Cost  Note
+    L-1001  21/25  1,250.00   4.25  5,312.50
+      L-1001    Bahia Azul    21/25    1,250.00        4.25
+    L-1004  21/25    250.00   4.25  1,062.50  part of 500.00
+      L-1004    Delta Farms   21/25      500.00        4.25
+    """)
+}
+
+test "a recount keeps the flagged lots that are on the screen, and may leave the plan short" {
+  var state = App.wanting([("21/25", 1500)])
+  state.turn_to(plan_pages[1])
+  state.press("TrE")
+  expect state.says("All 3 1,000.50 3.3604") and state.says("Flagged 1")
+  expect state.says("buy 1 600.50 4.1000") and state.says("short 899.50")
+  expect state.margin() == "$+!+"
+}
+
+test "a changed lot stays changed on the screen, and isn't once it has been dropped" {
+  var state = App.wanting([])
+  state.turn_to(plan_pages[0].replace("4.45", "4.50"))
+  state.press("TrE")
+  expect state.says("Changed 1") and state.margin() == "++*+"
+
+  state.turn_to(plan_pages[1])
+  state.press("TrE")
+  expect state.says("Changed 0")
+
+  state.turn_to(plan_pages[0].replace("4.45", "4.60"))
+  expect state.margin() == "++++" and state.says("Changed 0")
+  expect state.says("All 7 3,900.50 4.5865")
+}
+
+test "at equal prices, a dropped lot was first seen when it was drawn again" {
+  var state = App.wanting([("21/25", 400)])
+  expect state.margin() == "$+++"
+
+  state.turn_to([0, 3, 4].map(at => Text(plan_pages[0].lines()[at])).join("\n"))
+  state.press("TrE")
+  state.turn_to(plan_pages[0])
+  expect state.margin() == "+++$"
+
+  state.press("Tvvv!")
+  expect state.list() == ["L-1004 21/25 400.00 4.25 1,700.00 part of 500.00"]
+}
+
+const menu = "PURCHASING\n1. Offers\n2. Orders"
+
+test "a recount at a menu drops every lot, and keeps the columns and the wants" {
+  var state = App.wanting([("21/25", 1500)])
+  state.turn_to(menu)
+  state.press("TrE")
+  expect state.says("All 0 0.00 -") and state.says("short 1,500.00")
+
+  state.turn_to(plan_pages[0])
+  expect state.says("All 4 2,900.00 4.9707") and state.says("buy 2 1,500.00 4.2500")
+}
+
+test "r goes to the program while I browse, and recounts nothing in a list or at the prompt" {
+  var state = App.wanting([])
+  state.turn_to(plan_pages[1])
+  state.press("r{each("T!rE", "TvwrE", "TmrE")}")
+  expect state.says("All 7 ") and state.take_outbox().to_program == "r"
+}
+
+// L-1001 has changed and is excluded, and has been dropped by a recount on the second page.
+fn App.with_dropped_exclusion() -> App {
+  var state = App.wanting([("21/25", 1500)])
+  state.turn_to(plan_pages[0].replace("1,250.00", "1,200.00"))
+  state.press("T!xT")
+  state.turn_to(plan_pages[1])
+  state.press("TrE")
+  state
+}
+
+test "a dropped lot that I excluded is still excluded when it's drawn again" {
+  var state = App.with_dropped_exclusion()
+  expect state.says("Excluded 1") and state.says("Changed 0")
+
+  state.turn_to(plan_pages[0])
+  expect state.margin() == "x+$$" and state.says("All 6 2,650.50")
+  expect state.says("Excluded 1") and state.says("Changed 0")
+}
+
+test "a dropped lot that I put back doesn't count until it's drawn again" {
+  var state = App.with_dropped_exclusion()
+  state.press("T^!")
+  expect state.list() == ["L-1001 21/25 1,200.00 4.25 5,100.00 excluded, dropped"]
+
+  state.press("xT")
+  expect state.says("All 3 1,000.50") and state.says("short 899.50") and state.says("Excluded 0")
+
+  state.turn_to(plan_pages[0])
+  expect state.margin() == "$+++" and state.says("All 7 3,900.50") and state.says("Changed 0")
+}
+
+test "a dropped lot's row that comes back into view without being drawn is marked as not counting" {
+  var state = App.wanting([])
+  state.press("T!x{each("", "x")}T")
+  state.print("\u{1b}[?1049h{menu}")
+  state.press("TrE")
+  state.print("\u{1b}[?1049l")
+  expect state.margin() == "~~~~" and state.says("All 0 ")
 }

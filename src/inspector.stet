@@ -9,8 +9,9 @@ import ./plans { Plan }
 import ./rows { Offer, size_order }
 import ./totals { cost_places }
 
-// Lots are known by their positions in the ledger, which never change, so the selection stays on
-// its lot as others come and go. `touched` lots stay listed, so that a slip is easy to undo.
+// Lots are known by their positions in the ledger, which never change while a list is open, so the
+// selection stays on its lot as others come and go. `touched` lots stay listed, so that a slip is
+// easy to undo.
 pub type Inspector { choice: Choice, selected: Int?, touched: List<Int> = [] }
 
 // The title and headings above the list, and the selected lot's rows and the help below it.
@@ -196,6 +197,7 @@ fn offer_cells(lot: Lot, offer: Offer, remark: Str, separators: Separators) -> L
 
 fn note(lot: Lot, take notes: List<Text> = []) -> Text {
   if lot.is_excluded { notes.push("excluded") }
+  if lot.is_dropped { notes.push("dropped") }
   if lot.row.reading is :flagged(flag) { notes.push(flag.describe()) }
   if Group.changed.has(lot) { notes.push("changed") }
   notes.join(", ")

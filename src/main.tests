@@ -101,6 +101,7 @@ test "a panel key is accepted just if the columns can be marked with it" {
     ("right", "\u{1b}[C", false),
     ("ctrl+w", "\u{17}", true),
     ("w", "w", false),
+    ("r", "r", false),
     ("5", "5", false),
     (",", ",", false),
     ("backspace", "\u{7f}", false),

@@ -8,6 +8,8 @@
 // didn't if the drawing came to rest afterward: the cursor was parked, a line was written below the
 // list, or there was a brief silence. Nor did it if the cursor moved on from the row's last change
 // to any place but the one where the next page began.
+part recounting
+
 import ./boxes { has_edge_at, is_edged, is_level }
 import ./layout { Layout, Marks }
 import ./ledger { Ledger, keeps_exclusions }
@@ -55,8 +57,9 @@ const max_pauses = 10
 const lulls_per_pause = 10
 
 // `open` is the row that the cursor is still in. `recorded` has the serial of each lot's row in the
-// ledger, for as long as an older draft might replace it. `rested_serial` was the last serial when
-// the drawing last came to rest, and `stalled` is the row that it had stalled in at the last lull.
+// ledger, or of the recount that dropped it, for as long as an older draft might undo that.
+// `rested_serial` was the last serial when the drawing last came to rest, and `stalled` is the row
+// that it had stalled in at the last lull.
 // `last_row` is the last lot's row that was drawn, and `next_row` is that of the last visit.
 // `has_two_tables` means that the screen had both the marked heading and another, when last
 // searched. `between_dashes` has, by row, the visits that were taken for the inside of a dashed
@@ -84,7 +87,9 @@ pub type Tally {
   between_dashes: Map<Int, Visit> = Map(),
 }
   // Nothing that the program draws forgets a lot, excludes one or brings one back.
-  claim every method except [toggle_excluded] { keeps_exclusions((old self).ledger, @ledger) }
+  claim every method except [toggle_excluded, recount] {
+    keeps_exclusions((old self).ledger, @ledger)
+  }
 
 // Starts with the rows that are on the screen already. The program may be partway through the
 // cursor's row, so that's left to `observe` if its values have changed.
@@ -128,7 +133,7 @@ pub fn Tally.line(self, text: Str, row: Int, shown: Screen) -> Line {
 pub fn Tally.read(self, line: Line) -> Row? {
   @layout.read(
     line,
-    lot => @ledger.lots.has(lot) or @drafts.any((_, draft) => draft.row.lot == lot),
+    lot => @ledger.seen(lot) is not none or @drafts.any((_, draft) => draft.row.lot == lot),
   )
 }
 
@@ -159,7 +164,7 @@ fn Tally.subject(self, lot: Str, at: Int, shown: Screen) -> Line? {
 
     line = @line(text, other, shown)
     row = @read(line) else continue
-    is_own = row.reading is :offer(_) or row.is_covered or @ledger.lots.get(lot)?.row == row
+    is_own = row.reading is :offer(_) or row.is_covered or @ledger.seen(lot)?.row == row
     if row.lot == lot and is_own { return line }
   }
 
@@ -429,7 +434,7 @@ fn Tally.leaves_hole(self, visit: Visit, row: Row, shown: Screen) -> Bool {
 
 // Whether the line is the lot's row, and its only edge was found to be no box's.
 fn Tally.had_lone_edge(self, lot: Str, line: Line) -> Bool {
-  row = @ledger.lots.get(lot)?.row else return false
+  row = @ledger.seen(lot)?.row else return false
   row.text == line.text and not row.is_covered and @layout.edge_in_value(line) is not none
 }
 
@@ -440,13 +445,11 @@ fn Tally.makes_up(self, row: Row, before: Line) -> Bool {
   was.lot != row.lot or (row.reading is :offer(_) and row.reading != was.reading)
 }
 
-fn Tally.is_flagged(self, lot: Str) -> Bool {
-  @ledger.lots.get(lot)?.row.reading is some(:flagged(_))
-}
+fn Tally.is_flagged(self, lot: Str) -> Bool { @ledger.seen(lot)?.row.reading is some(:flagged(_)) }
 
 // Whether the row has the values that its lot last counted at.
 fn Tally.has_last_values(self, row: Row) -> Bool {
-  @ledger.lots.get(row.lot)?.readable?.reading == row.reading
+  @ledger.seen(row.lot)?.readable?.reading == row.reading
 }
 
 fn Tally.finish_visit(edit self, visit: Visit, shown: Screen, now: MonotonicTime, has_left: Bool) {
@@ -619,7 +622,7 @@ fn Tally.record(edit self, draft: Draft) {
 
 // A box that leaves an offer's values alone may still hide the supplier, whom a plan has to show.
 fn Tally.only_adds_box(self, row: Row) -> Bool {
-  known = @ledger.lots.get(row.lot)?.row else return false
+  known = @ledger.seen(row.lot)?.row else return false
   row.reading is :offer(_)
     and row.reading == known.reading
     and row.text != known.text
@@ -628,10 +631,13 @@ fn Tally.only_adds_box(self, row: Row) -> Bool {
 
 // All that a row under a box can tell is that there's such a lot.
 fn Tally.enter(edit self, row: Row, serial: Int) {
-  claim if row.is_covered and (old @ledger).lots.has(row.lot) { identical(@ledger, old @ledger) }
-  claim if not row.is_covered { @ledger.lots.get(row.lot)?.row == row }
+  claim if row.is_covered and (old @ledger).seen(row.lot) is not none {
+    identical(@ledger, old @ledger)
+  }
 
-  if row.is_covered and (@ledger.lots.has(row.lot) or @is_disguised(row)) { return }
+  claim if not row.is_covered { @ledger.seen(row.lot)?.row == row }
+
+  if row.is_covered and (@ledger.seen(row.lot) is not none or @is_disguised(row)) { return }
   @ledger.record(row, serial)
 }
 
@@ -639,7 +645,7 @@ fn Tally.enter(edit self, row: Row, serial: Int) {
 fn Tally.is_disguised(self, row: Row) -> Bool {
   (number, _) = row.lot.cut_last(' ')
   @ledger.has_had_grade(row.lot)
-    or (@ledger.lots.get(number) is some(lot) and lot.row.text.contains(row.lot))
+    or (@ledger.seen(number) is some(lot) and lot.row.text.contains(row.lot))
 }
 
 fn Tally.reaches_end(self, visit: Visit) -> Bool {

@@ -117,6 +117,12 @@ type Method = scrolling | clearing | overwriting | differences | columns | colum
 type Few = Int where 0 <= it < 4
 data Page { method: Method, first_lot: Few, prices: [Few; 3], has_pause: Bool }
 
+fn Page.rows(self) -> List<Text> {
+  List.filled_by(3, at => {
+    "L-200{@first_lot + at}  Mar            16/20   1,250.00     {@prices[at]}.50"
+  })
+}
+
 fn paint(method: Method, before: [Text], after: [Text]) -> Text {
   var output: Text = if method is :clearing { "^[2J" } else { "" }
   var fields = [(0, 23), (23, 30), (30, 40), (40, 48)]
@@ -146,10 +152,7 @@ fn expect_last_rows(pages: [Page]) {
     Map.of_pairs(desk.tally.ledger.lots.map((number, lot) => (copy number, copy lot.row.text)))
   desk.draw("^[2J")
   for page in pages {
-    after = List.filled_by(3, at => {
-      "L-200{page.first_lot + at}  Mar            16/20   1,250.00     {page.prices[at]}.50"
-    })
-
+    after = page.rows()
     for row in after { latest[row[..6]] = row }
     desk.draw(paint(page.method, before, after), if page.has_pause { 1s } else { 0s })
     before = after
@@ -923,10 +926,7 @@ test "a line that names the chosen lot changes nothing, however the pages are dr
   var desk = Desk(), before: List<Text> = ["", "", ""], latest = Map<Text, Text>()
   desk.draw("^[2J")
   for (page, message) in pages {
-    after = List.filled_by(3, at => {
-      "L-200{page.first_lot + at}  Mar            16/20   1,250.00     {page.prices[at]}.50"
-    })
-
+    after = page.rows()
     for row in after { latest[row[..6]] = row }
     status = messages[message].replace("L-1002", after[message % 3][..6])
     desk.draw(
@@ -1624,4 +1624,52 @@ test "a lot keeps the row that shows its supplier, if a box hides only that" {
   desk.show(boxed(plan_pages[0], 9, box_rows(each(box_edges), 12, " Quit? y/n")), each(false, true))
   desk.draw(each("", "^[H^[2J"), 1s)
   expect desk.tally.ledger.lots == Desk(plan_pages[0]).tally.ledger.lots
+}
+
+fn Desk.recount(edit self) { @tally.recount(@shown) }
+fn Desk.lots(self) -> Text { @tally.ledger.lots.keys().sorted().join(" ") }
+
+test "a page that went by just before a recount doesn't count after it" {
+  var desk = Desk(wide_pages[0])
+  for page in [1, 2] {
+    desk.show(wide_pages[page].replace("4.00", each("4.00", "    ")), each(false, true), 0s)
+  }
+
+  desk.recount()
+  desk.draw("", 1s)
+  expect desk.lots() == "L-1007 L-1008 L-1009"
+}
+
+test "a row that a box fell on before the cursor left it doesn't count after a recount" {
+  var desk = Desk(three_lots)
+  desk.draw("^[7H{second_row.replace("L-1002", "L-1009")}\r│{"Please wait".pad_end(50)}│")
+  desk.recount()
+  desk.draw("\r^[KReady^[8H", 1s)
+  expect desk.lots() == "L-1001 L-1002 L-1003"
+}
+
+type PageStep = turn(Page) | recount
+
+test "just the lots that were shown at the last recount or since count, however they're drawn" (
+  steps: List<PageStep>,
+) {
+  var desk = Desk(), before: List<Text> = ["", "", ""], latest = Map<Text, Text>()
+  desk.draw("^[2J")
+  desk.recount()
+  for step in steps {
+    :turn(page) = step else {
+      desk.recount()
+      latest.retain((_, row) => before.has(row))
+      continue
+    }
+
+    after = page.rows()
+    for row in after { latest[row[..6]] = row }
+    desk.draw(paint(page.method, before, after), if page.has_pause { 1s } else { 0s })
+    before = after
+  }
+
+  desk.draw("", 1s)
+  expect desk.tally.ledger.lots.size == latest.size
+  for number, row in latest { expect desk.row(number) == row }
 }

@@ -76,6 +76,7 @@ fn App.hints(self) -> List<Text> {
     return [
       "↑↓ choose  Enter list its lots",
       "w set the weight wanted of a grade",
+      "r recount from what's on the screen",
       "m mark and start over  Esc back",
     ]
   }
@@ -139,7 +140,7 @@ fn standing(line: Line, counter: Tally, plan: Plan) -> Standing? {
   row = try counter.read(line)
   position = counter.ledger.lots.position(row.lot) else return :not_current
   lot = counter.ledger.lots.value_at(position)
-  if lot.row.reading != row.reading { return :not_current }
+  if lot.is_dropped or lot.row.reading != row.reading { return :not_current }
   if Group.excluded.has(lot) { return :excluded }
   if Group.flagged.has(lot) { return :flagged }
   if plan.portion(position, counter.ledger) is not none { return :taken }
