@@ -19,10 +19,51 @@ pub fn Tally.recount(edit self, shown: Screen) {
 }
 
 fn Tally.lots_on(self, shown: Screen) -> Set<Text> {
+  headings = List.filled_by(shown.pane.rows, at => @is_our_heading(shown.text(at), at, shown))
+  has_heading = headings.any(is_ours => is_ours is not none)
+
+  // It's none above the first heading, where either table may have lost its own by scrolling.
+  var is_in_list: Bool? = if has_heading { none } else { some(not @is_other_table) }
   var found = Set<Text>()
-  for at in 0..shown.pane.rows {
-    if @read(@line(shown.text(at), at, shown)) is some(row) { found.add(row.lot) }
+  for at, heading in headings {
+    is_in_list = heading else is_in_list
+    if is_in_list == false { continue }
+
+    line = @line(shown.text(at), at, shown)
+    row = @read(line) else continue
+    if is_in_list is none and not (row.is_covered or @is_latest(row)) { continue }
+    if not (@is_message(row, line) or @is_amid_number(row, at, shown)) { found.add(row.lot) }
   }
 
   found
+}
+
+// Whether its lot has that row's values, or is about to.
+fn Tally.is_latest(self, row: Row) -> Bool {
+  @ledger.seen(row.lot)?.row.reading == row.reading or @is_pending(row)
+}
+
+fn Tally.is_pending(self, row: Row) -> Bool {
+  @open?.row == row or @drafts.any((_, draft) => draft.row == row)
+}
+
+// A line that may be a message is one, unless it was taken for the lot's row when it was drawn, or
+// is what's left of that.
+fn Tally.is_message(self, row: Row, line: Line) -> Bool {
+  if row.reading is :offer(_) or not @layout.may_be_message(line) or @is_pending(row) {
+    return false
+  }
+
+  own = @ledger.seen(row.lot)?.row else return true
+  own.text != row.text and not @layout.shares_cell(line, Line(own.text, line.width))
+}
+
+// Half of one lot's number, drawn over another's, may spell a third.
+fn Tally.is_amid_number(self, row: Row, at: Int, shown: Screen) -> Bool {
+  visit = shown.open_visit() else return false
+  number = Line(visit.after, shown.pane.columns).cell(@layout.marks.lot) else return false
+  visit.row == at
+    and visit.drawn.end == shown.cursor.column
+    and number.span.start < visit.drawn.end < number.span.end
+    and @read(Line(visit.before, shown.pane.columns))?.lot != row.lot
 }

@@ -1673,3 +1673,64 @@ test "just the lots that were shown at the last recount or since count, however 
   expect desk.tally.ledger.lots.size == latest.size
   for number, row in latest { expect desk.row(number) == row }
 }
+
+test "a message that names a lot doesn't keep it through a recount" {
+  var desk = Desk(three_lots)
+  message = each(messages)
+  desk.draw("^[7H{message}{each("", "^[8HL-1003 is next")}", 1s)
+  desk.draw("^[2H{next_page.lines()[1..].map(row => "{row}^[K").join("\r\n")}^[10H", 1s)
+  desk.recount()
+  expect desk.lots() == "L-1004 L-1005 L-1006"
+}
+
+test "a row that has lost its figures, and looks like a message, stays through a recount" {
+  var desk = Desk(three_lots)
+  sold = three_lots.replace(second_row, each("L-1002", "L-1002 SOLD", "L-1002  Marisol"))
+  desk.show(sold, is_whole: each(false, true), each(0s, 1s))
+  var untouched = copy desk
+  untouched.draw("", 1s)
+
+  desk.recount()
+  desk.draw("", 1s)
+  expect desk.tally.ledger.lots == untouched.tally.ledger.lots
+  expect desk.lots_in(:flagged) == "L-1002"
+}
+
+test "another table's row doesn't keep its lot through a recount" {
+  sales = three_lots.replace("WEIGHT", "  SOLD").lines()[..3].join("\n")
+  (heading, third) = (three_lots.lines()[0], three_lots.lines()[3])
+  (screen, scrolled, kept) = each(
+    (sales, each(0, 1), ""),
+    ("{sales}\n{heading}\n{third}", 0, "L-1003"),
+    ("{freight}\n{heading}\n{third}", each(0, 1), "L-1003"),
+    ("{heading}\n{third}\n{sales}", each(0, 1), "L-1003"),
+  )
+
+  var desk = Desk(three_lots)
+  desk.show(screen, is_whole: true)
+  desk.draw("^[10H{"\n".repeat(scrolled)}", 1s)
+  desk.recount()
+  expect desk.lots() == kept
+}
+
+test "a recount changes nothing about a lot whose row is half drawn" {
+  row = second_row.replace("9.10", "9.50")
+  (erasing, cut) = each(("", each(0..row.size)), ("^[K", each("L-1002".size..row.size)))
+  var desk = Desk(three_lots)
+  desk.draw("^[3H{erasing}{row[..cut]}", each(0s, 1s))
+  desk.recount()
+  expect desk.has_first_figures()
+
+  desk.draw("{row[cut..]}^[6H", 1s)
+  expect desk.row("L-1002") == row and desk.lots_in(:changed) == "L-1002"
+}
+
+test "a number that's half drawn over another doesn't keep the lot that they spell" {
+  var desk = Desk(three_lots.replace("L-1003", "L-2001"))
+  desk.draw("^[4H^[K^[2HL-20", each(0s, 1s))
+  desk.recount()
+  expect desk.lots() == "L-1002"
+
+  desk.draw("07{three_lots.lines()[1][6..]}^[6H", 1s)
+  expect desk.lots() == "L-1002 L-2007"
+}
