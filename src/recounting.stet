@@ -30,12 +30,38 @@ fn Tally.lots_on(self, shown: Screen) -> Set<Text> {
     if is_in_list == false { continue }
 
     line = @line(shown.text(at), at, shown)
-    row = @read(line) else continue
+    row = @read(line) else {
+      if @lot_under_box(line) is some(number) { found.add(number) }
+      continue
+    }
+
     if is_in_list is none and not (row.is_covered or @is_latest(row)) { continue }
-    if not (@is_message(row, line) or @is_amid_number(row, at, shown)) { found.add(row.lot) }
+    if not (@is_message(row, line, at) or @is_amid_number(row, at, shown)) { found.add(row.lot) }
   }
 
   found
+}
+
+// A box may hide a row's number, and leave enough to tell whose it is.
+fn Tally.lot_under_box(self, line: Line) -> Text? {
+  box = try @layout.box_on(line)
+  marks = @layout.marks
+  var clear =
+    line.words.filter(word => word.span.overlaps(marks.extent()) and not word.span.touches(box))
+
+  // A figure may touch the box and be whole, as when the box's edge is next to the table's rule.
+  for column in [marks.weight, marks.price] {
+    if column.overlaps(box) { return none }
+    clear.push(try line.words.first_where(word => word.span.overlaps(column)))
+  }
+
+  [number] = @ledger.lots.filter((_, lot) => has_words(lot.row.text, clear)).keys() else return none
+  number
+}
+
+// Few rows pass the first test, which saves splitting the others.
+fn has_words(text: Str, words: [Word]) -> Bool {
+  words.all(word => text.contains(word.text)) and words.all(word => Line(text, 0).words.has(word))
 }
 
 // Whether its lot has that row's values, or is about to.
@@ -49,7 +75,12 @@ fn Tally.is_pending(self, row: Row) -> Bool {
 
 // A line that may be a message is one, unless it was taken for the lot's row when it was drawn, or
 // is what's left of that.
-fn Tally.is_message(self, row: Row, line: Line) -> Bool {
+fn Tally.is_message(self, row: Row, line: Line, at: Int) -> Bool {
+  if row.is_covered {
+    last = @last_message else return false
+    return last.row == at and last.lot == row.lot and not @layout.shares_cell(line, last.subject)
+  }
+
   if row.reading is :offer(_) or not @layout.may_be_message(line) or @is_pending(row) {
     return false
   }

@@ -13,7 +13,7 @@ part recounting
 import ./boxes { has_edge_at, is_edged, is_level }
 import ./layout { Layout, Marks }
 import ./ledger { Ledger, keeps_exclusions }
-import ./lines { Line, Span }
+import ./lines { Line, Span, Word }
 import ./popups { Popups }
 import ./rows { Row }
 import ./screen { Cursor, Effects, Event, Screen, Visit }

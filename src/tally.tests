@@ -1734,3 +1734,75 @@ test "a number that's half drawn over another doesn't keep the lot that they spe
   desk.draw("07{three_lots.lines()[1][6..]}^[6H", 1s)
   expect desk.lots() == "L-1002 L-2007"
 }
+
+fn is_clear(column: Span, line: Line, box: Span) -> Bool {
+  line.cell(column) is some(cell) and not cell.span.touches(box) and not column.touches(box)
+}
+
+test "a recount under a box keeps each lot whose number, or whose weight and price, are clear" (
+  listing: Listing,
+  popup: Popup,
+) {
+  var desk = listing.mark()
+  width = min(popup.width, 79 - popup.column)
+  box = Span { start: popup.column, end: popup.column + width }
+  rows = box_rows(box_edges[popup.edges], width, box_messages[popup.message])
+  lines = desk.shown.lines()[1..4]
+  desk.draw("{overlay(box.start, rows)}^[6H", 1s)
+  lots = copy desk.tally.ledger.lots
+  desk.recount()
+
+  Marks { lot, weight, price, .. } = desk.tally.layout.marks
+  for line in lines {
+    number = (line.cell(lot) else panic("it's a lot's row")).text
+    if is_clear(lot, line, box) or (is_clear(weight, line, box) and is_clear(price, line, box)) {
+      expect desk.tally.ledger.lots.get(number) == lots[number]
+    }
+  }
+}
+
+test "a recount keeps the lots whose numbers a box hides, right up to the rule before the weight" {
+  var desk = Listing.framed.mark()
+  desk.draw("{overlay(3, box_rows(each(box_edges), 4, ""))}^[6H", 1s)
+  desk.recount()
+  expect desk.has_first_figures()
+}
+
+test "a recount under a box leaves a changed lot as it was once the box has closed" {
+  var desk = Desk(wide_pages[0])
+  page = wide_pages[0].replace("9.10", "9.50")
+  desk.show(page, is_whole: true)
+  lots = copy desk.tally.ledger.lots
+  (column, width) = each((0, 20), (4, 26), (8, 50), (27, 15))
+  is_whole = each(false, true)
+  desk.show(boxed(page, column, box_rows(each(box_edges), width, " Confirm? y/n")), is_whole)
+  desk.recount()
+  desk.show(page, is_whole)
+  expect desk.tally.ledger.lots == lots and desk.lots_in(:changed) == "L-1002"
+}
+
+test "a recount drops the lots whose rows a box leaves too little of, until it closes" {
+  var desk = Desk(wide_pages[0])
+  desk.show(boxed(wide_pages[0], 0, box_rows(each(box_edges), each(44, 60), " 1. Orders")), false)
+  desk.recount()
+  expect desk.lots() == ""
+
+  desk.show(wide_pages[0], each(false, true))
+  expect desk.has_first_figures()
+}
+
+test "a row whose number is under a box doesn't keep another page's lot that's just like it" {
+  var desk = Desk(wide_pages[1])
+  desk.show(wide_pages[2], is_whole: true)
+  desk.draw("{overlay(0, box_rows(box_edges[0], 9, ""))}^[6H", 1s)
+  desk.recount()
+  expect desk.lots() == "L-1007 L-1009"
+}
+
+test "a message that's beside a box doesn't keep its lot through a recount" {
+  var desk = Desk(three_lots)
+  desk.draw("^[7HL-1002 selected", 1s)
+  desk.draw("^[3H^[K{overlay(27, box_rows(each(box_edges), 15, " Please wait"), 5)}^[10H", 1s)
+  desk.recount()
+  expect desk.lots() == "L-1001 L-1003"
+}
