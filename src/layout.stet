@@ -20,7 +20,7 @@ pub fn Marks.extent(self) -> Span { Span.around(@spans()) else panic("there are 
 pub data WrongColumn { field: Field }
 
 // `first_row` is where on the screen the list began. `split_lots` are the numbers that have been
-// seen with a suffix, as L-1001 in L-1001 B.
+// seen with a suffix, as L-1001 in L-1001 B, and `split_names` the whole names, as of a recount.
 pub type Layout {
   pub readonly marks: Marks,
   pub readonly first_row: Int,
@@ -32,6 +32,7 @@ pub type Layout {
   gaps: Gaps,
   lot_shapes: Set<Text>,
   split_lots: Set<Text> = Set(),
+  split_names: Set<Text> = Set(),
   has_label_lots: Bool,
   least_figures: Int,
   pub readonly rules: List<Span>,
@@ -187,7 +188,13 @@ fn Layout.split_lot(self, number: Word, line: Line, was_seen: fn(Str) -> Bool) -
   }
 
   name = Word { span: number.span.through(suffix.span), text: "{number.text} {suffix.text}" }
-  if @may_have_values(line) or was_seen(name.text) { name } else { none }
+  is_known = was_seen(name.text) or @split_names.has(name.text)
+  if @may_have_values(line) or is_known { name } else { none }
+}
+
+// A split lot has to be told from the lot that it's from, even once it has been dropped.
+pub fn Layout.remember_if_split(edit self, name: Str) {
+  if name.cut_last(' ') is (number, some(_)) and @split_lots.has(number) { @split_names.add(name) }
 }
 
 // Whether each value is readable, or is under a box.

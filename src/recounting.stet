@@ -2,6 +2,10 @@
 part of tally
 
 pub fn Tally.recount(edit self, shown: Screen) {
+  // What the lots have shown about how to read a row stays.
+  @earlier_grades.extend(@ledger.grades())
+  for number, _ in @ledger.lots { @layout.remember_if_split(number) }
+
   kept = @lots_on(shown)
   @ledger.recount(kept)
 

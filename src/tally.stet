@@ -63,7 +63,7 @@ const lulls_per_pause = 10
 // `last_row` is the last lot's row that was drawn, and `next_row` is that of the last visit.
 // `has_two_tables` means that the screen had both the marked heading and another, when last
 // searched. `between_dashes` has, by row, the visits that were taken for the inside of a dashed
-// box.
+// box. `earlier_grades` are those that had a counted lot just before a recount.
 pub type Tally {
   layout: Layout,
   boxes: Popups,
@@ -85,6 +85,7 @@ pub type Tally {
   stalled: Place? = none,
   last_message: Message? = none,
   between_dashes: Map<Int, Visit> = Map(),
+  earlier_grades: Set<Text> = Set(),
 }
   // Nothing that the program draws forgets a lot, excludes one or brings one back.
   claim every method except [toggle_excluded, recount] {
@@ -667,7 +668,7 @@ fn Tally.is_complete(self, draft: Draft) -> Bool {
 }
 
 // The last value may not fill its column. The program is done if it has skipped past that value, or
-// has just written a grade that's that of a lot that counts, and isn't the start of another's.
+// has just written a grade that's known, and isn't the start of another.
 fn Tally.is_past_last_value(self, visit: Visit) -> Bool {
   marks = @layout.marks
   last = marks.spans().max_by(span => span.end) else panic("there are four")
@@ -676,8 +677,10 @@ fn Tally.is_past_last_value(self, visit: Visit) -> Bool {
 
   last == marks.grade
     and value.span.end == visit.drawn.end
-    and @ledger.grades().filter(grade => grade.starts_with(value.text)) == [value.text]
+    and @known_grades().filter(grade => grade.starts_with(value.text)) == [value.text]
 }
+
+fn Tally.known_grades(self) -> List<Text> { Set.of(@ledger.grades()).union(@earlier_grades).keys() }
 
 fn Tally.is_put_back(self, draft: Draft) -> Bool {
   Visit { before, drawn, .. } = draft.visit

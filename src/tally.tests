@@ -1806,3 +1806,46 @@ test "a message that's beside a box doesn't keep its lot through a recount" {
   desk.recount()
   expect desk.lots() == "L-1001 L-1003"
 }
+
+test "a dropped lot's row is read as a new lot's, under a box or with no figures" {
+  var desk = Desk(three_lots)
+  desk.draw("77B     Marisol         U15        100.00    9.00\r\n", 1s)
+  is_excluded = each(false, true)
+  if is_excluded {
+    for lot in ["L-1002", "77B"] { desk.tally.toggle_excluded(lot) }
+  }
+
+  desk.draw("^[2J")
+  desk.recount()
+  desk.draw("{redraw("", please_wait(three_lots, box_edges[0]), is_whole: true)}77B SOLD\r\n", 1s)
+  expect desk.lots_in(:flagged).words().list().sorted() == ["L-1001", "L-1002", "L-1003"]
+  expect desk.lots_in(:excluded) == if is_excluded { "L-1002 77B" } else { "" }
+}
+
+test "a page's last row counts after a recount, though only dropped lots had its short grade" {
+  var desk = Desk(grades_last, [0, 1, 2, 3])
+  desk.draw("^[2J")
+  for _ in 0..each(1, 2) { desk.recount() }
+  desk.draw("^[H^[2JL-1004    100.00  9.00  U15", 1s)
+  desk.draw("^[H^[2J", 1s)
+  expect desk.lots() == "L-1004"
+}
+
+test "a subtotal under a box isn't a lot after a recount, though only dropped lots had its grade" {
+  var desk = Desk(wide_pages[0])
+  desk.draw("^[2J")
+  desk.recount()
+  page = wide_pages[0].lines()[0] + "\n\n{subtotal_row}"
+  desk.show(boxed(page, 22, box_rows(each(box_edges), 15, " Please wait")), is_whole: true)
+  expect desk.lots() == ""
+}
+
+test "a split lot that was dropped never touches the lot that it's from" {
+  var desk = with_fourth_row(split_row)
+  desk.show(wide_pages[0], is_whole: true)
+  desk.recount()
+  expect desk.has_first_figures()
+
+  desk.show(wide_pages[0].replace("Page 1", split_row.replace("  100.00", "********")), true)
+  expect desk.figures() == "3 2,400.00 12,290.00 5.1208 [L-1001 B]"
+}
