@@ -73,4 +73,10 @@ def spoiled_prices(screen):
     draw(screen, LOTS[3:6], 2)
 
 
+def sold_lot(screen):
+    for lots, page in [(LOTS[:3], 1), (LOTS[3:6], 2), (LOTS[:3], 1), (LOTS[4:6], 2)]:
+        draw(screen, lots, page)
+        screen.getch()
+
+
 curses.wrapper(globals()[sys.argv[1]])
