@@ -79,6 +79,11 @@ spec fn keeps_book(was: Tally?, now: Tally?) -> Bool {
   now is some(after) and ledger.keeps_exclusions(before.ledger, after.ledger)
 }
 
+spec fn is_recounted(was: Tally?, now: Tally?, shown: Screen) -> Bool {
+  before = was else return now is none
+  now is some(after) and ledger.is_recount(before.ledger, after.ledger, before.lots_on(shown))
+}
+
 pub fn App.new(config: Config, window: Window, take wants: Wants = Map()) -> App {
   area = window.program_area(config)
   App { config, window, shown: Screen(area.columns, area.rows), wants }
@@ -138,6 +143,13 @@ pub fn App.handle_input(edit self, event: tui.Event, typed: [u8], now: Monotonic
     or (old @mode is :inspecting(_) and event is :key(:char('x'), :plain))
     or (old @mode is :in_panel and event is :key(:char('r'), :plain))
     or (old @mode is :marking(_) and event is :key(:enter, :plain))
+
+  // That r keeps just the lots that are on the screen, and the panel stays open.
+  claim if old @mode is :in_panel
+      and event is :key(:char('r'), :plain)
+      and Keystroke.from_event(event) != @config.panel_key {
+    @mode is :in_panel and is_recounted(old @counter, @counter, @shown)
+  }
 
   // Only Enter at the prompt changes a want.
   claim identical(@wants, old @wants)

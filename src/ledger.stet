@@ -122,6 +122,19 @@ pub spec fn keeps_exclusions(was: Ledger, now: Ledger) -> Bool {
   }
 }
 
+// The rule: the lots that are `kept` are as they were, and the others are dropped. None is excluded
+// or put back.
+pub spec fn is_recount(was: Ledger, now: Ledger, kept: Set<Text>) -> Bool {
+  every number: Text {
+    (now.lots.get(number)?.is_excluded == true) == (was.lots.get(number)?.is_excluded == true)
+      and if kept.has(number) {
+        now.lots.get(number) == was.lots.get(number)
+      } else {
+        now.lots.get(number)?.is_dropped != false
+      }
+  }
+}
+
 pub fn Ledger.new() -> Ledger {
   claim result.lots.is_empty()
 
@@ -219,6 +232,14 @@ pub fn Ledger.set_excluded(edit self, number: Str, is_excluded: Bool) {
 
 // Drops every lot but those that are `kept`. They stay in their order, but not at their positions.
 pub fn Ledger.recount(edit self, kept: Set<Text>) {
+  claim is_recount(old self, self, kept)
+
+  // A lot that may have been sold can't be added up or bought.
+  claim every number, lot in @lots { kept.has(number) or not counts(lot, :all) }
+  claim every grade: Text, whole: Portion {
+    if may_take(whole, grade, @lots) { kept.has(@lots.key_at(whole.position)) }
+  }
+
   before = replace(edit @lots, Map())
   @stock.clear()
   for _, edit sum in @sums { sum = Totals.zero() }  // The grades stay, for `has_had_grade`.

@@ -2,11 +2,14 @@
 part of tally
 
 pub fn Tally.recount(edit self, shown: Screen) {
+  claim ledger.is_recount((old self).ledger, @ledger, (old self).lots_on(shown))
+
+  kept = @lots_on(shown)
+
   // What the lots have shown about how to read a row stays.
   @earlier_grades.extend(@ledger.grades())
   for number, _ in @ledger.lots { @layout.remember_if_split(number) }
 
-  kept = @lots_on(shown)
   @ledger.recount(kept)
 
   // A row that went by just now may be waiting to be recorded, which would bring its lot back.
@@ -22,7 +25,8 @@ pub fn Tally.recount(edit self, shown: Screen) {
   }
 }
 
-fn Tally.lots_on(self, shown: Screen) -> Set<Text> {
+// The numbers of the lots whose rows are on the screen.
+pub fn Tally.lots_on(self, shown: Screen) -> Set<Text> {
   headings = List.filled_by(shown.pane.rows, at => @is_our_heading(shown.text(at), at, shown))
   has_heading = headings.any(is_ours => is_ours is not none)
 
