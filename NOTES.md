@@ -107,8 +107,8 @@
   then has no weight or cost.
 - For a recount, a lot's row is on the screen if its whole number is, even on a row that's older,
   half drawn or partly under a box. A message about the lot isn't its row, and nor is a row of
-  another table. If a box hides the number, the weight and price have to show, and all that shows
-  has to fit just one lot's row.
+  another table. If a box hides the number, the weight and price have to show, and the cells that
+  show have to fit just one lot's row.
 - A dropped lot's row is read as a new lot's when it's drawn again: the lot isn't changed, and was
   first drawn then. But the grades and the names such as `L-1001 B` that were seen are still known.
 - A dropped lot that's excluded is still counted and listed under Excluded. If it's put back there,

@@ -31,6 +31,10 @@ Use a window of at least 120 columns. Put addup's options before the program's n
    lots, and just as much of the last as is needed. `buy` has what's taken, `short` any weight
    that's missing, and `Plan` all wants together. Enter on `buy` or `Plan` lists the lots, and **x**
    there has the next cheapest take a lot's place.
+6. A sold lot just goes from the list, so it stays in the totals and the plan. Before you order, go
+   to a menu, or to the list's first page as it is now, and press **r** in the panel to recount.
+   That drops every lot whose row isn't on the screen. Close the panel and page through the whole
+   list, and only what's still there counts again. The columns, wants and exclusions stay.
 
 When the program ends, addup prints its last screen, the totals, and any plan's list with each lot's
 row, and exits with its code. It saves nothing.
@@ -39,7 +43,7 @@ row, and exits with its code. It saves nothing.
 |-|-|-|
 | `--decimal` | `point` | or `comma` |
 | `--thousands` | the other of those two | `comma`, `point`, `space`, `apostrophe` or `nothing` |
-| `--key` | `ctrl+t` | the panel's key, if the program needs that one. Not Alt with a letter, or a key that the panel uses, such as **w** or a digit |
+| `--key` | `ctrl+t` | the panel's key, if the program needs that one. Not Alt with a letter, or a key that the panel uses, such as **r**, **w** or a digit |
 | `--want` | | `GRADE=WEIGHT`, as in `21/25=1,500`, once for each grade that you want |
 | `--width` | `80` | how many columns the program needs |
 | `--pause` | `250ms` | how long a silence means that drawing is over. Raise it on a slow line |
@@ -71,9 +75,10 @@ already. Finding that is only tested, and so is telling a lone `|` or `+-` from 
 
 Once a row has been read, and taken as fully drawn and as more than a box on the lot's last row:
 - It replaces that lot's earlier row, and changes no other lot. The lot becomes changed just when a
-  readable row's values differ from those of its last readable one.
+  readable row's values differ from those of its last readable one. A dropped lot starts afresh, but
+  for its exclusion.
 - The count, weight and cost, overall and for each grade, are the exact sums over the lots that are
-  neither flagged nor excluded.
+  not flagged, excluded or dropped.
 - For any total weight but zero, the average is cost over weight to the nearest of four decimals,
   with a half rounded away from zero.
 - The lots that are found for a total are the ones that it adds up, each once. The grades that are
@@ -84,17 +89,24 @@ For each grade that's wanted, given the lots as they've been read:
   It may take the grade's counted lots whose weight and price are above zero.
 - No other choice from those lots, whole or in part, gives that weight for less. They're taken
   cheapest first, and whole but for the last. The order at equal prices is only tested.
-- It never takes a flagged or excluded lot, a lot twice, or more of a lot than its latest weight,
-  and it pays that lot's latest price.
+- It never takes a flagged, excluded or dropped lot, a lot twice, or more of a lot than its latest
+  weight, and it pays that lot's latest price.
 - The count, weight and cost, for each grade and for the whole plan, are the exact sums over what's
   taken. Showing that in the panel, a list, the margin and the printout is only tested.
 
 No output, and no key but Enter at the prompt, changes a want. Reading the prompt and `--want` into
 the right grade is only tested.
 
-Whatever the program draws, and however the window is resized, no lot is forgotten, excluded or put
-back. Only **x** in a list, or Enter on the marking screen, can do that. That **x** acts on the
-chosen lot is only tested.
+Whatever the program draws, and however the window is resized, no lot is forgotten, dropped,
+excluded or put back. Only **x** in a list, **r** in the panel, or Enter on the marking screen, can
+do that. That **x** acts on the chosen lot is only tested.
+
+When you press **r** in the panel, given the lots that are found on the screen:
+- Those lots stay as they are. Every other is dropped, and so is in no total or plan, and isn't
+  under Changed or Flagged.
+- No lot is excluded or put back, no want changes, and the panel stays open.
+- Finding the lots on the screen is only tested, and so is passing over a row that went by just
+  before the recount, and hadn't counted yet.
 
 Once a key has been decoded:
 - It's never queued for the program if it's the panel's key, or if the panel, its prompt, a list or
@@ -112,7 +124,7 @@ speed of paging, drawing the panel and its lists, decoding keys and sending the 
 
 The scripts in test/ need only Python, and run the built program on a real pseudo-terminal. They
 browse a curses program, have others draw boxes and messages and page at full speed, scroll
-100,000 lots past twice, and check a whole printed plan over 100,000 lots.
+100,000 lots past twice, recount as many, and check a whole printed plan over 100,000 lots.
 
 ## Limits
 
@@ -141,7 +153,7 @@ addup knows only what's on the screen. NOTES.md has the rules that it goes by.
 - One `|` or `+-` in a value flags its lot. But it passes for a box's side, so that the lot stays as
   it was, if there's another edge on its line, or in line with it just above or below. That's so of
   `|9.00|`, and of `9.00|` on two rows running. The margin has `~` until the row is drawn again. Any
-  other edge, such as `│` or `-+`, passes for a box's even when it's alone.
+  other edge, such as `│`, `-+` or `+--`, passes for a box's even when it's alone.
 - A lot that's first drawn with a box already on it can't be checked against what the box hides. If
   that's just the B of `L-1001 B`, or the EUR of `EUR 9.00`, the row is read without it. And if
   closing the box only takes erasing, the lot may stay flagged until its row is drawn again, or be
@@ -162,3 +174,9 @@ addup knows only what's on the screen. NOTES.md has the rules that it goes by.
   that are drawn before the marked heading are passed over.
 - A row is passed over if its lot number is pushed out of its column and isn't written like a marked
   one.
+- A recount keeps a sold lot whose old row is still on the screen. And a dropped lot only counts
+  again when its row is drawn. If the row comes back into view without that, as from behind a menu
+  on the terminal's other screen, the margin has `~`, and you have to have the page drawn again.
+- A recount drops a lot if a box hides its number, and either reaches into its weight or price, or
+  leaves only cells that another lot's row has too. It counts again, as a new lot, when its row is
+  drawn.
