@@ -1644,7 +1644,7 @@ test "a row that a box fell on before the cursor left it doesn't count after a r
   var desk = Desk(three_lots)
   desk.draw("^[7H{second_row.replace("L-1002", "L-1009")}\r│{"Please wait".pad_end(50)}│")
   desk.recount()
-  desk.draw("\r^[KReady^[8H", 1s)
+  desk.draw("^[2K^[8H", 1s)
   expect desk.lots() == "L-1001 L-1002 L-1003"
 }
 
