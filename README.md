@@ -50,6 +50,10 @@ row, and exits with its code. It saves nothing.
 
 ## What's proved
 
+The proofs don't cover how the screen is understood: which lines are rows of the marked table, where
+their cells are, and which drawing of a row is its latest whole one. That's only tested, and a
+mistake there gives exact totals and the cheapest plan for the wrong figures.
+
 Numbers:
 - A text is read as a number only if it has nothing but digits, the chosen separators and a minus
   sign, and then at its exact value. A usual one is always read: 1 to 12 digits, ungrouped or in
@@ -73,16 +77,16 @@ Once a line has been split into cells, and any box on it has been found:
 A row that's found to have a value under a box changes nothing, if its lot is counted or flagged
 already. Finding that is only tested, and so is telling a lone `|` or `+-` from a box.
 
-Once a row has been read, and taken as fully drawn and as more than a box on the lot's last row:
+Once a row has been read, and taken as its lot's latest:
 - It replaces that lot's earlier row, and changes no other lot. The lot becomes changed just when a
-  readable row's values differ from those of its last readable one. A dropped lot starts afresh, but
-  for its exclusion.
+  readable row's values differ from those of its last readable one. Listing it under Changed is only
+  tested. A dropped lot starts afresh, but keeps its exclusion.
 - The count, weight and cost, overall and for each grade, are the exact sums over the lots that are
   not flagged, excluded or dropped.
 - For any total weight but zero, the average is cost over weight to the nearest of four decimals,
   with a half rounded away from zero.
-- The lots that are found for a total are the ones that it adds up, each once. The grades that are
-  found for the panel are the ones that have such a lot.
+- The lots that are picked for a total's list are just those that it adds up, each once. A grade is
+  picked for the panel if it has such a lot.
 
 For each grade that's wanted, given the lots as they've been read:
 - The plan takes just the weight that you want, or else all that it may take, and the rest is short.
@@ -97,16 +101,16 @@ For each grade that's wanted, given the lots as they've been read:
 No output, and no key but Enter at the prompt, changes a want. Reading the prompt and `--want` into
 the right grade is only tested.
 
-Whatever the program draws, and however the window is resized, no lot is forgotten, dropped,
-excluded or put back. Only **x** in a list, **r** in the panel, or Enter on the marking screen, can
-do that. That **x** acts on the chosen lot is only tested.
+Whatever the program draws, and however the window is resized, no lot is forgotten or dropped, and
+no exclusion changes. Only **x** in a list, **r** in the panel, or Enter on the marking screen, can
+do that. That **x** acts on just the chosen lot is only tested.
 
 When you press **r** in the panel, given the lots that are found on the screen:
-- Those lots stay as they are. Every other is dropped, and so is in no total or plan, and isn't
-  under Changed or Flagged.
+- Those lots stay as they are. Every other is dropped: it leaves the totals, the plan, Changed and
+  Flagged at once.
 - No lot is excluded or put back, no want changes, and the panel stays open.
-- Finding the lots on the screen is only tested, and so is passing over a row that went by just
-  before the recount, and hadn't counted yet.
+- Finding the lots on the screen is only tested, and so is keeping a dropped lot out until its row
+  is drawn again.
 
 Once a key has been decoded:
 - It's never queued for the program if it's the panel's key, or if the panel, its prompt, a list or
@@ -119,8 +123,9 @@ Once a key has been decoded:
 ## What's only tested
 
 Everything around that: inferring columns and what they hold, splitting a line into cells, telling a
-lot's row from a message, a pop-up box or any other line, deciding when a row is fully drawn at any
-speed of paging, drawing the panel and its lists, decoding keys and sending the queue.
+lot's row from a message, a pop-up box or any other line, telling the marked table from another by
+its heading, deciding when a row is fully drawn at any speed of paging, drawing the panel and its
+lists, decoding keys and sending the queue.
 
 The scripts in test/ need only Python, and run the built program on a real pseudo-terminal. They
 browse a curses program, have others draw boxes and messages and page at full speed, scroll
