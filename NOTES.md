@@ -1,9 +1,7 @@
 # Notes
 
 ## Open questions
-- Should a recount forget that a dropped lot was excluded? The ticket says that its row is then read
-  as a new lot's, but doesn't name exclusions, so rule 5 holds: the lot stays under Excluded, and is
-  still excluded when its row is drawn again.
+None.
 
 ## What must always hold
 1. A lot counts once, however often I scroll past it.
@@ -11,7 +9,8 @@
 3. Totals are exact in the separators that I chose. Only an average is rounded, and only once.
 4. A clipped or unreadable number is flagged, and is never in a total. A lot whose latest fully
    drawn row has no readable weight, price or grade is flagged, and is in no total.
-5. A lot that I exclude stays out of every total until I put it back or start over.
+5. A lot that I exclude stays out of every total until I put it back or start over, even if a
+   recount drops it.
 6. The rows behind a figure add up to that figure.
 7. The purchasing program gets the keys that I type for it, and none that I type in the panel.
 8. A box with edges never changes a lot that I've seen, whatever page follows it. Once it has closed
