@@ -245,10 +245,10 @@ test "a figure that a narrow window cuts short says so" {
 }
 
 // The first of `plan_pages`, with its columns marked.
-fn App.wanting(wants: [(Text, Want)]) -> App {
+fn App.wanting(wants: [(Text, Want)], page: Str = plan_pages[0]) -> App {
   var state =
     App(App.showing_offers().config, Window { columns: 120, rows: 24 }, Map.of_pairs(wants))
-  state.turn_to(plan_pages[0])
+  state.turn_to(page)
   state.press("T{marking_keys}")
   state
 }
@@ -577,4 +577,32 @@ test "a dropped lot's row that comes back into view without being drawn is marke
   state.press("TrE")
   state.print("\u{1b}[?1049l")
   expect state.margin() == "~~~~" and state.says("All 0 ")
+}
+
+fn App.has_first_plan(self) -> Bool {
+  @says("All 4 2,900.00 4.9707") and @says("buy 2 1,500.00 4.2500") and @says("Changed 0")
+}
+
+// The first of `plan_pages`, with two more spaces after its lot column.
+fn roomy_page() -> Text {
+  plan_pages[0].lines()[..5].map(row => "{row[..8]}  {row[8..]}").join("\n")
+}
+
+test "a lot whose suffix has marks in it doesn't replace the lot that it's from" {
+  var state = App.wanting([("21/25", 1500)], roomy_page())
+  name = "L-1001 {each("(B)", "#2", "/2", "-B")}"
+  rows = roomy_page().lines()[..2].join("\n")
+  state.turn_to("{rows}\n{name.pad_end(12)}Bahia Azul    21/25      200.00        3.00")
+  expect state.has_first_plan() and state.says("Flagged 1")
+
+  state.press("T^^!")
+  expect state.says("Flagged: 1 lot") and state.list()[0].starts_with("{name} ")
+}
+
+test "a mark after a lot number doesn't make it another lot" {
+  var state = App.wanting([("21/25", 1500)], roomy_page())
+  state.turn_to(
+    "{roomy_page().lines()[0]}\nL-1001 *    Bahia Azul    21/25    1,250.00        4.20"
+  )
+  expect state.says("All 4 2,900.00 4.9491") and state.says("Changed 1") and state.says("Flagged 0")
 }
