@@ -1,5 +1,5 @@
 import ./plans { Want }
-import ./samples { marking_keys, offers, plan_pages, three_lots }
+import ./samples { marking_keys, offers, plan_pages, roomy_page, three_lots }
 
 fn App.showing_offers(columns: Dimension = 120, rows: Dimension = 24) -> App {
   panel_key = Keystroke { key: :char('t'), mods: :ctrl }
@@ -583,15 +583,10 @@ fn App.has_first_plan(self) -> Bool {
   @says("All 4 2,900.00 4.9707") and @says("buy 2 1,500.00 4.2500") and @says("Changed 0")
 }
 
-// The first of `plan_pages`, with two more spaces after its lot column.
-fn roomy_page() -> Text {
-  plan_pages[0].lines()[..5].map(row => "{row[..8]}  {row[8..]}").join("\n")
-}
-
 test "a lot whose suffix has marks in it doesn't replace the lot that it's from" {
-  var state = App.wanting([("21/25", 1500)], roomy_page())
+  var state = App.wanting([("21/25", 1500)], roomy_page)
   name = "L-1001 {each("(B)", "#2", "/2", "-B")}"
-  rows = roomy_page().lines()[..2].join("\n")
+  rows = roomy_page.lines()[..2].join("\n")
   state.turn_to("{rows}\n{name.pad_end(12)}Bahia Azul    21/25      200.00        3.00")
   expect state.has_first_plan() and state.says("Flagged 1")
 
@@ -600,9 +595,9 @@ test "a lot whose suffix has marks in it doesn't replace the lot that it's from"
 }
 
 test "a mark after a lot number doesn't make it another lot" {
-  var state = App.wanting([("21/25", 1500)], roomy_page())
+  var state = App.wanting([("21/25", 1500)], roomy_page)
   state.turn_to(
-    "{roomy_page().lines()[0]}\nL-1001 *    Bahia Azul    21/25    1,250.00        4.20"
+    "{roomy_page.lines()[0]}\nL-1001 *    Bahia Azul    21/25    1,250.00        4.20"
   )
   expect state.says("All 4 2,900.00 4.9491") and state.says("Changed 1") and state.says("Flagged 0")
 }

@@ -78,6 +78,15 @@ pub const plan_pages: [Str; 2] = [
     """,
 ]
 
+// The first of those, with two more spaces after its lot column.
+pub const roomy_page = """
+  LOT         SUPPLIER      GRADE      WEIGHT       PRICE
+  L-1001      Bahia Azul    21/25    1,250.00        4.25
+  L-1002      Marisol       U15        400.00        9.10
+  L-1003      Gulf Pride    21/25      750.00        4.45
+  L-1004      Delta Farms   21/25      500.00        4.25
+  """
+
 // Three pages of a list with wide gaps between its columns.
 pub const wide_pages: [Str; 3] = [
   """

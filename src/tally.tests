@@ -1,7 +1,7 @@
 import ./groups { Group }
 import ./numbers { Separators }
 import ./panel { Figures }
-import ./samples { layout_of, offers, plan_pages, three_lots, wide_pages }
+import ./samples { layout_of, offers, plan_pages, roomy_page, three_lots, wide_pages }
 
 // A sample screen, with its columns marked. Counting from 1, the lots of `offers` are on rows 4 to
 // 7, and those of `three_lots` on rows 2 to 4.
@@ -1848,4 +1848,52 @@ test "a split lot that was dropped never touches the lot that it's from" {
 
   desk.show(wide_pages[0].replace("Page 1", split_row.replace("  100.00", "********")), true)
   expect desk.figures() == "3 2,400.00 12,290.00 5.1208 [L-1001 B]"
+}
+
+table Glyph | text: Str {
+  letter    | "B"
+  accented  | "Ñ"
+  digit     | "2"
+  opening   | "("
+  closing   | ")"
+  hash      | "#"
+  slash     | "/"
+  dash      | "-"
+  point     | "."
+  star      | "*"
+}
+
+fn Glyph.is_mark(self) -> Bool { self is not :letter | :accented | :digit }
+
+type Suffix = List<Glyph> where 1 <= it.size <= 3
+
+test "a word after a lot number makes another lot just if it has a letter or a digit" (
+  suffix: Suffix,
+  popup: Popup,
+  is_whole: Bool,
+) {
+  name = "L-1001 {suffix.map(glyph => Text(glyph.text)).join("")}"
+  page = roomy_page.replace(
+    roomy_page.lines()[2],
+    "{name.pad_end(12)}Bahia Azul    21/25      200.00        3.00",
+  )
+
+  var desk = Desk(roomy_page)
+  lots = copy desk.tally.ledger.lots
+  desk.show(page, is_whole)
+  if suffix.all(glyph => glyph.is_mark()) {
+    expect desk.row("L-1001") == page.lines()[2] and desk.lots_in(:flagged) == ""
+    return
+  }
+
+  flagged = desk.lots_in(:flagged)
+  expect flagged.starts_with("L-1001 ") and name.starts_with(flagged)
+  desk.expect_kept(lots)
+
+  // Nor does a box make it L-1001, whatever it leaves of the word.
+  column = each(popup.column, 7, 8, 9)
+  box = box_rows(box_edges[popup.edges], min(popup.width, 79 - column), " Wait")
+  desk.show(boxed(page, column, box), is_whole)
+  expect desk.lots_in(:flagged) == flagged
+  desk.expect_kept(lots)
 }
