@@ -41,9 +41,9 @@ None.
 - A line whose lot cell is the same as its own grade cell is a subtotal, and changes nothing. Under
   a box, so is a new lot number that's the grade of a lot that has counted.
 - Text is stray if it lies wholly in a gap between the columns as they were inferred at the marking.
-  On a row with readable values, a stray word of letters or digits is part of the lot number if it's
-  one space after it, and two spaces or a rule before the next text. The row is flagged under that
-  whole name, and so is any later row of that name.
+  On a row with readable values, a stray word with a letter or a digit, such as `B`, `(B)` or `#2`,
+  is part of the lot number if it's one space after it, and two spaces or a rule before the next
+  text. The row is flagged under that whole name, and so is any later row of that name.
 - A stray word, minus sign or currency sign flags the lot if it's the last text before a weight or a
   price, with no rule between them, and is two spaces or a rule after any earlier text. A unit that
   most of the marked rows had doesn't.

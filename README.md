@@ -142,7 +142,10 @@ addup knows only what's on the screen. NOTES.md has the rules that it goes by.
   `120)` or `120:` isn't. And a new lot 77B that says only SOLD is passed over.
 - A word is stray only in a gap between the columns as they were at the marking. So mark on a page
   with no `L-1001 B` or `EUR 9.00`, or else the word gets a column of its own, and is ignored.
-  So is one before the first column or after the last. Such an `L-1001 B` replaces L-1001.
+  So is one before the first column or after the last. Such an `L-1001 B` replaces L-1001. So does
+  one whose B comes before the number, is two spaces after it, or is one space from other text, as
+  in `L-1001 - B`. Whatever is said here of that B goes for any word with a letter or a digit, such
+  as `(B)` or `#2`.
 - An `L-1001 B` that first comes with an unreadable value is taken for L-1001 with a remark, and
   flags L-1001, since `L-1002 OUT` looks the same.
 - A subtotal is passed over if its label has no digit, or is just its own grade. With any other

@@ -596,8 +596,6 @@ test "a lot whose suffix has marks in it doesn't replace the lot that it's from"
 
 test "a mark after a lot number doesn't make it another lot" {
   var state = App.wanting([("21/25", 1500)], roomy_page)
-  state.turn_to(
-    "{roomy_page.lines()[0]}\nL-1001 *    Bahia Azul    21/25    1,250.00        4.20"
-  )
+  state.turn_to("{roomy_page.lines()[0]}\nL-1001 *    Bahia Azul    21/25    1,250.00        4.20")
   expect state.says("All 4 2,900.00 4.9491") and state.says("Changed 1") and state.says("Flagged 0")
 }

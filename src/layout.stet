@@ -160,7 +160,7 @@ pub fn Layout.read(self, line: Line, was_seen: fn(Str) -> Bool) -> Row? {
   var is_covered = false
   for box in @hidden_parts(line, reading) {
     if @hides_lot(box, lot, line) { return none }
-    if (split is not none or @split_lots.has(lot.text)) and may_hide_suffix(box, lot) {
+    if (split is not none or @split_lots.has(lot.text)) and may_hide_suffix(box, lot, line) {
       return none
     }
 
@@ -182,12 +182,14 @@ fn Layout.is_subtotal(self, line: Line) -> Bool {
 
 // A split lot's whole name. On a row that has lost its values, the word may be a remark instead.
 fn Layout.split_lot(self, number: Word, line: Line, was_seen: fn(Str) -> Bool) -> Word? {
-  suffix = undecorated(try @gaps.suffix(number.span, line))
-  if not (number.span.leads_into(suffix.span) and suffix.text.chars.all(is_alphanumeric)) {
-    return none
-  }
+  suffix = try @gaps.suffix(number.span, line)
+  if suffix.is_mark() { return none }
 
-  name = Word { span: number.span.through(suffix.span), text: "{number.text} {suffix.text}" }
+  name = undecorated(Word {
+    span: number.span.through(suffix.span),
+    text: "{number.text} {suffix.text}",
+  })
+
   is_known = was_seen(name.text) or @split_names.has(name.text)
   if @may_have_values(line) or is_known { name } else { none }
 }
@@ -205,8 +207,10 @@ fn Layout.may_have_values(self, line: Line) -> Bool {
   })
 }
 
-fn may_hide_suffix(box: Span, lot: Word) -> Bool {
+// A box may leave just the mark that a suffix begins with.
+fn may_hide_suffix(box: Span, lot: Word, line: Line) -> Bool {
   box.overlaps(Span { start: lot.span.end, end: lot.span.end + 2 })
+    or line.words.any(word => line.joins(lot.span, word.span) and word.span.touches(box))
 }
 
 // Whether the line may be a message such as "L-1002 selected": it begins in the lot column, and any
@@ -466,11 +470,18 @@ fn Layout.lot_of_pushed_figures(self, line: Line) -> Word? {
   if has_clip_mark(cell.text) { cell } else { undecorated(cell) }
 }
 
-// Leaves out what a program puts beside a lot number to point at it, as in >L-1001 or L-1001*.
+const brackets: [(Char, Char); 4] = [('(', ')'), ('[', ']'), ('{', '}'), ('<', '>')]
+
+// Leaves out what a program puts beside a lot number to point at it, as in >L-1001 or L-1001*. The
+// bracket that ends L-1001 (B) stays.
 fn undecorated(cell: Word) -> Word {
   chars = cell.text.char_list()
   first = chars.find_where(is_alphanumeric) else return cell
-  last = chars.find_last_where(is_alphanumeric) else return cell
+  var last = chars.find_last_where(is_alphanumeric) else return cell
+  is_closed = chars.get(last + 1) is some(next)
+    and brackets.any(pair => next == pair.1 and chars[first..last].has(pair.0))
+  if is_closed { last += 1 }
+
   var text = ""
   for char in chars[first..last + 1] { text.push_char(char) }
 

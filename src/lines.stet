@@ -107,5 +107,7 @@ pub fn Line.is_one_phrase(self) -> Bool {
 
 pub fn Word.has_digit(self) -> Bool { @text.bytes.any(byte => byte.is_digit()) }
 
+pub fn Word.is_mark(self) -> Bool { not @text.chars.any(is_alphanumeric) }
+
 // How many words have a digit in them.
 pub fn Line.figures(self) -> Int { @words.count(word => word.has_digit()) }
