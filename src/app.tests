@@ -1,5 +1,5 @@
 import ./plans { Want }
-import ./samples { marking_keys, offers, plan_pages, roomy_page, three_lots }
+import ./samples { marking_keys, named_grades, offers, plan_pages, roomy_page, three_lots }
 
 fn App.showing_offers(columns: Dimension = 120, rows: Dimension = 24) -> App {
   panel_key = Keystroke { key: :char('t'), mods: :ctrl }
@@ -598,4 +598,18 @@ test "a mark after a lot number doesn't make it another lot" {
   var state = App.wanting([("21/25", 1500)], roomy_page)
   state.turn_to("{roomy_page.lines()[0]}\nL-1001 *    Bahia Azul    21/25    1,250.00        4.20")
   expect state.says("All 4 2,900.00 4.9491") and state.says("Changed 1") and state.says("Flagged 0")
+}
+
+test "Extra Large isn't bought as Large" {
+  var state = App.wanting([("Large", 1500)], named_grades)
+  state.print("L-1005    Marisol       Extra Large      600.50        4.10\n")
+  expect state.says("Extra Large 1 600.50 4.1000") and state.says("Large 3 2,500.00 4.3100")
+  expect state.says("buy 2 1,500.00 4.2500") and state.says("Flagged 0")
+}
+
+test "neither a supplier's name that runs on nor a mark is part of a grade" {
+  var state = App.wanting([("Large", 1500)], named_grades)
+  supplier = each("Marisol Seafood Inc", "Marisol           *")
+  state.print("L-1005    {supplier} Large      600.50        4.10\n")
+  expect state.says("Large 4 3,100.50 4.2693")
 }

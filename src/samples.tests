@@ -87,6 +87,15 @@ pub const roomy_page = """
   L-1004      Delta Farms   21/25      500.00        4.25
   """
 
+// Its grades are set to the right, but are all as wide, and so don't show it.
+pub const named_grades = """
+  LOT       SUPPLIER            GRADE      WEIGHT       PRICE
+  L-1001    Bahia Azul          Large    1,250.00        4.25
+  L-1002    Marisol             Jumbo      400.00        9.10
+  L-1003    Gulf Pride          Large      750.00        4.45
+  L-1004    Delta Farms         Large      500.00        4.25
+  """
+
 // Three pages of a list with wide gaps between its columns.
 pub const wide_pages: [Str; 3] = [
   """
