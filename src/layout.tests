@@ -1,5 +1,5 @@
 import ./numbers { Thousands }
-import ./samples { layout_of, offers, offers_layout, wide_pages }
+import ./samples { layout_of, named_grades, offers, offers_layout, wide_pages }
 
 fn Layout.describe(self, text: Str, width: Int = 80) -> Text {
   row = @read(Line(text, width), lot => lot == "L-77") else return "not a lot"
@@ -272,4 +272,47 @@ test "pointers, units, names that run on and words beyond a rule aren't stray" {
   )
 
   expect layout_of(list, marked).describe(row) == "L-1004: U15 100 at 9"
+}
+
+table Front | text: Str | is_word: Bool {
+  extra     | "Extra"   | true
+  letter    | "X"       | true
+  figure    | "2"       | true
+  bracketed | "(B)"     | true
+  star      | "*"       | false
+  arrow     | "->"      | false
+  ampersand | "&"       | false
+}
+
+type Fronts = List<Front> where it.size <= 3
+type Setting = all_as_wide | to_the_right | to_the_left
+type NameEnd = Int where 12 <= it < 30
+
+// The supplier's column ends at 21, and the grade's begins at 30.
+test "a grade has all the words before it in its gap, however the marked grades were set" (
+  setting: Setting,
+  fronts: Fronts,
+  name_end: NameEnd,
+  has_rule: Bool,
+) {
+  second = ["Jumbo", "  U15", "U15  "][Int(setting)]
+  marked = layout_of(named_grades.replace("Jumbo", second), [0, 3, 4, 2])
+  phrase = fronts.map(front => "{front.text} ").join("")
+  start = 30 - phrase.size
+  supplier = "L-1005    {"M".repeat(min(name_end, start - 1) - 10)}"
+  before = supplier.pad_end(start - 1) + if has_rule { "│" } else { " " }
+  row = "{before}{phrase}Large      600.50        4.10"
+
+  words = fronts[(fronts.find_where(front => front.is_word) else fronts.size)..]
+  own = words.map(front => "{front.text} ").join("")
+  is_apart = has_rule or supplier.size < start - 1
+  grade = if is_apart and 30 - own.size >= 21 { "{own}Large" } else { Text("Large") }
+
+  // A rule that the marked rows didn't have would be a box's edge.
+  var ruled = marked
+  if has_rule {
+    ruled = Layout { ..marked, rules: [Span { start: start - 1, end: start }] }
+  }
+
+  expect ruled.describe(row) == "L-1005: {grade} 600.5 at 4.1"
 }
