@@ -25,6 +25,7 @@ None.
 14. After a recount, a lot whose row wasn't on the screen is in no total and no plan until its row
     is drawn again.
 15. A recount changes nothing about a lot whose row is on the screen.
+16. A lot never counts under just a part of its grade, but for README.md's limit on `Extra Large`.
 
 ## Other rules
 - The program gets an xterm with UTF-8, no mouse and no application keypad. A key that addup doesn't
@@ -74,6 +75,9 @@ None.
   such line is in line with them.
 - Level strokes with no corner or sides, and the table's rules when they're pushed along, flag the
   lot whose values they reach into.
+- Words that are joined to the front of a grade by single spaces are part of it, if they all lie in
+  the gap before its column. The marks before the first such word aren't, but `…` or `..` there
+  flags the lot. A row isn't fully drawn if a box is on such words, or within a space of the first.
 - A grade with `---` in it is unreadable.
 - Thousands separators are optional, but have to be in groups of three, or as in 12,34,567. A minus
   sign goes before the digits. A currency sign or a unit has to be the one that the column had.

@@ -148,6 +148,11 @@ addup knows only what's on the screen. NOTES.md has the rules that it goes by.
   as `(B)` or `#2`.
 - An `L-1001 B` that first comes with an unreadable value is taken for L-1001 with a remark, and
   flags L-1001, since `L-1002 OUT` looks the same.
+- Words before a grade belong to another column if they reach into it, so `Marisol Seafood Inc
+  Large` is `Large`. But so is an `Extra Large` that reaches the supplier's column, or is one space
+  after a name. And if `Extra Large` is on the page at the marking, Extra may get a column of its
+  own: join that to the next with **+**. In a first column that may be set to the left, one letter
+  in the line's first two places is a pointer, so `X Large` is `Large` there.
 - A subtotal is passed over if its label has no digit, or is just its own grade. With any other
   label, and all four values in place, it looks like a new lot: `T21/25` counts, and `2 lots` is
   flagged. Exclude such a line. A real lot whose number is the same as its grade is passed over.

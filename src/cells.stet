@@ -1,5 +1,6 @@
 // Reads one cell of a row, by what its column looked like when the buyer marked it.
 import unicode
+import extra/tui
 import ./lines { Line, Span, Word }
 import ./numbers { Amount, Number, Separators }
 import ./rows { Fault }
@@ -110,6 +111,20 @@ fn best_alignments(cells: [Word], separators: Separators) -> List<Alignment> {
 
 pub fn Column.aligns(self, cell: Word) -> Bool {
   @alignments.any(alignment => alignment.holds_for(cell, @separators))
+    or (@without_front(cell) is some(rest)
+      and @alignments.any(alignment => alignment.holds_for(rest, @separators)))
+}
+
+// What's left of a name without the words that are before its column, if it has any.
+fn Column.without_front(self, cell: Word) -> Word? {
+  if @kind is not :words or cell.span.start >= @span.start { return none }
+
+  var start = cell.span.start, rest: Str = cell.text
+  while rest.cut(' ') is (word, some(after)) and start + tui.display_width(word) <= @span.start {
+    (start, rest) = (start + tui.display_width(word) + 1, after)
+  }
+
+  Word { span: Span { ..cell.span, start }, text: rest }
 }
 
 // Returns the column's cell, with any part that spills into a gutter, as in 1 250.00 or 4.25 CR.
@@ -129,8 +144,7 @@ pub fn Column.cell(self, line: Line) -> Word? {
 // Whether the word just before `rest` is part of the same cell.
 fn Column.is_spill(self, word: Word, rest: Span, line: Line) -> Bool {
   match @kind {
-    :words => not @alignments.any(own => own.anchor is :start)
-      and line.phrase_start(word.span) >= @room.start
+    :words => @is_in_front(word, line)
 
     // Letters are taken for the end of the column before.
     :numbers(_) if word.span.start >= @room.start => {
@@ -142,6 +156,21 @@ fn Column.is_spill(self, word: Word, rest: Span, line: Line) -> Bool {
       and line.cell(rest) is some(cell)
       and may_be_thousands(word.text, cell.text)
   }
+}
+
+// Whether a word that leads into a name is part of it, as the Extra of Extra Large is. The marks
+// before the first such word aren't, unless they say that the name is cut short.
+fn Column.is_in_front(self, word: Word, line: Line) -> Bool {
+  start = line.phrase_start(word.span)
+  first = line.words.first_where(other => {
+    other.span.start >= start and (not other.is_mark() or other.text is "…" | ".." | "...")
+  }) else return false
+
+  may_be_pointer = word.span.start < 2
+    and word.span.width() == 1
+    and line.text.trim_start().starts_with(word.text)
+    and @alignments.any(own => own.anchor is :start)
+  @room.start <= first.span.start <= word.span.start and not may_be_pointer
 }
 
 const pointers: [Str; 9] = [">", ">>", "->", "=>", "*", "»", "→", "▶", "►"]
@@ -192,6 +221,15 @@ pub fn Column.is_under(self, box: Span) -> Bool {
   claim if box.start < @span.end and @span.start < box.end { result }
 
   box.overlaps(@used)
+}
+
+// Whether the words in the gap that lead into a name are its own depends on where they begin. A box
+// may hide that, or join them as a + does.
+pub fn Column.has_front_under(self, box: Span, line: Line) -> Bool {
+  cell = line.cell(@span) else return false
+  start = line.phrase_start(cell.span)
+  gap = Span { start: max(start, @room.start), end: cell.span.start }
+  line.cell(gap)?.is_mark() == false and box.overlaps(Span { ..gap, start: start - 2 })
 }
 
 // NOTES.md's marks of a value that didn't fit.

@@ -176,8 +176,13 @@ pub fn Layout.read(self, line: Line, was_seen: fn(Str) -> Bool) -> Row? {
 
 fn Layout.is_subtotal(self, line: Line) -> Bool {
   label = line.cell(@marks.lot) else return false
-  grade = @grade.cell(line) else return false
-  label.has_digit() and (label.text == grade.text or undecorated(label).text == grade.text)
+  if not label.has_digit() { return false }
+
+  // A word such as "subtotal" may be joined to the front of the grade.
+  [@grade.cell(line), line.cell(@marks.grade)].any(
+    cell => cell is some(grade)
+      and (label.text == grade.text or undecorated(label).text == grade.text)
+  )
 }
 
 // A split lot's whole name. On a row that has lost its values, the word may be a remark instead.
@@ -336,14 +341,20 @@ fn Layout.has_pushed_rules(self, lot: Word, line: Line) -> Bool {
     and @lot_shapes.has(shape(lot.text))
 }
 
-pub fn Layout.has_column_under(self, box: Span) -> Bool {
-  @weight.is_under(box) or @price.is_under(box) or @grade.is_under(box)
+pub fn Layout.has_column_under(self, box: Span, line: Line) -> Bool {
+  @weight.is_under(box)
+    or @price.is_under(box)
+    or @grade.is_under(box)
+    or @grade.has_front_under(box, line)
 }
 
 fn Layout.value_under(self, box: Span, line: Line) -> Field? {
   if @weight.is_under(box) { return :weight }
   if @price.is_under(box) { return :price }
-  if @grade.is_under(box) or is_joined(@grade, box, line) { return :grade }
+  if @grade.is_under(box) or is_joined(@grade, box, line) or @grade.has_front_under(box, line) {
+    return :grade
+  }
+
   if is_joined(@weight, box, line) or @is_qualified_by(box, @weight, line) { return :weight }
   if is_joined(@price, box, line) or @is_qualified_by(box, @price, line) { :price } else { none }
 }

@@ -288,7 +288,7 @@ type Fronts = List<Front> where it.size <= 3
 type Setting = all_as_wide | to_the_right | to_the_left
 type NameEnd = Int where 12 <= it < 30
 
-// The supplier's column ends at 21, and the grade's begins at 30.
+// The supplier's column ends at 20, and the grade's begins at 30.
 test "a grade has all the words before it in its gap, however the marked grades were set" (
   setting: Setting,
   fronts: Fronts,
@@ -306,7 +306,7 @@ test "a grade has all the words before it in its gap, however the marked grades 
   words = fronts[(fronts.find_where(front => front.is_word) else fronts.size)..]
   own = words.map(front => "{front.text} ").join("")
   is_apart = has_rule or supplier.size < start - 1
-  grade = if is_apart and 30 - own.size >= 21 { "{own}Large" } else { Text("Large") }
+  grade = if is_apart and 30 - own.size >= 20 { "{own}Large" } else { Text("Large") }
 
   // A rule that the marked rows didn't have would be a box's edge.
   var ruled = marked
@@ -315,4 +315,17 @@ test "a grade has all the words before it in its gap, however the marked grades 
   }
 
   expect ruled.describe(row) == "L-1005: {grade} 600.5 at 4.1"
+}
+
+test "a grade whose front is cut off is flagged" {
+  row = "L-1005    Marisol         {each("  …", " ..", "...")} Large      600.50        4.10"
+  expect layout_of(named_grades, [0, 3, 4, 2]).describe(row) == "L-1005: size grade is clipped"
+}
+
+test "a grade in the first column has the words that begin its line" {
+  marked = layout_of("      Large  850  4.25  L-1\n      Jumbo  850  4.25  L-2", [3, 1, 2, 0])
+  front = each("Extra", "  BKN", "    X", "│X XL")
+  ruled = Layout { ..marked, rules: Line(front, 80).rules }
+  expect ruled.describe("{front} Large  850  4.25  L-1")
+    == "L-1: {front.trim_prefix("│").trim()} Large 850 at 4.25"
 }

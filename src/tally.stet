@@ -422,7 +422,7 @@ fn Tally.draft_of(edit self, visit: Visit, shown: Screen, now: MonotonicTime) ->
 fn Tally.leaves_hole(self, visit: Visit, row: Row, shown: Screen) -> Bool {
   (before, after) = (Line(visit.before, shown.pane.columns), Line(visit.after, shown.pane.columns))
   if @boxes.drawn_over(visit) is some(box) and @read(before)?.lot == row.lot {
-    hid_nothing = row.reading is :offer(_) and not @layout.has_column_under(box)
+    hid_nothing = row.reading is :offer(_) and not @layout.has_column_under(box, after)
     return @boxes.is_erased_by(visit, shown) and not hid_nothing
   }
 

@@ -1,7 +1,7 @@
 import ./groups { Group }
 import ./numbers { Separators }
 import ./panel { Figures }
-import ./samples { layout_of, offers, plan_pages, roomy_page, three_lots, wide_pages }
+import ./samples { layout_of, named_grades, offers, plan_pages, roomy_page, three_lots, wide_pages }
 
 // A sample screen, with its columns marked. Counting from 1, the lots of `offers` are on rows 4 to
 // 7, and those of `three_lots` on rows 2 to 4.
@@ -350,6 +350,7 @@ type Listing =
   | ruled_lots_last
   | framed
   | barred
+  | worded_grades
 
 // Sets the lot, weight, price and grade in that order, with rules between them and at the ends.
 fn ruled_list(order: [Int; 4], left: Str, between: Str, right: Str) -> Desk {
@@ -374,7 +375,10 @@ fn Listing.mark(self) -> Desk {
     :ruled_lots_last => ruled_list([3, 1, 2, 0], "", "│", "")
     :framed => ruled_list([0, 1, 2, 3], "│", "│", "│")
     :barred => ruled_list([1, 0, 2, 3], "| ", " | ", " |")
+    :worded_grades => Desk(named_grades.lines()[..4].join("\n"))
   }
+
+  if self is :worded_grades { desk.draw("^[2;25HExtra^[3;11HMarisol Seafood Inc^[6H", 1s) }
 
   if self is :wider {
     desk.draw("^[3HL-10022 Marisol         100/200 12,400.00   19.10^[6H")
@@ -1896,4 +1900,23 @@ test "a word after a lot number makes another lot just if it has a letter or a d
   desk.show(boxed(page, column, box), is_whole)
   expect desk.lots_in(:flagged) == flagged
   desk.expect_kept(lots)
+}
+
+test "a box neither takes a word from a grade nor gives it the end of a supplier's name" {
+  popup = Popup {
+    column: each(9, 14),
+    width: each(8..16),
+    edges: each(0, 1),
+    message: 0,
+    blanks_first: each(false, true),
+  }
+
+  expect_no_trace(:worded_grades, popup, each(Closing.all))
+}
+
+test "a subtotal isn't a lot, though its label is joined to the front of its grade" {
+  list = named_grades.replace("Large", "21/25")
+  var desk = Desk(list)
+  desk.draw("21/25                subtotal 21/25    2,500.00        4.31\r\n", 1s)
+  expect desk.tally.ledger.lots == Desk(list).tally.ledger.lots
 }
