@@ -613,3 +613,48 @@ test "neither a supplier's name that runs on nor a mark is part of a grade" {
   state.print("L-1005    {supplier} Large      600.50        4.10\n")
   expect state.says("Large 4 3,100.50 4.2693")
 }
+
+const first_heading = "LOT       SUPPLIER      GRADE      WEIGHT       PRICE"
+const next_row = "L-1005    Marisol       21/25      600.50        4.10"
+const first_prices: [Str; 4] = ["4.25", "9.10", "4.45", "4.25"]
+const freight_prices: [Str; 4] = ["0.30", "0.35", "0.20", "0.10"]
+
+// The lots of the first of `plan_pages`.
+fn four_lots(heading: Str, prices: [Str; 4] = first_prices) -> Text {
+  rows = List.filled_by(4, at => "{plan_pages[0].lines()[at + 1][..49]}{prices[at]}")
+  "{heading}\n{rows.join("\n")}"
+}
+
+fn App.expect_next_page(edit self, heading: Str) {
+  @turn_to("{heading}\n{next_row}")
+  expect @says("All 5 3,500.50 4.8213") and @says("buy 2 1,500.00 4.1900")
+  expect not @says("the headings differ")
+}
+
+// Marks the four lots under `heading`, and goes to another table and then to the next page.
+fn expect_told_apart(heading: Str, other_table: Str) {
+  var state = App.wanting([("21/25", 1500)], four_lots(heading))
+  state.turn_to(other_table)
+  expect state.has_first_plan() and state.says("Flagged 0") and state.says("the headings differ")
+  state.expect_next_page(heading)
+}
+
+test "prices in another currency don't replace mine" {
+  (own, other) = each(("USD PRICE", "EUR PRICE"), ("  PRICE $", "  PRICE €"))
+  expect_told_apart(
+    first_heading.replace("    PRICE", own),
+    four_lots(first_heading.replace("    PRICE", other), ["3.90", "8.35", "4.08", "3.90"]),
+  )
+}
+
+test "duty doesn't replace my prices, if the titles are set to the left" {
+  heading = "LOT       SUPPLIER      GRADE  WEIGHT      PRICE"
+  expect_told_apart(heading, four_lots(heading.replace("PRICE", "DUTY"), freight_prices))
+}
+
+test "a title that shows the sort is still mine" {
+  titles = ["     PRICE", "PRICE desc", " PRICE asc", "   ▼ PRICE"]
+  var state =
+    App.wanting([("21/25", 1500)], four_lots(first_heading.replace(titles[0], each(titles))))
+  state.expect_next_page(first_heading.replace(titles[0], each(titles)))
+}
