@@ -1920,3 +1920,86 @@ test "a subtotal isn't a lot, though its label is joined to the front of its gra
   desk.draw("21/25                subtotal 21/25    2,500.00        4.31\r\n", 1s)
   expect desk.tally.ledger.lots == Desk(list).tally.ledger.lots
 }
+
+type Side = left | middle | right
+type TitlePlace = Int where 0 <= it < 5
+type Dress = plain | descending | arrow_first | arrow_last | cut | cut_with_no_mark
+
+// What the lot, supplier, grade, weight and price may be called.
+const title_choices: [[Str; 4]; 5] = [
+  ["LOT", "LOT NO", "ORDER", "OUR LOT"],
+  ["SUPPLIER", "VENDOR", "SOLD BY", "FARM"],
+  ["GRADE", "SIZE", "OLD GRADE", "GRADE/LB"],
+  ["WEIGHT", "WEIGHT LB", "WEIGHT KG", "QTY"],
+  ["PRICE", "USD PRICE", "EUR PRICE", "PRICE €"],
+]
+
+fn Dress.put_on(self, title: Str) -> Text {
+  chars = title.char_list().map(char => "{char}")
+  ends_in_word = title.bytes.last_items(2).all(byte => byte.is_letter())
+  match self {
+    :plain => title
+    :descending => "{title} desc"
+    :arrow_first => "▼ {title}"
+    :arrow_last => "{title}▲"
+    :cut => "{chars[..chars.size - 1].join("")}…"
+    :cut_with_no_mark => if ends_in_word { chars[..chars.size - 1].join("") } else { Text(title) }
+  }
+}
+
+// Five fields of 14, with two spaces between them.
+fn in_fields(cells: [Text], sides: [Side; 5]) -> Text {
+  List
+    .filled_by(5, at => {
+      spare = 14 - cells[at].char_count()
+      "{" ".repeat(spare * Int(sides[at]) / 2)}{cells[at]}".pad_end(14)
+    })
+    .join("  ")
+}
+
+fn wide_rows(price: Str) -> Text {
+  ["L-1001", "L-1002"]
+    .map(lot => {
+      in_fields([lot, "Marisol", "21/25", "100.00", price], [:left, :left, :left, :right, :right])
+    })
+    .join("\n")
+}
+
+data Titling { choices: [Few; 5], sides: [Side; 5] }
+
+fn Titling.line(self, dressed: Int = 0, dress: Dress = :plain) -> Text {
+  var titles = List.filled_by(5, at => Text(title_choices[at][@choices[at]]))
+  titles[dressed] = dress.put_on(titles[dressed])
+  in_fields(titles, @sides)
+}
+
+// Marks under `own`, and shows new prices under `drawn`, and then under `own` again.
+fn expect_only_own_counts(own: Str, drawn: Str, is_same: Bool, is_whole: Bool) {
+  var desk = Desk("{own}\n{wide_rows("4.25")}")
+  desk.show("{drawn}\n{wide_rows("0.30")}", is_whole)
+  expect desk.tally.is_other_table == not is_same
+  expect desk.figures()
+    == if is_same { "2 200.00 60.00 0.3000 []" } else { "2 200.00 850.00 4.2500 []" }
+
+  desk.show("{own}\n{wide_rows("5.15")}", is_whole)
+  expect desk.figures() == "2 200.00 1,030.00 5.1500 []" and not desk.tally.is_other_table
+}
+
+test "a table is mine just if its four titles are, however they're set, sorted or cut" (
+  own: Titling,
+  sides: [Side; 5]?,
+  renamed: TitlePlace,
+  choice: Few,
+  dressed: TitlePlace,
+  dress: Dress,
+  is_whole: Bool,
+) {
+  var drawn = Titling { ..own, sides: sides else own.sides }
+  if renamed > 0 { drawn.choices[renamed] = choice }
+  is_same = renamed == 1 or drawn.choices == own.choices
+
+  // What's cut from another title may be all that tells it from mine.
+  may_dress = is_same or dressed != renamed or dress is not :cut | :cut_with_no_mark
+  line = drawn.line(dressed, if may_dress { dress } else { :plain })
+  expect_only_own_counts(own.line(), line, is_same, is_whole)
+}
