@@ -94,9 +94,14 @@ None.
   cursor is parked by a carriage return, or if it's moved twice with nothing drawn in between, but
   not where the drawing ended, or at a field that's still to come after a new lot number.
 - A row isn't counted if the nearest heading above it has the same lot title, but another title over
-  a marked column, and the panel says so. A title is the same if it's cut short, or gains one letter,
-  `asc` or `desc`. A box over the heading doesn't make it another, and a line that asks for a lot,
-  names one or runs on as a sentence isn't a heading, unless the marked one did too.
+  a marked column, and the panel says so. A box over the heading doesn't make it another, and a line
+  that asks for a lot, names one or runs on as a sentence isn't a heading, unless the marked one did
+  too.
+- A title is the words over a column, or in the gap beside it, and those joined to them by single
+  spaces, unless they're another column's title. A unit's column, such as one of `$`, has none.
+- Titles are compared by their letters, digits, currency signs, `%` and `#`, in either case. The sort
+  is shown by any other mark, `v`, `asc`, `desc`, those two in full, or an added `A` or `D`. A title
+  is cut short if it has a clip mark, reaches the screen's edge, or stops inside a word.
 - A plan takes each wanted grade's counted lots, cheapest first, whole but for the last. It never
   takes one whose weight or price is zero or less. At equal prices, the lot whose row was first
   drawn goes first, even if it was flagged then, or has changed since.

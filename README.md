@@ -183,8 +183,8 @@ addup knows only what's on the screen. NOTES.md has the rules that it goes by.
   with no wait, and without first moving its cursor on from where the row's drawing ended. It then
   changes nothing. A jump from a new lot number to a place before the last value isn't moving on.
 - Another table that lines up is counted as the marked one if its rows are drawn before its heading,
-  or if its titles are just shorter, as PRICE is than PRICE/KG. Coming back from another table, rows
-  that are drawn before the marked heading are passed over.
+  or if its titles pass for yours cut short, as ORDER does for ORDERED. Coming back from another
+  table, rows that are drawn before the marked heading are passed over.
 - A row is passed over if its lot number is pushed out of its column and isn't written like a marked
   one.
 - A recount keeps a sold lot whose old row is still on the screen. And a dropped lot only counts

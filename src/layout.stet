@@ -8,6 +8,7 @@ import ./headings { Heading }
 import ./lines { Line, Span, Word, is_alphanumeric }
 import ./numbers { Separators }
 import ./rows { Fault, Field, Flag, Offer, Reading, Row }
+import ./titles { Grid }
 
 pub data Marks { lot: Span, weight: Span, price: Span, grade: Span }
 
@@ -48,7 +49,7 @@ pub fn Layout.learn(screen: [Line], found: Table, marks: Marks, separators: Sepa
   learned = Layout {
     marks,
     first_row: found.rows[0],
-    heading: Heading.above(screen, found.rows[0], marks),
+    heading: Heading.above(screen, found.rows[0], Grid(found.columns, peers, marks)),
     lot: Column.learn(lots.map(undecorated), marks.lot, room(found, marks.lot), separators, :words),
     weight: learn_numbers(peers, found, marks.weight, separators),
     price: learn_numbers(peers, found, marks.price, separators),
@@ -190,11 +191,7 @@ fn Layout.split_lot(self, number: Word, line: Line, was_seen: fn(Str) -> Bool) -
   suffix = try @gaps.suffix(number.span, line)
   if suffix.is_mark() { return none }
 
-  name = undecorated(Word {
-    span: number.span.through(suffix.span),
-    text: "{number.text} {suffix.text}",
-  })
-
+  name = undecorated(number.followed_by(suffix))
   is_known = was_seen(name.text) or @split_names.has(name.text)
   if @may_have_values(line) or is_known { name } else { none }
 }

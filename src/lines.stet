@@ -29,6 +29,10 @@ pub fn Span.leads_into(self, next: Span) -> Bool { next.start == @end + 1 }
 
 pub data Word { span: Span, text: Text }
 
+pub fn Word.followed_by(self, next: Word) -> Word {
+  Word { span: @span.through(next.span), text: "{@text} {next.text}" }
+}
+
 // `width` is that of the screen. `rules` are the runs of line characters. `sides` are those
 // of any box that's known by its top or bottom. `lone_edge` is a | or +- in a value that's known to
 // be no box's.
@@ -80,7 +84,7 @@ pub fn Line.cell(self, span: Span) -> Word? {
   var cell = @words[first]
   for word in @words[first + 1..] {
     if not word.span.overlaps(span) { break }
-    cell = Word { span: cell.span.through(word.span), text: "{cell.text} {word.text}" }
+    cell = cell.followed_by(word)
   }
 
   cell
@@ -99,6 +103,20 @@ pub fn Line.phrase_start(self, last: Span) -> Int {
   }
 
   phrase.start
+}
+
+// The runs of joined words, each as one.
+pub fn Line.phrases(self) -> List<Word> {
+  var phrases = List<Word>()
+  for word in @words {
+    if edit phrases.last() is some(last) and @joins(last.span, word.span) {
+      last = last.followed_by(word)
+    } else {
+      phrases.push(word)
+    }
+  }
+
+  phrases
 }
 
 pub fn Line.is_one_phrase(self) -> Bool {

@@ -322,7 +322,7 @@ fn Tally.notice_heading(edit self, text: Str, at: Int, shown: Screen) {
 fn Tally.is_our_heading(self, text: Str, at: Int, shown: Screen) -> Bool? {
   heading = try @layout.heading
   line = @boxes.line(text, at, shown)
-  is_ours = try heading.matches(line, @layout.marks)
+  is_ours = try heading.matches(line)
 
   // A row such as LOT12 with words for its values has the letters of a heading.
   if @read(line) is not none or (not is_ours and @boxes.is_over(line, at, shown)) { return none }

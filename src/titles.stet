@@ -1,0 +1,117 @@
+// Reads one line as titles: which column each of its words is over, and what they call it.
+import arrays
+import unicode
+import ./cells { has_clip_mark }
+import ./layout { Marks }
+import ./lines { Line, Span, Word, is_alphanumeric }
+
+// `word` is all that's written over a column. `name` is what that calls it, without the sort.
+pub data Title { word: Word?, name: Text, is_cut: Bool }
+
+pub fn Title.has_letter(self) -> Bool { @name.chars.any(unicode.is_letter) }
+
+// Whether a title that's drawn later may be this one, cut short or showing the sort.
+pub fn Title.may_be(self, drawn: Title) -> Bool {
+  // With no mark, only a cut inside a word shows. PRICE isn't what's left of PRICE/KG.
+  is_cut_in_word = not drawn.name.is_empty()
+    and @name.strip_prefix(drawn.name) is some(rest)
+    and not rest.starts_with(" ")
+  is_cut_in_word or @leads_to(drawn) or drawn.leads_to(self)
+}
+
+// Whether the other is this title, with what was cut off it or with the start of a sort.
+fn Title.leads_to(self, other: Title) -> Bool {
+  more = other.name.strip_prefix(@name) else return false
+  @is_cut or [" ascending", " descending", "v"].any(sort => sort.starts_with(more))
+}
+
+// Splits the text at its marks, such as a sort's arrow, but keeps the signs that mean something.
+fn words_of(text: Str) -> List<Text> {
+  var spaced = ""
+  for char in unicode.lower(text.replace("##", "")).chars {
+    if is_alphanumeric(char) {
+      spaced.push_char(char)
+    } else if char is '%' | '#' or unicode.category(char) is :currency_symbol {
+      spaced.add(" {char} ")
+    } else {
+      spaced.add(" ")
+    }
+  }
+
+  spaced.words().map(word => Text(word))
+}
+
+fn name_of(text: Str) -> Text {
+  words_of(text)
+    .map(word => Text(word.trim_suffix("asc").trim_suffix("desc")))
+    .filter(word => word is not "" | "v" | "ascending" | "descending")
+    .join(" ")
+}
+
+// The columns that may have a title. `marked` has the places among them of the lot, weight, price
+// and grade.
+pub type Grid { pub readonly columns: List<Span>, pub readonly marked: [Int; 4] }
+
+// A unit such as $ may have a column of its own, but it shares its number's title.
+pub fn Grid.new(inferred: [Span], peers: [Line], marks: Marks) -> Grid {
+  columns = inferred.filter(span => marks.spans().has(span) or not is_unit(span, peers))
+  marked = arrays.map(marks.spans(), span => columns.find(span) else panic("it was inferred"))
+  Grid { columns, marked }
+}
+
+const max_unit_width = 3
+
+fn is_unit(column: Span, peers: [Line]) -> Bool {
+  column.width() <= max_unit_width
+    and Set.of(peers.filter_map(line => line.cell(column)?.text)).size == 1
+}
+
+// Returns a title for each column, which may be blank.
+pub fn Grid.titles(self, line: Line) -> List<Title> {
+  phrases = line.phrases().filter(phrase => not words_of(phrase.text).is_empty())
+  var found: List<Word?> = @columns.map(_ => none)
+  for at, phrase in phrases {
+    free = List.filled_by(@columns.size, column => {
+      found[column] is none
+        and not phrases[at + 1..].any(later => later.span.overlaps(@columns[column]))
+    })
+
+    headed = @headed_by(phrase.span, free, has_every_title: phrases.size >= @columns.size)
+    for word in line.words.filter(word => phrase.span.contains(word.span)) {
+      column = headed.first_where(
+        column => @marked.has(column) and @columns[column].overlaps(word.span)
+      )
+        else headed.first_where(column => @columns[column].end > word.span.start)
+        else headed.last()
+        else continue
+      found[column] = found[column]?.followed_by(word) else word
+    }
+  }
+
+  List.filled_by(@columns.size, column => {
+    text = found[column]?.text else ""
+    end = max(found[column]?.span.end else 0, @columns[column].end)
+    Title {
+      word: found[column],
+      name: name_of(text),
+      is_cut: has_clip_mark(text) or end >= line.width,
+    }
+  })
+}
+
+// The columns whose titles are in the phrase. Those that are `free` have no other phrase over them.
+fn Grid.headed_by(self, phrase: Span, free: [Bool], has_every_title: Bool) -> List<Int> {
+  all = List.filled_by(@columns.size, column => column)
+  under = all.filter(column => @columns[column].overlaps(phrase))
+  if under.any(column => free[column]) { return under.filter(column => free[column]) }
+  if not under.is_empty() { return under }
+
+  // A title that isn't set to the same side as its values may lie wholly in the gap beside them.
+  // If in doubt, it goes to a marked column, so that it's compared.
+  next = @columns.partition_point(span => span.end <= phrase.start)
+  beside = all.filter(column => column == next - 1 or column == next)
+  chosen = beside.first_where(column => free[column] and (has_every_title or @marked.has(column)))
+    else beside.first_where(column => free[column])
+    else beside.last_where(column => beside.size == 2 and @marked.has(column))
+  if chosen is some(column) { [column] } else { [] }
+}
