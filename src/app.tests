@@ -658,3 +658,33 @@ test "a title that shows the sort is still mine" {
     App.wanting([("21/25", 1500)], four_lots(first_heading.replace(titles[0], each(titles))))
   state.expect_next_page(first_heading.replace(titles[0], each(titles)))
 }
+
+test "my own orders aren't offers" {
+  expect_told_apart(first_heading, """
+    ORDER     SUPPLIER      GRADE     ORDERED        PAID
+    PO-7781   Marisol       21/25    2,000.00        3.10
+    """)
+}
+
+const freight_heading = first_heading.replace("  PRICE", "FREIGHT")
+
+test "freight doesn't replace my prices, though its first title is another" {
+  heading = freight_heading.replace("LOT   ", "LOT NO")
+  expect_told_apart(first_heading, four_lots(heading, freight_prices))
+}
+
+const terms = "Supplier: Marisol       Origin: Mexico    Terms: FOB"
+
+test "a line above or below my heading doesn't make it another" {
+  above = "Offers, page 1                                  10:41"
+  (own, next) = each(
+    (
+      "{above}\n{first_heading}",
+      "{above.replace("page 1", "page 2").replace(":41", ":42")}\n{first_heading}",
+    ),
+    (Text(first_heading), "{first_heading}\n{terms}"),
+  )
+
+  var state = App.wanting([("21/25", 1500)], four_lots(own))
+  state.expect_next_page(next)
+}
