@@ -1995,11 +1995,91 @@ test "a table is mine just if its four titles are, however they're set, sorted o
   is_whole: Bool,
 ) {
   var drawn = Titling { ..own, sides: sides else own.sides }
-  if renamed > 0 { drawn.choices[renamed] = choice }
+  drawn.choices[renamed] = choice
   is_same = renamed == 1 or drawn.choices == own.choices
 
   // What's cut from another title may be all that tells it from mine.
   may_dress = is_same or dressed != renamed or dress is not :cut | :cut_with_no_mark
   line = drawn.line(dressed, if may_dress { dress } else { :plain })
   expect_only_own_counts(own.line(), line, is_same, is_whole)
+}
+
+table Titled | heading: Str {
+  offers     | "LOT     SUPPLIER       GRADE     WEIGHT    PRICE"
+  sorted     | "LOT     SUPPLIER       GRADE     WEIGHT  ▼ PRICE"
+  orders     | "ORDER   SUPPLIER       GRADE    ORDERED     PAID"
+  unrelated  | "INVOICE CUSTOMER       SIZE   SHIPPED     DUE"
+  tight      | "PO      VENDOR         SIZE  QTY BOUGHT NET COST"
+  untitled   | "LOT     SUPPLIER       GRADE     WEIGHT"
+}
+
+const remarks: [Str; 12] = [
+  "",
+  "------  -------------  -----  ---------  -------",
+  "Offers, page 2                             10:42",
+  "DAILY OFFERS                              Page 2",
+  "Supplier: Marisol      Origin: Peru   Terms: FOB",
+  "Bahia Azul             Ecuador               FOB",
+  "        Ecuador        HLSO      frozen      FOB",
+  "TOTAL   all            U15       900 lb  USD 4.5",
+  "F1=Help    F3=Exit     F7=Back  F8=Next  F9=Sort",
+  "Prices are for each pound.  Call us to order now",
+  "Lot     102            From     Marisol    Manta",
+  "Offers updated overnight unless otherwise stated",
+]
+
+type Remark = Int where 0 <= it < remarks.size
+type Painting = afresh | differences | printed
+
+// The remark goes before the heading, before one of the two rows, or after them.
+data Stop {
+  titled: Titled,
+  first_lot: Few,
+  remark: Remark,
+  remark_place: Few,
+  has_keys: Bool,
+  painting: Painting,
+  has_pause: Bool,
+}
+
+fn Desk.paint(edit self, page: [Text], painting: Painting, then_wait: Duration) {
+  before = @shown.lines().map(line => copy line.text).join("\n")
+  after = List.filled_by(@shown.pane.rows, at => Text(page.get(at) else " ")).join("\n")
+  output = match painting {
+    :printed => "^[10H\r\n{page.join("\r\n")}\r\n"
+    else => redraw(before, after, painting is :afresh)
+  }
+
+  @draw(output, then_wait)
+}
+
+test "just the rows under my heading count, wherever I go and whatever is written around them" (
+  stops: List<Stop>,
+) {
+  var desk = Desk(), latest = Map<Text, Text>()
+  for turn, stop in stops {
+    rows = List.filled_by(2, at => {
+      "L-200{stop.first_lot + at}  Mar            16/20   1,250.00{"{turn}.50".pad_start(9)}"
+    })
+
+    var page = [Text(stop.titled.heading)] + rows
+    page.insert(stop.remark_place, remarks[stop.remark])
+
+    // This line could be a heading, but has no rows.
+    if stop.has_keys {
+      page.push("Enter Select   Q Quit  Up Back   Down Next  Help")
+    }
+
+    desk.paint(page, stop.painting, if stop.has_pause { 1s } else { 0s })
+
+    is_own = stop.titled is :offers | :sorted
+    expect desk.tally.is_other_table == not is_own
+    if is_own {
+      for row in rows { latest[row[..6]] = row }
+    }
+  }
+
+  desk.draw("", 1s)
+  expect desk.tally.ledger.lots.size == 4 + latest.size
+  for number, row in latest { expect desk.row(number) == row }
 }
