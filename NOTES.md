@@ -26,6 +26,8 @@ None.
     is drawn again.
 15. A recount changes nothing about a lot whose row is on the screen.
 16. A lot never counts under just a part of its grade, but for README.md's limit on `Extra Large`.
+17. Rows under another table's heading change no figure, and my own list counts again when I come
+    back to it, within README.md's limits.
 
 ## Other rules
 - The program gets an xterm with UTF-8, no mouse and no application keypad. A key that addup doesn't
@@ -93,10 +95,15 @@ None.
   without stalling. So is one that it wrote in, and didn't just erase, before a lower row. The
   cursor is parked by a carriage return, or if it's moved twice with nothing drawn in between, but
   not where the drawing ended, or at a field that's still to come after a new lot number.
-- A row isn't counted if the nearest heading above it has the same lot title, but another title over
-  a marked column, and the panel says so. A box over the heading doesn't make it another, and a line
-  that asks for a lot, names one or runs on as a sentence isn't a heading, unless the marked one did
-  too.
+- A row isn't counted if the nearest heading above it has another title, or none, over a marked
+  column, and the panel says so. With no heading above it, a row is in the table that was last seen,
+  or in the marked one if the screen has been cleared since. A box over a heading changes neither.
+- A heading has a title with no digit over each marked column, or else has two titles or more, of
+  which one is the marked heading's, in its place. No line with a digit in the lot column is one.
+- A line is a message, and no heading, if it has a figure over a marked column or after its first
+  word. So it is if it has a label such as `Origin: Peru` or `F3=Exit`, asks for a lot or runs on as a
+  sentence, unless it's flush with all four marked columns. But it's a heading if most of its titles
+  are the marked heading's.
 - A title is the words over a column, or in the gap beside it, and those joined to them by single
   spaces, unless they're another column's title. A unit's column, such as one of `$`, has none.
 - Titles are compared by their letters, digits, currency signs, `%` and `#`, in either case. The sort

@@ -3,7 +3,11 @@
 import ./lines { Line }
 import ./titles { Grid, Title }
 
-pub type Heading { grid: Grid, titles: List<Title>, is_like_message: Bool }
+// How a heading compares with the marked one. It's `partial` if it only lacks some of that, as it
+// does while it's being drawn or erased. An `unrelated` one has none of the same titles.
+pub type Likeness = same | partial | different | unrelated
+
+pub type Heading { grid: Grid, titles: List<Title> }
 
 // Finds the heading in the few lines above the table's first row.
 pub fn Heading.above(screen: [Line], first_row: Int, grid: Grid) -> Heading? {
@@ -11,32 +15,27 @@ pub fn Heading.above(screen: [Line], first_row: Int, grid: Grid) -> Heading? {
 }
 
 fn Heading.of(line: Line, grid: Grid) -> Heading? {
-  titles = grid.titles(line)
-  if not grid.marked.all(column => titles[column].has_letter()) { return none }
-  Heading { grid, titles, is_like_message: is_like_message(line, grid) }
+  titles = try grid.titles(line)
+  is_heading = grid.count_marked(titles) == 4 and not grid.is_message(line, titles)
+  if is_heading { Heading { grid, titles } } else { none }
 }
 
-// Whether the line asks for a lot, names one, or runs on as a sentence does.
-fn is_like_message(line: Line, grid: Grid) -> Bool {
-  label = line.cell(grid.columns[grid.marked[0]]) else return false
-  next = line.words.first_where(word => word.span.start > label.span.start)
-  label.text.has(':')
-    or label.text.has('?')
-    or next?.text.bytes.last() is some('0'..='9')
-    or line.is_one_phrase()
-}
+// Returns none if the line isn't a heading.
+pub fn Heading.compare(self, line: Line) -> Likeness? {
+  drawn = try @grid.titles(line)
+  count = drawn.count(title => title.word is not none)
+  shared = List
+    .filled_by(drawn.size, column => column)
+    .count(column => drawn[column].is_named_as(@titles[column]))
+  if @grid.is_message(line, drawn) and 2 * shared <= count { return none }
+  if @grid.marked.all(column => @titles[column].may_be(drawn[column])) { return :same }
 
-// Returns none if the line doesn't head a table of lots at all, or is only part of this heading.
-pub fn Heading.matches(self, line: Line) -> Bool? {
-  // This runs for every row.
-  lot = @grid.marked[0]
-  if line.cell(@grid.columns[lot])?.has_digit() == true { return none }
+  if shared > 0 and count > 1 {
+    is_partial = @grid.marked.all(column => drawn[column].is_left_of(@titles[column]))
+    return if is_partial { :partial } else { :different }
+  }
 
-  drawn = @grid.titles(line)
-  if not @titles[lot].may_be(drawn[lot]) { return none }
-
-  differing = @grid.marked.filter(column => not @titles[column].may_be(drawn[column]))
-  if differing.is_empty() { return true }
-  if is_like_message(line, @grid) and not @is_like_message { return none }
-  if differing.any(column => drawn[column].has_letter()) { false } else { none }
+  // With digits, it's likelier to be a status line.
+  is_full = @grid.marked.all(column => drawn[column].word?.has_digit() == false)
+  if is_full { :unrelated } else { none }
 }

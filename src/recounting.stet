@@ -27,7 +27,11 @@ pub fn Tally.recount(edit self, shown: Screen) {
 
 // The numbers of the lots whose rows are on the screen.
 pub fn Tally.lots_on(self, shown: Screen) -> Set<Text> {
-  headings = List.filled_by(shown.pane.rows, at => @is_our_heading(shown.text(at), at, shown))
+  headings = List.filled_by(shown.pane.rows, at => {
+    :clear(likeness) = try @heading_in(at, shown) else return none
+    some(likeness is :same)
+  })
+
   has_heading = headings.any(is_ours => is_ours is not none)
 
   // It's none above the first heading, where either table may have lost its own by scrolling.

@@ -8,9 +8,10 @@
 // didn't if the drawing came to rest afterward: the cursor was parked, a line was written below the
 // list, or there was a brief silence. Nor did it if the cursor moved on from the row's last change
 // to any place but the one where the next page began.
-part recounting
+part placing, recounting
 
 import ./boxes { has_edge_at, is_edged, is_level }
+import ./headings { Likeness }
 import ./layout { Layout, Marks }
 import ./ledger { Ledger, keeps_exclusions }
 import ./lines { Line, Span, Word }
@@ -20,7 +21,7 @@ import ./screen { Cursor, Effects, Event, Screen, Visit }
 
 // `pieces` are the parts of the row that have been drawn, and `visit` drew the last of them.
 // `only_erased` means that it wrote no word. `serial` numbers the rows in the order that they were
-// drawn.
+// drawn. One that `lacks_heading` was drawn under a partial one, and doesn't count as things stand.
 data Draft {
   row: Row,
   pieces: List<Span>,
@@ -29,6 +30,7 @@ data Draft {
   time: MonotonicTime,
   serial: Int = 0,
   doubt: Doubt? = none,
+  lacks_heading: Bool,
 }
 
 // A | or +- in a value flags its row, unless the rows around it show it to be a box's `edge`. The
@@ -61,15 +63,17 @@ const lulls_per_pause = 10
 // `rested_serial` was the last serial when the drawing last came to rest, and `stalled` is the row
 // that it had stalled in at the last lull.
 // `last_row` is the last lot's row that was drawn, and `next_row` is that of the last visit.
-// `has_two_tables` means that the screen had both the marked heading and another, when last
-// searched. `between_dashes` has, by row, the visits that were taken for the inside of a dashed
-// box. `earlier_grades` are those that had a counted lot just before a recount.
+// `partial_heading` is the row of another table's heading that may yet turn out to be the marked
+// one. `last_placed` is the last row whose table was found, if no heading has been drawn since.
+// `between_dashes` has, by row, the visits that were taken for the inside of a dashed box.
+// `earlier_grades` are those that had a counted lot just before a recount.
 pub type Tally {
   layout: Layout,
   boxes: Popups,
   pub readonly ledger: Ledger = Ledger(),
   pub readonly is_other_table: Bool = false,
-  has_two_tables: Bool = false,
+  partial_heading: Int? = none,
+  last_placed: Place? = none,
   pause: Duration,
   drafts: Map<Place, Draft> = Map(),
   open: Draft? = none,
@@ -100,10 +104,9 @@ pub fn Tally.new(take marked: Layout, shown: Screen, pause: Duration, now: Monot
   visit = shown.open_visit()
   for at in 0..shown.pane.rows {
     line = tally.line(shown.text(at), at, shown)
-    tally.notice_heading(line.text, at, shown)
+    row = tally.take_in(line, at, "", shown) else continue
     if tally.is_other_table { continue }
 
-    row = tally.take_in(line, at, "", shown) else continue
     if visit is some(open) and open.row == at {
       was = tally.read(Line(open.before, line.width)) else continue
       if was.lot != row.lot or was.reading != row.reading { continue }
@@ -150,6 +153,11 @@ fn Tally.take_in(edit self, line: Line, at: Int, before: Str, shown: Screen) -> 
     return none
   }
 
+  @place(line.text, at, shown)
+  if @is_other_table {
+    return if @partial_heading is none { none } else { row }
+  }
+
   @layout.note_widths(row, line)
   row
 }
@@ -191,7 +199,8 @@ fn Tally.handle(edit self, event: Event, shown: Screen, now: MonotonicTime) {
       visit = @without_pointing(whole)
       @notice_box(visit, shown)
       @notice_moved_dashes(visit, shown, now)
-      @notice_heading(visit.after, visit.row, shown)
+      @notice_heading(visit, shown)
+      @notice_box_on_heading(shown)
       @finish_visit(visit, shown, now, has_left: true)
     }
     :went_back(visit) => @finish_pass(visit, shown, now)
@@ -199,7 +208,8 @@ fn Tally.handle(edit self, event: Event, shown: Screen, now: MonotonicTime) {
     :wiped(from_row) => {
       @notice_parking(from_row)
       @drop_abandoned(from_row)
-      if from_row == 0 { @is_other_table = false }
+      @last_placed = none
+      if from_row == 0 { (@is_other_table, @partial_heading) = (false, none) }
     }
   }
 }
@@ -212,7 +222,7 @@ pub fn Tally.observe(edit self, shown: Screen, now: MonotonicTime) {
     if visit is some(open) {
       @notice_box(open, shown)
       @notice_moved_dashes(open, shown, now)
-      if @has_two_tables { @notice_heading(open.after, open.row, shown) }
+      @notice_box_on_heading(shown)
     }
 
     @open = if visit is some(open) { @draft_of(open, shown, now) } else { none }
@@ -305,30 +315,6 @@ fn Tally.has_rested(self, draft: Draft) -> Bool {
   draft.serial <= @rested_serial and @stalled != draft.place()
 }
 
-// Finds which table the `text` in the screen's row `at` is in, if that may have changed.
-fn Tally.notice_heading(edit self, text: Str, at: Int, shown: Screen) {
-  drawn = @is_our_heading(text, at, shown)
-  if drawn is none and not (@has_two_tables and @read(Line(text, shown.pane.columns)) is not none) {
-    return
-  }
-
-  found = List.filled_by(shown.pane.rows, row => @is_our_heading(shown.text(row), row, shown))
-  @has_two_tables = found.has(true) and found.has(false)
-  nearest = drawn else found[..at].filter_map(is_ours => is_ours).last()
-  if nearest is some(is_ours) { @is_other_table = not is_ours }
-}
-
-// Returns none if the text isn't a heading.
-fn Tally.is_our_heading(self, text: Str, at: Int, shown: Screen) -> Bool? {
-  heading = try @layout.heading
-  line = @boxes.line(text, at, shown)
-  is_ours = try heading.matches(line)
-
-  // A row such as LOT12 with words for its values has the letters of a heading.
-  if @read(line) is not none or (not is_ours and @boxes.is_over(line, at, shown)) { return none }
-  is_ours
-}
-
 // A row may not be known to be in a box until more of the box is drawn, or all of it is erased.
 fn Tally.notice_box(edit self, visit: Visit, shown: Screen) {
   if not @drafts.is_empty() { @review_doubts(visit, shown) }
@@ -402,7 +388,6 @@ fn Tally.is_in_box(self, visit: Visit, shown: Screen) -> Bool {
 }
 
 fn Tally.draft_of(edit self, visit: Visit, shown: Screen, now: MonotonicTime) -> Draft? {
-  if @is_other_table { return none }
   var line = @boxes.line(visit.after, visit.row, shown)
   doubt = @layout.edge_in_value(line).map(edge => {
     Doubt { edge, is_box: @boxes.goes_on_from(edge, visit.row, shown), as_box: @read(line) }
@@ -414,7 +399,15 @@ fn Tally.draft_of(edit self, visit: Visit, shown: Screen, now: MonotonicTime) ->
     visit.drawn.width() >= 0 and not line.words.any(word => word.span.overlaps(visit.drawn))
 
   if only_erased and @leaves_hole(visit, row, shown) { return none }
-  Draft { row, pieces: [visit.drawn], visit, only_erased, time: now, doubt }
+  Draft {
+    row,
+    pieces: [visit.drawn],
+    visit,
+    only_erased,
+    time: now,
+    doubt,
+    lacks_heading: @is_other_table,
+  }
 }
 
 // Erasing a box leaves a hole in the row, until the program draws what was under it. But the row
@@ -610,7 +603,7 @@ fn Tally.is_outdated(self, draft: Draft) -> Bool {
 }
 
 fn Tally.record(edit self, draft: Draft) {
-  if @is_outdated(draft) { return }
+  if draft.lacks_heading or @is_outdated(draft) { return }
   row = if draft.doubt is some(doubt) and doubt.is_box {
     doubt.as_box else return
   } else {

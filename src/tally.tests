@@ -2022,7 +2022,7 @@ const remarks: [Str; 12] = [
   "Bahia Azul             Ecuador               FOB",
   "        Ecuador        HLSO      frozen      FOB",
   "TOTAL   all            U15       900 lb  USD 4.5",
-  "F1=Help    F3=Exit     F7=Back  F8=Next  F9=Sort",
+  "Esc=Quit   F3=Exit     F7=Back  F8=Next  F9=Sort",
   "Prices are for each pound.  Call us to order now",
   "Lot     102            From     Marisol    Manta",
   "Offers updated overnight unless otherwise stated",
@@ -2082,4 +2082,50 @@ test "just the rows under my heading count, wherever I go and whatever is writte
   desk.draw("", 1s)
   expect desk.tally.ledger.lots.size == 4 + latest.size
   for number, row in latest { expect desk.row(number) == row }
+}
+
+test "figures that have no title don't count, though my heading follows at once" {
+  var desk = Desk(three_lots)
+  desk.show(three_lots.replace("PRICE", "").replace("4.25", "0.30"), each(false, true), 0s)
+  desk.draw(each("^[H", "^[6H") + next_page.replace("\n", "\r\n") + "^[10H", 1s)
+  expect desk.figures() == "6 2,700.00 14,490.00 5.3667 []"
+}
+
+test "a page counts, or is flagged, if its heading is drawn with it a column at a time" {
+  var desk = Desk(three_lots), fields = [(0, 8), (8, 24), (24, 31), (31, 41), (41, 49)]
+  rows = next_page.replace("4.00", "").lines().map(row => row.pad_end(49))
+  desk.draw("^[2J")
+  for (start, end) in fields {
+    for at, row in rows {
+      if not row[start..end].is_blank() { desk.draw(overlay(start, [row[start..end]], top: at)) }
+    }
+  }
+
+  desk.draw("^[6H", each(0s, 1s))
+  desk.show(three_lots, is_whole: true)
+  expect desk.figures() == "5 2,600.00 14,090.00 5.4192 [L-1005]"
+}
+
+test "a box over a heading leaves it mine, or another's, however the box is drawn" (
+  popup: Popup,
+  is_own: Bool,
+) {
+  var desk = Desk("\n{three_lots}")
+  if not is_own { desk.show("\n{freight}", is_whole: true) }
+
+  width = min(popup.width, 79 - popup.column)
+  box = box_rows(box_edges[popup.edges], width, box_messages[popup.message])
+  top = if popup.is_tall { 0 } else { 1 }
+  if popup.blanks_first {
+    desk.draw(overlay(popup.column, box.map(_ => " ".repeat(width)), top))
+  }
+
+  output = match popup.opening {
+    :sides_first | :corners_last =>
+      overlay_by_strokes(popup.column, box, top, popup.opening is :sides_first)
+    else => overlay(popup.column, box, top)
+  }
+
+  desk.draw("{output}^[7H{next_page.lines()[1]}\r\n", 1s)
+  expect desk.tally.is_other_table == not is_own and (desk.row("L-1004") is not none) == is_own
 }

@@ -8,8 +8,6 @@ import ./lines { Line, Span, Word, is_alphanumeric }
 // `word` is all that's written over a column. `name` is what that calls it, without the sort.
 pub data Title { word: Word?, name: Text, is_cut: Bool }
 
-pub fn Title.has_letter(self) -> Bool { @name.chars.any(unicode.is_letter) }
-
 // Whether a title that's drawn later may be this one, cut short or showing the sort.
 pub fn Title.may_be(self, drawn: Title) -> Bool {
   // With no mark, only a cut inside a word shows. PRICE isn't what's left of PRICE/KG.
@@ -23,6 +21,22 @@ pub fn Title.may_be(self, drawn: Title) -> Bool {
 fn Title.leads_to(self, other: Title) -> Bool {
   more = other.name.strip_prefix(@name) else return false
   @is_cut or [" ascending", " descending", "v"].any(sort => sort.starts_with(more))
+}
+
+pub fn Title.is_named_as(self, other: Title) -> Bool {
+  not @name.is_empty() and @name == other.name
+}
+
+// Whether erasing some of the other title may have left this one.
+pub fn Title.is_left_of(self, other: Title) -> Bool {
+  var rest: Str = other.name
+  for char in @name.chars {
+    if char != ' ' {
+      rest = rest.cut_text("{char}").1 else return other.may_be(self)
+    }
+  }
+
+  true
 }
 
 // Splits the text at its marks, such as a sort's arrow, but keeps the signs that mean something.
@@ -66,8 +80,10 @@ fn is_unit(column: Span, peers: [Line]) -> Bool {
     and Set.of(peers.filter_map(line => line.cell(column)?.text)).size == 1
 }
 
-// Returns a title for each column, which may be blank.
-pub fn Grid.titles(self, line: Line) -> List<Title> {
+// Returns a title for each column, which may be blank, or none if the line has a lot number.
+pub fn Grid.titles(self, line: Line) -> List<Title>? {
+  if line.words.is_empty() or line.cell(@columns[@marked[0]])?.has_digit() == true { return none }
+
   phrases = line.phrases().filter(phrase => not words_of(phrase.text).is_empty())
   var found: List<Word?> = @columns.map(_ => none)
   for at, phrase in phrases {
@@ -114,4 +130,48 @@ fn Grid.headed_by(self, phrase: Span, free: [Bool], has_every_title: Bool) -> Li
     else beside.first_where(column => free[column])
     else beside.last_where(column => beside.size == 2 and @marked.has(column))
   if chosen is some(column) { [column] } else { [] }
+}
+
+pub fn Grid.count_marked(self, titles: [Title]) -> Int {
+  @marked.count(column => titles[column].word is not none)
+}
+
+// Whether the line that has these titles reads as a message, a total or the like.
+pub fn Grid.is_message(self, line: Line, titles: [Title]) -> Bool {
+  label = titles[@marked[0]].word
+  next = line.words.first_where(word => label is some(first) and word.span.start > first.span.start)
+  if next is some(word) and is_figure(word) { return true }
+  if @marked.any(column => titles[column].word is some(word) and is_figure(word)) { return true }
+
+  // No message lines up with all four columns by chance.
+  if @marked.all(column => titles[column].is_flush_with(@columns[column])) { return false }
+
+  written = titles.filter_map(title => title.word)
+  has_label = written.any(word => word.text.has(':') or word.text.has('='))
+    and not written.all(word => word.text.ends_with(":"))
+  has_label or label?.text.has('?') == true or @runs_on(line, written)
+}
+
+fn Title.is_flush_with(self, column: Span) -> Bool {
+  @word is some(word) and (word.span.start == column.start or word.span.end == column.end)
+}
+
+// A number, with at most a unit or a few letters, as in 900 lb or U15.
+fn is_figure(word: Word) -> Bool {
+  word.has_digit()
+    and word.text.char_list()
+      .split_where(char => not unicode.is_letter(char))
+      .all(run => run.size <= max_unit_width)
+}
+
+const max_title_words = 4
+
+// Titles may be just a space apart too, but then there's one word for each column.
+fn Grid.runs_on(self, line: Line, titles: [Word]) -> Bool {
+  if line.words.size == titles.size == @columns.size { return false }
+
+  (titles.size > 1 and line.is_one_phrase()) or line.phrases().any(phrase => {
+    covered = titles.count(title => phrase.span.contains(title.span))
+    covered > 2 or (covered > 0 and name_of(phrase.text).count(" ") >= max_title_words)
+  })
 }

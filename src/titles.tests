@@ -13,7 +13,7 @@ fn names(heading: Str) -> Text {
   )
   grid =
     Grid(spans, peers, Marks { lot: spans[0], weight: spans[3], price: spans[6], grade: spans[2] })
-  found = grid.titles(Line(heading, 80))
+  found = grid.titles(Line(heading, 80)) else panic("it has no lot number")
   grid.marked.map(column => copy found[column].name).join("|")
 }
 
