@@ -688,3 +688,23 @@ test "a line above or below my heading doesn't make it another" {
   var state = App.wanting([("21/25", 1500)], four_lots(own))
   state.expect_next_page(next)
 }
+
+test "freight doesn't replace my prices, if the heading has two lines" {
+  second = "NO.       NAME          SIZE           LB      USD/LB"
+  expect_told_apart(
+    "{first_heading}\n{second}",
+    four_lots("{freight_heading}\n{second}", freight_prices),
+  )
+}
+
+test "freight doesn't replace my prices, if the first row at the marking was a sold lot's" {
+  sold = "L-1000    Marisol       U15          SOLD        SOLD"
+  var state = App.wanting([("21/25", 1500)], four_lots("{first_heading}\n{sold}"))
+  expect state.says("Flagged 1")
+
+  state.turn_to(four_lots(freight_heading, freight_prices))
+  expect state.has_first_plan() and state.says("Flagged 1") and state.says("the headings differ")
+
+  state.expect_next_page(first_heading)
+  expect state.says("Flagged 1")
+}
