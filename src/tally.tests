@@ -2129,3 +2129,61 @@ test "a box over a heading leaves it mine, or another's, however the box is draw
   desk.draw("{output}^[7H{next_page.lines()[1]}\r\n", 1s)
   expect desk.tally.is_other_table == not is_own and (desk.row("L-1004") is not none) == is_own
 }
+
+// A heading's other line. With nothing over the grade, weight or price, it's left out.
+data Caption { words: [Few?; 5] }
+
+fn Caption.lines(self, sides: [Side; 5]) -> List<Text> {
+  if @words[2..].all(word => word is none) { return [] }
+  [
+    in_fields(
+      @words.map(word => Text(word.map(at => ["NET", "USD", "EUR", "$/LB"][at]) else "")),
+      sides,
+    ),
+  ]
+}
+
+// What may be just above or below a heading. It's different on each page.
+fn aside(which: Few, page: Int) -> List<Text> {
+  (left, right) = match which {
+    0 => return []
+    1 => (Text("Offers, page {page}"), Text("10:4{page}"))
+    2 => (Text("Offers"), Text("Page {page}"))
+    else => (Text(["Marisol", "Delta", "Gulf Pride"][page]), Text(""))
+  }
+
+  [in_fields([left, "", "", "", right], [:left, :left, :left, :left, :right])]
+}
+
+test "a table is mine just if every line of its heading is, whatever is around that" (
+  own: Titling,
+  captions: [Caption; 2],
+  change: (Bool, TitlePlace, Few?),
+  asides: [[Few; 2]; 3],
+  sold: Few,
+  painting: Painting,
+) {
+  (is_below, column, word) = change
+  var changed = captions
+  changed[if is_below { 1 } else { 0 }].words[column] = word
+  headings = [captions, changed, captions].map(
+    pair => pair[0].lines(own.sides) + [own.line()] + pair[1].lines(own.sides)
+  )
+
+  pages = List.filled_by(3, page => {
+    aside(asides[page][0], page) + headings[page] + aside(asides[page][1], page)
+  })
+
+  sold_row =
+    in_fields(["L-1000", "Marisol", "U15", "SOLD", "SOLD"], [:left, :left, :left, :right, :right])
+  var desk = Desk((pages[0] + List.filled(min(sold, 2), sold_row) + [wide_rows("4.25")]).join("\n"))
+  is_same = column == 1 or headings[1] == headings[0]
+  for (page, price, counted) in [
+    (1, "0.30", if is_same { "0.30" } else { "4.25" }),
+    (2, "5.15", "5.15"),
+  ] {
+    desk.paint(pages[page] + wide_rows(price).lines().map(row => Text(row)), painting, 1s)
+    expect desk.tally.is_other_table == (price != counted)
+    expect desk.figures().contains(" {counted}00 ")
+  }
+}
