@@ -100,15 +100,19 @@ None.
   or in the marked one if the screen has been cleared since. A box over a heading changes neither.
 - A heading has a title with no digit over each marked column, or else has two titles or more, of
   which one is the marked heading's, in its place. No line with a digit in the lot column is one.
-- A line is a message, and no heading, if it has a figure over a marked column or after its first
-  word. So it is if it has a label such as `Origin: Peru` or `F3=Exit`, asks for a lot or runs on as a
-  sentence, unless it's flush with all four marked columns. But it's a heading if most of its titles
-  are the marked heading's.
+- A line reads as a message, and is no heading, if it has a figure such as `10:41` or `U15` over a
+  marked column or after its first word. So it does if it has a label such as `Origin: Peru` or
+  `F3=Exit`, asks for a lot or has a sentence, unless it's flush with all four marked columns. So it
+  does if it runs on, with single spaces from end to end or over three columns, or with a phrase of
+  five words, unless it has one word for each column, or is flush and the marked heading ran on too.
+  But it's a heading if most of its titles are the marked heading's.
+- With its first lines off the top of the screen, the marked heading leaves the table as it was. If
+  it's drawn that way, the table is the marked one only if its first row has a lot's latest values.
 - A title is the words over a column, or in the gap beside it, and those joined to them by single
   spaces, unless they're another column's title. A unit's column, such as one of `$`, has none.
-- Titles are compared by their letters, digits, currency signs, `%` and `#`, in either case. The sort
-  is shown by any other mark, `v`, `asc`, `desc`, those two in full, or an added `A` or `D`. A title
-  is cut short if it has a clip mark, reaches the screen's edge, or stops inside a word.
+- Titles are compared by their letters, digits, currency signs, `%` and `#`, in either case. The
+  sort is shown by any other mark, `v`, `asc`, `desc`, those two in full, or an added `A` or `D`. A
+  title is cut short if it has a clip mark, reaches the screen's edge, or stops inside a word.
 - A plan takes each wanted grade's counted lots, cheapest first, whole but for the last. It never
   takes one whose weight or price is zero or less. At equal prices, the lot whose row was first
   drawn goes first, even if it was flagged then, or has changed since.

@@ -48,6 +48,40 @@ row, and exits with its code. It saves nothing.
 | `--width` | `80` | how many columns the program needs |
 | `--pause` | `250ms` | how long a silence means that drawing is over. Raise it on a slow line |
 
+## Other tables
+
+A table is yours only if its titles over the four marked columns are those that you marked under.
+Each is compared whole, on every line of the heading, whichever side it's set to. One that's cut
+short or shows the sort is still the same, and a message isn't a heading. Under another heading,
+rows change nothing, and the panel says that the headings differ.
+
+**If no heading shows when you mark, tables aren't told apart,** and every one that lines up counts.
+So mark on a page that shows all of the heading. If both tables are there, choose a row of yours
+with ↑ and ↓. The screen can't always settle what's a heading, so the rule has these limits.
+
+Another table counts as yours, with no warning, if:
+- It has your four titles, or they pass for yours cut short, as ORDER does for ORDERED.
+- Its rows are drawn before its heading, or on a cleared screen with no heading, or a box is on its
+  heading from the first.
+- Its heading has none of your titles, and lacks one over a marked column or has a digit in one. Or
+  it reads as a message, as NOTES.md defines that. Your own heading isn't found if it reads as one,
+  or has no title over the weight or the price.
+- The word that differs is part of an unmarked column's title, or is two spaces beyond the first or
+  last column's.
+- The line that differs has scrolled off, or isn't taken for part of the heading. To be part of it,
+  a line has to be next to another, with no blank or rule between them, and have a title over the
+  weight, price or grade. Unless it has one over all four columns, it also has to line up with the
+  titles or the columns, and have no digit.
+
+Your own rows don't count if:
+- They're below any other line that passes for a heading, such as one with plain words over all four
+  columns. The panel then warns.
+- A line next to your heading passes for part of it, and changes or comes and goes, as a `Monday`
+  right above PRICE may. Or more of the heading shows than did at the marking. The panel warns of
+  these too.
+- You come back from another table, and they're drawn before your heading, or aren't drawn at all
+  because that table had the same text there. The margin then has `~`.
+
 ## What's proved
 
 The proofs don't cover how the screen is understood: which lines are rows of the marked table, where
@@ -122,14 +156,14 @@ Once a key has been decoded:
 
 ## What's only tested
 
-Everything around that: inferring columns and what they hold, splitting a line into cells, telling a
-lot's row from a message, a pop-up box or any other line, telling the marked table from another by
-its heading, deciding when a row is fully drawn at any speed of paging, drawing the panel and its
-lists, decoding keys and sending the queue.
+Everything around that: inferring columns and what they hold, splitting a line into cells, finding
+all of a grade's words, telling a lot's row from a message, a pop-up box or any other line, telling
+the marked table from another by its heading, deciding when a row is fully drawn at any speed of
+paging, drawing the panel and its lists, decoding keys and sending the queue.
 
 The scripts in test/ need only Python, and run the built program on a real pseudo-terminal. They
-browse a curses program, have others draw boxes and messages and page at full speed, scroll
-100,000 lots past twice, recount as many, and check a whole printed plan over 100,000 lots.
+browse a curses program, have others draw boxes and messages and page at full speed,
+scroll 100,000 lots past twice, recount as many, and check a whole printed plan over 100,000 lots.
 
 ## Limits
 
@@ -182,9 +216,6 @@ addup knows only what's on the screen. NOTES.md has the rules that it goes by.
 - A row that stops short looks given up on if the program goes from it straight to the next page,
   with no wait, and without first moving its cursor on from where the row's drawing ended. It then
   changes nothing. A jump from a new lot number to a place before the last value isn't moving on.
-- Another table that lines up is counted as the marked one if its rows are drawn before its heading,
-  or if its titles pass for yours cut short, as ORDER does for ORDERED. Coming back from another
-  table, rows that are drawn before the marked heading are passed over.
 - A row is passed over if its lot number is pushed out of its column and isn't written like a marked
   one.
 - A recount keeps a sold lot whose old row is still on the screen. And a dropped lot only counts

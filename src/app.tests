@@ -708,3 +708,21 @@ test "freight doesn't replace my prices, if the first row at the marking was a s
   state.expect_next_page(first_heading)
   expect state.says("Flagged 1")
 }
+
+test "of two tables on the screen, mine is the one that I mark in" {
+  var state = App(App.showing_offers().config, Window { columns: 120, rows: 24 })
+  state.turn_to("{four_lots(freight_heading, freight_prices)}\n\n{four_lots(first_heading)}")
+  state.press("T{"v".repeat(6)}{marking_keys}")
+  expect state.says("All 4 2,900.00 4.9707") and state.says("Changed 0")
+}
+
+test "a recount keeps the lots just if both lines of their heading are mine" {
+  second = "                                       LB         USD"
+  var state = App.wanting([], four_lots("{first_heading}\n{second}"))
+  is_own = each(true, false)
+  state.turn_to(
+    four_lots("{first_heading}\n{second.replace("USD", if is_own { "USD" } else { "EUR" })}")
+  )
+  state.press("TrE")
+  expect state.says(if is_own { "All 4 " } else { "All 0 " })
+}

@@ -39,7 +39,14 @@ pub type Layout {
   pub readonly rules: List<Span>,
 }
 
-pub fn Layout.learn(screen: [Line], found: Table, marks: Marks, separators: Separators) -> Layout {
+// `chosen` is the row that the buyer marked in.
+pub fn Layout.learn(
+  screen: [Line],
+  found: Table,
+  marks: Marks,
+  separators: Separators,
+  chosen: Int = 0,
+) -> Layout {
   peers = found.rows.map(row => screen[row])
   lots = peers.filter_map(line => line.cell(marks.lot)).filter(cell => cell.has_digit())
   if 2 * lots.size <= peers.size { fail WrongColumn { field: :lot } }
@@ -49,7 +56,7 @@ pub fn Layout.learn(screen: [Line], found: Table, marks: Marks, separators: Sepa
   learned = Layout {
     marks,
     first_row: found.rows[0],
-    heading: Heading.above(screen, found.rows[0], Grid(found.columns, peers, marks)),
+    heading: Heading.find(screen, found.rows, chosen, Grid(found.columns, peers, marks)),
     lot: Column.learn(lots.map(undecorated), marks.lot, room(found, marks.lot), separators, :words),
     weight: learn_numbers(peers, found, marks.weight, separators),
     price: learn_numbers(peers, found, marks.price, separators),

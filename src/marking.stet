@@ -66,7 +66,7 @@ fn Marking.mark(edit self) -> Layout? {
 
   @marked.push(span)
   [lot, weight, price, grade] = @marked else return none
-  Layout.learn(@text, @found, Marks { lot, weight, price, grade }, @separators) catch wrong {
+  Layout.learn(@text, @found, Marks { lot, weight, price, grade }, @separators, @row) catch wrong {
     @marked.truncate(Int(wrong.field))
     @notice = if wrong.field is :lot {
       "A lot number has to have a digit in it."

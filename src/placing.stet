@@ -5,13 +5,24 @@ part of tally
 // A heading that's `boxed` differs from the marked one, but that may be the box's doing.
 type Sighting = clear(Likeness) | boxed
 
-// Returns none if the screen's `row` isn't a heading.
+// Returns none if the screen's `row` doesn't show that there's a heading there.
 fn Tally.heading_in(self, row: Int, shown: Screen) -> Sighting? {
-  line = Line(shown.text(row), shown.pane.columns)
-  likeness = try (try @layout.heading).compare(line)
-  is_boxed = (likeness is not :same and @is_under_box(row, shown))
-    or (likeness is :partial and @layout.box_on(line) is not none)
-  if is_boxed { :boxed } else { :clear(likeness) }
+  Comparison { likeness, top, end } =
+    try (try @layout.heading).compare(row, at => line_in(at, shown))
+  if likeness is :same { return :clear(likeness) }
+
+  for at in top..end {
+    line = line_in(at, shown) else continue
+    if @is_under_box(at, shown) or (likeness is :partial and @layout.box_on(line) is not none) {
+      return :boxed
+    }
+  }
+
+  :clear(likeness)
+}
+
+fn line_in(row: Int, shown: Screen) -> Line? {
+  if 0 <= row < shown.pane.rows { Line(shown.text(row), shown.pane.columns) } else { none }
 }
 
 fn Tally.is_under_box(self, row: Int, shown: Screen) -> Bool {
@@ -21,33 +32,55 @@ fn Tally.is_under_box(self, row: Int, shown: Screen) -> Bool {
 // The panel follows a heading that's drawn or erased, without waiting for a row.
 fn Tally.notice_heading(edit self, visit: Visit, shown: Screen) {
   heading = @layout.heading else return
-  if [visit.after, visit.before].all(
-    text => heading.compare(Line(text, shown.pane.columns)) is none
-  ) {
+  role = heading.role(Line(visit.after, shown.pane.columns))
+  if role is not some(:familiar) and heading.role(Line(visit.before, shown.pane.columns)) is none {
+    is_above = @last_placed is some((row, _)) and visit.row < row
+    if role is some(:full) or (is_above and role is not none) { @last_placed = none }
     return
   }
 
-  // A line of keys may pass for an unrelated heading, but it has no rows.
   @last_placed = none
-  if @nearest_heading(visit.row + 1, shown) is some((row, :clear(likeness)))
-      and likeness is not :unrelated {
-    @go_under(likeness, row)
+  var below = visit.row + 1 + heading.height()  // The line may be the first of a heading.
+  while @nearest_heading(below, shown) is some((row, :clear(likeness))) {
+    // A line of keys may pass for an unrelated heading, but it has no rows.
+    if likeness is not :unrelated or @has_row_between(row, visit.row, shown) {
+      return @go_under(likeness, row)
+    }
+
+    below = row
   }
 }
 
-// Takes a lot's row, which is in the screen's row `at`.
-fn Tally.place(edit self, text: Str, at: Int, shown: Screen) {
-  if @layout.heading is none { return }
-  if @nearest_heading(at, shown) is some((row, :clear(likeness))) { @go_under(likeness, row) }
-  @last_placed = (at, text)
+fn Tally.has_row_between(self, top: Int, bottom: Int, shown: Screen) -> Bool {
+  for at in top + 1..bottom {
+    if @read(Line(shown.text(at), shown.pane.columns)) is not none { return true }
+  }
+
+  false
 }
 
-// Looks no higher than the last row that was placed, which may have scrolled up since.
+// Takes a lot's row, which is in the screen's row `at`.
+fn Tally.place(edit self, row: Row, at: Int, shown: Screen) {
+  if @layout.heading is none { return }
+
+  match @nearest_heading(at, shown) {
+    // A program may scroll by drawing everything again. Then the first row is one that was seen.
+    some((_, :clear(:topless))) => {
+      is_seen = @ledger.seen(row.lot)?.row.reading == row.reading
+      if is_seen and @last_placed is none and @partial_heading is not none { @go_back_to_list() }
+    }
+    some((heading_row, :clear(likeness))) => @go_under(likeness, heading_row)
+    some((_, :boxed)) | none => {}
+  }
+
+  @last_placed = (at, row.text)
+}
+
+// Looks no higher than the last row that was placed, or than one that has taken its place.
 fn Tally.nearest_heading(self, below: Int, shown: Screen) -> (Int, Sighting)? {
   for row in reverse 0..below {
     if @last_placed is some((was, text))
-        and (was == row or was == below)
-        and shown.text(row) == text {
+        and (was == below or (was == row and shown.text(row) == text)) {
       break
     }
 
@@ -60,7 +93,8 @@ fn Tally.nearest_heading(self, below: Int, shown: Screen) -> (Int, Sighting)? {
 fn Tally.go_under(edit self, likeness: Likeness, row: Int) {
   if likeness is :same { return @go_back_to_list() }
 
-  may_be_own = likeness is :partial and (not @is_other_table or @partial_heading is not none)
+  may_be_own =
+    likeness is :partial | :topless and (not @is_other_table or @partial_heading is not none)
   @partial_heading = if may_be_own { row } else { none }
   @is_other_table = true
 }
@@ -68,7 +102,9 @@ fn Tally.go_under(edit self, likeness: Likeness, row: Int) {
 // A box's blanks or first strokes may have spoiled the heading before they could be known for a
 // box.
 fn Tally.notice_box_on_heading(edit self, shown: Screen) {
-  if @partial_heading is some(row) and row < shown.pane.rows and @is_under_box(row, shown) {
+  row = @partial_heading else return
+  if row < shown.pane.rows
+      and (@is_under_box(row, shown) or @heading_in(row, shown) is some(:boxed)) {
     @go_back_to_list()
   }
 }

@@ -29,7 +29,7 @@ pub fn Tally.recount(edit self, shown: Screen) {
 pub fn Tally.lots_on(self, shown: Screen) -> Set<Text> {
   headings = List.filled_by(shown.pane.rows, at => {
     :clear(likeness) = try @heading_in(at, shown) else return none
-    some(likeness is :same)
+    if likeness is :topless { none } else { some(likeness is :same) }
   })
 
   has_heading = headings.any(is_ours => is_ours is not none)

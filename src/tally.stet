@@ -11,7 +11,7 @@
 part placing, recounting
 
 import ./boxes { has_edge_at, is_edged, is_level }
-import ./headings { Likeness }
+import ./headings { Comparison, Likeness }
 import ./layout { Layout, Marks }
 import ./ledger { Ledger, keeps_exclusions }
 import ./lines { Line, Span, Word }
@@ -153,7 +153,7 @@ fn Tally.take_in(edit self, line: Line, at: Int, before: Str, shown: Screen) -> 
     return none
   }
 
-  @place(line.text, at, shown)
+  @place(row, at, shown)
   if @is_other_table {
     return if @partial_heading is none { none } else { row }
   }

@@ -2013,7 +2013,7 @@ table Titled | heading: Str {
   untitled   | "LOT     SUPPLIER       GRADE     WEIGHT"
 }
 
-const remarks: [Str; 12] = [
+const remarks: [Str; 13] = [
   "",
   "------  -------------  -----  ---------  -------",
   "Offers, page 2                             10:42",
@@ -2025,6 +2025,7 @@ const remarks: [Str; 12] = [
   "Esc=Quit   F3=Exit     F7=Back  F8=Next  F9=Sort",
   "Prices are for each pound.  Call us to order now",
   "Lot     102            From     Marisol    Manta",
+  "We are closed.  Ask the office.  Try it tomorrow",
   "Offers updated overnight unless otherwise stated",
 ]
 
@@ -2063,7 +2064,10 @@ test "just the rows under my heading count, wherever I go and whatever is writte
     })
 
     var page = [Text(stop.titled.heading)] + rows
-    page.insert(stop.remark_place, remarks[stop.remark])
+
+    // A lot's second line lines up with the titles, and next to them it would be the heading's.
+    remark = remarks[stop.remark]
+    page.insert(max(stop.remark_place, if remark.starts_with(" ") { 2 } else { 0 }), remark)
 
     // This line could be a heading, but has no rows.
     if stop.has_keys {
@@ -2186,4 +2190,105 @@ test "a table is mine just if every line of its heading is, whatever is around t
     expect desk.tally.is_other_table == (price != counted)
     expect desk.figures().contains(" {counted}00 ")
   }
+}
+
+const units_line = "NO.     NAME            SIZE           LB  USD/LB"
+
+// Puts a line below the first.
+fn with_second(line: Str, page: Str) -> Text {
+  (first, some(rows)) = page.cut('\n') else panic("it has rows")
+  "{first}\n{line}\n{rows}"
+}
+
+test "a table stays mine, or another's, while its heading scrolls off a line at a time" {
+  var desk = Desk(with_second(units_line, three_lots))
+  is_own = each(true, false)
+  page =
+    with_second(units_line, if is_own { three_lots } else { freight }).lines().map(row => Text(row))
+  desk.paint(page, :afresh, 1s)
+
+  painting = each(Painting.all)
+  for gone in 1..=2 {
+    if painting is :printed { desk.draw("^[10H\n") } else { desk.paint(page[gone..], painting, 1s) }
+    if gone == 1 { desk.draw("^[6H{next_page.lines()[1]}^[8H", 1s) }
+    if gone == 1 or painting is not :afresh { expect desk.tally.is_other_table == not is_own }
+  }
+
+  expect (desk.row("L-1004") is not none) == is_own
+}
+
+test "a box over one line of my heading doesn't make it another" {
+  var desk = Desk("\n\n{with_second(units_line, three_lots)}")
+  box = box_rows(each(box_edges), each(12, 30), "Sure? y/n")
+  desk.draw("{overlay(each(20, 38), box, top: each(0, 3))}^[8H{next_page.lines()[1]}\r\n", 1s)
+  expect desk.row("L-1004") is not none and not desk.tally.is_other_table
+}
+
+test "my heading is mine below the heading of a table that has no rows" {
+  var desk = Desk(three_lots)
+  empty = each(three_lots, freight).lines()[0]
+  desk.draw("{empty}\r\n{next_page.replace("\n", "\r\n")}\r\n", 1s)
+  expect desk.figures() == "6 2,700.00 14,490.00 5.3667 []" and not desk.tally.is_other_table
+}
+
+test "the heading is found however far above the rows it is, and though it lacks a title" {
+  heading = three_lots.lines()[0]
+  sold = "L-1000  Marisol         U15          SOLD    SOLD"
+  (own, between) = each(
+    (Text(heading), "{sold}\n".repeat(4)),
+    (Text(heading), Text("\nSupplier: Marisol       Origin: Peru   Terms: FOB\n\n")),
+    (heading.replace(each("LOT  ", "GRADE"), "     "), Text("")),
+    (Text("Lot:    Supplier:       Grade:  Weight:   Price:"), Text("")),
+  )
+
+  list = three_lots.replace("{heading}\n", "{own}\n{between}")
+  var desk = Desk(list)
+  figures = desk.figures()
+  other = list.replace("PRICE", "DUTY").replace("Price", "Duty").replace("4.25", "0.30")
+  desk.paint(other.lines().map(row => Text(row)), each(Painting.all), 1s)
+  expect desk.figures() == figures and desk.tally.is_other_table
+}
+
+test "with no heading at the marking, every table counts" {
+  rows = three_lots.lines()[1..].join("\n")
+  remark = each(remarks)
+
+  // One that's set in from the lot column is each lot's second line.
+  var desk =
+    Desk("{remark}\n{with_second(if remark.starts_with(" ") { remark } else { "" }, rows)}")
+  desk.show(next_page, is_whole: true)
+  expect desk.figures() == "6 2,700.00 14,490.00 5.3667 []"
+}
+
+const vocabulary: [Str; 10] = [
+  "a", "is", "Lot", "sold", "price", "offers", "weight", "pending", "today,", "reserved",
+]
+
+type VocabularyWord = Int where 0 <= it < vocabulary.size
+type Sentence = List<VocabularyWord> where 6 <= it.size <= 9
+
+test "no sentence is a heading, wherever its words fall" (sentence: Sentence, is_at_marking: Bool) {
+  text = sentence.map(word => Text(vocabulary[word])).join(" ").first_bytes(79)
+  var desk = Desk(if is_at_marking { with_second(text, three_lots) } else { Text(three_lots) })
+  desk.show(with_second(text, next_page), is_whole: true)
+  desk.show(with_second(text, freight), is_whole: true)
+  expect desk.figures() == "6 2,700.00 14,490.00 5.3667 []" and desk.tally.is_other_table
+}
+
+test "titles that are just a space apart make a heading too" {
+  rows = "\nL-1001 21/25 1,250.00 4.25\nL-1002 U15     400.00 9.10"
+  (own, other) = each(
+    (
+      "NUMBER GRADE QUANTITY COST",
+      each("NUMBER GRADE QUANTITY DUTY", "ORDERS STYLE RECEIVED PAID"),
+    ),
+    (
+      "LOT NO GRADE GROSS LB COST",
+      each("LOT NO GRADE GROSS LB DUTY", "OUR PO STYLE ON ORDER PAID"),
+    ),
+  )
+
+  var desk = Desk("{own}{rows}", [0, 2, 3, 1])
+  desk.show("{other}{rows.replace("4.25", "0.30")}", each(false, true))
+  expect desk.tally.is_other_table and desk.lots_in(:changed) == ""
 }

@@ -39,6 +39,17 @@ pub fn Title.is_left_of(self, other: Title) -> Bool {
   true
 }
 
+// Whether the two begin, end or are centered in the same place, give or take a bracket or an arrow.
+pub fn Title.is_in_line_with(self, other: Title) -> Bool {
+  (some(own), some(theirs)) = (@word?.span, other.word?.span) else return false
+  (starts, ends) = (own.start - theirs.start, own.end - theirs.end)
+  starts.abs() <= 1 or ends.abs() <= 1 or (starts + ends).abs() <= 2
+}
+
+pub fn Title.is_flush_with(self, column: Span) -> Bool {
+  @word is some(word) and (word.span.start == column.start or word.span.end == column.end)
+}
+
 // Splits the text at its marks, such as a sort's arrow, but keeps the signs that mean something.
 fn words_of(text: Str) -> List<Text> {
   var spaced = ""
@@ -63,15 +74,27 @@ fn name_of(text: Str) -> Text {
 }
 
 // The columns that may have a title. `marked` has the places among them of the lot, weight, price
-// and grade.
-pub type Grid { pub readonly columns: List<Span>, pub readonly marked: [Int; 4] }
+// and grade. `headed` has where their titles were at the marking, once that's known. If it
+// `is_tight`, the marked heading runs on as a sentence does.
+pub type Grid {
+  pub readonly columns: List<Span>,
+  pub readonly marked: [Int; 4],
+  headed: List<Span?>,
+  is_tight: Bool = false,
+}
 
 // A unit such as $ may have a column of its own, but it shares its number's title.
 pub fn Grid.new(inferred: [Span], peers: [Line], marks: Marks) -> Grid {
   columns = inferred.filter(span => marks.spans().has(span) or not is_unit(span, peers))
   marked = arrays.map(marks.spans(), span => columns.find(span) else panic("it was inferred"))
-  Grid { columns, marked }
+  Grid { headed: columns.map(_ => none), columns, marked }
 }
+
+pub fn Grid.under(self, titles: [Title]) -> Grid {
+  Grid { ..self, headed: titles.map(title => title.word?.span) }
+}
+
+pub fn Grid.tight(self) -> Grid { Grid { ..self, is_tight: true } }
 
 const max_unit_width = 3
 
@@ -92,14 +115,9 @@ pub fn Grid.titles(self, line: Line) -> List<Title>? {
         and not phrases[at + 1..].any(later => later.span.overlaps(@columns[column]))
     })
 
-    headed = @headed_by(phrase.span, free, has_every_title: phrases.size >= @columns.size)
+    under = @headed_by(phrase.span, free, has_every_title: phrases.size >= @columns.size)
     for word in line.words.filter(word => phrase.span.contains(word.span)) {
-      column = headed.first_where(
-        column => @marked.has(column) and @columns[column].overlaps(word.span)
-      )
-        else headed.first_where(column => @columns[column].end > word.span.start)
-        else headed.last()
-        else continue
+      column = @column_of(word.span, under) else continue
       found[column] = found[column]?.followed_by(word) else word
     }
   }
@@ -115,6 +133,13 @@ pub fn Grid.titles(self, line: Line) -> List<Title>? {
   })
 }
 
+// Takes the columns that the word's phrase is over. A word between two goes with the next.
+fn Grid.column_of(self, word: Span, under: [Int]) -> Int? {
+  under.first_where(column => @marked.has(column) and @columns[column].overlaps(word))
+    else under.first_where(column => @columns[column].end > word.start)
+    else under.last()
+}
+
 // The columns whose titles are in the phrase. Those that are `free` have no other phrase over them.
 fn Grid.headed_by(self, phrase: Span, free: [Bool], has_every_title: Bool) -> List<Int> {
   all = List.filled_by(@columns.size, column => column)
@@ -126,14 +151,39 @@ fn Grid.headed_by(self, phrase: Span, free: [Bool], has_every_title: Bool) -> Li
   // If in doubt, it goes to a marked column, so that it's compared.
   next = @columns.partition_point(span => span.end <= phrase.start)
   beside = all.filter(column => column == next - 1 or column == next)
-  chosen = beside.first_where(column => free[column] and (has_every_title or @marked.has(column)))
+  chosen = beside.first_where(column => @headed[column]?.overlaps(phrase) == true)
+    else beside.first_where(column => free[column] and (has_every_title or @marked.has(column)))
     else beside.first_where(column => free[column])
     else beside.last_where(column => beside.size == 2 and @marked.has(column))
   if chosen is some(column) { [column] } else { [] }
 }
 
-pub fn Grid.count_marked(self, titles: [Title]) -> Int {
-  @marked.count(column => titles[column].word is not none)
+// How many of them aren't blank.
+pub fn count(titles: [Title]) -> Int { titles.count(title => title.word is not none) }
+
+pub fn Grid.is_full(self, titles: [Title]) -> Bool {
+  @marked.all(column => titles[column].word is not none)
+}
+
+// A lot number or a grade may go without a title.
+pub fn Grid.is_nearly_full(self, titles: [Title]) -> Bool {
+  [lot, weight, price, grade] = arrays.map(@marked, column => titles[column].word is not none)
+  weight and price and (lot or grade)
+}
+
+// Whether they're full, and have no digit, as a status line would.
+pub fn Grid.is_plain(self, titles: [Title]) -> Bool {
+  @marked.all(column => titles[column].word?.has_digit() == false)
+}
+
+// Whether there's a name over the weight, price or grade.
+pub fn Grid.names_value(self, titles: [Title]) -> Bool {
+  @marked[1..].any(column => not titles[column].name.is_empty())
+}
+
+pub fn Grid.titles_unless_message(self, line: Line) -> List<Title>? {
+  found = try @titles(line)
+  if @is_message(line, found) { none } else { some(found) }
 }
 
 // Whether the line that has these titles reads as a message, a total or the like.
@@ -143,17 +193,22 @@ pub fn Grid.is_message(self, line: Line, titles: [Title]) -> Bool {
   if next is some(word) and is_figure(word) { return true }
   if @marked.any(column => titles[column].word is some(word) and is_figure(word)) { return true }
 
-  // No message lines up with all four columns by chance.
-  if @marked.all(column => titles[column].is_flush_with(@columns[column])) { return false }
-
+  // A sentence has so many words that it may be flush with the columns by chance.
   written = titles.filter_map(title => title.word)
+  is_flush = @marked.all(column => titles[column].is_flush_with(@columns[column]))
+  if @runs_on(line, written) { return not (@is_tight and is_flush) }
+
   has_label = written.any(word => word.text.has(':') or word.text.has('='))
     and not written.all(word => word.text.ends_with(":"))
-  has_label or label?.text.has('?') == true or @runs_on(line, written)
+  not is_flush and (has_label or label?.text.has('?') == true or line.phrases().any(is_sentence))
 }
 
-fn Title.is_flush_with(self, column: Span) -> Bool {
-  @word is some(word) and (word.span.start == column.start or word.span.end == column.end)
+// PRICE PER LB. and QTY AVAIL. aren't.
+fn is_sentence(phrase: Word) -> Bool {
+  words = words_of(phrase.text)
+  phrase.text.bytes.last() is some('.' | '!' | '?')
+    and words.size > 2
+    and words[words.size - 1].size > max_unit_width
 }
 
 // A number, with at most a unit or a few letters, as in 900 lb or U15.
