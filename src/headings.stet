@@ -8,8 +8,8 @@ import ./titles { Grid, Title }
 // `unrelated` one has none of the same titles.
 pub type Likeness = same | partial | topless | different | unrelated
 
-// The heading is in the screen's rows from `top` up to `end`, or would be if it were whole.
-pub data Comparison { likeness: Likeness, top: Int, end: Int }
+// The heading is in the screen's rows from `top` up to `end`, and lacks `missing` lines.
+pub data Comparison { likeness: Likeness, top: Int, end: Int, missing: Int }
 
 // A `familiar` line has one of the marked heading's titles. A `full` one is a heading by itself,
 // and a `caption` can only add to one.
@@ -126,7 +126,7 @@ pub fn Heading.compare(self, row: Int, line_in: fn(Int) -> Line?) -> Comparison?
 
   likeness = @likeness(drawn, is_at_top: top == 0)
   missing = if likeness is :partial { max(@tiers.size - drawn.size, 0) } else { 0 }
-  Comparison { likeness, top: top - missing, end: top + drawn.size + missing }
+  Comparison { likeness, top, end: top + drawn.size, missing }
 }
 
 // `drawn` has a heading's lines, and may have others around them.

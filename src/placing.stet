@@ -7,15 +7,21 @@ type Sighting = clear(Likeness) | boxed
 
 // Returns none if the screen's `row` doesn't show that there's a heading there.
 fn Tally.heading_in(self, row: Int, shown: Screen) -> Sighting? {
-  Comparison { likeness, top, end } =
+  Comparison { likeness, top, end, missing } =
     try (try @layout.heading).compare(row, at => line_in(at, shown))
   if likeness is :same { return :clear(likeness) }
 
-  for at in top..end {
-    line = line_in(at, shown) else continue
-    if @is_under_box(at, shown) or (likeness is :partial and @layout.box_on(line) is not none) {
-      return :boxed
+  for at in max(top - missing, 0)..min(end + missing, shown.pane.rows) {
+    line = @boxes.line(shown.text(at), at, shown)
+
+    // A missing line's place may have the table's own rule.
+    is_boxed = if top <= at < end {
+      @boxes.is_over(line, at, shown) or (likeness is :partial and @layout.box_on(line) is not none)
+    } else {
+      @layout.has_real_box(line)
     }
+
+    if is_boxed { return :boxed }
   }
 
   :clear(likeness)
@@ -23,10 +29,6 @@ fn Tally.heading_in(self, row: Int, shown: Screen) -> Sighting? {
 
 fn line_in(row: Int, shown: Screen) -> Line? {
   if 0 <= row < shown.pane.rows { Line(shown.text(row), shown.pane.columns) } else { none }
-}
-
-fn Tally.is_under_box(self, row: Int, shown: Screen) -> Bool {
-  @boxes.is_over(@boxes.line(shown.text(row), row, shown), row, shown)
 }
 
 // The panel follows a heading that's drawn or erased, without waiting for a row.
@@ -103,10 +105,10 @@ fn Tally.go_under(edit self, likeness: Likeness, row: Int) {
 // box.
 fn Tally.notice_box_on_heading(edit self, shown: Screen) {
   row = @partial_heading else return
-  if row < shown.pane.rows
-      and (@is_under_box(row, shown) or @heading_in(row, shown) is some(:boxed)) {
-    @go_back_to_list()
-  }
+  if row >= shown.pane.rows { return }
+
+  is_boxed = @boxes.is_over(@boxes.line(shown.text(row), row, shown), row, shown)
+  if is_boxed or @heading_in(row, shown) is some(:boxed) { @go_back_to_list() }
 }
 
 // A row that's as partial as its heading was is the list's, unless the program has rested since.

@@ -2292,3 +2292,12 @@ test "titles that are just a space apart make a heading too" {
   desk.show("{other}{rows.replace("4.25", "0.30")}", each(false, true))
   expect desk.tally.is_other_table and desk.lots_in(:changed) == ""
 }
+
+test "a rule below another table's heading isn't a box over it" {
+  var desk = Desk(with_second(units_line, three_lots))
+  rule = each("-", "─").repeat(each(30, 60))
+  rows = with_second(rule, freight)
+  page = each(with_second(units_line, rows), rows.replace("FREIGHT", "  PRICE"))
+  desk.paint(page.lines().map(row => Text(row)), each(Painting.all), 1s)
+  expect desk.has_first_figures() and desk.tally.is_other_table
+}

@@ -103,11 +103,14 @@ fn is_unit(column: Span, peers: [Line]) -> Bool {
     and Set.of(peers.filter_map(line => line.cell(column)?.text)).size == 1
 }
 
-// Returns a title for each column, which may be blank, or none if the line has a lot number.
+// Returns a title for each column, which may be blank, or none if the line has a lot number or only
+// marks.
 pub fn Grid.titles(self, line: Line) -> List<Title>? {
-  if line.words.is_empty() or line.cell(@columns[@marked[0]])?.has_digit() == true { return none }
+  if line.cell(@columns[@marked[0]])?.has_digit() == true { return none }
 
   phrases = line.phrases().filter(phrase => not words_of(phrase.text).is_empty())
+  if phrases.is_empty() { return none }
+
   var found: List<Word?> = @columns.map(_ => none)
   for at, phrase in phrases {
     free = List.filled_by(@columns.size, column => {

@@ -13,7 +13,7 @@ fn names(heading: Str) -> Text {
   )
   grid =
     Grid(spans, peers, Marks { lot: spans[0], weight: spans[3], price: spans[6], grade: spans[2] })
-  found = grid.titles(Line(heading, 80)) else panic("it has no lot number")
+  found = grid.titles(Line(heading, 80)) else return "no titles"
   grid.marked.map(column => copy found[column].name).join("|")
 }
 
@@ -23,7 +23,7 @@ test names {
   "LOT #     SOLD BY  SIZE GRADE      WEIGHT ▲     USD  PRICE"          => "lot #|weight|usd price|size grade"
   "LOT       SUPPLIER      GRADE      WEIGHT   €/LB       v      10:41" => "lot|weight|€ lb|grade"
   "                                       LB    USD"                    => "|lb|usd|"
-  "------    ----------    -----    -----------    ----------"          => "|||"
+  "------    ----------    -----    -----------    ----------"          => "no titles"
 }
 
 fn is_same(marked: Str, drawn: Str) -> Bool {
