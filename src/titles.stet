@@ -1,5 +1,4 @@
 // Reads one line as titles: which column each of its words is over, and what they call it.
-import arrays
 import unicode
 import ./cells { has_clip_mark }
 import ./layout { Marks }
@@ -86,7 +85,11 @@ pub type Grid {
 // A unit such as $ may have a column of its own, but it shares its number's title.
 pub fn Grid.new(inferred: [Span], peers: [Line], marks: Marks) -> Grid {
   columns = inferred.filter(span => marks.spans().has(span) or not is_unit(span, peers))
-  marked = arrays.map(marks.spans(), span => columns.find(span) else panic("it was inferred"))
+  var marked = [0; 4]
+  for at, span in marks.spans() {
+    marked[at] = columns.find(span) else panic("it was inferred")
+  }
+
   Grid { headed: columns.map(_ => none), columns, marked }
 }
 
@@ -170,8 +173,9 @@ pub fn Grid.is_full(self, titles: [Title]) -> Bool {
 
 // A lot number or a grade may go without a title.
 pub fn Grid.is_nearly_full(self, titles: [Title]) -> Bool {
-  [lot, weight, price, grade] = arrays.map(@marked, column => titles[column].word is not none)
-  weight and price and (lot or grade)
+  [lot, weight, price, grade] = @marked
+  [weight, price].all(column => titles[column].word is not none)
+    and [lot, grade].any(column => titles[column].word is not none)
 }
 
 // Whether they're full, and have no digit, as a status line would.
