@@ -18,6 +18,10 @@ pub fn Title.may_be(self, drawn: Title) -> Bool {
 
 // Whether the other is this title, with what was cut off it or with the start of a sort.
 fn Title.leads_to(self, other: Title) -> Bool {
+  is_cut_in_front =
+    @word is some(word) and (word.text.starts_with("…") or word.text.starts_with(".."))
+  if is_cut_in_front and other.name.ends_with(@name) { return true }
+
   more = other.name.strip_prefix(@name) else return false
   @is_cut or [" ascending", " descending", "v"].any(sort => sort.starts_with(more))
 }

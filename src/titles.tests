@@ -28,7 +28,7 @@ test names {
 
 fn is_same(marked: Str, drawn: Str) -> Bool {
   [first, second] = [marked, drawn].map(text => Title {
-    word: none,
+    word: Line(text, 80).phrases().first(),
     name: name_of(text),
     is_cut: has_clip_mark(text),
   }) else panic("there are two")
@@ -38,6 +38,8 @@ fn is_same(marked: Str, drawn: Str) -> Bool {
 
 test is_same {
   "PRICE", "Price"             => true
+  "USD PRICE", "…D PRICE"      => true
+  "USD PRICE", "…R PRICE"      => false
   "PRICE", "PRI"               => true
   "PRICE/KG", "PRICE…"         => true
   "PRICE", "PRICE de…"         => true
