@@ -1,19 +1,35 @@
 import ./plans { Want }
 import ./samples { marking_keys, named_grades, offers, plan_pages, roomy_page, three_lots }
 
-fn App.showing_offers(columns: Dimension = 120, rows: Dimension = 24) -> App {
-  panel_key = Keystroke { key: :char('t'), mods: :ctrl }
-  config = Config { separators: Separators {}, panel_key, program_width: 80, pause: 250ms }
-  var state = App(config, Window { columns, rows })
+const usual_config = Config {
+  separators: Separators {},
+  panel_key: Keystroke { key: :char('t'), mods: :ctrl },
+  program_width: 80,
+  pause: 250ms,
+}
+
+const usual_window = Window { columns: 120, rows: 24 }
+
+// The usual setup: a page is on the screen, and its columns have been marked.
+fn App.marked(
+  wants: [(Text, Want)] = [],
+  page: Str = plan_pages[0],
+  window: Window = usual_window,
+  keys: Str = marking_keys,
+) -> App {
+  var state = App(usual_config, window, Map.of_pairs(wants))
+  state.turn_to(page)
+  state.press("T{keys}")
+  state
+}
+
+fn App.showing_offers(window: Window = usual_window) -> App {
+  var state = App(usual_config, window)
   state.print("{offers}\n")
   state
 }
 
-fn App.marked() -> App {
-  var state = App.showing_offers()
-  state.press("T{marking_keys}")
-  state
-}
+fn App.turn_to(edit self, page: Str) { @print("\u{1b}[H\u{1b}[2J{page}\n") }
 
 fn App.print(edit self, text: Str) {
   @handle_output(text.replace("\n", "\r\n"), Clock.monotonic())
@@ -33,13 +49,16 @@ fn App.receive(edit self, typed: Str) {
 
 fn App.shows(self, text: Str) -> Bool { @frame().text().contains(text) }
 
+// Whether those words are shown in that order, with any space between them.
+fn App.says(self, words: Str) -> Bool { @frame().text().words().list().join(" ").contains(words) }
+
 // The marks in the margin, from the top down.
 fn App.margin(self) -> Text {
   @frame().text().lines().map(line => "{line.char_list()[81]}").join("").replace(" ", "")
 }
 
 test "the margin shows how each row stands" {
-  var state = App.marked()
+  var state = App.marked(page: offers)
   expect state.margin() == "++++"
 
   state.print("L-1004  Delta          21/25     750.00     4.95\n")
@@ -63,7 +82,7 @@ test "a new lot with words for its figures is marked, and listed as flagged" {
 }
 
 test "a narrow window leaves the program its 80 by 24" {
-  var state = App.showing_offers(80, each(24, 25))
+  var state = App.showing_offers(Window { columns: 80, rows: each(24, 25) })
   expect (state.shown.pane.columns, state.shown.pane.rows) == (80, 24)
 
   state.press("T{marking_keys}")
@@ -75,13 +94,13 @@ test "a narrow window leaves the program its 80 by 24" {
 }
 
 test "marking that's canceled keeps the totals" {
-  var state = App.marked()
+  var state = App.marked(page: offers)
   state.press("Tm!E")
   expect state.shows("All        4") and state.take_outbox().to_program.is_empty()
 }
 
 test "a grade's figure lists just its lots" {
-  var state = App.marked()
+  var state = App.marked(page: offers)
   state.press("Tvv!")
   expect state.shows("""
     21/25: 2 lots (page 1 of 1)
@@ -94,7 +113,7 @@ test "a grade's figure lists just its lots" {
 }
 
 test "an excluded lot stays out when it changes, until it's put back" {
-  var state = App.marked()
+  var state = App.marked(page: offers)
   state.press("T!vvvxT")
   state.print("L-1004  Delta          21/25     950.00     4.95\n")
   expect state.shows("All        3     14,050.50") and state.margin() == "+++~x"
@@ -107,7 +126,7 @@ test "an excluded lot stays out when it changes, until it's put back" {
 }
 
 test "the selection stays on its lot while others leave the list" {
-  var state = App.marked()
+  var state = App.marked(page: offers)
   state.press("T!v")
   state.print("L-1001  Bahía Azul     21/25   1,250.00     CALL\n")
   state.press("x")
@@ -140,7 +159,7 @@ test "the rows that are listed add up to the panel's figures" (
   rows: List<Listed>,
   excluded: Small,
 ) {
-  var state = App.marked()
+  var state = App.marked(page: offers)
   for row in rows { state.print(row.row()) }
   state.press("T!{"v".repeat(excluded)}xE")
   state.resize(Window { columns: 120, rows: 12 }, Clock.monotonic())
@@ -172,7 +191,7 @@ test "the rows that are listed add up to the panel's figures" (
 
 test "Home, End and the page keys choose the lot that x excludes" {
   (keys, lot) = each(("^[F", "L-2019"), ("^[F^[5~", "L-1004"), ("^[6~^[H", "L-1001"))
-  var state = App.marked()
+  var state = App.marked(page: offers)
   for number in 2004..2020 {
     state.print("L-{number}  Delta          21/25     750.00     4.95\n")
   }
@@ -212,7 +231,7 @@ test passed_on {
 }
 
 test "no key that's typed in the panel, a list or the marking screen reaches the program" {
-  var state = App.marked()
+  var state = App.marked(page: offers)
   state.press(each("T", "T!", "Tm", "Tvw"))
   state.receive("y\u{3}\u{1b}[6~\u{1b}[E\u{1b}OP\u{1b}[200~y\r\u{1b}[201~")
   state.press("Tn")
@@ -222,7 +241,7 @@ test "no key that's typed in the panel, a list or the marking screen reaches the
 type Action = key(u8) | print(Text) | resize(u8, u8)
 
 test "any keys, output and window sizes can be drawn" (is_marked: Bool, actions: List<Action>) {
-  var state = if is_marked { App.marked() } else { App.showing_offers() }
+  var state = if is_marked { App.marked(page: offers) } else { App.showing_offers() }
   keys = "T!v^<>Emx+w5r"
   for action in actions {
     match action {
@@ -237,29 +256,15 @@ test "any keys, output and window sizes can be drawn" (is_marked: Bool, actions:
 }
 
 test "a figure that a narrow window cuts short says so" {
-  var state = App.marked()
+  var state = App.marked(page: offers)
   state.press("T")
   state.resize(Window { columns: each(20..44), rows: 24 }, Clock.monotonic())
   figure = state.frame().text().lines()[1].words().last() else panic("the totals are there")
   expect figure is "4" | "14,800.50" | "9.7897" or figure.ends_with("…")
 }
 
-// The first of `plan_pages`, with its columns marked.
-fn App.wanting(wants: [(Text, Want)], page: Str = plan_pages[0]) -> App {
-  var state =
-    App(App.showing_offers().config, Window { columns: 120, rows: 24 }, Map.of_pairs(wants))
-  state.turn_to(page)
-  state.press("T{marking_keys}")
-  state
-}
-
-fn App.turn_to(edit self, page: Str) { @print("\u{1b}[H\u{1b}[2J{page}\n") }
-
-// Whether those words are shown in that order, with any space between them.
-fn App.says(self, words: Str) -> Bool { @frame().text().words().list().join(" ").contains(words) }
-
 test "the plan takes the cheapest lots, and follows new lots, changes and flags" {
-  var state = App.wanting([("21/25", 1500)])
+  var state = App.marked([("21/25", 1500)])
   expect state.says("buy 2 1,500.00 4.2500") and state.says("Plan 2 1,500.00 4.2500")
   expect state.says("cost 6,375.00") and state.says("All 4 2,900.00 4.9707")
   expect state.margin() == "$++$" and not state.says("short")
@@ -279,7 +284,7 @@ test "the plan takes the cheapest lots, and follows new lots, changes and flags"
 }
 
 test "a lot with a lone edge or a currency sign in its price is marked, and isn't taken" {
-  var state = App.wanting([("U15", 100)])
+  var state = App.marked([("U15", 100)])
   state.turn_to(plan_pages[0].replace("   9.10", each(" +-0.05", "  9.00|", "   9.00|", "€  9.00")))
   expect state.says("All 3 2,500.00 4.3100") and state.says("Flagged 1")
   expect state.margin() == "+!++" and state.says("buy 0 0.00 -") and state.says("short 100.00")
@@ -295,7 +300,7 @@ fn App.list(self) -> List<Text> {
 }
 
 test "a buy line and the plan list the lots that are taken, and the chosen one's row" {
-  var state = App.wanting([("21/25", 1500)])
+  var state = App.marked([("21/25", 1500)])
   state.press(each("Tvvv!", "Tvvvv!"))
   expect state.shows("""
     Weight 1,500.00  Avg price 4.2500  Cost 6,375.00
@@ -310,14 +315,14 @@ test "a buy line and the plan list the lots that are taken, and the chosen one's
 }
 
 test "lots that are taken whole have no note" {
-  var state = App.wanting([("21/25", 1750)])
+  var state = App.marked([("21/25", 1750)])
   state.press("Tvvv!")
   expect state.list()
     == ["L-1001 21/25 1,250.00 4.25 5,312.50", "L-1004 21/25 500.00 4.25 2,125.00"]
 }
 
 test "x in the plan's list excludes a lot and leaves it chosen, and the next cheapest fill in" {
-  var state = App.wanting([("21/25", 1500)])
+  var state = App.marked([("21/25", 1500)])
   state.turn_to(plan_pages[1])
   state.press("Tvvvv!x")
   expect state.says("Plan: 2 lots") and state.says("Avg price 4.2500 Cost 6,375.00")
@@ -336,7 +341,7 @@ test "x in the plan's list excludes a lot and leaves it chosen, and the next che
 }
 
 test "the plan's open list follows the screen, and x stays on the chosen lot" {
-  var state = App.wanting([("21/25", 1500), ("U15", 50)])
+  var state = App.marked([("21/25", 1500), ("U15", 50)])
   state.press("T^^^^!vv")
   state.turn_to(plan_pages[1])
   expect state.list() == [
@@ -363,10 +368,8 @@ test "the lots in a plan's open list add up to its figures, whatever happens mea
   is_one_grade: Bool,
   steps: List<PlanStep>,
 ) {
-  wants: Wants = Map.of_pairs([("21/25", 2500), ("U15", 900)])
-  var state = App(App.showing_offers().config, Window { columns: 120, rows: 60 }, wants)
-  state.print("{offers}\n")
-  state.press("T{marking_keys}T{if is_one_grade { "vv" } else { "^^^^" }}!")
+  var state = App.marked([("21/25", 2500), ("U15", 900)], offers, Window { columns: 120, rows: 60 })
+  state.press("T{if is_one_grade { "vv" } else { "^^^^" }}!")
   for step in steps {
     match step {
       :print(row) => state.print(Listed { ..row, lot: row.lot % 6 }.row())
@@ -392,7 +395,7 @@ test "the lots in a plan's open list add up to its figures, whatever happens mea
 }
 
 test "w on a grade or its buy line sets the want, and Backspace corrects it" {
-  var state = App.wanting([])
+  var state = App.marked()
   state.press("Tvv")
   expect state.says("w set the weight")
 
@@ -408,7 +411,7 @@ test "w on a grade or its buy line sets the want, and Backspace corrects it" {
 }
 
 test "a weight that's refused or canceled leaves the plan as it was" {
-  var state = App.wanting([("21/25", 1500)])
+  var state = App.marked([("21/25", 1500)])
   (typed, is_refused) =
     each((each("0!", "-5!", "1,50!", "ten!", " !"), true), (each("", "9"), false))
   state.press("Tvvw{typed}")
@@ -420,7 +423,7 @@ test "a weight that's refused or canceled leaves the plan as it was" {
 }
 
 test "w and Enter removes the want, and leaves its grade chosen" {
-  var state = App.wanting([("21/25", 1500)])
+  var state = App.marked([("21/25", 1500)])
   state.press("Tvv{each("", "v")}w!")
   expect not state.says("buy") and not state.says("Plan") and state.margin() == "++++"
 
@@ -429,7 +432,7 @@ test "w and Enter removes the want, and leaves its grade chosen" {
 }
 
 test "w does nothing on a line that isn't a grade's" {
-  var state = App.wanting([("21/25", 1500)])
+  var state = App.marked([("21/25", 1500)])
   state.press("T{each("", "^", "^^", "^^^", "^^^^")}")
   before = state.frame().text()
   state.press("w")
@@ -437,7 +440,7 @@ test "w does nothing on a line that isn't a grade's" {
 }
 
 test "the prompt shows in a narrow window, and keeps the end of a long answer in view" {
-  var state = App.wanting([])
+  var state = App.marked()
   state.resize(Window { columns: 80, rows: each(24, 25) }, Clock.monotonic())
   state.press("Tvw{"é".repeat(50)}123")
   expect state.says("Weight wanted of U15:") and state.says("> …é") and state.says("é123")
@@ -447,7 +450,7 @@ test "the prompt shows in a narrow window, and keeps the end of a long answer in
 fn App.numbers(self) -> Text { @list().map(line => Text(line.cut(' ').0)).join(" ") }
 
 test "r drops the lots that aren't on the screen, and they count again when they're drawn" {
-  var state = App.wanting([])
+  var state = App.marked()
   for page in [1, 0] { state.turn_to(plan_pages[page]) }
   before = state.frame().text()
   expect state.says("All 7 3,900.50 4.5576") and state.says("Flagged 1")
@@ -465,7 +468,7 @@ test "r drops the lots that aren't on the screen, and they count again when they
 }
 
 test "a lot that has been sold leaves the plan and the printout" {
-  var state = App.wanting([("21/25", 1500)])
+  var state = App.marked([("21/25", 1500)])
   for page in [1, 0] { state.turn_to(plan_pages[page]) }
   expect state.says("buy 2 1,500.00 4.1900")
 
@@ -484,7 +487,7 @@ test "a lot that has been sold leaves the plan and the printout" {
 }
 
 test "a recount keeps the flagged lots that are on the screen, and may leave the plan short" {
-  var state = App.wanting([("21/25", 1500)])
+  var state = App.marked([("21/25", 1500)])
   state.turn_to(plan_pages[1])
   state.press("TrE")
   expect state.says("All 3 1,000.50 3.3604") and state.says("Flagged 1")
@@ -493,7 +496,7 @@ test "a recount keeps the flagged lots that are on the screen, and may leave the
 }
 
 test "a changed lot stays changed on the screen, and isn't once it has been dropped" {
-  var state = App.wanting([])
+  var state = App.marked()
   state.turn_to(plan_pages[0].replace("4.45", "4.50"))
   state.press("TrE")
   expect state.says("Changed 1") and state.margin() == "++*+"
@@ -508,7 +511,7 @@ test "a changed lot stays changed on the screen, and isn't once it has been drop
 }
 
 test "at equal prices, a dropped lot was first seen when it was drawn again" {
-  var state = App.wanting([("21/25", 400)])
+  var state = App.marked([("21/25", 400)])
   expect state.margin() == "$+++"
 
   state.turn_to([0, 3, 4].map(at => Text(plan_pages[0].lines()[at])).join("\n"))
@@ -523,7 +526,7 @@ test "at equal prices, a dropped lot was first seen when it was drawn again" {
 const menu = "PURCHASING\n1. Offers\n2. Orders"
 
 test "a recount at a menu drops every lot, and keeps the columns and the wants" {
-  var state = App.wanting([("21/25", 1500)])
+  var state = App.marked([("21/25", 1500)])
   state.turn_to(menu)
   state.press("TrE")
   expect state.says("All 0 0.00 -") and state.says("short 1,500.00")
@@ -533,7 +536,7 @@ test "a recount at a menu drops every lot, and keeps the columns and the wants" 
 }
 
 test "r goes to the program while I browse, and recounts nothing in a list or at the prompt" {
-  var state = App.wanting([])
+  var state = App.marked()
   state.turn_to(plan_pages[1])
   state.press("r{each("T!rE", "TvwrE", "TmrE")}")
   expect state.says("All 7 ") and state.take_outbox().to_program == "r"
@@ -541,7 +544,7 @@ test "r goes to the program while I browse, and recounts nothing in a list or at
 
 // L-1001 has changed and is excluded, and has been dropped by a recount on the second page.
 fn App.with_dropped_exclusion() -> App {
-  var state = App.wanting([("21/25", 1500)])
+  var state = App.marked([("21/25", 1500)])
   state.turn_to(plan_pages[0].replace("1,250.00", "1,200.00"))
   state.press("T!xT")
   state.turn_to(plan_pages[1])
@@ -571,7 +574,7 @@ test "a dropped lot that I put back doesn't count until it's drawn again" {
 }
 
 test "a dropped lot's row that comes back into view without being drawn is marked as not counting" {
-  var state = App.wanting([])
+  var state = App.marked()
   state.press("T!x{each("", "x")}T")
   state.print("\u{1b}[?1049h{menu}")
   state.press("TrE")
@@ -584,7 +587,7 @@ fn App.has_first_plan(self) -> Bool {
 }
 
 test "a lot whose suffix has marks in it doesn't replace the lot that it's from" {
-  var state = App.wanting([("21/25", 1500)], roomy_page)
+  var state = App.marked([("21/25", 1500)], roomy_page)
   name = "L-1001 {each("(B)", "#2", "/2", "-B")}"
   rows = roomy_page.lines()[..2].join("\n")
   state.turn_to("{rows}\n{name.pad_end(12)}Bahia Azul    21/25      200.00        3.00")
@@ -595,20 +598,20 @@ test "a lot whose suffix has marks in it doesn't replace the lot that it's from"
 }
 
 test "a mark after a lot number doesn't make it another lot" {
-  var state = App.wanting([("21/25", 1500)], roomy_page)
+  var state = App.marked([("21/25", 1500)], roomy_page)
   state.turn_to("{roomy_page.lines()[0]}\nL-1001 *    Bahia Azul    21/25    1,250.00        4.20")
   expect state.says("All 4 2,900.00 4.9491") and state.says("Changed 1") and state.says("Flagged 0")
 }
 
 test "Extra Large isn't bought as Large" {
-  var state = App.wanting([("Large", 1500)], named_grades)
+  var state = App.marked([("Large", 1500)], named_grades)
   state.print("L-1005    Marisol       Extra Large      600.50        4.10\n")
   expect state.says("Extra Large 1 600.50 4.1000") and state.says("Large 3 2,500.00 4.3100")
   expect state.says("buy 2 1,500.00 4.2500") and state.says("Flagged 0")
 }
 
 test "neither a supplier's name that runs on nor a mark is part of a grade" {
-  var state = App.wanting([("Large", 1500)], named_grades)
+  var state = App.marked([("Large", 1500)], named_grades)
   supplier = each("Marisol Seafood Inc", "Marisol           *")
   state.print("L-1005    {supplier} Large      600.50        4.10\n")
   expect state.says("Large 4 3,100.50 4.2693")
@@ -633,7 +636,7 @@ fn App.expect_next_page(edit self, heading: Str) {
 
 // Marks the four lots under `heading`, and goes to another table and then to the next page.
 fn expect_told_apart(heading: Str, other_table: Str) {
-  var state = App.wanting([("21/25", 1500)], four_lots(heading))
+  var state = App.marked([("21/25", 1500)], four_lots(heading))
   state.turn_to(other_table)
   expect state.has_first_plan() and state.says("Flagged 0") and state.says("the headings differ")
   state.expect_next_page(heading)
@@ -655,7 +658,7 @@ test "duty doesn't replace my prices, if the titles are set to the left" {
 test "a title that shows the sort is still mine" {
   titles = ["     PRICE", "PRICE desc", " PRICE asc", "   ▼ PRICE"]
   var state =
-    App.wanting([("21/25", 1500)], four_lots(first_heading.replace(titles[0], each(titles))))
+    App.marked([("21/25", 1500)], four_lots(first_heading.replace(titles[0], each(titles))))
   state.expect_next_page(first_heading.replace(titles[0], each(titles)))
 }
 
@@ -685,7 +688,7 @@ test "a line above or below my heading doesn't make it another" {
     (Text(first_heading), "{first_heading}\n{terms}"),
   )
 
-  var state = App.wanting([("21/25", 1500)], four_lots(own))
+  var state = App.marked([("21/25", 1500)], four_lots(own))
   state.expect_next_page(next)
 }
 
@@ -699,7 +702,7 @@ test "freight doesn't replace my prices, if the heading has two lines" {
 
 test "freight doesn't replace my prices, if the first row at the marking was a sold lot's" {
   sold = "L-1000    Marisol       U15          SOLD        SOLD"
-  var state = App.wanting([("21/25", 1500)], four_lots("{first_heading}\n{sold}"))
+  var state = App.marked([("21/25", 1500)], four_lots("{first_heading}\n{sold}"))
   expect state.says("Flagged 1")
 
   state.turn_to(four_lots(freight_heading, freight_prices))
@@ -710,7 +713,7 @@ test "freight doesn't replace my prices, if the first row at the marking was a s
 }
 
 test "of two tables on the screen, mine is the one that I mark in" {
-  var state = App(App.showing_offers().config, Window { columns: 120, rows: 24 })
+  var state = App(usual_config, usual_window)
   state.turn_to("{four_lots(freight_heading, freight_prices)}\n\n{four_lots(first_heading)}")
   state.press("T{"v".repeat(6)}{marking_keys}")
   expect state.says("All 4 2,900.00 4.9707") and state.says("Changed 0")
@@ -718,7 +721,7 @@ test "of two tables on the screen, mine is the one that I mark in" {
 
 test "a recount keeps the lots just if both lines of their heading are mine" {
   second = "                                       LB         USD"
-  var state = App.wanting([], four_lots("{first_heading}\n{second}"))
+  var state = App.marked(page: four_lots("{first_heading}\n{second}"))
   is_own = each(true, false)
   state.turn_to(
     four_lots("{first_heading}\n{second.replace("USD", if is_own { "USD" } else { "EUR" })}")
