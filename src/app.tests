@@ -586,6 +586,40 @@ fn App.has_first_plan(self) -> Bool {
   @says("All 4 2,900.00 4.9707") and @says("buy 2 1,500.00 4.2500") and @says("Changed 0")
 }
 
+test "marking again forgets my exclusions, and Tab chooses a column as the right arrow does" {
+  var state = App.marked([("21/25", 1500)])
+  state.press("T!xE")
+  expect state.says("All 3 1,650.00 5.5167") and state.says("short 250.00")
+
+  state.press("m{marking_keys.replace(">", "\t")}")
+  expect state.has_first_plan() and state.says("Excluded 0")
+}
+
+test "an excluded lot that loses its price is flagged too, and stays so when it's put back" {
+  var state = App.marked([("21/25", 1500)])
+  state.press("T!vxT")
+  state.turn_to(plan_pages[0].replace("9.10", "CALL"))
+  expect state.says("All 3 2,500.00 4.3100") and state.says("Flagged 1")
+  expect state.says("Excluded 1") and state.margin() == "$x+$"
+
+  state.press("T^!")
+  expect state.list() == ["L-1002 excluded, price is unreadable"]
+
+  state.press("xT")
+  expect state.says("All 3 2,500.00 4.3100") and state.says("Flagged 1")
+  expect state.says("Excluded 0") and state.margin() == "$!+$"
+}
+
+test "a weight in another unit is flagged, once the marked unit has been joined to its column" {
+  rows = plan_pages[0].lines()[1..5].map(row => "{row[..41]} lb{row[44..]}")
+  page = "{plan_pages[0].lines()[0]}\n{rows.join("\n")}"
+  var state = App.marked([("21/25", 1500)], page, keys: "!>>>+!>!<<!")
+  expect state.has_first_plan() and state.says("Flagged 0")
+
+  state.print("L-1005    Marisol       21/25      600.50 kg     4.10\n")
+  expect state.has_first_plan() and state.says("Flagged 1") and state.margin() == "$++$!"
+}
+
 test "a lot whose suffix has marks in it doesn't replace the lot that it's from" {
   var state = App.marked([("21/25", 1500)], roomy_page)
   name = "L-1001 {each("(B)", "#2", "/2", "-B")}"
@@ -606,6 +640,13 @@ test "a mark after a lot number doesn't make it another lot" {
 test "Extra Large isn't bought as Large" {
   var state = App.marked([("Large", 1500)], named_grades)
   state.print("L-1005    Marisol       Extra Large      600.50        4.10\n")
+  expect state.says("Extra Large 1 600.50 4.1000") and state.says("Large 3 2,500.00 4.3100")
+  expect state.says("buy 2 1,500.00 4.2500") and state.says("Flagged 0")
+}
+
+test "Extra Large is a grade if it's there at the marking, once its two columns are joined" {
+  page = "{named_grades}\nL-1005    Marisol       Extra Large      600.50        4.10"
+  state = App.marked([("Large", 1500)], page, keys: "!>>>>!>!<<<+!")
   expect state.says("Extra Large 1 600.50 4.1000") and state.says("Large 3 2,500.00 4.3100")
   expect state.says("buy 2 1,500.00 4.2500") and state.says("Flagged 0")
 }
@@ -674,6 +715,15 @@ const freight_heading = first_heading.replace("  PRICE", "FREIGHT")
 test "freight doesn't replace my prices, though its first title is another" {
   heading = freight_heading.replace("LOT   ", "LOT NO")
   expect_told_apart(first_heading, four_lots(heading, freight_prices))
+}
+
+test "a narrow window's last line has the figures, after any warning" {
+  var state = App.marked([("21/25", 1500)], window: Window { columns: 80, rows: 25 })
+  expect state.frame().text().lines()[24] == "Lots 4  Flagged 0  Weight 2,900.00  Avg 4.9707"
+
+  state.turn_to(four_lots(freight_heading, freight_prices))
+  expect state.frame().text().lines()[24]
+    == "Not counting: the headings differ  Lots 4  Flagged 0  Weight 2,900.00  Avg 4.97…"
 }
 
 const terms = "Supplier: Marisol       Origin: Mexico    Terms: FOB"

@@ -5,9 +5,9 @@ import ./samples { marking_keys, offers, plan_pages, typed }
 
 with scenarios
 
-fn shows(process: HostProcess, expected: Str) -> Bool {
+fn shows(process: HostProcess, expected: Str, columns: tui.Dimension = 120) -> Bool {
   becomes_true(1s, () => {
-    var pane = tui.Pane.new(120, 24, 0)
+    var pane = tui.Pane.new(columns, 24, 0)
     _ = pane.push(process.terminal_output().bytes)
     pane.frame(0).text().contains(expected)
   })
@@ -122,15 +122,15 @@ test "a panel key is accepted just if the columns can be marked with it" {
 }
 
 // Shows the first page, and the second after an n.
-fn browse(options: Str, pages: [Text]) -> HostProcess {
+fn browse(options: Str, pages: [Text], columns: tui.Dimension = 120) -> HostProcess {
   [first, second] = pages.map(page => "\u{1b}[H\u{1b}[2J{page}\n".replace("\n", "\r\n")) else {
     panic("there are two")
   }
 
   process =
     start("{options} offers", [:stdout(first), :read_until("n"), :stdout(second), :read_until("q")])
-  process.resize(120, 24)
-  expect shows(process, "Page 1")
+  process.resize(columns, 24)
+  expect shows(process, "Page 1", columns)
   process.type_text(typed("T{marking_keys}"))
   process
 }
@@ -193,6 +193,28 @@ test "a want is in the chosen separators, and is kept when the columns are marke
     process.type_text(typed("Tm{marking_keys}"))
     expect shows(process, "buy      1        600,50     4,1000")
     expect shows(process, "short             899,50")
+  })
+}
+
+test "a wanted grade may have a = in it" {
+  pages = plan_pages.map(page => page.replace("U15 ", "U=15"))
+  scenarios.run(main, autostart: false, () => {
+    process = browse("--want U=15=100", pages)
+    expect shows(process, "U=15       1        400.00     9.1000")
+    expect shows(process, "buy      1        100.00     9.1000")
+  })
+}
+
+test "the panel is beside the program just if the window has 40 columns more than --width" {
+  columns = each(139, 140)
+  scenarios.run(main, autostart: false, () => {
+    process = browse("--width 100", plan_pages.map(page => Text(page)), columns)
+    figures = "All        4      2,900.00     4.9707"
+    expect shows(process, figures, columns) == (columns == 140)
+    expect shows(process, "L-1004    Delta Farms   21/25      500.00        4.25", columns)
+
+    process.type_text(typed("T"))
+    expect shows(process, figures, columns)
   })
 }
 
