@@ -48,7 +48,7 @@ pub fn Tally.lots_on(self, shown: Screen) -> Set<Text> {
     }
 
     if is_in_list is none and not (row.is_covered or @is_latest(row)) { continue }
-    if not (@is_message(row, line, at) or @is_amid_number(row, at, shown)) { found.add(row.lot) }
+    if not (@was_message(row, line, at) or @is_amid_number(row, at, shown)) { found.add(row.lot) }
   }
 
   found
@@ -83,22 +83,6 @@ fn Tally.is_latest(self, row: Row) -> Bool {
 
 fn Tally.is_pending(self, row: Row) -> Bool {
   @open?.row == row or @drafts.any((_, draft) => draft.row == row)
-}
-
-// A line that may be a message is one, unless it was taken for the lot's row when it was drawn, or
-// is what's left of that.
-fn Tally.is_message(self, row: Row, line: Line, at: Int) -> Bool {
-  if row.is_covered {
-    last = @last_message else return false
-    return last.row == at and last.lot == row.lot and not @layout.shares_cell(line, last.subject)
-  }
-
-  if row.reading is :offer(_) or not @layout.may_be_message(line) or @is_pending(row) {
-    return false
-  }
-
-  own = @ledger.seen(row.lot)?.row else return true
-  own.text != row.text and not @layout.shares_cell(line, Line(own.text, line.width))
 }
 
 // Half of one lot's number, drawn over another's, may spell a third.
