@@ -17,8 +17,14 @@ fn Lid.is_same(self, other: Lid) -> Bool {
 const least_height = 3
 
 // `rules` are the table's own, and `extent` is that of the marked columns. A lid may have gone from
-// the screen since it was drawn.
-pub type Popups { rules: List<Span>, extent: Span, lids: List<Lid> = [] }
+// the screen since it was drawn. `between_dashes` has, by row, the visits that were taken for the
+// inside of a dashed box.
+pub type Popups {
+  rules: List<Span>,
+  extent: Span,
+  lids: List<Lid> = [],
+  between_dashes: Map<Int, Visit> = Map(),
+}
 
 pub fn Popups.new(take rules: List<Span>, extent: Span) -> Popups { Popups { rules, extent } }
 
@@ -258,8 +264,32 @@ fn Popups.in_line_with(self, lid: Lid) -> List<Lid> {
 }
 
 // Whether a higher row has dashes from one of the table's rules to another.
-pub fn Popups.is_below_dashes(self, row: Int, shown: Screen) -> Bool {
+fn Popups.is_below_dashes(self, row: Int, shown: Screen) -> Bool {
   @lids.any(lid => {
     lid.row < row and not lid.has_corners and @has_both_on_rules(lid.span) and lid.is_on(shown)
   })
+}
+
+// A new page's line of dashes and the last page's look like a box, until the drawing gets down to
+// the old one. Returns the earlier visits, still on the screen, that have turned out to be in none.
+pub fn Popups.release_from_dashes(edit self, visit: Visit, shown: Screen) -> List<Visit> {
+  if not @is_below_dashes(visit.row, shown) {
+    @between_dashes.clear()
+    return []
+  }
+
+  var released = List<Visit>()
+  for earlier in @between_dashes.values() {
+    if earlier.row >= visit.row or @is_in_box(earlier, shown) { continue }
+
+    @between_dashes.swap_remove(earlier.row)
+    if shown.text(earlier.row) == earlier.after { released.push(earlier) }
+  }
+
+  if @is_in_box(visit, shown) { @between_dashes[visit.row] = visit }
+  released
+}
+
+fn Popups.is_in_box(self, visit: Visit, shown: Screen) -> Bool {
+  not @line(visit.after, visit.row, shown).sides.is_empty()
 }

@@ -62,11 +62,10 @@ const lulls_per_pause = 10
 // `last_row` is the last lot's row that was drawn, and `next_row` is that of the last visit.
 // `partial_heading` is the row of another table's heading that may yet turn out to be the marked
 // one. `last_placed` is the last row whose table was found, if no heading has been drawn since.
-// `between_dashes` has, by row, the visits that were taken for the inside of a dashed box.
 // `earlier_grades` are those that had a counted lot just before a recount.
 pub type Tally {
   layout: Layout,
-  boxes: Popups,
+  popups: Popups,
   pub readonly ledger: Ledger = Ledger(),
   pub readonly is_other_table: Bool = false,
   partial_heading: Int? = none,
@@ -85,7 +84,6 @@ pub type Tally {
   rested_serial: Int = 0,
   stalled: Place? = none,
   last_message: Message? = none,
-  between_dashes: Map<Int, Visit> = Map(),
   earlier_grades: Set<Text> = Set(),
 }
   // Nothing that the program draws forgets a lot, excludes one or brings one back.
@@ -96,8 +94,8 @@ pub type Tally {
 // Starts with the rows that are on the screen already. The program may be partway through the
 // cursor's row, so that's left to `observe` if its values have changed.
 pub fn Tally.new(take marked: Layout, shown: Screen, pause: Duration, now: MonotonicTime) -> Tally {
-  boxes = Popups(marked.rules, marked.marks.extent())
-  var tally = Tally { layout: marked, boxes, pause, last_drawn: now }
+  popups = Popups(marked.rules, marked.marks.extent())
+  var tally = Tally { layout: marked, popups, pause, last_drawn: now }
   visit = shown.open_visit()
   for at in 0..shown.pane.rows {
     line = tally.line(shown.text(at), at, shown)
@@ -122,8 +120,8 @@ pub fn Tally.toggle_excluded(edit self, number: Str) {
 
 // Splits the text of the screen's `row`, and marks what the other rows show about its edges.
 pub fn Tally.line(self, text: Str, row: Int, shown: Screen) -> Line {
-  var line = @boxes.line(text, row, shown)
-  if @layout.edge_in_value(line) is some(edge) and not @boxes.goes_on_from(edge, row, shown) {
+  var line = @popups.line(text, row, shown)
+  if @layout.edge_in_value(line) is some(edge) and not @popups.goes_on_from(edge, row, shown) {
     line.lone_edge = edge
   }
 
@@ -290,9 +288,9 @@ fn Tally.has_rested(self, draft: Draft) -> Bool {
 }
 
 fn Tally.draft_of(edit self, visit: Visit, shown: Screen, now: MonotonicTime) -> Draft? {
-  var line = @boxes.line(visit.after, visit.row, shown)
+  var line = @popups.line(visit.after, visit.row, shown)
   doubt = @layout.edge_in_value(line).map(edge => {
-    Doubt { edge, is_box: @boxes.goes_on_from(edge, visit.row, shown), as_box: @read(line) }
+    Doubt { edge, is_box: @popups.goes_on_from(edge, visit.row, shown), as_box: @read(line) }
   })
 
   line.lone_edge = doubt?.edge
@@ -339,7 +337,7 @@ fn Tally.finish_visit(edit self, visit: Visit, shown: Screen, now: MonotonicTime
   draft.serial = @last_serial
 
   is_whole = has_left and visit.drawn.contains(@layout.marks.extent())
-  awaits_next_row = @boxes.may_cover(visit.row, shown)
+  awaits_next_row = @popups.may_cover(visit.row, shown)
     or (draft.doubt is not none and visit.row < shown.pane.rows - 1)
   if is_whole and (draft.row.is_covered or not awaits_next_row) { return @record(draft) }
 
@@ -356,7 +354,7 @@ fn Tally.finish_visit(edit self, visit: Visit, shown: Screen, now: MonotonicTime
 fn Tally.close_draft_under(edit self, visit: Visit, shown: Screen) -> List<Span> {
   draft = @drafts.swap_remove((visit.row, visit.before)) else return []
   width = shown.pane.columns
-  line = @boxes.line(visit.after, visit.row, shown)
+  line = @popups.line(visit.after, visit.row, shown)
   if @is_start_of_box(draft, visit, line, shown) {
     // Any earlier pieces were a change to the row that the box has fallen on.
     was_changed = draft.pieces.size > 1 and @stalled != (visit.row, draft.visit.before)
@@ -599,7 +597,7 @@ pub fn Tally.settle(edit self, edit shown: Screen, now: MonotonicTime) {
     @drafts.swap_remove(draft.place())
     Visit { row, after, .. } = draft.visit
     if edit draft.doubt is some(doubt) and row < shown.pane.rows and shown.text(row) == after {
-      doubt.is_box = @boxes.goes_on_from(doubt.edge, row, shown)
+      doubt.is_box = @popups.goes_on_from(doubt.edge, row, shown)
     }
 
     @record(draft)

@@ -4,7 +4,7 @@ part of tally
 // A row may not be known to be in a box until more of the box is drawn, or all of it is erased.
 fn Tally.notice_box(edit self, visit: Visit, shown: Screen) {
   if not @drafts.is_empty() { @review_doubts(visit, shown) }
-  if @boxes.is_erased_by(visit, shown) {
+  if @popups.is_erased_by(visit, shown) {
     for draft in @drafts.values() {
       if draft.only_erased and @leaves_hole(draft.visit, draft.row, shown) {
         @drafts.swap_remove(draft.place())
@@ -12,13 +12,13 @@ fn Tally.notice_box(edit self, visit: Visit, shown: Screen) {
     }
   }
 
-  if not @boxes.notice(visit, shown) or @drafts.is_empty() { return }
+  if not @popups.notice(visit, shown) or @drafts.is_empty() { return }
 
   for row in 0..shown.pane.rows {
     text = shown.text(row)
     if not @drafts.has((row, text)) { continue }
 
-    line = @boxes.line(text, row, shown)
+    line = @popups.line(text, row, shown)
     if line.sides.is_empty() { continue }
 
     match @read(line) {
@@ -39,38 +39,25 @@ fn Tally.review_doubts(edit self, visit: Visit, shown: Screen) {
     edit draft = @drafts.get(place) else continue
     edit doubt = draft.doubt else continue
     if row < visit.row {
-      doubt.is_box = @boxes.goes_on_from(doubt.edge, row, shown)
+      doubt.is_box = @popups.goes_on_from(doubt.edge, row, shown)
       continue
     }
 
     // The next page begins higher up, and its rows say nothing about this one.
-    line = @boxes.line(visit.after, visit.row, shown)
+    line = @popups.line(visit.after, visit.row, shown)
     is_next_page =
       visit.drawn.overlaps(@layout.marks.lot) and @layout.edge_in_value(line) is not none
     if not is_next_page and has_edge_at(line, doubt.edge, @layout.rules) { doubt.is_box = true }
   }
 }
 
-// A new page's line of dashes and the last page's look like a box, until the drawing gets down to
-// the old one.
+// The rows that were only thought to be in a dashed box count as drawn now.
 fn Tally.notice_moved_dashes(edit self, visit: Visit, shown: Screen, now: MonotonicTime) {
-  if not @boxes.is_below_dashes(visit.row, shown) { return @between_dashes.clear() }
-
-  for earlier in @between_dashes.values() {
-    if earlier.row >= visit.row or @is_in_box(earlier, shown) { continue }
-
-    @between_dashes.swap_remove(earlier.row)
-    if shown.text(earlier.row) == earlier.after and @draft_of(earlier, shown, now) is some(draft) {
-      @last_serial += 1
-      @drafts[draft.place()] = Draft { ..draft, serial: @last_serial }
-    }
+  for earlier in @popups.release_from_dashes(visit, shown) {
+    draft = @draft_of(earlier, shown, now) else continue
+    @last_serial += 1
+    @drafts[draft.place()] = Draft { ..draft, serial: @last_serial }
   }
-
-  if @is_in_box(visit, shown) { @between_dashes[visit.row] = visit }
-}
-
-fn Tally.is_in_box(self, visit: Visit, shown: Screen) -> Bool {
-  not @boxes.line(visit.after, visit.row, shown).sides.is_empty()
 }
 
 // A program may blank a box's place before it draws the edges, or draw a lid before its corners.
@@ -83,7 +70,7 @@ fn Tally.is_start_of_box(self, draft: Draft, visit: Visit, line: Line, shown: Sc
   has_grown = edges.contains(first) and edges.width() - first.width() is 1 | 2
   if has_grown and is_level(draft.visit.after, first) { return true }
   if not draft.only_erased { return false }
-  if @boxes.was_cleared_by(draft.visit, shown) { return true }
+  if @popups.was_cleared_by(draft.visit, shown) { return true }
 
   (first.contains(edges) and (edges.start <= first.start + 1 or edges.end == first.end))
     or (box is some(span)
@@ -95,12 +82,12 @@ fn Tally.is_start_of_box(self, draft: Draft, visit: Visit, line: Line, shown: Sc
 // may really be blank there, if the rest of the box's place isn't.
 fn Tally.leaves_hole(self, visit: Visit, row: Row, shown: Screen) -> Bool {
   (before, after) = (Line(visit.before, shown.pane.columns), Line(visit.after, shown.pane.columns))
-  if @boxes.drawn_over(visit) is some(box) and @read(before)?.lot == row.lot {
+  if @popups.drawn_over(visit) is some(box) and @read(before)?.lot == row.lot {
     hid_nothing = row.reading is :offer(_) and not @layout.has_column_under(box, after)
-    return @boxes.is_erased_by(visit, shown) and not hid_nothing
+    return @popups.is_erased_by(visit, shown) and not hid_nothing
   }
 
-  @boxes.is_erased_by(visit, shown)
+  @popups.is_erased_by(visit, shown)
     or (@layout.box_on(after) is none
       and @layout.box_on(before) is not none
       and not @had_lone_edge(row.lot, before)
@@ -124,7 +111,7 @@ fn Tally.is_put_back(self, draft: Draft) -> Bool {
   Visit { before, drawn, .. } = draft.visit
   if draft.row.reading is :flagged(_) or not before.contains(draft.row.lot) { return false }
 
-  box = @boxes.drawn_over(draft.visit) else @layout.box_on(Line(before, drawn.end))
+  box = @popups.drawn_over(draft.visit) else @layout.box_on(Line(before, drawn.end))
   box?.end == drawn.end
     or (@has_last_values(draft.row) and (@is_flagged(draft.row.lot) or box is not none))
 }

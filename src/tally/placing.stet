@@ -12,11 +12,12 @@ fn Tally.heading_in(self, row: Int, shown: Screen) -> Sighting? {
   if likeness is :same { return :clear(likeness) }
 
   for at in max(top - missing, 0)..min(end + missing, shown.pane.rows) {
-    line = @boxes.line(shown.text(at), at, shown)
+    line = @popups.line(shown.text(at), at, shown)
 
     // A missing line's place may have the table's own rule.
     is_boxed = if top <= at < end {
-      @boxes.is_over(line, at, shown) or (likeness is :partial and @layout.box_on(line) is not none)
+      @popups.is_over(line, at, shown)
+        or (likeness is :partial and @layout.box_on(line) is not none)
     } else {
       @layout.has_real_box(line)
     }
@@ -107,7 +108,7 @@ fn Tally.notice_box_on_heading(edit self, shown: Screen) {
   row = @partial_heading else return
   if row >= shown.pane.rows { return }
 
-  is_boxed = @boxes.is_over(@boxes.line(shown.text(row), row, shown), row, shown)
+  is_boxed = @popups.is_over(@popups.line(shown.text(row), row, shown), row, shown)
   if is_boxed or @heading_in(row, shown) is some(:boxed) { @go_back_to_list() }
 }
 
