@@ -8,7 +8,8 @@
 // didn't if the drawing came to rest afterward: the cursor was parked, a line was written below the
 // list, or there was a brief silence. Nor did it if the cursor moved on from the row's last change
 // to any place but the one where the next page began.
-part tally/covering, tally/messages, tally/placing, tally/recounting
+part tally/covering, tally/messages, tally/parking, tally/passes, tally/placing
+part tally/recounting, tally/settling
 
 import ./boxes { has_edge_at, is_edged, is_level }
 import ./headings { Comparison, Likeness }
@@ -41,19 +42,6 @@ data Doubt { edge: Span, is_box: Bool, as_box: Row? }
 type Place = (Int, Text)
 
 fn Draft.place(self) -> Place { (@visit.row, @visit.after) }
-
-// A visit as it was when the cursor last went back along the row. `before` is the row's text the
-// time before that. It's pending until it's recorded, unless the program had stalled in it.
-data Pass { visit: Visit, before: Text, is_pending: Bool }
-
-// Curses moves its cursor by writing what's there, if that's no longer than an escape sequence.
-const max_retraced = 4
-
-// A draft waits at most this many pauses' worth of time for a program that never pauses.
-const max_pauses = 10
-
-// A lull is this much shorter than a pause, so that there's one between the repeats of a held key.
-const lulls_per_pause = 10
 
 // `open` is the row that the cursor is still in. `recorded` has the serial of each lot's row in the
 // ledger, or of the recount that dropped it, for as long as an older draft might undo that.
@@ -203,84 +191,11 @@ pub fn Tally.observe(edit self, shown: Screen, now: MonotonicTime) {
   if @open is not none or not @drafts.is_empty() { @lull_due = now + @pause / lulls_per_pause }
 }
 
-// A program may go back along a row just to draw a pointer, or move its cursor by writing what's
-// there already. That doesn't change how far it had drawn.
-fn Tally.without_pointing(self, visit: Visit) -> Visit {
-  drawing = @last_pass?.visit else return visit
-  is_pointing = visit.after == drawing.after or @ends_in_margin(visit)
-  if is_pointing {
-    parked = visit.parked else drawing.parked
-    Visit { ..visit, drawn: drawing.drawn, skipped_to: drawing.skipped_to, parked }
-  } else {
-    visit
-  }
-}
-
 // Whether the visit last wrote a mark or a space before the marked columns. Erasing writes nothing.
 fn Tally.ends_in_margin(self, visit: Visit) -> Bool {
   0 < visit.drawn.end <= @layout.marks.extent().start
     and visit.drawn.width() != 0
     and not visit.after.char_list().first_items(visit.drawn.end).any(lines.is_alphanumeric)
-}
-
-fn Tally.finish_pass(edit self, visit: Visit, shown: Screen, now: MonotonicTime) {
-  before = copy (@last_pass?.visit.after else visit.before)
-  if before == visit.after { return }
-
-  @record_replaced_pass(visit, shown, now)
-  @last_pass = Pass { visit, before, is_pending: @stalled != (visit.row, visit.after) }
-}
-
-// A program may go back for more of a row's fields. But if it drew a new lot's number, and has now
-// replaced that, it was done with the row.
-fn Tally.record_replaced_pass(edit self, visit: Visit, shown: Screen, now: MonotonicTime) {
-  pass = @last_pass else return
-  if not pass.is_pending or pass.visit.after == visit.after { return }
-
-  draft = @draft_of(pass.visit, shown, now) else return
-  line = @line(visit.after, visit.row, shown)
-  is_replaced = @read(Line(pass.before, line.width))?.lot != draft.row.lot
-    and @read(line)?.lot != draft.row.lot
-    and @layout.box_on(line) is none
-  was_drawn = not draft.only_erased
-    and (draft.row.reading is :offer(_) or @is_complete(draft) or @has_moved_on(draft))
-  if not (is_replaced and was_drawn) { return }
-
-  @last_serial += 1
-  @record(Draft { ..draft, serial: @last_serial })
-  @last_pass = Pass { ..pass, is_pending: false }
-}
-
-// The drawing goes on in `row`. If the cursor was first put in another, that was to wait there,
-// unless it had only come back from a clock.
-fn Tally.notice_parking(edit self, row: Int) {
-  if @next_row is some(parked) and parked != row and parked != @last_place.map(place => place.0) {
-    @rested_serial = @last_serial
-  }
-}
-
-// The cursor may be waiting where it is, now that the last row has been drawn.
-fn Tally.notice_moving_on(edit self, shown: Screen) {
-  if shown.open_visit() is some(open) {
-    if edit @last_pass is some(pass) and pass.visit.after == open.after {
-      pass.visit.parked = shown.cursor
-    }
-  } else if @last_place is some(place) and edit @drafts.get(place) is some(draft) {
-    draft.visit.parked = shown.cursor
-  }
-}
-
-// Whether the row would have counted, had the program paused where it put its cursor.
-fn Tally.has_moved_on(self, draft: Draft) -> Bool {
-  is_parked = draft.visit.parked is some(cursor) and not @is_poised(draft.visit, cursor)
-  (is_parked or retraces(draft.visit, draft)) and @stalled != draft.place()
-}
-
-// Takes a line that isn't a lot's row. If it was begun further right, it may yet become one.
-fn Tally.is_footer(self, visit: Visit) -> Bool {
-  visit.row > @last_row
-    and visit.drawn.start <= @layout.marks.extent().start
-    and not visit.after.is_empty()
 }
 
 fn Tally.has_rested(self, draft: Draft) -> Bool {
@@ -504,113 +419,3 @@ fn Tally.is_past_last_value(self, visit: Visit) -> Bool {
 }
 
 fn Tally.known_grades(self) -> List<Text> { Set.of(@ledger.grades()).union(@earlier_grades).keys() }
-
-// Whether the program may have stalled partway along this row, with its cursor still there.
-fn Tally.is_stalled(self, draft: Draft, shown: Screen) -> Bool {
-  cursor = shown.cursor
-  if cursor.row != draft.visit.row or @is_complete(draft) { return false }
-
-  if @is_left_behind(draft, shown) and @stalled != draft.place() { return false }
-
-  latest = if @open is some(open) and not retraces(open.visit, draft) {
-    open.visit
-  } else {
-    draft.visit
-  }
-
-  not @ends_in_margin(latest) and @is_poised(latest, cursor)
-}
-
-// Takes a draft in the cursor's row, and says whether another line has taken its place.
-fn Tally.is_left_behind(self, draft: Draft, shown: Screen) -> Bool {
-  if shown.text(draft.visit.row) == draft.visit.after { return false }
-
-  visit = shown.open_visit() else return true
-  visit.before != draft.visit.after
-    or (@is_finished(draft) and draft.pieces.any(piece => piece.overlaps(visit.drawn)))
-}
-
-// Whether the visit only moved the cursor a little way along what had been drawn.
-fn retraces(visit: Visit, draft: Draft) -> Bool {
-  visit.before == visit.after
-    and 0 < visit.drawn.width() <= max_retraced
-    and draft.pieces.any(piece => piece.end > visit.drawn.end)
-}
-
-// Whether the cursor is where more of the visit's row would be drawn.
-fn Tally.is_poised(self, visit: Visit, cursor: Cursor) -> Bool {
-  // After a lot number, it may also have jumped ahead to a field that it has yet to draw.
-  drawn = visit.drawn
-  is_at_next_field =
-    drawn.start < @layout.marks.lot.end and drawn.end < cursor.column < @layout.marks.extent().end
-  cursor.row == visit.row and (cursor.column == drawn.end or is_at_next_field)
-}
-
-// Whether a change is being held back, because the program has stalled in its row.
-pub fn Tally.is_waiting(self, shown: Screen) -> Bool { @stalled_place(shown) is not none }
-
-fn Tally.stalled_place(self, shown: Screen) -> Place? {
-  if @open is some(open) and open.visit.before != open.visit.after and @is_stalled(open, shown) {
-    return open.place()
-  }
-
-  for place, draft in @drafts {
-    if @is_stalled(draft, shown) { return place }
-  }
-
-  none
-}
-
-// When the draft counts if nothing more is drawn. That's never, if the program has stalled in it.
-fn Tally.due(self, draft: Draft, shown: Screen) -> MonotonicTime? {
-  if @is_stalled(draft, shown) { return none }
-  min(max(draft.time, @last_drawn) + @pause, draft.time + @pause * max_pauses)
-}
-
-// When to call `settle`.
-pub fn Tally.deadline(self, shown: Screen) -> MonotonicTime? {
-  var times = @drafts.filter_map((_, draft) => @due(draft, shown))
-  if @open is some(open) and @due(open, shown) is some(time) { times.push(time) }
-  if @lull_due is some(time) { times.push(time) }
-  times.min()
-}
-
-// Records the drafts that are due by `now`.
-pub fn Tally.settle(edit self, edit shown: Screen, now: MonotonicTime) {
-  is_lull = @lull_due is some(time) and time <= now
-  if @open is some(open)
-      and (@is_due(open, shown, now) or (is_lull and not @is_stalled(open, shown))) {
-    @finish_visit(copy open.visit, shown, open.time, has_left: false)
-    @open = none
-    shown.end_visit()
-  }
-
-  if is_lull {
-    @lull_due = none
-    @stalled = @stalled_place(shown)
-    if @stalled is none { @rested_serial = @last_serial }
-  }
-
-  var ready = @drafts.values().filter(draft => @is_due(draft, shown, now))
-  ready.sort_by(draft => draft.serial)
-  for edit draft in ready {
-    @drafts.swap_remove(draft.place())
-    Visit { row, after, .. } = draft.visit
-    if edit draft.doubt is some(doubt) and row < shown.pane.rows and shown.text(row) == after {
-      doubt.is_box = @popups.goes_on_from(doubt.edge, row, shown)
-    }
-
-    @record(draft)
-  }
-
-  if @drafts.is_empty() { @recorded.clear() }
-}
-
-fn Tally.is_due(self, draft: Draft, shown: Screen, now: MonotonicTime) -> Bool {
-  @due(draft, shown) is some(time) and time <= now
-}
-
-// Records the drafts without waiting for a pause, as when the program has ended.
-pub fn Tally.flush(edit self, edit shown: Screen, now: MonotonicTime) {
-  @settle(edit shown, now + @pause)
-}
