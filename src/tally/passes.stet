@@ -25,9 +25,7 @@ fn Tally.record_replaced_pass(edit self, visit: Visit, shown: Screen, now: Monot
   is_replaced = @read(Line(pass.before, line.width))?.lot != draft.row.lot
     and @read(line)?.lot != draft.row.lot
     and @layout.box_on(line) is none
-  was_drawn = not draft.only_erased
-    and (draft.row.reading is :offer(_) or @is_complete(draft) or @has_moved_on(draft))
-  if not (is_replaced and was_drawn) { return }
+  if not (is_replaced and @is_finished(draft, :same_visit)) { return }
 
   @last_serial += 1
   @record(Draft { ..draft, serial: @last_serial })

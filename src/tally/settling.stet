@@ -98,5 +98,5 @@ fn Tally.is_left_behind(self, draft: Draft, shown: Screen) -> Bool {
 
   visit = shown.open_visit() else return true
   visit.before != draft.visit.after
-    or (@is_finished(draft) and draft.pieces.any(piece => piece.overlaps(visit.drawn)))
+    or (@is_finished(draft, :drawn_over) and draft.pieces.any(piece => piece.overlaps(visit.drawn)))
 }
