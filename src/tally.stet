@@ -19,34 +19,9 @@ import ./lines { Line, Span, Word }
 import ./popups { Popups }
 import ./rows { Row }
 import ./screen { Cursor, Effects, Event, Screen, Visit }
+import ./tally/drafts { Doubt, Draft, Drafts, Place }
 
-// `pieces` are the parts of the row that have been drawn, and `visit` drew the last of them.
-// `only_erased` means that it wrote no word. `serial` numbers the rows in the order that they were
-// drawn. One that `lacks_heading` was drawn under a partial one, and doesn't count as things stand.
-data Draft {
-  row: Row,
-  pieces: List<Span>,
-  visit: Visit,
-  only_erased: Bool,
-  time: MonotonicTime,
-  serial: Int = 0,
-  doubt: Doubt? = none,
-  lacks_heading: Bool,
-}
-
-// A | or +- in a value flags its row, unless the rows around it show it to be a box's `edge`. The
-// line then reads as `as_box`.
-data Doubt { edge: Span, is_box: Bool, as_box: Row? }
-
-// A screen row and its text. While a page is being replaced, one lot may be in two places.
-type Place = (Int, Text)
-
-fn Draft.place(self) -> Place { (@visit.row, @visit.after) }
-
-// `open` is the row that the cursor is still in. `recorded` has the serial of each lot's row in the
-// ledger, or of the recount that dropped it, for as long as an older draft might undo that.
-// `rested_serial` was the last serial when the drawing last came to rest, and `stalled` is the row
-// that it had stalled in at the last lull.
+// `open` is the row that the cursor is still in.
 // `last_row` is the last lot's row that was drawn, and `next_row` is that of the last visit.
 // `partial_heading` is the row of another table's heading that may yet turn out to be the marked
 // one. `last_placed` is the last row whose table was found, if no heading has been drawn since.
@@ -59,18 +34,14 @@ pub type Tally {
   partial_heading: Int? = none,
   last_placed: Place? = none,
   pause: Duration,
-  drafts: Map<Place, Draft> = Map(),
+  drafts: Drafts = Drafts(),
   open: Draft? = none,
   last_pass: Pass? = none,
-  recorded: Map<Text, Int> = Map(),
-  last_serial: Int = 0,
   last_place: Place? = none,
   last_drawn: MonotonicTime,
   last_row: Int = 0,
   next_row: Int? = none,
   lull_due: MonotonicTime? = none,
-  rested_serial: Int = 0,
-  stalled: Place? = none,
   last_message: Message? = none,
   earlier_grades: Set<Text> = Set(),
 }
@@ -120,7 +91,7 @@ pub fn Tally.line(self, text: Str, row: Int, shown: Screen) -> Line {
 pub fn Tally.read(self, line: Line) -> Row? {
   @layout.read(
     line,
-    lot => @ledger.seen(lot) is not none or @drafts.any((_, draft) => draft.row.lot == lot),
+    lot => @ledger.seen(lot) is not none or @drafts.waiting.any((_, draft) => draft.row.lot == lot),
   )
 }
 
@@ -188,11 +159,9 @@ pub fn Tally.observe(edit self, shown: Screen, now: MonotonicTime) {
     @open = if visit is some(open) { @draft_of(open, shown, now) } else { none }
   }
 
-  if @open is not none or not @drafts.is_empty() { @lull_due = now + @pause / lulls_per_pause }
-}
-
-fn Tally.has_rested(self, draft: Draft) -> Bool {
-  draft.serial <= @rested_serial and @stalled != draft.place()
+  if @open is not none or not @drafts.waiting.is_empty() {
+    @lull_due = now + @pause / lulls_per_pause
+  }
 }
 
 fn Tally.draft_of(edit self, visit: Visit, shown: Screen, now: MonotonicTime) -> Draft? {
@@ -230,7 +199,7 @@ fn Tally.finish_visit(edit self, visit: Visit, shown: Screen, now: MonotonicTime
 
   earlier_pieces = @close_draft_under(visit, shown)
   var draft = @draft_of(visit, shown, now) else {
-    if @is_footer(visit) { @rested_serial = @last_serial }
+    if @is_footer(visit) { @drafts.note_rest() }
 
     // The cursor may have come back up from a page number.
     is_below = @last_place is some((row, _)) and row < visit.row
@@ -238,11 +207,10 @@ fn Tally.finish_visit(edit self, visit: Visit, shown: Screen, now: MonotonicTime
     return
   }
 
-  @last_serial += 1
+  @drafts.number(edit draft)
   @last_row = visit.row
   @last_place = draft.place()
   @last_drawn = now
-  draft.serial = @last_serial
 
   is_whole = has_left and visit.drawn.contains(@layout.marks.extent())
   awaits_next_row = @popups.may_cover(visit.row, shown)
@@ -254,15 +222,11 @@ fn Tally.finish_visit(edit self, visit: Visit, shown: Screen, now: MonotonicTime
   if @read(before) is none { draft.pieces.append(before.words.map(word => word.span)) }
 
   draft.pieces.append(earlier_pieces)
-  @drafts[draft.place()] = draft
-}
-
-fn Tally.is_outdated(self, draft: Draft) -> Bool {
-  @recorded.get(draft.row.lot) is some(serial) and serial > draft.serial
+  @drafts.add(draft)
 }
 
 fn Tally.record(edit self, draft: Draft) {
-  if draft.lacks_heading or @is_outdated(draft) { return }
+  if draft.lacks_heading or @drafts.is_outdated(draft) { return }
   row = if draft.doubt is some(doubt) and doubt.is_box {
     doubt.as_box else return
   } else {
@@ -270,7 +234,7 @@ fn Tally.record(edit self, draft: Draft) {
   }
 
   if not @only_adds_box(row) { @enter(row, draft.serial) }
-  if not (@drafts.is_empty() or row.is_covered) { @recorded[row.lot] = draft.serial }
+  if not row.is_covered { @drafts.note_recorded(row.lot, draft.serial) }
 }
 
 // All that a row under a box can tell is that there's such a lot.

@@ -3,31 +3,28 @@ part of tally
 
 // A row may not be known to be in a box until more of the box is drawn, or all of it is erased.
 fn Tally.notice_box(edit self, visit: Visit, shown: Screen) {
-  if not @drafts.is_empty() { @review_doubts(visit, shown) }
+  if not @drafts.waiting.is_empty() { @review_doubts(visit, shown) }
   if @popups.is_erased_by(visit, shown) {
-    for draft in @drafts.values() {
+    for draft in @drafts.waiting.values() {
       if draft.only_erased and @leaves_hole(draft.visit, draft.row, shown) {
-        @drafts.swap_remove(draft.place())
+        @drafts.waiting.swap_remove(draft.place())
       }
     }
   }
 
-  if not @popups.notice(visit, shown) or @drafts.is_empty() { return }
+  if not @popups.notice(visit, shown) or @drafts.waiting.is_empty() { return }
 
   for row in 0..shown.pane.rows {
     text = shown.text(row)
-    if not @drafts.has((row, text)) { continue }
+    if not @drafts.waiting.has((row, text)) { continue }
 
     line = @popups.line(text, row, shown)
     if line.sides.is_empty() { continue }
 
     match @read(line) {
-      some(reread) => @drafts[(row, text)] = Draft {
-        ..@drafts[(row, text)],
-        row: reread,
-        doubt: none,
-      }
-      none => @drafts.swap_remove((row, text))
+      some(reread) =>
+        @drafts.add(Draft { ..@drafts.waiting[(row, text)], row: reread, doubt: none })
+      none => @drafts.waiting.swap_remove((row, text))
     }
   }
 }
@@ -36,7 +33,7 @@ fn Tally.notice_box(edit self, visit: Visit, shown: Screen) {
 fn Tally.review_doubts(edit self, visit: Visit, shown: Screen) {
   for row in max(visit.row - 1, 0)..min(visit.row + 2, shown.pane.rows) {
     place = (row, if row == visit.row { visit.before } else { shown.text(row) })
-    edit draft = @drafts.get(place) else continue
+    edit draft = @drafts.waiting.get(place) else continue
     edit doubt = draft.doubt else continue
     if row < visit.row {
       doubt.is_box = @popups.goes_on_from(doubt.edge, row, shown)
@@ -54,9 +51,9 @@ fn Tally.review_doubts(edit self, visit: Visit, shown: Screen) {
 // The rows that were only thought to be in a dashed box count as drawn now.
 fn Tally.notice_moved_dashes(edit self, visit: Visit, shown: Screen, now: MonotonicTime) {
   for earlier in @popups.release_from_dashes(visit, shown) {
-    draft = @draft_of(earlier, shown, now) else continue
-    @last_serial += 1
-    @drafts[draft.place()] = Draft { ..draft, serial: @last_serial }
+    var draft = @draft_of(earlier, shown, now) else continue
+    @drafts.number(edit draft)
+    @drafts.add(draft)
   }
 }
 

@@ -12,16 +12,16 @@ fn Tally.is_finished(self, draft: Draft, exit: Exit) -> Bool {
   match exit {
     // A wipe draws nothing in the row, so no erasing was making room for it. Only the last row
     // that was drawn is in question, so if the cursor went down from it, that was to a clock.
-    :wiped => @is_complete(draft) or @has_rested(draft) or @has_moved_on(draft)
+    :wiped => @is_complete(draft) or @drafts.has_rested(draft) or @has_moved_on(draft)
 
     // Until the program rests or moves on, erasing may only be making room for the new row. And a
     // page is drawn from the top, so the program had finished a row that it went on down from.
     :drawn_over => {
-      if @has_rested(draft) or @has_moved_on(draft) { return true }
+      if @drafts.has_rested(draft) or @has_moved_on(draft) { return true }
       if draft.only_erased and draft.row.reading is :flagged(_) { return false }
 
       went_on_down = draft.visit.next_row is some(next) and next > draft.visit.row
-      @is_complete(draft) or (went_on_down and @stalled != draft.place())
+      @is_complete(draft) or (went_on_down and not @drafts.had_stalled_at(draft.place()))
     }
 
     // A rest would have ended the visit, so there was none. Nor does moving on vouch for erasing,
@@ -35,12 +35,13 @@ fn Tally.is_finished(self, draft: Draft, exit: Exit) -> Bool {
 // If the visit drew over a draft, erased it or hid it, it counts unless it was given up on. If it
 // drew elsewhere in the row, the draft was only half of a row, and this returns its pieces.
 fn Tally.close_draft_under(edit self, visit: Visit, shown: Screen) -> List<Span> {
-  draft = @drafts.swap_remove((visit.row, visit.before)) else return []
+  draft = @drafts.waiting.swap_remove((visit.row, visit.before)) else return []
   width = shown.pane.columns
   line = @popups.line(visit.after, visit.row, shown)
   if @is_start_of_box(draft, visit, line, shown) {
     // Any earlier pieces were a change to the row that the box has fallen on.
-    was_changed = draft.pieces.size > 1 and @stalled != (visit.row, draft.visit.before)
+    was_changed =
+      draft.pieces.size > 1 and not @drafts.had_stalled_at((visit.row, draft.visit.before))
     if was_changed and @read(Line(draft.visit.before, width)) is some(row) {
       @record(Draft { ..draft, row, doubt: none })
     }
@@ -48,7 +49,7 @@ fn Tally.close_draft_under(edit self, visit: Visit, shown: Screen) -> List<Span>
     return []
   }
 
-  if @has_rested(draft) and @is_outdated(draft) { return [] }
+  if @drafts.has_rested(draft) and @drafts.is_outdated(draft) { return [] }
 
   has_gone = line.words.is_empty()
     or (@layout.box_on(line) is some(box) and box != @layout.box_on(Line(visit.before, width)))
@@ -68,8 +69,10 @@ fn Tally.close_draft_under(edit self, visit: Visit, shown: Screen) -> List<Span>
 // A program that stops partway along a row, and then clears the screen, has given up on that row.
 fn Tally.drop_abandoned(edit self, from_row: Int) {
   place = @last_place else return
-  draft = @drafts.get(place) else return
-  if draft.visit.row >= from_row and not @is_finished(draft, :wiped) { @drafts.swap_remove(place) }
+  draft = @drafts.waiting.get(place) else return
+  if draft.visit.row >= from_row and not @is_finished(draft, :wiped) {
+    @drafts.waiting.swap_remove(place)
+  }
 }
 
 // A program that draws a row in several visits either goes on from where it stopped, or draws whole
@@ -78,7 +81,7 @@ fn Tally.is_continued(self, draft: Draft, visit: Visit, width: Int) -> Bool {
   if draft.pieces.any(piece => piece.overlaps(visit.drawn)) { return false }
 
   // A whole field can split a word too, if that's one like SOLD that lay across two of them.
-  if not (@has_rested(draft) or visit.drawn.touches(@layout.marks.lot)) { return true }
+  if not (@drafts.has_rested(draft) or visit.drawn.touches(@layout.marks.lot)) { return true }
 
   so_far = Span.around(draft.pieces) else panic("a draft has a piece")
   visit.drawn.start == draft.visit.drawn.end
@@ -93,7 +96,7 @@ fn splits_word(drawn: Span, line: Line) -> Bool {
 // Whether a visit that follows a rest is to another lot's row, though it doesn't draw over the
 // draft's pieces. A program that works across one row, to or from its lot number, skips no field.
 fn Tally.begins_next_lot(self, draft: Draft, visit: Visit, width: Int) -> Bool {
-  if not @has_rested(draft) { return false }
+  if not @drafts.has_rested(draft) { return false }
 
   Marks { lot, weight, price, grade } = @layout.marks
   values = [weight, price, grade]

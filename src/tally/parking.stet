@@ -6,7 +6,7 @@ part of tally
 // unless it had only come back from a clock.
 fn Tally.notice_parking(edit self, row: Int) {
   if @next_row is some(parked) and parked != row and parked != @last_place.map(place => place.0) {
-    @rested_serial = @last_serial
+    @drafts.note_rest()
   }
 }
 
@@ -16,7 +16,7 @@ fn Tally.notice_moving_on(edit self, shown: Screen) {
     if edit @last_pass is some(pass) and pass.visit.after == open.after {
       pass.visit.parked = shown.cursor
     }
-  } else if @last_place is some(place) and edit @drafts.get(place) is some(draft) {
+  } else if @last_place is some(place) and edit @drafts.waiting.get(place) is some(draft) {
     draft.visit.parked = shown.cursor
   }
 }
@@ -31,7 +31,7 @@ fn Tally.is_footer(self, visit: Visit) -> Bool {
 // Whether the row would have counted, had the program paused where it put its cursor.
 fn Tally.has_moved_on(self, draft: Draft) -> Bool {
   is_parked = draft.visit.parked is some(cursor) and not @is_poised(draft.visit, cursor)
-  (is_parked or retraces(draft.visit, draft)) and @stalled != draft.place()
+  (is_parked or retraces(draft.visit, draft)) and not @drafts.had_stalled_at(draft.place())
 }
 
 // Whether the cursor is where more of the visit's row would be drawn.

@@ -11,7 +11,8 @@ fn Tally.finish_pass(edit self, visit: Visit, shown: Screen, now: MonotonicTime)
   if before == visit.after { return }
 
   @record_replaced_pass(visit, shown, now)
-  @last_pass = Pass { visit, before, is_pending: @stalled != (visit.row, visit.after) }
+  is_pending = not @drafts.had_stalled_at((visit.row, visit.after))
+  @last_pass = Pass { visit, before, is_pending }
 }
 
 // A program may go back for more of a row's fields. But if it drew a new lot's number, and has now
@@ -20,15 +21,15 @@ fn Tally.record_replaced_pass(edit self, visit: Visit, shown: Screen, now: Monot
   pass = @last_pass else return
   if not pass.is_pending or pass.visit.after == visit.after { return }
 
-  draft = @draft_of(pass.visit, shown, now) else return
+  var draft = @draft_of(pass.visit, shown, now) else return
   line = @line(visit.after, visit.row, shown)
   is_replaced = @read(Line(pass.before, line.width))?.lot != draft.row.lot
     and @read(line)?.lot != draft.row.lot
     and @layout.box_on(line) is none
   if not (is_replaced and @is_finished(draft, :same_visit)) { return }
 
-  @last_serial += 1
-  @record(Draft { ..draft, serial: @last_serial })
+  @drafts.number(edit draft)
+  @record(draft)
   @last_pass = Pass { ..pass, is_pending: false }
 }
 

@@ -115,8 +115,8 @@ fn Tally.notice_box_on_heading(edit self, shown: Screen) {
 // A row that's as partial as its heading was is the list's, unless the program has rested since.
 fn Tally.go_back_to_list(edit self) {
   if @partial_heading is not none {
-    for _, edit draft in @drafts {
-      if draft.row.reading is :flagged(_) and draft.serial > @rested_serial {
+    for _, edit draft in @drafts.waiting {
+      if draft.row.reading is :flagged(_) and draft.serial > @drafts.rested_serial {
         draft.lacks_heading = false
       }
     }

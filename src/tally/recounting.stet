@@ -13,11 +13,7 @@ pub fn Tally.recount(edit self, shown: Screen) {
   @ledger.recount(kept)
 
   // A row that went by just now may be waiting to be recorded, which would bring its lot back.
-  @last_serial += 1
-  for _, draft in @drafts {
-    if not kept.has(draft.row.lot) { @recorded[draft.row.lot] = @last_serial }
-  }
-
+  @drafts.outdate_all_but(kept)
   if @last_pass is some(pass)
       and @read(Line(pass.visit.after, shown.pane.columns)) is some(row)
       and not kept.has(row.lot) {
@@ -82,7 +78,7 @@ fn Tally.is_latest(self, row: Row) -> Bool {
 }
 
 fn Tally.is_pending(self, row: Row) -> Bool {
-  @open?.row == row or @drafts.any((_, draft) => draft.row == row)
+  @open?.row == row or @drafts.waiting.any((_, draft) => draft.row == row)
 }
 
 // Half of one lot's number, drawn over another's, may spell a third.

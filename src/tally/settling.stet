@@ -9,7 +9,7 @@ const lulls_per_pause = 10
 
 // When to call `settle`.
 pub fn Tally.deadline(self, shown: Screen) -> MonotonicTime? {
-  var times = @drafts.filter_map((_, draft) => @due(draft, shown))
+  var times = @drafts.waiting.filter_map((_, draft) => @due(draft, shown))
   if @open is some(open) and @due(open, shown) is some(time) { times.push(time) }
   if @lull_due is some(time) { times.push(time) }
   times.min()
@@ -27,14 +27,13 @@ pub fn Tally.settle(edit self, edit shown: Screen, now: MonotonicTime) {
 
   if is_lull {
     @lull_due = none
-    @stalled = @stalled_place(shown)
-    if @stalled is none { @rested_serial = @last_serial }
+    @drafts.note_lull(@stalled_place(shown))
   }
 
-  var ready = @drafts.values().filter(draft => @is_due(draft, shown, now))
+  var ready = @drafts.waiting.values().filter(draft => @is_due(draft, shown, now))
   ready.sort_by(draft => draft.serial)
   for edit draft in ready {
-    @drafts.swap_remove(draft.place())
+    @drafts.waiting.swap_remove(draft.place())
     Visit { row, after, .. } = draft.visit
     if edit draft.doubt is some(doubt) and row < shown.pane.rows and shown.text(row) == after {
       doubt.is_box = @popups.goes_on_from(doubt.edge, row, shown)
@@ -43,7 +42,7 @@ pub fn Tally.settle(edit self, edit shown: Screen, now: MonotonicTime) {
     @record(draft)
   }
 
-  if @drafts.is_empty() { @recorded.clear() }
+  @drafts.forget_if_settled()
 }
 
 // Records the drafts without waiting for a pause, as when the program has ended.
@@ -69,7 +68,7 @@ fn Tally.stalled_place(self, shown: Screen) -> Place? {
     return open.place()
   }
 
-  for place, draft in @drafts {
+  for place, draft in @drafts.waiting {
     if @is_stalled(draft, shown) { return place }
   }
 
@@ -81,7 +80,7 @@ fn Tally.is_stalled(self, draft: Draft, shown: Screen) -> Bool {
   cursor = shown.cursor
   if cursor.row != draft.visit.row or @is_complete(draft) { return false }
 
-  if @is_left_behind(draft, shown) and @stalled != draft.place() { return false }
+  if @is_left_behind(draft, shown) and not @drafts.had_stalled_at(draft.place()) { return false }
 
   latest = if @open is some(open) and not retraces(open.visit, draft) {
     open.visit
