@@ -20,9 +20,10 @@ import ./popups { Popups }
 import ./rows { Row }
 import ./screen { Cursor, Effects, Event, Screen, Visit }
 import ./tally/drafts { Doubt, Draft, Drafts, Place }
+import ./tally/pace { Pace }
+import ./tally/trail { Trail }
 
 // `open` is the row that the cursor is still in.
-// `last_row` is the last lot's row that was drawn, and `next_row` is that of the last visit.
 // `partial_heading` is the row of another table's heading that may yet turn out to be the marked
 // one. `last_placed` is the last row whose table was found, if no heading has been drawn since.
 // `earlier_grades` are those that had a counted lot just before a recount.
@@ -33,15 +34,11 @@ pub type Tally {
   pub readonly is_other_table: Bool = false,
   partial_heading: Int? = none,
   last_placed: Place? = none,
-  pause: Duration,
   drafts: Drafts = Drafts(),
   open: Draft? = none,
   last_pass: Pass? = none,
-  last_place: Place? = none,
-  last_drawn: MonotonicTime,
-  last_row: Int = 0,
-  next_row: Int? = none,
-  lull_due: MonotonicTime? = none,
+  trail: Trail = Trail(),
+  pace: Pace,
   last_message: Message? = none,
   earlier_grades: Set<Text> = Set(),
 }
@@ -54,7 +51,7 @@ pub type Tally {
 // cursor's row, so that's left to `observe` if its values have changed.
 pub fn Tally.new(take marked: Layout, shown: Screen, pause: Duration, now: MonotonicTime) -> Tally {
   popups = Popups(marked.rules, marked.marks.extent())
-  var tally = Tally { layout: marked, popups, pause, last_drawn: now }
+  var tally = Tally { layout: marked, popups, pace: Pace(pause, now) }
   visit = shown.open_visit()
   for at in 0..shown.pane.rows {
     line = tally.line(shown.text(at), at, shown)
@@ -159,9 +156,7 @@ pub fn Tally.observe(edit self, shown: Screen, now: MonotonicTime) {
     @open = if visit is some(open) { @draft_of(open, shown, now) } else { none }
   }
 
-  if @open is not none or not @drafts.waiting.is_empty() {
-    @lull_due = now + @pause / lulls_per_pause
-  }
+  if @open is not none or not @drafts.waiting.is_empty() { @pace.wait_for_lull(now) }
 }
 
 fn Tally.draft_of(edit self, visit: Visit, shown: Screen, now: MonotonicTime) -> Draft? {
@@ -192,25 +187,14 @@ fn Tally.finish_visit(edit self, visit: Visit, shown: Screen, now: MonotonicTime
   @record_replaced_pass(visit, shown, now)
   @last_pass = none
   @notice_parking(visit.row)
-  @next_row = visit.next_row
-
-  // The program has moved on from the last row, unless it comes straight back, as from a clock.
-  if @last_place is some(place) and place.0 != visit.next_row { @last_place = none }
+  @trail.note_visit(visit)
 
   earlier_pieces = @close_draft_under(visit, shown)
-  var draft = @draft_of(visit, shown, now) else {
-    if @is_footer(visit) { @drafts.note_rest() }
-
-    // The cursor may have come back up from a page number.
-    is_below = @last_place is some((row, _)) and row < visit.row
-    if is_below and not visit.after.is_empty() { @notice_moving_on(shown) }
-    return
-  }
+  var draft = @draft_of(visit, shown, now) else return @notice_other_line(visit, shown)
 
   @drafts.number(edit draft)
-  @last_row = visit.row
-  @last_place = draft.place()
-  @last_drawn = now
+  @trail.note_lot(draft.place())
+  @pace.note_lot(now)
 
   is_whole = has_left and visit.drawn.contains(@layout.marks.extent())
   awaits_next_row = @popups.may_cover(visit.row, shown)

@@ -68,7 +68,7 @@ fn Tally.close_draft_under(edit self, visit: Visit, shown: Screen) -> List<Span>
 
 // A program that stops partway along a row, and then clears the screen, has given up on that row.
 fn Tally.drop_abandoned(edit self, from_row: Int) {
-  place = @last_place else return
+  place = @trail.just_drawn else return
   draft = @drafts.waiting.get(place) else return
   if draft.visit.row >= from_row and not @is_finished(draft, :wiped) {
     @drafts.waiting.swap_remove(place)

@@ -2,12 +2,9 @@
 // pause.
 part of tally
 
-// The drawing goes on in `row`. If the cursor was first put in another, that was to wait there,
-// unless it had only come back from a clock.
+// The drawing goes on in `row`.
 fn Tally.notice_parking(edit self, row: Int) {
-  if @next_row is some(parked) and parked != row and parked != @last_place.map(place => place.0) {
-    @drafts.note_rest()
-  }
+  if @trail.has_parked_before(row) { @drafts.note_rest() }
 }
 
 // The cursor may be waiting where it is, now that the last row has been drawn.
@@ -16,16 +13,23 @@ fn Tally.notice_moving_on(edit self, shown: Screen) {
     if edit @last_pass is some(pass) and pass.visit.after == open.after {
       pass.visit.parked = shown.cursor
     }
-  } else if @last_place is some(place) and edit @drafts.waiting.get(place) is some(draft) {
+  } else if @trail.just_drawn is some(place) and edit @drafts.waiting.get(place) is some(draft) {
     draft.visit.parked = shown.cursor
   }
 }
 
-// Takes a line that isn't a lot's row. If it was begun further right, it may yet become one.
+// Takes a visit to a line that isn't a lot's row.
+fn Tally.notice_other_line(edit self, visit: Visit, shown: Screen) {
+  if visit.after.is_empty() { return }
+  if @is_footer(visit) { @drafts.note_rest() }
+
+  // The cursor may have come back up from a page number.
+  if @trail.just_drawn is some((row, _)) and row < visit.row { @notice_moving_on(shown) }
+}
+
+// A line that was begun further right may yet become a lot's row.
 fn Tally.is_footer(self, visit: Visit) -> Bool {
-  visit.row > @last_row
-    and visit.drawn.start <= @layout.marks.extent().start
-    and not visit.after.is_empty()
+  visit.row > @trail.last_lot_row and visit.drawn.start <= @layout.marks.extent().start
 }
 
 // Whether the row would have counted, had the program paused where it put its cursor.

@@ -1,23 +1,17 @@
 // Records the drafts when the drawing pauses, but holds back one that the program has stalled in.
 part of tally
 
-// A draft waits at most this many pauses' worth of time for a program that never pauses.
-const max_pauses = 10
-
-// A lull is this much shorter than a pause, so that there's one between the repeats of a held key.
-const lulls_per_pause = 10
-
 // When to call `settle`.
 pub fn Tally.deadline(self, shown: Screen) -> MonotonicTime? {
   var times = @drafts.waiting.filter_map((_, draft) => @due(draft, shown))
   if @open is some(open) and @due(open, shown) is some(time) { times.push(time) }
-  if @lull_due is some(time) { times.push(time) }
+  if @pace.lull_due is some(time) { times.push(time) }
   times.min()
 }
 
 // Records the drafts that are due by `now`.
 pub fn Tally.settle(edit self, edit shown: Screen, now: MonotonicTime) {
-  is_lull = @lull_due is some(time) and time <= now
+  is_lull = @pace.take_lull(now)
   if @open is some(open)
       and (@is_due(open, shown, now) or (is_lull and not @is_stalled(open, shown))) {
     @finish_visit(copy open.visit, shown, open.time, has_left: false)
@@ -25,10 +19,7 @@ pub fn Tally.settle(edit self, edit shown: Screen, now: MonotonicTime) {
     shown.end_visit()
   }
 
-  if is_lull {
-    @lull_due = none
-    @drafts.note_lull(@stalled_place(shown))
-  }
+  if is_lull { @drafts.note_lull(@stalled_place(shown)) }
 
   var ready = @drafts.waiting.values().filter(draft => @is_due(draft, shown, now))
   ready.sort_by(draft => draft.serial)
@@ -47,7 +38,7 @@ pub fn Tally.settle(edit self, edit shown: Screen, now: MonotonicTime) {
 
 // Records the drafts without waiting for a pause, as when the program has ended.
 pub fn Tally.flush(edit self, edit shown: Screen, now: MonotonicTime) {
-  @settle(edit shown, now + @pause)
+  @settle(edit shown, now + @pace.pause)
 }
 
 fn Tally.is_due(self, draft: Draft, shown: Screen, now: MonotonicTime) -> Bool {
@@ -56,8 +47,7 @@ fn Tally.is_due(self, draft: Draft, shown: Screen, now: MonotonicTime) -> Bool {
 
 // When the draft counts if nothing more is drawn. That's never, if the program has stalled in it.
 fn Tally.due(self, draft: Draft, shown: Screen) -> MonotonicTime? {
-  if @is_stalled(draft, shown) { return none }
-  min(max(draft.time, @last_drawn) + @pause, draft.time + @pause * max_pauses)
+  if @is_stalled(draft, shown) { none } else { @pace.due(draft.time) }
 }
 
 // Whether a change is being held back, because the program has stalled in its row.
