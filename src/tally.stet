@@ -21,19 +21,16 @@ import ./rows { Row }
 import ./screen { Cursor, Effects, Event, Screen, Visit }
 import ./tally/drafts { Doubt, Draft, Drafts, Place }
 import ./tally/pace { Pace }
+import ./tally/tables { Showing, Tables }
 import ./tally/trail { Trail }
 
-// `open` is the row that the cursor is still in.
-// `partial_heading` is the row of another table's heading that may yet turn out to be the marked
-// one. `last_placed` is the last row whose table was found, if no heading has been drawn since.
-// `earlier_grades` are those that had a counted lot just before a recount.
+// `open` is the row that the cursor is still in. `earlier_grades` are those that had a counted lot
+// just before a recount.
 pub type Tally {
   layout: Layout,
   popups: Popups,
   pub readonly ledger: Ledger = Ledger(),
-  pub readonly is_other_table: Bool = false,
-  partial_heading: Int? = none,
-  last_placed: Place? = none,
+  tables: Tables = Tables(),
   drafts: Drafts = Drafts(),
   open: Draft? = none,
   last_pass: Pass? = none,
@@ -56,7 +53,7 @@ pub fn Tally.new(take marked: Layout, shown: Screen, pause: Duration, now: Monot
   for at in 0..shown.pane.rows {
     line = tally.line(shown.text(at), at, shown)
     row = tally.take_in(line, at, "", shown) else continue
-    if tally.is_other_table { continue }
+    if tally.is_other_table() { continue }
 
     if visit is some(open) and open.row == at {
       was = tally.read(Line(open.before, line.width)) else continue
@@ -101,11 +98,12 @@ fn Tally.take_in(edit self, line: Line, at: Int, before: Str, shown: Screen) -> 
   }
 
   @place(row, at, shown)
-  if @is_other_table {
-    return if @partial_heading is none { none } else { row }
+  match @tables.showing {
+    :own => @layout.note_widths(row, line)
+    :partial(_) => {}
+    :other => return none
   }
 
-  @layout.note_widths(row, line)
   row
 }
 
@@ -136,8 +134,7 @@ fn Tally.handle(edit self, event: Event, shown: Screen, now: MonotonicTime) {
     :wiped(from_row) => {
       @notice_parking(from_row)
       @drop_abandoned(from_row)
-      @last_placed = none
-      if from_row == 0 { (@is_other_table, @partial_heading) = (false, none) }
+      @tables.note_wipe(from_row)
     }
   }
 }
@@ -171,15 +168,7 @@ fn Tally.draft_of(edit self, visit: Visit, shown: Screen, now: MonotonicTime) ->
     visit.drawn.width() >= 0 and not line.words.any(word => word.span.overlaps(visit.drawn))
 
   if only_erased and @leaves_hole(visit, row, shown) { return none }
-  Draft {
-    row,
-    pieces: [visit.drawn],
-    visit,
-    only_erased,
-    time: now,
-    doubt,
-    lacks_heading: @is_other_table,
-  }
+  Draft(row, visit, only_erased, now, doubt, @tables.showing)
 }
 
 fn Tally.finish_visit(edit self, visit: Visit, shown: Screen, now: MonotonicTime, has_left: Bool) {
@@ -210,7 +199,7 @@ fn Tally.finish_visit(edit self, visit: Visit, shown: Screen, now: MonotonicTime
 }
 
 fn Tally.record(edit self, draft: Draft) {
-  if draft.lacks_heading or @drafts.is_outdated(draft) { return }
+  if draft.showing is not :own or @drafts.is_outdated(draft) { return }
   row = if draft.doubt is some(doubt) and doubt.is_box {
     doubt.as_box else return
   } else {

@@ -99,7 +99,7 @@ test "an old row that comes back into view isn't taken for a new one" {
 test "another table of the same lots isn't counted, until the marked one's heading is back" {
   var desk = Desk()
   desk.draw("^[2HLOT     SUPPLIER       GRADE     WEIGHT  FREIGHT^[4;45H0.15^[10H", 1s)
-  expect desk.is_unchanged() and desk.tally.is_other_table
+  expect desk.is_unchanged() and desk.tally.is_other_table()
 
   desk.draw("^[2;42H ▼Price^[4H{other_row}", 1s)
   expect desk.row("L-2007") == other_row
@@ -288,7 +288,7 @@ test "a known lot counts only while its row has its figures" (
   row = "{label.pad_end(8)}Marisol        {values[0].fill(" U15    ")}"
     + "{values[1].fill("    400.00")}{values[2].fill("    9.10")}"
   desk.draw("^[3H{row}\r\n", 1s)
-  expect desk.row(number) == row.trim_end() and not desk.tally.is_other_table
+  expect desk.row(number) == row.trim_end() and not desk.tally.is_other_table()
 
   // A word where the grade was may be a grade.
   is_counted = desk.tally.ledger.lots[number].counts_in(:all)
@@ -595,7 +595,7 @@ test "a box may have its top and bottom on the table's own lines" {
 test "a box over the heading doesn't make it another table's" {
   var desk = Desk(three_lots)
   desk.draw("{overlay(38, box_rows(each(box_edges), 12, "Sure?"), top: 0)}^[4;46H5^[6H", 1s)
-  expect not desk.tally.is_other_table and desk.lots_in(:changed) == "L-1003"
+  expect not desk.tally.is_other_table() and desk.lots_in(:changed) == "L-1003"
 }
 
 test "a table's own lines, a wider frame and a grade that pushes a rule along aren't a box" {
@@ -1089,7 +1089,7 @@ test "only a heading stops the counting, and no prompt or message" {
   var desk = Desk("\n{narrowed[0]}")
   desk.draw("^[{each(1, 6)}H{each(prompts)}", 1s)
   desk.draw("^[{each(3, 7)}H{narrowed[1].lines()[1..].join("\r\n")}^[10H", 1s)
-  expect desk.figures() == "6 2,700.00 14,490.00 5.3667 []" and not desk.tally.is_other_table
+  expect desk.figures() == "6 2,700.00 14,490.00 5.3667 []" and not desk.tally.is_other_table()
 }
 
 const freight = """
@@ -1977,12 +1977,12 @@ fn Titling.line(self, dressed: Int = 0, dress: Dress = :plain) -> Text {
 fn expect_only_own_counts(own: Str, drawn: Str, is_same: Bool, is_whole: Bool) {
   var desk = Desk("{own}\n{wide_rows("4.25")}")
   desk.show("{drawn}\n{wide_rows("0.30")}", is_whole)
-  expect desk.tally.is_other_table == not is_same
+  expect desk.tally.is_other_table() == not is_same
   expect desk.figures()
     == if is_same { "2 200.00 60.00 0.3000 []" } else { "2 200.00 850.00 4.2500 []" }
 
   desk.show("{own}\n{wide_rows("5.15")}", is_whole)
-  expect desk.figures() == "2 200.00 1,030.00 5.1500 []" and not desk.tally.is_other_table
+  expect desk.figures() == "2 200.00 1,030.00 5.1500 []" and not desk.tally.is_other_table()
 }
 
 test "a table is mine just if its four titles are, however they're set, sorted or cut" (
@@ -2077,7 +2077,7 @@ test "just the rows under my heading count, wherever I go and whatever is writte
     desk.paint(page, stop.painting, if stop.has_pause { 1s } else { 0s })
 
     is_own = stop.titled is :offers | :sorted
-    expect desk.tally.is_other_table == not is_own
+    expect desk.tally.is_other_table() == not is_own
     if is_own {
       for row in rows { latest[row[..6]] = row }
     }
@@ -2131,7 +2131,7 @@ test "a box over a heading leaves it mine, or another's, however the box is draw
   }
 
   desk.draw("{output}^[7H{next_page.lines()[1]}\r\n", 1s)
-  expect desk.tally.is_other_table == not is_own and (desk.row("L-1004") is not none) == is_own
+  expect desk.tally.is_other_table() == not is_own and (desk.row("L-1004") is not none) == is_own
 }
 
 // A heading's other line. With nothing over the grade, weight or price, it's left out.
@@ -2187,7 +2187,7 @@ test "a table is mine just if every line of its heading is, whatever is around t
     (2, "5.15", "5.15"),
   ] {
     desk.paint(pages[page] + wide_rows(price).lines().map(row => Text(row)), painting, 1s)
-    expect desk.tally.is_other_table == (price != counted)
+    expect desk.tally.is_other_table() == (price != counted)
     expect desk.figures().contains(" {counted}00 ")
   }
 }
@@ -2211,7 +2211,7 @@ test "a table stays mine, or another's, while its heading scrolls off a line at 
   for gone in 1..=2 {
     if painting is :printed { desk.draw("^[10H\n") } else { desk.paint(page[gone..], painting, 1s) }
     if gone == 1 { desk.draw("^[6H{next_page.lines()[1]}^[8H", 1s) }
-    if gone == 1 or painting is not :afresh { expect desk.tally.is_other_table == not is_own }
+    if gone == 1 or painting is not :afresh { expect desk.tally.is_other_table() == not is_own }
   }
 
   expect (desk.row("L-1004") is not none) == is_own
@@ -2221,14 +2221,14 @@ test "a box over one line of my heading doesn't make it another" {
   var desk = Desk("\n\n{with_second(units_line, three_lots)}")
   box = box_rows(each(box_edges), each(12, 30), "Sure? y/n")
   desk.draw("{overlay(each(20, 38), box, top: each(0, 3))}^[8H{next_page.lines()[1]}\r\n", 1s)
-  expect desk.row("L-1004") is not none and not desk.tally.is_other_table
+  expect desk.row("L-1004") is not none and not desk.tally.is_other_table()
 }
 
 test "my heading is mine below the heading of a table that has no rows" {
   var desk = Desk(three_lots)
   empty = each(three_lots, freight).lines()[0]
   desk.draw("{empty}\r\n{next_page.replace("\n", "\r\n")}\r\n", 1s)
-  expect desk.figures() == "6 2,700.00 14,490.00 5.3667 []" and not desk.tally.is_other_table
+  expect desk.figures() == "6 2,700.00 14,490.00 5.3667 []" and not desk.tally.is_other_table()
 }
 
 test "the heading is found however far above the rows it is, and though it lacks a title" {
@@ -2246,7 +2246,7 @@ test "the heading is found however far above the rows it is, and though it lacks
   figures = desk.figures()
   other = list.replace("PRICE", "DUTY").replace("Price", "Duty").replace("4.25", "0.30")
   desk.paint(other.lines().map(row => Text(row)), each(Painting.all), 1s)
-  expect desk.figures() == figures and desk.tally.is_other_table
+  expect desk.figures() == figures and desk.tally.is_other_table()
 }
 
 test "with no heading at the marking, every table counts" {
@@ -2272,7 +2272,7 @@ test "no sentence is a heading, wherever its words fall" (sentence: Sentence, is
   var desk = Desk(if is_at_marking { with_second(text, three_lots) } else { Text(three_lots) })
   desk.show(with_second(text, next_page), is_whole: true)
   desk.show(with_second(text, freight), is_whole: true)
-  expect desk.figures() == "6 2,700.00 14,490.00 5.3667 []" and desk.tally.is_other_table
+  expect desk.figures() == "6 2,700.00 14,490.00 5.3667 []" and desk.tally.is_other_table()
 }
 
 test "titles that are just a space apart make a heading too" {
@@ -2290,7 +2290,7 @@ test "titles that are just a space apart make a heading too" {
 
   var desk = Desk("{own}{rows}", [0, 2, 3, 1])
   desk.show("{other}{rows.replace("4.25", "0.30")}", each(false, true))
-  expect desk.tally.is_other_table and desk.lots_in(:changed) == ""
+  expect desk.tally.is_other_table() and desk.lots_in(:changed) == ""
 }
 
 test "a rule below another table's heading isn't a box over it" {
@@ -2299,5 +2299,5 @@ test "a rule below another table's heading isn't a box over it" {
   rows = with_second(rule, freight)
   page = each(with_second(units_line, rows), rows.replace("FREIGHT", "  PRICE"))
   desk.paint(page.lines().map(row => Text(row)), each(Painting.all), 1s)
-  expect desk.has_first_figures() and desk.tally.is_other_table
+  expect desk.has_first_figures() and desk.tally.is_other_table()
 }

@@ -66,7 +66,7 @@ fn App.summary(self) -> Text {
 
 fn App.warning(self) -> Text? {
   counter = try @counter
-  if counter.is_other_table { return "Not counting: the headings differ" }
+  if counter.is_other_table() { return "Not counting: the headings differ" }
   if counter.is_waiting(@shown) { "Waiting for a half-drawn row" } else { none }
 }
 

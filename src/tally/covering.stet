@@ -22,8 +22,7 @@ fn Tally.notice_box(edit self, visit: Visit, shown: Screen) {
     if line.sides.is_empty() { continue }
 
     match @read(line) {
-      some(reread) =>
-        @drafts.add(Draft { ..@drafts.waiting[(row, text)], row: reread, doubt: none })
+      some(reread) => @drafts.add(@drafts.waiting[(row, text)].read_as(reread))
       none => @drafts.waiting.swap_remove((row, text))
     }
   }

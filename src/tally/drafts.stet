@@ -2,20 +2,35 @@
 import ../lines { Span }
 import ../rows { Row }
 import ../screen { Visit }
+import ./tables { Showing }
 
 // `pieces` are the parts of the row that have been drawn, and `visit` drew the last of them.
 // `only_erased` means that it wrote no word. `serial` numbers the rows in the order that they were
-// drawn. One that `lacks_heading` was drawn under a partial one, and doesn't count as things stand.
-pub data Draft {
-  row: Row,
-  pieces: List<Span>,
-  visit: Visit,
+// drawn. `showing` is the table that it's in.
+pub type Draft {
+  pub readonly row: Row,
+  pub pieces: List<Span>,
+  pub visit: Visit,
+  pub readonly only_erased: Bool,
+  pub readonly time: MonotonicTime,
+  pub readonly serial: Int = 0,
+  pub doubt: Doubt?,
+  pub readonly showing: Showing,
+}
+
+pub fn Draft.new(
+  take row: Row,
+  take visit: Visit,
   only_erased: Bool,
   time: MonotonicTime,
-  serial: Int = 0,
-  doubt: Doubt? = none,
-  lacks_heading: Bool,
+  take doubt: Doubt?,
+  showing: Showing,
+) -> Draft {
+  Draft { row, pieces: [visit.drawn], visit, only_erased, time, doubt, showing }
 }
+
+// The same drawing, now that a box has settled how it's to be read.
+pub fn Draft.read_as(self, take row: Row) -> Draft { Draft { ..self, row, doubt: none } }
 
 // A | or +- in a value flags its row, unless the rows around it show it to be a box's `edge`. The
 // line then reads as `as_box`.
@@ -33,7 +48,7 @@ pub type Drafts {
   pub waiting: Map<Place, Draft> = Map(),
   recorded: Map<Text, Int> = Map(),
   last_serial: Int = 0,
-  pub readonly rested_serial: Int = 0,
+  rested_serial: Int = 0,
   stalled: Place? = none,
 }
 
@@ -60,6 +75,14 @@ pub fn Drafts.had_stalled_at(self, place: Place) -> Bool { @stalled == place }
 
 pub fn Drafts.has_rested(self, draft: Draft) -> Bool {
   draft.serial <= @rested_serial and not @had_stalled_at(draft.place())
+}
+
+// A partial heading has turned out to be the buyer's own. A row that's as partial as that heading
+// was is her table's too, unless the program has rested since.
+pub fn Drafts.adopt_partial_rows(edit self) {
+  for _, edit draft in @waiting {
+    if draft.row.reading is :flagged(_) and draft.serial > @rested_serial { draft.showing = :own }
+  }
 }
 
 // Whether a later row of its lot has been recorded, or a recount has dropped the lot since.

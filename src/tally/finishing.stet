@@ -43,7 +43,7 @@ fn Tally.close_draft_under(edit self, visit: Visit, shown: Screen) -> List<Span>
     was_changed =
       draft.pieces.size > 1 and not @drafts.had_stalled_at((visit.row, draft.visit.before))
     if was_changed and @read(Line(draft.visit.before, width)) is some(row) {
-      @record(Draft { ..draft, row, doubt: none })
+      @record(draft.read_as(row))
     }
 
     return []

@@ -5,6 +5,8 @@ part of tally
 // A heading that's `boxed` differs from the marked one, but that may be the box's doing.
 type Sighting = clear(Likeness) | boxed
 
+pub fn Tally.is_other_table(self) -> Bool { @tables.showing is not :own }
+
 // Returns none if the screen's `row` doesn't show that there's a heading there.
 fn Tally.heading_in(self, row: Int, shown: Screen) -> Sighting? {
   Comparison { likeness, top, end, missing } =
@@ -37,12 +39,12 @@ fn Tally.notice_heading(edit self, visit: Visit, shown: Screen) {
   heading = @layout.heading else return
   role = heading.role(Line(visit.after, shown.pane.columns))
   if role is not some(:familiar) and heading.role(Line(visit.before, shown.pane.columns)) is none {
-    is_above = @last_placed is some((row, _)) and visit.row < row
-    if role is some(:full) or (is_above and role is not none) { @last_placed = none }
+    is_above = @tables.last_placed is some((row, _)) and visit.row < row
+    if role is some(:full) or (is_above and role is not none) { @tables.last_placed = none }
     return
   }
 
-  @last_placed = none
+  @tables.last_placed = none
   var below = visit.row + 1 + heading.height()  // The line may be the first of a heading.
   while @nearest_heading(below, shown) is some((row, :clear(likeness))) {
     // A line of keys may pass for an unrelated heading, but it has no rows.
@@ -68,21 +70,23 @@ fn Tally.place(edit self, row: Row, at: Int, shown: Screen) {
 
   match @nearest_heading(at, shown) {
     // A program may scroll by drawing everything again. Then the first row is one that was seen.
-    some((_, :clear(:topless))) => {
+    some((heading_row, :clear(:topless))) => {
       is_seen = @ledger.seen(row.lot)?.row.reading == row.reading
-      if is_seen and @last_placed is none and @partial_heading is not none { @go_back_to_list() }
+      if is_seen and @tables.last_placed is none and @tables.showing is :partial(_) {
+        @go_under(:same, heading_row)
+      }
     }
     some((heading_row, :clear(likeness))) => @go_under(likeness, heading_row)
     some((_, :boxed)) | none => {}
   }
 
-  @last_placed = (at, row.text)
+  @tables.last_placed = (at, row.text)
 }
 
 // Looks no higher than the last row that was placed, or than one that has taken its place.
 fn Tally.nearest_heading(self, below: Int, shown: Screen) -> (Int, Sighting)? {
   for row in reverse 0..below {
-    if @last_placed is some((was, text))
+    if @tables.last_placed is some((was, text))
         and (was == below or (was == row and shown.text(row) == text)) {
       break
     }
@@ -94,33 +98,31 @@ fn Tally.nearest_heading(self, below: Int, shown: Screen) -> (Int, Sighting)? {
 }
 
 fn Tally.go_under(edit self, likeness: Likeness, row: Int) {
-  if likeness is :same { return @go_back_to_list() }
-
-  may_be_own =
-    likeness is :partial | :topless and (not @is_other_table or @partial_heading is not none)
-  @partial_heading = if may_be_own { row } else { none }
-  @is_other_table = true
+  if @tables.go_under(likeness, row) { @drafts.adopt_partial_rows() }
 }
 
 // A box's blanks or first strokes may have spoiled the heading before they could be known for a
 // box.
 fn Tally.notice_box_on_heading(edit self, shown: Screen) {
-  row = @partial_heading else return
+  :partial(row) = @tables.showing else return
   if row >= shown.pane.rows { return }
 
   is_boxed = @popups.is_over(@popups.line(shown.text(row), row, shown), row, shown)
-  if is_boxed or @heading_in(row, shown) is some(:boxed) { @go_back_to_list() }
+  if is_boxed or @heading_in(row, shown) is some(:boxed) { @go_under(:same, row) }
 }
 
-// A row that's as partial as its heading was is the list's, unless the program has rested since.
-fn Tally.go_back_to_list(edit self) {
-  if @partial_heading is not none {
-    for _, edit draft in @drafts.waiting {
-      if draft.row.reading is :flagged(_) and draft.serial > @drafts.rested_serial {
-        draft.lacks_heading = false
-      }
+// The table that each of the screen's rows is in. `place` follows rows as they're drawn, but these
+// may have been drawn at any time. So it's none above the first heading, where either table may
+// have lost its own by scrolling, and a heading that's boxed or topless tells nothing.
+fn Tally.tables_on(self, shown: Screen) -> List<Showing?> {
+  var showing: Showing? = none, by_row = List<Showing?>()
+  for at in 0..shown.pane.rows {
+    if @heading_in(at, shown) is some(:clear(likeness)) and likeness is not :topless {
+      showing = (showing else @tables.showing).under(likeness, at)
     }
+
+    by_row.push(showing)
   }
 
-  (@is_other_table, @partial_heading) = (false, none)
+  if showing is none { List.filled(by_row.size, some(@tables.showing)) } else { by_row }
 }

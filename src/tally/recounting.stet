@@ -23,19 +23,9 @@ pub fn Tally.recount(edit self, shown: Screen) {
 
 // The numbers of the lots whose rows are on the screen.
 pub fn Tally.lots_on(self, shown: Screen) -> Set<Text> {
-  headings = List.filled_by(shown.pane.rows, at => {
-    :clear(likeness) = try @heading_in(at, shown) else return none
-    if likeness is :topless { none } else { some(likeness is :same) }
-  })
-
-  has_heading = headings.any(is_ours => is_ours is not none)
-
-  // It's none above the first heading, where either table may have lost its own by scrolling.
-  var is_in_list: Bool? = if has_heading { none } else { some(not @is_other_table) }
   var found = Set<Text>()
-  for at, heading in headings {
-    is_in_list = heading else is_in_list
-    if is_in_list == false { continue }
+  for at, showing in @tables_on(shown) {
+    if showing is some(:partial(_) | :other) { continue }
 
     line = @line(shown.text(at), at, shown)
     row = @read(line) else {
@@ -43,7 +33,7 @@ pub fn Tally.lots_on(self, shown: Screen) -> Set<Text> {
       continue
     }
 
-    if is_in_list is none and not (row.is_covered or @is_latest(row)) { continue }
+    if showing is none and not (row.is_covered or @is_latest(row)) { continue }
     if not (@was_message(row, line, at) or @is_amid_number(row, at, shown)) { found.add(row.lot) }
   }
 
