@@ -145,7 +145,9 @@ fn Heading.likeness(self, drawn: [Tier], is_at_top: Bool) -> Likeness {
 
   is_partial = related.size <= @tiers.size
     and related.all(
-      tier => @tiers.any(own => @grid.marked.all(column => tier[column].is_left_of(own[column])))
+      tier => @tiers.any(
+        own => @grid.marked.columns().all(column => tier[column].may_remain_of(own[column]))
+      )
     )
   if is_partial { :partial } else { :different }
 }
@@ -155,7 +157,7 @@ fn Heading.likeness(self, drawn: [Tier], is_at_top: Bool) -> Likeness {
 fn Heading.is_just(self, drawn: [Tier], own: [Tier]) -> Bool {
   for at, tier in own {
     other = drawn.get(at) else return false
-    if not @grid.marked.all(column => tier[column].may_be(other[column])) { return false }
+    if not @grid.marked.columns().all(column => tier[column].may_be(other[column])) { return false }
   }
 
   not (drawn.get(own.size) is some(below) and @goes_on_down(below))

@@ -31,7 +31,7 @@ pub fn Title.is_named_as(self, other: Title) -> Bool {
 }
 
 // Whether erasing some of the other title may have left this one.
-pub fn Title.is_left_of(self, other: Title) -> Bool {
+pub fn Title.may_remain_of(self, other: Title) -> Bool {
   var rest: Str = other.name
   for char in @name.chars {
     if char != ' ' {
@@ -76,12 +76,16 @@ fn name_of(text: Str) -> Text {
     .join(" ")
 }
 
-// The columns that may have a title. `marked` has the places among them of the lot, weight, price
-// and grade. `headed` has where their titles were at the marking, once that's known. If it
-// `is_tight`, the marked heading runs on as a sentence does.
+// Which of a grid's columns the buyer marked, counting from the left.
+pub data Marked { lot: Int, weight: Int, price: Int, grade: Int }
+
+pub fn Marked.columns(self) -> [Int; 4] { [@lot, @weight, @price, @grade] }
+
+// The columns that may have a title. `headed` has where their titles were at the marking, once
+// that's known. If it `is_tight`, the marked heading runs on as a sentence does.
 pub type Grid {
   pub readonly columns: List<Span>,
-  pub readonly marked: [Int; 4],
+  pub readonly marked: Marked,
   headed: List<Span?>,
   is_tight: Bool = false,
 }
@@ -89,13 +93,21 @@ pub type Grid {
 // A unit such as $ may have a column of its own, but it shares its number's title.
 pub fn Grid.new(inferred: [Span], peers: [Line], marks: Marks) -> Grid {
   columns = inferred.filter(span => marks.spans().has(span) or not is_unit(span, peers))
-  var marked = [0; 4]
-  for at, span in marks.spans() {
-    marked[at] = columns.find(span) else panic("it was inferred")
+  marked = Marked {
+    lot: position_of(marks.lot, columns),
+    weight: position_of(marks.weight, columns),
+    price: position_of(marks.price, columns),
+    grade: position_of(marks.grade, columns),
   }
 
   Grid { headed: columns.map(_ => none), columns, marked }
 }
+
+fn position_of(span: Span, columns: [Span]) -> Int {
+  columns.find(span) else panic("it was inferred")
+}
+
+fn Grid.is_marked(self, column: Int) -> Bool { @marked.columns().has(column) }
 
 pub fn Grid.under(self, titles: [Title]) -> Grid {
   Grid { ..self, headed: titles.map(title => title.word?.span) }
@@ -103,6 +115,7 @@ pub fn Grid.under(self, titles: [Title]) -> Grid {
 
 pub fn Grid.tight(self) -> Grid { Grid { ..self, is_tight: true } }
 
+// As in $, lb or USD.
 const max_unit_width = 3
 
 fn is_unit(column: Span, peers: [Line]) -> Bool {
@@ -113,7 +126,7 @@ fn is_unit(column: Span, peers: [Line]) -> Bool {
 // Returns a title for each column, which may be blank, or none if the line has a lot number or only
 // marks.
 pub fn Grid.titles(self, line: Line) -> List<Title>? {
-  if line.cell(@columns[@marked[0]])?.has_digit() == true { return none }
+  if line.cell(@columns[@marked.lot])?.has_digit() == true { return none }
 
   phrases = line.phrases().filter(phrase => not words_of(phrase.text).is_empty())
   if phrases.is_empty() { return none }
@@ -145,7 +158,7 @@ pub fn Grid.titles(self, line: Line) -> List<Title>? {
 
 // Takes the columns that the word's phrase is over. A word between two goes with the next.
 fn Grid.column_of(self, word: Span, under: [Int]) -> Int? {
-  under.first_where(column => @marked.has(column) and @columns[column].overlaps(word))
+  under.first_where(column => @is_marked(column) and @columns[column].overlaps(word))
     else under.first_where(column => @columns[column].end > word.start)
     else under.last()
 }
@@ -162,9 +175,9 @@ fn Grid.headed_by(self, phrase: Span, free: [Bool], has_every_title: Bool) -> Li
   next = @columns.partition_point(span => span.end <= phrase.start)
   beside = all.filter(column => column == next - 1 or column == next)
   chosen = beside.first_where(column => @headed[column]?.overlaps(phrase) == true)
-    else beside.first_where(column => free[column] and (has_every_title or @marked.has(column)))
+    else beside.first_where(column => free[column] and (has_every_title or @is_marked(column)))
     else beside.first_where(column => free[column])
-    else beside.last_where(column => beside.size == 2 and @marked.has(column))
+    else beside.last_where(column => beside.size == 2 and @is_marked(column))
   if chosen is some(column) { [column] } else { [] }
 }
 
@@ -172,24 +185,24 @@ fn Grid.headed_by(self, phrase: Span, free: [Bool], has_every_title: Bool) -> Li
 pub fn count(titles: [Title]) -> Int { titles.count(title => title.word is not none) }
 
 pub fn Grid.is_full(self, titles: [Title]) -> Bool {
-  @marked.all(column => titles[column].word is not none)
+  @marked.columns().all(column => titles[column].word is not none)
 }
 
 // A lot number or a grade may go without a title.
 pub fn Grid.is_nearly_full(self, titles: [Title]) -> Bool {
-  [lot, weight, price, grade] = @marked
+  Marked { lot, weight, price, grade } = @marked
   [weight, price].all(column => titles[column].word is not none)
     and [lot, grade].any(column => titles[column].word is not none)
 }
 
 // Whether they're full, and have no digit, as a status line would.
 pub fn Grid.is_plain(self, titles: [Title]) -> Bool {
-  @marked.all(column => titles[column].word?.has_digit() == false)
+  @marked.columns().all(column => titles[column].word?.has_digit() == false)
 }
 
 // Whether there's a name over the weight, price or grade.
 pub fn Grid.names_value(self, titles: [Title]) -> Bool {
-  @marked[1..].any(column => not titles[column].name.is_empty())
+  [@marked.weight, @marked.price, @marked.grade].any(column => not titles[column].name.is_empty())
 }
 
 pub fn Grid.titles_unless_message(self, line: Line) -> List<Title>? {
@@ -199,14 +212,16 @@ pub fn Grid.titles_unless_message(self, line: Line) -> List<Title>? {
 
 // Whether the line that has these titles reads as a message, a total or the like.
 pub fn Grid.is_message(self, line: Line, titles: [Title]) -> Bool {
-  label = titles[@marked[0]].word
+  label = titles[@marked.lot].word
   next = line.words.first_where(word => label is some(first) and word.span.start > first.span.start)
   if next is some(word) and is_figure(word) { return true }
-  if @marked.any(column => titles[column].word is some(word) and is_figure(word)) { return true }
+  if @marked.columns().any(column => titles[column].word is some(word) and is_figure(word)) {
+    return true
+  }
 
   // A sentence has so many words that it may be flush with the columns by chance.
   written = titles.filter_map(title => title.word)
-  is_flush = @marked.all(column => titles[column].is_flush_with(@columns[column]))
+  is_flush = @marked.columns().all(column => titles[column].is_flush_with(@columns[column]))
   if @runs_on(line, written) { return not (@is_tight and is_flush) }
 
   has_label = written.any(word => word.text.has(':') or word.text.has('='))
@@ -214,12 +229,15 @@ pub fn Grid.is_message(self, line: Line, titles: [Title]) -> Bool {
   not is_flush and (has_label or label?.text.has('?') == true or line.phrases().any(is_sentence))
 }
 
+// A last word of up to this many bytes may be an abbreviation, whose point ends no sentence.
+const max_abbreviation_size = 3
+
 // PRICE PER LB. and QTY AVAIL. aren't.
 fn is_sentence(phrase: Word) -> Bool {
   words = words_of(phrase.text)
   phrase.text.bytes.last() is some('.' | '!' | '?')
     and words.size > 2
-    and words[words.size - 1].size > max_unit_width
+    and words[words.size - 1].size > max_abbreviation_size
 }
 
 // A number, with at most a unit or a few letters, as in 900 lb or U15.

@@ -14,7 +14,7 @@ fn names(heading: Str) -> Text {
   grid =
     Grid(spans, peers, Marks { lot: spans[0], weight: spans[3], price: spans[6], grade: spans[2] })
   found = grid.titles(Line(heading, 80)) else return "no titles"
-  grid.marked.map(column => copy found[column].name).join("|")
+  grid.marked.columns().map(column => copy found[column].name).join("|")
 }
 
 test names {
