@@ -1,4 +1,6 @@
 // The four columns that the buyer marked. They tell a lot's row from any other line, and read it.
+part layout/hiding, layout/lot_numbers
+
 import unicode
 import ./boxes
 import ./cells { Column, has_clip_mark }
@@ -145,10 +147,7 @@ pub fn Layout.read(self, line: Line, was_seen: fn(Str) -> Bool) -> Row? {
 
   claim if result is some(row) { row.text == line.text }
 
-  number = try (@lot_in_place(line)
-    else @known_lot(line, was_seen)
-    else @lot_pushed_aside(line)
-    else @lot_of_pushed_figures(line))
+  number = try @lot_number(line, was_seen)
   if @is_subtotal(line) { return none }
 
   var lot = if line.cell(number.span) is some(cell) and is_cut(cell.text) { cell } else { number }
@@ -216,12 +215,6 @@ fn Layout.may_have_values(self, line: Line) -> Bool {
   })
 }
 
-// A box may leave just the mark that a suffix begins with.
-fn may_hide_suffix(box: Span, lot: Word, line: Line) -> Bool {
-  box.overlaps(Span { start: lot.span.end, end: lot.span.end + 2 })
-    or line.words.any(word => line.joins(lot.span, word.span) and word.span.touches(box))
-}
-
 // Whether the line may be a message such as "L-1002 selected": it begins in the lot column, and any
 // more text starts before the next marked column, or after just one space.
 pub fn Layout.may_be_message(self, line: Line) -> Bool {
@@ -248,132 +241,8 @@ pub fn Layout.shares_cell(self, line: Line, other: Line) -> Bool {
   line.words.any(word => not word.span.overlaps(@marks.lot) and other.words.has(word))
 }
 
-// A box beside a column can cut a value that's wider, or hide what flags it, as the CR of 4.25 CR.
-pub fn Layout.note_widths(edit self, row: Row, line: Line) {
-  if row.reading is :offer(_) {
-    @lot.note_width(line)
-    @weight.note_width(line)
-    @price.note_width(line)
-    @grade.note_width(line)
-  } else if @box_on(line) is none {
-    note_flagged_number(edit @weight, @gaps, line)
-    note_flagged_number(edit @price, @gaps, line)
-  }
-
-  if row.reading is :flagged(_) and row.lot.cut_last(' ') is (number, some(_)) {
-    @split_lots.add(number)
-  }
-}
-
-fn note_flagged_number(edit column: Column, between: Gaps, line: Line) {
-  if not column.has_number(line) { return }
-
-  number = (column.cell(line) else panic("it has a number")).span
-  column.widen((between.qualifier(number, line)?.span else number).through(number))
-}
-
-// The line's only edge, if that's a | or +- in a value. It may be a box's, or else the value's own.
-pub fn Layout.edge_in_value(self, line: Line) -> Span? {
-  edge = try boxes.single_edge(line, @rules)
-  is_in_value =
-    line.sides.is_empty() and @has_real_box(line) and @value_with(edge, line) is not none
-  if is_in_value { edge } else { none }
-}
-
-fn Layout.value_with(self, edge: Span, line: Line) -> Field? {
-  if has_edge(@weight, edge, line) { return :weight }
-  if has_edge(@price, edge, line) { return :price }
-  if has_edge(@grade, edge, line) { :grade } else { none }
-}
-
-fn has_edge(column: Column, edge: Span, line: Line) -> Bool {
-  column.is_under(edge) or (column.cell(line) is some(cell) and cell.span.touches(edge))
-}
-
-fn Layout.box_edges(self, line: Line) -> List<Span> {
-  if line.lone_edge is not none { return [] }
-
-  edges = boxes.edges(line).filter(edge => not @rules.has(edge)) + line.sides
-  [side] = edges else return edges
-  if side.width() > 1 or line.rules.size == @rules.size or not side.overlaps(@marks.extent()) {
-    return edges
-  }
-
-  // The box's other side is just where the table has a rule, to the left or to the right.
-  left = line.rules.last_where(rule => rule.end <= side.start) else side
-  right = line.rules.first_where(rule => rule.start >= side.end) else side
-  [left, side, right]
-}
-
-// From the first edge of a box on the line to the last.
-pub fn Layout.box_on(self, line: Line) -> Span? { Span.around(@box_edges(line)) }
-
-// Level strokes may be in place of a value, and the table's own rules may have been pushed along.
-// Only the rows above and below can show that those are a box's.
-pub fn Layout.has_real_box(self, line: Line) -> Bool {
-  if not line.sides.is_empty() { return true }
-
-  edges = boxes.edges(line)
-  may_be_rules = edges.size <= @rules.size
-    and edges.all(edge => @rules.any(rule => rule.width() == edge.width()))
-  not may_be_rules and boxes.uprights(line).any(side => not @rules.any(rule => rule.contains(side)))
-}
-
-// A box hides all that's between its edges, unless it's only a frame around an offer.
-fn Layout.hidden_parts(self, line: Line, reading: Reading) -> List<Span> {
-  box = @box_on(line) else return []
-  if reading is :offer(_) and box.contains(@marks.extent()) { @box_edges(line) } else { [box] }
-}
-
-fn Layout.hides_lot(self, box: Span, lot: Word, line: Line) -> Bool {
-  if @has_pushed_rules(lot, line) { return false }
-  if box.overlaps(lot.span) { return true }
-
-  // A short number may stand clear of the box. One that has a space may have been cut there.
-  is_clear = @lot.aligns(lot)
-    and line.cell(@marks.lot) is some(cell)
-    and not cell.span.touches(box)
-    and not @lot_shapes.any(known => known.contains(" "))
-  @lot.is_under(box) and not is_clear
-}
-
-// A long value pushes the table's own rules along, with the whole lot number between them.
-fn Layout.has_pushed_rules(self, lot: Word, line: Line) -> Bool {
-  lot.span.end > @marks.lot.end
-    and line.sides.is_empty()
-    and line.rules.size == @rules.size > 0
-    and @lot_shapes.has(shape(lot.text))
-}
-
-pub fn Layout.has_column_under(self, box: Span, line: Line) -> Bool {
-  @weight.is_under(box)
-    or @price.is_under(box)
-    or @grade.is_under(box)
-    or @grade.has_front_under(box, line)
-}
-
-fn Layout.value_under(self, box: Span, line: Line) -> Field? {
-  if @weight.is_under(box) { return :weight }
-  if @price.is_under(box) { return :price }
-  if @grade.is_under(box) or is_joined(@grade, box, line) or @grade.has_front_under(box, line) {
-    return :grade
-  }
-
-  if is_joined(@weight, box, line) or @is_qualified_by(box, @weight, line) { return :weight }
-  if is_joined(@price, box, line) or @is_qualified_by(box, @price, line) { :price } else { none }
-}
-
-fn Layout.is_qualified_by(self, box: Span, column: Column, line: Line) -> Bool {
-  @qualifier(column, line) is some(word) and word.span.overlaps(box)
-}
-
 fn Layout.qualifier(self, column: Column, line: Line) -> Word? {
   @gaps.qualifier((try column.cell(line)).span, line)
-}
-
-// A corner such as + reads as part of a value that it's beside.
-fn is_joined(column: Column, box: Span, line: Line) -> Bool {
-  column.cell(line) is some(cell) and cell.span.overlaps(box)
 }
 
 fn Layout.read_offer(self, lot: Word, line: Line) -> Offer {
@@ -408,115 +277,4 @@ fn Layout.check_lot(self, lot: Word, line: Line) {
 
   // A subtotal can line up as a lot does, with a label such as "12 lots".
   if not @has_usual_words(lot) { fail Fault.unreadable }
-}
-
-fn Layout.has_usual_words(self, lot: Word) -> Bool {
-  @lot_shapes.any(known => known.count(" ") == lot.text.count(" "))
-}
-
-// The lot number of a line whose cells are mostly where the table has them.
-fn Layout.lot_in_place(self, line: Line) -> Word? {
-  cell = try line.cell(@marks.lot)
-  plain = undecorated(cell)
-
-  // A clipped number keeps its mark, so that it isn't taken for another lot's.
-  is_clipped = has_clip_mark(cell.text) and not @lot_shapes.has(shape(plain.text))
-  lot = if is_clipped { cell } else { plain }
-  if not (lot.has_digit() or (is_clipped and line.figures() > 1)) or not @lot.aligns(lot) {
-    return none
-  }
-
-  var aligned = 0, misaligned = 0
-  for fits in [fit(@weight, line), fit(@price, line), fit(@grade, line)] {
-    if fits == true { aligned += 1 } else if fits == false { misaligned += 1 }
-  }
-
-  // One cell of a footer such as "Row 15 of 41" may line up by chance.
-  if aligned == 1 and (line.is_one_phrase() or (lot.text.has(' ') and not @has_usual_words(lot))) {
-    return none
-  }
-
-  if aligned > misaligned { lot } else { none }
-}
-
-fn fit(column: Column, line: Line) -> Bool? { column.aligns(try column.cell(line)) }
-
-// A number that's in its place, and is written like the marked ones or was seen before, makes a
-// lot's row of any line. A clipped number may only look like one that was seen.
-fn Layout.known_lot(self, line: Line, was_seen: fn(Str) -> Bool) -> Word? {
-  cell = try line.cell(@marks.lot)
-  if is_label(cell) and not @has_label_lots { return none }
-
-  lot = undecorated(cell)
-  is_known = if @lot_shapes.has(shape(lot.text)) {
-    @lot.aligns(lot) or @lot.aligns(cell)
-  } else {
-    @lot.aligns(lot) and not has_clip_mark(cell.text) and lot.has_digit() and was_seen(lot.text)
-  }
-
-  if is_known { lot } else { none }
-}
-
-// The lot number of a row whose cells were pushed out of line, as by a long supplier's name.
-fn Layout.lot_pushed_aside(self, line: Line) -> Word? {
-  if line.figures() < @least_figures { return none }
-
-  for word in line.words {
-    if word.span.end <= @marks.lot.start { continue }
-    lot = undecorated(word)
-    if @lot_shapes.has(shape(lot.text)) { return lot }
-
-    // Only text that starts before the lot's column can have pushed it along.
-    if word.has_digit() or line.words[0].span.start >= @marks.lot.start { break }
-  }
-
-  none
-}
-
-// A number of a new kind is a lot's if it has a weight and a price, though they were pushed along.
-fn Layout.lot_of_pushed_figures(self, line: Line) -> Word? {
-  cell = try line.cell(@marks.lot)
-  if not cell.has_digit() or cell.text.has(' ') or is_label(cell) { return none }
-
-  weights = @weight.pushed_numbers(line).filter(span => span != cell.span)
-  prices = @price.pushed_numbers(line).filter(span => span != cell.span)
-  if not weights.any(weight => prices.any(price => price != weight)) { return none }
-
-  if has_clip_mark(cell.text) { cell } else { undecorated(cell) }
-}
-
-const brackets: [(Char, Char); 4] = [('(', ')'), ('[', ']'), ('{', '}'), ('<', '>')]
-
-// Leaves out what a program puts beside a lot number to point at it, as in >L-1001 or L-1001*. The
-// bracket that ends L-1001 (B) stays.
-fn undecorated(cell: Word) -> Word {
-  chars = cell.text.char_list()
-  first = chars.find_where(is_alphanumeric) else return cell
-  var last = chars.find_last_where(is_alphanumeric) else return cell
-  is_closed = chars.get(last + 1) is some(next)
-    and brackets.any(pair => next == pair.1 and chars[first..last].has(pair.0))
-  if is_closed { last += 1 }
-
-  var text = ""
-  for char in chars[first..last + 1] { text.push_char(char) }
-
-  span = Span { start: cell.span.start + first, end: cell.span.end - (chars.size - 1 - last) }
-  Word { span, text }
-}
-
-// How a menu's item or a message begins, as in 1. or 1) or L-1001:
-fn is_label(cell: Word) -> Bool {
-  [".", ")", ":"].any(mark => cell.text.ends_with(mark)) and not cell.text.starts_with("(")
-}
-
-// The shape of L-1001 is A-9999.
-fn shape(lot: Str) -> Text {
-  var pattern = ""
-  for char in lot.chars {
-    pattern.push_char(
-      if char.is_digit() { '9' } else if unicode.is_letter(char) { 'A' } else { char }
-    )
-  }
-
-  pattern
 }
