@@ -7,6 +7,7 @@ import ./cells { Column, has_clip_mark }
 import ./columns { Table }
 import ./gaps { Gaps }
 import ./headings { Heading }
+import ./layout/split_lots { SplitLots }
 import ./lines { Line, Span, Word, is_alphanumeric }
 import ./numbers { Separators }
 import ./rows { Fault, Field, Flag, Offer, Reading, Row }
@@ -22,8 +23,7 @@ pub fn Marks.extent(self) -> Span { Span.around(@spans()) else panic("there are 
 // The column that was marked as this field doesn't hold such values.
 pub data WrongColumn { field: Field }
 
-// `first_row` is where on the screen the list began. `split_lots` are the numbers that have been
-// seen with a suffix, as L-1001 in L-1001 B, and `split_names` the whole names, as of a recount.
+// `first_row` is where on the screen the list began.
 pub type Layout {
   pub readonly marks: Marks,
   pub readonly first_row: Int,
@@ -34,8 +34,7 @@ pub type Layout {
   grade: Column,
   gaps: Gaps,
   lot_shapes: Set<Text>,
-  split_lots: Set<Text> = Set(),
-  split_names: Set<Text> = Set(),
+  pub splits: SplitLots = SplitLots(),
   has_label_lots: Bool,
   least_figures: Int,
   pub readonly rules: List<Span>,
@@ -167,7 +166,7 @@ pub fn Layout.read(self, line: Line, was_seen: fn(Str) -> Bool) -> Row? {
   var is_covered = false
   for box in @hidden_parts(line, reading) {
     if @hides_lot(box, lot, line) { return none }
-    if (split is not none or @split_lots.has(lot.text)) and may_hide_suffix(box, lot, line) {
+    if (split is not none or @splits.has_split(lot.text)) and may_hide_suffix(box, lot, line) {
       return none
     }
 
@@ -198,13 +197,8 @@ fn Layout.split_lot(self, number: Word, line: Line, was_seen: fn(Str) -> Bool) -
   if suffix.is_mark() { return none }
 
   name = undecorated(number.followed_by(suffix))
-  is_known = was_seen(name.text) or @split_names.has(name.text)
+  is_known = was_seen(name.text) or @splits.remembers(name.text)
   if @may_have_values(line) or is_known { name } else { none }
-}
-
-// A split lot has to be told from the lot that it's from, even once it has been dropped.
-pub fn Layout.remember_if_split(edit self, name: Str) {
-  if name.cut_last(' ') is (number, some(_)) and @split_lots.has(number) { @split_names.add(name) }
 }
 
 // Whether each value is readable, or is under a box.

@@ -14,6 +14,7 @@ part tally/placing, tally/recounting, tally/settling
 import ./boxes { has_edge_at, is_edged, is_level }
 import ./headings { Comparison, Likeness }
 import ./layout { Layout, Marks }
+import ./layout/split_lots
 import ./ledger { Ledger, keeps_exclusions }
 import ./lines { Line, Span, Word }
 import ./popups { Popups }
@@ -99,7 +100,10 @@ fn Tally.take_in(edit self, line: Line, at: Int, before: Str, shown: Screen) -> 
 
   @place(row, at, shown)
   match @tables.showing {
-    :own => @layout.note_widths(row, line)
+    :own => {
+      @layout.note_widths(row, line)
+      @layout.splits.notice(row)
+    }
     :partial(_) => {}
     :other => return none
   }

@@ -118,10 +118,6 @@ pub fn Layout.note_widths(edit self, row: Row, line: Line) {
     note_flagged_number(edit @weight, @gaps, line)
     note_flagged_number(edit @price, @gaps, line)
   }
-
-  if row.reading is :flagged(_) and row.lot.cut_last(' ') is (number, some(_)) {
-    @split_lots.add(number)
-  }
 }
 
 fn note_flagged_number(edit column: Column, between: Gaps, line: Line) {

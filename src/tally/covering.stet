@@ -130,7 +130,8 @@ fn Tally.only_adds_box(self, row: Row) -> Bool {
 
 // A box may hide what tells a subtotal, or a remark such as L-1002 X, from a new lot.
 fn Tally.is_disguised(self, row: Row) -> Bool {
-  (number, _) = row.lot.cut_last(' ')
-  @ledger.has_had_grade(row.lot)
-    or (@ledger.seen(number) is some(lot) and lot.row.text.contains(row.lot))
+  if @ledger.has_had_grade(row.lot) { return true }
+
+  number = split_lots.origin(row.lot) else return false
+  @ledger.seen(number) is some(lot) and lot.row.text.contains(row.lot)
 }

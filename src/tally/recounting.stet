@@ -8,7 +8,7 @@ pub fn Tally.recount(edit self, shown: Screen) {
 
   // What the lots have shown about how to read a row stays.
   @earlier_grades.extend(@ledger.grades())
-  for number, _ in @ledger.lots { @layout.remember_if_split(number) }
+  for number, _ in @ledger.lots { @layout.splits.remember(number) }
 
   @ledger.recount(kept)
 
