@@ -146,38 +146,39 @@ pub fn Layout.read(self, line: Line, was_seen: fn(Str) -> Bool) -> Row? {
 
   claim if result is some(row) { row.text == line.text }
 
-  number = try @lot_number(line, was_seen)
+  lot = try @lot_name(line, was_seen)
   if @is_subtotal(line) { return none }
 
-  var lot = if line.cell(number.span) is some(cell) and is_cut(cell.text) { cell } else { number }
-  var reading = Reading.offer(@read_offer(lot, line)) catch flag { Reading.flagged(flag) }
-  split = @split_lot(lot, line, was_seen)
-  if split is some(name) {
-    lot = name
-    reading = :flagged(Flag { field: :lot, fault: :unreadable })
-  }
-
-  if reading is :offer(_)
-      and line.lone_edge is some(edge)
-      and @value_with(edge, line) is some(field) {
-    reading = :flagged(Flag { field, fault: :unreadable })
-  }
-
-  var is_covered = false
-  for box in @hidden_parts(line, reading) {
-    if @hides_lot(box, lot, line) { return none }
-    if (split is not none or @splits.has_split(lot.text)) and may_hide_suffix(box, lot, line) {
-      return none
+  reading = @read_values(lot, line)
+  match @cover(lot, reading, line) {
+    :nothing => Row { lot: lot.word.text, reading, text: line.text }
+    :lot => none
+    :value(field, is_real_box) => Row {
+      lot: lot.word.text,
+      reading: if reading is :offer(_) {
+        :flagged(Flag { field, fault: :clipped })
+      } else {
+        reading
+      },
+      text: line.text,
+      is_covered: is_real_box,
     }
+  }
+}
 
-    field = @value_under(box, line) else continue
-    if reading is :offer(_) { reading = :flagged(Flag { field, fault: :clipped }) }
-    is_covered = @has_real_box(line)
+// What the row says, if no box hides any of it.
+fn Layout.read_values(self, lot: LotName, line: Line) -> Reading {
+  claim if result is :offer(offer) { @shows(line, offer) }
+  claim if line.cell(@marks.lot) is some(cell) and says_cut(cell.text) { result is :flagged(_) }
+
+  if lot.is_split { return :flagged(Flag { field: :lot, fault: :unreadable }) }
+
+  offer = @read_offer(lot.word, line) catch flag { return :flagged(flag) }
+  if line.lone_edge is some(edge) and @value_touching(edge, line) is some(field) {
+    return :flagged(Flag { field, fault: :unreadable })
   }
 
-  // A box's own edge may line up as values do, beside a footer such as "Page 1".
-  if is_covered and split is none and not @has_usual_words(lot) { return none }
-  Row { lot: lot.text, reading, text: line.text, is_covered }
+  :offer(offer)
 }
 
 fn Layout.is_subtotal(self, line: Line) -> Bool {
@@ -189,24 +190,6 @@ fn Layout.is_subtotal(self, line: Line) -> Bool {
     cell => cell is some(grade)
       and (label.text == grade.text or undecorated(label).text == grade.text)
   )
-}
-
-// A split lot's whole name. On a row that has lost its values, the word may be a remark instead.
-fn Layout.split_lot(self, number: Word, line: Line, was_seen: fn(Str) -> Bool) -> Word? {
-  suffix = try @gaps.suffix(number.span, line)
-  if suffix.is_mark() { return none }
-
-  name = undecorated(number.followed_by(suffix))
-  is_known = was_seen(name.text) or @splits.remembers(name.text)
-  if @may_have_values(line) or is_known { name } else { none }
-}
-
-// Whether each value is readable, or is under a box.
-fn Layout.may_have_values(self, line: Line) -> Bool {
-  box = if @has_real_box(line) { @box_on(line) } else { none }
-  [@weight, @price, @grade].all(column => {
-    column.is_readable(line) or (box is some(span) and column.is_under(span))
-  })
 }
 
 // Whether the line may be a message such as "L-1002 selected": it begins in the lot column, and any

@@ -30,6 +30,32 @@ pub fn Layout.has_real_box(self, line: Line) -> Bool {
   not may_be_rules and boxes.uprights(line).any(side => not @rules.any(rule => rule.contains(side)))
 }
 
+// What a box hides of a row. Strokes that may be no real box still flag the value that they're in.
+type Cover = nothing | lot | value(Field, is_real_box: Bool)
+
+spec fn Layout.is_clear_of(self, box: Span) -> Bool {
+  not (@weight.is_under(box) or @price.is_under(box) or @grade.is_under(box))
+}
+
+// `reading` is what the row says with no regard to a box.
+fn Layout.cover(self, lot: LotName, reading: Reading, line: Line) -> Cover {
+  claim if result is :nothing and @box_on(line) is some(box) and not box.contains(@marks.extent()) {
+    @is_clear_of(box)
+  }
+
+  hidden = @hidden_parts(line, reading)
+  if hidden.any(box => @hides_lot(box, lot.word, line) or @may_hide_suffix(box, lot, line)) {
+    return :lot
+  }
+
+  field = @first_value_under(hidden, line) else return :nothing
+  is_real_box = @has_real_box(line)
+
+  // A box's own edge may line up as values do, beside a footer such as "Page 1".
+  if is_real_box and not lot.is_split and not @has_usual_words(lot.word) { return :lot }
+  :value(field, is_real_box)
+}
+
 // A box hides all that's between its edges, unless it's only a frame around an offer.
 fn Layout.hidden_parts(self, line: Line, reading: Reading) -> List<Span> {
   box = @box_on(line) else return []
@@ -57,31 +83,44 @@ fn Layout.has_pushed_rules(self, lot: Word, line: Line) -> Bool {
 }
 
 // A box may leave just the mark that a suffix begins with.
-fn may_hide_suffix(box: Span, lot: Word, line: Line) -> Bool {
-  box.overlaps(Span { start: lot.span.end, end: lot.span.end + 2 })
-    or line.words.any(word => line.joins(lot.span, word.span) and word.span.touches(box))
+fn Layout.may_hide_suffix(self, box: Span, lot: LotName, line: Line) -> Bool {
+  if not (lot.is_split or @splits.has_split(lot.word.text)) { return false }
+
+  name = lot.word.span
+  box.overlaps(Span { start: name.end, end: name.end + 2 })
+    or line.words.any(word => line.joins(name, word.span) and word.span.touches(box))
 }
 
-pub fn Layout.has_column_under(self, box: Span, line: Line) -> Bool {
-  @weight.is_under(box)
-    or @price.is_under(box)
-    or @grade.is_under(box)
-    or @grade.has_front_under(box, line)
-}
+fn Layout.first_value_under(self, hidden: [Span], line: Line) -> Field? {
+  claim if result is none and hidden is [box] { @is_clear_of(box) }
 
-fn Layout.value_under(self, box: Span, line: Line) -> Field? {
-  if @weight.is_under(box) { return :weight }
-  if @price.is_under(box) { return :price }
-  if @grade.is_under(box) or is_joined(@grade, box, line) or @grade.has_front_under(box, line) {
-    return :grade
+  for box in hidden {
+    if @value_under(box, line) is some(field) { return field }
   }
 
-  if is_joined(@weight, box, line) or @is_qualified_by(box, @weight, line) { return :weight }
-  if is_joined(@price, box, line) or @is_qualified_by(box, @price, line) { :price } else { none }
+  none
 }
 
-fn Layout.is_qualified_by(self, box: Span, column: Column, line: Line) -> Bool {
-  @qualifier(column, line) is some(word) and word.span.overlaps(box)
+// The value whose place is under the box. That's all there is to ask of a box that has been erased.
+pub fn Layout.column_under(self, box: Span, line: Line) -> Field? {
+  if @weight.is_under(box) { return :weight }
+  if @price.is_under(box) { return :price }
+  if @grade.is_under(box) or @grade.has_front_under(box, line) { :grade } else { none }
+}
+
+// A box that's still on the line also spoils a value if its own characters are read with that.
+fn Layout.value_under(self, box: Span, line: Line) -> Field? {
+  claim if result is none { @is_clear_of(box) }
+
+  if @column_under(box, line) is some(field) { return field }
+  if is_joined(@grade, box, line) { return :grade }
+  if @joins_number(@weight, box, line) { return :weight }
+  if @joins_number(@price, box, line) { :price } else { none }
+}
+
+fn Layout.joins_number(self, column: Column, box: Span, line: Line) -> Bool {
+  is_joined(column, box, line)
+    or (@qualifier(column, line) is some(word) and word.span.overlaps(box))
 }
 
 // A corner such as + reads as part of a value that it's beside.
@@ -93,11 +132,13 @@ fn is_joined(column: Column, box: Span, line: Line) -> Bool {
 pub fn Layout.edge_in_value(self, line: Line) -> Span? {
   edge = try boxes.single_edge(line, @rules)
   is_in_value =
-    line.sides.is_empty() and @has_real_box(line) and @value_with(edge, line) is not none
+    line.sides.is_empty() and @has_real_box(line) and @value_touching(edge, line) is not none
   if is_in_value { edge } else { none }
 }
 
-fn Layout.value_with(self, edge: Span, line: Line) -> Field? {
+// A box that only touches a value leaves it whole, but a lone edge that does may be part of it, as
+// in 9.00|. And since such an edge hides nothing, the words before the value don't come into it.
+fn Layout.value_touching(self, edge: Span, line: Line) -> Field? {
   if has_edge(@weight, edge, line) { return :weight }
   if has_edge(@price, edge, line) { return :price }
   if has_edge(@grade, edge, line) { :grade } else { none }

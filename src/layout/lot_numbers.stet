@@ -1,6 +1,36 @@
 // Finds a line's lot number, which is what makes it a lot's row.
 part of layout
 
+// What a row calls its lot. One that `is_split` has a suffix, as in L-1001 B.
+data LotName { word: Word, is_split: Bool }
+
+fn Layout.lot_name(self, line: Line, was_seen: fn(Str) -> Bool) -> LotName? {
+  found = try @lot_number(line, was_seen)
+
+  // A number that's cut short keeps its mark, however it was found.
+  number = if line.cell(found.span) is some(cell) and is_cut(cell.text) { cell } else { found }
+  split = @split_name(number, line, was_seen)
+  LotName { is_split: split is not none, word: split else number }
+}
+
+// A split lot's whole name. On a row that has lost its values, the word may be a remark instead.
+fn Layout.split_name(self, number: Word, line: Line, was_seen: fn(Str) -> Bool) -> Word? {
+  suffix = try @gaps.suffix(number.span, line)
+  if suffix.is_mark() { return none }
+
+  name = undecorated(number.followed_by(suffix))
+  is_known = was_seen(name.text) or @splits.remembers(name.text)
+  if @may_have_values(line) or is_known { name } else { none }
+}
+
+// Whether each value is readable, or is under a box.
+fn Layout.may_have_values(self, line: Line) -> Bool {
+  box = if @has_real_box(line) { @box_on(line) } else { none }
+  [@weight, @price, @grade].all(column => {
+    column.is_readable(line) or (box is some(span) and column.is_under(span))
+  })
+}
+
 fn Layout.lot_number(self, line: Line, was_seen: fn(Str) -> Bool) -> Word? {
   @lot_in_place(line)
     else @known_lot(line, was_seen)

@@ -79,7 +79,7 @@ fn Tally.is_start_of_box(self, draft: Draft, visit: Visit, line: Line, shown: Sc
 fn Tally.leaves_hole(self, visit: Visit, row: Row, shown: Screen) -> Bool {
   (before, after) = (Line(visit.before, shown.pane.columns), Line(visit.after, shown.pane.columns))
   if @popups.drawn_over(visit) is some(box) and @read(before)?.lot == row.lot {
-    hid_nothing = row.reading is :offer(_) and not @layout.has_column_under(box, after)
+    hid_nothing = row.reading is :offer(_) and @layout.column_under(box, after) is none
     return @popups.is_erased_by(visit, shown) and not hid_nothing
   }
 
