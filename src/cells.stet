@@ -301,12 +301,16 @@ pub fn Column.read_amount(self, line: Line) -> Amount {
 }
 
 pub fn Column.is_readable(self, line: Line) -> Bool {
-  cell = @read(line) catch _ { return false }
-  if @kind is :words { return not cell.text.contains("---") }
+  if @kind is :words {
+    return (not has_dashes(@read(line).text)) catch _ { false }
+  }
 
   _ = @read_amount(line) catch _ { return false }
   true
 }
+
+// Dashes are the top of a box that has no corners, or else say that there's no value.
+pub fn has_dashes(text: Str) -> Bool { text.contains("---") }
 
 // How programs show that a value didn't fit.
 pub fn has_clip_mark(text: Str) -> Bool {

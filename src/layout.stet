@@ -3,7 +3,7 @@ part layout/hiding, layout/lot_numbers
 
 import unicode
 import ./boxes
-import ./cells { Column, has_clip_mark }
+import ./cells { Column, has_clip_mark, has_dashes }
 import ./columns { Table }
 import ./gaps { Gaps }
 import ./headings { Heading }
@@ -89,12 +89,7 @@ fn room(found: Table, span: Span) -> Span {
 }
 
 fn mostly_numbers(column: Column, peers: [Line]) -> Bool {
-  readable = peers.count(line => {
-    _ = column.read_amount(line) catch _ { return false }
-    true
-  })
-
-  2 * readable >= peers.size
+  2 * peers.count(line => column.is_readable(line)) >= peers.size
 }
 
 // Whether each of the offer's values is all there in its column, and is exactly what's written,
@@ -232,9 +227,7 @@ fn Layout.read_offer(self, lot: Word, line: Line) -> Offer {
   grade = @grade.read(line) catch fault { fail Flag { field: :grade, fault } }
   if @qualifier(@weight, line) is not none { fail Flag { field: :weight, fault: :unreadable } }
   if @qualifier(@price, line) is not none { fail Flag { field: :price, fault: :unreadable } }
-
-  // Dashes are the top of a box that has no corners, or else say that there's no grade.
-  if grade.text.contains("---") { fail Flag { field: :grade, fault: :unreadable } }
+  if has_dashes(grade.text) { fail Flag { field: :grade, fault: :unreadable } }
   Offer { grade: grade.text, weight, price }
 }
 

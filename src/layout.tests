@@ -261,6 +261,12 @@ test "a word in a gap is read by where it stands" {
   }
 }
 
+test "a row with a stray word before its price, and dashes for a grade, is flagged for the price" {
+  marked = layout_of(wide_pages[0], [0, 3, 4, 2])
+  expect marked.describe("L-1004    Marisol       -----      100.00   EUR  9.00")
+    == "L-1004: price is unreadable"
+}
+
 test "pointers, units, names that run on and words beyond a rule aren't stray" {
   (list, marked, row) = each(
     (wide_pages[0], [0, 3, 4, 2], "L-1004 *  Marisol       U15    >   100.00    ->  9.00"),

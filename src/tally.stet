@@ -12,6 +12,7 @@ part tally/covering, tally/finishing, tally/messages, tally/parking, tally/passe
 part tally/placing, tally/recounting, tally/settling
 
 import ./boxes { has_edge_at, is_edged, is_level }
+import ./cells { has_dashes }
 import ./headings { Comparison, Likeness }
 import ./layout { Layout, Marks }
 import ./layout/split_lots

@@ -125,7 +125,7 @@ fn Tally.only_adds_box(self, row: Row) -> Bool {
   row.reading is :offer(_)
     and row.reading == known.reading
     and row.text != known.text
-    and (@layout.has_real_box(Line(row.text, 0)) or row.text.contains("---"))
+    and (@layout.has_real_box(Line(row.text, 0)) or has_dashes(row.text))
 }
 
 // A box may hide what tells a subtotal, or a remark such as L-1002 X, from a new lot.
