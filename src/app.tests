@@ -1,5 +1,7 @@
 import ./plans { Want }
-import ./samples { marking_keys, named_grades, offers, plan_pages, roomy_page, three_lots }
+import ./samples {
+  marking_keys, named_grades, offers, page_for_suffixes, pages_with_choices, plain_page,
+}
 
 const usual_config = Config {
   separators: Separators {},
@@ -13,7 +15,7 @@ const usual_window = Window { columns: 120, rows: 24 }
 // The usual setup: a page is on the screen, and its columns have been marked.
 fn App.marked(
   wants: [(Text, Want)] = [],
-  page: Str = plan_pages[0],
+  page: Str = pages_with_choices[0],
   window: Window = usual_window,
   keys: Str = marking_keys,
 ) -> App {
@@ -69,7 +71,7 @@ test "the margin shows how each row stands" {
 
 test "a new lot with words for its figures is marked, and listed as flagged" {
   var state = App.showing_offers()
-  state.print("\u{1b}c{three_lots}\n")
+  state.print("\u{1b}c{plain_page}\n")
   state.press("T{marking_keys}")
 
   row = "L-1004  Delta Farms     26/30    N/A        N/A"
@@ -269,11 +271,11 @@ test "the plan takes the cheapest lots, and follows new lots, changes and flags"
   expect state.says("cost 6,375.00") and state.says("All 4 2,900.00 4.9707")
   expect state.margin() == "$++$" and not state.says("short")
 
-  state.turn_to(plan_pages[1])
+  state.turn_to(pages_with_choices[1])
   expect state.says("buy 2 1,500.00 4.1900") and state.says("cost 6,284.925")
   expect state.says("21/25 5 3,400.50 3.8927") and state.margin() == "$+!+"
 
-  dearer = plan_pages[0].replace("1,250.00        4.25", "1,250.00        4.60")
+  dearer = pages_with_choices[0].replace("1,250.00        4.25", "1,250.00        4.60")
   state.turn_to(dearer)
   expect state.says("buy 3 1,500.00 4.2432") and state.says("cost 6,364.825")
   expect state.margin() == "*+$$"
@@ -285,7 +287,9 @@ test "the plan takes the cheapest lots, and follows new lots, changes and flags"
 
 test "a lot with a lone edge or a currency sign in its price is marked, and isn't taken" {
   var state = App.marked([("U15", 100)])
-  state.turn_to(plan_pages[0].replace("   9.10", each(" +-0.05", "  9.00|", "   9.00|", "€  9.00")))
+  state.turn_to(
+    pages_with_choices[0].replace("   9.10", each(" +-0.05", "  9.00|", "   9.00|", "€  9.00"))
+  )
   expect state.says("All 3 2,500.00 4.3100") and state.says("Flagged 1")
   expect state.margin() == "+!++" and state.says("buy 0 0.00 -") and state.says("short 100.00")
 }
@@ -311,7 +315,7 @@ test "a buy line and the plan list the lots that are taken, and the chosen one's
     """)
 
   state.press("v")
-  expect state.shows("As it was last drawn:\n{plan_pages[0].lines()[4]}")
+  expect state.shows("As it was last drawn:\n{pages_with_choices[0].lines()[4]}")
 }
 
 test "lots that are taken whole have no note" {
@@ -323,7 +327,7 @@ test "lots that are taken whole have no note" {
 
 test "x in the plan's list excludes a lot and leaves it chosen, and the next cheapest fill in" {
   var state = App.marked([("21/25", 1500)])
-  state.turn_to(plan_pages[1])
+  state.turn_to(pages_with_choices[1])
   state.press("Tvvvv!x")
   expect state.says("Plan: 2 lots") and state.says("Avg price 4.2500 Cost 6,375.00")
   expect state.list() == [
@@ -343,7 +347,7 @@ test "x in the plan's list excludes a lot and leaves it chosen, and the next che
 test "the plan's open list follows the screen, and x stays on the chosen lot" {
   var state = App.marked([("21/25", 1500), ("U15", 50)])
   state.press("T^^^^!vv")
-  state.turn_to(plan_pages[1])
+  state.turn_to(pages_with_choices[1])
   expect state.list() == [
     "L-1008 U15 50.00 9.00 450.00 part of 100.00",
     "L-1005 21/25 600.50 4.10 2,462.05",
@@ -351,7 +355,7 @@ test "the plan's open list follows the screen, and x stays on the chosen lot" {
     "L-1004 21/25 4.25 not taken",
   ]
 
-  state.turn_to(plan_pages[0].replace("4.25", "CALL"))
+  state.turn_to(pages_with_choices[0].replace("4.25", "CALL"))
   expect state.list()[1..] == [
     "L-1005 21/25 600.50 4.10 2,462.05",
     "L-1004 price is unreadable",
@@ -451,7 +455,7 @@ fn App.numbers(self) -> Text { @list().map(line => Text(line.cut(' ').0)).join("
 
 test "r drops the lots that aren't on the screen, and they count again when they're drawn" {
   var state = App.marked()
-  for page in [1, 0] { state.turn_to(plan_pages[page]) }
+  for page in [1, 0] { state.turn_to(pages_with_choices[page]) }
   before = state.frame().text()
   expect state.says("All 7 3,900.50 4.5576") and state.says("Flagged 1")
 
@@ -462,18 +466,18 @@ test "r drops the lots that aren't on the screen, and they count again when they
   expect state.numbers() == "L-1001 L-1002 L-1003 L-1004"
 
   state.press("T")
-  for page in [1, 0] { state.turn_to(plan_pages[page]) }
+  for page in [1, 0] { state.turn_to(pages_with_choices[page]) }
   expect state.frame().text() == before and state.says("Changed 0")
   expect state.take_outbox().to_program.is_empty()
 }
 
 test "a lot that has been sold leaves the plan and the printout" {
   var state = App.marked([("21/25", 1500)])
-  for page in [1, 0] { state.turn_to(plan_pages[page]) }
+  for page in [1, 0] { state.turn_to(pages_with_choices[page]) }
   expect state.says("buy 2 1,500.00 4.1900")
 
   state.press("TrE")
-  state.turn_to(plan_pages[1].replace("{plan_pages[1].lines()[1]}\n", ""))
+  state.turn_to(pages_with_choices[1].replace("{pages_with_choices[1].lines()[1]}\n", ""))
   expect state.says("All 6 3,300.00 4.6409") and state.says("buy 2 1,500.00 4.2500")
   expect not state.parting_text().contains("L-1005")
   expect state.parting_text().ends_with("""
@@ -488,7 +492,7 @@ test "a lot that has been sold leaves the plan and the printout" {
 
 test "a recount keeps the flagged lots that are on the screen, and may leave the plan short" {
   var state = App.marked([("21/25", 1500)])
-  state.turn_to(plan_pages[1])
+  state.turn_to(pages_with_choices[1])
   state.press("TrE")
   expect state.says("All 3 1,000.50 3.3604") and state.says("Flagged 1")
   expect state.says("buy 1 600.50 4.1000") and state.says("short 899.50")
@@ -497,15 +501,15 @@ test "a recount keeps the flagged lots that are on the screen, and may leave the
 
 test "a changed lot stays changed on the screen, and isn't once it has been dropped" {
   var state = App.marked()
-  state.turn_to(plan_pages[0].replace("4.45", "4.50"))
+  state.turn_to(pages_with_choices[0].replace("4.45", "4.50"))
   state.press("TrE")
   expect state.says("Changed 1") and state.margin() == "++*+"
 
-  state.turn_to(plan_pages[1])
+  state.turn_to(pages_with_choices[1])
   state.press("TrE")
   expect state.says("Changed 0")
 
-  state.turn_to(plan_pages[0].replace("4.45", "4.60"))
+  state.turn_to(pages_with_choices[0].replace("4.45", "4.60"))
   expect state.margin() == "++++" and state.says("Changed 0")
   expect state.says("All 7 3,900.50 4.5865")
 }
@@ -514,9 +518,9 @@ test "at equal prices, a dropped lot was first seen when it was drawn again" {
   var state = App.marked([("21/25", 400)])
   expect state.margin() == "$+++"
 
-  state.turn_to([0, 3, 4].map(at => Text(plan_pages[0].lines()[at])).join("\n"))
+  state.turn_to([0, 3, 4].map(at => Text(pages_with_choices[0].lines()[at])).join("\n"))
   state.press("TrE")
-  state.turn_to(plan_pages[0])
+  state.turn_to(pages_with_choices[0])
   expect state.margin() == "+++$"
 
   state.press("Tvvv!")
@@ -531,13 +535,13 @@ test "a recount at a menu drops every lot, and keeps the columns and the wants" 
   state.press("TrE")
   expect state.says("All 0 0.00 -") and state.says("short 1,500.00")
 
-  state.turn_to(plan_pages[0])
+  state.turn_to(pages_with_choices[0])
   expect state.says("All 4 2,900.00 4.9707") and state.says("buy 2 1,500.00 4.2500")
 }
 
 test "r goes to the program while I browse, and recounts nothing in a list or at the prompt" {
   var state = App.marked()
-  state.turn_to(plan_pages[1])
+  state.turn_to(pages_with_choices[1])
   state.press("r{each("T!rE", "TvwrE", "TmrE")}")
   expect state.says("All 7 ") and state.take_outbox().to_program == "r"
 }
@@ -545,9 +549,9 @@ test "r goes to the program while I browse, and recounts nothing in a list or at
 // L-1001 has changed and is excluded, and has been dropped by a recount on the second page.
 fn App.with_dropped_exclusion() -> App {
   var state = App.marked([("21/25", 1500)])
-  state.turn_to(plan_pages[0].replace("1,250.00", "1,200.00"))
+  state.turn_to(pages_with_choices[0].replace("1,250.00", "1,200.00"))
   state.press("T!xT")
-  state.turn_to(plan_pages[1])
+  state.turn_to(pages_with_choices[1])
   state.press("TrE")
   state
 }
@@ -556,7 +560,7 @@ test "a dropped lot that I excluded is still excluded when it's drawn again" {
   var state = App.with_dropped_exclusion()
   expect state.says("Excluded 1") and state.says("Changed 0")
 
-  state.turn_to(plan_pages[0])
+  state.turn_to(pages_with_choices[0])
   expect state.margin() == "x+$$" and state.says("All 6 2,650.50")
   expect state.says("Excluded 1") and state.says("Changed 0")
 }
@@ -569,7 +573,7 @@ test "a dropped lot that I put back doesn't count until it's drawn again" {
   state.press("xT")
   expect state.says("All 3 1,000.50") and state.says("short 899.50") and state.says("Excluded 0")
 
-  state.turn_to(plan_pages[0])
+  state.turn_to(pages_with_choices[0])
   expect state.margin() == "$+++" and state.says("All 7 3,900.50") and state.says("Changed 0")
 }
 
@@ -598,7 +602,7 @@ test "marking again forgets my exclusions, and Tab chooses a column as the right
 test "an excluded lot that loses its price is flagged too, and stays so when it's put back" {
   var state = App.marked([("21/25", 1500)])
   state.press("T!vxT")
-  state.turn_to(plan_pages[0].replace("9.10", "CALL"))
+  state.turn_to(pages_with_choices[0].replace("9.10", "CALL"))
   expect state.says("All 3 2,500.00 4.3100") and state.says("Flagged 1")
   expect state.says("Excluded 1") and state.margin() == "$x+$"
 
@@ -611,8 +615,8 @@ test "an excluded lot that loses its price is flagged too, and stays so when it'
 }
 
 test "a weight in another unit is flagged, once the marked unit has been joined to its column" {
-  rows = plan_pages[0].lines()[1..5].map(row => "{row[..41]} lb{row[44..]}")
-  page = "{plan_pages[0].lines()[0]}\n{rows.join("\n")}"
+  rows = pages_with_choices[0].lines()[1..5].map(row => "{row[..41]} lb{row[44..]}")
+  page = "{pages_with_choices[0].lines()[0]}\n{rows.join("\n")}"
   var state = App.marked([("21/25", 1500)], page, keys: "!>>>+!>!<<!")
   expect state.has_first_plan() and state.says("Flagged 0")
 
@@ -621,9 +625,9 @@ test "a weight in another unit is flagged, once the marked unit has been joined 
 }
 
 test "a lot whose suffix has marks in it doesn't replace the lot that it's from" {
-  var state = App.marked([("21/25", 1500)], roomy_page)
+  var state = App.marked([("21/25", 1500)], page_for_suffixes)
   name = "L-1001 {each("(B)", "#2", "/2", "-B")}"
-  rows = roomy_page.lines()[..2].join("\n")
+  rows = page_for_suffixes.lines()[..2].join("\n")
   state.turn_to("{rows}\n{name.pad_end(12)}Bahia Azul    21/25      200.00        3.00")
   expect state.has_first_plan() and state.says("Flagged 1")
 
@@ -632,8 +636,10 @@ test "a lot whose suffix has marks in it doesn't replace the lot that it's from"
 }
 
 test "a mark after a lot number doesn't make it another lot" {
-  var state = App.marked([("21/25", 1500)], roomy_page)
-  state.turn_to("{roomy_page.lines()[0]}\nL-1001 *    Bahia Azul    21/25    1,250.00        4.20")
+  var state = App.marked([("21/25", 1500)], page_for_suffixes)
+  state.turn_to(
+    "{page_for_suffixes.lines()[0]}\nL-1001 *    Bahia Azul    21/25    1,250.00        4.20"
+  )
   expect state.says("All 4 2,900.00 4.9491") and state.says("Changed 1") and state.says("Flagged 0")
 }
 
@@ -663,9 +669,9 @@ const next_row = "L-1005    Marisol       21/25      600.50        4.10"
 const first_prices: [Str; 4] = ["4.25", "9.10", "4.45", "4.25"]
 const freight_prices: [Str; 4] = ["0.30", "0.35", "0.20", "0.10"]
 
-// The lots of the first of `plan_pages`.
+// The lots of the first of `pages_with_choices`.
 fn four_lots(heading: Str, prices: [Str; 4] = first_prices) -> Text {
-  rows = List.filled_by(4, at => "{plan_pages[0].lines()[at + 1][..49]}{prices[at]}")
+  rows = List.filled_by(4, at => "{pages_with_choices[0].lines()[at + 1][..49]}{prices[at]}")
   "{heading}\n{rows.join("\n")}"
 }
 

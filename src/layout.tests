@@ -1,5 +1,5 @@
 import ./numbers { Thousands }
-import ./samples { layout_of, named_grades, offers, offers_layout, wide_pages }
+import ./samples { layout_of, named_grades, offers, offers_layout, pages_with_gaps }
 
 fn Layout.describe(self, text: Str, width: Int = 80) -> Text {
   row = @read(Line(text, width), lot => lot == "L-77") else return "not a lot"
@@ -241,9 +241,9 @@ test "a value is read with all of its own words, and none of its neighbors'" {
   expect marked.describe(row) == "L-1: {grade} 850 at 4.25"
 }
 
-// The columns of `wide_pages` are 0 to 6, 10 to 20, 24 to 29, 33 to 41, and 49 to 53.
+// The columns of `pages_with_gaps` are 0 to 6, 10 to 20, 24 to 29, 33 to 41, and 49 to 53.
 test "a word in a gap is read by where it stands" {
-  marked = layout_of(wide_pages[0], [0, 3, 4, 2])
+  marked = layout_of(pages_with_gaps[0], [0, 3, 4, 2])
   row = "L-1004    Marisol       U15        100.00        9.00"
   (word, is_name) = each((each("B", "2", "EU"), true), (each("-", "−", "€", "$", "₹"), false))
   width = word.char_count()
@@ -262,15 +262,15 @@ test "a word in a gap is read by where it stands" {
 }
 
 test "a row with a stray word before its price, and dashes for a grade, is flagged for the price" {
-  marked = layout_of(wide_pages[0], [0, 3, 4, 2])
+  marked = layout_of(pages_with_gaps[0], [0, 3, 4, 2])
   expect marked.describe("L-1004    Marisol       -----      100.00   EUR  9.00")
     == "L-1004: price is unreadable"
 }
 
 test "pointers, units, names that run on and words beyond a rule aren't stray" {
   (list, marked, row) = each(
-    (wide_pages[0], [0, 3, 4, 2], "L-1004 *  Marisol       U15    >   100.00    ->  9.00"),
-    (wide_pages[0], [0, 3, 4, 2], "L-1004 El Marisol       U15        100.00        9.00"),
+    (pages_with_gaps[0], [0, 3, 4, 2], "L-1004 *  Marisol       U15    >   100.00    ->  9.00"),
+    (pages_with_gaps[0], [0, 3, 4, 2], "L-1004 El Marisol       U15        100.00        9.00"),
     ("L-1001  U15  100  lb       9", [0, 2, 4, 1], "L-1004  U15  100     lb    9"),
     ("L-1001  U15  100  €       9", [0, 2, 4, 1], "L-1004  U15  100     €    9"),
     ("L-1001  U15  Marisol      100  9", [0, 3, 4, 1], "L-1004  U15  Marisol Co   100  9"),

@@ -1,7 +1,7 @@
 import exec { Script, ScriptStep }
 import extra/tui
 import server/scenarios { HostProcess, becomes_true, run_command, start_command }
-import ./samples { marking_keys, offers, plan_pages, typed }
+import ./samples { marking_keys, offers, pages_with_choices, typed }
 
 with scenarios
 
@@ -171,7 +171,7 @@ test "wants are set at the start, and the plan is shown and printed" {
   scenarios.run(main, autostart: false, () => {
     process = browse(
       "--want 21/25=1,500 --want U15=600 --want 16/20=200",
-      plan_pages.map(page => Text(page)),
+      pages_with_choices.map(page => Text(page)),
     )
     process.type_text("n")
     for line in planned_report.lines() { expect shows(process, line) }
@@ -183,7 +183,7 @@ test "wants are set at the start, and the plan is shown and printed" {
 }
 
 test "a want is in the chosen separators, and is kept when the columns are marked again" {
-  pages = plan_pages.map(page => page.replace(",", "_").replace(".", ",").replace("_", "."))
+  pages = pages_with_choices.map(page => page.replace(",", "_").replace(".", ",").replace("_", "."))
   scenarios.run(main, autostart: false, () => {
     process = browse("--want 21/25=1.500 --decimal comma", pages)
     expect shows(process, "buy      2      1.500,00     4,2500")
@@ -197,7 +197,7 @@ test "a want is in the chosen separators, and is kept when the columns are marke
 }
 
 test "a wanted grade may have a = in it" {
-  pages = plan_pages.map(page => page.replace("U15 ", "U=15"))
+  pages = pages_with_choices.map(page => page.replace("U15 ", "U=15"))
   scenarios.run(main, autostart: false, () => {
     process = browse("--want U=15=100", pages)
     expect shows(process, "U=15       1        400.00     9.1000")
@@ -208,7 +208,7 @@ test "a wanted grade may have a = in it" {
 test "the panel is beside the program just if the window has 40 columns more than --width" {
   columns = each(139, 140)
   scenarios.run(main, autostart: false, () => {
-    process = browse("--width 100", plan_pages.map(page => Text(page)), columns)
+    process = browse("--width 100", pages_with_choices.map(page => Text(page)), columns)
     figures = "All        4      2,900.00     4.9707"
     expect shows(process, figures, columns) == (columns == 140)
     expect shows(process, "L-1004    Delta Farms   21/25      500.00        4.25", columns)

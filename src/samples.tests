@@ -1,9 +1,10 @@
-// Screens that several modules' tests share.
+// Screens that several modules' tests share. The same keys mark the columns of them all.
 import ./columns
 import ./layout { Layout, Marks }
 import ./lines { Line }
 import ./numbers { Separators }
 
+// A whole screen, with a title, a rule and a total, for the lines around a list that aren't lots.
 pub const offers = """
   DAILY OFFERS 2027-01-08                 Page 1 of 3
   LOT     SUPPLIER       GRADE     WEIGHT    PRICE
@@ -15,11 +16,83 @@ pub const offers = """
   TOTAL                         14,800.50
   """
 
-pub const three_lots = """
+// Use this one unless a test needs more. It has no footer, so the cursor can go on to a fourth row.
+pub const plain_page = """
   LOT     SUPPLIER        GRADE      WEIGHT   PRICE
   L-1001  Bahia Azul      21/25    1,250.00    4.25
   L-1002  Marisol         U15        400.00    9.10
   L-1003  Gulf Pride      21/25      750.00    4.45
+  """
+
+pub const next_plain_page = """
+  LOT     SUPPLIER        GRADE      WEIGHT   PRICE
+  L-1004  Marisol         U15        100.00    9.00
+  L-1005  Delta Farms     26/30      100.00    4.00
+  L-1006  Marisol         U15        100.00    9.00
+  """
+
+// Use these to put a box or a stray word between the columns, or to turn pages that have a footer.
+pub const pages_with_gaps: [Str; 3] = [
+  """
+    LOT       SUPPLIER      GRADE      WEIGHT       PRICE
+    L-1001    Bahia Azul    21/25    1,250.00        4.25
+    L-1002    Marisol       U15        400.00        9.10
+    L-1003    Gulf Pride    21/25      750.00        4.45
+    Page 1
+    """,
+  """
+    LOT       SUPPLIER      GRADE      WEIGHT       PRICE
+    L-1004    Marisol       U15        100.00        9.00
+    L-1005    Delta Farms   26/30      100.00        4.00
+    L-1006    Marisol       21/25      100.00        4.25
+    Page 2
+    """,
+  """
+    LOT       SUPPLIER      GRADE      WEIGHT       PRICE
+    L-1007    Gulf Pride    21/25      200.00        4.50
+    L-1008    Marisol       U15        100.00        9.00
+    L-1009    Bahia Azul    26/30      100.00        4.00
+    Page 3
+    """,
+]
+
+// Use these to give a plan choices: two lots at one price, a cheaper one, a free one and a flagged
+// one.
+pub const pages_with_choices: [Str; 2] = [
+  """
+    LOT       SUPPLIER      GRADE      WEIGHT       PRICE
+    L-1001    Bahia Azul    21/25    1,250.00        4.25
+    L-1002    Marisol       U15        400.00        9.10
+    L-1003    Gulf Pride    21/25      750.00        4.45
+    L-1004    Delta Farms   21/25      500.00        4.25
+    Page 1
+    """,
+  """
+    LOT       SUPPLIER      GRADE      WEIGHT       PRICE
+    L-1005    Marisol       21/25      600.50        4.10
+    L-1006    Delta Farms   21/25      300.00        0.00
+    L-1007    Gulf Pride    21/25    ********        3.90
+    L-1008    Bahia Azul    U15        100.00        9.00
+    Page 2
+    """,
+]
+
+// The first of those, with room after its lot numbers for a suffix of three characters.
+pub const page_for_suffixes = """
+  LOT         SUPPLIER      GRADE      WEIGHT       PRICE
+  L-1001      Bahia Azul    21/25    1,250.00        4.25
+  L-1002      Marisol       U15        400.00        9.10
+  L-1003      Gulf Pride    21/25      750.00        4.45
+  L-1004      Delta Farms   21/25      500.00        4.25
+  """
+
+// Its grades are set to the right, but are all as wide, and so don't show it.
+pub const named_grades = """
+  LOT       SUPPLIER            GRADE      WEIGHT       PRICE
+  L-1001    Bahia Azul          Large    1,250.00        4.25
+  L-1002    Marisol             Jumbo      400.00        9.10
+  L-1003    Gulf Pride          Large      750.00        4.45
+  L-1004    Delta Farms         Large      500.00        4.25
   """
 
 pub fn screen_of(text: Str) -> List<Line> { text.lines().map(line => Line(line, 80)) }
@@ -55,68 +128,5 @@ fn key_bytes(key: Char) -> Text {
   }
 }
 
-// The keys that mark the columns of `offers`.
+// The keys that mark the lot, weight, price and grade.
 pub const marking_keys = "!>>>!>!<<!"
-
-// The pages that a plan is made from. Their columns are marked as those of `offers` are.
-pub const plan_pages: [Str; 2] = [
-  """
-    LOT       SUPPLIER      GRADE      WEIGHT       PRICE
-    L-1001    Bahia Azul    21/25    1,250.00        4.25
-    L-1002    Marisol       U15        400.00        9.10
-    L-1003    Gulf Pride    21/25      750.00        4.45
-    L-1004    Delta Farms   21/25      500.00        4.25
-    Page 1
-    """,
-  """
-    LOT       SUPPLIER      GRADE      WEIGHT       PRICE
-    L-1005    Marisol       21/25      600.50        4.10
-    L-1006    Delta Farms   21/25      300.00        0.00
-    L-1007    Gulf Pride    21/25    ********        3.90
-    L-1008    Bahia Azul    U15        100.00        9.00
-    Page 2
-    """,
-]
-
-// The first of those, with two more spaces after its lot column.
-pub const roomy_page = """
-  LOT         SUPPLIER      GRADE      WEIGHT       PRICE
-  L-1001      Bahia Azul    21/25    1,250.00        4.25
-  L-1002      Marisol       U15        400.00        9.10
-  L-1003      Gulf Pride    21/25      750.00        4.45
-  L-1004      Delta Farms   21/25      500.00        4.25
-  """
-
-// Its grades are set to the right, but are all as wide, and so don't show it.
-pub const named_grades = """
-  LOT       SUPPLIER            GRADE      WEIGHT       PRICE
-  L-1001    Bahia Azul          Large    1,250.00        4.25
-  L-1002    Marisol             Jumbo      400.00        9.10
-  L-1003    Gulf Pride          Large      750.00        4.45
-  L-1004    Delta Farms         Large      500.00        4.25
-  """
-
-// Three pages of a list with wide gaps between its columns.
-pub const wide_pages: [Str; 3] = [
-  """
-    LOT       SUPPLIER      GRADE      WEIGHT       PRICE
-    L-1001    Bahia Azul    21/25    1,250.00        4.25
-    L-1002    Marisol       U15        400.00        9.10
-    L-1003    Gulf Pride    21/25      750.00        4.45
-    Page 1
-    """,
-  """
-    LOT       SUPPLIER      GRADE      WEIGHT       PRICE
-    L-1004    Marisol       U15        100.00        9.00
-    L-1005    Delta Farms   26/30      100.00        4.00
-    L-1006    Marisol       21/25      100.00        4.25
-    Page 2
-    """,
-  """
-    LOT       SUPPLIER      GRADE      WEIGHT       PRICE
-    L-1007    Gulf Pride    21/25      200.00        4.50
-    L-1008    Marisol       U15        100.00        9.00
-    L-1009    Bahia Azul    26/30      100.00        4.00
-    Page 3
-    """,
-]

@@ -1,10 +1,13 @@
 import ./groups { Group }
 import ./numbers { Separators }
 import ./panel { Figures }
-import ./samples { layout_of, named_grades, offers, plan_pages, roomy_page, three_lots, wide_pages }
+import ./samples {
+  layout_of, named_grades, next_plain_page, offers, page_for_suffixes, pages_with_choices,
+  pages_with_gaps, plain_page,
+}
 
 // A sample screen, with its columns marked. Counting from 1, the lots of `offers` are on rows 4 to
-// 7, and those of `three_lots` on rows 2 to 4.
+// 7, and those of `plain_page` on rows 2 to 4.
 type Desk { shown: Screen, tally: Tally, now: MonotonicTime }
 
 fn Desk.new(list: Str = offers, columns: [Int; 4] = [0, 3, 4, 2], parking: Str = "") -> Desk {
@@ -203,6 +206,15 @@ fn Desk.figures(self) -> Text {
   "{lots} {weight} {cost} {average} [{@lots_in(:flagged)}]"
 }
 
+// The figures that many tests end at. The first three lots are the same on all of the sample pages,
+// and the second of them is L-1002, which is repriced to 8.75.
+const both_plain_pages = "6 2,700.00 14,490.00 5.3667 []"
+const two_pages_with_gaps = "6 2,700.00 14,015.00 5.1907 []"
+const second_of_three_flagged = "2 2,000.00 8,650.00 4.3250 [L-1002]"
+const second_of_four_flagged = "3 2,500.00 10,775.00 4.3100 [L-1002]"
+const second_of_six_flagged = "5 2,300.00 10,850.00 4.7174 [L-1002]"
+const second_of_three_repriced = "3 2,400.00 12,150.00 5.0625 []"
+
 fn Desk.has_first_figures(self) -> Bool {
   @figures() == "3 2,400.00 12,290.00 5.1208 []" and @lots_in(:changed) == ""
 }
@@ -225,7 +237,7 @@ fn redraw(before: Str, after: Str, is_whole: Bool) -> Text {
 const second_row = "L-1002  Marisol         U15        400.00    9.10"
 
 test "a lot whose figures give way to words is flagged until they're back" {
-  sold = three_lots.replace(
+  sold = plain_page.replace(
     second_row,
     each(
       "L-1002  Marisol         *** SOLD ***",
@@ -236,23 +248,23 @@ test "a lot whose figures give way to words is flagged until they're back" {
   )
 
   is_whole = each(false, true)
-  var desk = Desk(three_lots)
-  desk.draw(redraw(three_lots, sold, is_whole), 1s)
-  expect desk.figures() == "2 2,000.00 8,650.00 4.3250 [L-1002]"
+  var desk = Desk(plain_page)
+  desk.draw(redraw(plain_page, sold, is_whole), 1s)
+  expect desk.figures() == second_of_three_flagged
   expect desk.row("L-1002") == sold.lines()[2]
 
-  desk.draw(redraw(sold, three_lots, is_whole), 1s)
+  desk.draw(redraw(sold, plain_page, is_whole), 1s)
   expect desk.has_first_figures()
 }
 
 test "a total and a page's footer aren't lots" {
-  var desk = Desk(three_lots)
+  var desk = Desk(plain_page)
   desk.draw("TOTAL^[34G2,400.00\r\nPage 1 of 12   08/01/27  10:45\r\n", 1s)
   expect desk.has_first_figures()
 }
 
 test "a row that stalls before its figures isn't taken for a sold lot's" {
-  var desk = Desk(three_lots)
+  var desk = Desk(plain_page)
   desk.draw("^[3H^[2KL-1002  Marisol", 2s)
   expect desk.has_first_figures()
 }
@@ -279,7 +291,7 @@ test "a known lot counts only while its row has its figures" (
   is_pointed_at: Bool,
 ) {
   prefix = if is_named_like_heading { "LOT" } else { "L-1" }
-  list = "{three_lots}\n".replace("L-1", prefix)
+  list = "{plain_page}\n".replace("L-1", prefix)
   var desk = Desk(list)
   desk.draw("^[5H77B   {second_row[6..]}\r\n")
 
@@ -310,7 +322,7 @@ fn box_rows(edges: Str, width: Int, message: Str) -> List<Text> {
   ]
 }
 
-// Draws over the rows of `three_lots`, from a column on.
+// Draws over the rows of `plain_page`, from a column on.
 fn overlay(column: Int, rows: [Text], top: Int = 1) -> Text {
   List.filled_by(rows.size, at => "^[{top + at + 1};{column + 1}H{rows[at]}").join("")
 }
@@ -319,7 +331,7 @@ const box_edges: [Str; 4] = ["┌┐└┘─│", "++++-|", "╔╗╚╝═║
 
 test "a box over the lot numbers changes nothing" {
   (prefix, column, width) = each(("L-100", 5, 16), ("L-100", 4, 32), ("4821", 3, 16))
-  var list: Text = three_lots
+  var list: Text = plain_page
   for last in 1..=3 {
     list = list.replace("L-100{last}", "{prefix}{last}".pad_end(6))
   }
@@ -333,7 +345,7 @@ test "a box over the lot numbers changes nothing" {
 }
 
 test "a lot whose number really is shorter counts" {
-  var desk = Desk(three_lots)
+  var desk = Desk(plain_page)
   desk.draw("L-100   Delta Farms     26/30      100.00    4.00\r\n", 1s)
   expect desk.figures() == "4 2,500.00 12,690.00 5.0760 []"
 }
@@ -354,7 +366,7 @@ type Listing =
 
 // Sets the lot, weight, price and grade in that order, with rules between them and at the ends.
 fn ruled_list(order: [Int; 4], left: Str, between: Str, right: Str) -> Desk {
-  rows = three_lots.lines().map(row => {
+  rows = plain_page.lines().map(row => {
     cells = [row[..6], row[33..41], row[44..], row[24..29]]
     "{left}{order.map(at => Text(cells[at])).join(between)}{right}"
   })
@@ -365,12 +377,12 @@ fn ruled_list(order: [Int; 4], left: Str, between: Str, right: Str) -> Desk {
 }
 
 fn Listing.mark(self) -> Desk {
-  rows = three_lots.lines()
+  rows = plain_page.lines()
   var desk = match self {
-    :plain | :wider | :flagged => Desk(three_lots)
+    :plain | :wider | :flagged => Desk(plain_page)
     :ruled => Desk(rows.map(row => "{row[..6]}│{row[8..30]}│{row[33..41]}│{row[44..]}│").join("\n"))
     :lots_last => Desk(rows.map(row => "{row[8..]}  {row[..6]}").join("\n"), [4, 2, 3, 1])
-    :spaced_lots => Desk(three_lots.replace("L-1001", "LA 001").replace("L-1", "L 1"))
+    :spaced_lots => Desk(plain_page.replace("L-1001", "LA 001").replace("L-1", "L 1"))
     :ruled_grade_last => ruled_list([0, 1, 2, 3], "", " │ ", "")
     :ruled_lots_last => ruled_list([3, 1, 2, 0], "", "│", "")
     :framed => ruled_list([0, 1, 2, 3], "│", "│", "│")
@@ -593,7 +605,7 @@ test "a box may have its top and bottom on the table's own lines" {
 }
 
 test "a box over the heading doesn't make it another table's" {
-  var desk = Desk(three_lots)
+  var desk = Desk(plain_page)
   desk.draw("{overlay(38, box_rows(each(box_edges), 12, "Sure?"), top: 0)}^[4;46H5^[6H", 1s)
   expect not desk.tally.is_other_table() and desk.lots_in(:changed) == "L-1003"
 }
@@ -620,38 +632,31 @@ test "a table's own lines, a wider frame and a grade that pushes a rule along ar
   expect desk.figures() == "2 2,000.00 9,400.00 4.7000 [L-1002]"
 }
 
-const next_page = """
-  LOT     SUPPLIER        GRADE      WEIGHT   PRICE
-  L-1004  Marisol         U15        100.00    9.00
-  L-1005  Delta Farms     26/30      100.00    4.00
-  L-1006  Marisol         U15        100.00    9.00
-  """
-
 test "a flag isn't lost if the page turns soon after" {
-  var desk = Desk(three_lots)
+  var desk = Desk(plain_page)
   wait = each(100ms, 0s, 500ms)
   if each(false, true) { desk.draw("^[3;46H8.75^[6H", wait) }
 
   desk.draw("{each("^[3;32H**********", "^[3;46H    ", "^[3;46H^[K", "^[3;46H^[4X")}^[6H", wait)
   shown = desk.shown.lines().map(line => copy line.text).join("\n")
-  desk.draw(redraw(shown, next_page, is_whole: each(false, true)), 1s)
-  expect desk.figures() == "5 2,300.00 10,850.00 4.7174 [L-1002]"
+  desk.draw(redraw(shown, next_plain_page, is_whole: each(false, true)), 1s)
+  expect desk.figures() == second_of_six_flagged
 }
 
 test "a row that the program gives up on changes nothing, however the page turns" {
-  var desk = Desk(three_lots)
+  var desk = Desk(plain_page)
   desk.draw(each("^[3H^[2KL-1002  Marisol", "^[3;32H*****", "^[3;25H^[K"), each(0s, 100ms, 2s))
   desk.draw(each("", "^7^[1;70H09:41^8"))
-  desk.draw("{each("^[H^[2J", "^[H")}{next_page.replace("\n", "\r\n")}^[6H", 1s)
-  expect desk.figures() == "6 2,700.00 14,490.00 5.3667 []"
+  desk.draw("{each("^[H^[2J", "^[H")}{next_plain_page.replace("\n", "\r\n")}^[6H", 1s)
+  expect desk.figures() == both_plain_pages
 }
 
 test "a row that the program stalls in isn't finished by a move on the way to another page" {
-  var desk = Desk(three_lots)
+  var desk = Desk(plain_page)
   desk.draw("^[3H^[2KL-1002  Marisol         U15", 2s)
   desk.draw(each("^[10H", "^7^[10;70H09:41^8"))
-  desk.draw("{each("^[2J^[H", "^[H")}{next_page.replace("\n", "\r\n")}^[6H", 1s)
-  expect desk.figures() == "6 2,700.00 14,490.00 5.3667 []"
+  desk.draw("{each("^[2J^[H", "^[H")}{next_plain_page.replace("\n", "\r\n")}^[6H", 1s)
+  expect desk.figures() == both_plain_pages
 }
 
 table Rest | text: Str {
@@ -717,25 +722,25 @@ test "each lot ends at its last row, flagged or not, however quickly the pages t
 }
 
 test "a flag isn't lost, wherever the cursor waits for the page key" {
-  var desk = Desk(three_lots)
+  var desk = Desk(plain_page)
   desk.draw(each("^[2;32H**********", "^[2;46H^[K"))
   desk.draw(each("^[H", "^[1;60HCommand:", "\r", "^[3H", "^[1;70H09:41^[6H"), each(30ms, 1s))
-  rows = next_page.lines()[1..].join("\r\n")
+  rows = next_plain_page.lines()[1..].join("\r\n")
   desk.draw("{each("", "^[2J", "^[H^[2J", "^[2H^[J")}^[2H{rows}^[6H", 1s)
   expect desk.figures() == "5 1,450.00 9,177.50 6.3293 [L-1001]"
 }
 
 test "a changed value isn't lost if the next page comes a column at a time, lots first" {
   (change, figures, changed) = each(
-    ("^[3;32H**********", "5 2,300.00 10,850.00 4.7174 [L-1002]", ""),
-    ("^[3;46H    ", "5 2,300.00 10,850.00 4.7174 [L-1002]", ""),
+    ("^[3;32H**********", second_of_six_flagged, ""),
+    ("^[3;46H    ", second_of_six_flagged, ""),
     ("^[3;46H8.75", "6 2,700.00 14,350.00 5.3148 []", "L-1002"),
   )
 
-  var desk = Desk(three_lots)
+  var desk = Desk(plain_page)
   desk.draw("{change}^[6H", each(0s, 100ms))
   for (start, end) in [(0, 8), (8, 24), (24, 31), (31, 41), (41, 49)] {
-    desk.draw(overlay(start, next_page.lines()[1..].map(row => Text(row[start..end]))))
+    desk.draw(overlay(start, next_plain_page.lines()[1..].map(row => Text(row[start..end]))))
   }
 
   desk.draw("^[6H", 1s)
@@ -743,11 +748,12 @@ test "a changed value isn't lost if the next page comes a column at a time, lots
 }
 
 test "short waits between a page's columns don't make its mixed rows count" {
-  var desk = Desk(three_lots), fields = [(0, 8), (8, 24), (24, 31), (31, 41), (41, 49)]
+  var desk = Desk(plain_page), fields = [(0, 8), (8, 24), (24, 31), (31, 41), (41, 49)]
   if each(false, true) { fields.reverse() }
 
   parking = each("", "^[6H")
-  rows = next_page.replace("  100.00    4", "********    4").lines()[1..].map(row => Text(row))
+  rows =
+    next_plain_page.replace("  100.00    4", "********    4").lines()[1..].map(row => Text(row))
   desk.draw(each("", "^[2J"))
   for (start, end) in fields {
     desk.draw(overlay(start, rows.map(row => Text(row[start..end]))) + parking, 100ms)
@@ -758,11 +764,11 @@ test "short waits between a page's columns don't make its mixed rows count" {
 }
 
 test "a flag isn't lost if a box hides its lot just before the page turns" {
-  var desk = Desk(three_lots)
+  var desk = Desk(plain_page)
   desk.draw("{each("^[3;32H**********", "^[3;46H    ")}^[6H", 100ms)
   desk.draw("{overlay(5, box_rows(each(box_edges), 16, " Please wait"))}^[6H", 100ms)
-  desk.draw(redraw("", next_page, is_whole: true), 1s)
-  expect desk.figures() == "5 2,300.00 10,850.00 4.7174 [L-1002]"
+  desk.draw(redraw("", next_plain_page, is_whole: true), 1s)
+  expect desk.figures() == second_of_six_flagged
 }
 
 test "the last fields of a row that's yet to get its number aren't a footer" {
@@ -793,14 +799,14 @@ test "a short row that's drawn from right to left doesn't take the next page's v
 }
 
 test "a flag isn't lost if the next page's row stops short of the value" {
-  var desk = Desk(three_lots)
+  var desk = Desk(plain_page)
   desk.draw("{each("^[3;46H    ", "^[3;25H*** SOLD ***^[K", "^[3;25H{" ".repeat(25)}")}^[6H")
   desk.draw("^[3H{each("^[K", "^[2K")}L-1005  Marisol{each("", "         *** SOLD ***")}^[6H", 1s)
   expect desk.figures() == "2 2,000.00 8,650.00 4.3250 [L-1002 L-1005]"
 }
 
 test "a new price isn't lost if the next page's row erases it" {
-  var desk = Desk(three_lots)
+  var desk = Desk(plain_page)
   desk.draw("^[3;46H8.75^[6H^[3H^[KL-1005  Marisol         *** SOLD ***^[6H", 1s)
   expect desk.figures() == "3 2,400.00 12,150.00 5.0625 [L-1005]"
 }
@@ -829,7 +835,7 @@ test "a change isn't lost if a box opens and closes just after it" (
   edges: Few,
   change: Few,
 ) {
-  var desk = Desk(three_lots)
+  var desk = Desk(plain_page)
   output = ["^[3;32H**********", "^[3;25H^[K", "^[3;46H^[K", "^[3;46H8.75"][change]
   desk.draw("{output}^[6H", 100ms)
 
@@ -841,11 +847,7 @@ test "a change isn't lost if a box opens and closes just after it" (
   covered = desk.shown.lines().map(line => line.text.pad_end(80))
   desk.draw(redraw(covered.join("\n"), list.join("\n"), is_whole: false), 1s)
   expect desk.figures()
-    == if change == 3 {
-      "3 2,400.00 12,150.00 5.0625 []"
-    } else {
-      "2 2,000.00 8,650.00 4.3250 [L-1002]"
-    }
+    == if change == 3 { second_of_three_repriced } else { second_of_three_flagged }
 }
 
 const messages: [Str; 7] = [
@@ -859,7 +861,7 @@ const messages: [Str; 7] = [
 ]
 
 test "a message that begins with a lot number doesn't flag the lot" {
-  var desk = Desk(three_lots)
+  var desk = Desk(plain_page)
   row = each(5, 7, 10)
   desk.draw("^[{row}H{each(messages)}{each("", "^[6H")}", each(0s, 1s))
   expect desk.has_first_figures() and not desk.tally.is_waiting(desk.shown)
@@ -869,14 +871,14 @@ test "a message that begins with a lot number doesn't flag the lot" {
 }
 
 test "a message may be above the list, or there already when the columns are marked" {
-  var desk = Desk("\n{three_lots}\nL-1002 selected")
+  var desk = Desk("\n{plain_page}\nL-1002 selected")
   desk.draw("^[HL-1003 selected^[8H", 1s)
   expect desk.has_first_figures()
 }
 
 test "a message flags nothing if it stays while the pages turn, however quickly" {
-  var desk = Desk(three_lots)
-  pages = [three_lots, next_page, next_page].map(
+  var desk = Desk(plain_page)
+  pages = [plain_page, next_plain_page, next_plain_page].map(
     page => redraw("", "{page}\n\nL-1002 selected", is_whole: true)
   )
   if each(false, true) {
@@ -886,11 +888,11 @@ test "a message flags nothing if it stays while the pages turn, however quickly"
   }
 
   desk.draw("^[6;60H09:41^[8H", 1s)
-  expect desk.figures() == "6 2,700.00 14,490.00 5.3667 []"
+  expect desk.figures() == both_plain_pages
 }
 
 test "a lot's new row is flagged, though its old one is still on the screen" {
-  var desk = Desk(three_lots)
+  var desk = Desk(plain_page)
   desk.draw(
     each(
       // Below the list, with one of its cells, or with words in the places of its values
@@ -908,11 +910,11 @@ test "a lot's new row is flagged, though its old one is still on the screen" {
     1s,
   )
 
-  expect desk.figures() == "2 2,000.00 8,650.00 4.3250 [L-1002]"
+  expect desk.figures() == second_of_three_flagged
 }
 
 test "a message doesn't take the place of a flagged lot's row" {
-  var desk = Desk(three_lots)
+  var desk = Desk(plain_page)
   desk.draw("^[3;25H*** SOLD ***^[K^[6H", 1s)
   desk.draw("L-1002 selected", 1s)
   expect desk.row("L-1002") == "L-1002  Marisol         *** SOLD ***"
@@ -947,8 +949,8 @@ test "a line that names the chosen lot changes nothing, however the pages are dr
 }
 
 test "a last page of one row counts, though the next page begins in that row" {
-  var desk = Desk(three_lots)
-  desk.draw("^[2H^[J{next_page.lines()[1]}\r{three_lots.lines()[1..].join("\r\n")}^[6H", 1s)
+  var desk = Desk(plain_page)
+  desk.draw("^[2H^[J{next_plain_page.lines()[1]}\r{plain_page.lines()[1..].join("\r\n")}^[6H", 1s)
   expect desk.figures() == "4 2,500.00 13,190.00 5.2760 []"
 }
 
@@ -999,17 +1001,17 @@ test "a row that the program stalls in isn't finished by another's being drawn t
 }
 
 test "a box that's blanked and drawn a row at a time makes up no lot" {
-  var desk = Desk(three_lots)
+  var desk = Desk(plain_page)
   box = box_rows(each(box_edges), 16, " Sure?")
-  for rows in [box, three_lots.lines()[1..].map(row => Text(row[5..21]))] {
+  for rows in [box, plain_page.lines()[1..].map(row => Text(row[5..21]))] {
     desk.draw("{overlay(5, rows.map(row => "{" ".repeat(16)}^[6G{row}"))}^[6H", 1s)
   }
 
   expect desk.has_first_figures()
 }
 
-// `three_lots`, with a margin for a pointer.
-fn indented(list: Str = three_lots) -> Text { list.lines().map(row => "   {row}").join("\n") }
+// `plain_page`, with a margin for a pointer.
+fn indented(list: Str = plain_page) -> Text { list.lines().map(row => "   {row}").join("\n") }
 
 // Curses moves its cursor a little way by writing what's there already.
 test "the row that the cursor waits in counts when the columns are marked" {
@@ -1022,13 +1024,13 @@ test "every row counts, however the program then points at one" {
   expect desk.has_first_figures()
 
   (is_whole, wait) = (each(false, true), each(0s, 100ms, 1s))
-  for page in [next_page, three_lots] {
+  for page in [next_plain_page, plain_page] {
     desk.draw(redraw(desk.text(), indented(page), is_whole).trim_suffix("^[6H") + pointing, wait)
     expect not desk.tally.is_waiting(desk.shown)
   }
 
   desk.draw("", 1s)
-  expect desk.figures() == "6 2,700.00 14,490.00 5.3667 []" and desk.lots_in(:changed) == ""
+  expect desk.figures() == both_plain_pages and desk.lots_in(:changed) == ""
 }
 
 test "a row that's half drawn when the columns are marked counts once it's finished" {
@@ -1068,10 +1070,10 @@ test "a row that ends in a known grade counts just when all of it has been drawn
 }
 
 test "a prompt that begins with the lot column's title doesn't stop the counting" {
-  var desk = Desk(three_lots)
+  var desk = Desk(plain_page)
   desk.draw("^[8HLot: ______  Enter=Select  F3=Exit  F7=Back  F8=Forward", 1s)
-  desk.draw(redraw(three_lots, next_page, is_whole: false), 1s)
-  expect desk.figures() == "6 2,700.00 14,490.00 5.3667 []"
+  desk.draw(redraw(plain_page, next_plain_page, is_whole: false), 1s)
+  expect desk.figures() == both_plain_pages
 }
 
 const prompts: [Str; 6] = [
@@ -1084,12 +1086,12 @@ const prompts: [Str; 6] = [
 ]
 
 test "only a heading stops the counting, and no prompt or message" {
-  (list, page) = (three_lots.replace("L-100", "10"), next_page.replace("L-100", "10"))
+  (list, page) = (plain_page.replace("L-100", "10"), next_plain_page.replace("L-100", "10"))
   narrowed = [list, page].map(text => text.replace("LOT   ", "LOT"))
   var desk = Desk("\n{narrowed[0]}")
   desk.draw("^[{each(1, 6)}H{each(prompts)}", 1s)
   desk.draw("^[{each(3, 7)}H{narrowed[1].lines()[1..].join("\r\n")}^[10H", 1s)
-  expect desk.figures() == "6 2,700.00 14,490.00 5.3667 []" and not desk.tally.is_other_table()
+  expect desk.figures() == both_plain_pages and not desk.tally.is_other_table()
 }
 
 const freight = """
@@ -1099,7 +1101,7 @@ const freight = """
   """
 
 test "another table that's on the screen when the columns are marked isn't counted" {
-  expect Desk("{three_lots}\n\n{freight}").has_first_figures()
+  expect Desk("{plain_page}\n\n{freight}").has_first_figures()
 }
 
 test "a row counts just when the nearest heading above it is the marked one" {
@@ -1109,26 +1111,26 @@ test "a row counts just when the nearest heading above it is the marked one" {
     "LOT     VESSEL          PORT\nL-1001  Maria           Manta\nL-1002  Rosa            Manta",
   )
 
-  var desk = Desk(three_lots, parking: each("", "\n{other}\n"))
+  var desk = Desk(plain_page, parking: each("", "\n{other}\n"))
   expect desk.has_first_figures()
 
   // Both tables stay on the screen, either way up, and a row of each is drawn again.
   (ours, theirs) = each((1, 6), (5, 1))
-  tables = [(ours, Text(three_lots)), (theirs, Text(other))].sorted()
+  tables = [(ours, Text(plain_page)), (theirs, Text(other))].sorted()
   desk.draw("^[2J")
   for (top, text) in tables {
     desk.draw("^[{top}H{text.replace("\n", "\r\n")}^[10H", each(0s, 1s))
   }
 
   desk.draw("^[{theirs + 1}H{other.lines()[1]}^[{ours + 2};46H8.75{each("", "^[10H")}", 1s)
-  expect desk.figures() == "3 2,400.00 12,150.00 5.0625 []" and desk.lots_in(:changed) == "L-1002"
+  expect desk.figures() == second_of_three_repriced and desk.lots_in(:changed) == "L-1002"
 }
 
 test "a title that's cut short, or says how the list is sorted, is still the marked one" {
   (marked, drawn) = each(("PR…", "PRICE"), ("PRICE", each("PR…", "PRICEv", "PRICE(desc)")))
-  var desk = Desk(three_lots.replace("PRICE", marked))
-  desk.draw(redraw("", next_page.replace("PRICE", drawn), is_whole: true), 1s)
-  expect desk.figures() == "6 2,700.00 14,490.00 5.3667 []"
+  var desk = Desk(plain_page.replace("PRICE", marked))
+  desk.draw(redraw("", next_plain_page.replace("PRICE", drawn), is_whole: true), 1s)
+  expect desk.figures() == both_plain_pages
 }
 
 // Curses sends only what differs, and then puts its cursor where the program stopped writing.
@@ -1145,7 +1147,8 @@ test "a row counts, or is flagged, if the cursor ends up at its end" {
 }
 
 test "a row that was drawn over before the marking doesn't count" {
-  var desk = Desk(three_lots, parking: "{each(other_row, second_row)}^[H^[5H{next_page.lines()[1]}")
+  var desk =
+    Desk(plain_page, parking: "{each(other_row, second_row)}^[H^[5H{next_plain_page.lines()[1]}")
   desk.draw("", 1s)
   expect desk.figures() == "4 2,500.00 13,190.00 5.2760 []" and desk.lots_in(:changed) == ""
 }
@@ -1155,8 +1158,6 @@ test "erasing from the margin isn't pointing, and the program may stall after it
   desk.draw("^[3H^[{each(22, 34)}X", 1h)
   expect desk.has_first_figures()
 }
-
-const six_lots = "6 2,700.00 14,015.00 5.1907 []"
 
 // The page with a box on it.
 fn boxed(page: Str, column: Int, box: [Text], top: Int = 1) -> Text {
@@ -1174,38 +1175,38 @@ fn Desk.show(edit self, page: Str, is_whole: Bool, then_wait: Duration = 1s) {
 }
 
 test "lots stay counted if the program goes from a box over their figures to the next page" {
-  var desk = Desk(wide_pages[0])
-  desk.show(please_wait(wide_pages[0], each(box_edges)), each(false, true))
+  var desk = Desk(pages_with_gaps[0])
+  desk.show(please_wait(pages_with_gaps[0], each(box_edges)), each(false, true))
   expect desk.has_first_figures()
 
-  desk.show(wide_pages[1], each(false, true))
-  expect desk.figures() == six_lots and desk.lots_in(:changed) == ""
+  desk.show(pages_with_gaps[1], each(false, true))
+  expect desk.figures() == two_pages_with_gaps and desk.lots_in(:changed) == ""
 }
 
 test "a flagged lot stays flagged under a box" {
-  var desk = Desk(wide_pages[0])
-  page = wide_pages[0].replace("  400.00", each("********", "        "))
+  var desk = Desk(pages_with_gaps[0])
+  page = pages_with_gaps[0].replace("  400.00", each("********", "        "))
   (is_whole, wait) = (each(false, true), each(0s, 100ms, 1s))
   desk.show(page, is_whole, wait)
   desk.show(please_wait(page, each(box_edges)), is_whole, wait)
-  desk.show(wide_pages[1], is_whole)
+  desk.show(pages_with_gaps[1], is_whole)
   expect desk.figures() == "5 2,300.00 10,375.00 4.5109 [L-1002]" and desk.lots_in(:changed) == ""
 }
 
 test "lots that are first seen under a box are flagged until it closes" {
-  var desk = Desk(wide_pages[0])
-  desk.show(please_wait(wide_pages[1], each(box_edges)), each(false, true))
+  var desk = Desk(pages_with_gaps[0])
+  desk.show(please_wait(pages_with_gaps[1], each(box_edges)), each(false, true))
   expect desk.figures().starts_with("3 2,400.00 12,290.00 5.1208 [")
   expect desk.lots_in(:flagged).words().list().sorted() == ["L-1004", "L-1005", "L-1006"]
 
   match each(Closing.all) {
     :in_place =>
-      desk.draw(overlay(27, wide_pages[1].lines()[1..4].map(row => Text(row[27..42]))), 1s)
-    :afresh => desk.show(wide_pages[1], is_whole: true)
-    :differences => desk.show(wide_pages[1], is_whole: false)
+      desk.draw(overlay(27, pages_with_gaps[1].lines()[1..4].map(row => Text(row[27..42]))), 1s)
+    :afresh => desk.show(pages_with_gaps[1], is_whole: true)
+    :differences => desk.show(pages_with_gaps[1], is_whole: false)
   }
 
-  expect desk.figures() == six_lots and desk.lots_in(:changed) == ""
+  expect desk.figures() == two_pages_with_gaps and desk.lots_in(:changed) == ""
 }
 
 test "strokes that are in place of a value, and rules that are pushed along, still flag a lot" {
@@ -1219,27 +1220,27 @@ test "strokes that are in place of a value, and rules that are pushed along, sti
   page = desk.text().replace(desk.text().lines()[2], row)
   desk.show(page, each(false, true), each(0s, 1s))
   desk.draw(each("", "^[H^[2J"), 1s)
-  expect desk.figures() == "2 2,000.00 8,650.00 4.3250 [L-1002]"
+  expect desk.figures() == second_of_three_flagged
 }
 
 test "a message doesn't flag a lot whose figures are under a box" {
-  var desk = Desk(wide_pages[0])
-  desk.show(please_wait(wide_pages[0], each(box_edges)), each(false, true), each(0s, 1s))
+  var desk = Desk(pages_with_gaps[0])
+  desk.show(please_wait(pages_with_gaps[0], each(box_edges)), each(false, true), each(0s, 1s))
   desk.draw("^[7HL-100{each(1, 2)} selected", 1s)
   expect desk.has_first_figures()
 }
 
 test "a page counts though a box opens over it at once" {
-  var desk = Desk(wide_pages[0])
-  desk.show(wide_pages[1], each(false, true), 0s)
-  desk.show(please_wait(wide_pages[1], each(box_edges)), each(false, true), each(0s, 1s))
-  desk.show(wide_pages[0], each(false, true))
-  expect desk.figures() == six_lots and desk.lots_in(:changed) == ""
+  var desk = Desk(pages_with_gaps[0])
+  desk.show(pages_with_gaps[1], each(false, true), 0s)
+  desk.show(please_wait(pages_with_gaps[1], each(box_edges)), each(false, true), each(0s, 1s))
+  desk.show(pages_with_gaps[0], each(false, true))
+  expect desk.figures() == two_pages_with_gaps and desk.lots_in(:changed) == ""
 }
 
 // These two tests have what curses sends.
 test "a page's last lot counts though a short page follows at once" {
-  var desk = Desk(wide_pages[0], parking: "^[5;7H")
+  var desk = Desk(pages_with_gaps[0], parking: "^[5;7H")
   desk.draw(
     "^[2d\u{8}4    Marisol       U15        10^[2;50H9.00^[3;6H5    Delta Farms   26/30^[36G1"
       + "^[3;50H4.0^[4;6H6    Marisol   ^[4;36H10^[4;52H2^[5;6H2"
@@ -1250,7 +1251,7 @@ test "a page's last lot counts though a short page follows at once" {
 }
 
 test "a page's last row is flagged for its blank price though the next page follows at once" {
-  var desk = Desk(wide_pages[0].trim_suffix("Page 1"), parking: "^[4H")
+  var desk = Desk(pages_with_gaps[0].trim_suffix("Page 1"), parking: "^[4H")
   desk.draw(
     "^[2;6H4    Marisol       U15        10^[2;50H9.00^[3;6H5    Delta Farms   26/30^[36G1"
       + "^[3;50H4.0^[4;6H6    Marisol   ^[4;34H1,^[42G^[K\r"
@@ -1280,11 +1281,11 @@ test "a row that the cursor has moved on from is read just as if the page had tu
     "L-1006    Gulf Pride               750.00        4.45",
   )
 
-  var desk = Desk(wide_pages[0])
-  page = wide_pages[1].lines()[..3].map(row => "{row}\n").join("") + last
+  var desk = Desk(pages_with_gaps[0])
+  page = pages_with_gaps[1].lines()[..3].map(row => "{row}\n").join("") + last
   desk.draw(redraw(desk.text(), page, each(false, true)).trim_suffix("^[6H") + each(moves_on))
 
-  (full, short) = (wide_pages[2], wide_pages[2].lines()[1])
+  (full, short) = (pages_with_gaps[2], pages_with_gaps[2].lines()[1])
   desk.draw(
     each(
       redraw(desk.text(), full, each(false, true)),
@@ -1297,11 +1298,11 @@ test "a row that the cursor has moved on from is read just as if the page had tu
   )
 
   expect desk.row("L-1006") == last and desk.lots_in(:changed) == ""
-  expect desk.row("L-1003") == wide_pages[0].lines()[3]
+  expect desk.row("L-1003") == pages_with_gaps[0].lines()[3]
 }
 
 test "a row that the cursor hasn't moved on from still changes nothing if the page turns" {
-  var desk = Desk(wide_pages[0])
+  var desk = Desk(pages_with_gaps[0])
   desk.draw(each("^[4HL-1006    Mar", "^[4H^[KL-1006    Marisol", "^[4HL-1006^[25G"))
   desk.draw(each("", "^7^[1;70H09:41^8", "^7^[9;70H09:41^8"))
   desk.draw(each("^[H^[2J", "^[2H^[J", "^[4H^[J"), 1s)
@@ -1309,16 +1310,16 @@ test "a row that the cursor hasn't moved on from still changes nothing if the pa
 }
 
 test "a lot isn't held back by the cursor's waiting where its row used to be" {
-  var desk = Desk(wide_pages[0])
+  var desk = Desk(pages_with_gaps[0])
   desk.draw("^[3;6H5^[4;6H6^[5;6H2")
   desk.draw(each("^[3HPage 3^[K", "^[H^[2J^[3HL-1008    Mar", "^[2J^[3;7H"), 1s)
   expect desk.figures() == "5 3,550.00 19,267.50 5.4275 []"
 }
 
-// The first of `wide_pages`, once a fourth row has been drawn in its footer's place.
+// The first of `pages_with_gaps`, once a fourth row has been drawn in its footer's place.
 fn with_fourth_row(row: Str) -> Desk {
-  var desk = Desk(wide_pages[0])
-  desk.show(wide_pages[0].replace("Page 1", row), each(false, true))
+  var desk = Desk(pages_with_gaps[0])
+  desk.show(pages_with_gaps[0].replace("Page 1", row), each(false, true))
   desk
 }
 
@@ -1345,18 +1346,18 @@ test "a split lot never touches the lot that it's from, whatever becomes of its 
 }
 
 test "a word after the number of a lot that has lost its figures doesn't make it another" {
-  var desk = Desk(wide_pages[0])
-  page = wide_pages[0].replace("L-1002  ", "L-1002 X").replace("400.00", "  SOLD")
+  var desk = Desk(pages_with_gaps[0])
+  page = pages_with_gaps[0].replace("L-1002  ", "L-1002 X").replace("400.00", "  SOLD")
   for shown in [page, please_wait(page, box_edges[0]), page] {
     desk.show(shown, is_whole: true)
-    expect desk.figures() == "2 2,000.00 8,650.00 4.3250 [L-1002]"
+    expect desk.figures() == second_of_three_flagged
   }
 }
 
 test "a box that hides a stray word doesn't make its row count" (popup: Popup, is_whole: Bool) {
-  rows = wide_pages[0].lines()
-  page = wide_pages[0].replace(rows[2], split_row).replace("    4.45", "EUR 4.45")
-  var desk = Desk(wide_pages[0])
+  rows = pages_with_gaps[0].lines()
+  page = pages_with_gaps[0].replace(rows[2], split_row).replace("    4.45", "EUR 4.45")
+  var desk = Desk(pages_with_gaps[0])
   box = box_rows(box_edges[popup.edges], min(popup.width, 79 - popup.column), " Wait")
   for shown in [page, boxed(page, each(popup.column, 6, 7), box), page] {
     desk.show(shown, is_whole)
@@ -1368,8 +1369,8 @@ test "a box that hides a stray word doesn't make its row count" (popup: Popup, i
 }
 
 test "a split lot that's first seen under a box is flagged by its whole name" {
-  var desk = Desk(wide_pages[0])
-  page = wide_pages[0].replace(wide_pages[0].lines()[2], split_row)
+  var desk = Desk(pages_with_gaps[0])
+  page = pages_with_gaps[0].replace(pages_with_gaps[0].lines()[2], split_row)
   desk.show(please_wait(page, each(box_edges)), each(false, true))
   expect desk.figures() == "3 2,400.00 12,290.00 5.1208 [L-1001 B]"
 }
@@ -1393,10 +1394,11 @@ test "a subtotal changes nothing, whatever its grade and figures, and under a bo
   (grade, label) =
     each(("21/25", "21/25"), ("21/25", ">21/25"), ("U15  ", "U15"), ("U15  ", "U15:"))
   figures = each("2,000.00        4.33", "2,000.00", "********        4.33")
-  page = wide_pages[0].replace("Page 1", "{label.pad_end(10)}subtotal      {grade}    {figures}")
+  page =
+    pages_with_gaps[0].replace("Page 1", "{label.pad_end(10)}subtotal      {grade}    {figures}")
   covered = boxed(page, each(22, 27, 45), box_rows(each(box_edges), 15, " Wait"), top: 2)
   is_whole = each(false, true)
-  var desk = Desk(wide_pages[0])
+  var desk = Desk(pages_with_gaps[0])
   for shown in [covered, page, covered] {
     desk.show(shown, is_whole)
     expect desk.has_first_figures()
@@ -1429,7 +1431,7 @@ test "a line of dashes doesn't flag the rows below it" {
   var desk = Desk(barred_page)
   desk.draw("^[5;37H+------------+", 1s)
   desk.draw(overlay(2, barred_rows.map(row => Text(row[2..58])), top: 5), 1s)
-  expect desk.figures() == six_lots and desk.lots_in(:changed) == ""
+  expect desk.figures() == two_pages_with_gaps and desk.lots_in(:changed) == ""
 }
 
 test "one line between any two rules is no box, however the rows below it come and go" {
@@ -1445,13 +1447,13 @@ test "one line between any two rules is no box, however the rows below it come a
   if start == 3 { desk.draw(overlay(2, ["L", "L", "L"], top: 5)) }
   desk.draw("{overlay(start, barred_rows.map(row => Text(row[start..])), top: 5)}^[10H", wait)
   desk.draw(each("", "^[H^[2J"), 1s)
-  expect desk.figures() == six_lots and desk.lots_in(:changed) == ""
+  expect desk.figures() == two_pages_with_gaps and desk.lots_in(:changed) == ""
 }
 
 test "one line of dashes flags a lot whose weight it replaces" {
   var desk = Desk(barred_page)
   desk.draw("^[3;37H+------------+^[10H", 1s)
-  expect desk.figures() == "2 2,000.00 8,650.00 4.3250 [L-1002]"
+  expect desk.figures() == second_of_three_flagged
 }
 
 test "a second line before the pause makes a box, though the row between was drawn whole" {
@@ -1469,18 +1471,18 @@ test "a line of dashes is no box if the last page's line is gone by the pause" {
   desk.draw(overlay(column, [dashes], top: 4))
   desk.draw(overlay(0, barred_rows.map(row => Text(row)), top: 5), each(0s, 1s))
   desk.draw(each("", "^[H^[2J"), 1s)
-  expect desk.figures() == six_lots and desk.lots_in(:changed) == ""
+  expect desk.figures() == two_pages_with_gaps and desk.lots_in(:changed) == ""
 }
 
 // The box hides only the blank that's before the last two weights, or after them all.
 test "a row counts once its box has closed, though that only took erasing" {
-  var desk = Desk(wide_pages[0])
+  var desk = Desk(pages_with_gaps[0])
   (page, figures) = each(
     (
-      Text(wide_pages[1].replace("U15        100.00", "U15      1,100.00")),
+      Text(pages_with_gaps[1].replace("U15        100.00", "U15      1,100.00")),
       "6 3,700.00 23,015.00 6.2203 []",
     ),
-    (wide_pages[0].replace("9.10", "8.75"), "3 2,400.00 12,150.00 5.0625 []"),
+    (pages_with_gaps[0].replace("9.10", "8.75"), second_of_three_repriced),
   )
 
   desk.show(boxed(page, each(31, 41), box_rows(each(box_edges), 4, "ok")), each(false, true))
@@ -1489,53 +1491,53 @@ test "a row counts once its box has closed, though that only took erasing" {
 }
 
 test "a box's bottom doesn't make a lot of the footer that it's beside" {
-  var desk = Desk(wide_pages[0])
+  var desk = Desk(pages_with_gaps[0])
   box = box_rows(each(box_edges), each(17, 26, 29), " Wait")
-  desk.show(boxed(wide_pages[0], 24, box, top: 2), each(false, true))
+  desk.show(boxed(pages_with_gaps[0], 24, box, top: 2), each(false, true))
   expect desk.has_first_figures()
 }
 
 test "an erased value isn't taken for the place of a box that opens beside it" {
-  var desk = Desk(wide_pages[0])
+  var desk = Desk(pages_with_gaps[0])
   desk.draw("^[3;{each(25, 42)}H^[K^[6H", 100ms)
   desk.draw("{overlay(each(42, 54), box_rows(each(box_edges), 3, ""))}^[6H", 100ms)
-  desk.show(wide_pages[1], each(false, true))
+  desk.show(pages_with_gaps[1], each(false, true))
   expect desk.figures() == "5 2,300.00 10,375.00 4.5109 [L-1002]"
 }
 
 test "a new price isn't lost if a box's place is blanked just after it" {
-  var desk = Desk(wide_pages[0])
+  var desk = Desk(pages_with_gaps[0])
   desk.draw("^[3;50H8.75^[6H", 100ms)
   box = box_rows(each(box_edges), 15, " Please wait")
   desk.draw("{overlay(27, box.map(_ => " ".repeat(15)))}{overlay(27, box)}^[6H", 1s)
-  desk.show(wide_pages[1], each(false, true))
+  desk.show(pages_with_gaps[1], each(false, true))
   expect desk.figures() == "6 2,700.00 13,875.00 5.1389 []"
 }
 
 test "an erased price isn't taken for a box's place because dashes are drawn below it" {
-  var desk = Desk(wide_pages[0])
+  var desk = Desk(pages_with_gaps[0])
   desk.draw("^[4;50H^[K^[5;50H----^[6H", 100ms)
-  desk.show(wide_pages[1], each(false, true))
+  desk.show(pages_with_gaps[1], each(false, true))
   expect desk.figures() == "5 1,950.00 10,677.50 5.4756 [L-1003]"
 }
 
-// The first of `plan_pages`, with another price for L-1002.
-fn repriced(price: Str) -> Text { plan_pages[0].replace("     9.10", price.pad_start(9)) }
-
-const second_lot_flagged = "3 2,500.00 10,775.00 4.3100 [L-1002]"
+// The first of `pages_with_choices`, with another price for L-1002.
+fn repriced(price: Str) -> Text {
+  pages_with_choices[0].replace("     9.10", price.pad_start(9))
+}
 
 test "a currency sign that stands apart flags a lot that was seen" {
-  var desk = Desk(plan_pages[0])
+  var desk = Desk(pages_with_choices[0])
   desk.show(repriced("€  9.00"), each(false, true))
-  expect desk.figures() == second_lot_flagged
+  expect desk.figures() == second_of_four_flagged
 }
 
 const lone_edges: [Str; 6] = ["+-0.05", "9.00|", "|9.00", "9.|0", "9.0 |", "|"]
 
 test "one | or +- in a price flags a lot that was seen, until the price is put right" {
-  var desk = Desk(plan_pages[0])
+  var desk = Desk(pages_with_choices[0])
   desk.show(repriced(each(lone_edges)), each(false, true))
-  expect desk.figures() == second_lot_flagged
+  expect desk.figures() == second_of_four_flagged
 
   // Some of these only take erasing.
   price = each("9.10", "0.05", "9.00")
@@ -1545,9 +1547,9 @@ test "one | or +- in a price flags a lot that was seen, until the price is put r
 
 test "one | or +- flags any value that it's in or touches, whatever rules the table has" {
   var desk = each(
-    Desk(wide_pages[0]),
+    Desk(pages_with_gaps[0]),
     Desk(barred_page),
-    Desk(wide_pages[0].lines().map(row => "│ {row.pad_end(60)}│").join("\n")),
+    Desk(pages_with_gaps[0].lines().map(row => "│ {row.pad_end(60)}│").join("\n")),
   )
 
   (value, spoiled) = each(
@@ -1560,12 +1562,12 @@ test "one | or +- flags any value that it's in or touches, whatever rules the ta
   )
 
   desk.show(desk.text().replace(value, spoiled), each(false, true))
-  expect desk.figures() == "2 2,000.00 8,650.00 4.3250 [L-1002]"
+  expect desk.figures() == second_of_three_flagged
 }
 
 test "a table's own line above or below isn't in line with a | in a value" {
   (line, width) = each(("-", 53), ("─", 53), ("─", 60))
-  rows = plan_pages[0].lines()
+  rows = pages_with_choices[0].lines()
   page = "{rows[0]}\n{line.repeat(width)}\n{rows[2]}\n{rows[3]}\n{rows[4]}"
   var desk = Desk(page)
   desk.show(page.replace("  9.10", each(" 9.00|", "+-0.05")), each(false, true))
@@ -1573,12 +1575,12 @@ test "a table's own line above or below isn't in line with a | in a value" {
 }
 
 test "one | or +- flags its lot however soon the page turns, and whatever the next page has" {
-  var desk = Desk(plan_pages[0])
+  var desk = Desk(pages_with_choices[0])
   price = each("+-0.05", "9.00|")
   desk.show(repriced(price), each(false, true), each(0s, 100ms, 1s))
 
   spoiled = each("CALL", "4.10", "0.00", "3.90")
-  next = plan_pages[1].replace(spoiled.pad_start(6), price.pad_start(6))
+  next = pages_with_choices[1].replace(spoiled.pad_start(6), price.pad_start(6))
   desk.show(next, each(false, true), each(0s, 1s))
   desk.draw(each("", "^[H^[2J"), 1s)
   for row in next.lines()[1..5] {
@@ -1589,7 +1591,7 @@ test "one | or +- flags its lot however soon the page turns, and whatever the ne
 }
 
 test "one | flags a lot that scrolls past, or goes through the cursor's row" {
-  var desk = Desk(plan_pages[0])
+  var desk = Desk(pages_with_choices[0])
   (start, between) = each(("^[7H", "\r\n"), ("^[10H", "\r\n"), ("^[7H", "\r"))
   rows = repriced("9.00|").replace("4.45", "4.50").lines()[1..5].reversed().join(between)
   desk.draw("{start}{rows}{"\r\n".repeat(each(1, 20))}", 1s)
@@ -1597,26 +1599,28 @@ test "one | flags a lot that scrolls past, or goes through the cursor's row" {
 }
 
 test "a | is a box's if another edge is on its line, or in line with it, by the pause" {
-  var desk = Desk(plan_pages[0])
+  var desk = Desk(pages_with_choices[0])
   column = each(34, 42, 50, 54)
-  first =
-    each("^[3;{column}H|", "^[3H{boxed(plan_pages[0], column - 1, ["|"], top: 2).lines()[2]}\r\n")
+  first = each(
+    "^[3;{column}H|",
+    "^[3H{boxed(pages_with_choices[0], column - 1, ["|"], top: 2).lines()[2]}\r\n",
+  )
   desk.draw(first, each(0s, 100ms))
 
   other = each("^[2;{column}H|", "^[4;{column}H|", "^[4;{column}H+-----+", "^[3;60H|")
   desk.draw("{other}^[7H", each(0s, 1s))
-  desk.show(plan_pages[0].replace("L-1", "L-2"), each(false, true))
+  desk.show(pages_with_choices[0].replace("L-1", "L-2"), each(false, true))
   expect desk.figures() == "8 5,800.00 28,830.00 4.9707 []" and desk.lots_in(:changed) == ""
 }
 
 test "a | flags its lot if the edge that was in line with it has gone by the pause" {
-  var desk = Desk(plan_pages[0])
+  var desk = Desk(pages_with_choices[0])
   desk.draw("^[2;53H|^[3;49H9.00|^[2;53H5^[7H", 1s)
-  expect desk.figures() == second_lot_flagged
+  expect desk.figures() == second_of_four_flagged
 }
 
 test "at equal prices, the lot that was drawn first comes first, though it counted later" {
-  var desk = Desk(plan_pages[0])
+  var desk = Desk(pages_with_choices[0])
   desk.draw("^[5;6H5^[6HL-1006    Marisol       21/25      100.00        4.25\r\n", 1s)
   book = desk.tally.ledger
   expect book.cheapest_first("21/25").map(portion => Text(book.lots.key_at(portion.position)))
@@ -1624,19 +1628,22 @@ test "at equal prices, the lot that was drawn first comes first, though it count
 }
 
 test "a lot keeps the row that shows its supplier, if a box hides only that" {
-  var desk = Desk(plan_pages[0])
-  desk.show(boxed(plan_pages[0], 9, box_rows(each(box_edges), 12, " Quit? y/n")), each(false, true))
+  var desk = Desk(pages_with_choices[0])
+  desk.show(
+    boxed(pages_with_choices[0], 9, box_rows(each(box_edges), 12, " Quit? y/n")),
+    each(false, true),
+  )
   desk.draw(each("", "^[H^[2J"), 1s)
-  expect desk.tally.ledger.lots == Desk(plan_pages[0]).tally.ledger.lots
+  expect desk.tally.ledger.lots == Desk(pages_with_choices[0]).tally.ledger.lots
 }
 
 fn Desk.recount(edit self) { @tally.recount(@shown) }
 fn Desk.lots(self) -> Text { @tally.ledger.lots.keys().sorted().join(" ") }
 
 test "a page that went by just before a recount doesn't count after it" {
-  var desk = Desk(wide_pages[0])
+  var desk = Desk(pages_with_gaps[0])
   for page in [1, 2] {
-    desk.show(wide_pages[page].replace("4.00", each("4.00", "    ")), each(false, true), 0s)
+    desk.show(pages_with_gaps[page].replace("4.00", each("4.00", "    ")), each(false, true), 0s)
   }
 
   desk.recount()
@@ -1645,7 +1652,7 @@ test "a page that went by just before a recount doesn't count after it" {
 }
 
 test "a row that a box fell on before the cursor left it doesn't count after a recount" {
-  var desk = Desk(three_lots)
+  var desk = Desk(plain_page)
   desk.draw("^[7H{second_row.replace("L-1002", "L-1009")}\r│{"Please wait".pad_end(50)}│")
   desk.recount()
   desk.draw("^[2K^[8H", 1s)
@@ -1679,17 +1686,17 @@ test "just the lots that were shown at the last recount or since count, however 
 }
 
 test "a message that names a lot doesn't keep it through a recount" {
-  var desk = Desk(three_lots)
+  var desk = Desk(plain_page)
   message = each(messages)
   desk.draw("^[7H{message}{each("", "^[8HL-1003 is next")}", 1s)
-  desk.draw("^[2H{next_page.lines()[1..].map(row => "{row}^[K").join("\r\n")}^[10H", 1s)
+  desk.draw("^[2H{next_plain_page.lines()[1..].map(row => "{row}^[K").join("\r\n")}^[10H", 1s)
   desk.recount()
   expect desk.lots() == "L-1004 L-1005 L-1006"
 }
 
 test "a row that has lost its figures, and looks like a message, stays through a recount" {
-  var desk = Desk(three_lots)
-  sold = three_lots.replace(second_row, each("L-1002", "L-1002 SOLD", "L-1002  Marisol"))
+  var desk = Desk(plain_page)
+  sold = plain_page.replace(second_row, each("L-1002", "L-1002 SOLD", "L-1002  Marisol"))
   desk.show(sold, is_whole: each(false, true), each(0s, 1s))
   var untouched = copy desk
   untouched.draw("", 1s)
@@ -1701,8 +1708,8 @@ test "a row that has lost its figures, and looks like a message, stays through a
 }
 
 test "another table's row doesn't keep its lot through a recount" {
-  sales = three_lots.replace("WEIGHT", "  SOLD").lines()[..3].join("\n")
-  (heading, third) = (three_lots.lines()[0], three_lots.lines()[3])
+  sales = plain_page.replace("WEIGHT", "  SOLD").lines()[..3].join("\n")
+  (heading, third) = (plain_page.lines()[0], plain_page.lines()[3])
   (screen, scrolled, kept) = each(
     (sales, each(0, 1), ""),
     ("{sales}\n{heading}\n{third}", 0, "L-1003"),
@@ -1710,7 +1717,7 @@ test "another table's row doesn't keep its lot through a recount" {
     ("{heading}\n{third}\n{sales}", each(0, 1), "L-1003"),
   )
 
-  var desk = Desk(three_lots)
+  var desk = Desk(plain_page)
   desk.show(screen, is_whole: true)
   desk.draw("^[10H{"\n".repeat(scrolled)}", 1s)
   desk.recount()
@@ -1720,7 +1727,7 @@ test "another table's row doesn't keep its lot through a recount" {
 test "a recount changes nothing about a lot whose row is half drawn" {
   row = second_row.replace("9.10", "9.50")
   (erasing, cut) = each(("", each(0..row.size)), ("^[K", each("L-1002".size..row.size)))
-  var desk = Desk(three_lots)
+  var desk = Desk(plain_page)
   desk.draw("^[3H{erasing}{row[..cut]}", each(0s, 1s))
   desk.recount()
   expect desk.has_first_figures()
@@ -1730,12 +1737,12 @@ test "a recount changes nothing about a lot whose row is half drawn" {
 }
 
 test "a number that's half drawn over another doesn't keep the lot that they spell" {
-  var desk = Desk(three_lots.replace("L-1003", "L-2001"))
+  var desk = Desk(plain_page.replace("L-1003", "L-2001"))
   desk.draw("^[4H^[K^[2HL-20", each(0s, 1s))
   desk.recount()
   expect desk.lots() == "L-1002"
 
-  desk.draw("07{three_lots.lines()[1][6..]}^[6H", 1s)
+  desk.draw("07{plain_page.lines()[1][6..]}^[6H", 1s)
   expect desk.lots() == "L-1002 L-2007"
 }
 
@@ -1773,8 +1780,8 @@ test "a recount keeps the lots whose numbers a box hides, right up to the rule b
 }
 
 test "a recount under a box leaves a changed lot as it was once the box has closed" {
-  var desk = Desk(wide_pages[0])
-  page = wide_pages[0].replace("9.10", "9.50")
+  var desk = Desk(pages_with_gaps[0])
+  page = pages_with_gaps[0].replace("9.10", "9.50")
   desk.show(page, is_whole: true)
   lots = copy desk.tally.ledger.lots
   (column, width) = each((0, 20), (4, 26), (8, 50), (27, 15))
@@ -1786,25 +1793,28 @@ test "a recount under a box leaves a changed lot as it was once the box has clos
 }
 
 test "a recount drops the lots whose rows a box leaves too little of, until it closes" {
-  var desk = Desk(wide_pages[0])
-  desk.show(boxed(wide_pages[0], 0, box_rows(each(box_edges), each(44, 60), " 1. Orders")), false)
+  var desk = Desk(pages_with_gaps[0])
+  desk.show(
+    boxed(pages_with_gaps[0], 0, box_rows(each(box_edges), each(44, 60), " 1. Orders")),
+    false,
+  )
   desk.recount()
   expect desk.lots() == ""
 
-  desk.show(wide_pages[0], each(false, true))
+  desk.show(pages_with_gaps[0], each(false, true))
   expect desk.has_first_figures()
 }
 
 test "a row whose number is under a box doesn't keep another page's lot that's just like it" {
-  var desk = Desk(wide_pages[1])
-  desk.show(wide_pages[2], is_whole: true)
+  var desk = Desk(pages_with_gaps[1])
+  desk.show(pages_with_gaps[2], is_whole: true)
   desk.draw("{overlay(0, box_rows(box_edges[0], 9, ""))}^[6H", 1s)
   desk.recount()
   expect desk.lots() == "L-1007 L-1009"
 }
 
 test "a message that's beside a box doesn't keep its lot through a recount" {
-  var desk = Desk(three_lots)
+  var desk = Desk(plain_page)
   desk.draw("^[7HL-1002 selected", 1s)
   desk.draw("^[3H^[K{overlay(27, box_rows(each(box_edges), 15, " Please wait"), 5)}^[10H", 1s)
   desk.recount()
@@ -1812,7 +1822,7 @@ test "a message that's beside a box doesn't keep its lot through a recount" {
 }
 
 test "a dropped lot's row is read as a new lot's, under a box or with no figures" {
-  var desk = Desk(three_lots)
+  var desk = Desk(plain_page)
   desk.draw("77B     Marisol         U15        100.00    9.00\r\n", 1s)
   is_excluded = each(false, true)
   if is_excluded {
@@ -1821,7 +1831,7 @@ test "a dropped lot's row is read as a new lot's, under a box or with no figures
 
   desk.draw("^[2J")
   desk.recount()
-  desk.draw("{redraw("", please_wait(three_lots, box_edges[0]), is_whole: true)}77B SOLD\r\n", 1s)
+  desk.draw("{redraw("", please_wait(plain_page, box_edges[0]), is_whole: true)}77B SOLD\r\n", 1s)
   expect desk.lots_in(:flagged).words().list().sorted() == ["L-1001", "L-1002", "L-1003"]
   expect desk.lots_in(:excluded) == if is_excluded { "L-1002 77B" } else { "" }
 }
@@ -1836,21 +1846,21 @@ test "a page's last row counts after a recount, though only dropped lots had its
 }
 
 test "a subtotal under a box isn't a lot after a recount, though only dropped lots had its grade" {
-  var desk = Desk(wide_pages[0])
+  var desk = Desk(pages_with_gaps[0])
   desk.draw("^[2J")
   desk.recount()
-  page = wide_pages[0].lines()[0] + "\n\n{subtotal_row}"
+  page = pages_with_gaps[0].lines()[0] + "\n\n{subtotal_row}"
   desk.show(boxed(page, 22, box_rows(each(box_edges), 15, " Please wait")), is_whole: true)
   expect desk.lots() == ""
 }
 
 test "a split lot that was dropped never touches the lot that it's from" {
   var desk = with_fourth_row(split_row)
-  desk.show(wide_pages[0], is_whole: true)
+  desk.show(pages_with_gaps[0], is_whole: true)
   desk.recount()
   expect desk.has_first_figures()
 
-  desk.show(wide_pages[0].replace("Page 1", split_row.replace("  100.00", "********")), true)
+  desk.show(pages_with_gaps[0].replace("Page 1", split_row.replace("  100.00", "********")), true)
   expect desk.figures() == "3 2,400.00 12,290.00 5.1208 [L-1001 B]"
 }
 
@@ -1877,12 +1887,12 @@ test "a word after a lot number makes another lot just if it has a letter or a d
   is_whole: Bool,
 ) {
   name = "L-1001 {suffix.map(glyph => Text(glyph.text)).join("")}"
-  page = roomy_page.replace(
-    roomy_page.lines()[2],
+  page = page_for_suffixes.replace(
+    page_for_suffixes.lines()[2],
     "{name.pad_end(12)}Bahia Azul    21/25      200.00        3.00",
   )
 
-  var desk = Desk(roomy_page)
+  var desk = Desk(page_for_suffixes)
   lots = copy desk.tally.ledger.lots
   desk.show(page, is_whole)
   if suffix.all(glyph => glyph.is_mark()) {
@@ -2089,15 +2099,15 @@ test "just the rows under my heading count, wherever I go and whatever is writte
 }
 
 test "figures that have no title don't count, though my heading follows at once" {
-  var desk = Desk(three_lots)
-  desk.show(three_lots.replace("PRICE", "").replace("4.25", "0.30"), each(false, true), 0s)
-  desk.draw(each("^[H", "^[6H") + next_page.replace("\n", "\r\n") + "^[10H", 1s)
-  expect desk.figures() == "6 2,700.00 14,490.00 5.3667 []"
+  var desk = Desk(plain_page)
+  desk.show(plain_page.replace("PRICE", "").replace("4.25", "0.30"), each(false, true), 0s)
+  desk.draw(each("^[H", "^[6H") + next_plain_page.replace("\n", "\r\n") + "^[10H", 1s)
+  expect desk.figures() == both_plain_pages
 }
 
 test "a page counts, or is flagged, if its heading is drawn with it a column at a time" {
-  var desk = Desk(three_lots), fields = [(0, 8), (8, 24), (24, 31), (31, 41), (41, 49)]
-  rows = next_page.replace("4.00", "").lines().map(row => row.pad_end(49))
+  var desk = Desk(plain_page), fields = [(0, 8), (8, 24), (24, 31), (31, 41), (41, 49)]
+  rows = next_plain_page.replace("4.00", "").lines().map(row => row.pad_end(49))
   desk.draw("^[2J")
   for (start, end) in fields {
     for at, row in rows {
@@ -2106,7 +2116,7 @@ test "a page counts, or is flagged, if its heading is drawn with it a column at 
   }
 
   desk.draw("^[6H", each(0s, 1s))
-  desk.show(three_lots, is_whole: true)
+  desk.show(plain_page, is_whole: true)
   expect desk.figures() == "5 2,600.00 14,090.00 5.4192 [L-1005]"
 }
 
@@ -2114,7 +2124,7 @@ test "a box over a heading leaves it mine, or another's, however the box is draw
   popup: Popup,
   is_own: Bool,
 ) {
-  var desk = Desk("\n{three_lots}")
+  var desk = Desk("\n{plain_page}")
   if not is_own { desk.show("\n{freight}", is_whole: true) }
 
   width = min(popup.width, 79 - popup.column)
@@ -2130,7 +2140,7 @@ test "a box over a heading leaves it mine, or another's, however the box is draw
     else => overlay(popup.column, box, top)
   }
 
-  desk.draw("{output}^[7H{next_page.lines()[1]}\r\n", 1s)
+  desk.draw("{output}^[7H{next_plain_page.lines()[1]}\r\n", 1s)
   expect desk.tally.is_other_table() == not is_own and (desk.row("L-1004") is not none) == is_own
 }
 
@@ -2201,16 +2211,16 @@ fn with_second(line: Str, page: Str) -> Text {
 }
 
 test "a table stays mine, or another's, while its heading scrolls off a line at a time" {
-  var desk = Desk(with_second(units_line, three_lots))
+  var desk = Desk(with_second(units_line, plain_page))
   is_own = each(true, false)
   page =
-    with_second(units_line, if is_own { three_lots } else { freight }).lines().map(row => Text(row))
+    with_second(units_line, if is_own { plain_page } else { freight }).lines().map(row => Text(row))
   desk.paint(page, :afresh, 1s)
 
   painting = each(Painting.all)
   for gone in 1..=2 {
     if painting is :printed { desk.draw("^[10H\n") } else { desk.paint(page[gone..], painting, 1s) }
-    if gone == 1 { desk.draw("^[6H{next_page.lines()[1]}^[8H", 1s) }
+    if gone == 1 { desk.draw("^[6H{next_plain_page.lines()[1]}^[8H", 1s) }
     if gone == 1 or painting is not :afresh { expect desk.tally.is_other_table() == not is_own }
   }
 
@@ -2218,21 +2228,21 @@ test "a table stays mine, or another's, while its heading scrolls off a line at 
 }
 
 test "a box over one line of my heading doesn't make it another" {
-  var desk = Desk("\n\n{with_second(units_line, three_lots)}")
+  var desk = Desk("\n\n{with_second(units_line, plain_page)}")
   box = box_rows(each(box_edges), each(12, 30), "Sure? y/n")
-  desk.draw("{overlay(each(20, 38), box, top: each(0, 3))}^[8H{next_page.lines()[1]}\r\n", 1s)
+  desk.draw("{overlay(each(20, 38), box, top: each(0, 3))}^[8H{next_plain_page.lines()[1]}\r\n", 1s)
   expect desk.row("L-1004") is not none and not desk.tally.is_other_table()
 }
 
 test "my heading is mine below the heading of a table that has no rows" {
-  var desk = Desk(three_lots)
-  empty = each(three_lots, freight).lines()[0]
-  desk.draw("{empty}\r\n{next_page.replace("\n", "\r\n")}\r\n", 1s)
-  expect desk.figures() == "6 2,700.00 14,490.00 5.3667 []" and not desk.tally.is_other_table()
+  var desk = Desk(plain_page)
+  empty = each(plain_page, freight).lines()[0]
+  desk.draw("{empty}\r\n{next_plain_page.replace("\n", "\r\n")}\r\n", 1s)
+  expect desk.figures() == both_plain_pages and not desk.tally.is_other_table()
 }
 
 test "the heading is found however far above the rows it is, and though it lacks a title" {
-  heading = three_lots.lines()[0]
+  heading = plain_page.lines()[0]
   sold = "L-1000  Marisol         U15          SOLD    SOLD"
   (own, between) = each(
     (Text(heading), "{sold}\n".repeat(4)),
@@ -2241,7 +2251,7 @@ test "the heading is found however far above the rows it is, and though it lacks
     (Text("Lot:    Supplier:       Grade:  Weight:   Price:"), Text("")),
   )
 
-  list = three_lots.replace("{heading}\n", "{own}\n{between}")
+  list = plain_page.replace("{heading}\n", "{own}\n{between}")
   var desk = Desk(list)
   figures = desk.figures()
   other = list.replace("PRICE", "DUTY").replace("Price", "Duty").replace("4.25", "0.30")
@@ -2250,14 +2260,14 @@ test "the heading is found however far above the rows it is, and though it lacks
 }
 
 test "with no heading at the marking, every table counts" {
-  rows = three_lots.lines()[1..].join("\n")
+  rows = plain_page.lines()[1..].join("\n")
   remark = each(remarks)
 
   // One that's set in from the lot column is each lot's second line.
   var desk =
     Desk("{remark}\n{with_second(if remark.starts_with(" ") { remark } else { "" }, rows)}")
-  desk.show(next_page, is_whole: true)
-  expect desk.figures() == "6 2,700.00 14,490.00 5.3667 []"
+  desk.show(next_plain_page, is_whole: true)
+  expect desk.figures() == both_plain_pages
 }
 
 const vocabulary: [Str; 10] = [
@@ -2269,10 +2279,10 @@ type Sentence = List<VocabularyWord> where 6 <= it.size <= 9
 
 test "no sentence is a heading, wherever its words fall" (sentence: Sentence, is_at_marking: Bool) {
   text = sentence.map(word => Text(vocabulary[word])).join(" ").first_bytes(79)
-  var desk = Desk(if is_at_marking { with_second(text, three_lots) } else { Text(three_lots) })
-  desk.show(with_second(text, next_page), is_whole: true)
+  var desk = Desk(if is_at_marking { with_second(text, plain_page) } else { Text(plain_page) })
+  desk.show(with_second(text, next_plain_page), is_whole: true)
   desk.show(with_second(text, freight), is_whole: true)
-  expect desk.figures() == "6 2,700.00 14,490.00 5.3667 []" and desk.tally.is_other_table()
+  expect desk.figures() == both_plain_pages and desk.tally.is_other_table()
 }
 
 test "titles that are just a space apart make a heading too" {
@@ -2294,7 +2304,7 @@ test "titles that are just a space apart make a heading too" {
 }
 
 test "a rule below another table's heading isn't a box over it" {
-  var desk = Desk(with_second(units_line, three_lots))
+  var desk = Desk(with_second(units_line, plain_page))
   rule = each("-", "─").repeat(each(30, 60))
   rows = with_second(rule, freight)
   page = each(with_second(units_line, rows), rows.replace("FREIGHT", "  PRICE"))
