@@ -1,5 +1,6 @@
 import ./groups { Group }
 import ./numbers { Separators }
+import ./painting { Method, Redraw, offers_fields, overlay, paint, redraws }
 import ./panel { Figures }
 import ./samples {
   layout_of, named_grades, next_plain_page, offers, page_for_suffixes, pages_with_choices,
@@ -23,6 +24,13 @@ fn Desk.draw(edit self, output: Str, then_wait: Duration = 0s) {
   _ = @tally.follow(output.replace("^", "\u{1b}"), edit @shown, @now)
   @now += then_wait
   @tally.settle(edit @shown, @now)
+}
+
+// Paints the page over what's on the screen. The cursor then waits in the sixth row, or below a
+// page that was printed.
+fn Desk.show(edit self, page: Str, method: Method, then_wait: Duration = 1s) {
+  before = @shown.lines().map(line => copy line.text).join("\n")
+  @draw(paint(method, before, page) + if method is :printed { "" } else { "^[6H" }, then_wait)
 }
 
 fn Desk.row(self, lot: Str) -> Text? { @tally.ledger.lots.get(lot)?.row.text }
@@ -115,10 +123,20 @@ test "a program that never pauses is still counted" {
   expect desk.row("L-1002") == "L-1002  Gulf Pride     26/30     900.50     3.80"
 }
 
-// The ways that a program may draw a page of three rows over the last one.
-type Method = scrolling | clearing | overwriting | differences | columns | columns_backward
+// The ways that a page of three rows is drawn over the last one, when the pages are generated.
+const page_methods: [Method; 6] = [
+  :scrolling,
+  :clearing,
+  :overwriting,
+  :differences,
+  :columns,
+  :columns_backward,
+]
+
+type PageMethod = Method where page_methods.has(it)
+
 type Few = Int where 0 <= it < 4
-data Page { method: Method, first_lot: Few, prices: [Few; 3], has_pause: Bool }
+data Page { method: PageMethod, first_lot: Few, prices: [Few; 3], has_pause: Bool }
 
 fn Page.rows(self) -> List<Text> {
   List.filled_by(3, at => {
@@ -126,27 +144,9 @@ fn Page.rows(self) -> List<Text> {
   })
 }
 
-fn paint(method: Method, before: [Text], after: [Text]) -> Text {
-  var output: Text = if method is :clearing { "^[2J" } else { "" }
-  var fields = [(0, 23), (23, 30), (30, 40), (40, 48)]
-  if method is :columns_backward { fields.reverse() }
-
-  match method {
-    :scrolling => output.add("^[1;3r^[3H{after.map(row => "\r\n{row}").join("")}^[r")
-    :clearing | :overwriting => for at, row in after { output.add("^[{at + 1}H{row}") }
-    :differences => for at, row in after {
-      for column in 0..row.size {
-        if before[at].get(column) != row[column] {
-          output.add("^[{at + 1};{column + 1}H{Char(row[column])}")
-        }
-      }
-    }
-    :columns | :columns_backward => for (start, end) in fields {
-      for at, row in after { output.add("^[{at + 1};{start + 1}H{row[start..end]}") }
-    }
-  }
-
-  "{output}^[10HReady"
+// Draws the page over the rows `before`, and then a line at the bottom of the screen.
+fn Page.output(self, before: [Text], last_line: Str = "Ready") -> Text {
+  "{paint(@method, before.join("\n"), @rows().join("\n"))}^[10H{last_line}"
 }
 
 fn expect_last_rows(pages: [Page]) {
@@ -157,7 +157,7 @@ fn expect_last_rows(pages: [Page]) {
   for page in pages {
     after = page.rows()
     for row in after { latest[row[..6]] = row }
-    desk.draw(paint(page.method, before, after), if page.has_pause { 1s } else { 0s })
+    desk.draw(page.output(before), if page.has_pause { 1s } else { 0s })
     before = after
   }
 
@@ -192,7 +192,7 @@ test "a price that changes just before the page turns isn't lost" {
   expect_last_rows([
     Page { method, first_lot: 1, prices: [0, 0, 0], has_pause: true },
     Page { method, first_lot: 1, prices: [0, 0, 1], has_pause: false },
-    Page { method: each(Method.all), first_lot: 0, prices: [0, 0, 1], has_pause: false },
+    Page { method: each(page_methods), first_lot: 0, prices: [0, 0, 1], has_pause: false },
   ])
 }
 
@@ -219,21 +219,6 @@ fn Desk.has_first_figures(self) -> Bool {
   @figures() == "3 2,400.00 12,290.00 5.1208 []" and @lots_in(:changed) == ""
 }
 
-// Draws a screen afresh, or else just the characters that differ from those of the last one.
-fn redraw(before: Str, after: Str, is_whole: Bool) -> Text {
-  if is_whole { return "^[H^[2J{after.replace("\n", "\r\n")}^[6H" }
-
-  var output = ""
-  for row, line in after.lines() {
-    was = (before.lines().get(row) else "").pad_end(80).char_list()
-    for column, char in line.pad_end(80).char_list() {
-      if char != was[column] { output.add("^[{row + 1};{column + 1}H{char}") }
-    }
-  }
-
-  "{output}^[6H"
-}
-
 const second_row = "L-1002  Marisol         U15        400.00    9.10"
 
 test "a lot whose figures give way to words is flagged until they're back" {
@@ -247,13 +232,13 @@ test "a lot whose figures give way to words is flagged until they're back" {
     ),
   )
 
-  is_whole = each(false, true)
+  method = each(redraws)
   var desk = Desk(plain_page)
-  desk.draw(redraw(plain_page, sold, is_whole), 1s)
+  desk.show(sold, method)
   expect desk.figures() == second_of_three_flagged
   expect desk.row("L-1002") == sold.lines()[2]
 
-  desk.draw(redraw(sold, plain_page, is_whole), 1s)
+  desk.show(plain_page, method)
   expect desk.has_first_figures()
 }
 
@@ -322,11 +307,6 @@ fn box_rows(edges: Str, width: Int, message: Str) -> List<Text> {
   ]
 }
 
-// Draws over the rows of `plain_page`, from a column on.
-fn overlay(column: Int, rows: [Text], top: Int = 1) -> Text {
-  List.filled_by(rows.size, at => "^[{top + at + 1};{column + 1}H{rows[at]}").join("")
-}
-
 const box_edges: [Str; 4] = ["┌┐└┘─│", "++++-|", "╔╗╚╝═║", "-----|"]
 
 test "a box over the lot numbers changes nothing" {
@@ -340,7 +320,7 @@ test "a box over the lot numbers changes nothing" {
   desk.draw("{overlay(column, box_rows(each(box_edges), width, " Confirm? y/n"))}^[6H", 1s)
   expect desk.has_first_figures()
 
-  desk.draw(redraw(list, list, is_whole: true), 1s)
+  desk.show(list, :afresh)
   expect desk.has_first_figures()
 }
 
@@ -423,9 +403,13 @@ const box_messages: [Str; 6] = [
   " Confirm? y/n", " 12 lots", "L-1009 is next", "Take 100.00", "Bid 4.25", " Bid 4.25",
 ]
 
-// With `in_place`, the cursor stays where the box ended.
-type Closing = afresh | differences | in_place
+// How a box is taken away. With `overwriting`, just its own place is drawn, and the cursor stays
+// where that ends.
+const closings: [Method; 3] = [:afresh, :differences, :overwriting]
 
+type Closing = Method where closings.has(it)
+
+// The screen's first five rows, which are all that a sample list and a box on it take.
 fn Desk.text(self) -> Text {
   @shown.lines()[..5].map(line => line.text.pad_end(80)).join("\n")
 }
@@ -489,7 +473,8 @@ fn expect_no_trace(listing: Listing, popup: Popup, closing: Closing) {
     :downward => blanks + overlay(column, box, top)
     :upward => blanks
       + List.filled_by(box.size, at => overlay(column, [box[at]], top + at)).reversed().join("")
-    :afresh | :differences => redraw(list, covered, opening is :afresh)
+    :afresh => paint(:afresh, list, covered) + "^[6H"
+    :differences => paint(:differences, list, covered) + "^[6H"
     :sides_first | :corners_last =>
       blanks + overlay_by_strokes(column, box, top, opening is :sides_first)
   }
@@ -501,21 +486,18 @@ fn expect_no_trace(listing: Listing, popup: Popup, closing: Closing) {
   // The program may go on to a page of other lots, or put this one back.
   var onward = copy desk
   other_lots = list.replace("L-1", "L-2").replace("L 1", "L 2").replace("LA 0", "LA 2")
-  if closing is :in_place { onward.draw("{blanks}^[6H", 1s) }
-  onward.show(other_lots, is_whole: closing is :afresh)
+  if closing is :overwriting { onward.draw("{blanks}^[6H", 1s) }
+  onward.show(other_lots, if closing is :overwriting { :differences } else { closing })
   expect onward.tally.ledger.lots.size == lots.size + 3
   onward.expect_kept(lots)
 
   under = list.lines()[top..top + box.size]
     .map(row => row.char_list()[column..column + width].map(char => "{char}").join(""))
-  desk.draw(
-    if closing is :in_place {
-      blanks + overlay(column, under, top)
-    } else {
-      redraw(covered, list, closing is :afresh)
-    },
-    1s,
-  )
+  if closing is :overwriting {
+    desk.draw(blanks + overlay(column, under, top), 1s)
+  } else {
+    desk.show(list, closing)
+  }
 
   expect desk.tally.ledger.lots.keys() == lots.keys()
   desk.expect_kept(lots)
@@ -543,7 +525,7 @@ test "a box with its left side on a rule may end beyond the table" {
   (listing, column) = each((Listing.ruled_grade_last, 26), (:ruled_lots_last, 20), (:framed, 22))
   popup = Popup { column, width: 16, edges: 0, message: each(0, 4), blanks_first: false }
   expect listing.mark().shown.lines()[1].rules.any(rule => rule.start == column)
-  expect_no_trace(listing, popup, each(Closing.all))
+  expect_no_trace(listing, popup, each(closings))
 }
 
 // Generated boxes seldom land on a rule, so this puts a side on each one, and the other anywhere.
@@ -568,7 +550,7 @@ test "a box leaves no trace with either side, or both, on the table's rules" {
           opening,
         }
 
-        expect_no_trace(listing, popup, Closing.all[turn % 3])
+        expect_no_trace(listing, popup, closings[turn % 3])
       }
     }
   }
@@ -583,7 +565,7 @@ test "a box that's just over one column keeps its lots, and lets the others chan
   desk.draw("^[4;19H5^[6H", 1s)
   expect desk.figures() == "3 2,400.00 13,040.00 5.4333 []"
 
-  desk.draw(redraw(desk.text(), list, each(false, true)), 1s)
+  desk.show(list, each(redraws))
   expect desk.figures() == "3 2,400.00 12,290.00 5.1208 []" and desk.lots_in(:changed) == "L-1003"
 }
 
@@ -600,7 +582,7 @@ test "a box may have its top and bottom on the table's own lines" {
   column = each(0, 22)
   box = box_rows(box_edges[each(0, 1, 2)], each(8, 12), "Bid 4.25")
   desk.draw("{overlay(column, [0, 1, 1, 1, 2].map(at => copy box[at]), top: 0)}^[6H", 1s)
-  desk.draw(redraw(desk.text(), list, each(false, true)), 1s)
+  desk.show(list, each(redraws))
   expect desk.has_first_figures()
 }
 
@@ -638,8 +620,7 @@ test "a flag isn't lost if the page turns soon after" {
   if each(false, true) { desk.draw("^[3;46H8.75^[6H", wait) }
 
   desk.draw("{each("^[3;32H**********", "^[3;46H    ", "^[3;46H^[K", "^[3;46H^[4X")}^[6H", wait)
-  shown = desk.shown.lines().map(line => copy line.text).join("\n")
-  desk.draw(redraw(shown, next_plain_page, is_whole: each(false, true)), 1s)
+  desk.show(next_plain_page, each(redraws))
   expect desk.figures() == second_of_six_flagged
 }
 
@@ -674,18 +655,19 @@ table Parking | output: Str {
   prompt      | "^[10HReady"
 }
 
-// With no method, each row is erased and then written. A row with no rest is empty.
-data Turn { method: Method?, first_lot: Few, rests: [Rest?; 3], parking: Parking, wait: Few }
+type TurnMethod = Method where it is :erasing or page_methods.has(it)
+
+// A row with no rest is empty.
+data Turn { method: TurnMethod, first_lot: Few, rests: [Rest?; 3], parking: Parking, wait: Few }
 
 // Only a pause always tells values that are changed, or filled in, from another page's columns.
-fn needs_pause(last: Method?, next: Method?) -> Bool {
-  (last, next) is (some(:differences), some(:columns | :columns_backward))
-    | (none, some(:columns_backward))
+fn needs_pause(last: Method, next: Method) -> Bool {
+  (last, next) is (:differences, :columns | :columns_backward) | (:erasing, :columns_backward)
 }
 
 fn expect_any_speed(turns: [Turn]) {
   var desk = Desk(), before: List<Text> = ["", "", ""], latest = Map<Text, Text>()
-  var last_method: Method? = :clearing
+  var last_method = Method.clearing
   desk.draw("^[2J")
   for turn in turns {
     after = List.filled_by(3, at => {
@@ -696,12 +678,7 @@ fn expect_any_speed(turns: [Turn]) {
     if needs_pause(last_method, turn.method) { desk.draw("", 250ms) }
     last_method = turn.method
 
-    output = if turn.method is some(method) {
-      paint(method, before, after).replace("^[10HReady", "")
-    } else {
-      List.filled_by(3, at => "^[{at + 1}H^[K{after[at].trim_end()}").join("")
-    }
-
+    output = paint(turn.method, before.join("\n"), after.join("\n"))
     desk.draw(output + turn.parking.output, [0s, 5ms, 100ms, 1s][turn.wait])
     for row in after {
       if not row.is_blank() { latest[row[..6]] = row.trim_end() }
@@ -767,13 +744,13 @@ test "a flag isn't lost if a box hides its lot just before the page turns" {
   var desk = Desk(plain_page)
   desk.draw("{each("^[3;32H**********", "^[3;46H    ")}^[6H", 100ms)
   desk.draw("{overlay(5, box_rows(each(box_edges), 16, " Please wait"))}^[6H", 100ms)
-  desk.draw(redraw("", next_plain_page, is_whole: true), 1s)
+  desk.show(next_plain_page, :afresh)
   expect desk.figures() == second_of_six_flagged
 }
 
 test "the last fields of a row that's yet to get its number aren't a footer" {
   first = Turn {
-    method: none,
+    method: :erasing,
     first_lot: 0,
     rests: [none, :starred, none],
     parking: :below,
@@ -785,7 +762,14 @@ test "the last fields of a row that's yet to get its number aren't a footer" {
 
 test "words that lie across two fields don't cut a row in two" {
   (was, now) = each((Rest.sold, Rest.starred), (Rest.cheap, Rest.sold), (Rest.bare, Rest.sold))
-  first = Turn { method: none, first_lot: 0, rests: [none, none, was], parking: :below, wait: 0 }
+  first = Turn {
+    method: :erasing,
+    first_lot: 0,
+    rests: [none, none, was],
+    parking: :below,
+    wait: 0,
+  }
+
   expect_any_speed([
     first,
     Turn { ..first, method: :columns_backward, first_lot: 1, rests: [none, none, now] },
@@ -813,7 +797,7 @@ test "a new price isn't lost if the next page's row erases it" {
 
 test "a change that has scrolled away isn't taken for part of a later row" {
   turn = Turn {
-    method: none,
+    method: :erasing,
     first_lot: 0,
     rests: [none, :ungraded, none],
     parking: :below,
@@ -839,13 +823,12 @@ test "a change isn't lost if a box opens and closes just after it" (
   output = ["^[3;32H**********", "^[3;25H^[K", "^[3;46H^[K", "^[3;46H8.75"][change]
   desk.draw("{output}^[6H", 100ms)
 
-  list = desk.shown.lines().map(line => line.text.pad_end(80))
+  list = desk.text()
   desk.draw(
     "{overlay(column, box_rows(box_edges[edges], min(width, 79 - column), " Sure?"))}^[6H",
     100ms,
   )
-  covered = desk.shown.lines().map(line => line.text.pad_end(80))
-  desk.draw(redraw(covered.join("\n"), list.join("\n"), is_whole: false), 1s)
+  desk.show(list, :differences)
   expect desk.figures()
     == if change == 3 { second_of_three_repriced } else { second_of_three_flagged }
 }
@@ -879,7 +862,7 @@ test "a message may be above the list, or there already when the columns are mar
 test "a message flags nothing if it stays while the pages turn, however quickly" {
   var desk = Desk(plain_page)
   pages = [plain_page, next_plain_page, next_plain_page].map(
-    page => redraw("", "{page}\n\nL-1002 selected", is_whole: true)
+    page => paint(:afresh, "", "{page}\n\nL-1002 selected") + "^[6H"
   )
   if each(false, true) {
     desk.draw(pages.join(""))
@@ -935,10 +918,7 @@ test "a line that names the chosen lot changes nothing, however the pages are dr
     after = page.rows()
     for row in after { latest[row[..6]] = row }
     status = messages[message].replace("L-1002", after[message % 3][..6])
-    desk.draw(
-      paint(page.method, before, after).replace("Ready", "{status}^[K"),
-      if page.has_pause { 1s } else { 0s },
-    )
+    desk.draw(page.output(before, "{status}^[K"), if page.has_pause { 1s } else { 0s })
 
     before = after
   }
@@ -954,24 +934,17 @@ test "a last page of one row counts, though the next page begins in that row" {
   expect desk.figures() == "4 2,500.00 13,190.00 5.2760 []"
 }
 
-// The ways that a program may draw one row over another, from left to right.
-type Stroke = overwriting | erasing | blanking | differences
+// The methods that stay in one row, and draw it from left to right.
+type RowMethod = Method where it is :overwriting | :erasing | :blanking | :differences
 
 test "every lot that passes through one row counts, though the cursor never leaves it" (
-  turns: List<(Stroke, Few, Few)>,
+  turns: List<(RowMethod, Few, Few)>,
 ) {
   var desk = Desk(), before: Text = ""
   var rows = List<Text>()
-  for lot, (stroke, price, wait) in turns {
+  for lot, (method, price, wait) in turns {
     row = "L-{2000 + lot}  Mar            16/20   1,250.00     {price}.50"
-    output: Text = match stroke {
-      :overwriting => "^[9H{row}"
-      :erasing => "^[9H^[K{row}"
-      :blanking => "^[9H{" ".repeat(row.size)}\r{row}"
-      :differences => paint(:differences, [before], [row]).replace("^[1;", "^[9;")
-    }
-
-    desk.draw("{output.trim_suffix("^[10HReady")}\r", [0s, 5ms, 100ms, 1s][wait])
+    desk.draw("{paint(method, before, row, top: 8)}\r", [0s, 5ms, 100ms, 1s][wait])
     rows.push(row)
     before = row
   }
@@ -982,7 +955,7 @@ test "every lot that passes through one row counts, though the cursor never leav
 }
 
 test "going back along a row for another of its fields doesn't finish it" {
-  var desk = Desk(), fields: List<(Int, Int)> = [(0, 23), (23, 30), (30, 40), (40, 48)]
+  var desk = Desk(), fields = copy offers_fields
   for choice in [each(0..4), each(0..3), each(0..2), 0] {
     (start, end) = fields.remove(choice)
     desk.draw("^[4;{start + 1}H{other_row[start..end]}")
@@ -1023,9 +996,9 @@ test "every row counts, however the program then points at one" {
   var desk = Desk(indented(), parking: pointing)
   expect desk.has_first_figures()
 
-  (is_whole, wait) = (each(false, true), each(0s, 100ms, 1s))
+  (method, wait) = (each(redraws), each(0s, 100ms, 1s))
   for page in [next_plain_page, plain_page] {
-    desk.draw(redraw(desk.text(), indented(page), is_whole).trim_suffix("^[6H") + pointing, wait)
+    desk.draw(paint(method, desk.text(), indented(page)) + pointing, wait)
     expect not desk.tally.is_waiting(desk.shown)
   }
 
@@ -1072,7 +1045,7 @@ test "a row that ends in a known grade counts just when all of it has been drawn
 test "a prompt that begins with the lot column's title doesn't stop the counting" {
   var desk = Desk(plain_page)
   desk.draw("^[8HLot: ______  Enter=Select  F3=Exit  F7=Back  F8=Forward", 1s)
-  desk.draw(redraw(plain_page, next_plain_page, is_whole: false), 1s)
+  desk.draw(paint(:differences, plain_page, next_plain_page) + "^[6H", 1s)
   expect desk.figures() == both_plain_pages
 }
 
@@ -1129,7 +1102,7 @@ test "a row counts just when the nearest heading above it is the marked one" {
 test "a title that's cut short, or says how the list is sorted, is still the marked one" {
   (marked, drawn) = each(("PR…", "PRICE"), ("PRICE", each("PR…", "PRICEv", "PRICE(desc)")))
   var desk = Desk(plain_page.replace("PRICE", marked))
-  desk.draw(redraw("", next_plain_page.replace("PRICE", drawn), is_whole: true), 1s)
+  desk.show(next_plain_page.replace("PRICE", drawn), :afresh)
   expect desk.figures() == both_plain_pages
 }
 
@@ -1138,8 +1111,8 @@ test "a row counts, or is flagged, if the cursor ends up at its end" {
   row = "L-1004  {each("  100.00", "  400.00", "    CALL")}  {each("9.10", "9.00")}  U15"
   var desk = Desk(grades_last, [0, 1, 2, 3])
   page = grades_last.replace(grades_last.lines()[1], row)
-  output = if each(false, true) { Text("^[2H{row}") } else { redraw(grades_last, page, false) }
-  desk.draw("{output.trim_suffix("^[6H")}^[{row.size + 1}G", each(0s, 100ms))
+  output = each(paint(:differences, grades_last, page), Text("^[2H{row}"))
+  desk.draw("{output}^[{row.size + 1}G", each(0s, 100ms))
   expect not desk.tally.is_waiting(desk.shown)
 
   desk.draw(each("", "^[H^[2J", "^[H^[K^[2H^[K", "\r{grades_last.lines()[2]}"), 1s)
@@ -1162,7 +1135,7 @@ test "erasing from the margin isn't pointing, and the program may stall after it
 // The page with a box on it.
 fn boxed(page: Str, column: Int, box: [Text], top: Int = 1) -> Text {
   var rehearsal = Desk()
-  rehearsal.draw(redraw("", page, is_whole: true) + overlay(column, box, top))
+  rehearsal.draw(paint(:afresh, "", page) + overlay(column, box, top))
   rehearsal.text()
 }
 
@@ -1170,40 +1143,36 @@ fn please_wait(page: Str, edges: Str) -> Text {
   boxed(page, 27, box_rows(edges, 15, " Please wait"))
 }
 
-fn Desk.show(edit self, page: Str, is_whole: Bool, then_wait: Duration = 1s) {
-  @draw(redraw(@text(), page, is_whole), then_wait)
-}
-
 test "lots stay counted if the program goes from a box over their figures to the next page" {
   var desk = Desk(pages_with_gaps[0])
-  desk.show(please_wait(pages_with_gaps[0], each(box_edges)), each(false, true))
+  desk.show(please_wait(pages_with_gaps[0], each(box_edges)), each(redraws))
   expect desk.has_first_figures()
 
-  desk.show(pages_with_gaps[1], each(false, true))
+  desk.show(pages_with_gaps[1], each(redraws))
   expect desk.figures() == two_pages_with_gaps and desk.lots_in(:changed) == ""
 }
 
 test "a flagged lot stays flagged under a box" {
   var desk = Desk(pages_with_gaps[0])
   page = pages_with_gaps[0].replace("  400.00", each("********", "        "))
-  (is_whole, wait) = (each(false, true), each(0s, 100ms, 1s))
-  desk.show(page, is_whole, wait)
-  desk.show(please_wait(page, each(box_edges)), is_whole, wait)
-  desk.show(pages_with_gaps[1], is_whole)
+  (method, wait) = (each(redraws), each(0s, 100ms, 1s))
+  desk.show(page, method, wait)
+  desk.show(please_wait(page, each(box_edges)), method, wait)
+  desk.show(pages_with_gaps[1], method)
   expect desk.figures() == "5 2,300.00 10,375.00 4.5109 [L-1002]" and desk.lots_in(:changed) == ""
 }
 
 test "lots that are first seen under a box are flagged until it closes" {
   var desk = Desk(pages_with_gaps[0])
-  desk.show(please_wait(pages_with_gaps[1], each(box_edges)), each(false, true))
+  desk.show(please_wait(pages_with_gaps[1], each(box_edges)), each(redraws))
   expect desk.figures().starts_with("3 2,400.00 12,290.00 5.1208 [")
   expect desk.lots_in(:flagged).words().list().sorted() == ["L-1004", "L-1005", "L-1006"]
 
-  match each(Closing.all) {
-    :in_place =>
-      desk.draw(overlay(27, pages_with_gaps[1].lines()[1..4].map(row => Text(row[27..42]))), 1s)
-    :afresh => desk.show(pages_with_gaps[1], is_whole: true)
-    :differences => desk.show(pages_with_gaps[1], is_whole: false)
+  closing = each(closings)
+  if closing is :overwriting {
+    desk.draw(overlay(27, pages_with_gaps[1].lines()[1..4].map(row => Text(row[27..42]))), 1s)
+  } else {
+    desk.show(pages_with_gaps[1], closing)
   }
 
   expect desk.figures() == two_pages_with_gaps and desk.lots_in(:changed) == ""
@@ -1218,23 +1187,23 @@ test "strokes that are in place of a value, and rules that are pushed along, sti
 
   var desk = listing.mark()
   page = desk.text().replace(desk.text().lines()[2], row)
-  desk.show(page, each(false, true), each(0s, 1s))
+  desk.show(page, each(redraws), each(0s, 1s))
   desk.draw(each("", "^[H^[2J"), 1s)
   expect desk.figures() == second_of_three_flagged
 }
 
 test "a message doesn't flag a lot whose figures are under a box" {
   var desk = Desk(pages_with_gaps[0])
-  desk.show(please_wait(pages_with_gaps[0], each(box_edges)), each(false, true), each(0s, 1s))
+  desk.show(please_wait(pages_with_gaps[0], each(box_edges)), each(redraws), each(0s, 1s))
   desk.draw("^[7HL-100{each(1, 2)} selected", 1s)
   expect desk.has_first_figures()
 }
 
 test "a page counts though a box opens over it at once" {
   var desk = Desk(pages_with_gaps[0])
-  desk.show(pages_with_gaps[1], each(false, true), 0s)
-  desk.show(please_wait(pages_with_gaps[1], each(box_edges)), each(false, true), each(0s, 1s))
-  desk.show(pages_with_gaps[0], each(false, true))
+  desk.show(pages_with_gaps[1], each(redraws), 0s)
+  desk.show(please_wait(pages_with_gaps[1], each(box_edges)), each(redraws), each(0s, 1s))
+  desk.show(pages_with_gaps[0], each(redraws))
   expect desk.figures() == two_pages_with_gaps and desk.lots_in(:changed) == ""
 }
 
@@ -1283,12 +1252,12 @@ test "a row that the cursor has moved on from is read just as if the page had tu
 
   var desk = Desk(pages_with_gaps[0])
   page = pages_with_gaps[1].lines()[..3].map(row => "{row}\n").join("") + last
-  desk.draw(redraw(desk.text(), page, each(false, true)).trim_suffix("^[6H") + each(moves_on))
+  desk.draw(paint(each(redraws), desk.text(), page) + each(moves_on))
 
   (full, short) = (pages_with_gaps[2], pages_with_gaps[2].lines()[1])
   desk.draw(
     each(
-      redraw(desk.text(), full, each(false, true)),
+      paint(each(redraws), desk.text(), full) + "^[6H",
       Text("^[H{full.replace("\n", "^[K\r\n")}"),
       Text("^[{each(2, 3, 4)}H^[J^[2H{short}"),
       Text("^[2H{short}^[3H^[K^[4H^[K"),
@@ -1319,7 +1288,7 @@ test "a lot isn't held back by the cursor's waiting where its row used to be" {
 // The first of `pages_with_gaps`, once a fourth row has been drawn in its footer's place.
 fn with_fourth_row(row: Str) -> Desk {
   var desk = Desk(pages_with_gaps[0])
-  desk.show(pages_with_gaps[0].replace("Page 1", row), each(false, true))
+  desk.show(pages_with_gaps[0].replace("Page 1", row), each(redraws))
   desk
 }
 
@@ -1340,7 +1309,7 @@ test "a split lot never touches the lot that it's from, whatever becomes of its 
   var desk = with_fourth_row(split_row)
   desk.show(
     desk.text().replace("  100.00", each("  200.00", "********", "        ")),
-    each(false, true),
+    each(redraws),
   )
   expect desk.figures() == "3 2,400.00 12,290.00 5.1208 [L-1001 B]" and desk.lots_in(:changed) == ""
 }
@@ -1349,29 +1318,29 @@ test "a word after the number of a lot that has lost its figures doesn't make it
   var desk = Desk(pages_with_gaps[0])
   page = pages_with_gaps[0].replace("L-1002  ", "L-1002 X").replace("400.00", "  SOLD")
   for shown in [page, please_wait(page, box_edges[0]), page] {
-    desk.show(shown, is_whole: true)
+    desk.show(shown, :afresh)
     expect desk.figures() == second_of_three_flagged
   }
 }
 
-test "a box that hides a stray word doesn't make its row count" (popup: Popup, is_whole: Bool) {
+test "a box that hides a stray word doesn't make its row count" (popup: Popup, method: Redraw) {
   rows = pages_with_gaps[0].lines()
   page = pages_with_gaps[0].replace(rows[2], split_row).replace("    4.45", "EUR 4.45")
   var desk = Desk(pages_with_gaps[0])
   box = box_rows(box_edges[popup.edges], min(popup.width, 79 - popup.column), " Wait")
   for shown in [page, boxed(page, each(popup.column, 6, 7), box), page] {
-    desk.show(shown, is_whole)
+    desk.show(shown, method)
     expect desk.figures() == "2 1,650.00 8,952.50 5.4258 [L-1003 L-1001 B]"
   }
 
-  desk.show(boxed(page, 44, box_rows(box_edges[popup.edges], 4, "")), is_whole)
+  desk.show(boxed(page, 44, box_rows(box_edges[popup.edges], 4, "")), method)
   expect desk.lots_in(:flagged) == "L-1003 L-1001 B" and desk.lots_in(:changed) == ""
 }
 
 test "a split lot that's first seen under a box is flagged by its whole name" {
   var desk = Desk(pages_with_gaps[0])
   page = pages_with_gaps[0].replace(pages_with_gaps[0].lines()[2], split_row)
-  desk.show(please_wait(page, each(box_edges)), each(false, true))
+  desk.show(please_wait(page, each(box_edges)), each(redraws))
   expect desk.figures() == "3 2,400.00 12,290.00 5.1208 [L-1001 B]"
 }
 
@@ -1397,10 +1366,10 @@ test "a subtotal changes nothing, whatever its grade and figures, and under a bo
   page =
     pages_with_gaps[0].replace("Page 1", "{label.pad_end(10)}subtotal      {grade}    {figures}")
   covered = boxed(page, each(22, 27, 45), box_rows(each(box_edges), 15, " Wait"), top: 2)
-  is_whole = each(false, true)
+  method = each(redraws)
   var desk = Desk(pages_with_gaps[0])
   for shown in [covered, page, covered] {
-    desk.show(shown, is_whole)
+    desk.show(shown, method)
     expect desk.has_first_figures()
   }
 }
@@ -1485,15 +1454,15 @@ test "a row counts once its box has closed, though that only took erasing" {
     (pages_with_gaps[0].replace("9.10", "8.75"), second_of_three_repriced),
   )
 
-  desk.show(boxed(page, each(31, 41), box_rows(each(box_edges), 4, "ok")), each(false, true))
-  desk.show(page, is_whole: false)
+  desk.show(boxed(page, each(31, 41), box_rows(each(box_edges), 4, "ok")), each(redraws))
+  desk.show(page, :differences)
   expect desk.figures() == figures
 }
 
 test "a box's bottom doesn't make a lot of the footer that it's beside" {
   var desk = Desk(pages_with_gaps[0])
   box = box_rows(each(box_edges), each(17, 26, 29), " Wait")
-  desk.show(boxed(pages_with_gaps[0], 24, box, top: 2), each(false, true))
+  desk.show(boxed(pages_with_gaps[0], 24, box, top: 2), each(redraws))
   expect desk.has_first_figures()
 }
 
@@ -1501,7 +1470,7 @@ test "an erased value isn't taken for the place of a box that opens beside it" {
   var desk = Desk(pages_with_gaps[0])
   desk.draw("^[3;{each(25, 42)}H^[K^[6H", 100ms)
   desk.draw("{overlay(each(42, 54), box_rows(each(box_edges), 3, ""))}^[6H", 100ms)
-  desk.show(pages_with_gaps[1], each(false, true))
+  desk.show(pages_with_gaps[1], each(redraws))
   expect desk.figures() == "5 2,300.00 10,375.00 4.5109 [L-1002]"
 }
 
@@ -1510,14 +1479,14 @@ test "a new price isn't lost if a box's place is blanked just after it" {
   desk.draw("^[3;50H8.75^[6H", 100ms)
   box = box_rows(each(box_edges), 15, " Please wait")
   desk.draw("{overlay(27, box.map(_ => " ".repeat(15)))}{overlay(27, box)}^[6H", 1s)
-  desk.show(pages_with_gaps[1], each(false, true))
+  desk.show(pages_with_gaps[1], each(redraws))
   expect desk.figures() == "6 2,700.00 13,875.00 5.1389 []"
 }
 
 test "an erased price isn't taken for a box's place because dashes are drawn below it" {
   var desk = Desk(pages_with_gaps[0])
   desk.draw("^[4;50H^[K^[5;50H----^[6H", 100ms)
-  desk.show(pages_with_gaps[1], each(false, true))
+  desk.show(pages_with_gaps[1], each(redraws))
   expect desk.figures() == "5 1,950.00 10,677.50 5.4756 [L-1003]"
 }
 
@@ -1528,7 +1497,7 @@ fn repriced(price: Str) -> Text {
 
 test "a currency sign that stands apart flags a lot that was seen" {
   var desk = Desk(pages_with_choices[0])
-  desk.show(repriced("€  9.00"), each(false, true))
+  desk.show(repriced("€  9.00"), each(redraws))
   expect desk.figures() == second_of_four_flagged
 }
 
@@ -1536,12 +1505,12 @@ const lone_edges: [Str; 6] = ["+-0.05", "9.00|", "|9.00", "9.|0", "9.0 |", "|"]
 
 test "one | or +- in a price flags a lot that was seen, until the price is put right" {
   var desk = Desk(pages_with_choices[0])
-  desk.show(repriced(each(lone_edges)), each(false, true))
+  desk.show(repriced(each(lone_edges)), each(redraws))
   expect desk.figures() == second_of_four_flagged
 
   // Some of these only take erasing.
   price = each("9.10", "0.05", "9.00")
-  desk.show(repriced(price), is_whole: false)
+  desk.show(repriced(price), :differences)
   expect desk.lots_in(:flagged) == "" and desk.row("L-1002") == repriced(price).lines()[2]
 }
 
@@ -1561,7 +1530,7 @@ test "one | or +- flags any value that it's in or touches, whatever rules the ta
     ("U15", "U|5"),
   )
 
-  desk.show(desk.text().replace(value, spoiled), each(false, true))
+  desk.show(desk.text().replace(value, spoiled), each(redraws))
   expect desk.figures() == second_of_three_flagged
 }
 
@@ -1570,18 +1539,18 @@ test "a table's own line above or below isn't in line with a | in a value" {
   rows = pages_with_choices[0].lines()
   page = "{rows[0]}\n{line.repeat(width)}\n{rows[2]}\n{rows[3]}\n{rows[4]}"
   var desk = Desk(page)
-  desk.show(page.replace("  9.10", each(" 9.00|", "+-0.05")), each(false, true))
+  desk.show(page.replace("  9.10", each(" 9.00|", "+-0.05")), each(redraws))
   expect desk.lots_in(:flagged) == "L-1002"
 }
 
 test "one | or +- flags its lot however soon the page turns, and whatever the next page has" {
   var desk = Desk(pages_with_choices[0])
   price = each("+-0.05", "9.00|")
-  desk.show(repriced(price), each(false, true), each(0s, 100ms, 1s))
+  desk.show(repriced(price), each(redraws), each(0s, 100ms, 1s))
 
   spoiled = each("CALL", "4.10", "0.00", "3.90")
   next = pages_with_choices[1].replace(spoiled.pad_start(6), price.pad_start(6))
-  desk.show(next, each(false, true), each(0s, 1s))
+  desk.show(next, each(redraws), each(0s, 1s))
   desk.draw(each("", "^[H^[2J"), 1s)
   for row in next.lines()[1..5] {
     expect desk.lots_in(:flagged).contains(row[..6]) == (row.contains(price) or row.contains("*"))
@@ -1609,7 +1578,7 @@ test "a | is a box's if another edge is on its line, or in line with it, by the 
 
   other = each("^[2;{column}H|", "^[4;{column}H|", "^[4;{column}H+-----+", "^[3;60H|")
   desk.draw("{other}^[7H", each(0s, 1s))
-  desk.show(pages_with_choices[0].replace("L-1", "L-2"), each(false, true))
+  desk.show(pages_with_choices[0].replace("L-1", "L-2"), each(redraws))
   expect desk.figures() == "8 5,800.00 28,830.00 4.9707 []" and desk.lots_in(:changed) == ""
 }
 
@@ -1631,7 +1600,7 @@ test "a lot keeps the row that shows its supplier, if a box hides only that" {
   var desk = Desk(pages_with_choices[0])
   desk.show(
     boxed(pages_with_choices[0], 9, box_rows(each(box_edges), 12, " Quit? y/n")),
-    each(false, true),
+    each(redraws),
   )
   desk.draw(each("", "^[H^[2J"), 1s)
   expect desk.tally.ledger.lots == Desk(pages_with_choices[0]).tally.ledger.lots
@@ -1643,7 +1612,7 @@ fn Desk.lots(self) -> Text { @tally.ledger.lots.keys().sorted().join(" ") }
 test "a page that went by just before a recount doesn't count after it" {
   var desk = Desk(pages_with_gaps[0])
   for page in [1, 2] {
-    desk.show(pages_with_gaps[page].replace("4.00", each("4.00", "    ")), each(false, true), 0s)
+    desk.show(pages_with_gaps[page].replace("4.00", each("4.00", "    ")), each(redraws), 0s)
   }
 
   desk.recount()
@@ -1676,7 +1645,7 @@ test "just the lots that were shown at the last recount or since count, however 
 
     after = page.rows()
     for row in after { latest[row[..6]] = row }
-    desk.draw(paint(page.method, before, after), if page.has_pause { 1s } else { 0s })
+    desk.draw(page.output(before), if page.has_pause { 1s } else { 0s })
     before = after
   }
 
@@ -1697,7 +1666,7 @@ test "a message that names a lot doesn't keep it through a recount" {
 test "a row that has lost its figures, and looks like a message, stays through a recount" {
   var desk = Desk(plain_page)
   sold = plain_page.replace(second_row, each("L-1002", "L-1002 SOLD", "L-1002  Marisol"))
-  desk.show(sold, is_whole: each(false, true), each(0s, 1s))
+  desk.show(sold, each(redraws), each(0s, 1s))
   var untouched = copy desk
   untouched.draw("", 1s)
 
@@ -1718,7 +1687,7 @@ test "another table's row doesn't keep its lot through a recount" {
   )
 
   var desk = Desk(plain_page)
-  desk.show(screen, is_whole: true)
+  desk.show(screen, :afresh)
   desk.draw("^[10H{"\n".repeat(scrolled)}", 1s)
   desk.recount()
   expect desk.lots() == kept
@@ -1782,13 +1751,13 @@ test "a recount keeps the lots whose numbers a box hides, right up to the rule b
 test "a recount under a box leaves a changed lot as it was once the box has closed" {
   var desk = Desk(pages_with_gaps[0])
   page = pages_with_gaps[0].replace("9.10", "9.50")
-  desk.show(page, is_whole: true)
+  desk.show(page, :afresh)
   lots = copy desk.tally.ledger.lots
   (column, width) = each((0, 20), (4, 26), (8, 50), (27, 15))
-  is_whole = each(false, true)
-  desk.show(boxed(page, column, box_rows(each(box_edges), width, " Confirm? y/n")), is_whole)
+  method = each(redraws)
+  desk.show(boxed(page, column, box_rows(each(box_edges), width, " Confirm? y/n")), method)
   desk.recount()
-  desk.show(page, is_whole)
+  desk.show(page, method)
   expect desk.tally.ledger.lots == lots and desk.lots_in(:changed) == "L-1002"
 }
 
@@ -1796,18 +1765,18 @@ test "a recount drops the lots whose rows a box leaves too little of, until it c
   var desk = Desk(pages_with_gaps[0])
   desk.show(
     boxed(pages_with_gaps[0], 0, box_rows(each(box_edges), each(44, 60), " 1. Orders")),
-    false,
+    :differences,
   )
   desk.recount()
   expect desk.lots() == ""
 
-  desk.show(pages_with_gaps[0], each(false, true))
+  desk.show(pages_with_gaps[0], each(redraws))
   expect desk.has_first_figures()
 }
 
 test "a row whose number is under a box doesn't keep another page's lot that's just like it" {
   var desk = Desk(pages_with_gaps[1])
-  desk.show(pages_with_gaps[2], is_whole: true)
+  desk.show(pages_with_gaps[2], :afresh)
   desk.draw("{overlay(0, box_rows(box_edges[0], 9, ""))}^[6H", 1s)
   desk.recount()
   expect desk.lots() == "L-1007 L-1009"
@@ -1831,7 +1800,7 @@ test "a dropped lot's row is read as a new lot's, under a box or with no figures
 
   desk.draw("^[2J")
   desk.recount()
-  desk.draw("{redraw("", please_wait(plain_page, box_edges[0]), is_whole: true)}77B SOLD\r\n", 1s)
+  desk.draw("{paint(:afresh, "", please_wait(plain_page, box_edges[0]))}^[6H77B SOLD\r\n", 1s)
   expect desk.lots_in(:flagged).words().list().sorted() == ["L-1001", "L-1002", "L-1003"]
   expect desk.lots_in(:excluded) == if is_excluded { "L-1002 77B" } else { "" }
 }
@@ -1850,17 +1819,20 @@ test "a subtotal under a box isn't a lot after a recount, though only dropped lo
   desk.draw("^[2J")
   desk.recount()
   page = pages_with_gaps[0].lines()[0] + "\n\n{subtotal_row}"
-  desk.show(boxed(page, 22, box_rows(each(box_edges), 15, " Please wait")), is_whole: true)
+  desk.show(boxed(page, 22, box_rows(each(box_edges), 15, " Please wait")), :afresh)
   expect desk.lots() == ""
 }
 
 test "a split lot that was dropped never touches the lot that it's from" {
   var desk = with_fourth_row(split_row)
-  desk.show(pages_with_gaps[0], is_whole: true)
+  desk.show(pages_with_gaps[0], :afresh)
   desk.recount()
   expect desk.has_first_figures()
 
-  desk.show(pages_with_gaps[0].replace("Page 1", split_row.replace("  100.00", "********")), true)
+  desk.show(
+    pages_with_gaps[0].replace("Page 1", split_row.replace("  100.00", "********")),
+    :afresh,
+  )
   expect desk.figures() == "3 2,400.00 12,290.00 5.1208 [L-1001 B]"
 }
 
@@ -1884,7 +1856,7 @@ type Suffix = List<Glyph> where 1 <= it.size <= 3
 test "a word after a lot number makes another lot just if it has a letter or a digit" (
   suffix: Suffix,
   popup: Popup,
-  is_whole: Bool,
+  method: Redraw,
 ) {
   name = "L-1001 {suffix.map(glyph => Text(glyph.text)).join("")}"
   page = page_for_suffixes.replace(
@@ -1894,7 +1866,7 @@ test "a word after a lot number makes another lot just if it has a letter or a d
 
   var desk = Desk(page_for_suffixes)
   lots = copy desk.tally.ledger.lots
-  desk.show(page, is_whole)
+  desk.show(page, method)
   if suffix.all(glyph => glyph.is_mark()) {
     expect desk.row("L-1001") == page.lines()[2] and desk.lots_in(:flagged) == ""
     return
@@ -1907,7 +1879,7 @@ test "a word after a lot number makes another lot just if it has a letter or a d
   // Nor does a box make it L-1001, whatever it leaves of the word.
   column = each(popup.column, 7, 8, 9)
   box = box_rows(box_edges[popup.edges], min(popup.width, 79 - column), " Wait")
-  desk.show(boxed(page, column, box), is_whole)
+  desk.show(boxed(page, column, box), method)
   expect desk.lots_in(:flagged) == flagged
   desk.expect_kept(lots)
 }
@@ -1921,7 +1893,7 @@ test "a box neither takes a word from a grade nor gives it the end of a supplier
     blanks_first: each(false, true),
   }
 
-  expect_no_trace(:worded_grades, popup, each(Closing.all))
+  expect_no_trace(:worded_grades, popup, each(closings))
 }
 
 test "a subtotal isn't a lot, though its label is joined to the front of its grade" {
@@ -1984,14 +1956,14 @@ fn Titling.line(self, dressed: Int = 0, dress: Dress = :plain) -> Text {
 }
 
 // Marks under `own`, and shows new prices under `drawn`, and then under `own` again.
-fn expect_only_own_counts(own: Str, drawn: Str, is_same: Bool, is_whole: Bool) {
+fn expect_only_own_counts(own: Str, drawn: Str, is_same: Bool, method: Redraw) {
   var desk = Desk("{own}\n{wide_rows("4.25")}")
-  desk.show("{drawn}\n{wide_rows("0.30")}", is_whole)
+  desk.show("{drawn}\n{wide_rows("0.30")}", method)
   expect desk.tally.is_other_table() == not is_same
   expect desk.figures()
     == if is_same { "2 200.00 60.00 0.3000 []" } else { "2 200.00 850.00 4.2500 []" }
 
-  desk.show("{own}\n{wide_rows("5.15")}", is_whole)
+  desk.show("{own}\n{wide_rows("5.15")}", method)
   expect desk.figures() == "2 200.00 1,030.00 5.1500 []" and not desk.tally.is_other_table()
 }
 
@@ -2002,7 +1974,7 @@ test "a table is mine just if its four titles are, however they're set, sorted o
   choice: Few,
   dressed: TitlePlace,
   dress: Dress,
-  is_whole: Bool,
+  method: Redraw,
 ) {
   var drawn = Titling { ..own, sides: sides else own.sides }
   drawn.choices[renamed] = choice
@@ -2011,7 +1983,7 @@ test "a table is mine just if its four titles are, however they're set, sorted o
   // What's cut from another title may be all that tells it from mine.
   may_dress = is_same or dressed != renamed or dress is not :cut | :cut_with_no_mark
   line = drawn.line(dressed, if may_dress { dress } else { :plain })
-  expect_only_own_counts(own.line(), line, is_same, is_whole)
+  expect_only_own_counts(own.line(), line, is_same, method)
 }
 
 table Titled | heading: Str {
@@ -2040,7 +2012,14 @@ const remarks: [Str; 13] = [
 ]
 
 type Remark = Int where 0 <= it < remarks.size
-type Painting = afresh | differences | printed
+
+// The ways of going to a table whose heading may be of another height.
+const table_methods: [Method; 3] = [:afresh, :differences, :printed]
+
+type TableMethod = Method where table_methods.has(it)
+
+// Adds blank rows, so that the page leaves nothing of a taller one.
+fn full_height(page: Str) -> Text { "{page}{"\n ".repeat(10 - page.split('\n').count())}" }
 
 // The remark goes before the heading, before one of the two rows, or after them.
 data Stop {
@@ -2049,19 +2028,8 @@ data Stop {
   remark: Remark,
   remark_place: Few,
   has_keys: Bool,
-  painting: Painting,
+  method: TableMethod,
   has_pause: Bool,
-}
-
-fn Desk.paint(edit self, page: [Text], painting: Painting, then_wait: Duration) {
-  before = @shown.lines().map(line => copy line.text).join("\n")
-  after = List.filled_by(@shown.pane.rows, at => Text(page.get(at) else " ")).join("\n")
-  output = match painting {
-    :printed => "^[10H\r\n{page.join("\r\n")}\r\n"
-    else => redraw(before, after, painting is :afresh)
-  }
-
-  @draw(output, then_wait)
 }
 
 test "just the rows under my heading count, wherever I go and whatever is written around them" (
@@ -2084,7 +2052,7 @@ test "just the rows under my heading count, wherever I go and whatever is writte
       page.push("Enter Select   Q Quit  Up Back   Down Next  Help")
     }
 
-    desk.paint(page, stop.painting, if stop.has_pause { 1s } else { 0s })
+    desk.show(full_height(page.join("\n")), stop.method, if stop.has_pause { 1s } else { 0s })
 
     is_own = stop.titled is :offers | :sorted
     expect desk.tally.is_other_table() == not is_own
@@ -2100,7 +2068,7 @@ test "just the rows under my heading count, wherever I go and whatever is writte
 
 test "figures that have no title don't count, though my heading follows at once" {
   var desk = Desk(plain_page)
-  desk.show(plain_page.replace("PRICE", "").replace("4.25", "0.30"), each(false, true), 0s)
+  desk.show(plain_page.replace("PRICE", "").replace("4.25", "0.30"), each(redraws), 0s)
   desk.draw(each("^[H", "^[6H") + next_plain_page.replace("\n", "\r\n") + "^[10H", 1s)
   expect desk.figures() == both_plain_pages
 }
@@ -2116,7 +2084,7 @@ test "a page counts, or is flagged, if its heading is drawn with it a column at 
   }
 
   desk.draw("^[6H", each(0s, 1s))
-  desk.show(plain_page, is_whole: true)
+  desk.show(plain_page, :afresh)
   expect desk.figures() == "5 2,600.00 14,090.00 5.4192 [L-1005]"
 }
 
@@ -2125,7 +2093,7 @@ test "a box over a heading leaves it mine, or another's, however the box is draw
   is_own: Bool,
 ) {
   var desk = Desk("\n{plain_page}")
-  if not is_own { desk.show("\n{freight}", is_whole: true) }
+  if not is_own { desk.show("\n{freight}", :afresh) }
 
   width = min(popup.width, 79 - popup.column)
   box = box_rows(box_edges[popup.edges], width, box_messages[popup.message])
@@ -2175,7 +2143,7 @@ test "a table is mine just if every line of its heading is, whatever is around t
   change: (Bool, TitlePlace, Few?),
   asides: [[Few; 2]; 3],
   sold: Few,
-  painting: Painting,
+  method: TableMethod,
 ) {
   (is_below, column, word) = change
   var changed = captions
@@ -2196,7 +2164,7 @@ test "a table is mine just if every line of its heading is, whatever is around t
     (1, "0.30", if is_same { "0.30" } else { "4.25" }),
     (2, "5.15", "5.15"),
   ] {
-    desk.paint(pages[page] + wide_rows(price).lines().map(row => Text(row)), painting, 1s)
+    desk.show(full_height((pages[page] + [wide_rows(price)]).join("\n")), method)
     expect desk.tally.is_other_table() == (price != counted)
     expect desk.figures().contains(" {counted}00 ")
   }
@@ -2215,13 +2183,18 @@ test "a table stays mine, or another's, while its heading scrolls off a line at 
   is_own = each(true, false)
   page =
     with_second(units_line, if is_own { plain_page } else { freight }).lines().map(row => Text(row))
-  desk.paint(page, :afresh, 1s)
+  desk.show(full_height(page.join("\n")), :afresh)
 
-  painting = each(Painting.all)
+  method = each(table_methods)
   for gone in 1..=2 {
-    if painting is :printed { desk.draw("^[10H\n") } else { desk.paint(page[gone..], painting, 1s) }
+    if method is :printed {
+      desk.draw("^[10H\n")
+    } else {
+      desk.show(full_height(page[gone..].join("\n")), method)
+    }
+
     if gone == 1 { desk.draw("^[6H{next_plain_page.lines()[1]}^[8H", 1s) }
-    if gone == 1 or painting is not :afresh { expect desk.tally.is_other_table() == not is_own }
+    if gone == 1 or method is not :afresh { expect desk.tally.is_other_table() == not is_own }
   }
 
   expect (desk.row("L-1004") is not none) == is_own
@@ -2255,7 +2228,7 @@ test "the heading is found however far above the rows it is, and though it lacks
   var desk = Desk(list)
   figures = desk.figures()
   other = list.replace("PRICE", "DUTY").replace("Price", "Duty").replace("4.25", "0.30")
-  desk.paint(other.lines().map(row => Text(row)), each(Painting.all), 1s)
+  desk.show(full_height(other), each(table_methods))
   expect desk.figures() == figures and desk.tally.is_other_table()
 }
 
@@ -2266,7 +2239,7 @@ test "with no heading at the marking, every table counts" {
   // One that's set in from the lot column is each lot's second line.
   var desk =
     Desk("{remark}\n{with_second(if remark.starts_with(" ") { remark } else { "" }, rows)}")
-  desk.show(next_plain_page, is_whole: true)
+  desk.show(next_plain_page, :afresh)
   expect desk.figures() == both_plain_pages
 }
 
@@ -2280,8 +2253,8 @@ type Sentence = List<VocabularyWord> where 6 <= it.size <= 9
 test "no sentence is a heading, wherever its words fall" (sentence: Sentence, is_at_marking: Bool) {
   text = sentence.map(word => Text(vocabulary[word])).join(" ").first_bytes(79)
   var desk = Desk(if is_at_marking { with_second(text, plain_page) } else { Text(plain_page) })
-  desk.show(with_second(text, next_plain_page), is_whole: true)
-  desk.show(with_second(text, freight), is_whole: true)
+  desk.show(with_second(text, next_plain_page), :afresh)
+  desk.show(with_second(text, freight), :afresh)
   expect desk.figures() == both_plain_pages and desk.tally.is_other_table()
 }
 
@@ -2299,7 +2272,7 @@ test "titles that are just a space apart make a heading too" {
   )
 
   var desk = Desk("{own}{rows}", [0, 2, 3, 1])
-  desk.show("{other}{rows.replace("4.25", "0.30")}", each(false, true))
+  desk.show("{other}{rows.replace("4.25", "0.30")}", each(redraws))
   expect desk.tally.is_other_table() and desk.lots_in(:changed) == ""
 }
 
@@ -2308,6 +2281,6 @@ test "a rule below another table's heading isn't a box over it" {
   rule = each("-", "─").repeat(each(30, 60))
   rows = with_second(rule, freight)
   page = each(with_second(units_line, rows), rows.replace("FREIGHT", "  PRICE"))
-  desk.paint(page.lines().map(row => Text(row)), each(Painting.all), 1s)
+  desk.show(full_height(page), each(table_methods))
   expect desk.has_first_figures() and desk.tally.is_other_table()
 }
