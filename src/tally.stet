@@ -9,7 +9,7 @@
 // list, or there was a brief silence. Nor did it if the cursor moved on from the row's last change
 // to any place but the one where the next page began.
 part tally/covering, tally/finishing, tally/messages, tally/parking, tally/passes
-part tally/placing, tally/recounting, tally/settling
+part tally/placing, tally/recounting, tally/settling, tally/strokes
 
 import ./boxes { has_edge_at, is_edged, is_level }
 import ./cells { has_dashes }
