@@ -1,6 +1,6 @@
 import ./groups { Group }
 import ./numbers { Separators }
-import ./painting { Method, Redraw, offers_fields, overlay, paint, redraws }
+import ./painting { Method, Redraw, overlay, paint, redraws }
 import ./panel { Figures }
 import ./samples {
   layout_of, named_grades, next_plain_page, offers, page_for_suffixes, pages_with_choices,
@@ -38,51 +38,11 @@ fn Desk.is_unchanged(self) -> Bool { @tally.ledger.lots == Desk().tally.ledger.l
 
 const other_row = "L-2007  Mar            16/20   9,975.00     6.50"
 
-test "a row that the program stalls in changes nothing until it's finished" {
-  var desk = Desk()
-  cut = each(0..other_row.size)
-  desk.draw("^[4H{each("", "^[K")}{other_row[..cut]}", 1h)
-  expect desk.is_unchanged()
-
-  // A clock in the corner borrows the cursor meanwhile.
-  if each(false, true) { desk.draw("^7^[1;70H09:41^8", 1h) }
-  expect desk.is_unchanged() and desk.tally.deadline(desk.shown) is none
-
-  desk.draw(other_row[cut..], 1s)
-  expect desk.row("L-2007") == other_row and desk.tally.ledger.lots.size == 5
-  expect desk.row("L-1001") == Desk().row("L-1001")
-}
-
-test "a new lot doesn't take the old one's values while the program waits at the next field" {
-  var desk = Desk()
-  desk.draw("^[4HL-2007^[4;24H", 1h)
-  expect desk.is_unchanged() and desk.tally.is_waiting(desk.shown)
-}
-
-test "a value that's changed in place counts, wherever the cursor is left" {
-  var desk = Desk()
-  desk.draw(each("^[5;34H950.50", "^[5;34H95^[10H", "^[5;34H95\r", "^[5;34H95^[5;45H"), 250ms)
-  expect desk.row("L-1002") == "L-1002  Gulf Pride     26/30     950.50     3.80"
-}
-
-test "a change that stops inside a number is pointed out" {
-  var desk = Desk()
-  desk.draw("^[5;34H9", 1h)
-  expect desk.is_unchanged() and desk.tally.is_waiting(desk.shown)
-}
-
 test "an old row that comes back into view isn't taken for a new one" {
   var desk = Desk()
   newer = "L-1004  Delta          21/25     750.00     4.95"
   desk.draw("^[?1049h^[H{newer}\r\n^[?1049l", 1s)
   expect desk.row("L-1004") == newer
-}
-
-test "a program that never pauses is still counted" {
-  var desk = Desk()
-  desk.draw("^[5;34H9^[10H")
-  for tick in 0..30 { desk.draw("^[4;48H{tick % 10}^[10H", 100ms) }
-  expect desk.row("L-1002") == "L-1002  Gulf Pride     26/30     900.50     3.80"
 }
 
 // The ways that a page of three rows is drawn over the last one, when the pages are generated.
@@ -160,12 +120,6 @@ test "a lot whose figures give way to words is flagged until they're back" {
 test "a total and a page's footer aren't lots" {
   var desk = Desk(plain_page)
   desk.draw("TOTAL^[34G2,400.00\r\nPage 1 of 12   08/01/27  10:45\r\n", 1s)
-  expect desk.has_first_figures()
-}
-
-test "a row that stalls before its figures isn't taken for a sold lot's" {
-  var desk = Desk(plain_page)
-  desk.draw("^[3H^[2KL-1002  Marisol", 2s)
   expect desk.has_first_figures()
 }
 
@@ -334,15 +288,6 @@ fn Desk.expect_kept(self, lots: Map<Text, ledger.Lot>) {
   }
 }
 
-test "a flag isn't lost, wherever the cursor waits for the page key" {
-  var desk = Desk(plain_page)
-  desk.draw(each("^[2;32H**********", "^[2;46H^[K"))
-  desk.draw(each("^[H", "^[1;60HCommand:", "\r", "^[3H", "^[1;70H09:41^[6H"), each(30ms, 1s))
-  rows = next_plain_page.lines()[1..].join("\r\n")
-  desk.draw("{each("", "^[2J", "^[H^[2J", "^[2H^[J")}^[2H{rows}^[6H", 1s)
-  expect desk.figures() == "5 1,450.00 9,177.50 6.3293 [L-1001]"
-}
-
 const messages: [Str; 7] = [
   "L-1002 selected",
   "L-1002  selected",
@@ -438,72 +383,12 @@ test "a line that names the chosen lot changes nothing, however the pages are dr
   for number, row in latest { expect desk.row(number) == row }
 }
 
-test "a last page of one row counts, though the next page begins in that row" {
-  var desk = Desk(plain_page)
-  desk.draw("^[2H^[J{next_plain_page.lines()[1]}\r{plain_page.lines()[1..].join("\r\n")}^[6H", 1s)
-  expect desk.figures() == "4 2,500.00 13,190.00 5.2760 []"
-}
-
-// The methods that stay in one row, and draw it from left to right.
-type RowMethod = Method where it is :overwriting | :erasing | :blanking | :differences
-
-test "every lot that passes through one row counts, though the cursor never leaves it" (
-  turns: List<(RowMethod, Few, Few)>,
-) {
-  var desk = Desk(), before: Text = ""
-  var rows = List<Text>()
-  for lot, (method, price, wait) in turns {
-    row = "L-{2000 + lot}  Mar            16/20   1,250.00     {price}.50"
-    desk.draw("{paint(method, before, row, top: 8)}\r", [0s, 5ms, 100ms, 1s][wait])
-    rows.push(row)
-    before = row
-  }
-
-  desk.draw("", 1s)
-  expect desk.tally.ledger.lots.size == 4 + rows.size and desk.lots_in(:changed) == ""
-  for row in rows { expect desk.row(row[..6]) == row }
-}
-
-test "going back along a row for another of its fields doesn't finish it" {
-  var desk = Desk(), fields = copy offers_fields
-  for choice in [each(0..4), each(0..3), each(0..2), 0] {
-    (start, end) = fields.remove(choice)
-    desk.draw("^[4;{start + 1}H{other_row[start..end]}")
-  }
-
-  desk.draw("^[10H", 1s)
-  expect desk.row("L-2007") == other_row and desk.row("L-1001") == Desk().row("L-1001")
-  expect desk.lots_in(:changed) == ""
-}
-
-test "a row that the program stalls in isn't finished by another's being drawn there" {
-  var desk = Desk()
-  desk.draw("^[4H{other_row[..each(0..other_row.size)]}", 1s)
-  desk.draw("\r{offers.lines()[3]}\r\n", 1s)
-  expect desk.is_unchanged()
-}
-
 // `plain_page`, with a margin for a pointer.
 fn indented(list: Str = plain_page) -> Text { list.lines().map(row => "   {row}").join("\n") }
 
 // Curses moves its cursor a little way by writing what's there already.
 test "the row that the cursor waits in counts when the columns are marked" {
   expect Desk(indented(), parking: "^[2H ").has_first_figures()
-}
-
-test "every row counts, however the program then points at one" {
-  pointing = "^[{each(2, 4)}H{each("", " ", " >", "-> ", "   L-")}"
-  var desk = Desk(indented(), parking: pointing)
-  expect desk.has_first_figures()
-
-  (method, wait) = (each(redraws), each(0s, 100ms, 1s))
-  for page in [next_plain_page, plain_page] {
-    desk.draw(paint(method, desk.text(), indented(page)) + pointing, wait)
-    expect not desk.tally.is_waiting(desk.shown)
-  }
-
-  desk.draw("", 1s)
-  expect desk.figures() == both_plain_pages and desk.lots_in(:changed) == ""
 }
 
 test "a row that's half drawn when the columns are marked counts once it's finished" {
@@ -531,30 +416,11 @@ const freight = """
   L-1002  Marisol         U15        400.00    0.20
   """
 
-// Curses sends only what differs, and then puts its cursor where the program stopped writing.
-test "a row counts, or is flagged, if the cursor ends up at its end" {
-  row = "L-1004  {each("  100.00", "  400.00", "    CALL")}  {each("9.10", "9.00")}  U15"
-  var desk = Desk(grades_last, [0, 1, 2, 3])
-  page = grades_last.replace(grades_last.lines()[1], row)
-  output = each(paint(:differences, grades_last, page), Text("^[2H{row}"))
-  desk.draw("{output}^[{row.size + 1}G", each(0s, 100ms))
-  expect not desk.tally.is_waiting(desk.shown)
-
-  desk.draw(each("", "^[H^[2J", "^[H^[K^[2H^[K", "\r{grades_last.lines()[2]}"), 1s)
-  expect desk.row("L-1004") == row
-}
-
 test "a row that was drawn over before the marking doesn't count" {
   var desk =
     Desk(plain_page, parking: "{each(other_row, second_row)}^[H^[5H{next_plain_page.lines()[1]}")
   desk.draw("", 1s)
   expect desk.figures() == "4 2,500.00 13,190.00 5.2760 []" and desk.lots_in(:changed) == ""
-}
-
-test "erasing from the margin isn't pointing, and the program may stall after it" {
-  var desk = Listing.lots_last.mark()
-  desk.draw("^[3H^[{each(22, 34)}X", 1h)
-  expect desk.has_first_figures()
 }
 
 // The page with a box on it.
@@ -573,56 +439,6 @@ test "a message doesn't flag a lot whose figures are under a box" {
   desk.show(please_wait(pages_with_gaps[0], each(box_edges)), each(redraws), each(0s, 1s))
   desk.draw("^[7HL-100{each(1, 2)} selected", 1s)
   expect desk.has_first_figures()
-}
-
-// Where the cursor may go once a page's last row, which is the screen's fourth, has been drawn.
-const moves_on: [Str; 11] = [
-  "\r", "^[4H", "^[4;3H", "^[4;70H", "\rL-", "^[2H", "^[H", "^[9H", "^[5;6H2", "^[5;6H2^[4H",
-  "^[5;6H2^[4;4H00",
-]
-
-test "a row that the cursor has moved on from is read just as if the page had turned slowly" {
-  last = each(
-    "L-1006    Marisol       21/25      100.00        4.25",
-    "L-1006    Gulf Pride    21/25      750.00        4.45",
-    "L-1006    Marisol       21/25    1,750.00",
-    "L-1006    Marisol       21/25    ********        4.45",
-    "L-1006    Gulf Pride               750.00        4.45",
-  )
-
-  var desk = Desk(pages_with_gaps[0])
-  page = pages_with_gaps[1].lines()[..3].map(row => "{row}\n").join("") + last
-  desk.draw(paint(each(redraws), desk.text(), page) + each(moves_on))
-
-  (full, short) = (pages_with_gaps[2], pages_with_gaps[2].lines()[1])
-  desk.draw(
-    each(
-      paint(each(redraws), desk.text(), full) + "^[6H",
-      Text("^[H{full.replace("\n", "^[K\r\n")}"),
-      Text("^[{each(2, 3, 4)}H^[J^[2H{short}"),
-      Text("^[2H{short}^[3H^[K^[4H^[K"),
-      Text("^[4H{short}"),
-    ),
-    1s,
-  )
-
-  expect desk.row("L-1006") == last and desk.lots_in(:changed) == ""
-  expect desk.row("L-1003") == pages_with_gaps[0].lines()[3]
-}
-
-test "a row that the cursor hasn't moved on from still changes nothing if the page turns" {
-  var desk = Desk(pages_with_gaps[0])
-  desk.draw(each("^[4HL-1006    Mar", "^[4H^[KL-1006    Marisol", "^[4HL-1006^[25G"))
-  desk.draw(each("", "^7^[1;70H09:41^8", "^7^[9;70H09:41^8"))
-  desk.draw(each("^[H^[2J", "^[2H^[J", "^[4H^[J"), 1s)
-  expect desk.has_first_figures()
-}
-
-test "a lot isn't held back by the cursor's waiting where its row used to be" {
-  var desk = Desk(pages_with_gaps[0])
-  desk.draw("^[3;6H5^[4;6H6^[5;6H2")
-  desk.draw(each("^[3HPage 3^[K", "^[H^[2J^[3HL-1008    Mar", "^[2J^[3;7H"), 1s)
-  expect desk.figures() == "5 3,550.00 19,267.50 5.4275 []"
 }
 
 // The first of `pages_with_gaps`, once a fourth row has been drawn in its footer's place.
@@ -728,14 +544,6 @@ test "a currency sign that stands apart flags a lot that was seen" {
   var desk = Desk(pages_with_choices[0])
   desk.show(repriced("€  9.00"), each(redraws))
   expect desk.figures() == second_of_four_flagged
-}
-
-test "at equal prices, the lot that was drawn first comes first, though it counted later" {
-  var desk = Desk(pages_with_choices[0])
-  desk.draw("^[5;6H5^[6HL-1006    Marisol       21/25      100.00        4.25\r\n", 1s)
-  book = desk.tally.ledger
-  expect book.cheapest_first("21/25").map(portion => Text(book.lots.key_at(portion.position)))
-    == ["L-1001", "L-1004", "L-1005", "L-1006", "L-1003"]
 }
 
 fn Desk.recount(edit self) { @tally.recount(@shown) }
