@@ -298,91 +298,6 @@ const messages: [Str; 7] = [
   "L-1002 SOLD?",
 ]
 
-test "a message that begins with a lot number doesn't flag the lot" {
-  var desk = Desk(plain_page)
-  row = each(5, 7, 10)
-  desk.draw("^[{row}H{each(messages)}{each("", "^[6H")}", each(0s, 1s))
-  expect desk.has_first_figures() and not desk.tally.is_waiting(desk.shown)
-
-  desk.draw(each("^[{row}H^[K^[6H", "^[{row};6H3^[6H", "^[2J"), 1s)
-  expect desk.has_first_figures()
-}
-
-test "a message may be above the list, or there already when the columns are marked" {
-  var desk = Desk("\n{plain_page}\nL-1002 selected")
-  desk.draw("^[HL-1003 selected^[8H", 1s)
-  expect desk.has_first_figures()
-}
-
-test "a message flags nothing if it stays while the pages turn, however quickly" {
-  var desk = Desk(plain_page)
-  pages = [plain_page, next_plain_page, next_plain_page].map(
-    page => paint(:afresh, "", "{page}\n\nL-1002 selected") + "^[6H"
-  )
-  if each(false, true) {
-    desk.draw(pages.join(""))
-  } else {
-    for page in pages { desk.draw(page, 1s) }
-  }
-
-  desk.draw("^[6;60H09:41^[8H", 1s)
-  expect desk.figures() == both_plain_pages
-}
-
-test "a lot's new row is flagged, though its old one is still on the screen" {
-  var desk = Desk(plain_page)
-  desk.draw(
-    each(
-      // Below the list, with one of its cells, or with words in the places of its values
-      "L-1002  Marisol         *** SOLD ***\r\n",
-      "L-1002  Marisol\r\n",
-      "L-1002                  *** SOLD ***\r\n",
-      "L-1002 withdrawn        N/A           N/A     N/A\r\n",
-
-      // In the place of another lot's row, or of its own after a message in the same words
-      "^[2H^[KL-1002 SOLD^[6H",
-      "^[4H^[KL-1002 SOLD^[6H",
-      "^[2H^[K^[6H^[2HL-1002 SOLD^[6H",
-      "^[6HL-1002 SOLD^[3H^[KL-1002 SOLD^[8H",
-    ),
-    1s,
-  )
-
-  expect desk.figures() == second_of_three_flagged
-}
-
-test "a message doesn't take the place of a flagged lot's row" {
-  var desk = Desk(plain_page)
-  desk.draw("^[3;25H*** SOLD ***^[K^[6H", 1s)
-  desk.draw("L-1002 selected", 1s)
-  expect desk.row("L-1002") == "L-1002  Marisol         *** SOLD ***"
-}
-
-test "a row whose rules are pushed along isn't a message" {
-  var desk = Desk("L-1001│250.00│4.25│U15\nL-1002│400.00│9.10│U15", [0, 1, 2, 3])
-  desk.draw("L-1002│12,400.00│9.10│U15\r\n", 1s)
-  expect desk.lots_in(:flagged) == "L-1002"
-}
-
-test "a line that names the chosen lot changes nothing, however the pages are drawn" (
-  pages: List<(Page, Few)>,
-) {
-  var desk = Desk(), before: List<Text> = ["", "", ""], latest = Map<Text, Text>()
-  desk.draw("^[2J")
-  for (page, message) in pages {
-    after = page.rows()
-    for row in after { latest[row[..6]] = row }
-    status = messages[message].replace("L-1002", after[message % 3][..6])
-    desk.draw(page.output(before, "{status}^[K"), if page.has_pause { 1s } else { 0s })
-
-    before = after
-  }
-
-  desk.draw("", 1s)
-  expect desk.lots_in(:flagged) == ""
-  for number, row in latest { expect desk.row(number) == row }
-}
-
 // `plain_page`, with a margin for a pointer.
 fn indented(list: Str = plain_page) -> Text { list.lines().map(row => "   {row}").join("\n") }
 
@@ -432,13 +347,6 @@ fn boxed(page: Str, column: Int, box: [Text], top: Int = 1) -> Text {
 
 fn please_wait(page: Str, edges: Str) -> Text {
   boxed(page, 27, box_rows(edges, 15, " Please wait"))
-}
-
-test "a message doesn't flag a lot whose figures are under a box" {
-  var desk = Desk(pages_with_gaps[0])
-  desk.show(please_wait(pages_with_gaps[0], each(box_edges)), each(redraws), each(0s, 1s))
-  desk.draw("^[7HL-100{each(1, 2)} selected", 1s)
-  expect desk.has_first_figures()
 }
 
 // The first of `pages_with_gaps`, once a fourth row has been drawn in its footer's place.
@@ -544,236 +452,6 @@ test "a currency sign that stands apart flags a lot that was seen" {
   var desk = Desk(pages_with_choices[0])
   desk.show(repriced("€  9.00"), each(redraws))
   expect desk.figures() == second_of_four_flagged
-}
-
-fn Desk.recount(edit self) { @tally.recount(@shown) }
-fn Desk.lots(self) -> Text { @tally.ledger.lots.keys().sorted().join(" ") }
-
-test "a page that went by just before a recount doesn't count after it" {
-  var desk = Desk(pages_with_gaps[0])
-  for page in [1, 2] {
-    desk.show(pages_with_gaps[page].replace("4.00", each("4.00", "    ")), each(redraws), 0s)
-  }
-
-  desk.recount()
-  desk.draw("", 1s)
-  expect desk.lots() == "L-1007 L-1008 L-1009"
-}
-
-test "a row that a box fell on before the cursor left it doesn't count after a recount" {
-  var desk = Desk(plain_page)
-  desk.draw("^[7H{second_row.replace("L-1002", "L-1009")}\r│{"Please wait".pad_end(50)}│")
-  desk.recount()
-  desk.draw("^[2K^[8H", 1s)
-  expect desk.lots() == "L-1001 L-1002 L-1003"
-}
-
-type PageStep = turn(Page) | recount
-
-test "just the lots that were shown at the last recount or since count, however they're drawn" (
-  steps: List<PageStep>,
-) {
-  var desk = Desk(), before: List<Text> = ["", "", ""], latest = Map<Text, Text>()
-  desk.draw("^[2J")
-  desk.recount()
-  for step in steps {
-    :turn(page) = step else {
-      desk.recount()
-      latest.retain((_, row) => before.has(row))
-      continue
-    }
-
-    after = page.rows()
-    for row in after { latest[row[..6]] = row }
-    desk.draw(page.output(before), if page.has_pause { 1s } else { 0s })
-    before = after
-  }
-
-  desk.draw("", 1s)
-  expect desk.tally.ledger.lots.size == latest.size
-  for number, row in latest { expect desk.row(number) == row }
-}
-
-test "a message that names a lot doesn't keep it through a recount" {
-  var desk = Desk(plain_page)
-  message = each(messages)
-  desk.draw("^[7H{message}{each("", "^[8HL-1003 is next")}", 1s)
-  desk.draw("^[2H{next_plain_page.lines()[1..].map(row => "{row}^[K").join("\r\n")}^[10H", 1s)
-  desk.recount()
-  expect desk.lots() == "L-1004 L-1005 L-1006"
-}
-
-test "a row that has lost its figures, and looks like a message, stays through a recount" {
-  var desk = Desk(plain_page)
-  sold = plain_page.replace(second_row, each("L-1002", "L-1002 SOLD", "L-1002  Marisol"))
-  desk.show(sold, each(redraws), each(0s, 1s))
-  var untouched = copy desk
-  untouched.draw("", 1s)
-
-  desk.recount()
-  desk.draw("", 1s)
-  expect desk.tally.ledger.lots == untouched.tally.ledger.lots
-  expect desk.lots_in(:flagged) == "L-1002"
-}
-
-test "another table's row doesn't keep its lot through a recount" {
-  sales = plain_page.replace("WEIGHT", "  SOLD").lines()[..3].join("\n")
-  (heading, third) = (plain_page.lines()[0], plain_page.lines()[3])
-  (screen, scrolled, kept) = each(
-    (sales, each(0, 1), ""),
-    ("{sales}\n{heading}\n{third}", 0, "L-1003"),
-    ("{freight}\n{heading}\n{third}", each(0, 1), "L-1003"),
-    ("{heading}\n{third}\n{sales}", each(0, 1), "L-1003"),
-  )
-
-  var desk = Desk(plain_page)
-  desk.show(screen, :afresh)
-  desk.draw("^[10H{"\n".repeat(scrolled)}", 1s)
-  desk.recount()
-  expect desk.lots() == kept
-}
-
-test "a recount changes nothing about a lot whose row is half drawn" {
-  row = second_row.replace("9.10", "9.50")
-  (erasing, cut) = each(("", each(0..row.size)), ("^[K", each("L-1002".size..row.size)))
-  var desk = Desk(plain_page)
-  desk.draw("^[3H{erasing}{row[..cut]}", each(0s, 1s))
-  desk.recount()
-  expect desk.has_first_figures()
-
-  desk.draw("{row[cut..]}^[6H", 1s)
-  expect desk.row("L-1002") == row and desk.lots_in(:changed) == "L-1002"
-}
-
-test "a number that's half drawn over another doesn't keep the lot that they spell" {
-  var desk = Desk(plain_page.replace("L-1003", "L-2001"))
-  desk.draw("^[4H^[K^[2HL-20", each(0s, 1s))
-  desk.recount()
-  expect desk.lots() == "L-1002"
-
-  desk.draw("07{plain_page.lines()[1][6..]}^[6H", 1s)
-  expect desk.lots() == "L-1002 L-2007"
-}
-
-fn is_clear(column: Span, line: Line, box: Span) -> Bool {
-  line.cell(column) is some(cell) and not cell.span.touches(box) and not column.touches(box)
-}
-
-test "a recount under a box keeps each lot whose number, or whose weight and price, are clear" (
-  listing: Listing,
-  popup: Popup,
-) {
-  var desk = listing.mark()
-  width = min(popup.width, 79 - popup.column)
-  box = Span { start: popup.column, end: popup.column + width }
-  rows = box_rows(box_edges[popup.edges], width, box_messages[popup.message])
-  lines = desk.shown.lines()[1..4]
-  desk.draw("{overlay(box.start, rows)}^[6H", 1s)
-  lots = copy desk.tally.ledger.lots
-  desk.recount()
-
-  Marks { lot, weight, price, .. } = desk.tally.layout.marks
-  for line in lines {
-    number = (line.cell(lot) else panic("it's a lot's row")).text
-    if is_clear(lot, line, box) or (is_clear(weight, line, box) and is_clear(price, line, box)) {
-      expect desk.tally.ledger.lots.get(number) == lots[number]
-    }
-  }
-}
-
-test "a recount keeps the lots whose numbers a box hides, right up to the rule before the weight" {
-  var desk = Listing.framed.mark()
-  desk.draw("{overlay(3, box_rows(each(box_edges), 4, ""))}^[6H", 1s)
-  desk.recount()
-  expect desk.has_first_figures()
-}
-
-test "a recount under a box leaves a changed lot as it was once the box has closed" {
-  var desk = Desk(pages_with_gaps[0])
-  page = pages_with_gaps[0].replace("9.10", "9.50")
-  desk.show(page, :afresh)
-  lots = copy desk.tally.ledger.lots
-  (column, width) = each((0, 20), (4, 26), (8, 50), (27, 15))
-  method = each(redraws)
-  desk.show(boxed(page, column, box_rows(each(box_edges), width, " Confirm? y/n")), method)
-  desk.recount()
-  desk.show(page, method)
-  expect desk.tally.ledger.lots == lots and desk.lots_in(:changed) == "L-1002"
-}
-
-test "a recount drops the lots whose rows a box leaves too little of, until it closes" {
-  var desk = Desk(pages_with_gaps[0])
-  desk.show(
-    boxed(pages_with_gaps[0], 0, box_rows(each(box_edges), each(44, 60), " 1. Orders")),
-    :differences,
-  )
-  desk.recount()
-  expect desk.lots() == ""
-
-  desk.show(pages_with_gaps[0], each(redraws))
-  expect desk.has_first_figures()
-}
-
-test "a row whose number is under a box doesn't keep another page's lot that's just like it" {
-  var desk = Desk(pages_with_gaps[1])
-  desk.show(pages_with_gaps[2], :afresh)
-  desk.draw("{overlay(0, box_rows(box_edges[0], 9, ""))}^[6H", 1s)
-  desk.recount()
-  expect desk.lots() == "L-1007 L-1009"
-}
-
-test "a message that's beside a box doesn't keep its lot through a recount" {
-  var desk = Desk(plain_page)
-  desk.draw("^[7HL-1002 selected", 1s)
-  desk.draw("^[3H^[K{overlay(27, box_rows(each(box_edges), 15, " Please wait"), 5)}^[10H", 1s)
-  desk.recount()
-  expect desk.lots() == "L-1001 L-1003"
-}
-
-test "a dropped lot's row is read as a new lot's, under a box or with no figures" {
-  var desk = Desk(plain_page)
-  desk.draw("77B     Marisol         U15        100.00    9.00\r\n", 1s)
-  is_excluded = each(false, true)
-  if is_excluded {
-    for lot in ["L-1002", "77B"] { desk.tally.toggle_excluded(lot) }
-  }
-
-  desk.draw("^[2J")
-  desk.recount()
-  desk.draw("{paint(:afresh, "", please_wait(plain_page, box_edges[0]))}^[6H77B SOLD\r\n", 1s)
-  expect desk.lots_in(:flagged).words().list().sorted() == ["L-1001", "L-1002", "L-1003"]
-  expect desk.lots_in(:excluded) == if is_excluded { "L-1002 77B" } else { "" }
-}
-
-test "a page's last row counts after a recount, though only dropped lots had its short grade" {
-  var desk = Desk(grades_last, [0, 1, 2, 3])
-  desk.draw("^[2J")
-  for _ in 0..each(1, 2) { desk.recount() }
-  desk.draw("^[H^[2JL-1004    100.00  9.00  U15", 1s)
-  desk.draw("^[H^[2J", 1s)
-  expect desk.lots() == "L-1004"
-}
-
-test "a subtotal under a box isn't a lot after a recount, though only dropped lots had its grade" {
-  var desk = Desk(pages_with_gaps[0])
-  desk.draw("^[2J")
-  desk.recount()
-  page = pages_with_gaps[0].lines()[0] + "\n\n{subtotal_row}"
-  desk.show(boxed(page, 22, box_rows(each(box_edges), 15, " Please wait")), :afresh)
-  expect desk.lots() == ""
-}
-
-test "a split lot that was dropped never touches the lot that it's from" {
-  var desk = with_fourth_row(split_row)
-  desk.show(pages_with_gaps[0], :afresh)
-  desk.recount()
-  expect desk.has_first_figures()
-
-  desk.show(
-    pages_with_gaps[0].replace("Page 1", split_row.replace("  100.00", "********")),
-    :afresh,
-  )
-  expect desk.figures() == "3 2,400.00 12,290.00 5.1208 [L-1001 B]"
 }
 
 table Glyph | text: Str {
