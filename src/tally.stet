@@ -9,7 +9,7 @@
 // list, or there was a brief silence. Nor did it if the cursor moved on from the row's last change
 // to any place but the one where the next page began.
 part tally/covering, tally/finishing, tally/messages, tally/parking, tally/passes
-part tally/placing, tally/recounting, tally/settling, tally/strokes
+part tally/placing, tally/reading, tally/recounting, tally/settling, tally/strokes
 
 import ./boxes { has_edge_at, is_edged, is_level }
 import ./cells { has_dashes }
@@ -73,45 +73,6 @@ pub fn Tally.toggle_excluded(edit self, number: Str) {
   @ledger.set_excluded(number, not @ledger.lots[number].is_excluded)
 }
 
-// Splits the text of the screen's `row`, and marks what the other rows show about its edges.
-pub fn Tally.line(self, text: Str, row: Int, shown: Screen) -> Line {
-  var line = @popups.line(text, row, shown)
-  if @layout.edge_in_value(line) is some(edge) and not @popups.goes_on_from(edge, row, shown) {
-    line.lone_edge = edge
-  }
-
-  line
-}
-
-// Returns none if the line isn't a lot's row.
-pub fn Tally.read(self, line: Line) -> Row? {
-  @layout.read(
-    line,
-    lot => @ledger.seen(lot) is not none or @drafts.waiting.any((_, draft) => draft.row.lot == lot),
-  )
-}
-
-// Reads a line that has taken the place of `before`, in the screen's row `at`.
-fn Tally.take_in(edit self, line: Line, at: Int, before: Str, shown: Screen) -> Row? {
-  row = try @read(line)
-  if @as_message(row, line, at, before, shown) is some(message) {
-    @last_message = message
-    return none
-  }
-
-  @place(row, at, shown)
-  match @tables.showing {
-    :own => {
-      @layout.note_widths(row, line)
-      @layout.splits.notice(row)
-    }
-    :partial(_) => {}
-    :other => return none
-  }
-
-  row
-}
-
 // Puts the program's output on the screen, and follows what it draws.
 pub fn Tally.follow(edit self, output: [u8], edit shown: Screen, now: MonotonicTime) -> Effects {
   effects = shown.push(output, (event, so_far) => {
@@ -159,21 +120,6 @@ pub fn Tally.observe(edit self, shown: Screen, now: MonotonicTime) {
   }
 
   if @open is not none or not @drafts.waiting.is_empty() { @pace.wait_for_lull(now) }
-}
-
-fn Tally.draft_of(edit self, visit: Visit, shown: Screen, now: MonotonicTime) -> Draft? {
-  var line = @popups.line(visit.after, visit.row, shown)
-  doubt = @layout.edge_in_value(line).map(edge => {
-    Doubt { edge, is_box: @popups.goes_on_from(edge, visit.row, shown), as_box: @read(line) }
-  })
-
-  line.lone_edge = doubt?.edge
-  row = try @take_in(line, visit.row, visit.before, shown)
-  only_erased =
-    visit.drawn.width() >= 0 and not line.words.any(word => word.span.overlaps(visit.drawn))
-
-  if only_erased and @leaves_hole(visit, row, shown) { return none }
-  Draft(row, visit, only_erased, now, doubt, @tables.showing)
 }
 
 fn Tally.finish_visit(edit self, visit: Visit, shown: Screen, now: MonotonicTime, has_left: Bool) {
