@@ -1,3 +1,4 @@
+// The helpers that the tests in tally/ share, and then the tests of the screen at the marking.
 import ./groups { Group }
 import ./numbers { Separators }
 import ./painting { Method, overlay, paint, redraws }
@@ -32,36 +33,9 @@ fn Desk.show(edit self, page: Str, method: Method, then_wait: Duration = 1s) {
   @draw(paint(method, before, page) + if method is :printed { "" } else { "^[6H" }, then_wait)
 }
 
+// What the desk has counted
+
 fn Desk.row(self, lot: Str) -> Text? { @tally.ledger.lots.get(lot)?.row.text }
-fn Desk.is_unchanged(self) -> Bool { @tally.ledger.lots == Desk().tally.ledger.lots }
-
-const other_row = "L-2007  Mar            16/20   9,975.00     6.50"
-
-// The ways that a page of three rows is drawn over the last one, when the pages are generated.
-const page_methods: [Method; 6] = [
-  :scrolling,
-  :clearing,
-  :overwriting,
-  :differences,
-  :columns,
-  :columns_backward,
-]
-
-type PageMethod = Method where page_methods.has(it)
-type Few = Int where 0 <= it < 4
-
-data Page { method: PageMethod, first_lot: Few, prices: [Few; 3], has_pause: Bool }
-
-fn Page.rows(self) -> List<Text> {
-  List.filled_by(3, at => {
-    "L-200{@first_lot + at}  Mar            16/20   1,250.00     {@prices[at]}.50"
-  })
-}
-
-// Draws the page over the rows `before`, and then a line at the bottom of the screen.
-fn Page.output(self, before: [Text], last_line: Str = "Ready") -> Text {
-  "{paint(@method, before.join("\n"), @rows().join("\n"))}^[10H{last_line}"
-}
 
 fn Desk.lots_in(self, group: Group) -> Text {
   @tally.ledger.lots.filter((_, lot) => group.has(lot)).keys().join(" ")
@@ -86,20 +60,63 @@ fn Desk.has_first_figures(self) -> Bool {
   @figures() == "3 2,400.00 12,290.00 5.1208 []" and @lots_in(:changed) == ""
 }
 
-const second_row = "L-1002  Marisol         U15        400.00    9.10"
+fn Desk.is_unchanged(self) -> Bool { @tally.ledger.lots == Desk().tally.ledger.lots }
 
-// The rows of a box that's three high. `edges` has its four corners, its top and its side.
-fn box_rows(edges: Str, width: Int, message: Str) -> List<Text> {
-  chars = edges.char_list()
-  across = "{chars[4]}".repeat(width - 2)
-  [
-    "{chars[0]}{across}{chars[1]}",
-    "{chars[5]}{message.first_bytes(width - 2).pad_end(width - 2)}{chars[5]}",
-    "{chars[2]}{across}{chars[3]}",
-  ]
+fn Desk.expect_kept(self, lots: Map<Text, ledger.Lot>) {
+  for number, lot in lots {
+    now = @tally.ledger.lots[number]
+    expect now.row.reading == lot.row.reading and now.earlier == lot.earlier
+  }
 }
 
-const box_edges: [Str; 4] = ["┌┐└┘─│", "++++-|", "╔╗╚╝═║", "-----|"]
+// Rows and pages, besides those in samples.tests
+
+// Another lot for `offers`.
+const other_row = "L-2007  Mar            16/20   9,975.00     6.50"
+
+// L-1002 on `plain_page`.
+const second_row = "L-1002  Marisol         U15        400.00    9.10"
+
+// These two line up with `pages_with_gaps`.
+const split_row = "L-1001 B  Marisol       U15        100.00        9.00"
+const subtotal_row = "21/25     subtotal      21/25    2,000.00        4.33"
+
+const messages: [Str; 7] = [
+  "L-1002 selected",
+  "L-1002  selected",
+  "L-1002",
+  "L-1002* is on hold                     F1=Help",
+  "L-1002 selected: 400.00 lb at 9.10, or 3,640.00",
+  "L-1002 is selected, and ready for orders. Go on?",
+  "L-1002 SOLD?",
+]
+
+const grades_last = """
+  L-1001  1,250.00  4.25  21/25
+  L-1002    400.00  9.10  U15
+  L-1003    750.00  4.45  21/25
+  """
+
+const freight = """
+  LOT     SUPPLIER        GRADE      WEIGHT FREIGHT
+  L-1001  Bahia Azul      21/25    1,250.00    0.15
+  L-1002  Marisol         U15        400.00    0.20
+  """
+
+// `plain_page`, with a margin for a pointer.
+fn indented(list: Str = plain_page) -> Text { list.lines().map(row => "   {row}").join("\n") }
+
+// The first of `pages_with_choices`, with another price for L-1002.
+fn repriced(price: Str) -> Text {
+  pages_with_choices[0].replace("     9.10", price.pad_start(9))
+}
+
+// The first of `pages_with_gaps`, once a fourth row has been drawn in its footer's place.
+fn with_fourth_row(row: Str) -> Desk {
+  var desk = Desk(pages_with_gaps[0])
+  desk.show(pages_with_gaps[0].replace("Page 1", row), each(redraws))
+  desk
+}
 
 // In a `wider` list, values that are wider than their columns have come since the marking.
 type Listing =
@@ -114,18 +131,6 @@ type Listing =
   | framed
   | barred
   | worded_grades
-
-// Sets the lot, weight, price and grade in that order, with rules between them and at the ends.
-fn ruled_list(order: [Int; 4], left: Str, between: Str, right: Str) -> Desk {
-  rows = plain_page.lines().map(row => {
-    cells = [row[..6], row[33..41], row[44..], row[24..29]]
-    "{left}{order.map(at => Text(cells[at])).join(between)}{right}"
-  })
-
-  var columns = [0; 4]
-  for column, field in order { columns[field] = column }
-  Desk(rows.join("\n"), columns)
-}
 
 fn Listing.mark(self) -> Desk {
   rows = plain_page.lines()
@@ -152,6 +157,78 @@ fn Listing.mark(self) -> Desk {
   desk
 }
 
+// Sets the lot, weight, price and grade in that order, with rules between them and at the ends.
+fn ruled_list(order: [Int; 4], left: Str, between: Str, right: Str) -> Desk {
+  rows = plain_page.lines().map(row => {
+    cells = [row[..6], row[33..41], row[44..], row[24..29]]
+    "{left}{order.map(at => Text(cells[at])).join(between)}{right}"
+  })
+
+  var columns = [0; 4]
+  for column, field in order { columns[field] = column }
+  Desk(rows.join("\n"), columns)
+}
+
+// Generated pages
+
+type Few = Int where 0 <= it < 4
+
+// The ways that a page of three rows is drawn over the last one, when the pages are generated.
+const page_methods: [Method; 6] = [
+  :scrolling,
+  :clearing,
+  :overwriting,
+  :differences,
+  :columns,
+  :columns_backward,
+]
+
+type PageMethod = Method where page_methods.has(it)
+
+data Page { method: PageMethod, first_lot: Few, prices: [Few; 3], has_pause: Bool }
+
+fn Page.rows(self) -> List<Text> {
+  List.filled_by(3, at => {
+    "L-200{@first_lot + at}  Mar            16/20   1,250.00     {@prices[at]}.50"
+  })
+}
+
+// Draws the page over the rows `before`, and then a line at the bottom of the screen.
+fn Page.output(self, before: [Text], last_line: Str = "Ready") -> Text {
+  "{paint(@method, before.join("\n"), @rows().join("\n"))}^[10H{last_line}"
+}
+
+// Boxes
+
+const box_edges: [Str; 4] = ["┌┐└┘─│", "++++-|", "╔╗╚╝═║", "-----|"]
+
+// The rows of a box that's three high. `edges` has its four corners, its top and its side.
+fn box_rows(edges: Str, width: Int, message: Str) -> List<Text> {
+  chars = edges.char_list()
+  across = "{chars[4]}".repeat(width - 2)
+  [
+    "{chars[0]}{across}{chars[1]}",
+    "{chars[5]}{message.first_bytes(width - 2).pad_end(width - 2)}{chars[5]}",
+    "{chars[2]}{across}{chars[3]}",
+  ]
+}
+
+// The screen's first five rows, which are all that a sample list and a box on it take.
+fn Desk.text(self) -> Text {
+  @shown.lines()[..5].map(line => line.text.pad_end(80)).join("\n")
+}
+
+// The page with a box on it.
+fn boxed(page: Str, column: Int, box: [Text], top: Int = 1) -> Text {
+  var rehearsal = Desk()
+  rehearsal.draw(paint(:afresh, "", page) + overlay(column, box, top))
+  rehearsal.text()
+}
+
+fn please_wait(page: Str, edges: Str) -> Text {
+  boxed(page, 27, box_rows(edges, 15, " Please wait"))
+}
+
 type BoxColumn = Int where 0 <= it < 52
 type BoxWidth = Int where 3 <= it <= 56
 type BoxMessage = Int where 0 <= it < 6
@@ -173,11 +250,6 @@ const box_messages: [Str; 6] = [
   " Confirm? y/n", " 12 lots", "L-1009 is next", "Take 100.00", "Bid 4.25", " Bid 4.25",
 ]
 
-// The screen's first five rows, which are all that a sample list and a box on it take.
-fn Desk.text(self) -> Text {
-  @shown.lines()[..5].map(line => line.text.pad_end(80)).join("\n")
-}
-
 // Draws a box a stroke at a time, and then what's inside it.
 fn overlay_by_strokes(column: Int, box: [Text], top: Int, has_sides_first: Bool) -> Text {
   var sides = "", across = "", corners = "", inside = ""
@@ -198,25 +270,7 @@ fn overlay_by_strokes(column: Int, box: [Text], top: Int, has_sides_first: Bool)
   (if has_sides_first { sides + across } else { across + sides }) + corners + inside
 }
 
-fn Desk.expect_kept(self, lots: Map<Text, ledger.Lot>) {
-  for number, lot in lots {
-    now = @tally.ledger.lots[number]
-    expect now.row.reading == lot.row.reading and now.earlier == lot.earlier
-  }
-}
-
-const messages: [Str; 7] = [
-  "L-1002 selected",
-  "L-1002  selected",
-  "L-1002",
-  "L-1002* is on hold                     F1=Help",
-  "L-1002 selected: 400.00 lb at 9.10, or 3,640.00",
-  "L-1002 is selected, and ready for orders. Go on?",
-  "L-1002 SOLD?",
-]
-
-// `plain_page`, with a margin for a pointer.
-fn indented(list: Str = plain_page) -> Text { list.lines().map(row => "   {row}").join("\n") }
+// The screen at the marking
 
 // Curses moves its cursor a little way by writing what's there already.
 test "the row that the cursor waits in counts when the columns are marked" {
@@ -236,47 +290,9 @@ test "a row that's half drawn when the columns are marked counts once it's finis
   expect desk.row("L-2007") == other_row
 }
 
-const grades_last = """
-  L-1001  1,250.00  4.25  21/25
-  L-1002    400.00  9.10  U15
-  L-1003    750.00  4.45  21/25
-  """
-
-const freight = """
-  LOT     SUPPLIER        GRADE      WEIGHT FREIGHT
-  L-1001  Bahia Azul      21/25    1,250.00    0.15
-  L-1002  Marisol         U15        400.00    0.20
-  """
-
 test "a row that was drawn over before the marking doesn't count" {
   var desk =
     Desk(plain_page, parking: "{each(other_row, second_row)}^[H^[5H{next_plain_page.lines()[1]}")
   desk.draw("", 1s)
   expect desk.figures() == "4 2,500.00 13,190.00 5.2760 []" and desk.lots_in(:changed) == ""
-}
-
-// The page with a box on it.
-fn boxed(page: Str, column: Int, box: [Text], top: Int = 1) -> Text {
-  var rehearsal = Desk()
-  rehearsal.draw(paint(:afresh, "", page) + overlay(column, box, top))
-  rehearsal.text()
-}
-
-fn please_wait(page: Str, edges: Str) -> Text {
-  boxed(page, 27, box_rows(edges, 15, " Please wait"))
-}
-
-// The first of `pages_with_gaps`, once a fourth row has been drawn in its footer's place.
-fn with_fourth_row(row: Str) -> Desk {
-  var desk = Desk(pages_with_gaps[0])
-  desk.show(pages_with_gaps[0].replace("Page 1", row), each(redraws))
-  desk
-}
-
-const split_row = "L-1001 B  Marisol       U15        100.00        9.00"
-const subtotal_row = "21/25     subtotal      21/25    2,000.00        4.33"
-
-// The first of `pages_with_choices`, with another price for L-1002.
-fn repriced(price: Str) -> Text {
-  pages_with_choices[0].replace("     9.10", price.pad_start(9))
 }
