@@ -1,17 +1,10 @@
-#!/usr/bin/env python3
+#!/usr/bin/env -S python3 -B
 """Has real curses draw boxes on a table's rules, and messages below it. They leave no trace."""
-import shlex
-import sys
-from pathlib import Path
+from support.window import Window, stand_in
 
-sys.dont_write_bytecode = True
-from window import Window
-
-program = [sys.executable, str(Path(__file__).resolve().parent / "ruled_list.py")]
-
-with Window(f"--pause 100ms {shlex.join(program)}") as window:
+with Window(f"--pause 100ms {stand_in('boxes_on_rules')}") as window:
     window.expect("Ready")
-    window.press("C-t Enter Right Enter Right Enter Right Enter")
+    window.mark("lwpg")
     window.expect("All 3 2,400.00 5.1208")
 
     window.press("Enter")

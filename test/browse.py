@@ -1,15 +1,14 @@
-#!/usr/bin/env python3
+#!/usr/bin/env -S python3 -B
 """Browses a real curses program through the relay, and checks the totals with Python's decimals."""
-import shlex
 import sys
 from decimal import ROUND_HALF_UP, Decimal
-from pathlib import Path
 
-sys.dont_write_bytecode = True
-DEMO = Path(__file__).resolve().parent.parent / "demo"
-sys.path.append(str(DEMO))
+from support.window import PROJECT, Window, python_program
+
+sys.path.append(str(PROJECT / "demo"))
 from offers import make_offers
-from window import Window
+
+DEMO = python_program("demo/offers.py")
 
 
 def expect_totals(window, offers):
@@ -22,9 +21,9 @@ def expect_totals(window, offers):
 
 offers = [offer for offer in make_offers() if str not in (type(offer["weight"]), type(offer["price"]))]
 
-with Window(shlex.join([sys.executable, str(DEMO / "offers.py")])) as window:
+with Window(DEMO) as window:
     window.expect("q: quit")
-    window.press("C-t Enter Right Right Right Enter Right Enter Left Left Enter")
+    window.mark()
     expect_totals(window, offers[:19])
 
     # The keys come all at once, so the program never pauses between its pages.
@@ -46,9 +45,9 @@ with Window(shlex.join([sys.executable, str(DEMO / "offers.py")])) as window:
     window.expect("exit 0 icanon")
     expect_totals(window, offers)
 
-with Window(shlex.join([sys.executable, str(DEMO / "offers.py")])) as window:
+with Window(DEMO) as window:
     window.expect("q: quit")
-    window.press("C-t Enter Right Right Right Enter Right Enter Left Left Enter " + "PageDown " * 9)
+    window.mark(then="PageDown " * 9)
     window.expect("All 198 ")
     window.expect("4.7791")
     window.press("C-t Down Down Down w 10,000 Enter")

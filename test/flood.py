@@ -1,9 +1,6 @@
-#!/usr/bin/env python3
+#!/usr/bin/env -S python3 -B
 """Scrolls 100,000 lots past twice at full speed, with new prices the second time."""
-import sys
-
-sys.dont_write_bytecode = True
-from window import Window
+from support.window import Window
 
 LOTS = 100_000
 
@@ -14,7 +11,7 @@ with open("offers.txt", "w") as listing:
 
 with Window("--decimal comma sh -c 'head offers.txt; read go; cat offers.txt'") as window:
     window.expect("000009")
-    window.press("C-t Enter Right Enter Right Enter Right Enter Enter")
+    window.mark("lwpg", then="Enter")
     window.expect("exit 0", seconds=120)
     window.expect("All 100000 100.010.000,00 4,1000 cost 410.041.000,00")
     window.expect("Changed 100000 Flagged 0")

@@ -1,11 +1,9 @@
-#!/usr/bin/env python3
+#!/usr/bin/env -S python3 -B
 """Scrolls 100,000 lots past with a want for every grade, and checks the whole printed plan."""
 import random
-import sys
 from decimal import Decimal
 
-sys.dont_write_bytecode = True
-from window import Window
+from support.window import Window
 
 WANTS = {"U10": 1, "U11": 10_000, "U12": 5_000_000, "U13": 10**9, "U14": 10**9}
 
@@ -30,7 +28,7 @@ for grade, price, weight, row in sorted(lots, key=lambda lot: lot[:2]):
 options = " ".join(f"--want {grade}={weight}" for grade, weight in WANTS.items())
 with Window(f"{options} sh -c 'head many_offers.txt; read go; cat many_offers.txt'") as window:
     window.expect("000009")
-    window.press("C-t Enter Right Enter Right Enter Right Enter Enter")
+    window.mark("lwpg", then="Enter")
     totals, _, plan = window.printout().replace(",", "").partition("Plan: ")
 
 _, _, *lines, ending, _ = plan.splitlines()

@@ -1,16 +1,11 @@
-#!/usr/bin/env python3
+#!/usr/bin/env -S python3 -B
 """Has real curses go to other tables and back, and show longer grades and split lots."""
 import json
-import shlex
-import sys
 import time
 from contextlib import contextmanager
 from pathlib import Path
 
-sys.dont_write_bytecode = True
-from window import Window
-
-program = shlex.join([sys.executable, str(Path(__file__).resolve().parent / "page_list.py")])
+from support.window import Window, stand_in
 
 HEADING = "LOT       SUPPLIER      GRADE      WEIGHT       PRICE"
 FREIGHT = "LOT       SUPPLIER      GRADE      WEIGHT     FREIGHT"
@@ -40,9 +35,9 @@ def lots(prices="4.25 9.10 4.45 4.25"):
 @contextmanager
 def marked(pages, grade="21/25"):
     Path("pages.json").write_text(json.dumps(pages))
-    with Window(f"--want {grade}=1,500 {program} pages.json") as window:
+    with Window(f"--want {grade}=1,500 {stand_in('given_pages')} pages.json") as window:
         window.expect("Screen 0.")
-        window.press("C-t Enter Right Right Right Enter Right Enter Left Left Enter")
+        window.mark()
         window.expect("All 4 2,900.00 4.9707")
         yield window
 

@@ -1,17 +1,10 @@
-#!/usr/bin/env python3
+#!/usr/bin/env -S python3 -B
 """Recounts a curses list that has lost a lot, and then 100,000 lots of which half are sold."""
-import shlex
-import sys
-from pathlib import Path
+from support.window import Window, stand_in
 
-sys.dont_write_bytecode = True
-from window import Window
-
-program = shlex.join([sys.executable, str(Path(__file__).resolve().parent / "scene_list.py")])
-
-with Window(f"--want U15=100 {program} sold_lot") as window:
+with Window(f"--want U15=100 {stand_in('named_scenes')} sold_lot") as window:
     window.expect("4.45")
-    window.press("C-t Enter Right Right Right Enter Right Enter Left Left Enter n")
+    window.mark(then="n")
     window.expect("All 6 2,700.00 5.1907")
     window.expect("buy 1 100.00 9.0000")
 
@@ -36,7 +29,7 @@ for name, price, step in [("before.txt", "4.25", 1), ("after.txt", "4.10", 2)]:
 script = "head before.txt; read go; cat before.txt; read go; cat after.txt"
 with Window(f"sh -c '{script}'") as window:
     window.expect("000009")
-    window.press("C-t Enter Right Enter Right Enter Right Enter Enter")
+    window.mark("lwpg", then="Enter")
     window.expect(f"All {LOTS} ", seconds=120)
 
     # The last 23 lots are on the screen. Of those, 12 aren't drawn again, and 11 are repriced.

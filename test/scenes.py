@@ -1,13 +1,6 @@
-#!/usr/bin/env python3
+#!/usr/bin/env -S python3 -B
 """Has real curses turn the page from a box, draw two at once, rule off a column and spoil prices."""
-import shlex
-import sys
-from pathlib import Path
-
-sys.dont_write_bytecode = True
-from window import Window
-
-program = shlex.join([sys.executable, str(Path(__file__).resolve().parent / "scene_list.py")])
+from support.window import Window, stand_in
 
 for scene, totals, flagged in [
     ("please_wait", "6 2,700.00 5.1907 cost 14,015.00", 0),
@@ -16,9 +9,9 @@ for scene, totals, flagged in [
     ("dashes", "6 2,700.00 5.1907 cost 14,015.00", 0),
     ("spoiled_prices", "3 300.00 5.7500 cost 1,725.00", 3),
 ]:
-    with Window(f"{program} {scene}") as window:
+    with Window(f"{stand_in('named_scenes')} {scene}") as window:
         window.expect("4.45")
-        window.press("C-t Enter Right Right Right Enter Right Enter Left Left Enter Enter")
+        window.mark(then="Enter")
         window.expect("exit 0")
         window.expect(f"All {totals}")
         window.expect(f"Changed 0 Flagged {flagged}")

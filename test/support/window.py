@@ -5,9 +5,14 @@ import os
 import pty
 import re
 import select
+import shlex
 import struct
+import sys
 import termios
 import time
+from pathlib import Path
+
+PROJECT = Path(__file__).resolve().parents[2]
 
 KEYS = {
     "Enter": "\r", "C-c": "\x03", "C-t": "\x14",
@@ -15,7 +20,19 @@ KEYS = {
     "PageUp": "\x1b[5~", "PageDown": "\x1b[6~",
 }
 
+# The columns of most lists, for Window.mark: the lot number, supplier, grade, weight and price.
+USUAL_COLUMNS = "lsgwp"
+
 TOKEN = re.compile(r"\x1b\[([0-?]*)([@-~])|[^\x1b]")
+
+
+def python_program(path):
+    """The command that runs one of the project's Python programs."""
+    return shlex.join([sys.executable, str(PROJECT / path)])
+
+
+def stand_in(name):
+    return python_program(f"test/stand_ins/{name}.py")
 
 
 class Picture:
@@ -92,6 +109,16 @@ class Window:
 
     def press(self, keys):
         os.write(self.terminal, "".join(KEYS.get(key, key) for key in keys.split()).encode())
+
+    def mark(self, columns=USUAL_COLUMNS, then=""):
+        """Marks the columns, and presses the keys in `then` with no wait.
+
+        `columns` has a letter for each, from the left: l for the lot number, w for the weight,
+        p for the price, g for the grade, and any other for one that isn't marked.
+        """
+        places = [0] + [columns.index(field) for field in "lwpg"]
+        moves = ("Right " * (to - at) + "Left " * (at - to) for at, to in zip(places, places[1:]))
+        self.press(f"C-t {'Enter '.join(moves)}Enter {then}")
 
     def expect(self, text, seconds=30):
         """Waits for the text to be shown, with any amount of space between its words."""
