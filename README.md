@@ -1,28 +1,68 @@
 # addup
 
-Gives an old purchasing program live subtotals. addup runs the program on a pseudo-terminal, reads
-the lots that you scroll through, and keeps totals and weighted average prices in a side panel. Each
-lot counts once, at its latest fully drawn values. It runs on Linux.
+addup is for a buyer who compares the day's offers in an old purchasing program, and would otherwise
+copy them onto a calculator. It runs that program in your terminal, reads the lots that you scroll
+through, and keeps their totals and weighted average prices in a side panel. Each lot counts once,
+at its latest fully drawn values. If you say what weight you want of a grade, addup also plans the
+cheapest way to buy it. It runs on Linux, and saves nothing.
 
     LOT     GRADE     WEIGHT  PRICE   │Grade   Lots        Weight  Avg price
     L-1001  21/25   1,250.00   4.25  +│All        2      2,000.00     4.3250
     L-1002  U15    *********   9.10  !│  cost                       8,650.00
     L-1003  21/25     750.00   4.45  *│21/25      2      2,000.00     4.3250
 
-## Running it
+## An example
+
+The demo is a list of 200 offers, and needs only Python. Make your window 120 columns by 24 rows,
+and then build addup and run the demo in it:
 
     stet build -o tmp/addup
     tmp/addup python3 demo/offers.py
 
-Use a window of at least 120 columns. Put addup's options before the program's name.
+1. Press **Ctrl-T** to mark the columns. Press **Enter** for the lot number, **→ → → Enter** for the
+   weight, **→ Enter** for the price, and **← ← Enter** for the size grade. The panel now shows
+   `All 19 39,707.50 5.2991`, which are the first page's lots, weight and average price. L-1007 has
+   a `!` beside it, and is left out, because its weight is starred out.
+2. Press **Page Down** nine times, to the end of the list. The panel shows
+   `All 198 428,445.40 5.4569` and `Flagged 2`.
+3. Press **Ctrl-T** to open the panel, and **↓ ↓ ↓** to choose the grade 21/25. Press **w**, type
+   **5,000** and press **Enter**. The plan for that weight appears as `buy 5 5,000.00 4.4015`.
+4. Press **↓ Enter** to list the lots that it takes:
 
-1. Go to the list of offers, and press **Ctrl-T**.
+       Weight 5,000.00  Avg price 4.4015  Cost 22,007.67
+       Lot     Grade    Weight  Price       Cost  Note
+       L-1006  21/25    346.20   4.40   1,523.28
+       L-1083  21/25    378.60   4.40   1,665.84
+       L-1147  21/25  2,321.30   4.40  10,213.72
+       L-1175  21/25  1,800.50   4.40   7,922.20
+       L-1049  21/25    153.40   4.45     682.63  part of 1,590.20
+
+5. Press **x** to exclude L-1006, and the plan takes more of L-1049 in its place. Press **Ctrl-T** to
+   go back to the demo, and **q** to quit it. addup prints the totals, and then the plan, with each
+   lot's row as it was drawn:
+
+       Plan: 4 lots
+       Lot     Grade    Weight  Price       Cost  Note
+       L-1083  21/25    378.60   4.40   1,665.84
+         │ L-1083  Bahia Azul      21/25      378.60    4.40                             │
+       L-1147  21/25  2,321.30   4.40  10,213.72
+         │ L-1147  Marisol         21/25    2,321.30    4.40                             │
+       L-1175  21/25  1,800.50   4.40   7,922.20
+         │ L-1175  Marisol         21/25    1,800.50    4.40                             │
+       L-1049  21/25    499.60   4.45   2,223.22  part of 1,590.20
+         │ L-1049  Gulf Pride      21/25    1,590.20    4.45                             │
+
+## Using it with your own program
+
+Run `tmp/addup`, followed by any options, and then by your program and its arguments. Use a window
+of at least 120 columns.
+
+1. Go to the list of offers, on a page that shows all of its heading, and press **Ctrl-T**.
 2. Mark the lot number, weight, price and size grade: choose each column with ← and →, and press
    Enter. ↑ and ↓ choose another row to infer the columns from. If a unit such as `lb` has a column
    of its own, **+** joins it to its number, and then a row in another unit is flagged.
-3. Browse as usual. The margin marks each lot: `+` counted, `*` changed, `$` taken by the plan,
-   `!` flagged, `x` excluded, `~` not the row that counts (it's older, still being drawn, or under
-   a box).
+3. Browse as usual. The margin has a mark for each lot, as the table below shows. If you go to a
+   table with another heading, its rows change nothing, and the panel says that the headings differ.
 4. Press **Ctrl-T** to open the panel. Choose a figure and press Enter to list the lots behind it,
    each with its row as it was drawn. There, **x** excludes a lot or puts it back. Esc goes back.
    In the panel, **m** marks the columns again and starts over.
@@ -37,58 +77,34 @@ Use a window of at least 120 columns. Put addup's options before the program's n
    list, and only what's still there counts again. The columns, wants and exclusions stay.
 
 When the program ends, addup prints its last screen, the totals, and any plan's list with each lot's
-row, and exits with its code. It saves nothing.
+row, and exits with the program's code.
 
-| Option | Default | |
+| Mark | What it means |
+|-|-|
+| `+` | The lot is counted. |
+| `*` | It's counted, and has changed since you first saw it. |
+| `$` | The plan takes it. |
+| `!` | It's flagged and left out, because a value is clipped or can't be read. |
+| `x` | You have excluded it. |
+| `~` | This isn't the row that counts. It's older, is still being drawn, or is under a box. |
+
+| Option | Default | What it sets |
 |-|-|-|
-| `--decimal` | `point` | or `comma` |
-| `--thousands` | the other of those two | `comma`, `point`, `space`, `apostrophe` or `nothing` |
-| `--key` | `ctrl+t` | the panel's key, if the program needs that one. Not Alt with a letter, or a key that the panel uses, such as **r**, **w** or a digit |
-| `--want` | | `GRADE=WEIGHT`, as in `21/25=1,500`, once for each grade that you want |
-| `--width` | `80` | how many columns the program needs |
-| `--pause` | `250ms` | how long a silence means that drawing is over. Raise it on a slow line |
-
-## Other tables
-
-A table is yours only if its titles over the four marked columns are those that you marked under.
-Each is compared whole, on every line of the heading, whichever side it's set to. One that's cut
-short or shows the sort is still the same, and a message isn't a heading. Under another heading,
-rows change nothing, and the panel says that the headings differ.
-
-**If no heading shows when you mark, tables aren't told apart,** and every one that lines up counts.
-So mark on a page that shows all of the heading. If both tables are there, choose a row of yours
-with ↑ and ↓. The screen can't always settle what's a heading, so the rule has these limits.
-
-Another table counts as yours, with no warning, if:
-- It has your four titles, or they pass for yours cut short, as ORDER does for ORDERED.
-- Its rows are drawn before its heading, or on a cleared screen with no heading, or a box is on its
-  heading from the first.
-- Its heading has none of your titles, and lacks one over a marked column or has a digit in one. Or
-  it reads as a message, as NOTES.md defines that. Your own heading isn't found if it reads as one,
-  or has no title over the weight or the price.
-- The word that differs is part of an unmarked column's title, or is two spaces beyond the first or
-  last column's.
-- The line that differs has scrolled off, or isn't taken for part of the heading. To be part of it,
-  a line has to be next to another, with no blank or rule between them, and have a title over the
-  weight, price or grade. Unless it has one over all four columns, it also has to line up with the
-  titles or the columns, and have no digit.
-
-Your own rows don't count if:
-- They're below any other line that passes for a heading, such as one with plain words over all four
-  columns. The panel then warns.
-- A line next to your heading passes for part of it, and changes or comes and goes, as a `Monday`
-  right above PRICE may. Or more of the heading shows than did at the marking. The panel warns of
-  these too.
-- You come back from another table, and they're drawn before your heading, or aren't drawn at all
-  because that table had the same text there. The margin then has `~`.
+| `--decimal` | `point` | The decimal separator is `point` or `comma`. |
+| `--thousands` | the other of those two | The thousands separator is `comma`, `point`, `space`, `apostrophe` or `nothing`. |
+| `--key` | `ctrl+t` | Choose another key for the panel if the program needs that one. It can't be Alt with a letter, or a key that the panel uses, such as **r**, **w** or a digit. |
+| `--want` | | Give `GRADE=WEIGHT`, as in `21/25=1,500`, once for each grade that you want. |
+| `--width` | `80` | This is how many columns the program needs. The panel is beside it if the window has 40 more. |
+| `--pause` | `250ms` | A silence this long means that the drawing is over. Raise it on a slow line. |
 
 ## What's proved
 
-The proofs don't cover how the screen is understood: which lines are rows of the marked table, where
-their cells are, and which drawing of a row is its latest whole one. That's only tested, and a
-mistake there gives exact totals and the cheapest plan for the wrong figures.
+The arithmetic, the plan and who gets each key are proved, as far as this section says. The proofs
+don't cover how the screen is understood: which lines are rows of the marked table, where their
+cells are, and which drawing of a row is its latest whole one. That's only tested, and a mistake
+there gives exact totals and the cheapest plan for the wrong figures.
 
-Numbers:
+These hold for numbers:
 - A text is read as a number only if it has nothing but digits, the chosen separators and a minus
   sign, and then at its exact value. A usual one is always read: 1 to 12 digits, ungrouped or in
   threes with no leading zero, and up to six decimals. Refusing a misplaced separator is only tested.
@@ -156,14 +172,50 @@ Once a key has been decoded:
 
 ## What's only tested
 
-Everything around that: inferring columns and what they hold, splitting a line into cells, finding
-all of a grade's words, telling a lot's row from a message, a pop-up box or any other line, telling
-the marked table from another by its heading, deciding when a row is fully drawn at any speed of
-paging, drawing the panel and its lists, decoding keys and sending the queue.
+Everything around that is only tested. That includes inferring columns and what they hold, splitting
+a line into cells, and finding all of a grade's words. It includes telling a lot's row from a
+message, a pop-up box or any other line, telling the marked table from another by its heading, and
+deciding when a row is fully drawn at any speed of paging. Drawing the panel and its lists, decoding
+keys and sending them on are only tested too.
 
-The scripts in test/ need only Python, and run the built program on a real pseudo-terminal. They
-browse a curses program, have others draw boxes and messages and page at full speed,
+`stet prove` checks the proofs, and `stet test --scripts` runs the tests and the scripts in test/.
+The scripts need only Python, and run the built program on a real pseudo-terminal. They follow the
+example above, browse a curses program, have others draw boxes and messages and page at full speed,
 scroll 100,000 lots past twice, recount as many, and check a whole printed plan over 100,000 lots.
+
+## Other tables
+
+A table is yours only if its titles over the four marked columns are those that you marked under.
+Each is compared whole, on every line of the heading, whichever side it's set to. One that's cut
+short or shows the sort is still the same, and a message isn't a heading. Under another heading,
+rows change nothing, and the panel says that the headings differ.
+
+**If no heading shows when you mark, tables aren't told apart,** and every one that lines up counts.
+So mark on a page that shows all of the heading. If both tables are there, choose a row of yours
+with ↑ and ↓. The screen can't always settle what's a heading, so the rule has these limits.
+
+Another table counts as yours, with no warning, if:
+- It has your four titles, or they pass for yours cut short, as ORDER does for ORDERED.
+- Its rows are drawn before its heading, or on a cleared screen with no heading, or a box is on its
+  heading from the first.
+- Its heading has none of your titles, and lacks one over a marked column or has a digit in one. Or
+  it reads as a message, as NOTES.md defines that. Your own heading isn't found if it reads as one,
+  or has no title over the weight or the price.
+- The word that differs is part of an unmarked column's title, or is two spaces beyond the first or
+  last column's.
+- The line that differs has scrolled off, or isn't taken for part of the heading. To be part of it,
+  a line has to be next to another, with no blank or rule between them, and have a title over the
+  weight, price or grade. Unless it has one over all four columns, it also has to line up with the
+  titles or the columns, and have no digit.
+
+Your own rows don't count if:
+- They're below any other line that passes for a heading, such as one with plain words over all four
+  columns. The panel then warns.
+- A line next to your heading passes for part of it, and changes or comes and goes, as a `Monday`
+  right above PRICE may. Or more of the heading shows than did at the marking. The panel warns of
+  these too.
+- You come back from another table, and they're drawn before your heading, or aren't drawn at all
+  because that table had the same text there. The margin then has `~`.
 
 ## Limits
 
