@@ -42,9 +42,8 @@ README.md's limits have the known cases in which the program falls short of thes
   and exclusions, and keeps the wants. It's needed if the program moves its columns.
 
 ### Lot numbers
-- A lot number has a digit, so a line such as TOTAL isn't a lot. Marks beside it, as in `>L-1001`,
-  `L-1001>` or `L-1001*`, aren't part of it. But with `…`, `..` or a final `~` it's always clipped.
-  Rows that are clipped alike are listed once.
+- Marks beside a lot number, as in `>L-1001`, `L-1001>` or `L-1001*`, aren't part of it. But with
+  `…`, `..` or a final `~` it's always clipped. Rows that are clipped alike are listed once.
 - On a row with readable values, a stray word with a letter or a digit is part of the lot number if
   it's one space after it, and two spaces or a rule before the next text. The row is flagged under
   that whole name, and so is any later row of that name.

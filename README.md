@@ -37,9 +37,9 @@ and then build addup and run the demo in it:
        L-1175  21/25  1,800.50   4.40   7,922.20
        L-1049  21/25    153.40   4.45     682.63  part of 1,590.20
 
-5. Press **x** to exclude L-1006, and the plan takes more of L-1049 in its place. Press **Ctrl-T** to
-   go back to the demo, and **q** to quit it. addup prints the totals, and then the plan, with each
-   lot's row as it was drawn:
+5. Press **x** to exclude L-1006, and the plan takes more of L-1049 in its place. Press **Ctrl-T**
+   to go back to the demo, and **q** to quit it. addup prints the totals, and then the plan, with
+   each lot's row as it was drawn:
 
        Plan: 4 lots
        Lot     Grade    Weight  Price       Cost  Note
@@ -107,7 +107,8 @@ there gives exact totals and the cheapest plan for the wrong figures.
 These hold for numbers:
 - A text is read as a number only if it has nothing but digits, the chosen separators and a minus
   sign, and then at its exact value. A usual one is always read: 1 to 12 digits, ungrouped or in
-  threes with no leading zero, and up to six decimals. Refusing a misplaced separator is only tested.
+  threes with no leading zero, and up to six decimals. Refusing a misplaced separator is only
+  tested.
 - The text that's made for a total's count, weight, cost or average is that figure, to its last
   digit. Putting that text in its place on the screen is only tested.
 
@@ -183,24 +184,47 @@ The scripts need only Python, and run the built program on a real pseudo-termina
 example above, browse a curses program, have others draw boxes and messages and page at full speed,
 scroll 100,000 lots past twice, recount as many, and check a whole printed plan over 100,000 lots.
 
-## Other tables
+## Limits
 
-A table is yours only if its titles over the four marked columns are those that you marked under.
-Each is compared whole, on every line of the heading, whichever side it's set to. One that's cut
-short or shows the sort is still the same, and a message isn't a heading. Under another heading,
-rows change nothing, and the panel says that the headings differ.
+addup knows only what's on the screen, and NOTES.md has the rules that it goes by. The limits below
+are grouped by what you'd notice, with the commonest first. Before you order, list the plan's lots,
+and compare each with its row as it was drawn. Where the advice is to have a page drawn again, it's
+usually enough to go to another page and back.
 
-**If no heading shows when you mark, tables aren't told apart,** and every one that lines up counts.
-So mark on a page that shows all of the heading. If both tables are there, choose a row of yours
-with ↑ and ↓. The screen can't always settle what's a heading, so the rule has these limits.
+### Something counts that isn't on offer
 
-Another table counts as yours, with no warning, if:
-- It has your four titles, or they pass for yours cut short, as ORDER does for ORDERED.
-- Its rows are drawn before its heading, or on a cleared screen with no heading, or a box is on its
-  heading from the first.
+- A sold lot stays until you recount, and a recount keeps it if its old row is still on the screen.
+  Recount at a menu that clears the screen, or exclude the lot.
+- A row that's struck through counts. Exclude its lot.
+- A subtotal is passed over if its label has no digit, or is just its own grade. With any other
+  label, and all four values in place, it looks like a new lot: `T21/25` counts, and `2 lots` is
+  flagged. Exclude such a line.
+- A pop-up box is known by its edges, which are line characters or `+`, `-` and `|`. What a box with
+  no edge leaves of a row is read as a row, so it can add or change a lot. A blank that's left for
+  `--pause` before a box's edges are drawn on it is a box with no edge. Exclude such a lot, or mark
+  the columns again.
+- A box whose two sides both fall on the table's own rules can do the same, if it goes around all
+  four marked columns, or if it's made of dashes and is drawn together with the rows. The table's
+  own frame and lines look just like that. Again, exclude the lot or mark the columns again.
+
+### Another table replaces your prices
+
+A table is yours if its titles over the four marked columns are those that you marked under. Each is
+compared whole, on every line of the heading, whichever side it's set to. One that's cut short or
+shows the sort is still the same, and a message isn't a heading.
+
+In these cases another table counts as yours, with no warning. After you've looked at one, go back
+to your list's first page, recount, and page through the list again.
+- Another list with your heading, such as last week's, replaces your prices. So does one whose
+  titles pass for yours cut short, as ORDER does for ORDERED.
+- If no heading shows when you mark, tables aren't told apart, and every one that lines up counts.
+  Mark on a page that shows all of the heading. If both tables are there, choose a row of yours with
+  ↑ and ↓. Your heading isn't found either if it reads as a message, as NOTES.md defines that, or
+  has no title over the weight or the price.
+- The other table's rows are drawn before its heading, or on a cleared screen with no heading, or a
+  box is on its heading from the first.
 - Its heading has none of your titles, and lacks one over a marked column or has a digit in one. Or
-  it reads as a message, as NOTES.md defines that. Your own heading isn't found if it reads as one,
-  or has no title over the weight or the price.
+  its heading reads as a message.
 - The word that differs is part of an unmarked column's title, or is two spaces beyond the first or
   last column's.
 - The line that differs has scrolled off, or isn't taken for part of the heading. To be part of it,
@@ -208,71 +232,102 @@ Another table counts as yours, with no warning, if:
   weight, price or grade. Unless it has one over all four columns, it also has to line up with the
   titles or the columns, and have no digit.
 
-Your own rows don't count if:
-- They're below any other line that passes for a heading, such as one with plain words over all four
-  columns. The panel then warns.
-- A line next to your heading passes for part of it, and changes or comes and goes, as a `Monday`
-  right above PRICE may. Or more of the heading shows than did at the marking. The panel warns of
-  these too.
-- You come back from another table, and they're drawn before your heading, or aren't drawn at all
-  because that table had the same text there. The margin then has `~`.
+### A lot is missing, and isn't flagged
 
-## Limits
+A row with no mark in the margin has been passed over. addup can't count these, so add them by hand:
+- A row with a blank lot number, such as a lot's second size, is passed over. So is one whose number
+  has no digit, or is the same as its grade.
+- Of two lists side by side, only the marked one counts. To add up the other, mark its columns,
+  which starts over.
+- A row is passed over if its lot number is pushed out of its column and isn't written like a marked
+  one, letter for letter and digit for digit. So is a new lot of another pattern, such as 77B, whose
+  row says only SOLD.
 
-addup knows only what's on the screen. NOTES.md has the rules that it goes by.
-- A whole number that the program cuts short with no mark, and that still lines up, looks like any
-  other.
-- A line with no figures is a lot's row if the lot column holds just a number, in its place, that
-  was seen before or is written like a marked one: letter for letter and digit for digit. So if lots
-  are like 482, a footer that begins `120 offers` is flagged as lot 120, though a menu's `120.`,
-  `120)` or `120:` isn't. And a new lot 77B that says only SOLD is passed over.
-- A word is stray only in a gap between the columns as they were at the marking. So mark on a page
-  with no `L-1001 B` or `EUR 9.00`, or else the word gets a column of its own, and is ignored.
-  So is one before the first column or after the last. Such an `L-1001 B` replaces L-1001. So does
-  one whose B comes before the number, is two spaces after it, or is one space from other text, as
-  in `L-1001 - B`. Whatever is said here of that B goes for any word with a letter or a digit, such
-  as `(B)` or `#2`.
-- An `L-1001 B` that first comes with an unreadable value is taken for L-1001 with a remark, and
-  flags L-1001, since `L-1002 OUT` looks the same.
-- Words before a grade belong to another column if they reach into it, so `Marisol Seafood Inc
-  Large` is `Large`. But so is an `Extra Large` that reaches the supplier's column, or is one space
-  after a name. And if `Extra Large` is on the page at the marking, Extra may get a column of its
-  own: join that to the next with **+**. In a first column that may be set to the left, one letter
-  in the line's first two places is a pointer, so `X Large` is `Large` there.
-- A subtotal is passed over if its label has no digit, or is just its own grade. With any other
-  label, and all four values in place, it looks like a new lot: `T21/25` counts, and `2 lots` is
-  flagged. Exclude such a line. A real lot whose number is the same as its grade is passed over.
-- A pop-up box is known by its edges, which are line characters or `+`, `-` and `|`. What a box with
-  no edge leaves of a row is read as a row, so it can add or change a lot. Exclude such a lot, or
-  mark the columns again.
-- So can a box whose two sides both fall on the table's own rules, if it goes around all four marked
-  columns, or if it's made of dashes and is drawn together with the rows. The table's own frame and
-  lines look the same.
-- A blank that's left for `--pause` before a box's edges are drawn on it is a box with no edge.
-- One `|` or `+-` in a value flags its lot. But it passes for a box's side, so that the lot stays as
-  it was, if there's another edge on its line, or in line with it just above or below. That's so of
-  `|9.00|`, and of `9.00|` on two rows running. The margin has `~` until the row is drawn again. Any
-  other edge, such as `│`, `-+` or `+--`, passes for a box's even when it's alone.
-- A lot that's first drawn with a box already on it can't be checked against what the box hides. If
-  that's just the B of `L-1001 B`, or the EUR of `EUR 9.00`, the row is read without it. And if
-  closing the box only takes erasing, the lot may stay flagged until its row is drawn again, or be
-  passed over if the box touched its number. The margin then has `~`.
-- Two lines of dashes, each drawn by itself between the same two rules, pass for a box. While both
-  are there, a row that's drawn between them doesn't count: a lot that you've seen stays as it was,
-  and a new one is flagged, or passed over if the dashes take in the lot column.
-- A message that begins with a lot number flags that lot if the lot's row isn't on the screen, unless
-  it was when that line first named the lot. It also does if it has one of the row's cells in its
-  place. The flag lasts until the row is drawn again.
-- A page that's drawn a column at a time can be taken for more of the last page's rows, if those
-  were changed in place, or left short, less than `--pause` before.
+In these cases the lot counts once you have its page drawn again:
+- A dropped lot only counts again when its row is drawn. If the row comes back into view without
+  that, as from behind a menu on the terminal's other screen, the margin has `~`.
+- You come back from another table, and your rows are drawn before your heading, or aren't drawn at
+  all because that table had the same text there. The margin then has `~`.
 - A row that stops short looks given up on if the program goes from it straight to the next page,
   with no wait, and without first moving its cursor on from where the row's drawing ended. It then
-  changes nothing. A jump from a new lot number to a place before the last value isn't moving on.
-- A row is passed over if its lot number is pushed out of its column and isn't written like a marked
-  one.
-- A recount keeps a sold lot whose old row is still on the screen. And a dropped lot only counts
-  again when its row is drawn. If the row comes back into view without that, as from behind a menu
-  on the terminal's other screen, the margin has `~`, and you have to have the page drawn again.
+  changes nothing. A jump from a new lot number to a place before the last value isn't moving on,
+  and nor is one to erase a line below. Page more slowly.
 - A recount drops a lot if a box hides its number, and either reaches into its weight or price, or
-  leaves only cells that another lot's row has too. It counts again, as a new lot, when its row is
-  drawn.
+  leaves only cells that another lot's row has too. It also drops one whose number is right beside a
+  box's `+` corner. The lot then comes back as a new one. Close any box before you recount.
+
+### A good lot is flagged, or a line that's no lot
+
+A flagged line is in no total and no plan, so one that's no lot does no harm. A good lot's flag
+lasts until its row is drawn again.
+- A message that begins with a lot number flags that lot if the lot's row isn't on the screen,
+  unless it was when that line first named the lot. It also does if it has one of the row's cells in
+  its place. Have the lot's page drawn again.
+- A footer that begins `F1=Help` is flagged as a lot if its words line up with the columns. You can
+  ignore it.
+- A line with no figures is a lot's row if the lot column holds just a number, in its place, that
+  was seen before or is written like a marked one. So if lots are like 482, a footer that begins
+  `120 offers` is flagged as lot 120, though a menu's `120.`, `120)` or `120:` isn't. If there's a
+  real lot 120, check it by hand.
+- A lot that's first drawn with a box already on it may stay flagged, if closing the box only takes
+  erasing. If the box touched its number, it may be passed over, and the margin has `~`. Have the
+  page drawn again.
+- An `L-1001 B` that first comes with an unreadable value is taken for L-1001 with a remark, and
+  flags L-1001, since `L-1002 OUT` looks the same. Have L-1001's own row drawn after it.
+- Two lines of dashes, each drawn by itself between the same two rules, pass for a box. While both
+  are there, a row that's drawn between them doesn't count: a lot that you've seen stays as it was,
+  and a new one is flagged, or passed over if the dashes take in the lot column. Scroll until just
+  one of the lines shows.
+
+### A lot has the wrong figures
+
+- A row that repeats a lot number, as a lot's second size may, replaces that lot. Exclude the lot,
+  and add its rows by hand.
+- A word beside a value, or after a lot number, is only noticed if it's *stray*, which means that
+  it's in a gap between the columns as they were at the marking. So mark on a page with no
+  `L-1001 B` or `EUR 9.00`, or else the word gets a column of its own, and is ignored. So is one
+  before the first column or after the last.
+- An `L-1001 B` whose B is ignored replaces L-1001. So does one whose B comes before the number, is
+  two spaces after it, or is one space from other text, as in `L-1001 - B`. The same goes for any
+  word with a letter or a digit, such as `(B)` or `#2`. Exclude the lot, and add its rows by hand.
+- A whole number that the program cuts short with no mark, and that still lines up, looks like any
+  other. Exclude a lot that you know to be larger.
+- A new price can be lost if the page turns at once to one that has that price in the same place.
+  Wait a moment before you turn the page, or have the lot's page drawn again.
+- A page that's drawn a column at a time can be taken for more of the last page's rows, if those
+  were changed in place, or left short, less than `--pause` before. Page more slowly.
+- One `|` or `+-` in a value flags its lot. But it passes for a box's side, so that the lot stays as
+  it was, if there's another edge on its line, or in line with it just above or below. That's so of
+  `|9.00|`, and of `9.00|` on two rows running. Any other edge, such as `│`, `-+` or `+--`, passes
+  for a box's even when it's alone. The margin has `~` until the row is drawn again, so exclude the
+  lot if that stays.
+- A lot that's first drawn with a box already on it can't be checked against what the box hides. If
+  that's just the B of `L-1001 B`, or the EUR of `EUR 9.00`, the row is read without it. Close the
+  box before you go on.
+
+### A lot is under the wrong grade, or isn't under Changed
+
+- If `Extra Large` is on the page at the marking, Extra may get a column of its own, and the lot
+  counts as `Large`. Join that column to the next with **+** before you mark it.
+- Words before a grade belong to another column if they reach into it, so `Marisol Seafood Inc
+  Large` is `Large`. But so is an `Extra Large` that reaches the supplier's column, or is one space
+  after a name. In a first column that may be set to the left, one letter in the line's first two
+  places is a pointer, so `X Large` is `Large` there. Exclude such a lot.
+- The `$` of `$ 11,63` can join a grade that's one space before it, and the panel then has a grade
+  such as `120 $`. A plan for `120` doesn't take those lots, so list them and compare by hand.
+- A lot that changes within about half a second of first being drawn may not be under Changed. Its
+  figures are right, so there's nothing to do.
+
+### The panel says that the headings differ, on your own list
+
+- Your rows don't count below any other line that passes for a heading, such as one with plain words
+  over all four columns. Add those rows by hand.
+- They don't count if a line next to your heading passes for part of it, and changes or comes and
+  goes, as a `Monday` right above PRICE may. Nor do they if more of the heading shows than did at
+  the marking. Mark the columns again under the heading as it is now.
+
+### A key does something else
+
+- A weight that's pasted at the prompt is ignored, so Enter then removes the want. Type the weight.
+- Alt with a key closes the panel, and that key goes to the program, so Alt-Enter sends it Enter.
+  Don't use Alt while the panel is open.
