@@ -24,9 +24,9 @@ fn Tally.is_finished(self, draft: Draft, exit: Exit) -> Bool {
       @is_complete(draft) or (went_on_down and not @drafts.had_stalled_at(draft.place()))
     }
 
-    // A rest would have ended the visit, so there was none. Nor does moving on vouch for erasing,
-    // since a program that blanks a row has to go back before it can write there.
-    // As when it's drawn over, a replaced row that reads as an offer needs no other sign.
+    // A rest would have ended the visit, so there was none. Only a new lot's row is in question,
+    // and a number that erasing has made is just what's left of the last one. As when it's drawn
+    // over, a replaced row that reads as an offer needs no other sign.
     :same_visit => not draft.only_erased
       and (draft.row.reading is :offer(_) or @is_complete(draft) or @has_moved_on(draft))
   }

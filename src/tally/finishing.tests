@@ -320,9 +320,9 @@ test "a short row that's left for a lower line is flagged if it's drawn over, bu
   expect desk.lots_in(:flagged) == flagged
 }
 
-test "a new lot whose price is blanked is flagged, unless the same visit goes on to another lot" {
-  (exit, flagged) = each(("^[6H^[3H", "L-1004"), ("\r", ""))
+test "what erasing leaves of a number is a lot, unless the same visit goes on to another lot" {
+  (exit, is_lot) = each(("^[6H^[3H", true), ("\r", false))
   var desk = Desk(plain_page)
-  desk.draw("^[3H{next_plain_page.lines()[1]}^[3;46H    {exit}{next_plain_page.lines()[2]}^[6H", 1s)
-  expect desk.lots_in(:flagged) == flagged
+  desk.draw("^[3;6H {exit}{next_plain_page.lines()[2]}^[6H", 1s)
+  expect (desk.row("L-100") is not none) == is_lot and desk.row("L-1005") is not none
 }
