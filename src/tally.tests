@@ -47,8 +47,7 @@ fn Desk.figures(self) -> Text {
   "{lots} {weight} {cost} {average} [{@lots_in(:flagged)}]"
 }
 
-// The figures that many tests end at. The first three lots are the same on all of the sample pages,
-// and the second of them is L-1002, which is repriced to 8.75.
+// The figures that many tests end at. The second lot is L-1002, and it's repriced to 8.75.
 const both_plain_pages = "6 2,700.00 14,490.00 5.3667 []"
 const two_pages_with_gaps = "6 2,700.00 14,015.00 5.1907 []"
 const second_of_three_flagged = "2 2,000.00 8,650.00 4.3250 [L-1002]"
